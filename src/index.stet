@@ -1,0 +1,96 @@
+// What's known about the order of the records, and the small steps that add to it.
+//
+// The records stand in a row of numbered slots. Each step reads a few prices, swaps a few records
+// and leaves the index true, so a batch can end after any of them. truth.stet proves that.
+import ./record { Price, PriceRange }
+
+// The row of records. A step can only swap them, so it has no way to lose or copy one.
+pub trait Slots {
+  price_at(edit self, slot: Size) -> Price
+  swap(edit self, first: Size, second: Size)
+}
+
+// The slots from `start` up to, but not including, `end`.
+pub data Span { start: Size, end: Size }
+
+pub fn Span.size(self) -> Int { @end - @start }
+
+// A partition around a price. Each record before `left` is cheaper than `price`, and none from
+// `right` on is. Those in between haven't been looked at yet.
+pub data Cut { price: Int, left: Size, right: Size }
+
+// A cut is published as a boundary once its two sides meet.
+pub fn Cut.is_boundary(self) -> Bool { @left == @right }
+
+pub data Index {
+  record_count: Size = 0,
+  cuts: List<Cut> = [],  // in order of price
+}
+
+// The number of cuts at or below this price.
+fn Index.cuts_up_to(self, price: Int) -> Size { @cuts.partition_point(cut => cut.price <= price) }
+
+// The slots that may hold a price that's above the first `below` cuts, and under cut `above`.
+fn Index.span_between(self, below: Size, above: Size) -> Span {
+  Span {
+    start: if below == 0 { 0 } else { @cuts[below - 1].left },
+    end: if above == @cuts.size { @record_count } else { @cuts[above].right },
+  }
+}
+
+// The slots that a search for this range has to read. Even an unfinished cut narrows them.
+pub fn Index.span_for(self, range: PriceRange) -> Span {
+  @span_between(@cuts_up_to(range.low), @cuts_up_to(range.high))
+}
+
+// `at` is a position in the list of cuts.
+pub type Step = begin_cut(at: Size, price: Int) | narrow_cut(at: Size)
+
+// The next step toward a boundary at this price. It's none if there is one, or if the piece around
+// it has no more than `small_piece` records. A piece has one cut under way at a time, so a cut that
+// an earlier search left there is finished first.
+pub fn Index.step_toward(self, price: Int, small_piece: Size) -> Step? {
+  claim if result is some(step) { @allows(step) }
+
+  at = @cuts_up_to(price)
+  if at > 0 and not @cuts[at - 1].is_boundary() { return :narrow_cut(at - 1) }
+  if at > 0 and @cuts[at - 1].price == price { return none }
+  if at < @cuts.size and not @cuts[at].is_boundary() { return :narrow_cut(at) }
+  if @span_between(at, at).size() > small_piece { :begin_cut(at, price) } else { none }
+}
+
+pub fn Index.allows(self, step: Step) -> Bool {
+  match step {
+    :begin_cut(at, price) => at <= @cuts.size
+      and (at == 0 or (@cuts[at - 1].is_boundary() and @cuts[at - 1].price < price))
+      and (at == @cuts.size or (@cuts[at].is_boundary() and price < @cuts[at].price))
+    :narrow_cut(at) => at < @cuts.size and not @cuts[at].is_boundary()
+  }
+}
+
+pub fn Index.take_step<S: Slots>(edit self, step: Step, edit slots: S) {
+  require @allows(step)
+
+  match step {
+    :begin_cut(at, price) => @begin_cut(at, price)
+    :narrow_cut(at) => @cuts[at].narrow(edit slots)
+  }
+}
+
+fn Index.begin_cut(edit self, at: Size, price: Int) {
+  piece = @span_between(at, at)
+  @cuts.insert(at, Cut { price, left: piece.start, right: piece.end })
+}
+
+// One step of Hoare's partition, which only moves records that are on the wrong side.
+fn Cut.narrow<S: Slots>(edit self, edit slots: S) {
+  if slots.price_at(@left) < @price {
+    @left += 1
+  } else if slots.price_at(@right - 1) >= @price {
+    @right -= 1
+  } else {
+    slots.swap(@left, @right - 1)
+    @left += 1
+    @right -= 1
+  }
+}

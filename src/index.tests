@@ -1,0 +1,42 @@
+import ./truth { Item, Row }
+
+fn row_of(prices: [Price]) -> Row {
+  Row { items: List.filled_by(prices.size, id => Item { id, price: prices[id] }) }
+}
+
+fn prices_in(row: Row) -> List<Price> { row.items.map(item => item.price) }
+
+fn Index.crack(edit self, price: Int, edit row: Row) {
+  while @step_toward(price, 0) is some(step) { @take_step(step, edit row) }
+}
+
+test "a cut moves only the records that are on the wrong side" {
+  var row = row_of([9, 1, 5, 7, 2, 4]), index = Index { record_count: 6 }
+  index.crack(5, edit row)
+  expect prices_in(row) == [4, 1, 2, 7, 5, 9]
+  expect index.cuts == [Cut { price: 5, left: 3, right: 3 }]
+  expect index.span_for(PriceRange { low: 0, high: 4 }) == Span { start: 0, end: 3 }
+  expect index.span_for(PriceRange { low: 5, high: 5 }) == Span { start: 3, end: 6 }
+}
+
+test "a cut that's under way narrows searches, and is finished before another begins" {
+  index = Index { record_count: 10, cuts: [Cut { price: 5, left: 2, right: 7 }] }
+  expect index.span_for(PriceRange { low: 0, high: 4 }) == Span { start: 0, end: 7 }
+  expect index.span_for(PriceRange { low: 5, high: 9 }) == Span { start: 2, end: 10 }
+  expect index.step_toward(each(3, 5, 8), 0) == :narrow_cut(0)
+}
+
+test "a small piece is left alone" {
+  index = Index { record_count: 4 }
+  expect index.step_toward(5, 4) is none
+  expect index.step_toward(5, 3) == :begin_cut(0, 5)
+}
+
+type Digit = Int where 0 <= it <= 9
+
+test "cracking at every price sorts the records" (prices: List<Digit>, first_bounds: List<Digit>) {
+  var row = row_of(prices.map(price => Price(price))), index = Index { record_count: prices.size }
+  for bound in first_bounds { index.crack(bound, edit row) }
+  for bound in 0..10 { index.crack(bound, edit row) }
+  expect prices_in(row).is_sorted()
+}

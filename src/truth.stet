@@ -1,0 +1,64 @@
+// What it means for an index to be true, and the proofs that it stays true.
+//
+// The proofs run the engine's own steps, on a plain list in place of the pages on disk.
+import ./index { Cut, Index, Slots, Span, Step }
+import ./record { Price, PriceRange }
+
+// A record as the steps see it. `id` stands for everything in it but its price.
+pub data Item { id: Int, price: Price }
+
+pub data Row { items: List<Item> }
+
+pub Row is Slots {
+  fn price_at(edit self, slot: Size) -> Price { @items[slot].price }
+  fn swap(edit self, first: Size, second: Size) { @items.swap(first, second) }
+}
+
+spec fn is_in_order(cuts: [Cut], record_count: Int) -> Bool {
+  (every cut in cuts { cut.left <= cut.right <= record_count }) and every j in 0..cuts.size {
+    every i in 0..j {
+      cuts[i].price < cuts[j].price and cuts[i].right <= cuts[j].left
+    }
+  }
+}
+
+pub spec fn is_true_of(index: Index, items: [Item]) -> Bool {
+  index.record_count == items.size
+    and is_in_order(index.cuts, items.size)
+    and every cut in index.cuts {
+      every slot, item in items {
+        (if slot < cut.left { item.price < cut.price })
+          and (if slot >= cut.right { item.price >= cut.price })
+      }
+    }
+}
+
+// Any step keeps the index true, and neither loses nor duplicates a record.
+pub fn take_step(edit index: Index, step: Step, edit row: Row) {
+  proved require is_true_of(index, row.items) and index.allows(step)
+  claim is_true_of(index, row.items)
+  claim is_permutation(row.items, old row.items)
+
+  index.take_step(step, edit row)
+}
+
+// A published boundary has only cheaper records before it.
+pub proof fn boundaries_are_true(index: Index, items: [Item]) {
+  require is_true_of(index, items)
+  claim every cut in index.cuts {
+    if cut.is_boundary() {
+      every item in items[..cut.right] { item.price < cut.price }
+    }
+  }
+}
+
+// Each record in a range is among the slots that a search reads, however far the cuts have got.
+pub fn span_for(index: Index, range: PriceRange, items: ProofOnly<List<Item>>) -> Span {
+  proved require is_true_of(index, items)
+  claim result.start <= result.end <= items.size
+  claim every slot, item in items {
+    if range.low <= item.price <= range.high { result.start <= slot < result.end }
+  }
+
+  index.span_for(range)
+}
