@@ -22,9 +22,18 @@ pub data Cut { price: Int, left: Size, right: Size }
 // A cut is published as a boundary once its two sides meet.
 pub fn Cut.is_boundary(self) -> Bool { @left == @right }
 
+// New records on their way from the end of the row to their pieces. They travel together, and
+// cross one cut at a time, starting with the highest.
+pub data Ripple {
+  cut_at: Size,         // the position of the cut that they're crossing
+  crossed_start: Size,  // those that have crossed it are from here to its `left`
+  waiting: Span,        // those that may still have to
+}
+
 pub data Index {
   record_count: Size = 0,
   cuts: List<Cut> = [],  // in order of price
+  ripple: Ripple? = none,
 }
 
 // The number of cuts at or below this price.
@@ -40,18 +49,40 @@ fn Index.span_between(self, below: Size, above: Size) -> Span {
 
 // The slots that a search for this range has to read. Even an unfinished cut narrows them.
 pub fn Index.span_for(self, range: PriceRange) -> Span {
-  @span_between(@cuts_up_to(range.low), @cuts_up_to(range.high))
+  above = @cuts_up_to(range.high)
+  span = @span_between(@cuts_up_to(range.low), above)
+  if @ripple is some(ripple) and above <= ripple.cut_at {
+    return Span { start: span.start, end: ripple.waiting.end }
+  }
+
+  span
+}
+
+// Takes note of records that have been put at the end of the row.
+pub fn Index.admit(edit self, count: Size) {
+  require @ripple is none
+
+  arrivals = Span { start: @record_count, end: @record_count + count }
+  @record_count = arrivals.end
+  @ripple = @ripple_below(@cuts.size, arrivals)
+}
+
+// The ripple that takes these records across the cuts before position `at`, if they need one.
+fn Index.ripple_below(self, at: Size, waiting: Span) -> Ripple? {
+  if at == 0 or waiting.size() == 0 { return none }
+  Ripple { cut_at: at - 1, crossed_start: @cuts[at - 1].left, waiting }
 }
 
 // `at` is a position in the list of cuts.
-pub type Step = begin_cut(at: Size, price: Int) | narrow_cut(at: Size)
+pub type Step = begin_cut(at: Size, price: Int) | narrow_cut(at: Size) | ripple
 
 // The next step toward a boundary at this price. It's none if there is one, or if the piece around
 // it has no more than `small_piece` records. A piece has one cut under way at a time, so a cut that
-// an earlier search left there is finished first.
+// an earlier search left there is finished first, and so is a ripple.
 pub fn Index.step_toward(self, price: Int, small_piece: Size) -> Step? {
   claim if result is some(step) { @allows(step) }
 
+  if @ripple is not none { return :ripple }
   at = @cuts_up_to(price)
   if at > 0 and not @cuts[at - 1].is_boundary() { return :narrow_cut(at - 1) }
   if at > 0 and @cuts[at - 1].price == price { return none }
@@ -60,7 +91,9 @@ pub fn Index.step_toward(self, price: Int, small_piece: Size) -> Step? {
 }
 
 pub fn Index.allows(self, step: Step) -> Bool {
+  if @ripple is not none { return step is :ripple }
   match step {
+    :ripple => false
     :begin_cut(at, price) => at <= @cuts.size
       and (at == 0 or (@cuts[at - 1].is_boundary() and @cuts[at - 1].price < price))
       and (at == @cuts.size or (@cuts[at].is_boundary() and price < @cuts[at].price))
@@ -74,6 +107,7 @@ pub fn Index.take_step<S: Slots>(edit self, step: Step, edit slots: S) {
   match step {
     :begin_cut(at, price) => @begin_cut(at, price)
     :narrow_cut(at) => @cuts[at].narrow(edit slots)
+    :ripple => @advance_ripple(edit slots)
   }
 }
 
@@ -93,4 +127,36 @@ fn Cut.narrow<S: Slots>(edit self, edit slots: S) {
     @left += 1
     @right -= 1
   }
+}
+
+fn Index.advance_ripple<S: Slots>(edit self, edit slots: S) {
+  var ripple = @ripple else panic("this step is only allowed during a ripple")
+  if ripple.waiting.size() > 0 {
+    @cuts[ripple.cut_at].let_through(edit ripple.waiting, edit slots)
+    @ripple = ripple
+  } else {
+    crossed = Span { start: ripple.crossed_start, end: @cuts[ripple.cut_at].left }
+    @ripple = @ripple_below(ripple.cut_at, crossed)
+  }
+}
+
+// Settles one waiting record. It stays behind, or trades places with the first record after the
+// cut, which then moves up by a slot. A piece has no order, so the rest of it needn't move.
+fn Cut.let_through<S: Slots>(edit self, edit waiting: Span, edit slots: S) {
+  last = waiting.end - 1
+  if slots.price_at(last) >= @price {
+    waiting.end = last
+    return
+  }
+
+  // If more records cross than the piece had, the first after the cut may be waiting too.
+  if slots.price_at(@right) >= @price {
+    slots.swap(@right, last)
+    waiting.end = last
+  }
+
+  if not @is_boundary() { slots.swap(@left, @right) }
+  @left += 1
+  @right += 1
+  waiting.start = max(waiting.start, @right)
 }

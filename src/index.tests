@@ -40,3 +40,26 @@ test "cracking at every price sorts the records" (prices: List<Digit>, first_bou
   for bound in 0..10 { index.crack(bound, edit row) }
   expect prices_in(row).is_sorted()
 }
+
+fn Index.insert(edit self, prices: [Price], edit row: Row) {
+  row.items.extend(row_of(prices).items)
+  @admit(prices.size)
+  while @allows(:ripple) { @take_step(:ripple, edit row) }
+}
+
+test "an insert moves one record of each piece that it passes" {
+  var row = row_of([1, 2, 11, 12, 13, 21, 22, 23]), index = Index { record_count: 8 }
+  for bound in [10, 20] { index.crack(bound, edit row) }
+  index.insert([3], edit row)
+  expect prices_in(row) == [1, 2, 3, 12, 13, 11, 22, 23, 21]
+  expect index.cuts == [Cut { price: 10, left: 3, right: 3 }, Cut { price: 20, left: 6, right: 6 }]
+}
+
+test "a row that's cut at every price stays sorted through inserts" (inserts: List<List<Digit>>) {
+  var row = row_of([9]), index = Index { record_count: 1 }
+  for bound in 0..10 { index.crack(bound, edit row) }
+  for prices in inserts {
+    index.insert(prices.map(price => Price(price)), edit row)
+    expect prices_in(row).is_sorted()
+  }
+}

@@ -1,7 +1,7 @@
 // What it means for an index to be true, and the proofs that it stays true.
 //
 // The proofs run the engine's own steps, on a plain list in place of the pages on disk.
-import ./index { Cut, Index, Slots, Span, Step }
+import ./index { Cut, Index, Ripple, Slots, Span, Step }
 import ./record { Price, PriceRange }
 
 // A record as the steps see it. `id` stands for everything in it but its price.
@@ -22,15 +22,46 @@ spec fn is_in_order(cuts: [Cut], record_count: Int) -> Bool {
   }
 }
 
+// The travelers are in the two pieces beside the cut that they're crossing.
+spec fn is_in_place(ripple: Ripple, cuts: [Cut], record_count: Int) -> Bool {
+  ripple.cut_at < cuts.size
+    and ripple.crossed_start <= cuts[ripple.cut_at].left
+    and cuts[ripple.cut_at].right <= ripple.waiting.start <= ripple.waiting.end <= record_count
+    and every at, cut in cuts {
+      (if at < ripple.cut_at { cut.right <= ripple.crossed_start })
+        and (if at > ripple.cut_at { ripple.waiting.end <= cut.left })
+    }
+}
+
+// Whether this slot has a new record that may still have to cross the cut at `at`.
+spec fn is_traveling(index: Index, at: Int, slot: Int) -> Bool {
+  index.ripple is some(ripple)
+    and at <= ripple.cut_at < index.cuts.size
+    and (ripple.waiting.start <= slot < ripple.waiting.end
+      or ripple.crossed_start <= slot < index.cuts[ripple.cut_at].left)
+}
+
 pub spec fn is_true_of(index: Index, items: [Item]) -> Bool {
   index.record_count == items.size
     and is_in_order(index.cuts, items.size)
-    and every cut in index.cuts {
+    and (if index.ripple is some(ripple) { is_in_place(ripple, index.cuts, items.size) })
+    and every at, cut in index.cuts {
       every slot, item in items {
         (if slot < cut.left { item.price < cut.price })
-          and (if slot >= cut.right { item.price >= cut.price })
+          and (if slot >= cut.right { item.price >= cut.price or is_traveling(index, at, slot) })
       }
     }
+}
+
+pub proof fn a_new_index_is_true() { claim is_true_of(Index {}, []) }
+
+// Adding records keeps the index true.
+pub fn append(edit index: Index, edit row: Row, items: [Item]) {
+  proved require is_true_of(index, row.items) and index.ripple is none
+  claim is_true_of(index, row.items)
+
+  row.items.extend(items)
+  index.admit(items.size)
 }
 
 // Any step keeps the index true, and neither loses nor duplicates a record.
