@@ -36,6 +36,23 @@ pub data Index {
   ripple: Ripple? = none,
 }
 
+// Whether the index could be true of some records: its prices rise, and its slots are in order.
+pub fn Index.is_well_formed(self) -> Bool {
+  var marks = List<Size>()
+  for at, cut in @cuts {
+    if at > 0 and @cuts[at - 1].price >= cut.price { return false }
+    if @ripple is some(ripple) and ripple.cut_at == at {
+      marks.extend([ripple.crossed_start, cut.left, cut.right])
+      marks.extend([ripple.waiting.start, ripple.waiting.end])
+    } else {
+      marks.extend([cut.left, cut.right])
+    }
+  }
+
+  marks.push(@record_count)
+  marks.is_sorted() and not (@ripple is some(ripple) and ripple.cut_at >= @cuts.size)
+}
+
 // The number of cuts at or below this price.
 fn Index.cuts_up_to(self, price: Int) -> Size { @cuts.partition_point(cut => cut.price <= price) }
 
