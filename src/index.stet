@@ -6,8 +6,9 @@ import ./record { Price, PriceRange }
 
 // The row of records. A step can only swap them, so it has no way to lose or copy one.
 pub trait Slots {
-  price_at(edit self, slot: Size) -> Price
-  swap(edit self, first: Size, second: Size)
+  type Failure
+  price_at(edit self, slot: Size) -> Price fails Self.Failure
+  swap(edit self, first: Size, second: Size) fails Self.Failure
 }
 
 // The slots from `start` up to, but not including, `end`.

@@ -1,0 +1,58 @@
+import system { FakeDisk }
+
+with Fs, Disk, FileInfo, FileControl = FakeDisk.new()
+
+// Ten records, priced 0 to 9, at four to a page.
+fn create_ten() {
+  create("t", Shape { name_bytes: 1000, batch_pages: 4 })
+  for prices in [[0, 1, 2].list(), [3, 4, 5, 6, 7, 8, 9].list()] {
+    var (pager, index) = open("t", :read_write)
+    pager.append(index.record_count, prices.map(price => Record { id: 1, price, name: "a" }))
+    index.admit(prices.size)
+    pager.finish(index)
+  }
+}
+
+fn saved_prices(span: Span = Span { start: 0, end: 10 }) -> List<Price> {
+  var (pager, _) = open("t", :read_only)
+  var prices = List<Price>()
+  pager.scan(span, PriceRange { low: 0, high: 99 }, (_, record) => prices.push(record.price))
+  prices
+}
+
+fn swap_and_finish() {
+  var (pager, index) = open("t", :read_write)
+  pager.swap(0, 9)
+  pager.swap(1, 2)
+  pager.finish(index)
+}
+
+test "appended records fill the last page, and any span of them can be read" {
+  create_ten()
+  expect saved_prices() == [0, 1, 2, 3, 4, 5, 6, 7, 8, 9]
+  expect saved_prices(Span { start: 3, end: 9 }) == [3, 4, 5, 6, 7, 8]
+  expect Fs.files["t/records"].size == 3 * page_bytes
+}
+
+test "a power cut keeps all of a batch's swaps or none" {
+  create_ten()
+  Disk.garbles_torn_writes = true
+  Disk.power_loss_after = each(0..20)
+  var is_finished = true
+  swap_and_finish() catch _ { is_finished = false }
+  Disk.restart(each(0..10))
+
+  prices = saved_prices()
+  if is_finished or prices != [0, 1, 2, 3, 4, 5, 6, 7, 8, 9] {
+    expect prices == [9, 2, 1, 3, 4, 5, 6, 7, 8, 0]
+  }
+}
+
+test "records that have lost their journal aren't replaced by a new table" {
+  create_ten()
+  io.remove("t/journal")
+  expect create("t", Shape { name_bytes: 46, batch_pages: 4 }) fails io.Error {
+    reason: :exists,
+    ..,
+  }
+}
