@@ -14,6 +14,13 @@ const pages_per_append = 256
 
 pub type Access = read_only | read_write
 
+// A commit failed. The batch is kept, so the records can still be read.
+pub data NotSaved { reason: io.Error }
+
+NotSaved is Shown {
+  fn text(self) -> LogLine { "{@reason}" }
+}
+
 pub type Pager {
   folder: Path,
   lock: io.Lock,
@@ -23,6 +30,7 @@ pub type Pager {
   batch: Map<Size, Page>,          // pages that may be newer than the file's
   cache: Map<Size, Page> = Map(),  // some of the others
   pub readonly pages_read: Int = 0,
+  pub readonly bytes_written: Int = 0,  // including those of a write that failed
 }
 
 // The table exists once its journal does.
@@ -153,6 +161,8 @@ fn Pager.write_new_pages(edit self, first_page: Size, records: [Record]) {
   @file.sync()
 }
 
+pub fn Pager.has_batch(self) -> Bool { @batch.size > 0 }
+
 fn Pager.is_batch_full(self) -> Bool { @batch.size + max_step_pages > @shape.batch_pages }
 
 // Commits the batch if another step might not fit in it.
@@ -160,30 +170,61 @@ pub fn Pager.make_room(edit self, index: Index) {
   if @is_batch_full() { @commit(index) }
 }
 
-// Makes the batch and the index durable, together. If it fails, the batch is kept, so the records
-// can still be read.
+// Makes the batch and the index durable, together.
 pub fn Pager.commit(edit self, index: Index) {
   @save_journal(index)
-  for number in @batch.keys().sorted() {
-    var bytes = List<u8>()
-    @batch[number].encode_to(edit bytes)
-    @write_pages(number, bytes)
-  }
-
-  @file.sync()
+  @write_batch() catch reason { fail NotSaved { reason } }
   @batch.clear()
 }
 
 // Commits, and leaves a journal with no pages for the next run to write again.
 pub fn Pager.finish(edit self, index: Index) {
-  if @batch.size > 0 { @commit(index) }
+  if @has_batch() { @commit(index) }
   @save_journal(index)
 }
 
+fn commit_bytes(cut_count: Size, page_count: Size) -> Int {
+  journal.encoded_size(cut_count, page_count) + page_count * page_bytes
+}
+
+fn finish_bytes(cut_count: Size, page_count: Size) -> Int {
+  commit_bytes(cut_count, page_count) + commit_bytes(cut_count, 0)
+}
+
+// The most that `bytes_written` can be after `finish`.
+pub fn Pager.written_if_finished(self, index: Index) -> Int {
+  @bytes_written + finish_bytes(index.cuts.size, @batch.size)
+}
+
+// The most that it can be after `make_room`, a step, which may add a cut, and `finish`.
+pub fn Pager.written_after_step(self, index: Index) -> Int {
+  cut_count = index.cuts.size
+  @bytes_written
+    + if @is_batch_full() {
+      commit_bytes(cut_count, @batch.size) + finish_bytes(cut_count + 1, max_step_pages)
+    } else {
+      finish_bytes(cut_count + 1, @batch.size + max_step_pages)
+    }
+}
+
 fn Pager.save_journal(edit self, index: Index) {
-  io.save("{@folder}/journal", journal.encode(@shape, index, @batch))
+  bytes = journal.encode(@shape, index, @batch)
+  @bytes_written += bytes.size
+  io.save("{@folder}/journal", bytes) catch reason { fail NotSaved { reason } }
+}
+
+fn Pager.write_batch(edit self) {
+  var bytes = List<u8>()
+  for number in @batch.keys() {
+    bytes.clear()
+    @batch[number].encode_to(edit bytes)
+    @write_pages(number, bytes)
+  }
+
+  @file.sync()
 }
 
 fn Pager.write_pages(edit self, first_page: Size, bytes: [u8]) {
+  @bytes_written += bytes.size
   @file.write_at(first_page * page_bytes, bytes)
 }

@@ -1,0 +1,91 @@
+// Searches and inserts, which drive the index's steps over the pages.
+import ./index { Index, Step }
+import ./pager { Access, NotSaved, Pager }
+import ./record { PriceRange, Record }
+
+pub type Table { pager: Pager, pub readonly index: Index }
+
+pub fn open(folder: Path, access: Access) -> Table {
+  (pages, index) = pager.open(folder, access)
+  Table { pager: pages, index }
+}
+
+pub fn Table.max_name_bytes(self) -> Size { @pager.shape.name_bytes }
+
+pub fn Table.page_count(self) -> Size { @pager.pages_for(@index.record_count) }
+
+fn Table.take_step(edit self, step: Step) {
+  @pager.make_room(@index)
+  @index.take_step(step, edit @pager)
+}
+
+fn Table.finish_ripple(edit self) {
+  while @index.allows(:ripple) { @take_step(:ripple) }
+}
+
+// Adds all of the records or none. When it returns they're durable, and searches find them.
+pub fn Table.insert(edit self, records: [Record]) {
+  @finish_ripple()
+  @pager.make_room(@index)
+  @pager.append(@index.record_count, records)
+  @index.admit(records.size)
+  @pager.commit(@index)
+}
+
+// Ripples the inserted records into their pieces. If it's cut short, later runs go on with it.
+pub fn Table.settle(edit self) {
+  @finish_ripple()
+  @pager.finish(@index)
+}
+
+// Works toward a boundary at each end of the range, for as long as the budget allows.
+fn Table.crack(edit self, range: PriceRange, budget: Int) {
+  var has_changes = @pager.has_batch()
+  for price in [Int(range.low), range.high + 1] {
+    if price == 0 { continue }  // Nothing is cheaper.
+    while @index.step_toward(price, @pager.per_page) is some(step) and @can_afford_step(budget) {
+      // A step is repeated for as long as it applies, since choosing it costs more than taking it.
+      while @index.allows(step) and @can_afford_step(budget) { @take_step(step) }
+      has_changes = true
+    }
+  }
+
+  // Each step left room for this, but a batch that a killed run left behind may be too large.
+  if has_changes and @pager.written_if_finished(@index) <= budget { @pager.finish(@index) }
+}
+
+fn Table.can_afford_step(self, budget: Int) -> Bool { @pager.written_after_step(@index) <= budget }
+
+pub data Outcome {
+  found: Int,
+  pages_read: Int,
+  page_count: Int,
+  bytes_written: Int,
+  not_saved: NotSaved?,  // A disk that can't be written doesn't stop the answer.
+}
+
+// Passes on each record in the range, in no particular order, and writes at most `budget` bytes.
+pub fn search<E>(
+  folder: Path,
+  range: PriceRange,
+  budget: Size,
+  visit: fn(Record) fails E,
+) -> Outcome {
+  var opened = open(folder, if budget == 0 { :read_only } else { :read_write })
+  var not_saved: NotSaved? = none
+  opened.crack(range, budget) catch NotSaved(e) { not_saved = e }
+
+  var found = 0
+  opened.pager.scan(opened.index.span_for(range), range, (_, record) => {
+    found += 1
+    visit(record)
+  })
+
+  Outcome {
+    found,
+    pages_read: opened.pager.pages_read,
+    page_count: opened.page_count(),
+    bytes_written: opened.pager.bytes_written,
+    not_saved,
+  }
+}

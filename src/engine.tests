@@ -1,0 +1,116 @@
+import system { FakeDisk }
+import ./index { Span }
+import ./journal { Shape }
+import ./record { Price }
+
+with Fs, Disk, FileInfo, FileControl = FakeDisk.new()
+
+const any_price = PriceRange { low: 0, high: 1000 }
+const ample = 1 << 30
+
+// Four records to a page, and four pages to a batch.
+fn create_small() {
+  pager.create("t", Shape { name_bytes: 1000, batch_pages: 4 })
+}
+
+fn numbered(prices: [Int], first_id: Int = 0) -> List<Record> {
+  List.filled_by(prices.size, at => Record { id: u64(first_id + at), price: prices[at], name: "a" })
+}
+
+// The prices from 0 to 99, out of order.
+fn create_hundred() {
+  create_small()
+  var opened = open("t", :read_write)
+  opened.insert(numbered(List.filled_by(100, at => at * 37 % 100)))
+  opened.settle()
+}
+
+fn search_between(low: Price, high: Price, budget: Size) -> Outcome {
+  search("t", PriceRange { low, high }, budget, _ => {})
+}
+
+// What the disk has been given, whatever the engine's own count says.
+fn bytes_sent_to_disk() -> Int { Disk.write_at.calls.sum(call => call.args.data.size) }
+
+// Reads every slot, with no help from the cuts.
+fn expect_saved(model: [Record]) {
+  var opened = open("t", :read_only), lines = List<Text>(), prices = List<Price>()
+  opened.pager.scan(Span { start: 0, end: opened.index.record_count }, any_price, (_, record) => {
+    lines.push(record.line())
+    prices.push(record.price)
+  })
+
+  expect lines.sorted() == model.map(record => record.line()).sorted()
+  for cut in opened.index.cuts { expect prices[..cut.left].all(price => price < cut.price) }
+}
+
+type SmallPrice = Int where 0 <= it <= 110
+
+table Budget  | bytes: Size {
+  nothing     | 0
+  too_little  | 5000
+  one_step    | 26_000
+  two_batches | 60_000
+  plenty      | ample
+}
+
+type Action =
+  | insert(prices: List<SmallPrice>, is_settled: Bool)
+  | search(SmallPrice, SmallPrice, Budget)
+
+type Actions = List<Action> where it.size <= 10
+
+test "the table agrees with a plain list, and searches keep to their budgets" (actions: Actions) {
+  create_hundred()
+  var model = numbered(List.filled_by(100, at => at * 37 % 100))
+  for action in actions {
+    match action {
+      :insert(prices, is_settled) => {
+        records = numbered(prices.map(price => Int(price)), model.size)
+        var opened = open("t", :read_write)
+        opened.insert(records)
+        if is_settled { opened.settle() }
+        model.extend(records)
+      }
+      :search(a, b, budget) => {
+        (low, high) = (min(a, b), max(a, b))
+        sent_before = bytes_sent_to_disk()
+        var lines = List<Text>()
+        outcome =
+          search("t", PriceRange { low, high }, budget.bytes, found => lines.push(found.line()))
+        expected = model.filter(record => low <= record.price <= high)
+        expect lines.sorted() == expected.map(record => record.line()).sorted()
+        expect bytes_sent_to_disk() - sent_before == outcome.bytes_written
+        expect outcome.bytes_written <= budget.bytes
+      }
+    }
+
+    expect_saved(model)
+  }
+}
+
+test "a repeated search reads only the pages of its answer" {
+  create_hundred()
+  expect search_between(40, 47, ample).pages_read >= 25
+  expect search_between(40, 47, ample).pages_read == 2
+}
+
+test "searches on a small budget share the work, and end with the same boundaries" {
+  create_hundred()
+  _ = search_between(40, 47, Budget.one_step.bytes)
+  expect not open("t", :read_only).index.cuts.any(cut => cut.is_boundary())
+
+  for _ in 0..40 {
+    expect search_between(40, 47, Budget.one_step.bytes).found == 8
+  }
+
+  expect open("t", :read_only).index.cuts.map(cut => (cut.price, cut.left, cut.right))
+    == [(40, 40, 40), (48, 48, 48)]
+}
+
+test "a search on a full or failing disk still answers" {
+  create_hundred()
+  if each(true, false) { Fs.free_bytes = 0 } else { Disk.syncs_before_failure = each(0..6) }
+  outcome = search_between(40, 47, ample)
+  expect outcome.found == 8 and outcome.not_saved is not none
+}
