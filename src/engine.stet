@@ -12,8 +12,6 @@ pub fn open(folder: Path, access: Access) -> Table {
 
 pub fn Table.max_name_bytes(self) -> Size { @pager.shape.name_bytes }
 
-pub fn Table.page_count(self) -> Size { @pager.pages_for(@index.record_count) }
-
 fn Table.take_step(edit self, step: Step) {
   @pager.make_room(@index)
   @index.take_step(step, edit @pager)
@@ -59,7 +57,6 @@ fn Table.can_afford_step(self, budget: Int) -> Bool { @pager.written_after_step(
 pub data Outcome {
   found: Int,
   pages_read: Int,
-  page_count: Int,
   bytes_written: Int,
   not_saved: NotSaved?,  // A disk that can't be written doesn't stop the answer.
 }
@@ -84,7 +81,6 @@ pub fn search<E>(
   Outcome {
     found,
     pages_read: opened.pager.pages_read,
-    page_count: opened.page_count(),
     bytes_written: opened.pager.bytes_written,
     not_saved,
   }

@@ -9,7 +9,7 @@ import ./page { NameBytes, Page, page_bytes }
 
 // A batch needs room for one step, which changes up to three pages.
 pub const max_step_pages = 3
-pub type BatchPages = Size where it >= max_step_pages
+pub type BatchPages = Int where it >= max_step_pages
 
 // What's chosen when a table is created.
 pub data Shape { name_bytes: NameBytes, batch_pages: BatchPages }

@@ -5,7 +5,7 @@
 // reader needn't write, and a search pays for them from its budget like any other pages.
 import io
 import ./index { Index, Slots, Span }
-import ./journal { Shape, max_step_pages }
+import ./journal { Journal, Shape, max_step_pages }
 import ./page { DamagedPage, Page, page_bytes, records_per_page }
 import ./record { Price, PriceRange, Record }
 
@@ -13,6 +13,12 @@ const max_cached_pages = 256
 const pages_per_append = 256
 
 pub type Access = read_only | read_write
+
+pub data NoTable { folder: Text }
+
+NoTable is Shown {
+  fn text(self) -> LogLine { "{@folder} isn't a table: it has no journal" }
+}
 
 // A commit failed. The batch is kept, so the records can still be read.
 pub data NotSaved { reason: io.Error }
@@ -44,8 +50,9 @@ pub fn create(folder: Path, shape: Shape) {
 
 // Waits for other runs. Readers share the table, and a writer has it alone.
 pub fn open(folder: Path, access: Access) -> (Pager, Index) {
+  if not io.exists("{folder}/journal") { fail NoTable { folder: folder.display() } }
   lock = io.lock("{folder}/", shared: access is :read_only)
-  journal.Journal { shape, index, pages } = journal.decode(io.read("{folder}/journal"))
+  Journal { shape, index, pages } = journal.decode(io.read("{folder}/journal"))
   file = match access {
     :read_only => io.open("{folder}/records")
     :read_write => io.open_to_write("{folder}/records", create: false)
@@ -60,7 +67,7 @@ pub fn open(folder: Path, access: Access) -> (Pager, Index) {
   (Pager { folder, lock, file, shape, per_page, batch: pages }, index)
 }
 
-pub fn Pager.pages_for(self, record_count: Size) -> Size { record_count.ceil_div(@per_page) }
+fn Pager.pages_for(self, record_count: Size) -> Size { record_count.ceil_div(@per_page) }
 
 fn Pager.fetch(edit self, number: Size) -> Page {
   @pages_read += 1
