@@ -1,7 +1,7 @@
 // Searches and inserts, which drive the index's steps over the pages.
-import ./index { Index, Step }
+import ./index { Index, Span, Step }
 import ./pager { Access, NotSaved, Pager }
-import ./record { PriceRange, Record }
+import ./record { PriceRange, Record, every_price }
 
 pub type Table { pager: Pager, pub readonly index: Index }
 
@@ -11,6 +11,8 @@ pub fn open(folder: Path, access: Access) -> Table {
 }
 
 pub fn Table.max_name_bytes(self) -> Size { @pager.shape.name_bytes }
+
+pub fn Table.page_count(self) -> Size { @pager.pages_for(@index.record_count) }
 
 fn Table.take_step(edit self, step: Step) {
   @pager.make_room(@index)
@@ -84,4 +86,20 @@ pub fn search<E>(
     bytes_written: opened.pager.bytes_written,
     not_saved,
   }
+}
+
+pub data Misplaced { slot: Size, id: u64 }
+
+Misplaced is Shown {
+  fn text(self) -> LogLine {
+    "record {@id}, in slot {@slot}, is on the wrong side of a boundary"
+  }
+}
+
+// Reads every record, and fails unless each is where a search for its price would look.
+pub fn Table.check(edit self) {
+  @pager.scan(Span { start: 0, end: @index.record_count }, every_price, (slot, record) => {
+    span = @index.span_for(PriceRange { low: record.price, high: record.price })
+    if not (span.start <= slot < span.end) { fail Misplaced { slot, id: record.id } }
+  })
 }

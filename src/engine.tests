@@ -1,11 +1,9 @@
 import system { FakeDisk }
-import ./index { Span }
 import ./journal { Shape }
 import ./record { Price }
 
 with Fs, Disk, FileInfo, FileControl = FakeDisk.new()
 
-const any_price = PriceRange { low: 0, high: 1000 }
 const ample = 1 << 30
 
 // Four records to a page, and four pages to a batch.
@@ -35,13 +33,14 @@ fn bytes_sent_to_disk() -> Int { Disk.write_at.calls.sum(call => call.args.data.
 // Reads every slot, with no help from the cuts.
 fn expect_saved(model: [Record]) {
   var opened = open("t", :read_only), lines = List<Text>(), prices = List<Price>()
-  opened.pager.scan(Span { start: 0, end: opened.index.record_count }, any_price, (_, record) => {
+  opened.pager.scan(Span { start: 0, end: opened.index.record_count }, every_price, (_, record) => {
     lines.push(record.line())
     prices.push(record.price)
   })
 
   expect lines.sorted() == model.map(record => record.line()).sorted()
   for cut in opened.index.cuts { expect prices[..cut.left].all(price => price < cut.price) }
+  opened.check()
 }
 
 type SmallPrice = Int where 0 <= it <= 110
@@ -113,4 +112,12 @@ test "a search on a full or failing disk still answers" {
   if each(true, false) { Fs.free_bytes = 0 } else { Disk.syncs_before_failure = each(0..6) }
   outcome = search_between(40, 47, ample)
   expect outcome.found == 8 and outcome.not_saved is not none
+}
+
+test "a check finds a record on the wrong side of a boundary" {
+  create_hundred()
+  _ = search_between(40, 47, ample)
+  var opened = open("t", :read_write)
+  opened.pager.swap(39, 40)
+  expect opened.check() fails Misplaced { slot: 39, .. }
 }

@@ -54,6 +54,27 @@ pub fn Index.is_well_formed(self) -> Bool {
   marks.is_sorted() and not (@ripple is some(ripple) and ripple.cut_at >= @cuts.size)
 }
 
+// The stretch between two published boundaries, whose prices are from `low` to just under `above`.
+pub data Piece { low: Int, above: Int?, slots: Span, cut_under_way: Cut? }
+
+pub fn Index.pieces(self) -> List<Piece> {
+  var pieces = List<Piece>(), piece = @last_piece_from(0, 0)
+  for cut in @cuts {
+    if cut.is_boundary() {
+      (piece.above, piece.slots.end) = (cut.price, cut.left)
+      pieces.push(replace(edit piece, @last_piece_from(cut.price, cut.left)))
+    } else {
+      piece.cut_under_way = cut
+    }
+  }
+
+  pieces + [piece]
+}
+
+fn Index.last_piece_from(self, low: Int, start: Size) -> Piece {
+  Piece { low, above: none, slots: Span { start, end: @record_count }, cut_under_way: none }
+}
+
 // The number of cuts at or below this price.
 fn Index.cuts_up_to(self, price: Int) -> Size { @cuts.partition_point(cut => cut.price <= price) }
 

@@ -14,6 +14,8 @@ type Command =
   | create(folder: cli.File, Create)  // make an empty table
   | insert(folder: cli.File, file: cli.File?)  // add ID,PRICE,NAME lines, from a file or piped in
   | search(folder: cli.File, low: Bound, high: Bound, Search)  // print the records in a price range
+  | pieces(folder: cli.File)  // show the pieces that searches have made
+  | check(folder: cli.File)  // verify every page and every boundary
 
 data Create {
   name_bytes: NameBytes = 46,     // the room for a name in each record
@@ -59,7 +61,7 @@ fn insert(folder: Path, file: Path?) {
     Log.line("cracker: the records are saved, but not yet in place: {e}")
   }
 
-  Console.print("inserted {records.size.with_noun("record", "records")}")
+  Console.print("inserted {report.counted(records.size, "record")}")
 }
 
 fn search(folder: Path, range: PriceRange, options: Search) {
@@ -73,6 +75,17 @@ fn search(folder: Path, range: PriceRange, options: Search) {
   })
 }
 
+fn show_pieces(folder: Path) {
+  opened = engine.open(folder, :read_only)
+  io.with_stdout(add => add(report.pieces(opened.index, opened.page_count())))
+}
+
+fn check(folder: Path) {
+  var opened = engine.open(folder, :read_only)
+  opened.check()
+  Console.print("ok: {report.counted(opened.index.record_count, "record")}")
+}
+
 fn run(command: Command) {
   match command {
     :create(folder, Create { name_bytes, batch_pages }) =>
@@ -82,6 +95,8 @@ fn run(command: Command) {
       if low.price > high.price { fail cli.invalid("cracker", "LOW is above HIGH") }
       search(folder.path(), PriceRange { low: low.price, high: high.price }, options)
     }
+    :pieces(folder) => show_pieces(folder.path())
+    :check(folder) => check(folder.path())
   }
 }
 

@@ -1,5 +1,7 @@
 // These tests run the real main on a simulated machine.
-import server/scenarios { CommandResult, check_all_or_nothing, check_concurrent, run_command }
+import server/scenarios {
+  CommandResult, check_all_or_nothing, check_concurrent, read_file_bytes, run_command, write_file,
+}
 
 // A record for each whole price from 0 to 19, out of order.
 fn twenty_lines() -> Text {
@@ -44,6 +46,7 @@ test "an empty table can be searched, and given nothing" with scenarios {
     expect run_command("create e") == CommandResult {}
     expect run_command("insert e") == CommandResult { stdout: "inserted 0 records\n" }
     expect run_command("search e 1 2 --count").stdout == "0\n"
+    expect run_command("pieces e").stdout.starts_with("0 records on 0 pages, in 1 piece\n")
   })
 }
 
@@ -63,8 +66,34 @@ test "mistakes are refused, and change nothing" with scenarios {
   })
 }
 
+test "the pieces show the published boundaries, and a cut that's under way" with scenarios {
+  with_table(() => {
+    expect run_command("search t 0 3.99").exit_code == 0
+    expect run_command("search t 12 99 --budget 26K").exit_code == 0
+    expect run_command("pieces t").stdout == """
+      20 records on 5 pages, in 2 pieces
+      from    to  first slot  records
+      0.00  3.99           0        4  ########
+      4.00    up           4       16  ############################## (splitting at 12.00, 12% done)
+
+      """
+  })
+}
+
+test "damage is reported, and never read as records" with scenarios {
+  with_table(() => {
+    expect run_command("check t") == CommandResult { stdout: "ok: 20 records\n" }
+    var bytes = read_file_bytes("t/records") else panic("the table has records")
+    if each(true, false) { bytes[9000] ^= 1 } else { bytes.truncate(9000) }
+    write_file("t/records", bytes)
+    expect run_command(each("check t", "search t 3 4 --count"))
+      == refusal(1, "page 2 of the records is damaged or missing")
+  })
+}
+
 // These show the state without changing it, and whatever order the records are in.
 const counts: List<Text> = [
+  "check t",
   "search t 0 99 --count --budget 0",
   "search t 0 5 --count --budget 0",
   "search t 6 12 --count --budget 0",

@@ -67,7 +67,7 @@ pub fn open(folder: Path, access: Access) -> (Pager, Index) {
   (Pager { folder, lock, file, shape, per_page, batch: pages }, index)
 }
 
-fn Pager.pages_for(self, record_count: Size) -> Size { record_count.ceil_div(@per_page) }
+pub fn Pager.pages_for(self, record_count: Size) -> Size { record_count.ceil_div(@per_page) }
 
 fn Pager.fetch(edit self, number: Size) -> Page {
   @pages_read += 1

@@ -1,7 +1,9 @@
 // Records and prices, and how people write them.
 
+const max_price = 999_999_999_999_999_999
+
 // A price in cents.
-pub type Price = Int where 0 <= it < 1_000_000_000_000_000_000
+pub type Price = Int where 0 <= it <= max_price
 
 type Amount = Decimal(2)
 
@@ -9,6 +11,8 @@ pub data Record { id: u64, price: Price, name: Str }
 
 // The prices from `low` to `high`, including both.
 pub data PriceRange { low: Price, high: Price } where low <= high
+
+pub const every_price = PriceRange { low: 0, high: max_price }
 
 pub fn PriceRange.has(self, price: Int) -> Bool { @low <= price <= @high }
 
