@@ -1,4 +1,5 @@
 // Searches and inserts, which drive the index's steps over the pages.
+import ./costs { Cost }
 import ./index { Index, Span, Step }
 import ./pager { Access, NotSaved, Pager }
 import ./record { PriceRange, Record, every_price }
@@ -57,9 +58,7 @@ fn Table.crack(edit self, range: PriceRange, budget: Int) {
 fn Table.can_afford_step(self, budget: Int) -> Bool { @pager.written_after_step(@index) <= budget }
 
 pub data Outcome {
-  found: Int,
-  pages_read: Int,
-  bytes_written: Int,
+  cost: Cost,
   not_saved: NotSaved?,  // A disk that can't be written doesn't stop the answer.
 }
 
@@ -70,9 +69,10 @@ pub fn search<E>(
   budget: Size,
   visit: fn(Record) fails E,
 ) -> Outcome {
-  var opened = open(folder, if budget == 0 { :read_only } else { :read_write })
+  may_write = budget >= costs.entry_bytes
+  var opened = open(folder, if may_write { :read_write } else { :read_only })
   var not_saved: NotSaved? = none
-  opened.crack(range, budget) catch NotSaved(e) { not_saved = e }
+  opened.crack(range, budget - costs.entry_bytes) catch NotSaved(e) { not_saved = e }
 
   var found = 0
   opened.pager.scan(opened.index.span_for(range), range, (_, record) => {
@@ -80,12 +80,18 @@ pub fn search<E>(
     visit(record)
   })
 
-  Outcome {
+  var cost = Cost {
     found,
     pages_read: opened.pager.pages_read,
     bytes_written: opened.pager.bytes_written,
-    not_saved,
   }
+
+  if may_write {
+    cost.bytes_written += costs.entry_bytes
+    costs.add(folder, cost) catch reason { not_saved = not_saved else NotSaved { reason } }
+  }
+
+  Outcome { cost, not_saved }
 }
 
 pub data Misplaced { slot: Size, id: u64 }

@@ -79,8 +79,8 @@ test "the table agrees with a plain list, and searches keep to their budgets" (a
           search("t", PriceRange { low, high }, budget.bytes, found => lines.push(found.line()))
         expected = model.filter(record => low <= record.price <= high)
         expect lines.sorted() == expected.map(record => record.line()).sorted()
-        expect bytes_sent_to_disk() - sent_before == outcome.bytes_written
-        expect outcome.bytes_written <= budget.bytes
+        expect bytes_sent_to_disk() - sent_before == outcome.cost.bytes_written
+        expect outcome.cost.bytes_written <= budget.bytes
       }
     }
 
@@ -90,8 +90,8 @@ test "the table agrees with a plain list, and searches keep to their budgets" (a
 
 test "a repeated search reads only the pages of its answer" {
   create_hundred()
-  expect search_between(40, 47, ample).pages_read >= 25
-  expect search_between(40, 47, ample).pages_read == 2
+  expect search_between(40, 47, ample).cost.pages_read >= 25
+  expect search_between(40, 47, ample).cost.pages_read == 2
 }
 
 test "searches on a small budget share the work, and end with the same boundaries" {
@@ -100,7 +100,7 @@ test "searches on a small budget share the work, and end with the same boundarie
   expect not open("t", :read_only).index.cuts.any(cut => cut.is_boundary())
 
   for _ in 0..40 {
-    expect search_between(40, 47, Budget.one_step.bytes).found == 8
+    expect search_between(40, 47, Budget.one_step.bytes).cost.found == 8
   }
 
   expect open("t", :read_only).index.cuts.map(cut => (cut.price, cut.left, cut.right))
@@ -111,7 +111,7 @@ test "a search on a full or failing disk still answers" {
   create_hundred()
   if each(true, false) { Fs.free_bytes = 0 } else { Disk.syncs_before_failure = each(0..6) }
   outcome = search_between(40, 47, ample)
-  expect outcome.found == 8 and outcome.not_saved is not none
+  expect outcome.cost.found == 8 and outcome.not_saved is not none
 }
 
 test "a check finds a record on the wrong side of a boundary" {

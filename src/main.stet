@@ -2,6 +2,7 @@
 import cli
 import io
 import settings
+import ./costs
 import ./engine
 import ./journal { BatchPages, Shape }
 import ./page { NameBytes }
@@ -15,6 +16,7 @@ type Command =
   | insert(folder: cli.File, file: cli.File?)  // add ID,PRICE,NAME lines, from a file or piped in
   | search(folder: cli.File, low: Bound, high: Bound, Search)  // print the records in a price range
   | pieces(folder: cli.File)  // show the pieces that searches have made
+  | costs(folder: cli.File)  // show the average cost of searches, from the first to the latest
   | check(folder: cli.File)  // verify every page and every boundary
 
 data Create {
@@ -69,15 +71,20 @@ fn search(folder: Path, range: PriceRange, options: Search) {
     budget = options.budget.bytes
     outcome =
       engine.search(folder, range, budget, found => if not options.count { add(found.line()) })
-    if options.count { add("{outcome.found}\n") }
+    if options.count { add("{outcome.cost.found}\n") }
     if outcome.not_saved is some(e) { Log.line("cracker: this search's work wasn't saved: {e}") }
-    io.print_error(report.search_summary(outcome))
+    io.print_error(report.search_summary(outcome.cost))
   })
 }
 
 fn show_pieces(folder: Path) {
   opened = engine.open(folder, :read_only)
   io.with_stdout(add => add(report.pieces(opened.index, opened.page_count())))
+}
+
+fn show_costs(folder: Path) {
+  _opened = engine.open(folder, :read_only)
+  io.with_stdout(add => add(report.history(costs.read_all(folder))))
 }
 
 fn check(folder: Path) {
@@ -96,6 +103,7 @@ fn run(command: Command) {
       search(folder.path(), PriceRange { low: low.price, high: high.price }, options)
     }
     :pieces(folder) => show_pieces(folder.path())
+    :costs(folder) => show_costs(folder.path())
     :check(folder) => check(folder.path())
   }
 }

@@ -80,6 +80,22 @@ test "the pieces show the published boundaries, and a cut that's under way" with
   })
 }
 
+test "the cost of searches is shown to fall" with scenarios {
+  with_table(() => {
+    expect run_command("search t 8 11.99 --budget 27").exit_code == 0
+    expect run_command("costs t").stdout == "no searches yet\n"
+    for _ in 0..5 { expect run_command("search t 8 11.99").exit_code == 0 }
+    expect run_command("costs t").stdout == """
+      searches  found   written  pages read
+             1      4  97.0 KiB          16  ##############################
+             2      4      28 B           1  ##
+           3-4      4      28 B           1  ##
+             5      4      28 B           1  ##
+
+      """
+  })
+}
+
 test "damage is reported, and never read as records" with scenarios {
   with_table(() => {
     expect run_command("check t") == CommandResult { stdout: "ok: 20 records\n" }

@@ -1,7 +1,7 @@
 // What the command shows.
 import printf
 import unicode
-import ./engine { Outcome }
+import ./costs { Cost }
 import ./index { Index, Piece }
 import ./record { price_text }
 
@@ -16,10 +16,42 @@ fn bar(value: Int, largest: Int) -> Text {
   if value == 0 { "" } else { "#".repeat((value * bar_width).ceil_div(largest)) }
 }
 
-pub fn search_summary(outcome: Outcome) -> Text {
-  found = counted(outcome.found, "record")
-  pages = counted(outcome.pages_read, "page")
-  "found {found}, read {pages}, wrote {size_text(outcome.bytes_written)}"
+pub fn search_summary(cost: Cost) -> Text {
+  found = counted(cost.found, "record")
+  "found {found}, read {counted(cost.pages_read, "page")}, wrote {size_text(cost.bytes_written)}"
+}
+
+// Each row averages as many searches as all those before it, so a long history fits on a screen.
+pub fn history(searches: [Cost]) -> Text {
+  var groups = List<(Text, Cost)>(), start = 0
+  while start < searches.size {
+    end = min(max(2 * start, 1), searches.size)
+    label = if end == start + 1 { "{end}" } else { "{start + 1}-{end}" }
+    groups.push((label, average(searches[start..end])))
+    start = end
+  }
+
+  most_read = groups.map(((_, cost)) => cost.pages_read).max() else return "no searches yet\n"
+  var rows: List<List<Text>> = [["searches", "found", "written", "pages read"]]
+  for (label, cost) in groups {
+    rows.push([
+      label,
+      cost.found.with_commas(),
+      size_text(cost.bytes_written),
+      cost.pages_read.with_commas(),
+      bar(cost.pages_read, most_read),
+    ])
+  }
+
+  unicode.format_table(rows, [:right, :right, :right, :right])
+}
+
+fn average(searches: [Cost]) -> Cost {
+  Cost {
+    found: searches.sum(cost => Int(cost.found)) / searches.size,
+    pages_read: searches.sum(cost => Int(cost.pages_read)) / searches.size,
+    bytes_written: searches.sum(cost => Int(cost.bytes_written)) / searches.size,
+  }
 }
 
 pub fn pieces(index: Index, page_count: Size) -> Text {
