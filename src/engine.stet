@@ -25,7 +25,10 @@ fn Table.finish_ripple(edit self) {
 }
 
 // Adds all of the records or none. When it returns they're durable, and searches find them.
-pub fn Table.insert(edit self, records: [Record]) {
+pub fn Table.insert(edit self, take records: List<Record>) {
+  // Records that are bound for the same piece change fewer pages if they travel side by side.
+  if not @index.cuts.is_empty() { records.sort_by_int(record => record.price) }
+
   @finish_ripple()
   @pager.make_room(@index)
   @pager.append(@index.record_count, records)

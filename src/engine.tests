@@ -90,7 +90,7 @@ test "the table agrees with a plain list, and searches keep to their budgets" (a
 
 test "a repeated search reads only the pages of its answer" {
   create_hundred()
-  expect search_between(40, 47, ample).cost.pages_read >= 25
+  expect search_between(40, 47, ample).cost.pages_read == 25
   expect search_between(40, 47, ample).cost.pages_read == 2
 }
 

@@ -87,10 +87,10 @@ test "the cost of searches is shown to fall" with scenarios {
     for _ in 0..5 { expect run_command("search t 8 11.99").exit_code == 0 }
     expect run_command("costs t").stdout == """
       searches  found   written  pages read
-             1      4  97.0 KiB          16  ##############################
-             2      4      28 B           1  ##
-           3-4      4      28 B           1  ##
-             5      4      28 B           1  ##
+             1      4  97.0 KiB           5  ##############################
+             2      4      28 B           1  ######
+           3-4      4      28 B           1  ######
+             5      4      28 B           1  ######
 
       """
   })

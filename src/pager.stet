@@ -9,7 +9,7 @@ import ./journal { Journal, Shape, max_step_pages }
 import ./page { DamagedPage, Page, page_bytes, records_per_page }
 import ./record { Price, PriceRange, Record }
 
-const max_cached_pages = 256
+const max_cached_pages = 4096
 const pages_per_append = 256
 
 pub type Access = read_only | read_write
@@ -77,13 +77,16 @@ fn Pager.fetch(edit self, number: Size) -> Page {
 
 // Lends the newest version of a page.
 fn Pager.with_page<T: Plain, E>(edit self, number: Size, use: fn(Page) -> T fails E) -> T {
-  if @batch.get(number) is some(changed) { return use(changed) }
   if @cache.get(number) is some(cached) { return use(cached) }
-
-  if @cache.size >= max_cached_pages { @cache.clear() }
-  fetched = @fetch(number)
-  @cache[number] = fetched
+  if @batch.get(number) is some(changed) { return use(changed) }
+  @add_to_cache(@fetch(number))
   use(@cache[number])
+}
+
+fn Pager.add_to_cache(edit self, take unchanged: Page) {
+  if @cache.size >= max_cached_pages { @cache.clear() }
+  number = unchanged.number
+  @cache[number] = unchanged
 }
 
 fn Pager.add_to_batch(edit self, number: Size) {
@@ -181,7 +184,7 @@ pub fn Pager.make_room(edit self, index: Index) {
 pub fn Pager.commit(edit self, index: Index) {
   @save_journal(index)
   @write_batch() catch reason { fail NotSaved { reason } }
-  @batch.clear()
+  for _, written in replace(edit @batch, Map()) { @add_to_cache(written) }
 }
 
 // Commits, and leaves a journal with no pages for the next run to write again.
