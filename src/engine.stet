@@ -5,6 +5,7 @@ import ./pager { Access, NotSaved, Pager }
 import ./record { PriceRange, Record, every_price }
 
 pub type Table { pager: Pager, pub readonly index: Index }
+  claim @pager.is_batch_in_limit()
 
 pub fn open(folder: Path, access: Access) -> Table {
   (pages, index) = pager.open(folder, access)
@@ -16,6 +17,10 @@ pub fn Table.max_name_bytes(self) -> Size { @pager.shape.name_bytes }
 pub fn Table.page_count(self) -> Size { @pager.pages_for(@index.record_count) }
 
 fn Table.take_step(edit self, step: Step) {
+  spec estimate = (old @pager).written_after_step(old @index)
+  claim @pager.bytes_written <= estimate
+  claim if succeeds { @pager.written_if_finished(@index) <= estimate }
+
   @pager.make_room(@index)
   @index.take_step(step, edit @pager)
 }
@@ -44,6 +49,8 @@ pub fn Table.settle(edit self) {
 
 // Works toward a boundary at each end of the range, for as long as the budget allows.
 fn Table.crack(edit self, range: PriceRange, budget: Int) {
+  claim @pager.bytes_written <= max(budget, old @pager.bytes_written)
+
   var has_changes = @pager.has_batch()
   for price in [Int(range.low), range.high + 1] {
     if price == 0 { continue }  // Nothing is cheaper.
@@ -72,6 +79,11 @@ pub fn search<E>(
   budget: Size,
   visit: fn(Record) fails E,
 ) -> Outcome {
+  claim if succeeds { result.cost.bytes_written <= budget }
+
+  // These are the writes that are counted.
+  claim never uses files except [files.read, pager.open, Pager.commit, Pager.finish, costs.add]
+
   may_write = budget >= costs.entry_bytes
   var opened = open(folder, if may_write { :read_write } else { :read_only })
   var not_saved: NotSaved? = none

@@ -66,12 +66,15 @@ pub fn decode(bytes: [u8]) -> Journal {
 }
 
 fn read_journal(edit input: Cursor) -> Journal {
+  claim if succeeds { result.pages.size <= result.shape.batch_pages }
+
   name_bytes = NameBytes.of(input.le64()) else fail DamagedJournal {}
   batch_pages = BatchPages.of(input.le64()) else fail DamagedJournal {}
   record_count = read_size(edit input)
   ripple = read_ripple(edit input)
   cut_count = read_size(edit input)
   page_count = read_size(edit input)
+  if page_count > batch_pages { fail DamagedJournal {} }
 
   var cuts = List<Cut>(), pages = Map<Size, Page>()
   for _ in 0..cut_count {

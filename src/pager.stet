@@ -50,6 +50,8 @@ pub fn create(folder: Path, shape: Shape) {
 
 // Waits for other runs. Readers share the table, and a writer has it alone.
 pub fn open(folder: Path, access: Access) -> (Pager, Index) {
+  claim if succeeds { result.0.bytes_written == 0 and result.0.is_batch_in_limit() }
+
   if not io.exists("{folder}/journal") { fail NoTable { folder: folder.display() } }
   lock = io.lock("{folder}/", shared: access is :read_only)
   Journal { shape, index, pages } = journal.decode(io.read("{folder}/journal"))
@@ -173,15 +175,27 @@ fn Pager.write_new_pages(edit self, first_page: Size, records: [Record]) {
 
 pub fn Pager.has_batch(self) -> Bool { @batch.size > 0 }
 
+pub spec fn Pager.is_batch_in_limit(self) -> Bool { @batch.size <= @shape.batch_pages }
+
 fn Pager.is_batch_full(self) -> Bool { @batch.size + max_step_pages > @shape.batch_pages }
 
 // Commits the batch if another step might not fit in it.
 pub fn Pager.make_room(edit self, index: Index) {
+  proved require @is_batch_in_limit()
+
   if @is_batch_full() { @commit(index) }
 }
 
 // Makes the batch and the index durable, together.
 pub fn Pager.commit(edit self, index: Index) {
+  proved require @is_batch_in_limit()
+  claim @bytes_written <= old @bytes_written + commit_bytes(index.cuts.size, old @batch.size)
+  claim if succeeds { @batch.size == 0 } else { identical(@batch, old @batch) }
+
+  // No page is overwritten until the journal is saved, and the batch is kept until they're synced.
+  claim before io.File.write_at(_, _, _) { io.save returned _ and not io.File.sync called }
+  claim if succeeds { io.File.sync returned _ }
+
   @save_journal(index)
   @write_batch() catch reason { fail NotSaved { reason } }
   for _, written in replace(edit @batch, Map()) { @add_to_cache(written) }
@@ -189,6 +203,9 @@ pub fn Pager.commit(edit self, index: Index) {
 
 // Commits, and leaves a journal with no pages for the next run to write again.
 pub fn Pager.finish(edit self, index: Index) {
+  proved require @is_batch_in_limit()
+  claim @bytes_written <= (old self).written_if_finished(index)
+
   if @has_batch() { @commit(index) }
   @save_journal(index)
 }
@@ -202,12 +219,12 @@ fn finish_bytes(cut_count: Size, page_count: Size) -> Int {
 }
 
 // The most that `bytes_written` can be after `finish`.
-pub fn Pager.written_if_finished(self, index: Index) -> Int {
+pub fn Pager.written_if_finished(self, index: Index) -> i128 {
   @bytes_written + finish_bytes(index.cuts.size, @batch.size)
 }
 
 // The most that it can be after `make_room`, a step, which may add a cut, and `finish`.
-pub fn Pager.written_after_step(self, index: Index) -> Int {
+pub fn Pager.written_after_step(self, index: Index) -> i128 {
   cut_count = index.cuts.size
   @bytes_written
     + if @is_batch_full() {
@@ -218,12 +235,17 @@ pub fn Pager.written_after_step(self, index: Index) -> Int {
 }
 
 fn Pager.save_journal(edit self, index: Index) {
+  // No journal has more pages than the table's limit.
+  proved require @is_batch_in_limit()
+
   bytes = journal.encode(@shape, index, @batch)
   @bytes_written += bytes.size
   io.save("{@folder}/journal", bytes) catch reason { fail NotSaved { reason } }
 }
 
 fn Pager.write_batch(edit self) {
+  claim @bytes_written <= old @bytes_written + @batch.size * page_bytes
+
   var bytes = List<u8>()
   for number in @batch.keys() {
     bytes.clear()
