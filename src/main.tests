@@ -1,26 +1,24 @@
 // These tests run the real main on a simulated machine.
 import server/scenarios {
-  CommandResult, check_all_or_nothing, check_concurrent, read_file_bytes, run_command, write_file,
+  CommandResult, check_all_or_nothing, check_concurrent, power_loss, read_file_bytes, run_command,
+  write_file,
 }
 
 // A record for each whole price from 0 to 19, out of order.
 fn twenty_lines() -> Text {
-  List.filled_by(20, id => "{id},{(id * 7 + 13) % 20},item\n").join("")
+  List.filled_by(20, id => "{id},{(id * 7 + 13) % 20}.00,item\n").join("")
 }
 
-// Runs a scene with those in table t, at four records to a page and four pages to a batch.
+const more_lines = "20,1.50,a\n21,9.50,b\n22,30.00,c\n"
+
+// Runs a scene with the twenty in table t, at four records to a page and four pages to a batch.
 fn with_table(scene: fn()) {
-  scenarios.run(
-    main,
-    autostart: false,
-    files: [("more", "20,1.50,a\n21,9.50,b\n22,30,c\n")],
-    () => {
-      expect run_command("create t --name-bytes 1000 --batch-pages 4") == CommandResult {}
-      expect run_command("insert t", input: twenty_lines())
-        == CommandResult { stdout: "inserted 20 records\n" }
-      scene()
-    },
-  )
+  scenarios.run(main, autostart: false, files: [("more", more_lines)], () => {
+    expect run_command("create t --name-bytes 1000 --batch-pages 4") == CommandResult {}
+    expect run_command("insert t", input: twenty_lines())
+      == CommandResult { stdout: "inserted 20 records\n" }
+    scene()
+  })
 }
 
 fn refusal(exit_code: Int, message: Str) -> CommandResult {
@@ -119,6 +117,53 @@ test "whatever fails, an insert adds all of its records or none" with scenarios 
   with_table(() => {
     expect run_command("search t 6 12").exit_code == 0
     check_all_or_nothing("insert t more", reads: counts)
+  })
+}
+
+fn expect_records(lines: Str) {
+  expect run_command("check t").exit_code == 0
+  expect run_command("search t 0 99 --budget 0").stdout.lines().sorted() == lines.lines().sorted()
+}
+
+test "whatever fails in a search, the boundaries are true and every record is kept" with scenarios {
+  with_table(() => {
+    answers = simulate(() => [
+      run_command("search t 6 12 --count"),
+      run_command("search t 9 15 --count --budget 40K"),
+    ])
+    for answer in answers {
+      if answer.exit_code == 0 { expect answer.stdout == "7\n" }
+    }
+
+    expect_records(twenty_lines())
+
+    // The next search builds on whatever was left, and that has to last too.
+    expect run_command("search t 2 17 --count").stdout == "16\n"
+    power_loss()
+    expect_records(twenty_lines())
+  })
+}
+
+test "a search keeps to its budget when it finds a killed run's batch" with scenarios {
+  with_table(() => {
+    _ = simulate(only: [:crash], () => run_command("search t 6 12"))
+    before = (read_file_bytes("t/records"), read_file_bytes("t/journal"))
+    expect run_command("search t 6 12 --count --budget 4K").stdout == "7\n"
+    expect (read_file_bytes("t/records"), read_file_bytes("t/journal")) == before
+  })
+}
+
+test "a ripple that's cut short is finished by the next search or insert" with scenarios {
+  with_table(() => {
+    expect run_command("search t 6 12").exit_code == 0
+    inserted = simulate(() => run_command("insert t more"))
+    is_added = run_command("check t").stdout == "ok: 23 records\n"
+    expect is_added or inserted.exit_code != 0
+
+    expect run_command(each("search t 6 12", "insert t")).exit_code == 0
+    power_loss()
+    expect not run_command("pieces t").stdout.contains("on their way")
+    expect_records(if is_added { twenty_lines() + more_lines } else { twenty_lines() })
   })
 }
 

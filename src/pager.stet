@@ -54,6 +54,11 @@ pub fn open(folder: Path, access: Access) -> (Pager, Index) {
 
   if not io.exists("{folder}/journal") { fail NoTable { folder: folder.display() } }
   lock = io.lock("{folder}/", shared: access is :read_only)
+
+  // A killed run may have replaced the journal without syncing its name, and a power cut would then
+  // take back what this run shows. No commit relies on this, so a failing disk can still be read.
+  io.sync(folder) catch _ {}
+
   Journal { shape, index, pages } = journal.decode(io.read("{folder}/journal"))
   file = match access {
     :read_only => io.open("{folder}/records")
