@@ -29,6 +29,15 @@ fn Table.finish_ripple(edit self) {
   while @index.allows(:ripple) { @take_step(:ripple) }
 }
 
+// The disk failed, perhaps after the journal had been replaced.
+pub data Unconfirmed { cause: NotSaved }
+
+Unconfirmed is Shown {
+  fn text(self) -> LogLine {
+    "the records may be in, so count them before you retry: {@cause}"
+  }
+}
+
 // Adds all of the records or none. When it returns they're durable, and searches find them.
 pub fn Table.insert(edit self, take records: List<Record>) {
   // Records that are bound for the same piece change fewer pages if they travel side by side.
@@ -38,7 +47,12 @@ pub fn Table.insert(edit self, take records: List<Record>) {
   @pager.make_room(@index)
   @pager.append(@index.record_count, records)
   @index.admit(records.size)
-  @pager.commit(@index)
+
+  // The journal alone decides it, so nothing else here can fail once the records are in.
+  @pager.save_journal(@index) catch e {
+    if e.error.reason is :other { fail Unconfirmed { cause: e } }
+    fail e
+  }
 }
 
 // Ripples the inserted records into their pieces. If it's cut short, later runs go on with it.
@@ -103,7 +117,7 @@ pub fn search<E>(
 
   if may_write {
     cost.bytes_written += costs.entry_bytes
-    costs.add(folder, cost) catch reason { not_saved = not_saved else NotSaved { reason } }
+    costs.add(folder, cost) catch error { not_saved = not_saved else NotSaved { error } }
   }
 
   Outcome { cost, not_saved }

@@ -159,6 +159,7 @@ test "a ripple that's cut short is finished by the next search or insert" with s
     inserted = simulate(() => run_command("insert t more"))
     is_added = run_command("check t").stdout == "ok: 23 records\n"
     expect is_added or inserted.exit_code != 0
+    if is_added and inserted.exit_code == 1 { expect inserted.stderr.contains("may be in") }
 
     expect run_command(each("search t 6 12", "insert t")).exit_code == 0
     power_loss()

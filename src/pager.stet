@@ -21,10 +21,10 @@ NoTable is Shown {
 }
 
 // A commit failed. The batch is kept, so the records can still be read.
-pub data NotSaved { reason: io.Error }
+pub data NotSaved { error: io.Error }
 
 NotSaved is Shown {
-  fn text(self) -> LogLine { "{@reason}" }
+  fn text(self) -> LogLine { "{@error}" }
 }
 
 pub type Pager {
@@ -191,7 +191,7 @@ pub fn Pager.make_room(edit self, index: Index) {
   if @is_batch_full() { @commit(index) }
 }
 
-// Makes the batch and the index durable, together.
+// Journals the batch, writes it in place, and starts an empty one.
 pub fn Pager.commit(edit self, index: Index) {
   proved require @is_batch_in_limit()
   claim @bytes_written <= old @bytes_written + commit_bytes(index.cuts.size, old @batch.size)
@@ -202,7 +202,7 @@ pub fn Pager.commit(edit self, index: Index) {
   claim if succeeds { io.File.sync returned _ }
 
   @save_journal(index)
-  @write_batch() catch reason { fail NotSaved { reason } }
+  @write_batch() catch error { fail NotSaved { error } }
   for _, written in replace(edit @batch, Map()) { @add_to_cache(written) }
 }
 
@@ -239,13 +239,14 @@ pub fn Pager.written_after_step(self, index: Index) -> i128 {
     }
 }
 
-fn Pager.save_journal(edit self, index: Index) {
+// Makes the batch and the index durable, together.
+pub fn Pager.save_journal(edit self, index: Index) {
   // No journal has more pages than the table's limit.
   proved require @is_batch_in_limit()
 
   bytes = journal.encode(@shape, index, @batch)
   @bytes_written += bytes.size
-  io.save("{@folder}/journal", bytes) catch reason { fail NotSaved { reason } }
+  io.save("{@folder}/journal", bytes) catch error { fail NotSaved { error } }
 }
 
 fn Pager.write_batch(edit self) {
