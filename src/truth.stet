@@ -64,11 +64,27 @@ pub fn append(edit index: Index, edit row: Row, items: [Item]) {
   index.admit(items.size)
 }
 
+spec fn is_progress(step: Step, before: Index, after: Index) -> Bool {
+  match step {
+    :begin_cut(at, price) => after.cuts.get(at) is some(cut) and cut.price == price
+    :narrow_cut(at) => before.cuts.get(at) is some(was)
+      and after.cuts.get(at) is some(now)
+      and now.right - now.left < was.right - was.left
+    :ripple => if before.ripple is some(was) and after.ripple is some(now) {
+      now.cut_at < was.cut_at
+        or (now.cut_at == was.cut_at and now.waiting.size() < was.waiting.size())
+    }
+  }
+}
+
 // Any step keeps the index true, and neither loses nor duplicates a record.
 pub fn take_step(edit index: Index, step: Step, edit row: Row) {
   proved require is_true_of(index, row.items) and index.allows(step)
   claim is_true_of(index, row.items)
   claim is_permutation(row.items, old row.items)
+
+  // It also brings its cut or its ripple nearer to its end.
+  claim is_progress(step, old index, index)
 
   index.take_step(step, edit row)
 }
