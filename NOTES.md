@@ -14,3 +14,25 @@
 4. A search returns every record in its range, once, and no other, whatever its budget.
 5. An insert adds all of its records or none, and once it's reported it survives a power cut.
 6. No journaled batch has more pages than the table's limit.
+
+## Other rules that a user would notice
+- A price has at most two decimal places, and is from 0 to 9999999999999999.99. An id fits in 64
+  unsigned bits.
+- A name is all that follows the second comma, with no quoting. It's UTF-8, has no control
+  characters, and may be empty. Blank lines are skipped, and there's no header line.
+- A piece with no more than a page of records isn't split, and no boundary is made at 0.
+- A piece has one split under way at a time. A search finishes that before it starts its own.
+- A changed page costs a budget twice, once in the journal and once in place. A search only takes a
+  step that it could pay for at its worst, so under 25K plus twice the index it rearranges nothing.
+- The batch or ripple that a killed run leaves is finished by the next insert, or by searches from
+  their budgets. A search that can't afford that batch rearranges nothing, and still answers.
+- A search whose writes fail still answers, warns, and exits with 0. So does an insert whose
+  records are saved but whose ripple fails.
+- An insert that's killed, or that says its records "may be in", has added all of them or none.
+  Count them before you retry.
+- Logging a search's cost takes 28 bytes of its budget, and a search with less isn't logged. A power
+  cut may lose the latest entries. Removing the file `costs` starts the history again.
+- "Pages read" counts reads of `records`, and not of the index.
+- Commands wait for each other, except that read-only ones share the table. A search holds the table
+  until its output has been taken, so a slow reader delays writers.
+- A search that meets a damaged page exits with 1, and what it has printed is incomplete.
