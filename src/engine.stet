@@ -2,10 +2,11 @@
 import ./costs { Cost }
 import ./index { Index, Span, Step }
 import ./pager { Access, NotSaved, Pager }
+import ./partition
 import ./record { PriceRange, Record, every_price }
 
 pub type Table { pager: Pager, pub readonly index: Index }
-  claim @pager.is_batch_in_limit()
+  tested claim @pager.is_batch_in_limit()
 
 pub fn open(folder: Path, access: Access) -> Table {
   (pages, index) = pager.open(folder, access)
@@ -16,17 +17,25 @@ pub fn Table.max_name_bytes(self) -> Size { @pager.shape.name_bytes }
 
 pub fn Table.page_count(self) -> Size { @pager.pages_for(@index.record_count) }
 
-fn Table.take_step(edit self, step: Step) {
-  spec estimate = (old @pager).written_after_step(old @index)
-  claim @pager.bytes_written <= estimate
-  claim if succeeds { @pager.written_if_finished(@index) <= estimate }
+const no_budget = Int.max_value()
+
+// A cut takes as many of its steps at once as the batch and the budget have room for.
+fn Table.take_step(edit self, step: Step, budget: Int) {
+  require @can_afford_step(budget)
+  tested claim @pager.bytes_written <= budget
+  tested claim if succeeds { @pager.written_if_finished(@index) <= budget }
 
   @pager.make_room(@index)
-  @index.take_step(step, edit @pager)
+  if step is :narrow_cut(at) {
+    room = @pager.room_within(budget, @index)
+    @index.cuts[at] = partition.narrowed(@index.cuts[at], edit @pager, room)
+  } else {
+    @index.take_step(step, edit @pager)
+  }
 }
 
 fn Table.finish_ripple(edit self) {
-  while @index.allows(:ripple) { @take_step(:ripple) }
+  while @index.allows(:ripple) { @take_step(:ripple, no_budget) }
 }
 
 // The disk failed, perhaps after the journal had been replaced.
@@ -63,14 +72,13 @@ pub fn Table.settle(edit self) {
 
 // Works toward a boundary at each end of the range, for as long as the budget allows.
 fn Table.crack(edit self, range: PriceRange, budget: Int) {
-  claim @pager.bytes_written <= max(budget, old @pager.bytes_written)
+  tested claim @pager.bytes_written <= max(budget, old @pager.bytes_written)
 
   var has_changes = @pager.has_batch()
   for price in [Int(range.low), range.high + 1] {
     if price == 0 { continue }  // Nothing is cheaper.
     while @index.step_toward(price, @pager.per_page) is some(step) and @can_afford_step(budget) {
-      // A step is repeated for as long as it applies, since choosing it costs more than taking it.
-      while @index.allows(step) and @can_afford_step(budget) { @take_step(step) }
+      @take_step(step, budget)
       has_changes = true
     }
   }
@@ -93,7 +101,7 @@ pub fn search<E>(
   budget: Size,
   visit: fn(Record) fails E,
 ) -> Outcome {
-  claim if succeeds { result.cost.bytes_written <= budget }
+  tested claim if succeeds { result.cost.bytes_written <= budget }
 
   // These are the writes that are counted.
   claim never uses files except [files.read, pager.open, Pager.commit, Pager.finish, costs.add]

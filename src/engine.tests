@@ -1,6 +1,7 @@
 import system { FakeDisk }
 import ./journal { Shape }
 import ./record { Price }
+import ./truth { Item, Row }
 
 with Fs, Disk, FileInfo, FileControl = FakeDisk.new()
 
@@ -88,9 +89,29 @@ test "the table agrees with a plain list, and searches keep to their budgets" (a
   }
 }
 
+type Prices = List<SmallPrice> where it.size <= 80
+
+test "cuts of whole batches end where cuts of single records do" (prices: Prices, bounds: Prices) {
+  pager.create("t", Shape { name_bytes: 1000, batch_pages: each(3, 8) })
+  var opened = open("t", :read_write)
+  opened.insert(numbered(prices.map(price => Int(price))))
+  var row = Row { items: prices.map(price => Item { id: 0, price }) }, plain = copy opened.index
+  for bound in bounds.first_items(4) {
+    opened.crack(PriceRange { low: bound, high: bound }, ample)
+    for price in [Int(bound), bound + 1] {
+      while price > 0 and plain.step_toward(price, 4) is some(step) {
+        plain.take_step(step, edit row)
+      }
+    }
+
+    expect opened.index == plain
+    opened.check()
+  }
+}
+
 test "a repeated search reads only the pages of its answer" {
   create_hundred()
-  expect search_between(40, 47, ample).cost.pages_read == 25
+  expect search_between(40, 47, ample).cost.pages_read == 48
   expect search_between(40, 47, ample).cost.pages_read == 2
 }
 

@@ -4,8 +4,9 @@
 // Each number takes 8 bytes, so that a search knows what a journal will cost before it makes one.
 import crc
 import cursor { Cursor }
+import ./batch { Batch }
 import ./index { Cut, Index, Ripple, Span }
-import ./page { NameBytes, Page, page_bytes }
+import ./page { NameBytes, page_bytes }
 
 // A batch needs room for one step, which changes up to three pages.
 pub const max_step_pages = 3
@@ -14,7 +15,7 @@ pub type BatchPages = Int where it >= max_step_pages
 // What's chosen when a table is created.
 pub data Shape { name_bytes: NameBytes, batch_pages: BatchPages }
 
-pub data Journal { shape: Shape, index: Index, pages: Map<Size, Page> }
+pub data Journal { shape: Shape, index: Index, pages: Batch }
 
 pub data DamagedJournal {}
 
@@ -28,17 +29,17 @@ pub fn encoded_size(cut_count: Size, page_count: Size) -> Int {
   magic.size + 10 * 8 + cut_count * 3 * 8 + page_count * (8 + page_bytes) + 4
 }
 
-pub fn encode(shape: Shape, index: Index, pages: Map<Size, Page>) -> List<u8> {
-  claim result.size == encoded_size(index.cuts.size, pages.size)
+pub fn encode(shape: Shape, index: Index, pages: Batch) -> List<u8> {
+  tested claim result.size == encoded_size(index.cuts.size, pages.size())
 
   var out = copy magic.bytes
   put_numbers(edit out, [shape.name_bytes, shape.batch_pages, index.record_count])
   put_numbers(edit out, ripple_numbers(index.ripple))
-  put_numbers(edit out, [index.cuts.size, pages.size])
+  put_numbers(edit out, [index.cuts.size, pages.size()])
   for cut in index.cuts { put_numbers(edit out, [cut.price, cut.left, cut.right]) }
-  for number, page in pages {
+  for number, offset in pages.offsets {
     put_numbers(edit out, [number])
-    page.encode_to(edit out)
+    out.extend(pages.bytes[offset..offset + page_bytes])
   }
 
   out.put_le32(crc.crc32c(0, out))
@@ -51,7 +52,7 @@ fn ripple_numbers(under_way: Ripple?) -> [Int; 5] {
 }
 
 fn put_numbers(edit out: List<u8>, numbers: [Int]) {
-  claim out.size == old out.size + 8 * numbers.size
+  tested claim out.size == old out.size + 8 * numbers.size
 
   for number in numbers { out.put_le_i64(number) }
 }
@@ -66,7 +67,7 @@ pub fn decode(bytes: [u8]) -> Journal {
 }
 
 fn read_journal(edit input: Cursor) -> Journal {
-  claim if succeeds { result.pages.size <= result.shape.batch_pages }
+  tested claim if succeeds { result.pages.size() <= result.shape.batch_pages }
 
   name_bytes = NameBytes.of(input.le64()) else fail DamagedJournal {}
   batch_pages = BatchPages.of(input.le64()) else fail DamagedJournal {}
@@ -76,7 +77,7 @@ fn read_journal(edit input: Cursor) -> Journal {
   page_count = read_size(edit input)
   if page_count > batch_pages { fail DamagedJournal {} }
 
-  var cuts = List<Cut>(), pages = Map<Size, Page>()
+  var cuts = List<Cut>(), pages = Batch()
   for _ in 0..cut_count {
     price = Int.of(input.le64()) else fail DamagedJournal {}
     cuts.push(Cut { price, left: read_size(edit input), right: read_size(edit input) })
@@ -84,7 +85,9 @@ fn read_journal(edit input: Cursor) -> Journal {
 
   for _ in 0..page_count {
     number = read_size(edit input)
-    pages[number] = Page.decode(number, name_bytes, input.bytes(page_bytes))
+    bytes = input.bytes(page_bytes)
+    page.verify(number, bytes)
+    _ = pages.add(number, (edit room) => room.copy_from(bytes))
   }
 
   Journal {

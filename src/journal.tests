@@ -10,10 +10,15 @@ fn sample_index() -> Index {
   }
 }
 
-fn sample_pages() -> Map<Size, Page> {
-  var page = Page.empty(1, 46), pages = Map<Size, Page>()
-  page.put_record(5, Record { id: 7, price: 250, name: "tea" })
-  pages[1] = page
+fn sample_pages() -> Batch {
+  var pages = Batch()
+  _ = pages.add(1, (edit bytes) => page.put_record(edit bytes, Record {
+    id: 7,
+    price: 250,
+    name: "tea",
+  }))
+
+  pages.seal()
   pages
 }
 
@@ -38,5 +43,5 @@ test "an impossible index is refused, even with the right checksum" {
     else => index.cuts.truncate(1)
   }
 
-  expect decode(encode(shape, index, Map())) fails DamagedJournal {}
+  expect decode(encode(shape, index, Batch())) fails DamagedJournal {}
 }

@@ -66,13 +66,13 @@ test "mistakes are refused, and change nothing" with scenarios {
 
 test "the pieces show the published boundaries, and a cut that's under way" with scenarios {
   with_table(() => {
-    expect run_command("search t 0 3.99").exit_code == 0
+    expect run_command("search t 0 1.99").exit_code == 0
     expect run_command("search t 12 99 --budget 26K").exit_code == 0
     expect run_command("pieces t").stdout == """
       20 records on 5 pages, in 2 pieces
       from    to  first slot  records
-      0.00  3.99           0        4  ########
-      4.00    up           4       16  ############################## (splitting at 12.00, 12% done)
+      0.00  1.99           0        2  ####
+      2.00    up           2       18  ############################## (splitting at 12.00, 72% done)
 
       """
   })
@@ -85,10 +85,10 @@ test "the cost of searches is shown to fall" with scenarios {
     for _ in 0..5 { expect run_command("search t 8 11.99").exit_code == 0 }
     expect run_command("costs t").stdout == """
       searches  found   written  pages read
-             1      4  97.0 KiB           5  ##############################
-             2      4      28 B           1  ######
-           3-4      4      28 B           1  ######
-             5      4      28 B           1  ######
+             1      4  64.6 KiB          10  ##############################
+             2      4      28 B           1  ###
+           3-4      4      28 B           1  ###
+             5      4      28 B           1  ###
 
       """
   })

@@ -4,13 +4,15 @@
 // run finds in the journal become the start of its own batch. So there's no separate recovery, a
 // reader needn't write, and a search pays for them from its budget like any other pages.
 import io
+import ./batch { Batch }
 import ./index { Index, Slots, Span }
 import ./journal { Journal, Shape, max_step_pages }
-import ./page { DamagedPage, Page, page_bytes, records_per_page }
+import ./page { DamagedPage, Page, page_bytes, records_per_page, slot_bytes }
 import ./record { Price, PriceRange, Record }
+import ./sorting
 
-const max_cached_pages = 4096
-const pages_per_append = 256
+// Neighboring pages are read and written this many at a time.
+const pages_per_call = 16
 
 pub type Access = read_only | read_write
 
@@ -33,8 +35,8 @@ pub type Pager {
   file: io.File,
   pub readonly shape: Shape,
   pub readonly per_page: Size,
-  batch: Map<Size, Page>,          // pages that may be newer than the file's
-  cache: Map<Size, Page> = Map(),  // some of the others
+  batch: Batch,           // pages that may be newer than the file's
+  buffer: List<u8> = [],  // pages on their way to or from the file
   pub readonly pages_read: Int = 0,
   pub readonly bytes_written: Int = 0,  // including those of a write that failed
 }
@@ -45,12 +47,12 @@ pub fn create(folder: Path, shape: Shape) {
   _lock = io.lock("{folder}/")
   file = io.open_to_write("{folder}/records")
   if file.size() > 0 { fail file.error(:exists) }
-  io.save_new("{folder}/journal", journal.encode(shape, Index {}, Map()))
+  io.save_new("{folder}/journal", journal.encode(shape, Index {}, Batch()))
 }
 
 // Waits for other runs. Readers share the table, and a writer has it alone.
 pub fn open(folder: Path, access: Access) -> (Pager, Index) {
-  claim if succeeds { result.0.bytes_written == 0 and result.0.is_batch_in_limit() }
+  tested claim if succeeds { result.0.bytes_written == 0 and result.0.is_batch_in_limit() }
 
   if not io.exists("{folder}/journal") { fail NoTable { folder: folder.display() } }
   lock = io.lock("{folder}/", shared: access is :read_only)
@@ -76,68 +78,108 @@ pub fn open(folder: Path, access: Access) -> (Pager, Index) {
 
 pub fn Pager.pages_for(self, record_count: Size) -> Size { record_count.ceil_div(@per_page) }
 
-fn Pager.fetch(edit self, number: Size) -> Page {
-  @pages_read += 1
-  bytes = @file.read_exact(number * page_bytes, page_bytes) else fail DamagedPage { number }
-  Page.decode(number, @shape.name_bytes, bytes)
+// Fills the buffer with the newest version of these pages.
+fn Pager.load(edit self, first: Size, count: Size) {
+  @buffer.grow_to(count * page_bytes, 0)
+  size = @file.read_at(first * page_bytes, edit @buffer[..count * page_bytes])
+  for at in 0..count {
+    number = first + at
+    if @batch.get(number) is some(changed) {
+      @buffer.chunk(at, page_bytes).copy_from(changed)
+    } else {
+      @pages_read += 1
+      if size < (at + 1) * page_bytes { fail DamagedPage { number } }
+      page.verify(number, @buffer.chunk(at, page_bytes))
+    }
+  }
 }
 
-// Lends the newest version of a page.
-fn Pager.with_page<T: Plain, E>(edit self, number: Size, use: fn(Page) -> T fails E) -> T {
-  if @cache.get(number) is some(cached) { return use(cached) }
-  if @batch.get(number) is some(changed) { return use(changed) }
-  @add_to_cache(@fetch(number))
-  use(@cache[number])
+// Puts a slot's page in the batch, and returns the slot's offset there.
+fn Pager.hold(edit self, slot: Size) -> Size {
+  number = slot / @per_page
+  offset = @batch.offsets.get(number) else @batch.add(number, (edit room) => {
+    @pages_read += 1
+    size = @file.read_at(number * page_bytes, edit room)
+    page.verify(number, room[..size])
+  })
+
+  offset + slot % @per_page * slot_bytes(@shape.name_bytes)
 }
 
-fn Pager.add_to_cache(edit self, take unchanged: Page) {
-  if @cache.size >= max_cached_pages { @cache.clear() }
-  number = unchanged.number
-  @cache[number] = unchanged
+fn Pager.held_page(self, slot: Size) -> Page {
+  number = slot / @per_page
+  bytes = @batch.get(number) else panic("the page has to be held first")
+  Page { number, name_bytes: @shape.name_bytes, bytes }
 }
 
-fn Pager.add_to_batch(edit self, number: Size) {
-  if @batch.has(number) { return }
-  unchanged = @cache.swap_remove(number) else @fetch(number)
-  @batch[number] = unchanged
+pub fn Pager.batch_size(self) -> Size { @batch.size() }
+
+// Drops the latest pages from the batch. They mustn't have changed.
+pub fn Pager.release_from(edit self, batch_size: Size) { @batch.truncate(batch_size) }
+
+// How many of these slots, which are on one page, have a cheaper record. It holds the page.
+pub fn Pager.count_cheaper(edit self, slots: Span, price: Int) -> Size {
+  _ = @hold(slots.start)
+  first = slots.start % @per_page
+  current = @held_page(slots.start)
+  var count = 0
+  for place in first..first + slots.size() { count += Int(current.price_at(place) < price) }
+  count
+}
+
+// Sorts the records of these stretches among their slots, and says whether any moved. Each stretch
+// is on one page of the batch.
+pub fn Pager.sort(edit self, stretches: [Span]) -> Bool {
+  width = slot_bytes(@shape.name_bytes)
+  count = stretches.sum(slots => slots.size())
+  var offsets = List<Int>(), prices = List<Int>()
+  offsets.reserve_exact(count)
+  prices.reserve_exact(count)
+  for slots in stretches {
+    (first, offset) = (slots.start % @per_page, @hold(slots.start))
+    current = @held_page(slots.start)
+    for at in 0..slots.size() {
+      offsets.push(offset + at * width)
+      prices.push(current.price_at(first + at))
+    }
+  }
+
+  if prices.is_sorted() { return false }
+  sorting.rearrange(edit @batch.bytes, offsets, width, sorting.order_of(prices))
+  true
 }
 
 pub Pager is Slots {
   fn price_at(edit self, slot: Size) -> Price fails io.Error | DamagedPage {
-    (number, place) = (slot / @per_page, slot % @per_page)
-    @with_page(number, current => current.price_at(place))
+    _ = @hold(slot)
+    @held_page(slot).price_at(slot % @per_page)
   }
 
   fn swap(edit self, first: Size, second: Size) fails io.Error | DamagedPage {
-    (first_page, first_place) = (first / @per_page, first % @per_page)
-    (second_page, second_place) = (second / @per_page, second % @per_page)
-    @add_to_batch(first_page)
-    @add_to_batch(second_page)
-
-    first_bytes = copy @batch[first_page].bytes_at(first_place)
-    second_bytes = copy @batch[second_page].bytes_at(second_place)
-    @batch[first_page].put_bytes(first_place, second_bytes)
-    @batch[second_page].put_bytes(second_place, first_bytes)
+    (first_offset, second_offset) = (@hold(first), @hold(second))
+    for at in 0..slot_bytes(@shape.name_bytes) {
+      @batch.bytes.swap(first_offset + at, second_offset + at)
+    }
   }
 }
 
 // Passes on each record in these slots whose price is in the range, with its slot.
 pub fn Pager.scan<E>(edit self, span: Span, range: PriceRange, visit: fn(Size, Record) fails E) {
-  var slot = span.start
-  while slot < span.end {
-    number = slot / @per_page
-    page_start = number * @per_page
-    end = min(span.end, page_start + @per_page)
-    @with_page(
-      number,
-      current => for place in slot - page_start..end - page_start {
+  if span.size() == 0 { return }
+  end = @pages_for(span.end)
+  for first in span.start / @per_page..end by pages_per_call {
+    count = min(pages_per_call, end - first)
+    @load(first, count)
+    for at in 0..count {
+      bytes = @buffer.chunk(at, page_bytes)
+      current = Page { number: first + at, name_bytes: @shape.name_bytes, bytes }
+      page_start = current.number * @per_page
+      for place in max(span.start - page_start, 0)..min(span.end - page_start, @per_page) {
         if range.has(current.price_at(place)) {
           visit(page_start + place, current.record_at(place))
         }
-      },
-    )
-
-    slot = end
+      }
+    }
   }
 }
 
@@ -147,8 +189,8 @@ pub fn Pager.append(edit self, record_count: Size, records: [Record]) {
   page_count = @pages_for(record_count)
   on_last_page = records.first_items(page_count * @per_page - record_count)
   for at, record in on_last_page {
-    @add_to_batch(page_count - 1)
-    @batch[page_count - 1].put_record(record_count % @per_page + at, record)
+    offset = @hold(record_count + at)
+    page.put_record(edit @batch.bytes[offset..offset + slot_bytes(@shape.name_bytes)], record)
   }
 
   if on_last_page.size == records.size { return }
@@ -162,13 +204,17 @@ pub fn Pager.append(edit self, record_count: Size, records: [Record]) {
 
 fn Pager.write_new_pages(edit self, first_page: Size, records: [Record]) {
   var number = first_page, bytes = List<u8>()
-  for run in records.chunks(pages_per_append * @per_page) {
+  for run in records.chunks(pages_per_call * @per_page) {
     start = number
     bytes.clear()
     for page_records in run.chunks(@per_page) {
-      var new_page = Page.empty(number, @shape.name_bytes)
-      for place, record in page_records { new_page.put_record(place, record) }
-      new_page.encode_to(edit bytes)
+      offset = bytes.size
+      bytes.grow_by(page_bytes, 0)
+      for place, record in page_records {
+        page.put_record(edit bytes[offset..].chunk(place, slot_bytes(@shape.name_bytes)), record)
+      }
+
+      page.seal(number, edit bytes[offset..])
       number += 1
     }
 
@@ -178,11 +224,11 @@ fn Pager.write_new_pages(edit self, first_page: Size, records: [Record]) {
   @file.sync()
 }
 
-pub fn Pager.has_batch(self) -> Bool { @batch.size > 0 }
+pub fn Pager.has_batch(self) -> Bool { @batch.size() > 0 }
 
-pub spec fn Pager.is_batch_in_limit(self) -> Bool { @batch.size <= @shape.batch_pages }
+pub spec fn Pager.is_batch_in_limit(self) -> Bool { @batch.size() <= @shape.batch_pages }
 
-fn Pager.is_batch_full(self) -> Bool { @batch.size + max_step_pages > @shape.batch_pages }
+fn Pager.is_batch_full(self) -> Bool { @batch.size() + max_step_pages > @shape.batch_pages }
 
 // Commits the batch if another step might not fit in it.
 pub fn Pager.make_room(edit self, index: Index) {
@@ -194,22 +240,23 @@ pub fn Pager.make_room(edit self, index: Index) {
 // Journals the batch, writes it in place, and starts an empty one.
 pub fn Pager.commit(edit self, index: Index) {
   proved require @is_batch_in_limit()
-  claim @bytes_written <= old @bytes_written + commit_bytes(index.cuts.size, old @batch.size)
-  claim if succeeds { @batch.size == 0 } else { identical(@batch, old @batch) }
+  tested claim @bytes_written
+    <= old @bytes_written + commit_bytes(index.cuts.size, old @batch.size())
+  tested claim if succeeds { @batch.size() == 0 } else { @batch.size() == old @batch.size() }
 
   // No page is overwritten until the journal is saved, and the batch is kept until they're synced.
-  claim before io.File.write_at(_, _, _) { io.save returned _ and not io.File.sync called }
-  claim if succeeds { io.File.sync returned _ }
+  tested claim before io.File.write_at(_, _, _) { io.save returned _ and not io.File.sync called }
+  tested claim if succeeds { io.File.sync returned _ }
 
   @save_journal(index)
   @write_batch() catch error { fail NotSaved { error } }
-  for _, written in replace(edit @batch, Map()) { @add_to_cache(written) }
+  @batch.clear()
 }
 
 // Commits, and leaves a journal with no pages for the next run to write again.
 pub fn Pager.finish(edit self, index: Index) {
   proved require @is_batch_in_limit()
-  claim @bytes_written <= (old self).written_if_finished(index)
+  tested claim @bytes_written <= (old self).written_if_finished(index)
 
   if @has_batch() { @commit(index) }
   @save_journal(index)
@@ -225,7 +272,7 @@ fn finish_bytes(cut_count: Size, page_count: Size) -> Int {
 
 // The most that `bytes_written` can be after `finish`.
 pub fn Pager.written_if_finished(self, index: Index) -> i128 {
-  @bytes_written + finish_bytes(index.cuts.size, @batch.size)
+  @bytes_written + finish_bytes(index.cuts.size, @batch.size())
 }
 
 // The most that it can be after `make_room`, a step, which may add a cut, and `finish`.
@@ -233,10 +280,16 @@ pub fn Pager.written_after_step(self, index: Index) -> i128 {
   cut_count = index.cuts.size
   @bytes_written
     + if @is_batch_full() {
-      commit_bytes(cut_count, @batch.size) + finish_bytes(cut_count + 1, max_step_pages)
+      commit_bytes(cut_count, @batch.size()) + finish_bytes(cut_count + 1, max_step_pages)
     } else {
-      finish_bytes(cut_count + 1, @batch.size + max_step_pages)
+      finish_bytes(cut_count + 1, @batch.size() + max_step_pages)
     }
+}
+
+// How many pages may join the batch, after `make_room`, with enough of the budget left to `finish`.
+pub fn Pager.room_within(self, budget: Int, index: Index) -> Int {
+  spare = budget - @written_if_finished(index)
+  Int(min(@shape.batch_pages - @batch.size(), spare / (commit_bytes(0, 1) - commit_bytes(0, 0))))
 }
 
 // Makes the batch and the index durable, together.
@@ -244,21 +297,28 @@ pub fn Pager.save_journal(edit self, index: Index) {
   // No journal has more pages than the table's limit.
   proved require @is_batch_in_limit()
 
+  @batch.seal()
   bytes = journal.encode(@shape, index, @batch)
   @bytes_written += bytes.size
   io.save("{@folder}/journal", bytes) catch error { fail NotSaved { error } }
 }
 
 fn Pager.write_batch(edit self) {
-  claim @bytes_written <= old @bytes_written + @batch.size * page_bytes
+  tested claim @bytes_written <= old @bytes_written + @batch.size() * page_bytes
 
-  var bytes = List<u8>()
-  for number in @batch.keys() {
-    bytes.clear()
-    @batch[number].encode_to(edit bytes)
-    @write_pages(number, bytes)
+  numbers = @batch.offsets.keys().sorted()
+  var first = 0, bytes = @buffer.take()
+  bytes.clear()
+  for at, number in numbers {
+    if bytes.is_empty() { first = number }
+    bytes.extend(@batch.get(number) else panic("these are the batch's own pages"))
+    if numbers.get(at + 1) != number + 1 or bytes.size == pages_per_call * page_bytes {
+      @write_pages(first, bytes)
+      bytes.clear()
+    }
   }
 
+  @buffer = bytes
   @file.sync()
 }
 
