@@ -11,6 +11,8 @@ pub fn Batch.new() -> Batch { Batch {} }
 
 pub fn Batch.size(self) -> Size { @offsets.size }
 
+pub fn Batch.all_pages(self) -> [u8] { @bytes[..@size() * page_bytes] }
+
 pub fn Batch.get(self, number: Size) -> [u8]? {
   offset = try @offsets.get(number)
   @bytes[offset..offset + page_bytes]

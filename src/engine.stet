@@ -23,7 +23,7 @@ const no_budget = Int.max_value()
 fn Table.take_step(edit self, step: Step, budget: Int) {
   require @can_afford_step(budget)
   tested claim @pager.bytes_written <= budget
-  tested claim if succeeds { @pager.written_if_finished(@index) <= budget }
+  tested claim if succeeds { @pager.written_if_committed(@index) <= budget }
 
   @pager.make_room(@index)
   if step is :narrow_cut(at) {
@@ -52,13 +52,12 @@ pub fn Table.insert(edit self, take records: List<Record>) {
   // Records that are bound for the same piece change fewer pages if they travel side by side.
   if not @index.cuts.is_empty() { records.sort_by_int(record => record.price) }
 
-  @finish_ripple()
-  @pager.make_room(@index)
+  if @pager.is_unapplied() or @index.allows(:ripple) { @settle() }
   @pager.append(@index.record_count, records)
   @index.admit(records.size)
 
   // The journal alone decides it, so nothing else here can fail once the records are in.
-  @pager.save_journal(@index) catch e {
+  @pager.save_entry(@index, in_place: false) catch e {
     if e.error.reason is :other { fail Unconfirmed { cause: e } }
     fail e
   }
@@ -67,14 +66,14 @@ pub fn Table.insert(edit self, take records: List<Record>) {
 // Ripples the inserted records into their pieces. If it's cut short, later runs go on with it.
 pub fn Table.settle(edit self) {
   @finish_ripple()
-  @pager.finish(@index)
+  @pager.commit(@index)
 }
 
 // Works toward a boundary at each end of the range, for as long as the budget allows.
 fn Table.crack(edit self, range: PriceRange, budget: Int) {
   tested claim @pager.bytes_written <= max(budget, old @pager.bytes_written)
 
-  var has_changes = @pager.has_batch()
+  var has_changes = @pager.is_unapplied()
   for price in [Int(range.low), range.high + 1] {
     if price == 0 { continue }  // Nothing is cheaper.
     while @index.step_toward(price, @pager.per_page) is some(step) and @can_afford_step(budget) {
@@ -84,7 +83,7 @@ fn Table.crack(edit self, range: PriceRange, budget: Int) {
   }
 
   // Each step left room for this, but a batch that a killed run left behind may be too large.
-  if has_changes and @pager.written_if_finished(@index) <= budget { @pager.finish(@index) }
+  if has_changes and @pager.written_if_committed(@index) <= budget { @pager.commit(@index) }
 }
 
 fn Table.can_afford_step(self, budget: Int) -> Bool { @pager.written_after_step(@index) <= budget }
@@ -104,7 +103,7 @@ pub fn search<E>(
   tested claim if succeeds { result.cost.bytes_written <= budget }
 
   // These are the writes that are counted.
-  claim never uses files except [files.read, pager.open, Pager.commit, Pager.finish, costs.add]
+  claim never uses files except [files.read, pager.open, Pager.commit, costs.add]
 
   may_write = budget >= costs.entry_bytes
   var opened = open(folder, if may_write { :read_write } else { :read_only })

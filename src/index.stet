@@ -39,19 +39,20 @@ pub data Index {
 
 // Whether the index could be true of some records: its prices rise, and its slots are in order.
 pub fn Index.is_well_formed(self) -> Bool {
-  var marks = List<Size>()
+  var slot = 0
   for at, cut in @cuts {
     if at > 0 and @cuts[at - 1].price >= cut.price { return false }
+    if not (slot <= cut.left <= cut.right) { return false }
     if @ripple is some(ripple) and ripple.cut_at == at {
-      marks.extend([ripple.crossed_start, cut.left, cut.right])
-      marks.extend([ripple.waiting.start, ripple.waiting.end])
+      if not (slot <= ripple.crossed_start <= cut.left) { return false }
+      if not (cut.right <= ripple.waiting.start <= ripple.waiting.end) { return false }
+      slot = ripple.waiting.end
     } else {
-      marks.extend([cut.left, cut.right])
+      slot = cut.right
     }
   }
 
-  marks.push(@record_count)
-  marks.is_sorted() and not (@ripple is some(ripple) and ripple.cut_at >= @cuts.size)
+  slot <= @record_count and not (@ripple is some(ripple) and ripple.cut_at >= @cuts.size)
 }
 
 // The stretch between two published boundaries, whose prices are from `low` to just under `above`.

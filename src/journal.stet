@@ -1,7 +1,9 @@
-// The journal holds the index, and the pages of a batch that may not have reached the record file.
-// It's replaced whole, so a boundary and the swaps that make it true appear together.
+// A journal entry holds the index, and the pages of a batch that may not have reached the record
+// file. It counts only if it's whole, so a boundary and the swaps that make it true appear
+// together.
 //
-// Each number takes 8 bytes, so that a search knows what a journal will cost before it makes one.
+// It's a head and then the pages. The head has the index, each page's number and checksum, and a
+// checksum of its own. Each number takes 8 bytes, so a search knows what an entry will cost.
 import crc
 import cursor { Cursor }
 import ./batch { Batch }
@@ -15,7 +17,7 @@ pub type BatchPages = Int where it >= max_step_pages
 // What's chosen when a table is created.
 pub data Shape { name_bytes: NameBytes, batch_pages: BatchPages }
 
-pub data Journal { shape: Shape, index: Index, pages: Batch }
+pub data Entry { sequence: Size, shape: Shape, index: Index, pages: Batch }
 
 pub data DamagedJournal {}
 
@@ -23,25 +25,42 @@ DamagedJournal is Shown {
   fn text(self) -> LogLine { "the journal is damaged" }
 }
 
-const magic = "cracker1"
+const magic = "cracker2"
 
-pub fn encoded_size(cut_count: Size, page_count: Size) -> Int {
-  magic.size + 10 * 8 + cut_count * 3 * 8 + page_count * (8 + page_bytes) + 4
+// The first version had no sequence, and put each page after its number, under one checksum.
+const first_magic = "cracker1"
+
+// The part of a head whose size is fixed. It ends with the counts and the sequence.
+pub const start_bytes = magic.size + 11 * 8
+
+// A head is padded to a multiple of this, so that one more cut seldom makes its file grow.
+pub const head_step = 512
+
+pub fn unpadded_size(cut_count: Size, page_count: Size) -> Int {
+  start_bytes + cut_count * 3 * 8 + page_count * 2 * 8 + 4
 }
 
-pub fn encode(shape: Shape, index: Index, pages: Batch) -> List<u8> {
-  tested claim result.size == encoded_size(index.cuts.size, pages.size())
+fn head_size(cut_count: Size, page_count: Size) -> Int {
+  unpadded_size(cut_count, page_count).round_up(head_step)
+}
 
-  var out = copy magic.bytes
+// The pages have to be sealed.
+pub fn encode_head(sequence: Size, shape: Shape, index: Index, pages: Batch) -> List<u8> {
+  tested claim result.size < unpadded_size(index.cuts.size, pages.size()) + head_step
+
+  size = head_size(index.cuts.size, pages.size())
+  var out = List<u8>()
+  out.reserve_exact(size)
+  out.extend(magic)
   put_numbers(edit out, [shape.name_bytes, shape.batch_pages, index.record_count])
   put_numbers(edit out, ripple_numbers(index.ripple))
-  put_numbers(edit out, [index.cuts.size, pages.size()])
+  put_numbers(edit out, [index.cuts.size, pages.size(), sequence])
   for cut in index.cuts { put_numbers(edit out, [cut.price, cut.left, cut.right]) }
   for number, offset in pages.offsets {
-    put_numbers(edit out, [number])
-    out.extend(pages.bytes[offset..offset + page_bytes])
+    put_numbers(edit out, [number, Int(page.seal_of(pages.bytes[offset..]))])
   }
 
+  out.grow_to(size - 4, 0)
   out.put_le32(crc.crc32c(0, out))
   out
 }
@@ -57,18 +76,40 @@ fn put_numbers(edit out: List<u8>, numbers: [Int]) {
   for number in numbers { out.put_le_i64(number) }
 }
 
-pub fn decode(bytes: [u8]) -> Journal {
-  body = bytes.slice(0, bytes.size - 4) else fail DamagedJournal {}
-  if bytes.le32(body.size) != crc.crc32c(0, body) { fail DamagedJournal {} }
-  var input = cursor.new(body.strip_prefix(magic) else fail DamagedJournal {})
-  journal = read_journal(edit input) catch _ { fail DamagedJournal {} }
-  if not input.is_at_end() or not journal.index.is_well_formed() { fail DamagedJournal {} }
-  journal
+// What an entry's first bytes say. Nothing has been checked yet.
+pub data Outline { sequence: Size, head_bytes: Size, all_bytes: Size }
+
+pub fn outline(start: [u8], file_size: Size) -> Outline? {
+  if start.starts_with(first_magic) {
+    return Outline { sequence: 0, head_bytes: file_size, all_bytes: file_size }
+  }
+
+  cut_count = try Size.of(try start.le64(start_bytes - 24))
+  page_count = try Size.of(try start.le64(start_bytes - 16))
+  sequence = try Size.of(try start.le64(start_bytes - 8))
+  if page_count > file_size / page_bytes { return none }
+  head_bytes = head_size(cut_count, page_count)
+  if head_bytes > file_size - page_count * page_bytes { return none }
+  Outline { sequence, head_bytes, all_bytes: head_bytes + page_count * page_bytes }
 }
 
-fn read_journal(edit input: Cursor) -> Journal {
+// Without `pages`, which aren't needed once they're in place, the entry's batch is empty.
+pub fn decode(head: [u8], pages: [u8]?) -> Entry {
   tested claim if succeeds { result.pages.size() <= result.shape.batch_pages }
 
+  body = head.slice(0, head.size - 4) else fail DamagedJournal {}
+  if head.le32(body.size) != crc.crc32c(0, body) { fail DamagedJournal {} }
+  entry = read_entry(body, pages) catch _ { fail DamagedJournal {} }
+  if not entry.index.is_well_formed() { fail DamagedJournal {} }
+  entry
+}
+
+fn read_entry(body: [u8], pages_after: [u8]?) -> Entry {
+  tested claim if succeeds { result.pages.size() <= result.shape.batch_pages }
+
+  is_first_version = body.starts_with(first_magic)
+  if not is_first_version and not body.starts_with(magic) { fail DamagedJournal {} }
+  var input = cursor.new(body[magic.size..])
   name_bytes = NameBytes.of(input.le64()) else fail DamagedJournal {}
   batch_pages = BatchPages.of(input.le64()) else fail DamagedJournal {}
   record_count = read_size(edit input)
@@ -76,25 +117,53 @@ fn read_journal(edit input: Cursor) -> Journal {
   cut_count = read_size(edit input)
   page_count = read_size(edit input)
   if page_count > batch_pages { fail DamagedJournal {} }
+  sequence = if is_first_version { 0 } else { read_size(edit input) }
+  cuts = read_cuts(input.bytes(cut_count * 3 * 8))
 
-  var cuts = List<Cut>(), pages = Batch()
-  for _ in 0..cut_count {
-    price = Int.of(input.le64()) else fail DamagedJournal {}
-    cuts.push(Cut { price, left: read_size(edit input), right: read_size(edit input) })
+  var pages = Batch()
+  if is_first_version {
+    for _ in 0..page_count {
+      number = read_size(edit input)
+      add_page(edit pages, number, input.bytes(page_bytes))
+    }
+
+    if not input.is_at_end() { fail DamagedJournal {} }
+  } else if pages_after is some(all) {
+    if all.size != page_count * page_bytes { fail DamagedJournal {} }
+    for at in 0..page_count {
+      // An earlier entry may have left an older version of the same page here.
+      (number, bytes) = (read_size(edit input), all.chunk(at, page_bytes))
+      if input.le64() != page.seal_of(bytes) { fail DamagedJournal {} }
+      add_page(edit pages, number, bytes)
+    }
   }
 
-  for _ in 0..page_count {
-    number = read_size(edit input)
-    bytes = input.bytes(page_bytes)
-    page.verify(number, bytes)
-    _ = pages.add(number, (edit room) => room.copy_from(bytes))
-  }
-
-  Journal {
+  Entry {
+    sequence,
     shape: Shape { name_bytes, batch_pages },
     index: Index { record_count, cuts, ripple },
     pages,
   }
+}
+
+fn read_cuts(bytes: [u8]) -> List<Cut> {
+  var cuts = List<Cut>()
+  cuts.reserve_exact(bytes.size / 24 + 2)  // A search adds up to two.
+  for numbers in bytes.chunks(24) {
+    cuts.push(Cut {
+      price: Int.of(numbers.load_le64(0)) else fail DamagedJournal {},
+      left: Size.of(numbers.load_le64(8)) else fail DamagedJournal {},
+      right: Size.of(numbers.load_le64(16)) else fail DamagedJournal {},
+    })
+  }
+
+  cuts
+}
+
+fn add_page(edit pages: Batch, number: Size, bytes: [u8]) {
+  page.verify(number, bytes)
+  if pages.offsets.has(number) { fail DamagedJournal {} }
+  _ = pages.add(number, (edit room) => room.copy_from(bytes))
 }
 
 fn read_ripple(edit input: Cursor) -> Ripple? {

@@ -22,16 +22,47 @@ fn sample_pages() -> Batch {
   pages
 }
 
+fn encode(index: Index, pages: Batch) -> List<u8> {
+  encode_head(5, shape, index, pages) + pages.all_pages()
+}
+
+fn read(bytes: [u8]) -> Entry {
+  sizes = outline(bytes, bytes.size) else fail DamagedJournal {}
+  decode(bytes[..sizes.head_bytes], bytes[sizes.head_bytes..sizes.all_bytes])
+}
+
+// As the first version wrote it.
+fn first_version() -> List<u8> {
+  var bytes = copy "cracker1".bytes
+  put_numbers(edit bytes, [46, 8, 100, 1, 1, 38, 95, 98, 2, 1, 500, 10, 10, 900, 40, 60, 1])
+  bytes.extend(sample_pages().all_pages())
+  bytes.put_le32(crc.crc32c(0, bytes))
+  bytes
+}
+
 test "a journal reads back" {
   (index, pages) = (each(Index {}, sample_index()), sample_pages())
-  expect decode(encode(shape, index, pages)) == Journal { shape, index, pages }
+  expect read(encode(index, pages)) == Entry { sequence: 5, shape, index, pages }
+}
+
+test "the first version's journal is still read" {
+  expect read(first_version())
+    == Entry { sequence: 0, shape, index: sample_index(), pages: sample_pages() }
 }
 
 test "a journal that's changed or cut short is refused" (position: u16, is_cut_short: Bool) {
-  var bytes = encode(shape, sample_index(), sample_pages())
+  var bytes = each(encode(sample_index(), sample_pages()), first_version())
   at = Int(position) % bytes.size
   if is_cut_short { bytes.truncate(at) } else { bytes[at] ^= 1 }
-  expect decode(bytes) fails DamagedJournal {}
+  expect read(bytes) fails DamagedJournal {}
+}
+
+test "an older version of a page doesn't pass for the entry's own" {
+  var older = sample_pages()
+  older.bytes[0] += 1
+  older.seal()
+  head = encode_head(5, shape, sample_index(), sample_pages())
+  expect decode(head, older.all_pages()) fails DamagedJournal {}
 }
 
 test "an impossible index is refused, even with the right checksum" {
@@ -43,5 +74,5 @@ test "an impossible index is refused, even with the right checksum" {
     else => index.cuts.truncate(1)
   }
 
-  expect decode(encode(shape, index, Batch())) fails DamagedJournal {}
+  expect read(encode(index, Batch())) fails DamagedJournal {}
 }

@@ -85,7 +85,7 @@ test "the cost of searches is shown to fall" with scenarios {
     for _ in 0..5 { expect run_command("search t 8 11.99").exit_code == 0 }
     expect run_command("costs t").stdout == """
       searches  found   written  pages read
-             1      4  64.6 KiB          10  ##############################
+             1      4  65.6 KiB          10  ##############################
              2      4      28 B           1  ###
            3-4      4      28 B           1  ###
              5      4      28 B           1  ###
@@ -116,7 +116,10 @@ const counts: List<Text> = [
 test "whatever fails, an insert adds all of its records or none" with scenarios {
   with_table(() => {
     expect run_command("search t 6 12").exit_code == 0
-    check_all_or_nothing("insert t more", reads: counts)
+
+    // How many commits it took shows in the journal's older entry, and in the note of progress.
+    ignored_files: List<Text> = ["t/journal", "t/journal2", "t/progress"]
+    check_all_or_nothing("insert t more", reads: counts, ignored_files: ignored_files)
   })
 }
 
@@ -144,12 +147,16 @@ test "whatever fails in a search, the boundaries are true and every record is ke
   })
 }
 
+fn saved_files() -> List<List<u8>?> {
+  ["records", "journal", "journal2"].map(name => read_file_bytes("t/{name}"))
+}
+
 test "a search keeps to its budget when it finds a killed run's batch" with scenarios {
   with_table(() => {
     _ = simulate(only: [:crash], () => run_command("search t 6 12"))
-    before = (read_file_bytes("t/records"), read_file_bytes("t/journal"))
+    before = saved_files()
     expect run_command("search t 6 12 --count --budget 4K").stdout == "7\n"
-    expect (read_file_bytes("t/records"), read_file_bytes("t/journal")) == before
+    expect saved_files() == before
   })
 }
 

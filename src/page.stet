@@ -36,6 +36,8 @@ pub fn seal(number: Size, edit bytes: [u8]) {
   bytes.store_le32(checksum_at, checksum(number, bytes))
 }
 
+pub fn seal_of(bytes: [u8]) -> u32 { bytes.load_le32(checksum_at) }
+
 pub fn verify(number: Size, bytes: [u8]) {
   if bytes.size != page_bytes or bytes.le32(checksum_at) != checksum(number, bytes) {
     fail DamagedPage { number }

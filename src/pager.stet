@@ -1,12 +1,13 @@
-// A table's two files. `records` has the pages, which change in place, a batch at a time.
+// A table's files. `records` has the pages, which change in place, a batch at a time.
 //
-// A batch is committed by replacing `journal`, and only then written in place. Any pages that a
-// run finds in the journal become the start of its own batch. So there's no separate recovery, a
-// reader needn't write, and a search pays for them from its budget like any other pages.
+// A batch is committed by saving it in the journal, and only then written in place. Any pages that
+// a run finds there, and that may not be in place, become the start of its own batch. So there's no
+// separate recovery, a reader needn't write, and a search pays for them like any other pages.
 import io
 import ./batch { Batch }
 import ./index { Index, Slots, Span }
-import ./journal { Journal, Shape, max_step_pages }
+import ./journal { Entry, Shape, max_step_pages }
+import ./journal_files { Progress, progress_bytes }
 import ./page { DamagedPage, Page, page_bytes, records_per_page, slot_bytes }
 import ./record { Price, PriceRange, Record }
 import ./sorting
@@ -35,6 +36,7 @@ pub type Pager {
   file: io.File,
   pub readonly shape: Shape,
   pub readonly per_page: Size,
+  progress: Progress,     // of the journal's newest entry
   batch: Batch,           // pages that may be newer than the file's
   buffer: List<u8> = [],  // pages on their way to or from the file
   pub readonly pages_read: Int = 0,
@@ -47,21 +49,17 @@ pub fn create(folder: Path, shape: Shape) {
   _lock = io.lock("{folder}/")
   file = io.open_to_write("{folder}/records")
   if file.size() > 0 { fail file.error(:exists) }
-  io.save_new("{folder}/journal", journal.encode(shape, Index {}, Batch()))
+  journal_files.create(folder, journal.encode_head(0, shape, Index {}, Batch()))
 }
 
 // Waits for other runs. Readers share the table, and a writer has it alone.
 pub fn open(folder: Path, access: Access) -> (Pager, Index) {
   tested claim if succeeds { result.0.bytes_written == 0 and result.0.is_batch_in_limit() }
 
-  if not io.exists("{folder}/journal") { fail NoTable { folder: folder.display() } }
+  if not journal_files.exists(folder) { fail NoTable { folder: folder.display() } }
   lock = io.lock("{folder}/", shared: access is :read_only)
-
-  // A killed run may have replaced the journal without syncing its name, and a power cut would then
-  // take back what this run shows. No commit relies on this, so a failing disk can still be read.
-  io.sync(folder) catch _ {}
-
-  Journal { shape, index, pages } = journal.decode(io.read("{folder}/journal"))
+  (entry, is_applied) = journal_files.read_newest(folder)
+  Entry { sequence, shape, index, pages } = take entry
   file = match access {
     :read_only => io.open("{folder}/records")
     :read_write => io.open_to_write("{folder}/records", create: false)
@@ -73,7 +71,8 @@ pub fn open(folder: Path, access: Access) -> (Pager, Index) {
     fail DamagedPage { number: pages_in_file }
   }
 
-  (Pager { folder, lock, file, shape, per_page, batch: pages }, index)
+  progress = Progress { sequence, is_applied }
+  (Pager { folder, lock, file, shape, per_page, progress, batch: pages }, index)
 }
 
 pub fn Pager.pages_for(self, record_count: Size) -> Size { record_count.ceil_div(@per_page) }
@@ -224,7 +223,8 @@ fn Pager.write_new_pages(edit self, first_page: Size, records: [Record]) {
   @file.sync()
 }
 
-pub fn Pager.has_batch(self) -> Bool { @batch.size() > 0 }
+// Whether an earlier run left a commit unfinished, or this one has saved an insert.
+pub fn Pager.is_unapplied(self) -> Bool { not @progress.is_applied }
 
 pub spec fn Pager.is_batch_in_limit(self) -> Bool { @batch.size() <= @shape.batch_pages }
 
@@ -237,75 +237,90 @@ pub fn Pager.make_room(edit self, index: Index) {
   if @is_batch_full() { @commit(index) }
 }
 
-// Journals the batch, writes it in place, and starts an empty one.
+// Journals the batch with the index, writes it in place, and starts an empty one.
 pub fn Pager.commit(edit self, index: Index) {
   proved require @is_batch_in_limit()
-  tested claim @bytes_written
-    <= old @bytes_written + commit_bytes(index.cuts.size, old @batch.size())
+  tested claim @bytes_written <= (old self).written_if_committed(index)
   tested claim if succeeds { @batch.size() == 0 } else { @batch.size() == old @batch.size() }
 
   // No page is overwritten until the journal is saved, and the batch is kept until they're synced.
-  tested claim before io.File.write_at(_, _, _) { io.save returned _ and not io.File.sync called }
-  tested claim if succeeds { io.File.sync returned _ }
+  tested claim before Pager.write_batch(_) { Pager.save_entry returned _ }
+  tested claim if succeeds { Pager.write_batch returned _ }
 
-  @save_journal(index)
-  @write_batch() catch error { fail NotSaved { error } }
+  @save_entry(index, in_place: @progress.is_applied)
+  {
+    @note_progress()
+    @write_batch()
+    @progress.is_applied = true
+    @note_progress()
+  } catch error {
+    fail NotSaved { error }
+  }
+
   @batch.clear()
 }
 
-// Commits, and leaves a journal with no pages for the next run to write again.
-pub fn Pager.finish(edit self, index: Index) {
-  proved require @is_batch_in_limit()
-  tested claim @bytes_written <= (old self).written_if_finished(index)
-
-  if @has_batch() { @commit(index) }
-  @save_journal(index)
+fn Pager.note_progress(edit self) {
+  @bytes_written += progress_bytes
+  journal_files.note(@folder, @progress)
 }
 
+// The most that a commit writes.
 fn commit_bytes(cut_count: Size, page_count: Size) -> Int {
-  journal.encoded_size(cut_count, page_count) + page_count * page_bytes
+  journal.unpadded_size(cut_count, page_count)
+    + journal.head_step
+    + 2 * (page_count * page_bytes + progress_bytes)
 }
 
-fn finish_bytes(cut_count: Size, page_count: Size) -> Int {
-  commit_bytes(cut_count, page_count) + commit_bytes(cut_count, 0)
+// The most that `bytes_written` can be after `commit`.
+pub fn Pager.written_if_committed(self, index: Index) -> i128 {
+  @bytes_written + commit_bytes(index.cuts.size, @batch.size())
 }
 
-// The most that `bytes_written` can be after `finish`.
-pub fn Pager.written_if_finished(self, index: Index) -> i128 {
-  @bytes_written + finish_bytes(index.cuts.size, @batch.size())
-}
-
-// The most that it can be after `make_room`, a step, which may add a cut, and `finish`.
+// The most that it can be after `make_room`, a step, which may add a cut, and `commit`.
 pub fn Pager.written_after_step(self, index: Index) -> i128 {
   cut_count = index.cuts.size
   @bytes_written
     + if @is_batch_full() {
-      commit_bytes(cut_count, @batch.size()) + finish_bytes(cut_count + 1, max_step_pages)
+      commit_bytes(cut_count, @batch.size()) + commit_bytes(cut_count + 1, max_step_pages)
     } else {
-      finish_bytes(cut_count + 1, @batch.size() + max_step_pages)
+      commit_bytes(cut_count + 1, @batch.size() + max_step_pages)
     }
 }
 
-// How many pages may join the batch, after `make_room`, with enough of the budget left to `finish`.
+// How many pages may join the batch, with enough of the budget left to commit it.
 pub fn Pager.room_within(self, budget: Int, index: Index) -> Int {
-  spare = budget - @written_if_finished(index)
+  spare = budget - @written_if_committed(index)
   Int(min(@shape.batch_pages - @batch.size(), spare / (commit_bytes(0, 1) - commit_bytes(0, 0))))
 }
 
-// Makes the batch and the index durable, together.
-pub fn Pager.save_journal(edit self, index: Index) {
+// Makes the batch and the index durable, together. An entry that's written `in_place` is quicker,
+// but if its sync fails, later runs may see it although it will never be durable.
+pub fn Pager.save_entry(edit self, index: Index, in_place: Bool) {
   // No journal has more pages than the table's limit.
   proved require @is_batch_in_limit()
 
   @batch.seal()
-  bytes = journal.encode(@shape, index, @batch)
-  @bytes_written += bytes.size
-  io.save("{@folder}/journal", bytes) catch error { fail NotSaved { error } }
+  sequence = @progress.next_sequence()
+  head = journal.encode_head(sequence, @shape, index, @batch)
+  @bytes_written += head.size + @batch.size() * page_bytes
+  {
+    if in_place {
+      journal_files.overwrite(@folder, sequence, head, @batch.all_pages())
+    } else {
+      journal_files.replace(@folder, sequence, head, @batch.all_pages())
+    }
+  } catch error {
+    fail NotSaved { error }
+  }
+
+  @progress = Progress { sequence, is_applied: false }
 }
 
 fn Pager.write_batch(edit self) {
   tested claim @bytes_written <= old @bytes_written + @batch.size() * page_bytes
 
+  if @batch.size() == 0 { return }
   numbers = @batch.offsets.keys().sorted()
   var first = 0, bytes = @buffer.take()
   bytes.clear()

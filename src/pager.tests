@@ -9,7 +9,7 @@ fn create_ten() {
     var (pager, index) = open("t", :read_write)
     pager.append(index.record_count, prices.map(price => Record { id: 1, price, name: "a" }))
     index.admit(prices.size)
-    pager.finish(index)
+    pager.commit(index)
   }
 }
 
@@ -24,7 +24,7 @@ fn swap_and_finish() {
   var (pager, index) = open("t", :read_write)
   pager.swap(0, 9)
   pager.swap(1, 2)
-  pager.finish(index)
+  pager.commit(index)
 }
 
 test "appended records fill the last page, and any span of them can be read" {
@@ -36,6 +36,9 @@ test "appended records fill the last page, and any span of them can be read" {
 
 test "a power cut keeps all of a batch's swaps or none" {
   create_ten()
+
+  // Once both of the journal's files have held such a batch, the next is written in place.
+  for _ in 0..each(0, 2) { swap_and_finish() }
   Disk.garbles_torn_writes = true
   Disk.power_loss_after = each(0..20)
   var is_finished = true
@@ -46,6 +49,31 @@ test "a power cut keeps all of a batch's swaps or none" {
   if is_finished or prices != [0, 1, 2, 3, 4, 5, 6, 7, 8, 9] {
     expect prices == [9, 2, 1, 3, 4, 5, 6, 7, 8, 0]
   }
+}
+
+test "a damaged entry is reported, and the one before it doesn't stand in" {
+  create_ten()
+  for _ in 0..each(2, 3) { swap_and_finish() }
+  (pager, _) = open("t", :read_only)
+  newest = if pager.progress.sequence % 2 == 0 { "t/journal" } else { "t/journal2" }
+  at = each(0, 30, 88, 200)
+  Fs.files[newest][at] ^= 2
+  expect open("t", :read_only) fails journal.DamagedJournal {}
+}
+
+test "a table opens without its note of progress" {
+  create_ten()
+  swap_and_finish()
+  if each(true, false) { io.remove("t/progress") } else { Fs.files["t/progress"][0] ^= 1 }
+  expect saved_prices() == [9, 2, 1, 3, 4, 5, 6, 7, 8, 0]
+}
+
+test "a new table takes nothing from one that was half removed" {
+  create_ten()
+  io.remove("t/journal")
+  io.remove("t/records")
+  create("t", Shape { name_bytes: 46, batch_pages: 4 })
+  expect open("t", :read_only).1 == Index {}
 }
 
 test "records that have lost their journal aren't replaced by a new table" {

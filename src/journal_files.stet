@@ -1,0 +1,125 @@
+// Where the journal's entries are kept.
+//
+// They alternate between two files, so that one can be written in place, which takes one sync,
+// while the other still has the entry before it. The newest whole entry is the table's state.
+//
+// The file `progress` says how far the newest has got. It's written after the fact and never
+// synced, so it may be behind, which only means that some pages are written in place again.
+import crc
+import io
+import ./journal { DamagedJournal, Entry, Outline, start_bytes }
+
+// An entry is saved, and then applied: its pages are durable in the record file.
+pub data Progress { sequence: Size, is_applied: Bool }
+
+pub const progress_bytes = 12
+
+fn path_of(folder: Path, sequence: Size) -> Path {
+  if sequence % 2 == 0 { "{folder}/journal" } else { "{folder}/journal2" }
+}
+
+pub fn exists(folder: Path) -> Bool { io.exists(path_of(folder, 0)) }
+
+pub fn create(folder: Path, head: [u8]) {
+  if not exists(folder) {
+    // These would belong to a table that has been half removed.
+    io.remove(path_of(folder, 1))
+    io.remove("{folder}/progress")
+  }
+
+  io.save_new(path_of(folder, 0), head)
+}
+
+pub fn note(folder: Path, progress: Progress) {
+  var bytes = [u8(0); progress_bytes]
+  bytes.store_le64(0, u64(2 * progress.sequence + Int(progress.is_applied)))
+  bytes.store_le32(8, crc.crc32c(0, bytes[..8]))
+  io.open_to_write("{folder}/progress", durable: false).write_at(0, bytes)
+}
+
+fn read_progress(folder: Path) -> Progress? {
+  file = io.open("{folder}/progress") catch io.Error { reason: :missing, .. } { return none }
+  bytes = try file.read_exact(0, progress_bytes)
+  if bytes.le32(8) != crc.crc32c(0, bytes[..8]) { return none }
+  number = try Size.of(bytes.load_le64(0))
+  Progress { sequence: number / 2, is_applied: number % 2 == 1 }
+}
+
+type Candidate { file: io.File, outline: Outline }
+
+fn candidate(folder: Path, parity: Size) -> Candidate? {
+  file = io.open(path_of(folder, parity)) catch io.Error { reason: :missing, .. } { return none }
+  var start = [u8(0); start_bytes]
+  size = file.read_at(0, edit start)
+  outline = try journal.outline(start[..size], file.size())
+  if outline.sequence % 2 == parity { Candidate { file, outline } } else { none }
+}
+
+fn Candidate.read(self, is_applied: Bool) -> Entry {
+  tested claim if succeeds { result.pages.size() <= result.shape.batch_pages }
+
+  head_bytes = @outline.head_bytes
+  size = if is_applied { head_bytes } else { @outline.all_bytes }
+  bytes = @file.read_exact(0, size) else fail DamagedJournal {}
+  journal.decode(bytes[..head_bytes], if is_applied { none } else { bytes[head_bytes..] })
+}
+
+// The newest whole entry, and whether it's known to be applied.
+pub fn read_newest(folder: Path) -> (Entry, Bool) {
+  tested claim if succeeds { result.0.pages.size() <= result.0.shape.batch_pages }
+
+  noted = read_progress(folder) else Progress { sequence: 0, is_applied: false }
+  var candidates = List<Candidate>()
+  for parity in 0..2 {
+    if candidate(folder, parity) is some(found) { candidates.push(found) }
+  }
+
+  candidates.sort_by(found => found.outline.sequence)
+  for found in reverse candidates {
+    // An entry that was once saved can't have been torn, so the one before it mustn't stand in.
+    sequence = found.outline.sequence
+    if sequence < noted.sequence { break }
+    is_applied = noted == Progress { sequence, is_applied: true }
+    entry = found.read(is_applied) catch DamagedJournal(_) { continue }
+
+    // A killed run may not have synced it, and a power cut would then take back what this run
+    // shows. No commit relies on this, so a failing disk can still be read.
+    if not is_applied {
+      io.sync_all([path_of(folder, sequence), folder]) catch _ {}
+    }
+
+    return (entry, is_applied)
+  }
+
+  fail DamagedJournal {}
+}
+
+// An entry that isn't applied may not be durable either, so both it and the one before it have to
+// stay whole. The next one then takes its place, all at once, and has to include its pages.
+pub fn Progress.next_sequence(self) -> Size {
+  @sequence + if @is_applied { 1 } else { 2 }
+}
+
+// Makes an entry durable, and leaves the file as it was if that's cut short.
+pub fn replace(folder: Path, sequence: Size, head: [u8], pages: [u8]) {
+  io.save_with(path_of(folder, sequence), add => {
+    add(head)
+    add(pages)
+  })
+}
+
+// Makes an entry durable, in place of one that's no longer needed.
+pub fn overwrite(folder: Path, sequence: Size, head: [u8], pages: [u8]) {
+  file = io.open_to_write(
+    path_of(folder, sequence),
+    create: false,
+  ) catch io.Error { reason: :missing, .. } {
+    return replace(folder, sequence, head, pages)
+  }
+
+  // A failed sync can spoil new blocks for good, even if they're written again, so it never grows.
+  if file.size() < head.size + pages.size { return replace(folder, sequence, head, pages) }
+  file.write_at(0, head)
+  file.write_at(head.size, pages)
+  file.sync()
+}
