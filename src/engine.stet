@@ -1,9 +1,16 @@
 // Searches and inserts, which drive the index's steps over the pages.
+import io
 import ./costs { Cost }
 import ./index { Index, Span, Step }
 import ./pager { Access, NotSaved, Pager }
+import ./parser { Parser }
 import ./partition
 import ./record { PriceRange, Record, every_price }
+
+const no_budget = Int.max_value()
+
+// An insert takes its records about this much at a time.
+const run_bytes = 256 << 10
 
 pub type Table { pager: Pager, pub readonly index: Index }
   tested claim @pager.is_batch_in_limit()
@@ -13,11 +20,7 @@ pub fn open(folder: Path, access: Access) -> Table {
   Table { pager: pages, index }
 }
 
-pub fn Table.max_name_bytes(self) -> Size { @pager.shape.name_bytes }
-
 pub fn Table.page_count(self) -> Size { @pager.pages_for(@index.record_count) }
-
-const no_budget = Int.max_value()
 
 // A cut takes as many of its steps at once as the batch and the budget have room for.
 fn Table.take_step(edit self, step: Step, budget: Int) {
@@ -47,20 +50,32 @@ Unconfirmed is Shown {
   }
 }
 
-// Adds all of the records or none. When it returns they're durable, and searches find them.
-pub fn Table.insert(edit self, take records: List<Record>) {
-  // Records that are bound for the same piece change fewer pages if they travel side by side.
-  if not @index.cuts.is_empty() { records.sort_by_int(record => record.price) }
-
+// Adds a record for each line of the input, or none at all, and returns how many. When it returns
+// they're durable, and searches find them.
+pub fn Table.insert(edit self, next_chunk: fn() -> List<u8>? fails io.Error) -> Size {
   if @pager.is_unapplied() or @index.allows(:ripple) { @settle() }
-  @pager.append(@index.record_count, records)
-  @index.admit(records.size)
+
+  var lines = Parser(@pager.shape.name_bytes), has_ended = false
+  count = @pager.append(@index.record_count, (edit slots) => {
+    while slots.size < run_bytes and not has_ended {
+      if next_chunk() is some(chunk) {
+        lines.feed(chunk, edit slots)
+      } else {
+        lines.end_line(edit slots)
+        has_ended = true
+      }
+    }
+  })
+
+  @index.admit(count)
 
   // The journal alone decides it, so nothing else here can fail once the records are in.
   @pager.save_entry(@index, in_place: false) catch e {
     if e.error.reason is :other { fail Unconfirmed { cause: e } }
     fail e
   }
+
+  count
 }
 
 // Ripples the inserted records into their pieces. If it's cut short, later runs go on with it.

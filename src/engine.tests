@@ -16,11 +16,17 @@ fn numbered(prices: [Int], first_id: Int = 0) -> List<Record> {
   List.filled_by(prices.size, at => Record { id: u64(first_id + at), price: prices[at], name: "a" })
 }
 
+// Each record comes in a chunk of its own.
+fn Table.insert_records(edit self, records: [Record]) {
+  var chunks = records.map(record => record.line().into_bytes()).reversed()
+  expect @insert(() => chunks.pop()) == records.size
+}
+
 // The prices from 0 to 99, out of order.
 fn create_hundred() {
   create_small()
   var opened = open("t", :read_write)
-  opened.insert(numbered(List.filled_by(100, at => at * 37 % 100)))
+  opened.insert_records(numbered(List.filled_by(100, at => at * 37 % 100)))
   opened.settle()
 }
 
@@ -68,7 +74,7 @@ test "the table agrees with a plain list, and searches keep to their budgets" (a
       :insert(prices, is_settled) => {
         records = numbered(prices.map(price => Int(price)), model.size)
         var opened = open("t", :read_write)
-        opened.insert(records)
+        opened.insert_records(records)
         if is_settled { opened.settle() }
         model.extend(records)
       }
@@ -94,7 +100,7 @@ type Prices = List<SmallPrice> where it.size <= 80
 test "cuts of whole batches end where cuts of single records do" (prices: Prices, bounds: Prices) {
   pager.create("t", Shape { name_bytes: 1000, batch_pages: each(3, 8) })
   var opened = open("t", :read_write)
-  opened.insert(numbered(prices.map(price => Int(price))))
+  opened.insert_records(numbered(prices.map(price => Int(price))))
   var row = Row { items: prices.map(price => Item { id: 0, price }) }, plain = copy opened.index
   for bound in bounds.first_items(4) {
     opened.crack(PriceRange { low: bound, high: bound }, ample)

@@ -1,5 +1,3 @@
-import ./record { Record }
-
 const shape = Shape { name_bytes: 46, batch_pages: 8 }
 
 fn sample_index() -> Index {
@@ -12,12 +10,7 @@ fn sample_index() -> Index {
 
 fn sample_pages() -> Batch {
   var pages = Batch()
-  _ = pages.add(1, (edit bytes) => page.put_record(edit bytes, Record {
-    id: 7,
-    price: 250,
-    name: "tea",
-  }))
-
+  _ = pages.add(1, (edit bytes) => bytes.fill(7))
   pages.seal()
   pages
 }

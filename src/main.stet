@@ -1,5 +1,6 @@
 // The command, which drives the engine.
 import cli
+import file_changes
 import io
 import settings
 import ./costs
@@ -9,6 +10,9 @@ import ./page { NameBytes }
 import ./pager
 import ./record { Price, PriceRange }
 import ./report
+
+// More than this from a pipe waits in a file that has no name.
+const max_held_input_bytes = 1 << 20
 
 // A table of priced records that sorts itself where it's searched.
 type Command =
@@ -52,18 +56,33 @@ Budget is Shown, FromText {
 }
 
 fn insert(folder: Path, file: Path?) {
-  // The input is read first, so that a slow pipe doesn't keep the table locked.
-  input = io.reader_or_stdin(file).read_all()
+  var input = io.reader_or_stdin(file)
+  if input.size() is not none { return insert_chunks(folder, () => input.next()) }
+
+  // A pipe is read to its end first, so that a slow one doesn't keep the table locked.
+  file_changes.spool_with(folder, max_held_input_bytes, (edit spool) => {
+    while input.next() is some(chunk) {
+      spool.add(chunk) catch e {
+        pager.expect_table(folder)
+        fail e
+      }
+    }
+
+    var at: Size = 0
+    insert_chunks(folder, () => spool.next(edit at))
+  })
+}
+
+fn insert_chunks(folder: Path, next_chunk: fn() -> List<u8>? fails io.Error) {
   var opened = engine.open(folder, :read_write)
-  records = record.parse_records(input, opened.max_name_bytes())
-  opened.insert(records)
+  count = opened.insert(next_chunk)
 
   // The records are in, so a failure here mustn't lead the caller to insert them again.
   opened.settle() catch e {
     Log.line("cracker: the records are saved, but not yet in place: {e}")
   }
 
-  Console.print("inserted {report.counted(records.size, "record")}")
+  Console.print("inserted {report.counted(count, "record")}")
 }
 
 fn search(folder: Path, range: PriceRange, options: Search) {

@@ -9,7 +9,7 @@ const checksum_at = page_bytes - 4
 // Where each field starts in a record.
 const price_offset = 8
 const name_size_offset = 16
-const name_offset = 18
+pub const name_offset = 18
 
 // The room for a name. A page has to hold a record.
 pub type NameBytes = Int where 0 <= it <= checksum_at - name_offset
@@ -61,10 +61,16 @@ pub fn Page.record_at(self, place: Size) -> Record {
   Record { id: bytes.load_le64(0), price: @price_at(place), name }
 }
 
-pub fn put_record(edit slot: [u8], record: Record) {
-  slot.fill(0)
-  slot.store_le64(0, record.id)
-  slot.store_le64(price_offset, u64(record.price))
-  slot.store_le16(name_size_offset, u16(record.name.size))
-  slot[name_offset..name_offset + record.name.size].copy_from(record.name)
+// Fills in all of a slot but its name.
+pub inline fn put_numbers(edit slot: [u8], id: u64, price: Price, name_size: Size) {
+  slot.store_le64(0, id)
+  slot.store_le64(price_offset, u64(price))
+  slot.store_le16(name_size_offset, u16(name_size))
+}
+
+pub fn push_record(edit slots: List<u8>, name_bytes: NameBytes, record: Record) {
+  start = slots.size
+  slots.grow_by(slot_bytes(name_bytes), 0)
+  put_numbers(edit slots[start..], record.id, record.price, record.name.size)
+  slots[start + name_offset..][..record.name.size].copy_from(record.name)
 }

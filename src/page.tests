@@ -1,8 +1,9 @@
 const tea = Record { id: 7, price: 250, name: "thé" }
 
 fn sealed_page() -> List<u8> {
-  var bytes = List.filled(page_bytes, u8(0))
-  put_record(edit bytes.chunk(62, slot_bytes(46)), tea)
+  var bytes = List.filled(62 * slot_bytes(46), u8(0))
+  push_record(edit bytes, 46, tea)
+  bytes.grow_to(page_bytes, 0)
   seal(3, edit bytes)
   bytes
 }
@@ -17,11 +18,10 @@ test "a full page keeps its records apart" (name_bytes: NameBytes) {
   name = "n".repeat(name_bytes)
   records =
     List.filled_by(records_per_page(name_bytes), at => Record { id: u64(at), price: at, name })
-  var bytes = List.filled(page_bytes, u8(0))
-  for place, record in reverse records {
-    put_record(edit bytes.chunk(place, slot_bytes(name_bytes)), record)
-  }
+  var bytes = List<u8>()
+  for record in records { push_record(edit bytes, name_bytes, record) }
 
+  bytes.grow_to(page_bytes, 0)
   seal(0, edit bytes)
   page = Page { number: 0, name_bytes, bytes }
   for place, record in records { expect page.record_at(place) == record }

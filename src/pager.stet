@@ -9,6 +9,7 @@ import ./index { Index, Slots, Span }
 import ./journal { Entry, Shape, max_step_pages }
 import ./journal_files { Progress, progress_bytes }
 import ./page { DamagedPage, Page, page_bytes, records_per_page, slot_bytes }
+import ./page_writer { PageWriter }
 import ./record { Price, PriceRange, Record }
 import ./sorting
 
@@ -52,11 +53,15 @@ pub fn create(folder: Path, shape: Shape) {
   journal_files.create(folder, journal.encode_head(0, shape, Index {}, Batch()))
 }
 
+pub fn expect_table(folder: Path) {
+  if not journal_files.exists(folder) { fail NoTable { folder: folder.display() } }
+}
+
 // Waits for other runs. Readers share the table, and a writer has it alone.
 pub fn open(folder: Path, access: Access) -> (Pager, Index) {
   tested claim if succeeds { result.0.bytes_written == 0 and result.0.is_batch_in_limit() }
 
-  if not journal_files.exists(folder) { fail NoTable { folder: folder.display() } }
+  expect_table(folder)
   lock = io.lock("{folder}/", shared: access is :read_only)
   (entry, is_applied) = journal_files.read_newest(folder)
   Entry { sequence, shape, index, pages } = take entry
@@ -182,45 +187,42 @@ pub fn Pager.scan<E>(edit self, span: Span, range: PriceRange, visit: fn(Size, R
   }
 }
 
-// Puts records after the first `record_count`. They aren't part of the table until a commit counts
-// them, so new pages needn't go through the journal.
-pub fn Pager.append(edit self, record_count: Size, records: [Record]) {
+// Puts records after the first `record_count`, and returns how many. `next` adds the slots of a
+// few more to an empty list, or none at the end.
+// They aren't part of the table until a commit counts them, so new pages needn't go through the
+// journal.
+pub fn Pager.append<E>(
+  edit self,
+  record_count: Size,
+  next: fn(edit List<u8>) fails E | io.Error | DamagedPage,
+) -> Size {
+  width = slot_bytes(@shape.name_bytes)
   page_count = @pages_for(record_count)
-  on_last_page = records.first_items(page_count * @per_page - record_count)
-  for at, record in on_last_page {
-    offset = @hold(record_count + at)
-    page.put_record(edit @batch.bytes[offset..offset + slot_bytes(@shape.name_bytes)], record)
-  }
-
-  if on_last_page.size == records.size { return }
+  var writer = PageWriter(page_count, @shape.name_bytes), slots = List<u8>(), end = record_count
   @file.resize(page_count * page_bytes)  // An insert that was killed may have left pages here.
-  @write_new_pages(page_count, records[on_last_page.size..]) catch e {
+  {
+    loop {
+      slots.clear()
+      next(edit slots)
+      if slots.is_empty() { break }
+      on_last_page = slots.first_items(max(page_count * @per_page - end, 0) * width)
+      if on_last_page.size > 0 {
+        offset = @hold(end)
+        @batch.bytes[offset..][..on_last_page.size].copy_from(on_last_page)
+      }
+
+      writer.add(@file, slots[on_last_page.size..])
+      end += slots.size / width
+    }
+
+    writer.finish(@file)
+  } catch e {
     // Gives a full disk its space back. If this fails too, the next insert does it.
     @file.resize(page_count * page_bytes) catch _ {}
     fail e
   }
-}
 
-fn Pager.write_new_pages(edit self, first_page: Size, records: [Record]) {
-  var number = first_page, bytes = List<u8>()
-  for run in records.chunks(pages_per_call * @per_page) {
-    start = number
-    bytes.clear()
-    for page_records in run.chunks(@per_page) {
-      offset = bytes.size
-      bytes.grow_by(page_bytes, 0)
-      for place, record in page_records {
-        page.put_record(edit bytes[offset..].chunk(place, slot_bytes(@shape.name_bytes)), record)
-      }
-
-      page.seal(number, edit bytes[offset..])
-      number += 1
-    }
-
-    @write_pages(start, bytes)
-  }
-
-  @file.sync()
+  end - record_count
 }
 
 // Whether an earlier run left a commit unfinished, or this one has saved an insert.

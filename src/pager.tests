@@ -7,8 +7,13 @@ fn create_ten() {
   create("t", Shape { name_bytes: 1000, batch_pages: 4 })
   for prices in [[0, 1, 2].list(), [3, 4, 5, 6, 7, 8, 9].list()] {
     var (pager, index) = open("t", :read_write)
-    pager.append(index.record_count, prices.map(price => Record { id: 1, price, name: "a" }))
-    index.admit(prices.size)
+    var rest = prices.reversed()
+    index.admit(pager.append(index.record_count, (edit slots) => {
+      if rest.pop() is some(price) {
+        page.push_record(edit slots, 1000, Record { id: 1, price, name: "a" })
+      }
+    }))
+
     pager.commit(index)
   }
 }

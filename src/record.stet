@@ -20,7 +20,7 @@ pub fn parse_price(text: Str) -> Price? { Price.of((try Amount.read(text)).units
 
 pub fn price_text(cents: Int) -> Text { Amount.units(cents).text() }
 
-// The line that `parse_records` reads as this record.
+// The line that `parse_record` reads as this record.
 pub fn Record.line(self) -> Text { "{@id},{price_text(@price)},{@name}\n" }
 
 pub type Problem =
@@ -48,23 +48,8 @@ BadLine is Shown {
   }
 }
 
-// Reads a record from each line that isn't blank. The name is all that follows the second comma.
-pub fn parse_records(input: [u8], max_name_bytes: Size) -> List<Record> {
-  var records = List<Record>(), number = 0
-  for line in (input.strip_prefix("\u{feff}") else input).split('\n') {
-    number += 1
-    if line.trim().is_empty() { continue }
-    record = parse_record(line.strip_suffix("\r") else line, max_name_bytes) catch problem {
-      fail BadLine { number, problem }
-    }
-
-    records.push(record)
-  }
-
-  records
-}
-
-fn parse_record(line: [u8], max_name_bytes: Size) -> Record {
+// The name is all that follows the second comma.
+pub fn parse_record(line: [u8], max_name_bytes: Size) -> Record {
   text = line.utf8() else fail Problem.not_utf8
   (id_field, some(rest)) = text.cut(',') else fail Problem.missing_field
   (price_field, some(name)) = rest.cut(',') else fail Problem.missing_field
