@@ -1,11 +1,15 @@
 // Searches and inserts, which drive the index's steps over the pages.
 import io
 import ./costs { Cost }
+import ./gap { Gap }
 import ./index { Index, Span, Step }
+import ./merge
+import ./page
 import ./pager { Access, NotSaved, Pager }
 import ./parser { Parser }
 import ./partition
 import ./record { PriceRange, Record, every_price }
+import ./sorting
 
 const no_budget = Int.max_value()
 
@@ -37,8 +41,57 @@ fn Table.take_step(edit self, step: Step, budget: Int) {
   }
 }
 
-fn Table.finish_ripple(edit self) {
-  while @index.allows(:ripple) { @take_step(:ripple, no_budget) }
+// The new records of a ripple wait on pages of their own, after the others.
+fn Table.waiting_start(self) -> Size { @page_count() * @pager.per_page }
+
+// Fills some of the gap, with new records if any belong there, and otherwise with the piece's own.
+fn Table.fill_gap(edit self, current: Gap, budget: Int) {
+  require @can_afford_step(budget)
+  tested claim @pager.bytes_written <= budget
+  tested claim if succeeds { @pager.written_if_committed(@index) <= budget }
+
+  @pager.make_room(@index)
+  due = @count_due(current)
+  next = if due > 0 {
+    gap.place(edit @index, @waiting_start(), due)
+  } else {
+    // The slots may straddle one more page than they'd fill.
+    gap.advance(edit @index, (@pager.room_within(budget, @index) - 1) * @pager.per_page)
+  }
+
+  @pager.copy_slots(next.from, next.to)
+}
+
+// How many of the waiting records on their last page belong where the gap is.
+fn Table.count_due(edit self, current: Gap) -> Size {
+  lowest = current.lowest_price(@index.cuts) else return 0
+  last = @waiting_start() + current.waiting_count() - 1
+  count = last % @pager.per_page + 1
+  @pager.with_page(last, waiting => count - waiting.count_cheaper(0, count, lowest))
+}
+
+// Goes on with any ripple for as long as the budget allows, and says whether it did anything.
+fn Table.ripple(edit self, budget: Int) -> Bool {
+  tested claim @pager.bytes_written <= max(budget, old @pager.bytes_written)
+
+  var has_changes = false
+  while @index.is_rippling() and @can_afford_step(budget) {
+    if @index.gap is some(current) {
+      @fill_gap(current, budget)
+    } else {
+      @take_step(:ripple, budget)
+    }
+
+    has_changes = true
+  }
+
+  has_changes
+}
+
+// Commits what's left, and drops the pages where new records waited, if they've all been placed.
+fn Table.finish(edit self, had_gap: Bool) {
+  @pager.commit(@index)
+  if had_gap and @index.gap is none { @pager.trim(@index.record_count) }
 }
 
 // The disk failed, perhaps after the journal had been replaced.
@@ -53,10 +106,31 @@ Unconfirmed is Shown {
 // Adds a record for each line of the input, or none at all, and returns how many. When it returns
 // they're durable, and searches find them.
 pub fn Table.insert(edit self, next_chunk: fn() -> List<u8>? fails io.Error) -> Size {
-  if @pager.is_unapplied() or @index.allows(:ripple) { @settle() }
+  if @pager.is_unapplied() or @index.is_rippling() { @settle() }
 
+  record_count = @index.record_count
+  @add_records(next_chunk) catch e {
+    @pager.trim(record_count)  // This gives a full disk its space back.
+    fail e
+  }
+
+  // The journal alone decides it, so nothing else here can fail once the records are in.
+  @pager.save_entry(@index, in_place: false) catch e {
+    if e.error.reason is :other { fail Unconfirmed { cause: e } }
+    fail e
+  }
+
+  @index.record_count - record_count
+}
+
+// Writes the new records after the others. If they have cuts to cross, those slots become the gap,
+// and a sorted copy waits after it.
+fn Table.add_records(edit self, next_chunk: fn() -> List<u8>? fails io.Error) {
+  width = page.slot_bytes(@pager.shape.name_bytes)
+  has_cuts = not @index.cuts.is_empty()
   var lines = Parser(@pager.shape.name_bytes), has_ended = false
-  count = @pager.append(@index.record_count, (edit slots) => {
+  var runs = List<Span>(), end = @index.record_count
+  count = @pager.append(@index.record_count, (edit _, edit slots) => {
     while slots.size < run_bytes and not has_ended {
       if next_chunk() is some(chunk) {
         lines.feed(chunk, edit slots)
@@ -65,32 +139,38 @@ pub fn Table.insert(edit self, next_chunk: fn() -> List<u8>? fails io.Error) -> 
         has_ended = true
       }
     }
+
+    if has_cuts and slots.size > 0 {
+      sorting.sort_slots(edit slots, width)
+      runs.push(Span { start: end, end: end + slots.size / width })
+      end += slots.size / width
+    }
   })
 
-  @index.admit(count)
-
-  // The journal alone decides it, so nothing else here can fail once the records are in.
-  @pager.save_entry(@index, in_place: false) catch e {
-    if e.error.reason is :other { fail Unconfirmed { cause: e } }
-    fail e
-  }
-
-  count
+  if runs.is_empty() { return @index.admit(count) }
+  gap.begin(edit @index, count)
+  var merged = merge.start(runs, edit @pager)
+  _ = @pager.append(@waiting_start(), (edit pages, edit slots) => {
+    merged.fill(edit pages, edit slots, run_bytes)
+  })
 }
 
 // Ripples the inserted records into their pieces. If it's cut short, later runs go on with it.
 pub fn Table.settle(edit self) {
-  @finish_ripple()
-  @pager.commit(@index)
+  had_gap = @index.gap is not none
+  _ = @ripple(no_budget)
+  @finish(had_gap)
 }
 
 // Works toward a boundary at each end of the range, for as long as the budget allows.
 fn Table.crack(edit self, range: PriceRange, budget: Int) {
   tested claim @pager.bytes_written <= max(budget, old @pager.bytes_written)
 
-  var has_changes = @pager.is_unapplied()
+  had_gap = @index.gap is not none
+  var has_changes = @ripple(budget) or @pager.is_unapplied()
   for price in [Int(range.low), range.high + 1] {
     if price == 0 { continue }  // Nothing is cheaper.
+    if @index.is_rippling() { break }
     while @index.step_toward(price, @pager.per_page) is some(step) and @can_afford_step(budget) {
       @take_step(step, budget)
       has_changes = true
@@ -98,10 +178,15 @@ fn Table.crack(edit self, range: PriceRange, budget: Int) {
   }
 
   // Each step left room for this, but a batch that a killed run left behind may be too large.
-  if has_changes and @pager.written_if_committed(@index) <= budget { @pager.commit(@index) }
+  if has_changes and @pager.written_if_committed(@index) <= budget { @finish(had_gap) }
 }
 
 fn Table.can_afford_step(self, budget: Int) -> Bool { @pager.written_after_step(@index) <= budget }
+
+// Passes on each record in the range, with its slot.
+fn Table.scan<E>(edit self, range: PriceRange, visit: fn(Size, Record) fails E) {
+  for span in gap.spans_for(@index, range, @waiting_start()) { @pager.scan(span, range, visit) }
+}
 
 pub data Outcome {
   cost: Cost,
@@ -118,7 +203,7 @@ pub fn search<E>(
   tested claim if succeeds { result.cost.bytes_written <= budget }
 
   // These are the writes that are counted.
-  claim never uses files except [files.read, pager.open, Pager.commit, costs.add]
+  claim never uses files except [files.read, pager.open, Pager.commit, Pager.trim, costs.add]
 
   may_write = budget >= costs.entry_bytes
   var opened = open(folder, if may_write { :read_write } else { :read_only })
@@ -126,7 +211,7 @@ pub fn search<E>(
   opened.crack(range, budget - costs.entry_bytes) catch NotSaved(e) { not_saved = e }
 
   var found = 0
-  opened.pager.scan(opened.index.span_for(range), range, (_, record) => {
+  opened.scan(range, (_, record) => {
     found += 1
     visit(record)
   })
@@ -155,8 +240,11 @@ Misplaced is Shown {
 
 // Reads every record, and fails unless each is where a search for its price would look.
 pub fn Table.check(edit self) {
-  @pager.scan(Span { start: 0, end: @index.record_count }, every_price, (slot, record) => {
-    span = @index.span_for(PriceRange { low: record.price, high: record.price })
-    if not (span.start <= slot < span.end) { fail Misplaced { slot, id: record.id } }
+  (index, waiting_start) = (copy @index, @waiting_start())
+  @scan(every_price, (slot, record) => {
+    span = index.span_for(PriceRange { low: record.price, high: record.price })
+    if not (span.start <= slot < span.end or slot >= waiting_start) {
+      fail Misplaced { slot, id: record.id }
+    }
   })
 }

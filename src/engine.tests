@@ -37,17 +37,28 @@ fn search_between(low: Price, high: Price, budget: Size) -> Outcome {
 // What the disk has been given, whatever the engine's own count says.
 fn bytes_sent_to_disk() -> Int { Disk.write_at.calls.sum(call => call.args.data.size) }
 
-// Reads every slot, with no help from the cuts.
+// Reads every slot that's outside the gap, with no help from the cuts.
 fn expect_saved(model: [Record]) {
-  var opened = open("t", :read_only), lines = List<Text>(), prices = List<Price>()
-  opened.pager.scan(Span { start: 0, end: opened.index.record_count }, every_price, (_, record) => {
+  var opened = open("t", :read_only), lines = List<Text>()
+  cuts = copy opened.index.cuts
+  opened.scan(every_price, (slot, record) => {
     lines.push(record.line())
-    prices.push(record.price)
+    expect cuts.all(cut => slot >= cut.left or record.price < cut.price)
   })
 
   expect lines.sorted() == model.map(record => record.line()).sorted()
-  for cut in opened.index.cuts { expect prices[..cut.left].all(price => price < cut.price) }
   opened.check()
+}
+
+// Leaves the records at the end of the row, with the ripple that the first version gave them.
+fn Table.insert_as_first_version(edit self, records: [Record]) {
+  @settle()
+  var rest = records.reversed()
+  @index.admit(@pager.append(@index.record_count, (edit _, edit slots) => {
+    if rest.pop() is some(record) { page.push_record(edit slots, 1000, record) }
+  }))
+
+  @pager.commit(@index)
 }
 
 type SmallPrice = Int where 0 <= it <= 110
@@ -62,6 +73,7 @@ table Budget  | bytes: Size {
 
 type Action =
   | insert(prices: List<SmallPrice>, is_settled: Bool)
+  | first_version_insert(prices: List<SmallPrice>)
   | search(SmallPrice, SmallPrice, Budget)
 
 type Actions = List<Action> where it.size <= 10
@@ -76,6 +88,12 @@ test "the table agrees with a plain list, and searches keep to their budgets" (a
         var opened = open("t", :read_write)
         opened.insert_records(records)
         if is_settled { opened.settle() }
+        model.extend(records)
+      }
+      :first_version_insert(prices) => {
+        records = numbered(prices.map(price => Int(price)), model.size)
+        var opened = open("t", :read_write)
+        opened.insert_as_first_version(records)
         model.extend(records)
       }
       :search(a, b, budget) => {
@@ -113,6 +131,23 @@ test "cuts of whole batches end where cuts of single records do" (prices: Prices
     expect opened.index == plain
     opened.check()
   }
+}
+
+fn is_rippling() -> Bool { open("t", :read_only).index.is_rippling() }
+
+test "an insert of several runs is merged, and searches on a small budget finish its ripple" {
+  create_hundred()
+  for low in [10, 40, 70] { _ = search_between(low, low + 7, ample) }
+  records = numbered(List.filled_by(600, at => at * 37 % 100), 100)
+  {
+    var opened = open("t", :read_write)
+    opened.insert_records(records)
+  }
+
+  while is_rippling() { expect search_between(40, 47, 200_000).cost.found == 56 }
+
+  expect_saved(numbered(List.filled_by(700, at => at * 37 % 100)))
+  expect Fs.files["t/records"].size == 175 * page.page_bytes
 }
 
 test "a repeated search reads only the pages of its answer" {

@@ -2,6 +2,7 @@
 //
 // The records stand in a row of numbered slots. Each step reads a few prices, swaps a few records
 // and leaves the index true, so a batch can end after any of them. truth.stet proves that.
+import ./gap { Gap }
 import ./record { Price, PriceRange }
 
 // The row of records. A step can only swap them, so it has no way to lose or copy one.
@@ -24,7 +25,8 @@ pub data Cut { price: Int, left: Size, right: Size }
 pub fn Cut.is_boundary(self) -> Bool { @left == @right }
 
 // New records on their way from the end of the row to their pieces. They travel together, and
-// cross one cut at a time, starting with the highest.
+// cross one cut at a time, starting with the highest. Inserts now use a gap (gap.stet), but the
+// first version may have left one of these to finish.
 pub data Ripple {
   cut_at: Size,         // the position of the cut that they're crossing
   crossed_start: Size,  // those that have crossed it are from here to its `left`
@@ -35,6 +37,7 @@ pub data Index {
   record_count: Size = 0,
   cuts: List<Cut> = [],  // in order of price
   ripple: Ripple? = none,
+  gap: Gap? = none,
 }
 
 // Whether the index could be true of some records: its prices rise, and its slots are in order.
@@ -52,8 +55,12 @@ pub fn Index.is_well_formed(self) -> Bool {
     }
   }
 
-  slot <= @record_count and not (@ripple is some(ripple) and ripple.cut_at >= @cuts.size)
+  slot <= @record_count
+    and not (@ripple is some(ripple) and ripple.cut_at >= @cuts.size)
+    and not (@gap is some(gap) and not gap.fits(@cuts, @record_count))
 }
+
+pub fn Index.is_rippling(self) -> Bool { @ripple is not none or @gap is not none }
 
 // The stretch between two published boundaries, whose prices are from `low` to just under `above`.
 pub data Piece { low: Int, above: Int?, slots: Span, cut_under_way: Cut? }

@@ -7,6 +7,7 @@
 import crc
 import cursor { Cursor }
 import ./batch { Batch }
+import ./gap { Gap }
 import ./index { Cut, Index, Ripple, Span }
 import ./page { NameBytes, page_bytes }
 
@@ -53,7 +54,7 @@ pub fn encode_head(sequence: Size, shape: Shape, index: Index, pages: Batch) -> 
   out.reserve_exact(size)
   out.extend(magic)
   put_numbers(edit out, [shape.name_bytes, shape.batch_pages, index.record_count])
-  put_numbers(edit out, ripple_numbers(index.ripple))
+  put_numbers(edit out, ripple_numbers(index))
   put_numbers(edit out, [index.cuts.size, pages.size(), sequence])
   for cut in index.cuts { put_numbers(edit out, [cut.price, cut.left, cut.right]) }
   for number, offset in pages.offsets {
@@ -65,8 +66,12 @@ pub fn encode_head(sequence: Size, shape: Shape, index: Index, pages: Batch) -> 
   out
 }
 
-fn ripple_numbers(under_way: Ripple?) -> [Int; 5] {
-  ripple = under_way else return [0; 5]
+fn ripple_numbers(index: Index) -> [Int; 5] {
+  if index.gap is some(gap) {
+    return [2, gap.cuts_ahead, gap.vacated, gap.open.start, gap.open.end]
+  }
+
+  ripple = index.ripple else return [0; 5]
   [1, ripple.cut_at, ripple.crossed_start, ripple.waiting.start, ripple.waiting.end]
 }
 
@@ -113,7 +118,7 @@ fn read_entry(body: [u8], pages_after: [u8]?) -> Entry {
   name_bytes = NameBytes.of(input.le64()) else fail DamagedJournal {}
   batch_pages = BatchPages.of(input.le64()) else fail DamagedJournal {}
   record_count = read_size(edit input)
-  ripple = read_ripple(edit input)
+  (ripple, gap) = read_ripple(edit input)
   cut_count = read_size(edit input)
   page_count = read_size(edit input)
   if page_count > batch_pages { fail DamagedJournal {} }
@@ -141,7 +146,7 @@ fn read_entry(body: [u8], pages_after: [u8]?) -> Entry {
   Entry {
     sequence,
     shape: Shape { name_bytes, batch_pages },
-    index: Index { record_count, cuts, ripple },
+    index: Index { record_count, cuts, ripple, gap },
     pages,
   }
 }
@@ -166,15 +171,16 @@ fn add_page(edit pages: Batch, number: Size, bytes: [u8]) {
   _ = pages.add(number, (edit room) => room.copy_from(bytes))
 }
 
-fn read_ripple(edit input: Cursor) -> Ripple? {
-  is_under_way = input.le64() != 0
-  ripple = Ripple {
-    cut_at: read_size(edit input),
-    crossed_start: read_size(edit input),
-    waiting: Span { start: read_size(edit input), end: read_size(edit input) },
+fn read_ripple(edit input: Cursor) -> (Ripple?, Gap?) {
+  kind = input.le64()
+  (first, second) = (read_size(edit input), read_size(edit input))
+  span = Span { start: read_size(edit input), end: read_size(edit input) }
+  match kind {
+    0 => (none, none)
+    1 => (Ripple { cut_at: first, crossed_start: second, waiting: span }, none)
+    2 => (none, Gap { cuts_ahead: first, vacated: second, open: span })
+    else => fail DamagedJournal {}
   }
-
-  if is_under_way { ripple } else { none }
 }
 
 fn read_size(edit input: Cursor) -> Size { Size.of(input.le64()) else fail DamagedJournal {} }

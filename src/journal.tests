@@ -8,6 +8,14 @@ fn sample_index() -> Index {
   }
 }
 
+fn with_gap(cuts_ahead: Size, vacated: Size, start: Size, end: Size) -> Index {
+  Index {
+    ..sample_index(),
+    ripple: none,
+    gap: Gap { cuts_ahead, vacated, open: Span { start, end } },
+  }
+}
+
 fn sample_pages() -> Batch {
   var pages = Batch()
   _ = pages.add(1, (edit bytes) => bytes.fill(7))
@@ -34,7 +42,7 @@ fn first_version() -> List<u8> {
 }
 
 test "a journal reads back" {
-  (index, pages) = (each(Index {}, sample_index()), sample_pages())
+  (index, pages) = (each(Index {}, sample_index(), with_gap(1, 5, 20, 30)), sample_pages())
   expect read(encode(index, pages)) == Entry { sequence: 5, shape, index, pages }
 }
 
@@ -60,10 +68,14 @@ test "an older version of a page doesn't pass for the entry's own" {
 
 test "an impossible index is refused, even with the right checksum" {
   var index = sample_index()
-  match each(0..4) {
+  match each(0..8) {
     0 => index.cuts[0].price = 900
     1 => index.cuts[0].right = 41
     2 => index.record_count = 97
+    3 => index = with_gap(3, 0, 70, 80)
+    4 => index = with_gap(1, 11, 20, 30)
+    5 => index = with_gap(1, 0, 20, 41)
+    6 => index = with_gap(2, 0, 50, 61)
     else => index.cuts.truncate(1)
   }
 

@@ -7,7 +7,7 @@ pub const page_bytes = 4096
 const checksum_at = page_bytes - 4
 
 // Where each field starts in a record.
-const price_offset = 8
+pub const price_offset = 8
 const name_size_offset = 16
 pub const name_offset = 18
 
@@ -52,6 +52,12 @@ pub fn Page.bytes_at(self, place: Size) -> [u8] { @bytes.chunk(place, slot_bytes
 pub inline fn Page.price_at(self, place: Size) -> Price {
   cents = @bytes.load_le64(place * slot_bytes(@name_bytes) + price_offset)
   Price.of(cents) else fail DamagedPage { number: @number }
+}
+
+pub fn Page.count_cheaper(self, start: Size, end: Size, price: Int) -> Size {
+  var count = 0
+  for place in start..end { count += Int(@price_at(place) < price) }
+  count
 }
 
 pub fn Page.record_at(self, place: Size) -> Record {

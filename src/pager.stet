@@ -125,10 +125,7 @@ pub fn Pager.release_from(edit self, batch_size: Size) { @batch.truncate(batch_s
 pub fn Pager.count_cheaper(edit self, slots: Span, price: Int) -> Size {
   _ = @hold(slots.start)
   first = slots.start % @per_page
-  current = @held_page(slots.start)
-  var count = 0
-  for place in first..first + slots.size() { count += Int(current.price_at(place) < price) }
-  count
+  @held_page(slots.start).count_cheaper(first, first + slots.size(), price)
 }
 
 // Sorts the records of these stretches among their slots, and says whether any moved. Each stretch
@@ -151,6 +148,41 @@ pub fn Pager.sort(edit self, stretches: [Span]) -> Bool {
   if prices.is_sorted() { return false }
   sorting.rearrange(edit @batch.bytes, offsets, width, sorting.order_of(prices))
   true
+}
+
+// Copies records over other slots, whose pages join the batch.
+pub fn Pager.copy_slots(edit self, from: Span, to: Size) {
+  width = slot_bytes(@shape.name_bytes)
+  to_end = to + from.size()
+  var slot = from.start
+  while slot < from.end {
+    first = slot / @per_page
+    count = min(pages_per_call, @pages_for(from.end) - first)
+    @load(first, count)
+    while slot < min(from.end, (first + count) * @per_page) {
+      target = to + slot - from.start
+      (place, target_place) = (slot % @per_page, target % @per_page)
+      size = min(from.end - slot, @per_page - max(place, target_place)) * width
+
+      // A page needn't be read if all of it will be replaced.
+      number = target / @per_page
+      if target_place == 0 and target + @per_page <= to_end and not @batch.offsets.has(number) {
+        _ = @batch.add(number, (edit room) => room[@per_page * width..].fill(0))
+      }
+
+      offset = @hold(target)
+      source = @buffer.chunk(slot / @per_page - first, page_bytes)[place * width..]
+      @batch.bytes[offset..offset + size].copy_from(source[..size])
+      slot += size / width
+    }
+  }
+}
+
+// Lends the newest version of the page that has this slot, and doesn't hold it.
+pub fn Pager.with_page<T: Plain, E>(edit self, slot: Size, use: fn(Page) -> T fails E) -> T {
+  number = slot / @per_page
+  @load(number, 1)
+  use(Page { number, name_bytes: @shape.name_bytes, bytes: @buffer[..page_bytes] })
 }
 
 pub Pager is Slots {
@@ -187,42 +219,39 @@ pub fn Pager.scan<E>(edit self, span: Span, range: PriceRange, visit: fn(Size, R
   }
 }
 
-// Puts records after the first `record_count`, and returns how many. `next` adds the slots of a
-// few more to an empty list, or none at the end.
-// They aren't part of the table until a commit counts them, so new pages needn't go through the
-// journal.
+// Puts records after the first `record_count`, and returns how many. `next` adds the slots of a few
+// more to an empty list, or none at the end. They aren't part of the table until a commit counts
+// them, so new pages needn't go through the journal.
 pub fn Pager.append<E>(
   edit self,
   record_count: Size,
-  next: fn(edit List<u8>) fails E | io.Error | DamagedPage,
+  next: fn(edit Pager, edit List<u8>) fails E | io.Error | DamagedPage,
 ) -> Size {
   width = slot_bytes(@shape.name_bytes)
   page_count = @pages_for(record_count)
   var writer = PageWriter(page_count, @shape.name_bytes), slots = List<u8>(), end = record_count
   @file.resize(page_count * page_bytes)  // An insert that was killed may have left pages here.
-  {
-    loop {
-      slots.clear()
-      next(edit slots)
-      if slots.is_empty() { break }
-      on_last_page = slots.first_items(max(page_count * @per_page - end, 0) * width)
-      if on_last_page.size > 0 {
-        offset = @hold(end)
-        @batch.bytes[offset..][..on_last_page.size].copy_from(on_last_page)
-      }
-
-      writer.add(@file, slots[on_last_page.size..])
-      end += slots.size / width
+  loop {
+    slots.clear()
+    next(edit self, edit slots)
+    if slots.is_empty() { break }
+    on_last_page = slots.first_items(max(page_count * @per_page - end, 0) * width)
+    if on_last_page.size > 0 {
+      offset = @hold(end)
+      @batch.bytes[offset..][..on_last_page.size].copy_from(on_last_page)
     }
 
-    writer.finish(@file)
-  } catch e {
-    // Gives a full disk its space back. If this fails too, the next insert does it.
-    @file.resize(page_count * page_bytes) catch _ {}
-    fail e
+    writer.add(@file, slots[on_last_page.size..])
+    end += slots.size / width
   }
 
+  writer.finish(@file)
   end - record_count
+}
+
+// Gives back the space of any pages after these records. If it fails, the next insert does it.
+pub fn Pager.trim(self, record_count: Size) {
+  @file.resize(@pages_for(record_count) * page_bytes) catch _ {}
 }
 
 // Whether an earlier run left a commit unfinished, or this one has saved an insert.

@@ -1,5 +1,6 @@
 // Sorts records where they lie in a buffer, moving each of them once.
 import sorted/numbers
+import ./page
 
 // The positions of these prices, from the cheapest to the dearest. Ties keep their order.
 pub fn order_of(take prices: List<Int>) -> List<Int> {
@@ -39,4 +40,11 @@ pub fn rearrange(edit bytes: [u8], offsets: [Int], width: Size, take order: List
     order[to] = to
     bytes[offsets[to]..][..width].copy_from(first_record)
   }
+}
+
+// Sorts slots that stand side by side, and whose prices have just been parsed.
+pub fn sort_slots(edit slots: [u8], width: Size) {
+  offsets = List.filled_by(slots.size / width, at => at * width)
+  prices = offsets.map(offset => Int(slots.load_le64(offset + page.price_offset)))
+  rearrange(edit slots, offsets, width, order_of(prices))
 }

@@ -1,0 +1,58 @@
+import ./record { every_price }
+import ./truth { Item, Row }
+
+type Digit = Int where 0 <= it <= 9
+type Stride = Int where 1 <= it <= 4
+
+fn items_of(prices: [Digit], first_id: Int) -> List<Item> {
+  List.filled_by(prices.size, at => Item { id: first_id + at, price: prices[at] })
+}
+
+fn found(index: Index, items: [Item], range: PriceRange) -> List<Int> {
+  spans_for(index, range, index.record_count)
+    .flat_map(span => items[span.start..span.end].filter(item => range.has(item.price)))
+    .map(item => item.id)
+    .sorted()
+}
+
+// Each bound gets only so many steps, so some cuts are left under way.
+test "a gap answers every search as it goes, and ends as the plain ripple does" (
+  prices: List<Digit>,
+  bounds: List<(Digit, u8)>,
+  new_prices: List<Digit>,
+  stride: Stride,
+) {
+  var row = Row { items: items_of(prices, 0) }, index = Index { record_count: prices.size }
+  for (bound, step_count) in bounds {
+    for _ in 0..step_count % 16 {
+      if index.step_toward(bound, 0) is some(step) { index.take_step(step, edit row) }
+    }
+  }
+
+  arrivals = items_of(new_prices.sorted(), prices.size)
+  all = row.items + arrivals
+  var plain = copy index, plain_row = Row { items: all }
+  plain.admit(arrivals.size)
+  while plain.allows(:ripple) { plain.take_step(:ripple, edit plain_row) }
+
+  // The gap begins with records that mustn't be found.
+  var items = row.items + arrivals.map(item => Item { ..item, id: -1 }) + arrivals
+  if arrivals.size > 0 { begin(edit index, arrivals.size) }
+  while index.gap is some(gap) {
+    expect index.is_well_formed()
+    lowest = gap.lowest_price(index.cuts) else 10
+    count = arrivals[..gap.waiting_count()].last_items(stride).count(item => item.price >= lowest)
+    next = if count > 0 { place(edit index, all.size, count) } else { advance(edit index, stride) }
+    items.copy_items(next.from.start, next.to, next.from.size())
+    for range in [every_price, PriceRange { low: 0, high: 3 }, PriceRange { low: 4, high: 6 }] {
+      expect found(index, items, range)
+        == all.filter(item => range.has(item.price)).map(item => item.id).sorted()
+    }
+  }
+
+  expect index == plain
+  for cut in index.cuts {
+    expect items[..cut.left].all(item => item.price < cut.price)
+    expect items[cut.right..all.size].all(item => item.price >= cut.price)
+  }
+}
