@@ -183,22 +183,50 @@ fn Table.crack(edit self, range: PriceRange, budget: Int) {
 
 fn Table.can_afford_step(self, budget: Int) -> Bool { @pager.written_after_step(@index) <= budget }
 
-// Passes on each record in the range, with its slot.
-fn Table.scan<E>(edit self, range: PriceRange, visit: fn(Size, Record) fails E) {
-  for span in gap.spans_for(@index, range, @waiting_start()) { @pager.scan(span, range, visit) }
+fn Table.spans_for(self, range: PriceRange) -> List<Span> {
+  gap.spans_for(@index, range, @waiting_start())
 }
+
+// Passes on the lines of the records in the range, many at a time, and returns how many there are.
+fn Table.print<E>(edit self, range: PriceRange, write: fn([u8]) fails E) -> Size {
+  var count = 0
+  for span in @spans_for(range) {
+    @pager.scan_range(
+      span,
+      range,
+      (current, start, end) => for place in start..end {
+        if range.has(current.price_at(place)) {
+          count += 1
+          write(current.record_at(place).line())
+        }
+      },
+    )
+  }
+
+  count
+}
+
+fn Table.count(edit self, range: PriceRange) -> Size {
+  var count = 0
+  for span in @spans_for(range) { count += @pager.count(span, range) }
+  count
+}
+
+pub type Answer = records | count
 
 pub data Outcome {
   cost: Cost,
   not_saved: NotSaved?,  // A disk that can't be written doesn't stop the answer.
 }
 
-// Passes on each record in the range, in no particular order, and writes at most `budget` bytes.
+// Finds the records in the range, and writes at most `budget` bytes. If they're the answer, it
+// passes their lines to `print`, in no particular order.
 pub fn search<E>(
   folder: Path,
   range: PriceRange,
   budget: Size,
-  visit: fn(Record) fails E,
+  answer: Answer,
+  print: fn([u8]) fails E,
 ) -> Outcome {
   tested claim if succeeds { result.cost.bytes_written <= budget }
 
@@ -210,11 +238,10 @@ pub fn search<E>(
   var not_saved: NotSaved? = none
   opened.crack(range, budget - costs.entry_bytes) catch NotSaved(e) { not_saved = e }
 
-  var found = 0
-  opened.scan(range, (_, record) => {
-    found += 1
-    visit(record)
-  })
+  found = match answer {
+    :records => opened.print(range, print)
+    :count => opened.count(range)
+  }
 
   var cost = Cost {
     found,
@@ -238,10 +265,23 @@ Misplaced is Shown {
   }
 }
 
+// Passes on every record with its slot, and has no help from the cuts.
+fn Table.each_record<E>(edit self, visit: fn(Size, Record) fails E) {
+  per_page = @pager.per_page
+  for span in @spans_for(every_price) {
+    @pager.scan_checked(
+      span,
+      (current, start, end) => for place in start..end {
+        visit(current.number * per_page + place, current.record_at(place))
+      },
+    )
+  }
+}
+
 // Reads every record, and fails unless each is where a search for its price would look.
 pub fn Table.check(edit self) {
   (index, waiting_start) = (copy @index, @waiting_start())
-  @scan(every_price, (slot, record) => {
+  @each_record((slot, record) => {
     span = index.span_for(PriceRange { low: record.price, high: record.price })
     if not (span.start <= slot < span.end or slot >= waiting_start) {
       fail Misplaced { slot, id: record.id }

@@ -31,7 +31,7 @@ fn create_hundred() {
 }
 
 fn search_between(low: Price, high: Price, budget: Size) -> Outcome {
-  search("t", PriceRange { low, high }, budget, _ => {})
+  search("t", PriceRange { low, high }, budget, :records, _ => {})
 }
 
 // What the disk has been given, whatever the engine's own count says.
@@ -41,7 +41,7 @@ fn bytes_sent_to_disk() -> Int { Disk.write_at.calls.sum(call => call.args.data.
 fn expect_saved(model: [Record]) {
   var opened = open("t", :read_only), lines = List<Text>()
   cuts = copy opened.index.cuts
-  opened.scan(every_price, (slot, record) => {
+  opened.each_record((slot, record) => {
     lines.push(record.line())
     expect cuts.all(cut => slot >= cut.left or record.price < cut.price)
   })
@@ -74,7 +74,7 @@ table Budget  | bytes: Size {
 type Action =
   | insert(prices: List<SmallPrice>, is_settled: Bool)
   | first_version_insert(prices: List<SmallPrice>)
-  | search(SmallPrice, SmallPrice, Budget)
+  | search(SmallPrice, SmallPrice, Budget, Answer)
 
 type Actions = List<Action> where it.size <= 10
 
@@ -96,14 +96,16 @@ test "the table agrees with a plain list, and searches keep to their budgets" (a
         opened.insert_as_first_version(records)
         model.extend(records)
       }
-      :search(a, b, budget) => {
+      :search(a, b, budget, answer) => {
         (low, high) = (min(a, b), max(a, b))
         sent_before = bytes_sent_to_disk()
-        var lines = List<Text>()
+        var text = List<u8>()
         outcome =
-          search("t", PriceRange { low, high }, budget.bytes, found => lines.push(found.line()))
+          search("t", PriceRange { low, high }, budget.bytes, answer, lines => text.extend(lines))
         expected = model.filter(record => low <= record.price <= high)
-        expect lines.sorted() == expected.map(record => record.line()).sorted()
+        expect outcome.cost.found == expected.size
+        expect text.utf8_lossy().lines().map(line => "{line}\n").sorted()
+          == if answer is :count { [] } else { expected.map(record => record.line()).sorted() }
         expect bytes_sent_to_disk() - sent_before == outcome.cost.bytes_written
         expect outcome.cost.bytes_written <= budget.bytes
       }
@@ -152,8 +154,31 @@ test "an insert of several runs is merged, and searches on a small budget finish
 
 test "a repeated search reads only the pages of its answer" {
   create_hundred()
-  expect search_between(40, 47, ample).cost.pages_read == 48
+  expect search_between(40, 47, ample).cost.pages_read == 40
   expect search_between(40, 47, ample).cost.pages_read == 2
+}
+
+test "a count reads no page that's wholly inside or outside its range" {
+  create_hundred()
+  _ = search_between(40, 47, ample)
+  cost = search("t", PriceRange { low: 40, high: 47 }, ample, :count, _ => {}).cost
+  expect cost.found == 8 and cost.pages_read == 0
+}
+
+test "a table answers and cracks without its extremes" {
+  create_hundred()
+  if each(true, false) { io.remove("t/extremes") } else { Fs.files["t/extremes"].fill(1) }
+  for _ in 0..2 { expect search_between(40, 47, ample).cost.found == 8 }
+  expect_saved(numbered(List.filled_by(100, at => at * 37 % 100)))
+}
+
+test "a check finds extremes that are out of date" {
+  create_hundred()
+  before = io.read("t/extremes")
+  _ = search_between(40, 47, ample)
+  io.save("t/extremes", before)
+  var opened = open("t", :read_only)
+  expect opened.check() fails pager.WrongExtremes { .. }
 }
 
 test "searches on a small budget share the work, and end with the same boundaries" {

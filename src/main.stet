@@ -4,7 +4,7 @@ import file_changes
 import io
 import settings
 import ./costs
-import ./engine
+import ./engine { Answer }
 import ./journal { BatchPages, Shape }
 import ./page { NameBytes }
 import ./pager
@@ -87,9 +87,8 @@ fn insert_chunks(folder: Path, next_chunk: fn() -> List<u8>? fails io.Error) {
 
 fn search(folder: Path, range: PriceRange, options: Search) {
   io.with_stdout(add => {
-    budget = options.budget.bytes
-    outcome =
-      engine.search(folder, range, budget, found => if not options.count { add(found.line()) })
+    answer = if options.count { Answer.count } else { Answer.records }
+    outcome = engine.search(folder, range, options.budget.bytes, answer, add)
     if options.count { add("{outcome.cost.found}\n") }
     if outcome.not_saved is some(e) { Log.line("cracker: this search's work wasn't saved: {e}") }
     io.print_error(report.search_summary(outcome.cost))

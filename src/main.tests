@@ -85,10 +85,10 @@ test "the cost of searches is shown to fall" with scenarios {
     for _ in 0..5 { expect run_command("search t 8 11.99").exit_code == 0 }
     expect run_command("costs t").stdout == """
       searches  found   written  pages read
-             1      4  65.6 KiB          10  ##############################
-             2      4      28 B           1  ###
-           3-4      4      28 B           1  ###
-             5      4      28 B           1  ###
+             1      4  65.8 KiB           9  ##############################
+             2      4      28 B           1  ####
+           3-4      4      28 B           1  ####
+             5      4      28 B           1  ####
 
       """
   })
@@ -148,7 +148,7 @@ test "whatever fails in a search, the boundaries are true and every record is ke
 }
 
 fn saved_files() -> List<List<u8>?> {
-  ["records", "journal", "journal2"].map(name => read_file_bytes("t/{name}"))
+  ["records", "extremes", "journal", "journal2"].map(name => read_file_bytes("t/{name}"))
 }
 
 test "a search keeps to its budget when it finds a killed run's batch" with scenarios {

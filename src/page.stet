@@ -1,7 +1,7 @@
 // A page of the record file: records of one size, and then a checksum. A record is its id (8
 // bytes), its price (8), its name's size (2) and room for the name. Numbers are little-endian.
 import crc
-import ./record { Price, Record }
+import ./record { Price, PriceRange, Record }
 
 pub const page_bytes = 4096
 const checksum_at = page_bytes - 4
@@ -57,6 +57,16 @@ pub inline fn Page.price_at(self, place: Size) -> Price {
 pub fn Page.count_cheaper(self, start: Size, end: Size, price: Int) -> Size {
   var count = 0
   for place in start..end { count += Int(@price_at(place) < price) }
+  count
+}
+
+pub fn Page.count_within(self, start: Size, end: Size, range: PriceRange) -> Size {
+  var count = 0
+  for place in start..end {
+    price = @price_at(place)
+    count += Int((range.low <= price) & (price <= range.high))
+  }
+
   count
 }
 

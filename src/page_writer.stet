@@ -1,27 +1,46 @@
-// Lays slots out in new pages at the end of the record file.
+// Writes pages in the record file, along with their extremes. Neighbors go in one call.
 import io
-import ./page { NameBytes, page_bytes, records_per_page, slot_bytes }
+import ./extremes
+import ./page { NameBytes, Page, page_bytes, records_per_page, slot_bytes }
 
-const pages_per_write = 64
+const pages_per_write = 16
+
+// What a page takes in the two files.
+pub const bytes_per_page = page_bytes + extremes.entry_bytes
 
 pub type PageWriter {
-  first_page: Size,          // the number of the first page that hasn't been written
-  room: Size,                // the bytes of a page that its slots take
-  unwritten: List<u8> = [],  // sealed pages, and then the slots of the next
-  has_written: Bool = false,
+  folder: Path,
+  name_bytes: NameBytes,
+  first_page: Size = 0,      // the number of the first page that hasn't been written
+  unwritten: List<u8> = [],  // sealed pages, and then perhaps some slots of the next
+  extremes_file: io.File? = none,
+  pub readonly bytes_written: Int = 0,  // including those of a write that failed
 }
 
-pub fn PageWriter.new(first_page: Size, name_bytes: NameBytes) -> PageWriter {
-  PageWriter { first_page, room: records_per_page(name_bytes) * slot_bytes(name_bytes) }
+pub fn PageWriter.new(folder: Path, name_bytes: NameBytes, first_page: Size = 0) -> PageWriter {
+  PageWriter { folder, name_bytes, first_page }
 }
 
-pub fn PageWriter.add(edit self, file: io.File, slots: [u8]) {
+// Adds a sealed page.
+pub fn PageWriter.add_page(edit self, file: io.File, number: Size, bytes: [u8]) {
+  count = @unwritten.size / page_bytes
+  if number != @first_page + count or count == pages_per_write {
+    @write(file)
+    @first_page = number
+  }
+
+  @unwritten.extend(bytes)
+}
+
+// Lays slots out in pages, after those that it has had.
+pub fn PageWriter.add_slots(edit self, file: io.File, slots: [u8]) {
+  room = records_per_page(@name_bytes) * slot_bytes(@name_bytes)
   var at = 0
   while at < slots.size {
-    part = slots[at..].first_items(@room - @unwritten.size % page_bytes)
+    part = slots[at..].first_items(room - @unwritten.size % page_bytes)
     @unwritten.extend(part)
     at += part.size
-    if @unwritten.size % page_bytes == @room { @end_page() }
+    if @unwritten.size % page_bytes == room { @end_page() }
     if @unwritten.size == pages_per_write * page_bytes { @write(file) }
   }
 }
@@ -33,15 +52,32 @@ fn PageWriter.end_page(edit self) {
 }
 
 fn PageWriter.write(edit self, file: io.File) {
+  count = @unwritten.size / page_bytes
+  if count == 0 { return }
+  var entries = List<u8>()
+  for at in 0..count {
+    bytes = @unwritten.chunk(at, page_bytes)
+    extremes.encode(Page { number: @first_page + at, name_bytes: @name_bytes, bytes }, edit entries)
+  }
+
+  if @extremes_file is none { @extremes_file = extremes.open_to_write(@folder) }
+  @bytes_written += @unwritten.size
   file.write_at(@first_page * page_bytes, @unwritten)
-  @first_page += @unwritten.size / page_bytes
+  @bytes_written += entries.size
+  (@extremes_file else panic("it has just been opened")).write_at(
+    @first_page * extremes.entry_bytes,
+    entries,
+  )
+  @first_page += count
   @unwritten.clear()
-  @has_written = true
 }
 
 // Makes the pages durable.
 pub fn PageWriter.finish(edit self, file: io.File) {
   if @unwritten.size % page_bytes > 0 { @end_page() }
-  if @unwritten.size > 0 { @write(file) }
-  if @has_written { file.sync() }
+  @write(file)
+  if @extremes_file is some(written) {
+    file.sync()
+    written.sync()
+  }
 }

@@ -5,15 +5,16 @@
 // separate recovery, a reader needn't write, and a search pays for them like any other pages.
 import io
 import ./batch { Batch }
+import ./extremes { Extremes, Window }
 import ./index { Index, Slots, Span }
 import ./journal { Entry, Shape, max_step_pages }
 import ./journal_files { Progress, progress_bytes }
 import ./page { DamagedPage, Page, page_bytes, records_per_page, slot_bytes }
-import ./page_writer { PageWriter }
+import ./page_writer { PageWriter, bytes_per_page }
 import ./record { Price, PriceRange, Record }
 import ./sorting
 
-// Neighboring pages are read and written this many at a time.
+// Neighboring pages are read this many at a time.
 const pages_per_call = 16
 
 pub type Access = read_only | read_write
@@ -22,6 +23,12 @@ pub data NoTable { folder: Text }
 
 NoTable is Shown {
   fn text(self) -> LogLine { "{@folder} isn't a table: it has no journal" }
+}
+
+pub data WrongExtremes { number: Size }
+
+WrongExtremes is Shown {
+  fn text(self) -> LogLine { "the file of extremes is wrong about page {@number}" }
 }
 
 // A commit failed. The batch is kept, so the records can still be read.
@@ -35,11 +42,12 @@ pub type Pager {
   folder: Path,
   lock: io.Lock,
   file: io.File,
+  extremes_file: io.File?,
   pub readonly shape: Shape,
   pub readonly per_page: Size,
   progress: Progress,     // of the journal's newest entry
   batch: Batch,           // pages that may be newer than the file's
-  buffer: List<u8> = [],  // pages on their way to or from the file
+  buffer: List<u8> = [],  // pages on their way from the file
   pub readonly pages_read: Int = 0,
   pub readonly bytes_written: Int = 0,  // including those of a write that failed
 }
@@ -77,7 +85,8 @@ pub fn open(folder: Path, access: Access) -> (Pager, Index) {
   }
 
   progress = Progress { sequence, is_applied }
-  (Pager { folder, lock, file, shape, per_page, progress, batch: pages }, index)
+  extremes_file = extremes.open_to_read(folder)
+  (Pager { folder, lock, file, extremes_file, shape, per_page, progress, batch: pages }, index)
 }
 
 pub fn Pager.pages_for(self, record_count: Size) -> Size { record_count.ceil_div(@per_page) }
@@ -199,24 +208,92 @@ pub Pager is Slots {
   }
 }
 
-// Passes on each record in these slots whose price is in the range, with its slot.
-pub fn Pager.scan<E>(edit self, span: Span, range: PriceRange, visit: fn(Size, Record) fails E) {
+// A page's extremes, if they're known without reading it.
+pub fn Pager.extremes_of(self, edit window: Window, number: Size) -> Extremes? {
+  if @batch.offsets.has(number) { return none }
+  window.get(try @extremes_file, number)
+}
+
+// Passes on the pages that have these slots, each with the places that they start and end at. It
+// leaves out those whose extremes are known, and that `is_needed` then says no to.
+pub fn Pager.scan<E>(
+  edit self,
+  span: Span,
+  is_needed: fn(Size, Extremes) -> Bool,
+  visit: fn(Page, Size, Size) fails E,
+) {
   if span.size() == 0 { return }
   end = @pages_for(span.end)
-  for first in span.start / @per_page..end by pages_per_call {
-    count = min(pages_per_call, end - first)
-    @load(first, count)
-    for at in 0..count {
-      bytes = @buffer.chunk(at, page_bytes)
-      current = Page { number: first + at, name_bytes: @shape.name_bytes, bytes }
-      page_start = current.number * @per_page
-      for place in max(span.start - page_start, 0)..min(span.end - page_start, @per_page) {
-        if range.has(current.price_at(place)) {
-          visit(page_start + place, current.record_at(place))
-        }
+  var window = Window(), first = span.start / @per_page
+  while first < end {
+    // Gathers the pages up to the next one that's left out.
+    var count = 0, skipped = 0
+    while skipped == 0 and count < pages_per_call and first + count < end {
+      known = @extremes_of(edit window, first + count)
+      if known is some(prices) and not is_needed(first + count, prices) {
+        skipped = 1
+      } else {
+        count += 1
       }
     }
+
+    if count > 0 { @load(first, count) }
+    for at in 0..count {
+      bytes = @buffer.chunk(at, page_bytes)
+      page_start = (first + at) * @per_page
+      visit(
+        Page { number: first + at, name_bytes: @shape.name_bytes, bytes },
+        max(span.start - page_start, 0),
+        min(span.end - page_start, @per_page),
+      )
+    }
+
+    first += count + skipped
   }
+}
+
+// Passes on the pages that may have a price in the range, among these slots.
+pub fn Pager.scan_range<E>(
+  edit self,
+  span: Span,
+  range: PriceRange,
+  visit: fn(Page, Size, Size) fails E,
+) {
+  @scan(span, (_, prices) => prices.meets(range), visit)
+}
+
+// Passes on every page that has these slots, and fails if one has other extremes than it should.
+pub fn Pager.scan_checked<E>(edit self, span: Span, visit: fn(Page, Size, Size) fails E) {
+  if span.size() == 0 { return }
+  var window = Window()
+  for number in span.start / @per_page..@pages_for(span.end) {
+    known = @extremes_of(edit window, number)
+    page_start = number * @per_page
+    (start, end) = (max(span.start - page_start, 0), min(span.end - page_start, @per_page))
+    @with_page(page_start, current => {
+      if known is some(prices) and prices != extremes.of(current) { fail WrongExtremes { number } }
+      visit(current, start, end)
+    })
+  }
+}
+
+// Counts the records in these slots whose price is in the range.
+pub fn Pager.count(edit self, span: Span, range: PriceRange) -> Size {
+  per_page = @per_page
+  var unread = 0, found = 0
+  @scan(
+    span,
+    (number, prices) => {
+      if prices.is_within(range) {
+        unread += min(span.end, (number + 1) * per_page) - max(span.start, number * per_page)
+      }
+
+      prices.meets(range) and not prices.is_within(range)
+    },
+    (current, start, end) => { found += current.count_within(start, end, range) },
+  )
+
+  unread + found
 }
 
 // Puts records after the first `record_count`, and returns how many. `next` adds the slots of a few
@@ -229,8 +306,10 @@ pub fn Pager.append<E>(
 ) -> Size {
   width = slot_bytes(@shape.name_bytes)
   page_count = @pages_for(record_count)
-  var writer = PageWriter(page_count, @shape.name_bytes), slots = List<u8>(), end = record_count
-  @file.resize(page_count * page_bytes)  // An insert that was killed may have left pages here.
+  var writer = PageWriter(@folder, @shape.name_bytes, page_count)
+  var slots = List<u8>()
+  var end = record_count
+  @truncate(page_count)  // An insert that was killed may have left pages here.
   loop {
     slots.clear()
     next(edit self, edit slots)
@@ -241,7 +320,7 @@ pub fn Pager.append<E>(
       @batch.bytes[offset..][..on_last_page.size].copy_from(on_last_page)
     }
 
-    writer.add(@file, slots[on_last_page.size..])
+    writer.add_slots(@file, slots[on_last_page.size..])
     end += slots.size / width
   }
 
@@ -251,7 +330,15 @@ pub fn Pager.append<E>(
 
 // Gives back the space of any pages after these records. If it fails, the next insert does it.
 pub fn Pager.trim(self, record_count: Size) {
-  @file.resize(@pages_for(record_count) * page_bytes) catch _ {}
+  @truncate(@pages_for(record_count)) catch _ {}
+}
+
+// Space whose sync has failed can't be trusted until it's been cut off, even if it's written again.
+fn Pager.truncate(self, page_count: Size) {
+  @file.resize(page_count * page_bytes)
+  file = extremes.open_to_write(@folder)
+  size = page_count * extremes.entry_bytes
+  if file.size() > size { file.resize(size) }
 }
 
 // Whether an earlier run left a commit unfinished, or this one has saved an insert.
@@ -284,7 +371,7 @@ pub fn Pager.commit(edit self, index: Index) {
     @write_batch()
     @progress.is_applied = true
     @note_progress()
-  } catch error {
+  } catch io.Error(error) {
     fail NotSaved { error }
   }
 
@@ -300,7 +387,8 @@ fn Pager.note_progress(edit self) {
 fn commit_bytes(cut_count: Size, page_count: Size) -> Int {
   journal.unpadded_size(cut_count, page_count)
     + journal.head_step
-    + 2 * (page_count * page_bytes + progress_bytes)
+    + page_count * (page_bytes + bytes_per_page)
+    + 2 * progress_bytes
 }
 
 // The most that `bytes_written` can be after `commit`.
@@ -349,26 +437,19 @@ pub fn Pager.save_entry(edit self, index: Index, in_place: Bool) {
 }
 
 fn Pager.write_batch(edit self) {
-  tested claim @bytes_written <= old @bytes_written + @batch.size() * page_bytes
+  tested claim @bytes_written <= old @bytes_written + @batch.size() * bytes_per_page
 
-  if @batch.size() == 0 { return }
-  numbers = @batch.offsets.keys().sorted()
-  var first = 0, bytes = @buffer.take()
-  bytes.clear()
-  for at, number in numbers {
-    if bytes.is_empty() { first = number }
-    bytes.extend(@batch.get(number) else panic("these are the batch's own pages"))
-    if numbers.get(at + 1) != number + 1 or bytes.size == pages_per_call * page_bytes {
-      @write_pages(first, bytes)
-      bytes.clear()
+  var writer = PageWriter(@folder, @shape.name_bytes)
+  {
+    for number in @batch.offsets.keys().sorted() {
+      writer.add_page(@file, number, @batch.get(number) else panic("these are the batch's pages"))
     }
+
+    writer.finish(@file)
+  } catch e {
+    @bytes_written += writer.bytes_written
+    fail e
   }
 
-  @buffer = bytes
-  @file.sync()
-}
-
-fn Pager.write_pages(edit self, first_page: Size, bytes: [u8]) {
-  @bytes_written += bytes.size
-  @file.write_at(first_page * page_bytes, bytes)
+  @bytes_written += writer.bytes_written
 }

@@ -21,7 +21,10 @@ fn create_ten() {
 fn saved_prices(span: Span = Span { start: 0, end: 10 }) -> List<Price> {
   var (pager, _) = open("t", :read_only)
   var prices = List<Price>()
-  pager.scan(span, PriceRange { low: 0, high: 99 }, (_, record) => prices.push(record.price))
+  pager.scan_checked(
+    span,
+    (current, start, end) => for place in start..end { prices.push(current.price_at(place)) },
+  )
   prices
 }
 

@@ -2,6 +2,7 @@
 //
 // The pages that have to be written anyway are sorted, and not just partitioned. Each then holds a
 // narrow band of prices, so a later cut finds most pages wholly on one side, and leaves them be.
+import ./extremes { Window }
 import ./index { Cut, Span }
 import ./pager { Pager }
 
@@ -14,18 +15,26 @@ pub fn narrowed(cut: Cut, edit pages: Pager, room: Size) -> Cut {
 
   // The dear records in `lows`, less the cheap ones in `highs`. The next page comes from the side
   // that evens them out, so those left over are all from one page.
-  var surplus = 0
+  var surplus = 0, left_window = Window(), right_window = Window()
   while left < right and pages.batch_size() < first_size + room {
     size = pages.batch_size()
     var misplaced = 0
     if surplus <= 0 {
       slots = Span { start: left, end: min(right, (left / pages.per_page + 1) * pages.per_page) }
-      misplaced = slots.size() - pages.count_cheaper(slots, cut.price)
+      known = pages.extremes_of(edit left_window, left / pages.per_page)
+      if not (known is some(prices) and prices.above <= cut.price) {
+        misplaced = slots.size() - pages.count_cheaper(slots, cut.price)
+      }
+
       if misplaced > 0 { lows.push(slots) }
       (left, surplus) = (slots.end, surplus + misplaced)
     } else {
       slots = Span { start: max(left, (right - 1) / pages.per_page * pages.per_page), end: right }
-      misplaced = pages.count_cheaper(slots, cut.price)
+      known = pages.extremes_of(edit right_window, slots.start / pages.per_page)
+      if not (known is some(prices) and prices.low >= cut.price) {
+        misplaced = pages.count_cheaper(slots, cut.price)
+      }
+
       if misplaced > 0 { highs.push(slots) }
       (right, surplus) = (slots.start, surplus - misplaced)
     }

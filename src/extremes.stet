@@ -1,0 +1,79 @@
+// The file `extremes` has the lowest and the highest price on each page, so that searches and cuts
+// can pass over the pages that they don't need.
+//
+// An entry is made durable along with its page, and so is never out of date once a commit is over.
+// One that's torn or missing, as in a table from the first version, only means that the page is
+// read.
+import crc
+import io
+import ./page { Page }
+import ./record { PriceRange }
+
+// A page's prices are from `low` to just under `above`. Its unused slots count too.
+pub data Extremes { low: Int, above: Int }
+
+pub fn Extremes.meets(self, range: PriceRange) -> Bool { @low <= range.high and range.low < @above }
+
+pub fn Extremes.is_within(self, range: PriceRange) -> Bool {
+  range.low <= @low and @above <= range.high + 1
+}
+
+const checksum_at = 2 * 8
+pub const entry_bytes = checksum_at + 4
+const entries_per_read = 400
+
+fn path_of(folder: Path) -> Path { "{folder}/extremes" }
+
+// It starts from the page's number, so that an entry in the wrong place counts as missing.
+fn checksum(number: Size, entry: [u8]) -> u32 { crc.crc32c(u32.wrap(number), entry[..checksum_at]) }
+
+pub fn of(current: Page) -> Extremes {
+  var low = Int.max_value(), high = 0
+  for place in 0..page.records_per_page(current.name_bytes) {
+    price = current.price_at(place)
+    (low, high) = (min(low, price), max(high, price))
+  }
+
+  Extremes { low, above: high + 1 }
+}
+
+// Adds the entry for a page.
+pub fn encode(current: Page, edit entries: List<u8>) {
+  prices = of(current)
+  start = entries.size
+  entries.put_le_i64(prices.low)
+  entries.put_le_i64(prices.above)
+  entries.put_le32(checksum(current.number, entries[start..]))
+}
+
+fn decode(number: Size, entry: [u8]) -> Extremes? {
+  if entry.load_le32(checksum_at) != checksum(number, entry) { return none }
+  found = Extremes { low: try Int.of(entry.load_le64(0)), above: try Int.of(entry.load_le64(8)) }
+  if found.low < found.above { found } else { none }
+}
+
+pub fn open_to_read(folder: Path) -> io.File? {
+  io.open(path_of(folder)) catch io.Error { reason: :missing, .. } { none }
+}
+
+// Its name needn't be durable, as a table can do without it.
+pub fn open_to_write(folder: Path) -> io.File { io.open_to_write(path_of(folder), durable: false) }
+
+// The entries around the last one that was asked for. It mustn't be kept across a commit.
+pub type Window { first: Size? = none, entries: List<u8> = [] }
+
+pub fn Window.new() -> Window { Window {} }
+
+pub fn Window.get(edit self, file: io.File, number: Size) -> Extremes? {
+  first = number - number % entries_per_read
+  if @first != first {
+    @first = none
+    @entries.grow_to(entries_per_read * entry_bytes, 0)
+    size = file.read_at(first * entry_bytes, edit @entries)
+    @entries.truncate(size)
+    @first = first
+  }
+
+  start = (number - first) * entry_bytes
+  decode(number, try @entries.slice(start, start + entry_bytes))
+}
