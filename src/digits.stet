@@ -24,3 +24,42 @@ pub inline fn read(bytes: [u8], size: Size) -> u64 {
 
   number
 }
+
+// The eight digits of a number, the first in the lowest byte. Each product divides every part at
+// once, by 100 and then by 10.
+inline fn spread(number: u64) -> u64 {
+  require number < 100_000_000
+
+  fours = (number / 10_000) | ((number % 10_000) << 32)
+  hundreds = ((fours * 10_486) >> 20) & 0x0000_007f_0000_007f
+  pairs = hundreds | ((fours - hundreds * 100) << 16)
+  tens = ((pairs * 103) >> 10) & 0x000f_000f_000f_000f
+  tens | ((pairs - tens * 10) << 8)
+}
+
+inline fn write_short(edit out: [u8], number: u64) -> Size {
+  require number < 100_000_000
+
+  singles = spread(number)
+  leading_zeros = (singles | (1 << 56)).trailing_zeros() / 8
+  out.store_le64(0, (singles | zeros) >> (8 * leading_zeros))
+  8 - leading_zeros
+}
+
+// Writes a number, and returns its size. It may change up to 24 bytes.
+pub inline fn write(edit out: [u8], number: u64) -> Size {
+  require out.size >= 24
+
+  if number < 100_000_000 { return write_short(edit out, number) }
+  (upper, last_eight) = (number / 100_000_000, number % 100_000_000)
+  var size = 0
+  if upper < 100_000_000 {
+    size = write_short(edit out, upper)
+  } else {
+    size = write_short(edit out, upper / 100_000_000) + 8
+    out.store_le64(size - 8, spread(upper % 100_000_000) | zeros)
+  }
+
+  out.store_le64(size, spread(last_eight) | zeros)
+  size + 8
+}

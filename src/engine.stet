@@ -8,6 +8,7 @@ import ./page
 import ./pager { Access, NotSaved, Pager }
 import ./parser { Parser }
 import ./partition
+import ./printer { Printer }
 import ./record { PriceRange, Record, every_price }
 import ./sorting
 
@@ -189,21 +190,16 @@ fn Table.spans_for(self, range: PriceRange) -> List<Span> {
 
 // Passes on the lines of the records in the range, many at a time, and returns how many there are.
 fn Table.print<E>(edit self, range: PriceRange, write: fn([u8]) fails E) -> Size {
-  var count = 0
+  var lines = Printer()
   for span in @spans_for(range) {
-    @pager.scan_range(
-      span,
-      range,
-      (current, start, end) => for place in start..end {
-        if range.has(current.price_at(place)) {
-          count += 1
-          write(current.record_at(place).line())
-        }
-      },
-    )
+    @pager.scan_range(span, range, (current, start, end) => {
+      lines.add(current, start, end, range)
+      if lines.is_full() { lines.flush(write) }
+    })
   }
 
-  count
+  lines.flush(write)
+  lines.line_count
 }
 
 fn Table.count(edit self, range: PriceRange) -> Size {

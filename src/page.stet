@@ -8,7 +8,7 @@ const checksum_at = page_bytes - 4
 
 // Where each field starts in a record.
 pub const price_offset = 8
-const name_size_offset = 16
+pub const name_size_offset = 16
 pub const name_offset = 18
 
 // The room for a name. A page has to hold a record.
