@@ -25,16 +25,17 @@ pub inline fn read(bytes: [u8], size: Size) -> u64 {
   number
 }
 
-// The eight digits of a number, the first in the lowest byte. Each product divides every part at
-// once, by 100 and then by 10.
+// The four digits of each number below 10,000, the first in the lowest byte.
+const groups: List<u32> = List.filled_by(10_000, number => {
+  u32(
+    number / 1000 + ((number / 100 % 10) << 8) + ((number / 10 % 10) << 16) + ((number % 10) << 24)
+  )
+})
+
 inline fn spread(number: u64) -> u64 {
   require number < 100_000_000
 
-  fours = (number / 10_000) | ((number % 10_000) << 32)
-  hundreds = ((fours * 10_486) >> 20) & 0x0000_007f_0000_007f
-  pairs = hundreds | ((fours - hundreds * 100) << 16)
-  tens = ((pairs * 103) >> 10) & 0x000f_000f_000f_000f
-  tens | ((pairs - tens * 10) << 8)
+  u64(groups[Int(number / 10_000)]) | (u64(groups[Int(number % 10_000)]) << 32)
 }
 
 inline fn write_short(edit out: [u8], number: u64) -> Size {

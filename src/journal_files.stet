@@ -7,6 +7,7 @@
 // synced, so it may be behind, which only means that some pages are written in place again.
 import crc
 import io
+import ./durable
 import ./journal { DamagedJournal, Entry, Outline, start_bytes }
 
 // An entry is saved, and then applied: its pages are durable in the record file.
@@ -121,5 +122,5 @@ pub fn overwrite(folder: Path, sequence: Size, head: [u8], pages: [u8]) {
   if file.size() < head.size + pages.size { return replace(folder, sequence, head, pages) }
   file.write_at(0, head)
   file.write_at(head.size, pages)
-  file.sync()
+  durable.sync(file)
 }

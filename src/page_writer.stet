@@ -1,5 +1,6 @@
 // Writes pages in the record file, along with their extremes. Neighbors go in one call.
 import io
+import ./durable
 import ./extremes
 import ./page { NameBytes, Page, page_bytes, records_per_page, slot_bytes }
 
@@ -77,7 +78,7 @@ pub fn PageWriter.finish(edit self, file: io.File) {
   if @unwritten.size % page_bytes > 0 { @end_page() }
   @write(file)
   if @extremes_file is some(written) {
-    file.sync()
-    written.sync()
+    durable.sync(file)
+    durable.sync(written)
   }
 }

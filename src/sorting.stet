@@ -22,6 +22,12 @@ fn plain_order_of(prices: [Int]) -> List<Int> {
   List.filled_by(prices.size, position => position).sorted_by(position => prices[position])
 }
 
+// A slot has over 16 bytes. For the usual few dozen, this is quicker than a call to copy them.
+inline fn copy_record(edit bytes: [u8], from: Int, to: Int, width: Size) {
+  for at in 0..width - 16 by 16 { bytes.copy16(from + at, to + at) }
+  bytes.copy16(from + width - 16, to + width - 16)
+}
+
 // Gives the slot at `offsets[k]` the record that was at `offsets[order[k]]`.
 pub fn rearrange(edit bytes: [u8], offsets: [Int], width: Size, take order: List<Int>) {
   var first_record = List.filled(width, u8(0))
@@ -33,7 +39,7 @@ pub fn rearrange(edit bytes: [u8], offsets: [Int], width: Size, take order: List
     var to = first
     while order[to] != first {
       from = replace(edit order[to], to)
-      bytes.copy_items(offsets[from], offsets[to], width)
+      copy_record(edit bytes, offsets[from], offsets[to], width)
       to = from
     }
 
