@@ -1,3 +1,4 @@
+import crc
 import system { FakeDisk }
 import ./journal { Shape }
 import ./record { Price }
@@ -150,6 +151,29 @@ test "an insert of several runs is merged, and searches on a small budget finish
 
   expect_saved(numbered(List.filled_by(700, at => at * 37 % 100)))
   expect Fs.files["t/records"].size == 175 * page.page_bytes
+}
+
+// The first version had no other files, and its journal had no sequence or padding.
+test "a table from the first version is searched and added to" {
+  create_hundred()
+  _ = search_between(40, 47, ample)
+  var bytes = copy "cracker1".bytes
+  for number in [1000, 4, 100, 0, 0, 0, 0, 0, 2, 0, 40, 40, 40, 48, 48, 48] {
+    bytes.put_le_i64(number)
+  }
+
+  bytes.put_le32(crc.crc32c(0, bytes))
+  io.save("t/journal", bytes)
+  for name in ["journal2", "progress", "extremes"] { io.remove("t/{name}") }
+
+  expect search_between(30, 44, each(0, ample)).cost.found == 15
+  {
+    var opened = open("t", :read_write)
+    opened.insert_records(numbered([0, 37], 100))
+    opened.settle()
+  }
+
+  expect_saved(numbered(List.filled_by(102, at => at * 37 % 100)))
 }
 
 test "a repeated search reads only the pages of its answer" {

@@ -48,6 +48,19 @@ test "an empty table can be searched, and given nothing" with scenarios {
   })
 }
 
+test "a batch may be as large as a number can be" with scenarios {
+  with_table(() => {
+    expect run_command("create u --name-bytes 4 --batch-pages {Int.max_value()}").exit_code == 0
+    for _ in 0..2 {
+      expect run_command("insert u", input: twenty_lines().repeat(10))
+        == CommandResult { stdout: "inserted 200 records\n" }
+      expect run_command("search u 6 7 --count").exit_code == 0
+    }
+
+    expect run_command("search u 6 7 --count").stdout == "40\n"
+  })
+}
+
 test "mistakes are refused, and change nothing" with scenarios {
   with_table(() => {
     expect run_command("search t 2 1") == refusal(2, "LOW is above HIGH (see --help)")

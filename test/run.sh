@@ -26,3 +26,12 @@ expect_search 700 701 4M
 lines 1000001 1020000 | tee -a inserted | "$PROGRAM" insert shop
 expect_search 19.99 25 0
 expect_search 0 1000 16M
+
+# A long pipe's records are merged from many runs, and a bad last line undoes them all.
+lines 2000001 2200000 > more
+if { cat more; echo bad; } | "$PROGRAM" insert shop 2> error; then exit 1; fi
+grep -q 'line 200001' error
+tee -a inserted < more | "$PROGRAM" insert shop
+expect_search 495 515 16M
+[ "$("$PROGRAM" search shop 495 515 --count)" -eq "$(wc -l < expected)" ]
+"$PROGRAM" check shop
