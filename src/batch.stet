@@ -29,6 +29,8 @@ pub fn Batch.add<E>(edit self, number: Size, fill: fn(edit [u8]) fails E) -> Siz
 
 // Keeps the pages that were added first.
 pub fn Batch.truncate(edit self, size: Size) {
+  claim @size() <= old @size()
+
   while @offsets.size > size {
     latest = @offsets.key_at(@offsets.size - 1)
     @offsets.swap_remove(latest)

@@ -18,7 +18,7 @@ const no_budget = Int.max_value()
 const run_bytes = 256 << 10
 
 pub type Table { pager: Pager, pub readonly index: Index }
-  tested claim @pager.is_batch_in_limit()
+  claim @pager.is_batch_in_limit()
 
 pub fn open(folder: Path, access: Access) -> Table {
   (pages, index) = pager.open(folder, access)
@@ -30,8 +30,8 @@ pub fn Table.page_count(self) -> Size { @pager.pages_for(@index.record_count) }
 // A cut takes as many of its steps at once as the batch and the budget have room for.
 fn Table.take_step(edit self, step: Step, budget: Int) {
   require @can_afford_step(budget)
-  tested claim @pager.bytes_written <= budget
-  tested claim if succeeds { @pager.written_if_committed(@index) <= budget }
+  claim @pager.bytes_written <= budget
+  claim if succeeds { @pager.written_if_committed(@index) <= budget }
 
   @pager.make_room(@index)
   if step is :narrow_cut(at) {
@@ -48,23 +48,25 @@ fn Table.waiting_start(self) -> Size { @page_count() * @pager.per_page }
 // Fills some of the gap, with new records if any belong there, and otherwise with the piece's own.
 fn Table.fill_gap(edit self, current: Gap, budget: Int) {
   require @can_afford_step(budget)
-  tested claim @pager.bytes_written <= budget
-  tested claim if succeeds { @pager.written_if_committed(@index) <= budget }
+  claim @pager.bytes_written <= budget
+  claim if succeeds { @pager.written_if_committed(@index) <= budget }
 
   @pager.make_room(@index)
+  room = @pager.room_within(budget, @index)
   due = @count_due(current)
   next = if due > 0 {
     gap.place(edit @index, @waiting_start(), due)
   } else {
-    // The slots may straddle one more page than they'd fill.
-    gap.advance(edit @index, (@pager.room_within(budget, @index) - 1) * @pager.per_page)
+    gap.advance(edit @index, (room - 1) * @pager.per_page)
   }
 
-  @pager.copy_slots(next.from, next.to)
+  @pager.copy_slots(next.from, next.to, room)
 }
 
 // How many of the waiting records on their last page belong where the gap is.
 fn Table.count_due(edit self, current: Gap) -> Size {
+  claim if succeeds { result <= @pager.per_page }
+
   lowest = current.lowest_price(@index.cuts) else return 0
   last = @waiting_start() + current.waiting_count() - 1
   count = last % @pager.per_page + 1
@@ -73,7 +75,7 @@ fn Table.count_due(edit self, current: Gap) -> Size {
 
 // Goes on with any ripple for as long as the budget allows, and says whether it did anything.
 fn Table.ripple(edit self, budget: Int) -> Bool {
-  tested claim @pager.bytes_written <= max(budget, old @pager.bytes_written)
+  claim @pager.bytes_written <= max(budget, old @pager.bytes_written)
 
   var has_changes = false
   while @index.is_rippling() and @can_afford_step(budget) {
@@ -107,7 +109,9 @@ Unconfirmed is Shown {
 // Adds a record for each line of the input, or none at all, and returns how many. When it returns
 // they're durable, and searches find them.
 pub fn Table.insert(edit self, next_chunk: fn() -> List<u8>? fails io.Error) -> Size {
+  // An entry that may not be durable could still need the pages after the records.
   if @pager.is_unapplied() or @index.is_rippling() { @settle() }
+  @pager.make_room(@index)
 
   record_count = @index.record_count
   @add_records(next_chunk) catch e {
@@ -131,7 +135,7 @@ fn Table.add_records(edit self, next_chunk: fn() -> List<u8>? fails io.Error) {
   has_cuts = not @index.cuts.is_empty()
   var lines = Parser(@pager.shape.name_bytes), has_ended = false
   var runs = List<Span>(), end = @index.record_count
-  count = @pager.append(@index.record_count, (edit _, edit slots) => {
+  count = @pager.append(@index.record_count, (_, edit slots) => {
     while slots.size < run_bytes and not has_ended {
       if next_chunk() is some(chunk) {
         lines.feed(chunk, edit slots)
@@ -150,9 +154,9 @@ fn Table.add_records(edit self, next_chunk: fn() -> List<u8>? fails io.Error) {
 
   if runs.is_empty() { return @index.admit(count) }
   gap.begin(edit @index, count)
-  var merged = merge.start(runs, edit @pager)
-  _ = @pager.append(@waiting_start(), (edit pages, edit slots) => {
-    merged.fill(edit pages, edit slots, run_bytes)
+  var merged = merge.start(runs, @pager)
+  _ = @pager.append(@waiting_start(), (pages, edit slots) => {
+    merged.fill(pages, edit slots, run_bytes)
   })
 }
 
@@ -165,7 +169,7 @@ pub fn Table.settle(edit self) {
 
 // Works toward a boundary at each end of the range, for as long as the budget allows.
 fn Table.crack(edit self, range: PriceRange, budget: Int) {
-  tested claim @pager.bytes_written <= max(budget, old @pager.bytes_written)
+  claim @pager.bytes_written <= max(budget, old @pager.bytes_written)
 
   had_gap = @index.gap is not none
   var has_changes = @ripple(budget) or @pager.is_unapplied()
@@ -224,7 +228,7 @@ pub fn search<E>(
   answer: Answer,
   print: fn([u8]) fails E,
 ) -> Outcome {
-  tested claim if succeeds { result.cost.bytes_written <= budget }
+  claim if succeeds { result.cost.bytes_written <= budget }
 
   // These are the writes that are counted.
   claim never uses files except [files.read, pager.open, Pager.commit, Pager.trim, costs.add]

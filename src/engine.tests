@@ -55,7 +55,7 @@ fn expect_saved(model: [Record]) {
 fn Table.insert_as_first_version(edit self, records: [Record]) {
   @settle()
   var rest = records.reversed()
-  @index.admit(@pager.append(@index.record_count, (edit _, edit slots) => {
+  @index.admit(@pager.append(@index.record_count, (_, edit slots) => {
     if rest.pop() is some(record) { page.push_record(edit slots, 1000, record) }
   }))
 

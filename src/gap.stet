@@ -73,6 +73,8 @@ pub fn place(edit index: Index, waiting_start: Size, count: Size) -> Move {
 // Takes the gap toward the next cut's other side, by at most `max_count` records. Those that belong
 // on this side have to be placed first.
 pub fn advance(edit index: Index, max_count: Int) -> Move {
+  claim result.from.size() <= max_count
+
   var gap = index.gap else panic("there's no ripple under way")
   start = gap.edge(index.cuts)
   edit cut = index.cuts[gap.cuts_ahead - 1]

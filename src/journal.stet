@@ -47,7 +47,7 @@ fn head_size(cut_count: Size, page_count: Size) -> Int {
 
 // The pages have to be sealed.
 pub fn encode_head(sequence: Size, shape: Shape, index: Index, pages: Batch) -> List<u8> {
-  tested claim result.size < unpadded_size(index.cuts.size, pages.size()) + head_step
+  claim result.size < unpadded_size(index.cuts.size, pages.size()) + head_step
 
   size = head_size(index.cuts.size, pages.size())
   var out = List<u8>()
@@ -76,7 +76,7 @@ fn ripple_numbers(index: Index) -> [Int; 5] {
 }
 
 fn put_numbers(edit out: List<u8>, numbers: [Int]) {
-  tested claim out.size == old out.size + 8 * numbers.size
+  claim out.size == old out.size + 8 * numbers.size
 
   for number in numbers { out.put_le_i64(number) }
 }
@@ -100,7 +100,7 @@ pub fn outline(start: [u8], file_size: Size) -> Outline? {
 
 // Without `pages`, which aren't needed once they're in place, the entry's batch is empty.
 pub fn decode(head: [u8], pages: [u8]?) -> Entry {
-  tested claim if succeeds { result.pages.size() <= result.shape.batch_pages }
+  claim if succeeds { result.pages.size() <= result.shape.batch_pages }
 
   body = head.slice(0, head.size - 4) else fail DamagedJournal {}
   if head.le32(body.size) != crc.crc32c(0, body) { fail DamagedJournal {} }
@@ -110,7 +110,7 @@ pub fn decode(head: [u8], pages: [u8]?) -> Entry {
 }
 
 fn read_entry(body: [u8], pages_after: [u8]?) -> Entry {
-  tested claim if succeeds { result.pages.size() <= result.shape.batch_pages }
+  claim if succeeds { result.pages.size() <= result.shape.batch_pages }
 
   is_first_version = body.starts_with(first_magic)
   if not is_first_version and not body.starts_with(magic) { fail DamagedJournal {} }

@@ -57,7 +57,7 @@ fn candidate(folder: Path, parity: Size) -> Candidate? {
 }
 
 fn Candidate.read(self, is_applied: Bool) -> Entry {
-  tested claim if succeeds { result.pages.size() <= result.shape.batch_pages }
+  claim if succeeds { result.pages.size() <= result.shape.batch_pages }
 
   head_bytes = @outline.head_bytes
   size = if is_applied { head_bytes } else { @outline.all_bytes }
@@ -67,7 +67,7 @@ fn Candidate.read(self, is_applied: Bool) -> Entry {
 
 // The newest whole entry, and whether it's known to be applied.
 pub fn read_newest(folder: Path) -> (Entry, Bool) {
-  tested claim if succeeds { result.0.pages.size() <= result.0.shape.batch_pages }
+  claim if succeeds { result.0.pages.size() <= result.0.shape.batch_pages }
 
   noted = read_progress(folder) else Progress { sequence: 0, is_applied: false }
   var candidates = List<Candidate>()

@@ -11,20 +11,19 @@ fn is_before(first: Head, second: Head) -> Bool { first.price < second.price }
 pub type Merge { runs: List<Span>, run_pages: List<u8>, heads: Heap<Head> }
 
 // No run may be empty.
-pub fn start(take runs: List<Span>, edit pages: Pager) -> Merge {
+pub fn start(take runs: List<Span>, pages: Pager) -> Merge {
   run_pages = List.filled(runs.size * page_bytes, u8(0))
   var merge = Merge { runs, run_pages, heads: Heap() }
   for run in 0..merge.runs.size {
-    merge.load(run, edit pages)
+    merge.load(run, pages)
     merge.heads.push(merge.head_of(run, pages), is_before)
   }
 
   merge
 }
 
-fn Merge.load(edit self, run: Size, edit pages: Pager) {
-  edit room = @run_pages.chunk(run, page_bytes)
-  pages.with_page(@runs[run].start, current => room.copy_from(current.bytes))
+fn Merge.load(edit self, run: Size, pages: Pager) {
+  pages.read_page(@runs[run].start / pages.per_page, edit @run_pages.chunk(run, page_bytes))
 }
 
 fn Merge.page_of(self, run: Size, pages: Pager) -> Page {
@@ -37,14 +36,14 @@ fn Merge.head_of(self, run: Size, pages: Pager) -> Head {
 }
 
 // Adds the cheapest records that are left, until `slots` has at least this size.
-pub fn Merge.fill(edit self, edit pages: Pager, edit slots: List<u8>, size: Size) {
+pub fn Merge.fill(edit self, pages: Pager, edit slots: List<u8>, size: Size) {
   while slots.size < size and @heads.peek()?.run is some(run) {
     slots.extend(@page_of(run, pages).bytes_at(@runs[run].start % pages.per_page))
     @runs[run].start += 1
     if @runs[run].size() == 0 {
       @heads.pop(is_before)
     } else {
-      if @runs[run].start % pages.per_page == 0 { @load(run, edit pages) }
+      if @runs[run].start % pages.per_page == 0 { @load(run, pages) }
       @heads.replace_first(@head_of(run, pages), is_before)
     }
   }

@@ -22,8 +22,17 @@ pub fn PageWriter.new(folder: Path, name_bytes: NameBytes, first_page: Size = 0)
   PageWriter { folder, name_bytes, first_page }
 }
 
+// What `bytes_written` will be once the pages that it has been given are written.
+pub spec fn PageWriter.total(self) -> Int {
+  @bytes_written + @unwritten.size.ceil_div(page_bytes) * bytes_per_page
+}
+
 // Adds a sealed page.
 pub fn PageWriter.add_page(edit self, file: io.File, number: Size, bytes: [u8]) {
+  require bytes.size == page_bytes
+  claim @bytes_written <= (old self).total()
+  claim if succeeds { @total() <= (old self).total() + bytes_per_page }
+
   count = @unwritten.size / page_bytes
   if number != @first_page + count or count == pages_per_write {
     @write(file)
@@ -53,10 +62,15 @@ fn PageWriter.end_page(edit self) {
 }
 
 fn PageWriter.write(edit self, file: io.File) {
+  claim @bytes_written <= (old self).total()
+  claim if succeeds { @total() <= (old self).total() }
+
   count = @unwritten.size / page_bytes
   if count == 0 { return }
   var entries = List<u8>()
   for at in 0..count {
+    invariant entries.size == at * extremes.entry_bytes
+
     bytes = @unwritten.chunk(at, page_bytes)
     extremes.encode(Page { number: @first_page + at, name_bytes: @name_bytes, bytes }, edit entries)
   }
@@ -75,6 +89,8 @@ fn PageWriter.write(edit self, file: io.File) {
 
 // Makes the pages durable.
 pub fn PageWriter.finish(edit self, file: io.File) {
+  claim @bytes_written <= (old self).total()
+
   if @unwritten.size % page_bytes > 0 { @end_page() }
   @write(file)
   if @extremes_file is some(written) {

@@ -17,6 +17,8 @@ import ./sorting
 // Neighboring pages are read this many at a time.
 const pages_per_call = 16
 
+type PerPage = Size where it >= 1
+
 pub type Access = read_only | read_write
 
 pub data NoTable { folder: Text }
@@ -44,7 +46,7 @@ pub type Pager {
   file: io.File,
   extremes_file: io.File?,
   pub readonly shape: Shape,
-  pub readonly per_page: Size,
+  pub readonly per_page: PerPage,
   progress: Progress,     // of the journal's newest entry
   batch: Batch,           // pages that may be newer than the file's
   buffer: List<u8> = [],  // pages on their way from the file
@@ -67,7 +69,7 @@ pub fn expect_table(folder: Path) {
 
 // Waits for other runs. Readers share the table, and a writer has it alone.
 pub fn open(folder: Path, access: Access) -> (Pager, Index) {
-  tested claim if succeeds { result.0.bytes_written == 0 and result.0.is_batch_in_limit() }
+  claim if succeeds { result.0.bytes_written == 0 and result.0.is_batch_in_limit() }
 
   expect_table(folder)
   lock = io.lock("{folder}/", shared: access is :read_only)
@@ -119,6 +121,11 @@ fn Pager.hold(edit self, slot: Size) -> Size {
   offset + slot % @per_page * slot_bytes(@shape.name_bytes)
 }
 
+fn Pager.held_offset(self, slot: Size) -> Size {
+  offset = @batch.offsets.get(slot / @per_page) else panic("the page has to be held first")
+  offset + slot % @per_page * slot_bytes(@shape.name_bytes)
+}
+
 fn Pager.held_page(self, slot: Size) -> Page {
   number = slot / @per_page
   bytes = @batch.get(number) else panic("the page has to be held first")
@@ -146,7 +153,7 @@ pub fn Pager.sort(edit self, stretches: [Span]) -> Bool {
   offsets.reserve_exact(count)
   prices.reserve_exact(count)
   for slots in stretches {
-    (first, offset) = (slots.start % @per_page, @hold(slots.start))
+    (first, offset) = (slots.start % @per_page, @held_offset(slots.start))
     current = @held_page(slots.start)
     for at in 0..slots.size() {
       offsets.push(offset + at * width)
@@ -159,30 +166,53 @@ pub fn Pager.sort(edit self, stretches: [Span]) -> Bool {
   true
 }
 
-// Copies records over other slots, whose pages join the batch.
-pub fn Pager.copy_slots(edit self, from: Span, to: Size) {
-  width = slot_bytes(@shape.name_bytes)
-  to_end = to + from.size()
-  var slot = from.start
-  while slot < from.end {
-    first = slot / @per_page
-    count = min(pages_per_call, @pages_for(from.end) - first)
-    @load(first, count)
-    while slot < min(from.end, (first + count) * @per_page) {
-      target = to + slot - from.start
-      (place, target_place) = (slot % @per_page, target % @per_page)
-      size = min(from.end - slot, @per_page - max(place, target_place)) * width
+// Copies records over other slots, whose pages join the batch. They may straddle one more page than
+// they'd fill.
+pub fn Pager.copy_slots(edit self, from: Span, to: Size, max_pages: Size) {
+  require from.start <= from.end
+  proved require from.size() <= (max_pages - 1) * @per_page
+  claim @batch.size() <= old @batch.size() + max_pages
 
-      // A page needn't be read if all of it will be replaced.
-      number = target / @per_page
-      if target_place == 0 and target + @per_page <= to_end and not @batch.offsets.has(number) {
-        _ = @batch.add(number, (edit room) => room[@per_page * width..].fill(0))
+  if from.size() == 0 { return }
+  width = slot_bytes(@shape.name_bytes)
+  (first_target, to_end) = (to / @per_page, to + from.size())
+  end_target = @pages_for(to_end)
+  prove end_target <= first_target + max_pages
+  var loaded = Span { start: 0, end: 0 }  // the pages that are in the buffer
+  for number in first_target..end_target {
+    invariant @batch.size() <= old @batch.size() + number - first_target
+
+    targets = Span {
+      start: max(to, number * @per_page),
+      end: min(to_end, (number + 1) * @per_page),
+    }
+
+    source = from.start + targets.start - to
+    source_page = source / @per_page
+    if @pages_for(source + targets.size()) > loaded.end {
+      loaded = Span {
+        start: source_page,
+        end: min(source_page + pages_per_call, @pages_for(from.end)),
       }
 
-      offset = @hold(target)
-      source = @buffer.chunk(slot / @per_page - first, page_bytes)[place * width..]
-      @batch.bytes[offset..offset + size].copy_from(source[..size])
-      slot += size / width
+      @load(loaded.start, loaded.size())
+    }
+
+    // A page needn't be read if all of it will be replaced.
+    offset = if targets.size() == @per_page and not @batch.offsets.has(number) {
+      @batch.add(number, (edit room) => room[@per_page * width..].fill(0))
+    } else {
+      @hold(targets.start)
+    }
+
+    // The records may come from the end of one page and the start of the next.
+    edit room = @batch.bytes[offset..offset + targets.size() * width]
+    pages = @buffer[(source_page - loaded.start) * page_bytes..]
+    first_part = pages[source % @per_page * width..@per_page * width].first_items(room.size)
+    room[..first_part.size].copy_from(first_part)
+    rest = room.size - first_part.size
+    if rest > 0 {
+      room[first_part.size..].copy_from(pages[page_bytes..page_bytes + rest])
     }
   }
 }
@@ -192,6 +222,13 @@ pub fn Pager.with_page<T: Plain, E>(edit self, slot: Size, use: fn(Page) -> T fa
   number = slot / @per_page
   @load(number, 1)
   use(Page { number, name_bytes: @shape.name_bytes, bytes: @buffer[..page_bytes] })
+}
+
+// Reads the newest version of a page for an insert, which doesn't count its reads.
+pub fn Pager.read_page(self, number: Size, edit room: [u8]) {
+  if @batch.get(number) is some(changed) { return room.copy_from(changed) }
+  size = @file.read_at(number * page_bytes, edit room)
+  page.verify(number, room[..size])
 }
 
 pub Pager is Slots {
@@ -302,22 +339,29 @@ pub fn Pager.count(edit self, span: Span, range: PriceRange) -> Size {
 pub fn Pager.append<E>(
   edit self,
   record_count: Size,
-  next: fn(edit Pager, edit List<u8>) fails E | io.Error | DamagedPage,
+  next: fn(Pager, edit List<u8>) fails E | io.Error | DamagedPage,
 ) -> Size {
+  claim @batch.size() <= old @batch.size() + 1
+
   width = slot_bytes(@shape.name_bytes)
   page_count = @pages_for(record_count)
   var writer = PageWriter(@folder, @shape.name_bytes, page_count)
-  var slots = List<u8>()
-  var end = record_count
-  @truncate(page_count)  // An insert that was killed may have left pages here.
+  var slots = List<u8>(), end = record_count
+  var first_offset: Size? = none  // where the first new record is in the batch, if it is
+  @truncate(page_count)           // An insert that was killed may have left pages here.
   loop {
+    invariant @batch.size() <= old @batch.size() + Int(first_offset is not none)
+
     slots.clear()
-    next(edit self, edit slots)
+    next(self, edit slots)
     if slots.is_empty() { break }
     on_last_page = slots.first_items(max(page_count * @per_page - end, 0) * width)
     if on_last_page.size > 0 {
-      offset = @hold(end)
-      @batch.bytes[offset..][..on_last_page.size].copy_from(on_last_page)
+      offset = first_offset else @hold(record_count)
+      first_offset = offset
+      @batch.bytes[offset + (end - record_count) * width..][..on_last_page.size].copy_from(
+        on_last_page
+      )
     }
 
     writer.add_slots(@file, slots[on_last_page.size..])
@@ -358,12 +402,12 @@ pub fn Pager.make_room(edit self, index: Index) {
 // Journals the batch with the index, writes it in place, and starts an empty one.
 pub fn Pager.commit(edit self, index: Index) {
   proved require @is_batch_in_limit()
-  tested claim @bytes_written <= (old self).written_if_committed(index)
-  tested claim if succeeds { @batch.size() == 0 } else { @batch.size() == old @batch.size() }
+  claim @bytes_written <= (old self).written_if_committed(index)
+  claim if succeeds { @batch.size() == 0 } else { @batch.size() == old @batch.size() }
 
   // No page is overwritten until the journal is saved, and the batch is kept until they're synced.
-  tested claim before Pager.write_batch(_) { Pager.save_entry returned _ }
-  tested claim if succeeds { Pager.write_batch returned _ }
+  claim before Pager.write_batch(_) { Disk.sync returned :done or io.save_with returned _ }
+  claim if succeeds { Pager.write_batch returned _ }
 
   @save_entry(index, in_place: @progress.is_applied)
   {
@@ -437,11 +481,13 @@ pub fn Pager.save_entry(edit self, index: Index, in_place: Bool) {
 }
 
 fn Pager.write_batch(edit self) {
-  tested claim @bytes_written <= old @bytes_written + @batch.size() * bytes_per_page
+  claim @bytes_written <= old @bytes_written + @batch.size() * bytes_per_page
 
   var writer = PageWriter(@folder, @shape.name_bytes)
   {
-    for number in @batch.offsets.keys().sorted() {
+    for at, number in @batch.offsets.keys().sorted() {
+      invariant writer.total() <= at * bytes_per_page
+
       writer.add_page(@file, number, @batch.get(number) else panic("these are the batch's pages"))
     }
 

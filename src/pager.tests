@@ -8,7 +8,7 @@ fn create_ten() {
   for prices in [[0, 1, 2].list(), [3, 4, 5, 6, 7, 8, 9].list()] {
     var (pager, index) = open("t", :read_write)
     var rest = prices.reversed()
-    index.admit(pager.append(index.record_count, (edit _, edit slots) => {
+    index.admit(pager.append(index.record_count, (_, edit slots) => {
       if rest.pop() is some(price) {
         page.push_record(edit slots, 1000, Record { id: 1, price, name: "a" })
       }

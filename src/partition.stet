@@ -9,6 +9,7 @@ import ./pager { Pager }
 // Brings the cut's sides closer, and adds at most `room` pages to the batch.
 pub fn narrowed(cut: Cut, edit pages: Pager, room: Size) -> Cut {
   require room >= 2
+  claim pages.batch_size() <= old pages.batch_size() + room
 
   first_size = pages.batch_size()
   var left = cut.left, right = cut.right, lows = List<Span>(), highs = List<Span>()
@@ -17,6 +18,8 @@ pub fn narrowed(cut: Cut, edit pages: Pager, room: Size) -> Cut {
   // that evens them out, so those left over are all from one page.
   var surplus = 0, left_window = Window(), right_window = Window()
   while left < right and pages.batch_size() < first_size + room {
+    invariant pages.batch_size() <= first_size + room
+
     size = pages.batch_size()
     var misplaced = 0
     if surplus <= 0 {
