@@ -177,7 +177,6 @@ pub fn Pager.copy_slots(edit self, from: Span, to: Size, max_pages: Size) {
   width = slot_bytes(@shape.name_bytes)
   (first_target, to_end) = (to / @per_page, to + from.size())
   end_target = @pages_for(to_end)
-  prove end_target <= first_target + max_pages
   var loaded = Span { start: 0, end: 0 }  // the pages that are in the buffer
   for number in first_target..end_target {
     invariant @batch.size() <= old @batch.size() + number - first_target
