@@ -23,7 +23,7 @@
 - A piece with no more than a page of records isn't split, and no boundary is made at 0.
 - A piece has one split under way at a time. A search finishes that before it starts its own.
 - A changed page costs a budget twice, once in the journal and once in place. A search only takes a
-  step that it could pay for at its worst, so under 25K plus twice the index it rearranges nothing.
+  step that it could pay for at its worst, so under about 25K plus the index it rearranges nothing.
 - The batch or ripple that a killed run leaves is finished by the next insert, or by searches from
   their budgets. A search that can't afford that batch rearranges nothing, and still answers.
 - A search whose writes fail still answers, warns, and exits with 0. So does an insert whose
@@ -32,7 +32,15 @@
   Count them before you retry.
 - Logging a search's cost takes 28 bytes of its budget, and a search with less isn't logged. A power
   cut may lose the latest entries. Removing the file `costs` starts the history again.
-- "Pages read" counts reads of `records`, and not of the index.
+- "Pages read" counts reads of `records`, and not of the index or the extremes. A page that a
+  search reads twice counts twice.
 - Commands wait for each other, except that read-only ones share the table. A search holds the table
   until its output has been taken, so a slow reader delays writers.
-- A search that meets a damaged page exits with 1, and what it has printed is incomplete.
+- A search that meets a damaged page exits with 1, and what it has printed is incomplete. It doesn't
+  meet the pages that it skips, so only `check` is sure to find damage.
+- A table is its whole folder, so copy all of it. Removing `extremes` or `progress` loses no records,
+  but without `progress`, damage to the newest journal entry passes for a write that was cut short.
+- A table from the first version opens as it is. Once it has been written to, the first version
+  refuses it. Its pages get extremes as they're rewritten.
+- An insert through pieces needs disk space for its records twice, until its ripple ends. Piped input
+  over 1 MiB also waits in an unnamed file in the table's folder. A file is read with the table held.

@@ -1,6 +1,7 @@
 // What it means for an index to be true, and the proofs that it stays true.
 //
-// The proofs run the engine's own steps, on a plain list in place of the pages on disk.
+// The proofs run the steps of index.stet, on a plain list in place of the pages on disk. The engine
+// has faster ones, in partition.stet and gap.stet, which tests compare with these.
 import ./index { Cut, Index, Ripple, Slots, Span, Step }
 import ./record { Price, PriceRange }
 
