@@ -154,7 +154,7 @@ test "an insert of several runs is merged, and searches on a small budget finish
 }
 
 // The first version had no other files, and its journal had no sequence or padding.
-test "a table from the first version is searched and added to" {
+fn create_as_first_version() {
   create_hundred()
   _ = search_between(40, 47, ample)
   var bytes = copy "cracker1".bytes
@@ -165,7 +165,21 @@ test "a table from the first version is searched and added to" {
   bytes.put_le32(crc.crc32c(0, bytes))
   io.save("t/journal", bytes)
   for name in ["journal2", "progress", "extremes"] { io.remove("t/{name}") }
+}
 
+// It would take its own entry for the newest, and so trust boundaries that have moved.
+test "the first version's entry is gone after the first commit" {
+  create_as_first_version()
+  {
+    var opened = open("t", :read_write)
+    opened.settle()
+  }
+
+  expect Fs.files["t/journal"].starts_with("cracker2")
+}
+
+test "a table from the first version is searched and added to" {
+  create_as_first_version()
   expect search_between(30, 44, each(0, ample)).cost.found == 15
   {
     var opened = open("t", :read_write)
@@ -231,4 +245,27 @@ test "a check finds a record on the wrong side of a boundary" {
   var opened = open("t", :read_write)
   opened.pager.swap(39, 40)
   expect opened.check() fails Misplaced { slot: 39, .. }
+}
+
+// A sync that fails leaves its entry readable, although a power cut will take it back. The entry
+// before it still has records waiting on the pages that an insert would reuse.
+test "a ripple whose last sync failed loses nothing to the next insert and a power cut" {
+  create_hundred()
+  _ = search_between(40, 47, ample)
+  {
+    var opened = open("t", :read_write)
+    opened.insert_records(numbered(List.filled_by(20, at => at * 37 % 100), 100))
+    Disk.syncs_before_failure = each(0..30)
+    opened.settle() catch _ {}
+    Disk.syncs_before_failure = none
+  }
+
+  // It's refused only once it has made room for its records.
+  {
+    var opened = open("t", :read_write), chunks: List<List<u8>> = [copy "not a record\n".bytes]
+    expect opened.insert(() => chunks.pop()) fails record.BadLine { .. }
+  }
+
+  Disk.restart(each(0..8))
+  expect_saved(numbered(List.filled_by(120, at => at * 37 % 100)))
 }

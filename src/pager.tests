@@ -35,6 +35,10 @@ fn swap_and_finish() {
   pager.commit(index)
 }
 
+fn journal_file(sequence: Size) -> Text {
+  if sequence % 2 == 0 { "t/journal" } else { "t/journal2" }
+}
+
 test "appended records fill the last page, and any span of them can be read" {
   create_ten()
   expect saved_prices() == [0, 1, 2, 3, 4, 5, 6, 7, 8, 9]
@@ -63,7 +67,7 @@ test "a damaged entry is reported, and the one before it doesn't stand in" {
   create_ten()
   for _ in 0..each(2, 3) { swap_and_finish() }
   (pager, _) = open("t", :read_only)
-  newest = if pager.progress.sequence % 2 == 0 { "t/journal" } else { "t/journal2" }
+  newest = journal_file(pager.progress.sequence)
   at = each(0, 30, 88, 200)
   Fs.files[newest][at] ^= 2
   expect open("t", :read_only) fails journal.DamagedJournal {}
@@ -91,4 +95,32 @@ test "records that have lost their journal aren't replaced by a new table" {
     reason: :exists,
     ..,
   }
+}
+
+test "an entry whose sync failed is replaced, and the one before it is left whole" {
+  create_ten()
+  for _ in 0..each(2, 3) { swap_and_finish() }
+  last_durable = journal_file(open("t", :read_only).0.progress.sequence)
+  bytes = copy Fs.files[last_durable]
+  Disk.failing_syncs = 1
+  expect swap_and_finish() fails NotSaved { .. }
+
+  swap_and_finish()
+  expect Fs.files[last_durable] == bytes
+  expect journal_file(open("t", :read_only).0.progress.sequence) != last_durable
+}
+
+test "a commit that fails, and a power cut in the next, keep each batch's swaps or none" {
+  create_ten()
+  for _ in 0..2 { swap_and_finish() }
+  Fs.failing_changes = [each(0..12)]
+  swap_and_finish() catch _ {}
+  Fs.failing_changes = []
+
+  Disk.garbles_torn_writes = true
+  Disk.power_loss_after = each(0..16)
+  swap_and_finish() catch _ {}
+  Disk.restart(each(0..4))
+  prices = saved_prices()
+  expect prices == [0, 1, 2, 3, 4, 5, 6, 7, 8, 9] or prices == [9, 2, 1, 3, 4, 5, 6, 7, 8, 0]
 }
