@@ -1,7 +1,16 @@
 import io
 
+// Whether each write so far was followed by a sync of the same file.
+pub spec fn are_writes_synced() -> Bool {
+  after io.File.write_at(written, _, _) returned _ {
+    any sync(synced) returned _ { synced.name == written.name }
+  }
+}
+
 // Makes a file's bytes and size durable. `File.sync` saves its times too, which costs another
 // write.
 pub fn sync(file: io.File) {
+  claim if succeeds { Disk.sync(file.handle) returned :done }
+
   if Disk.sync(file.handle, whole: false) is :failed(reason) { fail file.error(reason) }
 }

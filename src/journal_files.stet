@@ -98,19 +98,32 @@ pub fn read_newest(folder: Path) -> (Entry, Bool) {
 // An entry that isn't applied may not be durable either, so both it and the one before it have to
 // stay whole. The next one then takes its place, all at once, and has to include its pages.
 pub fn Progress.next_sequence(self) -> Size {
+  claim result > @sequence and (result % 2 == @sequence % 2) == not @is_applied
+
   @sequence + if @is_applied { 1 } else { 2 }
 }
 
 // Makes an entry durable, and leaves the file as it was if that's cut short.
 pub fn replace(folder: Path, sequence: Size, head: [u8], pages: [u8]) {
-  io.save_with(path_of(folder, sequence), add => {
-    add(head)
-    add(pages)
-  })
+  claim if succeeds {
+    any io.save(path, bytes, is_durable) returned _ {
+      path == path_of(folder, sequence) and bytes == head + pages and is_durable
+    }
+  }
+
+  io.save(path_of(folder, sequence), concat([head, pages]))
 }
 
 // Makes an entry durable, in place of one that's no longer needed.
 pub fn overwrite(folder: Path, sequence: Size, head: [u8], pages: [u8]) {
+  claim before io.open_to_write(path) { path == path_of(folder, sequence) }
+  claim if succeeds {
+    replace(folder, sequence, head, pages) returned _
+      or (io.File.write_at(_, 0, head) returned _
+        and io.File.write_at(_, head.size, pages) returned _
+        and durable.are_writes_synced())
+  }
+
   file = io.open_to_write(
     path_of(folder, sequence),
     create: false,

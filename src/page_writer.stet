@@ -27,6 +27,27 @@ pub spec fn PageWriter.total(self) -> Int {
   @bytes_written + @unwritten.size.ceil_div(page_bytes) * bytes_per_page
 }
 
+// Whether this page has been written in its place in the file.
+pub spec fn is_written(file: io.File, number: Int, bytes: [u8]) -> Bool {
+  any io.File.write_at(to, at, data) returned _ {
+    to.name == file.name and appears_at(data, bytes, number * page_bytes - at)
+  }
+}
+
+// Whether it has this page, and has yet to write it.
+pub spec fn PageWriter.is_waiting(self, number: Int, bytes: [u8]) -> Bool {
+  appears_at(@unwritten, bytes, (number - @first_page) * page_bytes)
+}
+
+pub spec fn PageWriter.has_whole_pages(self) -> Bool { @unwritten.size % page_bytes == 0 }
+
+// Whether `finish` would sync every file that has been written to.
+pub spec fn PageWriter.knows_writes(self, file: io.File) -> Bool {
+  every io.File.write_at(to, _, _) returned _ {
+    @extremes_file is some(other) and (to.name == file.name or to.name == other.name)
+  }
+}
+
 // Adds a sealed page.
 pub fn PageWriter.add_page(edit self, file: io.File, number: Size, bytes: [u8]) {
   require bytes.size == page_bytes
@@ -64,6 +85,14 @@ fn PageWriter.end_page(edit self) {
 fn PageWriter.write(edit self, file: io.File) {
   claim @bytes_written <= (old self).total()
   claim if succeeds { @total() <= (old self).total() }
+  claim if succeeds { @knows_writes(file) }
+  claim if old @extremes_file is some(was) { @extremes_file is some(now) and now.name == was.name }
+  claim if succeeds and old @unwritten.size >= page_bytes {
+    @unwritten.is_empty()
+      and io.File.write_at(file, old @first_page * page_bytes, old @unwritten) returned _
+  }
+
+  claim if old @unwritten.size < page_bytes { @unwritten == old @unwritten }
 
   count = @unwritten.size / page_bytes
   if count == 0 { return }

@@ -5,6 +5,7 @@
 // separate recovery, a reader needn't write, and a search pays for them like any other pages.
 import io
 import ./batch { Batch }
+import ./durable
 import ./extremes { Extremes, Window }
 import ./index { Index, Slots, Span }
 import ./journal { Entry, Shape, max_step_pages }
@@ -404,8 +405,13 @@ pub fn Pager.commit(edit self, index: Index) {
   claim @bytes_written <= (old self).written_if_committed(index)
   claim if succeeds { @batch.size() == 0 } else { @batch.size() == old @batch.size() }
 
-  // No page is overwritten until the journal is saved, and the batch is kept until they're synced.
-  claim before Pager.write_batch(_) { Disk.sync returned :done or io.save_with returned _ }
+  // No page is overwritten until the journal is saved, and it's only applied once they're synced.
+  claim before Pager.write_batch(_) { Pager.save_entry(_, index) returned _ }
+  claim never uses files except [Pager.save_entry, Pager.write_batch, journal_files.note]
+  claim before journal_files.note(_, progress) {
+    Pager.save_entry returned _ and (not progress.is_applied or Pager.write_batch returned _)
+  }
+
   claim if succeeds { Pager.write_batch returned _ }
 
   @save_entry(index, in_place: @progress.is_applied)
@@ -462,6 +468,19 @@ pub fn Pager.save_entry(edit self, index: Index, in_place: Bool) {
   // No journal has more pages than the table's limit.
   proved require @is_batch_in_limit()
 
+  // The newest entry is only replaced all at once, and the one before it stays until it's applied.
+  proved require if in_place { not @is_unapplied() }
+  claim if succeeds {
+    any journal.encode_head(sequence, _, saved, _) returned head {
+      saved == index
+        and sequence == (old @progress).next_sequence()
+        and (journal_files.overwrite(@folder, sequence, head, @batch.all_pages()) returned _
+          or journal_files.replace(@folder, sequence, head, @batch.all_pages()) returned _)
+    }
+  }
+
+  claim if succeeds { @is_unapplied() }
+
   @batch.seal()
   sequence = @progress.next_sequence()
   head = journal.encode_head(sequence, @shape, index, @batch)
@@ -481,11 +500,23 @@ pub fn Pager.save_entry(edit self, index: Index, in_place: Bool) {
 
 fn Pager.write_batch(edit self) {
   claim @bytes_written <= old @bytes_written + @batch.size() * bytes_per_page
+  claim if succeeds { durable.are_writes_synced() }
+  claim if succeeds {
+    every number, offset in @batch.offsets {
+      page_writer.is_written(@file, number, @batch.bytes[offset..offset + page_bytes])
+    }
+  }
 
   var writer = PageWriter(@folder, @shape.name_bytes)
   {
-    for at, number in @batch.offsets.keys().sorted() {
+    numbers = @batch.offsets.keys().sorted()
+    for at, number in numbers {
       invariant writer.total() <= at * bytes_per_page
+      invariant writer.knows_writes(@file) and writer.has_whole_pages()
+      invariant every done in numbers[..at] {
+        @batch.get(done) is some(bytes)
+          and (writer.is_waiting(done, bytes) or page_writer.is_written(@file, done, bytes))
+      }
 
       writer.add_page(@file, number, @batch.get(number) else panic("these are the batch's pages"))
     }
