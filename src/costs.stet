@@ -2,6 +2,7 @@
 // power cut has damaged is left out.
 import crc
 import io
+import ./durable { bytes_sent }
 
 pub data Cost { found: Size, pages_read: Size, bytes_written: Size }
 
@@ -10,6 +11,7 @@ pub const entry_bytes = checksum_at + 4
 
 // The caller has to hold the table's lock.
 pub fn add(folder: Path, cost: Cost) {
+  claim bytes_sent() <= entry_bytes
   claim io.File.write_at.calls.size <= 1
   claim before io.File.write_at(_, _, bytes) { bytes.size == entry_bytes }
 

@@ -1,5 +1,8 @@
 import io
 
+// All that the disk has been given so far, including the bytes of a write that failed.
+pub spec fn bytes_sent() -> Int { Disk.write_at.calls.sum(call => call.args.data.size) }
+
 // Whether each write so far was followed by a sync of the same file.
 pub spec fn are_writes_synced() -> Bool {
   after io.File.write_at(written, _, _) returned _ {

@@ -1,6 +1,7 @@
 // Searches and inserts, which drive the index's steps over the pages.
 import io
 import ./costs { Cost }
+import ./durable { bytes_sent }
 import ./gap { Gap }
 import ./index { Index, Span, Step }
 import ./merge
@@ -21,6 +22,9 @@ pub type Table { pager: Pager, pub readonly index: Index }
   claim @pager.is_batch_in_limit()
 
 pub fn open(folder: Path, access: Access) -> Table {
+  claim if succeeds { result.pager.bytes_written == 0 }
+  claim bytes_sent() == 0
+
   (pages, index) = pager.open(folder, access)
   Table { pager: pages, index }
 }
@@ -30,6 +34,7 @@ pub fn Table.page_count(self) -> Size { @pager.pages_for(@index.record_count) }
 // A cut takes as many of its steps at once as the batch and the budget have room for.
 fn Table.take_step(edit self, step: Step, budget: Int) {
   require @can_afford_step(budget)
+  claim bytes_sent() <= @pager.bytes_written - old @pager.bytes_written
   claim @pager.bytes_written <= budget
   claim if succeeds { @pager.written_if_committed(@index) <= budget }
 
@@ -48,6 +53,7 @@ fn Table.waiting_start(self) -> Size { @page_count() * @pager.per_page }
 // Fills some of the gap, with new records if any belong there, and otherwise with the piece's own.
 fn Table.fill_gap(edit self, current: Gap, budget: Int) {
   require @can_afford_step(budget)
+  claim bytes_sent() <= @pager.bytes_written - old @pager.bytes_written
   claim @pager.bytes_written <= budget
   claim if succeeds { @pager.written_if_committed(@index) <= budget }
 
@@ -75,10 +81,13 @@ fn Table.count_due(edit self, current: Gap) -> Size {
 
 // Goes on with any ripple for as long as the budget allows, and says whether it did anything.
 fn Table.ripple(edit self, budget: Int) -> Bool {
+  claim bytes_sent() <= @pager.bytes_written - old @pager.bytes_written
   claim @pager.bytes_written <= max(budget, old @pager.bytes_written)
 
   var has_changes = false
   while @index.is_rippling() and @can_afford_step(budget) {
+    invariant bytes_sent() <= @pager.bytes_written - old @pager.bytes_written
+
     if @index.gap is some(current) {
       @fill_gap(current, budget)
     } else {
@@ -169,14 +178,19 @@ pub fn Table.settle(edit self) {
 
 // Works toward a boundary at each end of the range, for as long as the budget allows.
 fn Table.crack(edit self, range: PriceRange, budget: Int) {
+  claim bytes_sent() <= @pager.bytes_written - old @pager.bytes_written
   claim @pager.bytes_written <= max(budget, old @pager.bytes_written)
 
   had_gap = @index.gap is not none
   var has_changes = @ripple(budget) or @pager.is_unapplied()
   for price in [Int(range.low), range.high + 1] {
+    invariant bytes_sent() <= @pager.bytes_written - old @pager.bytes_written
+
     if price == 0 { continue }  // Nothing is cheaper.
     if @index.is_rippling() { break }
     while @index.step_toward(price, @pager.per_page) is some(step) and @can_afford_step(budget) {
+      invariant bytes_sent() <= @pager.bytes_written - old @pager.bytes_written
+
       @take_step(step, budget)
       has_changes = true
     }
@@ -228,21 +242,35 @@ pub fn search<E>(
   answer: Answer,
   print: fn([u8]) fails E,
 ) -> Outcome {
-  claim if succeeds { result.cost.bytes_written <= budget }
+  // Whether or not it succeeds, it gives the disk no more than its budget, or than it reports.
+  claim bytes_sent() <= budget except [print]
+  claim if succeeds { bytes_sent() <= result.cost.bytes_written <= budget } except [print]
 
-  // These are the writes that are counted.
-  claim never uses files except [files.read, pager.open, Pager.commit, Pager.trim, costs.add]
+  // It has no way to write but those that `bytes_sent` sees.
+  claim never uses files except [
+    files.read,
+    io.File.write_at,
+    io.save,
+    io.lock,
+    io.open_to_write,
+    io.File.resize,
+    io.sync_all,
+    durable.sync,
+  ]
 
   may_write = budget >= costs.entry_bytes
   var opened = open(folder, if may_write { :read_write } else { :read_only })
+  prove bytes_sent() == 0
   var not_saved: NotSaved? = none
   opened.crack(range, budget - costs.entry_bytes) catch NotSaved(e) { not_saved = e }
 
+  prove bytes_sent() <= opened.pager.bytes_written
   found = match answer {
     :records => opened.print(range, print)
     :count => opened.count(range)
   }
 
+  prove bytes_sent() <= opened.pager.bytes_written
   var cost = Cost {
     found,
     pages_read: opened.pager.pages_read,

@@ -7,7 +7,7 @@
 // synced, so it may be behind, which only means that some pages are written in place again.
 import crc
 import io
-import ./durable
+import ./durable { bytes_sent }
 import ./journal { DamagedJournal, Entry, Outline, start_bytes }
 
 // An entry is saved, and then applied: its pages are durable in the record file.
@@ -32,6 +32,8 @@ pub fn create(folder: Path, head: [u8]) {
 }
 
 pub fn note(folder: Path, progress: Progress) {
+  claim bytes_sent() <= progress_bytes
+
   var bytes = [u8(0); progress_bytes]
   bytes.store_le64(0, u64(2 * progress.sequence + Int(progress.is_applied)))
   bytes.store_le32(8, crc.crc32c(0, bytes[..8]))
@@ -105,6 +107,7 @@ pub fn Progress.next_sequence(self) -> Size {
 
 // Makes an entry durable, and leaves the file as it was if that's cut short.
 pub fn replace(folder: Path, sequence: Size, head: [u8], pages: [u8]) {
+  claim bytes_sent() <= head.size + pages.size
   claim if succeeds {
     any io.save(path, bytes, is_durable) returned _ {
       path == path_of(folder, sequence) and bytes == head + pages and is_durable
@@ -116,6 +119,7 @@ pub fn replace(folder: Path, sequence: Size, head: [u8], pages: [u8]) {
 
 // Makes an entry durable, in place of one that's no longer needed.
 pub fn overwrite(folder: Path, sequence: Size, head: [u8], pages: [u8]) {
+  claim bytes_sent() <= head.size + pages.size
   claim before io.open_to_write(path) { path == path_of(folder, sequence) }
   claim if succeeds {
     replace(folder, sequence, head, pages) returned _

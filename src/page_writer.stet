@@ -1,6 +1,6 @@
 // Writes pages in the record file, along with their extremes. Neighbors go in one call.
 import io
-import ./durable
+import ./durable { bytes_sent }
 import ./extremes
 import ./page { NameBytes, Page, page_bytes, records_per_page, slot_bytes }
 
@@ -51,6 +51,7 @@ pub spec fn PageWriter.knows_writes(self, file: io.File) -> Bool {
 // Adds a sealed page.
 pub fn PageWriter.add_page(edit self, file: io.File, number: Size, bytes: [u8]) {
   require bytes.size == page_bytes
+  claim bytes_sent() <= @bytes_written - old @bytes_written
   claim @bytes_written <= (old self).total()
   claim if succeeds { @total() <= (old self).total() + bytes_per_page }
 
@@ -83,6 +84,7 @@ fn PageWriter.end_page(edit self) {
 }
 
 fn PageWriter.write(edit self, file: io.File) {
+  claim bytes_sent() <= @bytes_written - old @bytes_written
   claim @bytes_written <= (old self).total()
   claim if succeeds { @total() <= (old self).total() }
   claim if succeeds { @knows_writes(file) }
@@ -118,6 +120,7 @@ fn PageWriter.write(edit self, file: io.File) {
 
 // Makes the pages durable.
 pub fn PageWriter.finish(edit self, file: io.File) {
+  claim bytes_sent() <= @bytes_written - old @bytes_written
   claim @bytes_written <= (old self).total()
 
   if @unwritten.size % page_bytes > 0 { @end_page() }

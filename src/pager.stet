@@ -5,7 +5,7 @@
 // separate recovery, a reader needn't write, and a search pays for them like any other pages.
 import io
 import ./batch { Batch }
-import ./durable
+import ./durable { bytes_sent }
 import ./extremes { Extremes, Window }
 import ./index { Index, Slots, Span }
 import ./journal { Entry, Shape, max_step_pages }
@@ -71,6 +71,7 @@ pub fn expect_table(folder: Path) {
 // Waits for other runs. Readers share the table, and a writer has it alone.
 pub fn open(folder: Path, access: Access) -> (Pager, Index) {
   claim if succeeds { result.0.bytes_written == 0 and result.0.is_batch_in_limit() }
+  claim bytes_sent() == 0
 
   expect_table(folder)
   lock = io.lock("{folder}/", shared: access is :read_only)
@@ -402,6 +403,7 @@ pub fn Pager.make_room(edit self, index: Index) {
 // Journals the batch with the index, writes it in place, and starts an empty one.
 pub fn Pager.commit(edit self, index: Index) {
   proved require @is_batch_in_limit()
+  claim bytes_sent() <= @bytes_written - old @bytes_written
   claim @bytes_written <= (old self).written_if_committed(index)
   claim if succeeds { @batch.size() == 0 } else { @batch.size() == old @batch.size() }
 
@@ -480,6 +482,7 @@ pub fn Pager.save_entry(edit self, index: Index, in_place: Bool) {
   }
 
   claim if succeeds { @is_unapplied() }
+  claim bytes_sent() <= @bytes_written - old @bytes_written
 
   @batch.seal()
   sequence = @progress.next_sequence()
@@ -499,6 +502,7 @@ pub fn Pager.save_entry(edit self, index: Index, in_place: Bool) {
 }
 
 fn Pager.write_batch(edit self) {
+  claim bytes_sent() <= @bytes_written - old @bytes_written
   claim @bytes_written <= old @bytes_written + @batch.size() * bytes_per_page
   claim if succeeds { durable.are_writes_synced() }
   claim if succeeds {
@@ -511,6 +515,7 @@ fn Pager.write_batch(edit self) {
   {
     numbers = @batch.offsets.keys().sorted()
     for at, number in numbers {
+      invariant bytes_sent() <= writer.bytes_written
       invariant writer.total() <= at * bytes_per_page
       invariant writer.knows_writes(@file) and writer.has_whole_pages()
       invariant every done in numbers[..at] {
