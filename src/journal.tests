@@ -60,7 +60,7 @@ test "a journal that's changed or cut short is refused" (position: u16, is_cut_s
 
 test "an older version of a page doesn't pass for the entry's own" {
   var older = sample_pages()
-  older.bytes[0] += 1
+  older.buffer()[0] += 1
   older.seal()
   head = encode_head(5, shape, sample_index(), sample_pages())
   expect decode(head, older.all_pages()) fails DamagedJournal {}

@@ -1,10 +1,11 @@
 // A page of the record file: records of one size, and then a checksum. A record is its id (8
 // bytes), its price (8), its name's size (2) and room for the name. Numbers are little-endian.
 import crc
+import ./item { cheaper_count, items_in }
 import ./record { Price, PriceRange, Record }
 
 pub const page_bytes = 4096
-const checksum_at = page_bytes - 4
+pub const checksum_at = page_bytes - 4
 
 // Where each field starts in a record.
 pub const price_offset = 8
@@ -17,7 +18,7 @@ pub type NameBytes = Int where 0 <= it <= checksum_at - name_offset
 pub fn slot_bytes(name_bytes: NameBytes) -> Size { name_offset + name_bytes }
 
 pub fn records_per_page(name_bytes: NameBytes) -> Size {
-  claim result >= 1
+  claim result >= 1 and result * slot_bytes(name_bytes) <= checksum_at
 
   checksum_at / slot_bytes(name_bytes)
 }
@@ -47,16 +48,41 @@ pub fn verify(number: Size, bytes: [u8]) {
 // A page in someone else's buffer. A record's `place` is its position in its page.
 pub data Page { number: Size, name_bytes: NameBytes, bytes: [u8] } where bytes.size == page_bytes
 
+pub spec fn Page.items(self, start: Int, end: Int) -> [item.Item] {
+  items_in(@bytes, start, end, slot_bytes(@name_bytes))
+}
+
+pub spec fn Page.has_places(self, start: Int, end: Int) -> Bool {
+  0 <= start <= end and end * slot_bytes(@name_bytes) <= page_bytes
+}
+
 pub fn Page.bytes_at(self, place: Size) -> [u8] { @bytes.chunk(place, slot_bytes(@name_bytes)) }
 
 pub inline fn Page.price_at(self, place: Size) -> Price {
+  spec width = slot_bytes(@name_bytes)
+  claim if succeeds and (place + 1) * width <= page_bytes {
+    result == item.item_at(@bytes, place * width, width).price
+  }
+
   cents = @bytes.load_le64(place * slot_bytes(@name_bytes) + price_offset)
+  proof if (place + 1) * width <= page_bytes { item.price_is_loaded(@bytes, place * width, width) }
   Price.of(cents) else fail DamagedPage { number: @number }
 }
 
 pub fn Page.count_cheaper(self, start: Size, end: Size, price: Int) -> Size {
+  claim if succeeds and @has_places(start, end) {
+    result == cheaper_count(@items(start, end), price)
+  }
+
   var count = 0
-  for place in start..end { count += Int(@price_at(place) < price) }
+  for place in start..end {
+    invariant if @has_places(start, end) {
+      count == cheaper_count(@items(start, end)[..place - start], price)
+    }
+
+    count += Int(@price_at(place) < price)
+  }
+
   count
 }
 

@@ -8,11 +8,14 @@ import ./batch { Batch }
 import ./durable { bytes_sent }
 import ./extremes { Extremes, Window }
 import ./index { Index, Slots, Span }
+import ./item { Item, cheaper_count, is_by_price, item_at }
 import ./journal { Entry, Shape, max_step_pages }
 import ./journal_files { Progress, progress_bytes }
 import ./page { DamagedPage, Page, page_bytes, records_per_page, slot_bytes }
 import ./page_writer { PageWriter, bytes_per_page }
 import ./record { Price, PriceRange, Record }
+import ./row { Layout, has_page, is_reordered_at, picked, place_in, rise_within, row_of, slots_of }
+import ./saved { Saved, covers_page }
 import ./sorting
 
 // Neighboring pages are read this many at a time.
@@ -44,8 +47,7 @@ NotSaved is Shown {
 pub type Pager {
   folder: Path,
   lock: io.Lock,
-  file: io.File,
-  extremes_file: io.File?,
+  saved: Saved,
   pub readonly shape: Shape,
   pub readonly per_page: PerPage,
   progress: Progress,     // of the journal's newest entry
@@ -53,6 +55,35 @@ pub type Pager {
   buffer: List<u8> = [],  // pages on their way from the file
   pub readonly pages_read: Int = 0,
   pub readonly bytes_written: Int = 0,  // including those of a write that failed
+}
+  claim @per_page * slot_bytes(@shape.name_bytes) <= page.checksum_at
+
+pub spec fn Pager.layout(self) -> Layout {
+  Layout { per_page: @per_page, width: slot_bytes(@shape.name_bytes) }
+}
+
+// The records that the slots would have if the batch kept only its first `batch_size` pages.
+pub spec fn Pager.row_within(self, batch_size: Int) -> [Item] {
+  row_of(@batch, batch_size, @saved.items, @layout())
+}
+
+// The newest record in each slot.
+pub spec fn Pager.row(self) -> [Item] { @row_within(@batch.size()) }
+
+// Whether every read so far gave what was saved.
+pub spec fn Pager.reads_agree(self) -> Bool { @saved.reads_agree }
+
+pub spec fn Pager.follows(self, before: Pager) -> Bool {
+  if @reads_agree() { before.reads_agree() }
+}
+
+// Whether no record has changed.
+pub spec fn Pager.has_row_of(self, before: Pager) -> Bool {
+  @follows(before) and if @reads_agree() { @row() == before.row() }
+}
+
+pub spec fn Pager.starts_as(self, before: Pager, batch_size: Int) -> Bool {
+  every size in 0..batch_size + 1 { @row_within(size) == before.row_within(size) }
 }
 
 // The table exists once its journal does.
@@ -89,8 +120,8 @@ pub fn open(folder: Path, access: Access) -> (Pager, Index) {
   }
 
   progress = Progress { sequence, is_applied }
-  extremes_file = extremes.open_to_read(folder)
-  (Pager { folder, lock, file, extremes_file, shape, per_page, progress, batch: pages }, index)
+  saved = Saved(file, extremes.open_to_read(folder))
+  (Pager { folder, lock, saved, shape, per_page, progress, batch: pages }, index)
 }
 
 pub fn Pager.pages_for(self, record_count: Size) -> Size { record_count.ceil_div(@per_page) }
@@ -98,7 +129,7 @@ pub fn Pager.pages_for(self, record_count: Size) -> Size { record_count.ceil_div
 // Fills the buffer with the newest version of these pages.
 fn Pager.load(edit self, first: Size, count: Size) {
   @buffer.grow_to(count * page_bytes, 0)
-  size = @file.read_at(first * page_bytes, edit @buffer[..count * page_bytes])
+  size = @saved.read(first, edit @buffer[..count * page_bytes], proof_only(@layout()))
   for at in 0..count {
     number = first + at
     if @batch.get(number) is some(changed) {
@@ -111,61 +142,191 @@ fn Pager.load(edit self, first: Size, count: Size) {
   }
 }
 
+// Whether the batch has kept its pages, and gained none but this slot's.
+spec fn Pager.holds_at_most(self, before: Pager, slot: Int) -> Bool {
+  before.batch.size() <= @batch.size() <= before.batch.size() + Int(not before.holds(slot))
+    and every number: Size {
+      if before.batch.offsets.has(number) {
+        @batch.offsets.get(number) == before.batch.offsets.get(number)
+      }
+    }
+}
+
+spec fn Pager.holds(self, slot: Int) -> Bool {
+  Size.of(slot / @per_page) is some(number) and @batch.offsets.has(number)
+}
+
 // Puts a slot's page in the batch, and returns the slot's offset there.
 fn Pager.hold(edit self, slot: Size) -> Size {
-  number = slot / @per_page
-  offset = @batch.offsets.get(number) else @batch.add(number, (edit room) => {
-    @pages_read += 1
-    size = @file.read_at(number * page_bytes, edit room)
-    page.verify(number, room[..size])
-  })
+  claim @follows(old self) and @starts_as(old self, old @batch.size())
+  claim @holds_at_most(old self, slot)
+  claim if succeeds {
+    @has_row_of(old self) and place_in(@batch, @layout(), slot) == result
+  }
 
+  claim if succeeds { @holds(slot) }
+
+  number = slot / @per_page
+  offset = @batch.offsets.get(number) else @fetch(number)
+  proof batch.pages_are_apart(@batch)
+  proof unfold @layout().offset_of(slot)
   offset + slot % @per_page * slot_bytes(@shape.name_bytes)
 }
 
+fn Pager.fetch(edit self, number: Size) -> Size {
+  require not @batch.offsets.has(number)
+  claim @follows(old self) and @starts_as(old self, old @batch.size())
+  claim old @batch.size() <= @batch.size() <= old @batch.size() + 1
+  claim if succeeds {
+    @has_row_of(old self) and @batch.offsets.get(number) == result
+  }
+
+  claim every other: Size {
+    other == number or @batch.offsets.get(other) == (old @batch).offsets.get(other)
+  }
+
+  layout: ProofOnly<Layout> = proof_only(@layout())
+  offset = @batch.add(number, (edit room) => {
+    @pages_read += 1
+    size = @saved.read(number, edit room, layout)
+    page.verify(number, room[..size])
+  }) catch e {
+    proof row.later_pages_are_ignored(@batch, old @batch, old @batch.size(), @saved.items, layout)
+    fail e
+  }
+
+  proof row.later_pages_are_ignored(@batch, old @batch, old @batch.size(), @saved.items, layout)
+  proof if @saved.reads_agree {
+    prove has_page(@batch.bytes[offset..offset + page_bytes], 0, number, @saved.items, layout)
+    row.page_is_copied(
+      @batch.bytes[offset..offset + page_bytes],
+      0,
+      @batch.bytes,
+      offset,
+      number,
+      @saved.items,
+      layout,
+    )
+    row.page_joins(@batch, old @batch, number, @saved.items, layout)
+    prove @row() == (old self).row()
+  }
+
+  offset
+}
+
 fn Pager.held_offset(self, slot: Size) -> Size {
+  claim place_in(@batch, @layout(), slot) == result
+
   offset = @batch.offsets.get(slot / @per_page) else panic("the page has to be held first")
+  proof batch.pages_are_apart(@batch)
+  proof unfold @layout().offset_of(slot)
   offset + slot % @per_page * slot_bytes(@shape.name_bytes)
 }
 
 fn Pager.held_page(self, slot: Size) -> Page {
+  claim result.name_bytes == @shape.name_bytes
+  claim has_page(result.bytes, 0, slot / @per_page, @row(), @layout())
+
   number = slot / @per_page
   bytes = @batch.get(number) else panic("the page has to be held first")
+  proof row.batch_has_page(@batch, number, @saved.items, @layout())
   Page { number, name_bytes: @shape.name_bytes, bytes }
 }
 
 pub fn Pager.batch_size(self) -> Size { @batch.size() }
 
-// Drops the latest pages from the batch. They mustn't have changed.
-pub fn Pager.release_from(edit self, batch_size: Size) { @batch.truncate(batch_size) }
+// Drops the latest pages from the batch, and so any changes that they have.
+pub fn Pager.release_from(edit self, batch_size: Size) {
+  claim @batch.size() == min(batch_size, old @batch.size())
+  claim @follows(old self) and @starts_as(old self, @batch.size())
+
+  @batch.truncate(batch_size)
+  proof row.later_pages_are_ignored(@batch, old @batch, @batch.size(), @saved.items, @layout())
+}
+
+pub spec fn Pager.is_stretch(self, slots: Span) -> Bool {
+  @layout().is_on_one_page(slots.start, slots.end)
+}
 
 // How many of these slots, which are on one page, have a cheaper record. It holds the page.
 pub fn Pager.count_cheaper(edit self, slots: Span, price: Int) -> Size {
+  claim @follows(old self) and @starts_as(old self, old @batch.size())
+  claim old @batch.size() <= @batch.size() <= old @batch.size() + 1
+  claim if succeeds { @has_row_of(old self) }
+  claim if succeeds and @is_stretch(slots) {
+    result == cheaper_count(@row()[slots.start..slots.end], price)
+  }
+
   _ = @hold(slots.start)
   first = slots.start % @per_page
-  @held_page(slots.start).count_cheaper(first, first + slots.size(), price)
+  current = @held_page(slots.start)
+  proof if @is_stretch(slots) { row.page_has_slots(current.bytes, slots, @row(), @layout()) }
+  current.count_cheaper(first, first + slots.size(), price)
 }
 
 // Sorts the records of these stretches among their slots, and says whether any moved. Each stretch
 // is on one page of the batch.
 pub fn Pager.sort(edit self, stretches: [Span]) -> Bool {
+  spec slots = slots_of(stretches)
+  proved require every stretch in stretches { @is_stretch(stretch) }
+  proved require rise_within(slots, 0, @row().size)
+  claim @follows(old self) and @batch.size() == old @batch.size()
+  claim if succeeds {
+    is_by_price(picked(@row(), slots)) and is_reordered_at(@row(), (old self).row(), slots)
+  }
+
+  claim if succeeds and not result { identical(self, old self) }
+
+  (offsets, prices) = @locate(stretches)
+  if prices.is_sorted() { return false }
+  spec known_prices = prices
+  order = sorting.order_of(prices)
+  spec known_order = order
+  proof row.places_are_slots(@batch, @layout(), slots, offsets, @row().size)
+  sorting.rearrange(edit @batch.buffer(), offsets, slot_bytes(@shape.name_bytes), order)
+  proof row.rearranged(@batch, old @batch, @saved.items, @layout(), slots, offsets, known_order)
+  true
+}
+
+// The offset in the batch of each of these slots, and its record's price.
+fn Pager.locate(self, stretches: [Span]) -> (List<Int>, List<Int>) {
+  proved require every stretch in stretches { @is_stretch(stretch) }
+  claim if succeeds { @are_located(slots_of(stretches), result.0, result.1) }
+
   width = slot_bytes(@shape.name_bytes)
   count = stretches.sum(slots => slots.size())
   var offsets = List<Int>(), prices = List<Int>()
   offsets.reserve_exact(count)
   prices.reserve_exact(count)
-  for slots in stretches {
+  for done, slots in stretches {
+    invariant @are_located(slots_of(stretches[..done]), offsets, prices)
+
     (first, offset) = (slots.start % @per_page, @held_offset(slots.start))
     current = @held_page(slots.start)
+    proof row.slots_are_side_by_side(@layout(), slots.start, slots.end)
+    spec earlier = slots_of(stretches[..done])
     for at in 0..slots.size() {
+      invariant @are_located(earlier + range_list(slots.start, slots.start + at), offsets, prices)
+
+      prove place_in(@batch, @layout(), slots.start + at) == offset + at * width
+      prove item_at(current.bytes, (first + at) * width, width) == @row()[slots.start + at]
+      prove (first + at + 1) * width <= page_bytes
       offsets.push(offset + at * width)
       prices.push(current.price_at(first + at))
     }
+
+    prove slots_of(stretches[..done + 1]) == earlier + range_list(slots.start, slots.end)
   }
 
-  if prices.is_sorted() { return false }
-  sorting.rearrange(edit @batch.bytes, offsets, width, sorting.order_of(prices))
-  true
+  (offsets, prices)
+}
+
+spec fn Pager.are_located(self, slots: [Int], offsets: [Int], prices: [Int]) -> Bool {
+  offsets.size == slots.size and prices.size == slots.size and every k, slot in slots {
+    0 <= slot < @row().size
+      and place_in(@batch, @layout(), slot) == offsets[k]
+      and prices[k] == @row()[slot].price
+  }
 }
 
 // Copies records over other slots, whose pages join the batch. They may straddle one more page than
@@ -207,7 +368,7 @@ pub fn Pager.copy_slots(edit self, from: Span, to: Size, max_pages: Size) {
     }
 
     // The records may come from the end of one page and the start of the next.
-    edit room = @batch.bytes[offset..offset + targets.size() * width]
+    edit room = @batch.buffer()[offset..offset + targets.size() * width]
     pages = @buffer[(source_page - loaded.start) * page_bytes..]
     first_part = pages[source % @per_page * width..@per_page * width].first_items(room.size)
     room[..first_part.size].copy_from(first_part)
@@ -228,7 +389,7 @@ pub fn Pager.with_page<T: Plain, E>(edit self, slot: Size, use: fn(Page) -> T fa
 // Reads the newest version of a page for an insert, which doesn't count its reads.
 pub fn Pager.read_page(self, number: Size, edit room: [u8]) {
   if @batch.get(number) is some(changed) { return room.copy_from(changed) }
-  size = @file.read_at(number * page_bytes, edit room)
+  size = @saved.file.read_at(number * page_bytes, edit room)
   page.verify(number, room[..size])
 }
 
@@ -241,15 +402,23 @@ pub Pager is Slots {
   fn swap(edit self, first: Size, second: Size) fails io.Error | DamagedPage {
     (first_offset, second_offset) = (@hold(first), @hold(second))
     for at in 0..slot_bytes(@shape.name_bytes) {
-      @batch.bytes.swap(first_offset + at, second_offset + at)
+      @batch.buffer().swap(first_offset + at, second_offset + at)
     }
   }
 }
 
 // A page's extremes, if they're known without reading it.
-pub fn Pager.extremes_of(self, edit window: Window, number: Size) -> Extremes? {
+pub fn Pager.extremes_of(edit self, edit window: Window, number: Size) -> Extremes? {
+  claim @has_row_of(old self)
+    and @starts_as(old self, @batch.size())
+    and @batch.size() == old @batch.size()
+  claim if succeeds and @reads_agree() and result is some(prices) {
+    covers_page(prices, number, @row(), @layout())
+  }
+
   if @batch.offsets.has(number) { return none }
-  window.get(try @extremes_file, number)
+  proof row.row_is_newest(@batch, @batch.size(), @saved.items, @layout())
+  @saved.extremes_of(edit window, number, proof_only(@layout()))
 }
 
 // Passes on the pages that have these slots, each with the places that they start and end at. It
@@ -360,16 +529,15 @@ pub fn Pager.append<E>(
     if on_last_page.size > 0 {
       offset = first_offset else @hold(record_count)
       first_offset = offset
-      @batch.bytes[offset + (end - record_count) * width..][..on_last_page.size].copy_from(
-        on_last_page
-      )
+      @batch.buffer()[offset + (end - record_count) * width..][..on_last_page.size]
+        .copy_from(on_last_page)
     }
 
-    writer.add_slots(@file, slots[on_last_page.size..])
+    writer.add_slots(@saved.file, slots[on_last_page.size..])
     end += slots.size / width
   }
 
-  writer.finish(@file)
+  writer.finish(@saved.file)
   end - record_count
 }
 
@@ -380,7 +548,7 @@ pub fn Pager.trim(self, record_count: Size) {
 
 // Space whose sync has failed can't be trusted until it's been cut off, even if it's written again.
 fn Pager.truncate(self, page_count: Size) {
-  @file.resize(page_count * page_bytes)
+  @saved.file.resize(page_count * page_bytes)
   file = extremes.open_to_write(@folder)
   size = page_count * extremes.entry_bytes
   if file.size() > size { file.resize(size) }
@@ -507,7 +675,7 @@ fn Pager.write_batch(edit self) {
   claim if succeeds { durable.are_writes_synced() }
   claim if succeeds {
     every number, offset in @batch.offsets {
-      page_writer.is_written(@file, number, @batch.bytes[offset..offset + page_bytes])
+      page_writer.is_written(@saved.file, number, @batch.bytes[offset..offset + page_bytes])
     }
   }
 
@@ -517,16 +685,20 @@ fn Pager.write_batch(edit self) {
     for at, number in numbers {
       invariant bytes_sent() <= writer.bytes_written
       invariant writer.total() <= at * bytes_per_page
-      invariant writer.knows_writes(@file) and writer.has_whole_pages()
+      invariant writer.knows_writes(@saved.file) and writer.has_whole_pages()
       invariant every done in numbers[..at] {
         @batch.get(done) is some(bytes)
-          and (writer.is_waiting(done, bytes) or page_writer.is_written(@file, done, bytes))
+          and (writer.is_waiting(done, bytes) or page_writer.is_written(@saved.file, done, bytes))
       }
 
-      writer.add_page(@file, number, @batch.get(number) else panic("these are the batch's pages"))
+      writer.add_page(
+        @saved.file,
+        number,
+        @batch.get(number) else panic("these are the batch's pages"),
+      )
     }
 
-    writer.finish(@file)
+    writer.finish(@saved.file)
   } catch e {
     @bytes_written += writer.bytes_written
     fail e

@@ -1,0 +1,323 @@
+// The row of records that the pages stand for. Nothing here is compiled.
+//
+// A slot's record is the batch's, if its page is there, and otherwise the saved one.
+import ./batch { Batch, pages_are_apart }
+import ./index { Span }
+import ./item { Item, item_at, items_in, same_items }
+import ./page { checksum_at, name_offset, page_bytes }
+import ./sorting { are_apart }
+
+pub spec data Layout { per_page: Int, width: Int }
+  where per_page >= 1 and width >= name_offset and per_page * width <= checksum_at
+
+// Where a slot starts in its page.
+pub spec fn Layout.offset_of(self, slot: Int) -> Int {
+  opaque
+
+  claim if slot >= 0 { 0 <= result and result + @width <= checksum_at }
+
+  slot % @per_page * @width
+}
+
+pub spec fn Layout.is_on_one_page(self, start: Int, end: Int) -> Bool {
+  0 <= start <= end <= (start / @per_page + 1) * @per_page
+}
+
+pub proof fn slots_are_side_by_side(layout: Layout, start: Int, end: Int) {
+  spec first = start % layout.per_page
+
+  require layout.is_on_one_page(start, end)
+
+  claim layout.offset_of(start) == first * layout.width
+  claim first + end - start <= layout.per_page
+  claim (first + end - start) * layout.width <= checksum_at
+  claim every slot in start..end {
+    slot / layout.per_page == start / layout.per_page
+      and layout.offset_of(slot) == (first + slot - start) * layout.width
+  } by {
+    index_splits(start / layout.per_page, first + slot - start, layout.per_page)
+    unfold layout.offset_of(slot)
+  }
+
+  unfold layout.offset_of(start)
+}
+
+// Where a slot is in the batch's buffer, if it's on one of the first `count` pages there.
+pub spec fn place_among(batch: Batch, count: Int, layout: Layout, slot: Int) -> Int? {
+  (try batch.offset_among(count, slot / layout.per_page)) + layout.offset_of(slot)
+}
+
+pub spec fn place_in(batch: Batch, layout: Layout, slot: Int) -> Int? {
+  place_among(batch, batch.size(), layout, slot)
+}
+
+pub proof fn places_are_apart(batch: Batch, layout: Layout, a: Int, b: Int) {
+  require 0 <= a, 0 <= b
+  claim if place_in(batch, layout, a) is some(first) {
+    0 <= first <= batch.bytes.size - layout.width
+      and if a != b and place_in(batch, layout, b) is some(second) {
+        are_apart(first, second, layout.width)
+      }
+  }
+
+  pages_are_apart(batch)
+  if a != b and a / layout.per_page == b / layout.per_page {
+    unfold layout.offset_of(a)
+    unfold layout.offset_of(b)
+    prove a % layout.per_page != b % layout.per_page
+    prove are_apart(layout.offset_of(a), layout.offset_of(b), layout.width)
+  }
+}
+
+// The row that the first `count` pages of the batch make of the saved one.
+pub spec fn row_of(batch: Batch, count: Int, saved: [Item], layout: Layout) -> [Item] {
+  opaque
+
+  claim result.size == saved.size
+
+  range_list(0, saved.size).map(slot => newest(batch, count, saved, layout, slot))
+}
+
+pub spec fn newest(batch: Batch, count: Int, saved: [Item], layout: Layout, slot: Int) -> Item {
+  require 0 <= slot < saved.size
+
+  at = place_among(batch, count, layout, slot) else return saved[slot]
+  item_at(batch.bytes, at, layout.width)
+}
+
+pub proof fn row_is_newest(batch: Batch, count: Int, saved: [Item], layout: Layout) {
+  claim every slot, item in row_of(batch, count, saved, layout) {
+    item == newest(batch, count, saved, layout, slot)
+  }
+
+  unfold row_of(batch, count, saved, layout)
+}
+
+pub proof fn later_pages_are_ignored(
+  a: Batch,
+  b: Batch,
+  shared: Int,
+  saved: [Item],
+  layout: Layout,
+) {
+  require a.starts_as(b, shared)
+  claim every count in 0..shared + 1 {
+    row_of(a, count, saved, layout) == row_of(b, count, saved, layout)
+  } by {
+    pages_are_apart(a)
+    same_items(a.bytes, 0, b.bytes, 0, shared * page_bytes, layout.width)
+    prove every slot in 0..saved.size {
+      newest(a, count, saved, layout, slot) == newest(b, count, saved, layout, slot)
+    }
+
+    row_is_newest(a, count, saved, layout)
+    row_is_newest(b, count, saved, layout)
+  }
+}
+
+// Whether the page at `at` in these bytes has the records of the row's page with this number.
+pub spec fn has_page(bytes: [u8], at: Int, number: Int, row: [Item], layout: Layout) -> Bool {
+  every slot, item in row {
+    if slot / layout.per_page == number {
+      item_at(bytes, at + layout.offset_of(slot), layout.width) == item
+    }
+  }
+}
+
+pub proof fn page_is_copied(
+  from: [u8],
+  from_at: Int,
+  to: [u8],
+  to_at: Int,
+  number: Int,
+  row: [Item],
+  layout: Layout,
+) {
+  require 0 <= from_at <= from.size - page_bytes, 0 <= to_at <= to.size - page_bytes
+  require from[from_at..from_at + page_bytes] == to[to_at..to_at + page_bytes]
+  claim has_page(from, from_at, number, row, layout) == has_page(to, to_at, number, row, layout)
+
+  same_items(from, from_at, to, to_at, page_bytes, layout.width)
+  prove every slot in 0..row.size {
+    item_at(from, from_at + layout.offset_of(slot), layout.width)
+      == item_at(to, to_at + layout.offset_of(slot), layout.width)
+  }
+}
+
+pub proof fn page_has_slots(page: [u8], slots: Span, row: [Item], layout: Layout) {
+  spec first = slots.start % layout.per_page
+
+  require layout.is_on_one_page(slots.start, slots.end), slots.end <= row.size
+  require has_page(page, 0, slots.start / layout.per_page, row, layout)
+
+  claim items_in(page, first, first + slots.size(), layout.width) == row[slots.start..slots.end]
+  claim (first + slots.size()) * layout.width <= page_bytes
+
+  slots_are_side_by_side(layout, slots.start, slots.end)
+  prove every k in 0..slots.size() {
+    item_at(page, (first + k) * layout.width, layout.width) == row[slots.start + k]
+  }
+}
+
+// The slots of these stretches, one by one.
+pub spec fn slots_of(stretches: [Span]) -> [Int] {
+  stretches.flat_map(slots => range_list(slots.start, slots.end))
+}
+
+pub spec fn rise_within(slots: [Int], start: Int, end: Int) -> Bool {
+  every j in 0..slots.size {
+    start <= slots[j] < end and every i in 0..j { slots[i] < slots[j] }
+  }
+}
+
+pub spec fn picked(row: [Item], slots: [Int]) -> [Item] {
+  slots.map(slot => row.get(slot) else Item { price: 0, bytes: [] })
+}
+
+// Whether the two rows only differ in the order of the records in these slots.
+pub spec fn is_reordered_at(now: [Item], was: [Item], slots: [Int]) -> Bool {
+  now.size == was.size
+    and is_permutation(picked(now, slots), picked(was, slots))
+    and every slot in 0..now.size { slots.has(slot) or now[slot] == was[slot] }
+}
+
+// The counts of a record in two rows differ by as much as they do in the slots that changed.
+proof fn counts_differ_at(now: [Item], was: [Item], slots: [Int], wanted: Item) {
+  require now.size == was.size, rise_within(slots, 0, now.size)
+  require every slot in 0..now.size { slots.has(slot) or now[slot] == was[slot] }
+  decreases slots.size
+  claim now.count_of(wanted) - was.count_of(wanted)
+    == picked(now, slots).count_of(wanted) - picked(was, slots).count_of(wanted)
+
+  if slots.size == 0 {
+    prove now == was
+  } else {
+    last = slots[slots.size - 1]
+    rest = slots[..slots.size - 1]
+    undone = now.with_item_at(last, was[last])
+    counts_differ_at(undone, was, rest, wanted)
+    prove picked(now, slots) == picked(undone, rest) + [now[last]]
+    prove picked(was, slots) == picked(was, rest) + [was[last]]
+  }
+}
+
+pub proof fn reordering_keeps_records(now: [Item], was: [Item], slots: [Int]) {
+  require rise_within(slots, 0, now.size), is_reordered_at(now, was, slots)
+  claim is_permutation(now, was)
+
+  prove every wanted in now + was { now.count_of(wanted) == was.count_of(wanted) } by {
+    counts_differ_at(now, was, slots, wanted)
+    permutation_count_of(picked(now, slots), picked(was, slots), wanted)
+  }
+}
+
+// A page that joins the batch with its saved records leaves the row as it was.
+pub proof fn page_joins(now: Batch, was: Batch, number: Size, saved: [Item], layout: Layout) {
+  require now.starts_as(was, was.size()), not was.offsets.has(number)
+  require every other: Size {
+    other == number or now.offsets.get(other) == was.offsets.get(other)
+  }
+
+  claim every slot in 0..saved.size {
+    if slot / layout.per_page != number
+        or (now.offsets.get(number) is some(at)
+          and has_page(now.bytes, at, number, saved, layout)) {
+      row_of(now, now.size(), saved, layout)[slot] == row_of(was, was.size(), saved, layout)[slot]
+    }
+  }
+
+  pages_are_apart(now)
+  pages_are_apart(was)
+  same_items(now.bytes, 0, was.bytes, 0, was.size() * page_bytes, layout.width)
+  row_is_newest(now, now.size(), saved, layout)
+  row_is_newest(was, was.size(), saved, layout)
+}
+
+pub proof fn batch_has_page(batch: Batch, number: Size, saved: [Item], layout: Layout) {
+  spec row = row_of(batch, batch.size(), saved, layout)
+
+  require batch.offsets.has(number)
+
+  spec at = batch.offsets[number]
+  claim at + page_bytes <= batch.bytes.size
+    and has_page(batch.bytes[at..at + page_bytes], 0, number, row, layout)
+
+  pages_are_apart(batch)
+  row_is_newest(batch, batch.size(), saved, layout)
+  prove has_page(batch.bytes, at, number, row, layout)
+  page_is_copied(batch.bytes, at, batch.bytes[at..at + page_bytes], 0, number, row, layout)
+}
+
+pub spec fn are_places(batch: Batch, layout: Layout, slots: [Int], offsets: [Int]) -> Bool {
+  offsets.size == slots.size
+    and every k, slot in slots { place_in(batch, layout, slot) == offsets[k] }
+}
+
+pub proof fn places_are_slots(
+  batch: Batch,
+  layout: Layout,
+  slots: [Int],
+  offsets: [Int],
+  end: Int,
+) {
+  require rise_within(slots, 0, end), are_places(batch, layout, slots, offsets)
+  claim sorting.are_slots(offsets, layout.width, batch.bytes.size)
+
+  prove every j in 0..slots.size { 0 <= offsets[j] <= batch.bytes.size - layout.width } by {
+    places_are_apart(batch, layout, slots[j], slots[j])
+  }
+
+  prove every j in 0..slots.size {
+    every i in 0..j { are_apart(offsets[i], offsets[j], layout.width) }
+  } by {
+    places_are_apart(batch, layout, slots[i], slots[j])
+  }
+}
+
+// What `sorting.rearrange` does to the row.
+pub proof fn rearranged(
+  now: Batch,
+  was: Batch,
+  saved: [Item],
+  layout: Layout,
+  slots: [Int],
+  offsets: [Int],
+  order: [Int],
+) {
+  spec after = row_of(now, now.size(), saved, layout)
+  spec before = row_of(was, was.size(), saved, layout)
+
+  require identical(now.offsets, was.offsets)
+  require rise_within(slots, 0, saved.size), are_places(was, layout, slots, offsets)
+  require sorting.is_order_of(order, picked(before, slots).map(item => item.price))
+  require sorting.keeps_others(now.bytes, was.bytes, offsets, layout.width)
+  require every k, offset in offsets {
+    item_at(now.bytes, offset, layout.width) == item_at(was.bytes, offsets[order[k]], layout.width)
+  }
+
+  claim item.is_by_price(picked(after, slots)) and is_reordered_at(after, before, slots)
+
+  row_is_newest(now, now.size(), saved, layout)
+  row_is_newest(was, was.size(), saved, layout)
+  prove every k, slot in slots { after[slot] == before[slots[order[k]]] }
+  prove picked(after, slots) == picked(picked(before, slots), order)
+  prove picked(before, slots) == picked(picked(before, slots), range_list(0, slots.size))
+  picks_are_permuted(picked(before, slots), order, range_list(0, slots.size))
+  prove every slot in 0..saved.size { slots.has(slot) or after[slot] == before[slot] } by {
+    if not slots.has(slot) and place_in(was, layout, slot) is some(at) {
+      places_are_apart(was, layout, slot, slot)
+      prove every k in 0..slots.size { are_apart(at, offsets[k], layout.width) } by {
+        places_are_apart(was, layout, slot, slots[k])
+      }
+
+      prove sorting.is_clear_of(at, offsets, layout.width)
+    }
+  }
+}
+
+proof fn picks_are_permuted(row: [Item], a: [Int], b: [Int]) {
+  require is_permutation(a, b)
+  claim is_permutation(picked(row, a), picked(row, b))
+
+  permutation_map(a, b, slot => row.get(slot) else Item { price: 0, bytes: [] })
+}
