@@ -84,6 +84,15 @@ pub fn Batch.truncate(edit self, size: Size) {
   }
 }
 
+// Overwrites part of a page.
+pub inline fn Batch.write(edit self, at: Size, written: [u8]) {
+  claim identical(@offsets, old @offsets)
+  claim at + written.size <= (old @bytes).size
+  claim @bytes == (old @bytes)[..at] + written + (old @bytes)[at + written.size..]
+
+  @bytes[at..at + written.size].copy_from(written)
+}
+
 pub fn Batch.clear(edit self) { @offsets.clear() }
 
 pub fn Batch.seal(edit self) {

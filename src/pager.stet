@@ -127,19 +127,64 @@ pub fn open(folder: Path, access: Access) -> (Pager, Index) {
 pub fn Pager.pages_for(self, record_count: Size) -> Size { record_count.ceil_div(@per_page) }
 
 // Fills the buffer with the newest version of these pages.
-fn Pager.load(edit self, first: Size, count: Size) {
+pub fn Pager.load(edit self, first: Size, count: Size) {
+  claim @follows(old self) and @row() == (old self).row()
+  claim if succeeds and @reads_agree() { @has_loaded(first, count) }
+
   @buffer.grow_to(count * page_bytes, 0)
   size = @saved.read(first, edit @buffer[..count * page_bytes], proof_only(@layout()))
+  spec from_file = @buffer[..count * page_bytes]
   for at in 0..count {
+    invariant @buffer.size >= count * page_bytes
+    invariant @buffer[at * page_bytes..count * page_bytes] == from_file[at * page_bytes..]
+    invariant if @reads_agree() { @has_loaded(first, at) }
+
+    spec was = @buffer
     number = first + at
     if @batch.get(number) is some(changed) {
       @buffer.chunk(at, page_bytes).copy_from(changed)
+      proof row.batch_has_page(@batch, number, @saved.items, @layout())
+      proof row.page_is_copied(changed, 0, @buffer, at * page_bytes, number, @row(), @layout())
     } else {
       @pages_read += 1
       if size < (at + 1) * page_bytes { fail DamagedPage { number } }
       page.verify(number, @buffer.chunk(at, page_bytes))
+      proof if @reads_agree() {
+        row.row_is_newest(@batch, @batch.size(), @saved.items, @layout())
+        prove has_page(from_file, at * page_bytes, number, @saved.items, @layout())
+        prove has_page(from_file, at * page_bytes, number, @row(), @layout())
+        row.page_is_copied(
+          from_file,
+          at * page_bytes,
+          @buffer,
+          at * page_bytes,
+          number,
+          @row(),
+          @layout(),
+        )
+      }
+    }
+
+    prove if @reads_agree() { @has_loaded(first, at) } by {
+      prove every k in 0..at {
+        has_page(@buffer, k * page_bytes, first + k, @row(), @layout())
+      } by {
+        row.page_is_copied(
+          was,
+          k * page_bytes,
+          @buffer,
+          k * page_bytes,
+          first + k,
+          @row(),
+          @layout(),
+        )
+      }
     }
   }
+}
+
+pub spec fn Pager.has_loaded(self, first: Int, count: Int) -> Bool {
+  saved.has_pages(@buffer, first, count, @row(), @layout())
 }
 
 // Whether the batch has kept its pages, and gained none but this slot's.
@@ -334,21 +379,38 @@ spec fn Pager.are_located(self, slots: [Int], offsets: [Int], prices: [Int]) -> 
 pub fn Pager.copy_slots(edit self, from: Span, to: Size, max_pages: Size) {
   require from.start <= from.end
   proved require from.size() <= (max_pages - 1) * @per_page
-  claim @batch.size() <= old @batch.size() + max_pages
+  claim @batch.size() <= old @batch.size() + max_pages and @follows(old self)
+  claim if succeeds and @reads_agree() and is_clear(from, to) {
+    is_copy(@row(), (old self).row(), from, to)
+  }
 
   if from.size() == 0 { return }
-  width = slot_bytes(@shape.name_bytes)
+  spec before = @row()
   (first_target, to_end) = (to / @per_page, to + from.size())
   end_target = @pages_for(to_end)
+  prove end_target <= first_target + max_pages by {
+    prove to_end <= (first_target + max_pages) * @per_page
+  }
+
   var loaded = Span { start: 0, end: 0 }  // the pages that are in the buffer
+  spec var when_loaded = before
   for number in first_target..end_target {
-    invariant @batch.size() <= old @batch.size() + number - first_target
+    spec done = min(to_end, max(to, number * @per_page)) - to
+
+    invariant @batch.size() <= old @batch.size() + number - first_target and @follows(old self)
+    invariant loaded.start <= (from.start + done) / @per_page and when_loaded.size == before.size
+    invariant if @reads_agree() and is_clear(from, to) {
+      row.has_copied(@row(), before, from.start, to, done)
+        and saved.has_pages(@buffer, loaded.start, loaded.size(), when_loaded, @layout())
+        and every slot in from.start..from.end { when_loaded[slot] == before[slot] }
+    }
 
     targets = Span {
       start: max(to, number * @per_page),
       end: min(to_end, (number + 1) * @per_page),
     }
 
+    prove targets.start < targets.end and targets.start / @per_page == number
     source = from.start + targets.start - to
     source_page = source / @per_page
     if @pages_for(source + targets.size()) > loaded.end {
@@ -358,24 +420,121 @@ pub fn Pager.copy_slots(edit self, from: Span, to: Size, max_pages: Size) {
       }
 
       @load(loaded.start, loaded.size())
+      spec when_loaded = @row()
     }
 
-    // A page needn't be read if all of it will be replaced.
-    offset = if targets.size() == @per_page and not @batch.offsets.has(number) {
-      @batch.add(number, (edit room) => room[@per_page * width..].fill(0))
-    } else {
-      @hold(targets.start)
-    }
+    prove @pages_for(source + targets.size()) <= source_page + 2
+    prove loaded.start <= source_page and (source + targets.size() - 1) / @per_page < loaded.end
+    @copy_to_page(source, targets, loaded, proof_only(when_loaded))
+  }
+}
 
-    // The records may come from the end of one page and the start of the next.
-    edit room = @batch.buffer()[offset..offset + targets.size() * width]
-    pages = @buffer[(source_page - loaded.start) * page_bytes..]
-    first_part = pages[source % @per_page * width..@per_page * width].first_items(room.size)
-    room[..first_part.size].copy_from(first_part)
-    rest = room.size - first_part.size
-    if rest > 0 {
-      room[first_part.size..].copy_from(pages[page_bytes..page_bytes + rest])
+// Whether the slots at `to` are apart from those that they'd be copied from.
+pub spec fn is_clear(from: Span, to: Int) -> Bool {
+  from.end <= to or to + from.size() <= from.start
+}
+
+pub spec fn is_copy(after: [Item], before: [Item], from: Span, to: Int) -> Bool {
+  row.has_copied(after, before, from.start, to, from.size())
+}
+
+// Whether these slots have the source row's records from `source` on, and no other has changed.
+spec fn is_filled(
+  after: [Item],
+  before: [Item],
+  targets: Span,
+  sources: [Item],
+  source: Int,
+) -> Bool {
+  after.size == before.size
+    and source + targets.size() <= sources.size
+    and source >= 0
+    and every slot, item in after {
+      item
+        == if targets.start <= slot < targets.end {
+          sources[slot - targets.start + source]
+        } else {
+          before[slot]
+        }
     }
+}
+
+// Fills slots of one page from the buffer, whose pages were loaded from `sources`.
+inline fn Pager.copy_to_page(
+  edit self,
+  source: Size,
+  targets: Span,
+  loaded: Span,
+  sources: ProofOnly<List<Item>>,
+) {
+  proved require @is_stretch(targets) and targets.size() > 0 and sources.size == saved.slot_limit
+  proved require loaded.start <= source / @per_page
+    and (source + targets.size() - 1) / @per_page < loaded.end
+  claim @batch.size() <= old @batch.size() + 1 and @follows(old self) and @buffer == old @buffer
+  claim if succeeds
+      and @reads_agree()
+      and saved.has_pages(@buffer, loaded.start, loaded.size(), sources, @layout()) {
+    is_filled(@row(), (old self).row(), targets, sources, source)
+  }
+
+  // A page needn't be read if all of it will be replaced.
+  number = targets.start / @per_page
+  if targets.size() == @per_page and not @batch.offsets.has(number) {
+    used = @per_page * slot_bytes(@shape.name_bytes)
+    _ = @batch.add(number, (edit room) => room[used..].fill(0))
+    proof row.page_joins(@batch, old @batch, number, @saved.items, @layout())
+    prove every slot in 0..saved.slot_limit {
+      if slot / @per_page == number { targets.start <= slot < targets.end }
+    }
+  } else {
+    _ = @hold(targets.start)
+  }
+
+  // The records may come from the end of one page and the start of the next.
+  first_count = min(targets.size(), @per_page - source % @per_page)
+  middle = targets.start + first_count
+  @copy_run(source, Span { start: targets.start, end: middle }, loaded, sources)
+  if middle < targets.end {
+    prove source + first_count == (source / @per_page + 1) * @per_page
+    prove (source + first_count) / @per_page == source / @per_page + 1
+    prove middle / @per_page == number
+    @copy_run(source + first_count, Span { start: middle, end: targets.end }, loaded, sources)
+  }
+}
+
+// The same, for records that are on one page too.
+inline fn Pager.copy_run(
+  edit self,
+  source: Size,
+  targets: Span,
+  loaded: Span,
+  sources: ProofOnly<List<Item>>,
+) {
+  proved require @is_stretch(targets) and @layout().is_on_one_page(source, source + targets.size())
+  proved require loaded.start <= source / @per_page < loaded.end
+    and sources.size == saved.slot_limit
+  claim @batch.size() == old @batch.size()
+  claim if saved.has_pages(@buffer, loaded.start, loaded.size(), sources, @layout()) {
+    is_filled(@row(), (old self).row(), targets, sources, source)
+  }
+
+  width = slot_bytes(@shape.name_bytes)
+  page_at = (source / @per_page - loaded.start) * page_bytes
+  from = page_at + source % @per_page * width
+  (at, size) = (@held_offset(targets.start), targets.size() * width)
+  @batch.write(at, @buffer[from..from + size])
+  proof row.slots_are_written(
+    @batch,
+    old @batch,
+    @saved.items,
+    @layout(),
+    targets,
+    at,
+    @buffer[from..from + size],
+  )
+  proof if saved.has_pages(@buffer, loaded.start, loaded.size(), sources, @layout()) {
+    prove has_page(@buffer, page_at, source / @per_page, sources, @layout())
+    row.slots_are_read(@buffer, page_at, sources, @layout(), source, targets.size())
   }
 }
 
@@ -395,16 +554,52 @@ pub fn Pager.read_page(self, number: Size, edit room: [u8]) {
 
 pub Pager is Slots {
   fn price_at(edit self, slot: Size) -> Price fails io.Error | DamagedPage {
+    claim @follows(old self) and @holds_at_most(old self, slot)
+    claim if succeeds {
+      @has_row_of(old self) and @holds(slot) and result == @row()[slot].price
+    }
+
     _ = @hold(slot)
+    proof row.slots_are_side_by_side(@layout(), slot, slot + 1)
     @held_page(slot).price_at(slot % @per_page)
   }
 
   fn swap(edit self, first: Size, second: Size) fails io.Error | DamagedPage {
-    (first_offset, second_offset) = (@hold(first), @hold(second))
-    for at in 0..slot_bytes(@shape.name_bytes) {
-      @batch.buffer().swap(first_offset + at, second_offset + at)
+    claim @follows(old self)
+    claim @batch.size()
+      <= old @batch.size() + Int(not (old self).holds(first)) + Int(not (old self).holds(second))
+    claim every slot: Size {
+      if (old self).holds(slot) { @holds(slot) }
     }
+
+    claim if succeeds and @reads_agree() { @row() == (old self).row().swapped(first, second) }
+
+    _ = @hold(first)
+    _ = @hold(second)
+    (first_record, second_record) = (@held_record(first), @held_record(second))
+    @put_record(first, second_record)
+    @put_record(second, first_record)
   }
+}
+
+fn Pager.held_record(self, slot: Size) -> List<u8> {
+  claim result.size == @layout().width and item_at(result, 0, result.size) == @row()[slot]
+
+  (at, width) = (@held_offset(slot), slot_bytes(@shape.name_bytes))
+  proof row.row_is_newest(@batch, @batch.size(), @saved.items, @layout())
+  record = copy @batch.bytes[at..at + width]
+  proof item.same_items(record, 0, @batch.bytes, at, width, width)
+  record
+}
+
+fn Pager.put_record(edit self, slot: Size, record: [u8]) {
+  proved require record.size == @layout().width
+  claim identical(@batch.offsets, old @batch.offsets)
+  claim @row() == (old self).row().with_item_at(slot, item_at(record, 0, record.size))
+
+  (slots, at) = (Span { start: slot, end: slot + 1 }, @held_offset(slot))
+  @batch.write(at, record)
+  proof row.slots_are_written(@batch, old @batch, @saved.items, @layout(), slots, at, record)
 }
 
 // A page's extremes, if they're known without reading it.

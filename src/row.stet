@@ -321,3 +321,111 @@ proof fn picks_are_permuted(row: [Item], a: [Int], b: [Int]) {
 
   permutation_map(a, b, slot => row.get(slot) else Item { price: 0, bytes: [] })
 }
+
+// Whether `count` records have been copied from the slot `from` to the slot `to`, and no other has
+// changed.
+pub spec fn has_copied(after: [Item], before: [Item], from: Int, to: Int, count: Int) -> Bool {
+  after.size == before.size and 0 <= from <= before.size - count and every slot, item in after {
+    item == if to <= slot < to + count { before[slot - to + from] } else { before[slot] }
+  }
+}
+
+pub proof fn slots_are_read(
+  bytes: [u8],
+  page_at: Int,
+  row: [Item],
+  layout: Layout,
+  start: Int,
+  count: Int,
+) {
+  spec at = page_at + start % layout.per_page * layout.width
+
+  require layout.is_on_one_page(start, start + count), start + count <= row.size
+  require has_page(bytes, page_at, start / layout.per_page, row, layout)
+  require 0 <= at, at + count * layout.width <= bytes.size
+
+  claim every k in 0..count {
+    item_at(bytes[at..at + count * layout.width], k * layout.width, layout.width) == row[start + k]
+  } by {
+    slots_are_side_by_side(layout, start, start + count)
+    same_items(
+      bytes[at..at + count * layout.width],
+      0,
+      bytes,
+      at,
+      count * layout.width,
+      layout.width,
+    )
+    prove (k + 1) * layout.width <= count * layout.width
+    prove layout.offset_of(start + k) == layout.offset_of(start) + k * layout.width
+  }
+}
+
+// What a write of whole records on one page of the batch does to the row.
+pub proof fn slots_are_written(
+  now: Batch,
+  was: Batch,
+  saved: [Item],
+  layout: Layout,
+  slots: Span,
+  at: Int,
+  written: [u8],
+) {
+  spec after = row_of(now, now.size(), saved, layout)
+  spec before = row_of(was, was.size(), saved, layout)
+
+  require identical(now.offsets, was.offsets), place_in(was, layout, slots.start) == at
+  require layout.is_on_one_page(slots.start, slots.end), written.size == slots.size() * layout.width
+  require 0 <= at, at + written.size <= was.bytes.size
+  require now.bytes == was.bytes[..at] + written + was.bytes[at + written.size..]
+
+  claim every slot, item in after {
+    item
+      == if slots.start <= slot < slots.end {
+        item_at(written, (slot - slots.start) * layout.width, layout.width)
+      } else {
+        before[slot]
+      }
+  }
+
+  row_is_newest(now, now.size(), saved, layout)
+  row_is_newest(was, was.size(), saved, layout)
+  item.after_write(now.bytes, was.bytes, at, written, layout.width)
+  slots_are_side_by_side(layout, slots.start, slots.end)
+  prove every slot in slots.start..min(slots.end, saved.size) {
+    after[slot] == item_at(written, (slot - slots.start) * layout.width, layout.width)
+  } by {
+    prove place_in(was, layout, slot) == at + (slot - slots.start) * layout.width
+    prove 0 <= (slot - slots.start) * layout.width <= written.size - layout.width
+  }
+
+  prove every slot in 0..saved.size {
+    slots.start <= slot < slots.end or after[slot] == before[slot]
+  } by {
+    if place_in(was, layout, slot) is some(other) and not (slots.start <= slot < slots.end) {
+      places_are_apart(was, layout, slot, slot)
+      stretch_is_apart(was, layout, slots, slot)
+    }
+  }
+}
+
+proof fn stretch_is_apart(batch: Batch, layout: Layout, slots: Span, slot: Int) {
+  require layout.is_on_one_page(slots.start, slots.end),
+    0 <= slot,
+    not (slots.start <= slot < slots.end)
+  claim if place_in(batch, layout, slots.start) is some(at)
+      and place_in(batch, layout, slot) is some(other) {
+    other + layout.width <= at or at + slots.size() * layout.width <= other
+  }
+
+  pages_are_apart(batch)
+  slots_are_side_by_side(layout, slots.start, slots.end)
+  if slot / layout.per_page == slots.start / layout.per_page {
+    unfold layout.offset_of(slot)
+    place = slot % layout.per_page
+    first = slots.start % layout.per_page
+    prove place + 1 <= first or first + slots.size() <= place
+    prove (place + 1) * layout.width <= first * layout.width
+      or (first + slots.size()) * layout.width <= place * layout.width
+  }
+}
