@@ -95,6 +95,24 @@ pub inline fn Batch.write(edit self, at: Size, written: [u8]) {
 
 pub fn Batch.clear(edit self) { @offsets.clear() }
 
+pub spec fn Batch.is_sealing_of(self, before: Batch) -> Bool {
+  identical(@offsets, before.offsets)
+    and @bytes.size == before.bytes.size
+    and every at, byte in @bytes {
+      at % page_bytes >= page.checksum_at or byte == before.bytes[at]
+    }
+}
+
 pub fn Batch.seal(edit self) {
-  for number, offset in @offsets { page.seal(number, edit @bytes[offset..offset + page_bytes]) }
+  claim @is_sealing_of(old self)
+
+  proof pages_are_apart(self)
+  for number, offset in @offsets {
+    invariant @bytes.size == (old @bytes).size
+    invariant every at, byte in @bytes {
+      at % page_bytes >= page.checksum_at or byte == (old @bytes)[at]
+    }
+
+    page.seal(number, edit @bytes[offset..offset + page_bytes])
+  }
 }

@@ -132,7 +132,12 @@ pub fn Pager.load(edit self, first: Size, count: Size) {
   claim if succeeds and @reads_agree() { @has_loaded(first, count) }
 
   @buffer.grow_to(count * page_bytes, 0)
-  size = @saved.read(first, edit @buffer[..count * page_bytes], proof_only(@layout()))
+  size = @saved.read(
+    first,
+    edit @buffer[..count * page_bytes],
+    proof_only(@batch.offsets),
+    proof_only(@layout()),
+  )
   spec from_file = @buffer[..count * page_bytes]
   for at in 0..count {
     invariant @buffer.size >= count * page_bytes
@@ -231,9 +236,10 @@ fn Pager.fetch(edit self, number: Size) -> Size {
   }
 
   layout: ProofOnly<Layout> = proof_only(@layout())
+  held: ProofOnly<Map<Size, Size>> = proof_only(@batch.offsets)
   offset = @batch.add(number, (edit room) => {
     @pages_read += 1
-    size = @saved.read(number, edit room, layout)
+    size = @saved.read(number, edit room, held, layout)
     page.verify(number, room[..size])
   }) catch e {
     proof row.later_pages_are_ignored(@batch, old @batch, old @batch.size(), @saved.items, layout)
@@ -768,7 +774,10 @@ pub fn Pager.commit(edit self, index: Index) {
   proved require @is_batch_in_limit()
   claim bytes_sent() <= @bytes_written - old @bytes_written
   claim @bytes_written <= (old self).written_if_committed(index)
-  claim if succeeds { @batch.size() == 0 } else { @batch.size() == old @batch.size() }
+
+  // It changes no record, and if it fails the batch is as it was, but for its checksums.
+  claim @row() == (old self).row() and @reads_agree() == (old self).reads_agree()
+  claim if succeeds { @batch.size() == 0 } else { @batch.is_sealing_of(old @batch) }
 
   // No page is overwritten until the journal is saved, and it's only applied once they're synced.
   claim before Pager.write_batch(_) { Pager.save_entry(_, index) returned _ }
@@ -789,7 +798,9 @@ pub fn Pager.commit(edit self, index: Index) {
     fail NotSaved { error }
   }
 
+  @saved.note_commit(proof_only(@row()))
   @batch.clear()
+  proof row.row_is_newest(@batch, 0, @saved.items, @layout())
 }
 
 fn Pager.note_progress(edit self) {
@@ -845,9 +856,11 @@ pub fn Pager.save_entry(edit self, index: Index, in_place: Bool) {
   }
 
   claim if succeeds { @is_unapplied() }
+  claim @batch.is_sealing_of(old @batch) and @row() == (old self).row()
   claim bytes_sent() <= @bytes_written - old @bytes_written
 
   @batch.seal()
+  proof row.seals_are_ignored(@batch, old @batch, @saved.items, @layout())
   sequence = @progress.next_sequence()
   head = journal.encode_head(sequence, @shape, index, @batch)
   @bytes_written += head.size + @batch.size() * page_bytes

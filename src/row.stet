@@ -429,3 +429,19 @@ proof fn stretch_is_apart(batch: Batch, layout: Layout, slots: Span, slot: Int) 
       or (first + slots.size()) * layout.width <= place * layout.width
   }
 }
+
+pub proof fn seals_are_ignored(now: Batch, was: Batch, saved: [Item], layout: Layout) {
+  require now.is_sealing_of(was)
+  claim row_of(now, now.size(), saved, layout) == row_of(was, was.size(), saved, layout)
+
+  row_is_newest(now, now.size(), saved, layout)
+  row_is_newest(was, was.size(), saved, layout)
+  pages_are_apart(was)
+  prove every slot in 0..saved.size {
+    newest(now, now.size(), saved, layout, slot) == newest(was, was.size(), saved, layout, slot)
+  } by {
+    if was.offset_among(was.size(), slot / layout.per_page) is some(at) {
+      same_items(now.bytes, at, was.bytes, at, checksum_at, layout.width)
+    }
+  }
+}

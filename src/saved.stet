@@ -32,16 +32,36 @@ pub fn Saved.new(take file: io.File, take extremes_file: io.File?) -> Saved {
   Saved { file, extremes_file }
 }
 
-// Reads pages, and returns the number of bytes that the file had for them.
-pub fn Saved.read(edit self, first: Size, edit room: [u8], layout: ProofOnly<Layout>) -> Int {
+// Reads pages, and returns the number of bytes that the file had for them. Nothing is supposed of
+// those that are `held`, as a commit that failed may have left them half written.
+pub fn Saved.read(
+  edit self,
+  first: Size,
+  edit room: [u8],
+  held: ProofOnly<Map<Size, Size>>,
+  layout: ProofOnly<Layout>,
+) -> Int {
   claim @items == old @items and if @reads_agree { old @reads_agree }
   claim if succeeds { 0 <= result <= room.size }
-  claim if succeeds and @reads_agree { has_pages(room, first, result / page_bytes, @items, layout) }
+  claim if succeeds and @reads_agree { @agrees_with(room, result, first, held, layout) }
 
   size = @file.read_at(first * page_bytes, edit room)
-  @reads_agree =
-    proof_only(@reads_agree and has_pages(room, first, size / page_bytes, @items, layout))
+  @reads_agree = proof_only(@reads_agree and @agrees_with(room, size, first, held, layout))
   size
+}
+
+pub spec fn Saved.agrees_with(
+  self,
+  bytes: [u8],
+  size: Int,
+  first: Int,
+  held: Map<Size, Size>,
+  layout: Layout,
+) -> Bool {
+  every at in 0..size / page_bytes {
+    (Size.of(first + at) is some(number) and held.has(number))
+      or has_page(bytes, at * page_bytes, first + at, @items, layout)
+  }
 }
 
 pub spec fn has_pages(bytes: [u8], first: Int, count: Int, row: [Item], layout: Layout) -> Bool {
