@@ -2,16 +2,17 @@
 import io
 import ./costs { Cost }
 import ./durable { bytes_sent }
-import ./gap { Gap }
+import ./gap
 import ./index { Index, Span, Step }
 import ./merge
 import ./page
 import ./pager { Access, NotSaved, Pager }
 import ./parser { Parser }
-import ./partition
 import ./printer { Printer }
 import ./record { PriceRange, Record, every_price }
 import ./sorting
+import ./steps { keeps_table }
+import ./truth { Row, is_true_of }
 
 const no_budget = Int.max_value()
 
@@ -31,69 +32,50 @@ pub fn open(folder: Path, access: Access) -> Table {
 
 pub fn Table.page_count(self) -> Size { @pager.pages_for(@index.record_count) }
 
-// A cut takes as many of its steps at once as the batch and the budget have room for.
+pub spec fn Table.row(self) -> Row { steps.row_of(@index, @pager) }
+
+pub spec fn Table.is_true(self) -> Bool { is_true_of(@index, @row()) }
+
+// Whether a table that was true still is, and has the same records.
+spec fn Table.keeps(self, before: Table) -> Bool {
+  keeps_table(@index, @pager, before.index, before.pager)
+}
+
+// A cut or a gap takes as many of its steps at once as the batch and the budget have room for.
 fn Table.take_step(edit self, step: Step, budget: Int) {
   require @can_afford_step(budget)
   claim bytes_sent() <= @pager.bytes_written - old @pager.bytes_written
-  claim @pager.bytes_written <= budget
+  claim @pager.bytes_written <= budget and @pager.follows(old @pager)
   claim if succeeds { @pager.written_if_committed(@index) <= budget }
+  claim if succeeds or fails NotSaved { @keeps(old self) }
+  claim before Pager.commit(pages, index) { keeps_table(index, pages, old @index, old @pager) }
 
-  @pager.make_room(@index)
-  if step is :narrow_cut(at) {
-    room = @pager.room_within(budget, @index)
-    @index.cuts[at] = partition.narrowed(@index.cuts[at], edit @pager, room)
-  } else {
-    @index.take_step(step, edit @pager)
-  }
-}
-
-// The new records of a ripple wait on pages of their own, after the others.
-fn Table.waiting_start(self) -> Size { @page_count() * @pager.per_page }
-
-// Fills some of the gap, with new records if any belong there, and otherwise with the piece's own.
-fn Table.fill_gap(edit self, current: Gap, budget: Int) {
-  require @can_afford_step(budget)
-  claim bytes_sent() <= @pager.bytes_written - old @pager.bytes_written
-  claim @pager.bytes_written <= budget
-  claim if succeeds { @pager.written_if_committed(@index) <= budget }
-
+  proof steps.no_change_keeps_table(@index, @pager)
   @pager.make_room(@index)
   room = @pager.room_within(budget, @index)
-  due = @count_due(current)
-  next = if due > 0 {
-    gap.place(edit @index, @waiting_start(), due)
-  } else {
-    gap.advance(edit @index, (room - 1) * @pager.per_page)
+  match step {
+    :begin_cut(at, price) => @index.begin_cut(at, price)
+    :narrow_cut(at) => steps.narrow_cut(edit @index, at, edit @pager, room)
+    :ripple if @index.gap is none => steps.advance_ripple(edit @index, edit @pager)
+    :ripple => steps.fill_gap(edit @index, edit @pager, room)
   }
-
-  @pager.copy_slots(next.from, next.to, room)
 }
 
-// How many of the waiting records on their last page belong where the gap is.
-fn Table.count_due(edit self, current: Gap) -> Size {
-  claim if succeeds { result <= @pager.per_page }
-
-  lowest = current.lowest_price(@index.cuts) else return 0
-  last = @waiting_start() + current.waiting_count() - 1
-  count = last % @pager.per_page + 1
-  @pager.with_page(last, waiting => count - waiting.count_cheaper(0, count, lowest))
-}
+fn Table.waiting_start(self) -> Size { steps.waiting_start(@index, @pager) }
 
 // Goes on with any ripple for as long as the budget allows, and says whether it did anything.
 fn Table.ripple(edit self, budget: Int) -> Bool {
   claim bytes_sent() <= @pager.bytes_written - old @pager.bytes_written
   claim @pager.bytes_written <= max(budget, old @pager.bytes_written)
+  claim @pager.follows(old @pager) and if succeeds or fails NotSaved { @keeps(old self) }
+  claim before Pager.commit(pages, index) { keeps_table(index, pages, old @index, old @pager) }
 
   var has_changes = false
   while @index.is_rippling() and @can_afford_step(budget) {
     invariant bytes_sent() <= @pager.bytes_written - old @pager.bytes_written
+    invariant @pager.follows(old @pager) and @keeps(old self)
 
-    if @index.gap is some(current) {
-      @fill_gap(current, budget)
-    } else {
-      @take_step(:ripple, budget)
-    }
-
+    @take_step(:ripple, budget)
     has_changes = true
   }
 
@@ -171,6 +153,9 @@ fn Table.add_records(edit self, next_chunk: fn() -> List<u8>? fails io.Error) {
 
 // Ripples the inserted records into their pieces. If it's cut short, later runs go on with it.
 pub fn Table.settle(edit self) {
+  claim @pager.follows(old @pager) and if succeeds or fails NotSaved { @keeps(old self) }
+  claim before Pager.commit(pages, index) { keeps_table(index, pages, old @index, old @pager) }
+
   had_gap = @index.gap is not none
   _ = @ripple(no_budget)
   @finish(had_gap)
@@ -180,16 +165,20 @@ pub fn Table.settle(edit self) {
 fn Table.crack(edit self, range: PriceRange, budget: Int) {
   claim bytes_sent() <= @pager.bytes_written - old @pager.bytes_written
   claim @pager.bytes_written <= max(budget, old @pager.bytes_written)
+  claim @pager.follows(old @pager) and if succeeds or fails NotSaved { @keeps(old self) }
+  claim before Pager.commit(pages, index) { keeps_table(index, pages, old @index, old @pager) }
 
   had_gap = @index.gap is not none
   var has_changes = @ripple(budget) or @pager.is_unapplied()
   for price in [Int(range.low), range.high + 1] {
     invariant bytes_sent() <= @pager.bytes_written - old @pager.bytes_written
+    invariant @pager.follows(old @pager) and @keeps(old self)
 
     if price == 0 { continue }  // Nothing is cheaper.
     if @index.is_rippling() { break }
     while @index.step_toward(price, @pager.per_page) is some(step) and @can_afford_step(budget) {
       invariant bytes_sent() <= @pager.bytes_written - old @pager.bytes_written
+      invariant @pager.follows(old @pager) and @keeps(old self)
 
       @take_step(step, budget)
       has_changes = true

@@ -2,7 +2,7 @@ import crc
 import system { FakeDisk }
 import ./journal { Shape }
 import ./record { Price }
-import ./truth { Item, Row }
+import ./plain { PlainItem, PlainRow }
 
 with Fs, Disk, FileInfo, FileControl = FakeDisk.new()
 
@@ -122,7 +122,8 @@ test "cuts of whole batches end where cuts of single records do" (prices: Prices
   pager.create("t", Shape { name_bytes: 1000, batch_pages: each(3, 8) })
   var opened = open("t", :read_write)
   opened.insert_records(numbered(prices.map(price => Int(price))))
-  var row = Row { items: prices.map(price => Item { id: 0, price }) }, plain = copy opened.index
+  var row = PlainRow { items: prices.map(price => PlainItem { id: 0, price }) }
+  var plain = copy opened.index
   for bound in bounds.first_items(4) {
     opened.crack(PriceRange { low: bound, high: bound }, ample)
     for price in [Int(bound), bound + 1] {

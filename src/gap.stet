@@ -5,7 +5,10 @@
 //
 // The cuts are true of every slot that's outside the gap, after every move.
 import ./index { Cut, Index, Span }
+import ./item
 import ./record { PriceRange }
+import ./row as rows { has_copied }
+import ./truth { Row, are_waiting_below, is_rearranged, is_true_of, records_of }
 
 pub data Gap {
   cuts_ahead: Size,  // the cuts that it hasn't wholly crossed
@@ -18,6 +21,25 @@ pub fn Gap.waiting_count(self) -> Size { @open.size() + @vacated }
 
 // Records to copy into the gap.
 pub data Move { from: Span, to: Size }
+
+// Whether the move can't overwrite what it copies, and takes the table from `before` to `index`.
+pub spec fn Move.rearranges(self, index: Index, before: Index, row: Row) -> Bool {
+  end = @to + @from.end - @from.start
+  @from.start <= @from.end <= row.items.size
+    and end <= row.items.size
+    and (@from.end <= @to or end <= @from.start)
+    and is_rearranged(index, @applied_to(row), before, row)
+}
+
+pub spec fn Move.applied_to(self, row: Row) -> Row {
+  end = @to + @from.end - @from.start
+  Row {
+    ..row,
+    items: row.between(0, @to)
+      + row.between(@from.start, @from.end)
+      + row.between(end, row.items.size),
+  }
+}
 
 // A cut that's under way is crossed in two stages, at its `right` and then at its `left`.
 fn Gap.is_inside(self, cut: Cut) -> Bool { @open.start < cut.right }
@@ -48,6 +70,15 @@ pub fn Gap.fits(self, cuts: [Cut], record_count: Size) -> Bool {
 // Lengthens the row by a gap for this many records.
 pub fn begin(edit index: Index, count: Size) {
   require count > 0, index.ripple is none, index.gap is none
+  claim every row: Row {
+    arrivals = row.between(row.waiting_start, row.waiting_start + count)
+    if is_true_of(old index, row)
+        and index.record_count <= row.waiting_start
+        and arrivals.size == count
+        and item.is_by_price(arrivals) {
+      is_true_of(index, row) and records_of(index, row) == records_of(old index, row) + arrivals
+    }
+  }
 
   open = Span { start: index.record_count, end: index.record_count + count }
   index.record_count = open.end
@@ -61,8 +92,54 @@ pub fn Gap.lowest_price(self, cuts: [Cut]) -> Int? {
   if @vacated > 0 or @is_inside(cut) { none } else { cut.price }
 }
 
+// Whether the dearest `count` of the waiting records belong where the gap is.
+pub spec fn are_due(index: Index, count: Int, row: Row) -> Bool {
+  gap = index.gap else return false
+  end = row.waiting_start + truth.waiting_count(gap)
+  gap.vacated == 0
+    and count <= truth.waiting_count(gap)
+    and if index.cuts.get(gap.cuts_ahead - 1) is some(cut) {
+      cut.right <= gap.open.start and every slot in end - count..end {
+        if row.items.get(slot) is some(item) { item.price >= cut.price }
+      }
+    }
+}
+
+pub spec fn is_none_due(index: Index, row: Row) -> Bool {
+  index.gap is some(gap) and are_waiting_below(gap, index.cuts, gap.cuts_ahead - 1, row)
+}
+
 // Places the dearest of the waiting records, which begin at the slot `waiting_start`.
 pub fn place(edit index: Index, waiting_start: Size, count: Size) -> Move {
+  claim result.from.size() == count and index.cuts == old index.cuts
+  claim if count > 0 { is_nearer(index, old index) }
+  claim every row: Row {
+    if is_true_of(old index, row)
+        and waiting_start == row.waiting_start
+        and are_due(old index, count, row) {
+      result.rearranges(index, old index, row)
+    }
+  } by {
+    after = result.applied_to(row)
+    if is_true_of(old index, row)
+        and waiting_start == row.waiting_start
+        and are_due(old index, count, row) {
+      prove has_copied(after.items, row.items, result.from.start, result.to, result.from.size())
+      prove is_true_of(index, after)
+      if (old index).gap is some(was) {
+        moved = row.between(result.from.start, result.from.end)
+        lower = row.between(0, was.open.start)
+        upper = row.between(was.open.end, index.record_count)
+        waiting = row.between(row.waiting_start, result.from.start)
+        prove records_of(old index, row) == lower + upper + waiting + moved
+        prove records_of(index, after) == lower + moved + upper + waiting
+      }
+
+      prove is_permutation(records_of(index, after), records_of(old index, row))
+      unfold is_rearranged(index, after, old index, row)
+    }
+  }
+
   var gap = index.gap else panic("there's no ripple under way")
   from_end = waiting_start + gap.waiting_count()
   gap.open.end -= count
@@ -70,10 +147,47 @@ pub fn place(edit index: Index, waiting_start: Size, count: Size) -> Move {
   Move { from: Span { start: from_end - count, end: from_end }, to: gap.open.end }
 }
 
+// Whether the gap has crossed a cut, or one side of it, or has fewer slots to fill before it does.
+pub spec fn is_nearer(index: Index, before: Index) -> Bool {
+  was = before.gap else return false
+  now = index.gap else return true
+  if now.cuts_ahead != was.cuts_ahead { return now.cuts_ahead < was.cuts_ahead }
+  is_inside = index.cuts.get(now.cuts_ahead - 1) is some(cut) and now.open.start < cut.right
+  was_inside = before.cuts.get(was.cuts_ahead - 1) is some(cut) and was.open.start < cut.right
+  if is_inside == was_inside { now.open.size() < was.open.size() } else { is_inside }
+}
+
 // Takes the gap toward the next cut's other side, by at most `max_count` records. Those that belong
 // on this side have to be placed first.
 pub fn advance(edit index: Index, max_count: Int) -> Move {
-  claim result.from.size() <= max_count
+  claim result.from.size() <= max_count and index.cuts.size == old index.cuts.size
+  claim every row: Row {
+    if is_true_of(old index, row) and max_count > 0 { is_nearer(index, old index) }
+  }
+
+  claim every row: Row {
+    if is_true_of(old index, row) and is_none_due(old index, row) and max_count > 0 {
+      result.rearranges(index, old index, row)
+    }
+  } by {
+    after = result.applied_to(row)
+    if is_true_of(old index, row) and is_none_due(old index, row) and max_count > 0 {
+      prove has_copied(after.items, row.items, result.from.start, result.to, result.from.size())
+      prove is_true_of(index, after)
+      if (old index).gap is some(was) {
+        moved = row.between(result.from.start, result.from.end)
+        lower = row.between(0, result.from.start - was.vacated)
+        unmoved = row.between(result.from.end, was.open.start)
+        upper = row.between(was.open.end, index.record_count)
+        waiting = row.between(row.waiting_start, row.waiting_start + truth.waiting_count(was))
+        prove records_of(old index, row) == lower + moved + unmoved + upper + waiting
+        prove records_of(index, after) == lower + unmoved + moved + upper + waiting
+      }
+
+      prove is_permutation(records_of(index, after), records_of(old index, row))
+      unfold is_rearranged(index, after, old index, row)
+    }
+  }
 
   var gap = index.gap else panic("there's no ripple under way")
   start = gap.edge(index.cuts)

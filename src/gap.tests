@@ -1,14 +1,14 @@
 import ./record { every_price }
-import ./truth { Item, Row }
+import ./plain { PlainItem, PlainRow }
 
 type Digit = Int where 0 <= it <= 9
 type Stride = Int where 1 <= it <= 4
 
-fn items_of(prices: [Digit], first_id: Int) -> List<Item> {
-  List.filled_by(prices.size, at => Item { id: first_id + at, price: prices[at] })
+fn items_of(prices: [Digit], first_id: Int) -> List<PlainItem> {
+  List.filled_by(prices.size, at => PlainItem { id: first_id + at, price: prices[at] })
 }
 
-fn found(index: Index, items: [Item], range: PriceRange) -> List<Int> {
+fn found(index: Index, items: [PlainItem], range: PriceRange) -> List<Int> {
   spans_for(index, range, index.record_count)
     .flat_map(span => items[span.start..span.end].filter(item => range.has(item.price)))
     .map(item => item.id)
@@ -22,7 +22,7 @@ test "a gap answers every search as it goes, and ends as the plain ripple does" 
   new_prices: List<Digit>,
   stride: Stride,
 ) {
-  var row = Row { items: items_of(prices, 0) }, index = Index { record_count: prices.size }
+  var row = PlainRow { items: items_of(prices, 0) }, index = Index { record_count: prices.size }
   for (bound, step_count) in bounds {
     for _ in 0..step_count % 16 {
       if index.step_toward(bound, 0) is some(step) { index.take_step(step, edit row) }
@@ -31,12 +31,12 @@ test "a gap answers every search as it goes, and ends as the plain ripple does" 
 
   arrivals = items_of(new_prices.sorted(), prices.size)
   all = row.items + arrivals
-  var plain = copy index, plain_row = Row { items: all }
+  var plain = copy index, plain_row = PlainRow { items: all }
   plain.admit(arrivals.size)
   while plain.allows(:ripple) { plain.take_step(:ripple, edit plain_row) }
 
   // The gap begins with records that mustn't be found.
-  var items = row.items + arrivals.map(item => Item { ..item, id: -1 }) + arrivals
+  var items = row.items + arrivals.map(item => PlainItem { ..item, id: -1 }) + arrivals
   if arrivals.size > 0 { begin(edit index, arrivals.size) }
   while index.gap is some(gap) {
     expect index.is_well_formed()

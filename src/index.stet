@@ -1,9 +1,10 @@
 // What's known about the order of the records, and the small steps that add to it.
 //
 // The records stand in a row of numbered slots. Each step reads a few prices, swaps a few records
-// and leaves the index true, so a batch can end after any of them. truth.stet proves that.
+// and leaves the index true, so a batch can end after any of them. steps.stet proves that.
 import ./gap { Gap }
 import ./record { Price, PriceRange }
+import ./truth { Row, is_in_gap, is_true_of, records_of }
 
 // The row of records. A step can only swap them, so it has no way to lose or copy one.
 pub trait Slots {
@@ -96,6 +97,17 @@ fn Index.span_between(self, below: Size, above: Size) -> Span {
 
 // The slots that a search for this range has to read. Even an unfinished cut narrows them.
 pub fn Index.span_for(self, range: PriceRange) -> Span {
+  // Each record in the range is among them, however far the cuts have got.
+  claim every row: Row {
+    if is_true_of(self, row) {
+      result.start <= result.end <= @record_count and every slot in 0..@record_count {
+        if range.low <= row.items[slot].price <= range.high and not is_in_gap(self, slot) {
+          result.start <= slot < result.end
+        }
+      }
+    }
+  }
+
   above = @cuts_up_to(range.high)
   span = @span_between(@cuts_up_to(range.low), above)
   if @ripple is some(ripple) and above <= ripple.cut_at {
@@ -108,6 +120,15 @@ pub fn Index.span_for(self, range: PriceRange) -> Span {
 // Takes note of records that have been put at the end of the row.
 pub fn Index.admit(edit self, count: Size) {
   require @ripple is none
+  claim every row: Row {
+    if is_true_of(old self, row)
+        and @gap is none
+        and @record_count <= min(row.waiting_start, row.items.size) {
+      is_true_of(self, row)
+        and records_of(self, row)
+          == records_of(old self, row) + row.between(old @record_count, old @record_count + count)
+    }
+  }
 
   arrivals = Span { start: @record_count, end: @record_count + count }
   @record_count = arrivals.end
@@ -127,6 +148,7 @@ pub type Step = begin_cut(at: Size, price: Int) | narrow_cut(at: Size) | ripple
 // it has no more than `small_piece` records. A piece has one cut under way at a time, so a cut that
 // an earlier search left there is finished first, and so is a ripple.
 pub fn Index.step_toward(self, price: Int, small_piece: Size) -> Step? {
+  require @gap is none
   claim if result is some(step) { @allows(step) }
 
   if @ripple is not none { return :ripple }
@@ -138,6 +160,7 @@ pub fn Index.step_toward(self, price: Int, small_piece: Size) -> Step? {
 }
 
 pub fn Index.allows(self, step: Step) -> Bool {
+  if @gap is not none { return false }
   if @ripple is not none { return step is :ripple }
   match step {
     :ripple => false
@@ -158,7 +181,18 @@ pub fn Index.take_step<S: Slots>(edit self, step: Step, edit slots: S) {
   }
 }
 
-fn Index.begin_cut(edit self, at: Size, price: Int) {
+pub fn Index.begin_cut(edit self, at: Size, price: Int) {
+  require @allows(:begin_cut(at, price))
+  claim @cuts.size == old @cuts.size + 1
+    and @cuts[at].price == price
+    and @record_count == old @record_count
+  claim every row: Row {
+    if is_true_of(old self, row) { truth.is_rearranged(self, row, old self, row) }
+  } by {
+    if is_true_of(old self, row) { prove is_true_of(self, row) }
+    unfold truth.is_rearranged(self, row, old self, row)
+  }
+
   piece = @span_between(at, at)
   @cuts.insert(at, Cut { price, left: piece.start, right: piece.end })
 }
@@ -176,7 +210,7 @@ fn Cut.narrow<S: Slots>(edit self, edit slots: S) {
   }
 }
 
-fn Index.advance_ripple<S: Slots>(edit self, edit slots: S) {
+pub inline fn Index.advance_ripple<S: Slots>(edit self, edit slots: S) {
   var ripple = @ripple else panic("this step is only allowed during a ripple")
   if ripple.waiting.size() > 0 {
     @cuts[ripple.cut_at].let_through(edit ripple.waiting, edit slots)
@@ -189,7 +223,7 @@ fn Index.advance_ripple<S: Slots>(edit self, edit slots: S) {
 
 // Settles one waiting record. It stays behind, or trades places with the first record after the
 // cut, which then moves up by a slot. A piece has no order, so the rest of it needn't move.
-fn Cut.let_through<S: Slots>(edit self, edit waiting: Span, edit slots: S) {
+inline fn Cut.let_through<S: Slots>(edit self, edit waiting: Span, edit slots: S) {
   last = waiting.end - 1
   if slots.price_at(last) >= @price {
     waiting.end = last

@@ -1,12 +1,12 @@
-import ./truth { Item, Row }
+import ./plain { PlainItem, PlainRow }
 
-fn row_of(prices: [Price]) -> Row {
-  Row { items: List.filled_by(prices.size, id => Item { id, price: prices[id] }) }
+fn row_of(prices: [Price]) -> PlainRow {
+  PlainRow { items: List.filled_by(prices.size, id => PlainItem { id, price: prices[id] }) }
 }
 
-fn prices_in(row: Row) -> List<Price> { row.items.map(item => item.price) }
+fn prices_in(row: PlainRow) -> List<Price> { row.items.map(item => item.price) }
 
-fn Index.crack(edit self, price: Int, edit row: Row) {
+fn Index.crack(edit self, price: Int, edit row: PlainRow) {
   while @step_toward(price, 0) is some(step) { @take_step(step, edit row) }
 }
 
@@ -41,7 +41,7 @@ test "cracking at every price sorts the records" (prices: List<Digit>, first_bou
   expect prices_in(row).is_sorted()
 }
 
-fn Index.insert(edit self, prices: [Price], edit row: Row) {
+fn Index.insert(edit self, prices: [Price], edit row: PlainRow) {
   row.items.extend(row_of(prices).items)
   @admit(prices.size)
   while @allows(:ripple) { @take_step(:ripple, edit row) }

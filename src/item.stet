@@ -2,12 +2,10 @@
 import ./page { name_offset, price_offset }
 
 // All the bytes of a slot, and the price that they have.
-pub spec data Item { price: Int, bytes: List<u8> }
+pub spec data Item { price: Int, bytes: List<u8> } where price >= 0
 
 pub spec fn item_at(bytes: [u8], at: Int, width: Int) -> Item {
   opaque
-
-  claim result.price >= 0
 
   if at < 0 or width < name_offset or at + width > bytes.size {
     return Item { price: 0, bytes: [] }

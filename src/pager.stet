@@ -544,6 +544,32 @@ inline fn Pager.copy_run(
   }
 }
 
+// The page that has these slots, and the place of the first. `load` has to have brought it, among
+// `count` pages from the page `first`.
+pub inline fn Pager.loaded_stretch(
+  self,
+  first: Size,
+  slots: Span,
+  count: ProofOnly<Int>,
+) -> (Page, Size) {
+  proved require @is_stretch(slots) and first <= slots.start / @per_page < first + count
+  claim result.0.has_places(result.1, result.1 + slots.size())
+  claim if @has_loaded(first, count) {
+    result.0.items(result.1, result.1 + slots.size()) == @row()[slots.start..slots.end]
+  }
+
+  number = slots.start / @per_page
+  bytes = @buffer.chunk(number - first, page_bytes)
+  proof row.slots_are_side_by_side(@layout(), slots.start, slots.end)
+  proof if @has_loaded(first, count) {
+    prove has_page(@buffer, (number - first) * page_bytes, number, @row(), @layout())
+    row.page_is_copied(@buffer, (number - first) * page_bytes, bytes, 0, number, @row(), @layout())
+    row.page_has_slots(bytes, slots, @row(), @layout())
+  }
+
+  (Page { number, name_bytes: @shape.name_bytes, bytes }, slots.start % @per_page)
+}
+
 // Lends the newest version of the page that has this slot, and doesn't hold it.
 pub fn Pager.with_page<T: Plain, E>(edit self, slot: Size, use: fn(Page) -> T fails E) -> T {
   number = slot / @per_page

@@ -1,18 +1,14 @@
-// What it means for an index to be true, and the proofs that it stays true.
-//
-// The proofs run the steps of index.stet, on a plain list in place of the pages on disk. The engine
-// has faster ones, in partition.stet and gap.stet, which tests compare with these.
-import ./index { Cut, Index, Ripple, Slots, Span, Step }
-import ./record { Price, PriceRange }
+// What it means for an index to be true of a row of records, and which records the table then has.
+// Nothing here is compiled.
+import ./gap { Gap }
+import ./index { Cut, Index, Ripple, Span, Step }
+import ./item { Item, is_by_price }
 
-// A record as the steps see it. `id` stands for everything in it but its price.
-pub data Item { id: Int, price: Price }
+// The record in each slot, and the slot where any new records wait.
+pub spec data Row { items: List<Item>, waiting_start: Int }
 
-pub data Row { items: List<Item> }
-
-pub Row is Slots {
-  fn price_at(edit self, slot: Size) -> Price { @items[slot].price }
-  fn swap(edit self, first: Size, second: Size) { @items.swap(first, second) }
+pub spec fn Row.between(self, start: Int, end: Int) -> [Item] {
+  if 0 <= start <= end <= @items.size { @items[start..end] } else { [] }
 }
 
 spec fn is_in_order(cuts: [Cut], record_count: Int) -> Bool {
@@ -42,71 +38,115 @@ spec fn is_traveling(index: Index, at: Int, slot: Int) -> Bool {
       or ripple.crossed_start <= slot < index.cuts[ripple.cut_at].left)
 }
 
-pub spec fn is_true_of(index: Index, items: [Item]) -> Bool {
-  index.record_count == items.size
-    and is_in_order(index.cuts, items.size)
-    and (if index.ripple is some(ripple) { is_in_place(ripple, index.cuts, items.size) })
+// Where the stretch that has the gap's open slots begins. Its vacated ones end there.
+pub spec fn edge_of(gap: Gap, cuts: [Cut]) -> Int {
+  cut = cuts.get(gap.cuts_ahead - 1) else return 0
+  if gap.open.start < cut.right { cut.left } else { cut.right }
+}
+
+pub spec fn waiting_count(gap: Gap) -> Int { gap.open.end - gap.open.start + gap.vacated }
+
+// The gap is in the stretches on either side of the edge that it's crossing.
+spec fn is_gap_in_place(gap: Gap, cuts: [Cut], record_count: Int) -> Bool {
+  edge = edge_of(gap, cuts)
+  gap.cuts_ahead <= cuts.size
+    and gap.vacated <= edge <= gap.open.start < gap.open.end <= record_count
+    and every at, cut in cuts {
+      (if at >= gap.cuts_ahead { gap.open.end <= cut.left })
+        and (if at < gap.cuts_ahead - 1 { cut.right <= edge - gap.vacated })
+        and (if at == gap.cuts_ahead - 1 and cut.left < cut.right {
+          if gap.open.start < cut.right {
+            gap.open.end <= cut.right
+          } else {
+            cut.left <= edge - gap.vacated
+          }
+        })
+    }
+}
+
+// Whether all the waiting records belong before the cut at `at`.
+pub spec fn are_waiting_below(gap: Gap, cuts: [Cut], at: Int, row: Row) -> Bool {
+  every slot in row.waiting_start..row.waiting_start + waiting_count(gap) {
+    if row.items.get(slot) is some(item) and cuts.get(at) is some(cut) { item.price < cut.price }
+  }
+}
+
+// The waiting records are sorted, and none belongs beyond a cut that the gap has begun to cross.
+spec fn are_waiting_in_order(gap: Gap, cuts: [Cut], row: Row) -> Bool {
+  end = row.waiting_start + waiting_count(gap)
+  is_crossing =
+    gap.vacated > 0 or (cuts.get(gap.cuts_ahead - 1) is some(cut) and gap.open.start < cut.right)
+  0 <= row.waiting_start <= end <= row.items.size
+    and (every j in row.waiting_start..end {
+      every i in row.waiting_start..j { row.items[i].price <= row.items[j].price }
+    })
+    and are_waiting_below(gap, cuts, gap.cuts_ahead, row)
+    and if is_crossing { are_waiting_below(gap, cuts, gap.cuts_ahead - 1, row) }
+}
+
+pub spec fn is_in_gap(index: Index, slot: Int) -> Bool {
+  index.gap is some(gap)
+    and (gap.open.start <= slot < gap.open.end
+      or edge_of(gap, index.cuts) - gap.vacated <= slot < edge_of(gap, index.cuts))
+}
+
+pub spec fn is_true_of(index: Index, row: Row) -> Bool {
+  index.record_count <= min(row.waiting_start, row.items.size)
+    and is_in_order(index.cuts, index.record_count)
+    and (if index.ripple is some(ripple) {
+      index.gap is none and is_in_place(ripple, index.cuts, index.record_count)
+    })
+    and (if index.gap is some(gap) {
+      is_gap_in_place(gap, index.cuts, index.record_count)
+        and are_waiting_in_order(gap, index.cuts, row)
+    })
     and every at, cut in index.cuts {
-      every slot, item in items {
-        (if slot < cut.left { item.price < cut.price })
-          and (if slot >= cut.right { item.price >= cut.price or is_traveling(index, at, slot) })
+      every slot in 0..index.record_count {
+        price = row.items[slot].price
+        is_in_gap(index, slot)
+          or ((if slot < cut.left { price < cut.price })
+            and (if slot >= cut.right { price >= cut.price or is_traveling(index, at, slot) }))
       }
     }
 }
 
-pub proof fn a_new_index_is_true() { claim is_true_of(Index {}, []) }
-
-// Adding records keeps the index true.
-pub fn append(edit index: Index, edit row: Row, items: [Item]) {
-  proved require is_true_of(index, row.items) and index.ripple is none
-  claim is_true_of(index, row.items)
-
-  row.items.extend(items)
-  index.admit(items.size)
+// The table's records: those in the slots outside any gap, and those that are waiting for it.
+pub spec fn records_of(index: Index, row: Row) -> [Item] {
+  gap = index.gap else return row.between(0, index.record_count)
+  edge = edge_of(gap, index.cuts)
+  row.between(0, edge - gap.vacated)
+    + row.between(edge, gap.open.start)
+    + row.between(gap.open.end, index.record_count)
+    + row.between(row.waiting_start, row.waiting_start + waiting_count(gap))
 }
 
-spec fn is_progress(step: Step, before: Index, after: Index) -> Bool {
-  match step {
-    :begin_cut(at, price) => after.cuts.get(at) is some(cut) and cut.price == price
-    :narrow_cut(at) => before.cuts.get(at) is some(was)
-      and after.cuts.get(at) is some(now)
-      and now.right - now.left < was.right - was.left
-    :ripple => if before.ripple is some(was) and after.ripple is some(now) {
-      now.cut_at < was.cut_at
-        or (now.cut_at == was.cut_at and now.waiting.size() < was.waiting.size())
-    }
-  }
+// Whether the index is true after a change, and the table has the records that it had.
+pub spec fn is_rearranged(index: Index, row: Row, old_index: Index, old_row: Row) -> Bool {
+  opaque
+
+  is_true_of(index, row)
+    and index.record_count == old_index.record_count
+    and is_permutation(records_of(index, row), records_of(old_index, old_row))
 }
 
-// Any step keeps the index true, and neither loses nor duplicates a record.
-pub fn take_step(edit index: Index, step: Step, edit row: Row) {
-  proved require is_true_of(index, row.items) and index.allows(step)
-  claim is_true_of(index, row.items)
-  claim is_permutation(row.items, old row.items)
-
-  // It also brings its cut or its ripple nearer to its end.
-  claim is_progress(step, old index, index)
-
-  index.take_step(step, edit row)
+pub proof fn a_new_index_is_true(row: Row) {
+  require row.waiting_start >= 0
+  claim is_true_of(Index {}, row) and records_of(Index {}, row).size == 0
 }
 
-// A published boundary has only cheaper records before it.
-pub proof fn boundaries_are_true(index: Index, items: [Item]) {
-  require is_true_of(index, items)
+// A published boundary has only cheaper records before it. A slot in the gap has no record.
+pub proof fn boundaries_are_true(index: Index, row: Row) {
+  require is_true_of(index, row)
   claim every cut in index.cuts {
     if cut.is_boundary() {
-      every item in items[..cut.right] { item.price < cut.price }
+      every slot, item in row.items[..cut.right] {
+        is_in_gap(index, slot) or item.price < cut.price
+      }
     }
   }
 }
 
-// Each record in a range is among the slots that a search reads, however far the cuts have got.
-pub fn span_for(index: Index, range: PriceRange, items: ProofOnly<List<Item>>) -> Span {
-  proved require is_true_of(index, items)
-  claim result.start <= result.end <= items.size
-  claim every slot, item in items {
-    if range.low <= item.price <= range.high { result.start <= slot < result.end }
-  }
-
-  index.span_for(range)
+pub proof fn no_record_is_uncounted(index: Index, row: Row) {
+  require is_true_of(index, row)
+  claim records_of(index, row).size == index.record_count
 }

@@ -1,0 +1,195 @@
+// Each step that moves records, with the claim that it leaves the index true and the table with
+// the records that it had.
+import ./gap { Gap, Move }
+import ./index { Cut, Index, Span, Step }
+import ./item { Item }
+import ./pager { Pager }
+import ./partition { is_narrowing }
+import ./truth { Row, is_rearranged, is_true_of, records_of }
+import ./journal
+
+// The new records of a ripple wait on pages of their own, after the others.
+pub fn waiting_start(index: Index, pages: Pager) -> Size {
+  claim result == row_of(index, pages).waiting_start
+
+  pages.pages_for(index.record_count) * pages.per_page
+}
+
+pub spec fn row_of(index: Index, pages: Pager) -> Row {
+  Row {
+    items: pages.row(),
+    waiting_start: index.record_count.ceil_div(pages.per_page) * pages.per_page,
+  }
+}
+
+// Whether an index that was true still is, with no record lost or duplicated, unless a read has
+// given something other than what was saved.
+pub spec fn keeps_table(index: Index, pages: Pager, old_index: Index, old_pages: Pager) -> Bool {
+  if pages.reads_agree() and is_true_of(old_index, row_of(old_index, old_pages)) {
+    is_rearranged(index, row_of(index, pages), old_index, row_of(old_index, old_pages))
+  }
+}
+
+pub spec fn is_progress(step: Step, before: Index, after: Index) -> Bool {
+  match step {
+    :begin_cut(at, price) => after.cuts.get(at) is some(cut) and cut.price == price
+    :narrow_cut(at) => before.cuts.get(at) is some(was)
+      and after.cuts.get(at) is some(now)
+      and now.right - now.left < was.right - was.left
+    :ripple => if before.ripple is some(was) and after.ripple is some(now) {
+      now.cut_at < was.cut_at
+        or (now.cut_at == was.cut_at and now.waiting.size() < was.waiting.size())
+    }
+  }
+}
+
+// A cut takes as many of its steps at once as `room` more pages allow.
+pub fn narrow_cut(edit index: Index, at: Size, edit pages: Pager, room: Size) {
+  require room >= 2 and index.allows(:narrow_cut(at))
+  claim pages.batch_size() <= old pages.batch_size() + room and pages.follows(old pages)
+  claim index.cuts.size == old index.cuts.size
+  claim if succeeds { keeps_table(index, pages, old index, old pages) }
+  claim if succeeds { is_progress(:narrow_cut(at), old index, index) }
+
+  index.cuts[at] = partition.narrowed(index.cuts[at], edit pages, room)
+  proof if pages.reads_agree() and is_true_of(old index, row_of(old index, old pages)) {
+    narrowing_keeps_table(index, row_of(index, pages), old index, row_of(old index, old pages), at)
+  }
+}
+
+proof fn narrowing_keeps_table(index: Index, row: Row, before: Index, old_row: Row, at: Size) {
+  require is_true_of(before, old_row), before.gap is none, before.ripple is none
+  require at < before.cuts.size, index.cuts.size == before.cuts.size
+  require index == Index { ..before, cuts: before.cuts.with_item_at(at, index.cuts[at]) }
+  require row.waiting_start == old_row.waiting_start
+  require is_narrowing(index.cuts[at], before.cuts[at], row.items, old_row.items)
+  claim is_rearranged(index, row, before, old_row)
+
+  cut = before.cuts[at]
+  part_is_permuted(row.items, old_row.items, cut.left, cut.right)
+  part_is_permuted(row.items, old_row.items, 0, index.record_count)
+  now = row.items[cut.left..cut.right]
+  was = old_row.items[cut.left..cut.right]
+  prove every other in 0..index.cuts.size {
+    every slot in cut.left..cut.right {
+      other == at or (row.items[slot].price < before.cuts[other].price) == (at < other)
+    }
+  } by {
+    price = before.cuts[other].price
+    if other != at {
+      prove every item in was { (item.price < price) == (at < other) }
+      permutation_all(now, was, item => (item.price < price) == (at < other))
+      prove now[slot - cut.left] == row.items[slot]
+    }
+  }
+
+  prove is_true_of(index, row)
+  unfold is_rearranged(index, row, before, old_row)
+}
+
+proof fn part_is_permuted(now: [Item], was: [Item], start: Int, end: Int) {
+  require 0 <= start <= end <= now.size, now.size == was.size, is_permutation(now, was)
+  require every slot in 0..now.size { start <= slot < end or now[slot] == was[slot] }
+  claim is_permutation(now[start..end], was[start..end])
+
+  prove now == was[..start] + now[start..end] + was[end..]
+  prove was == was[..start] + was[start..end] + was[end..]
+}
+
+// Moves a ripple that the first version left on by a record.
+pub fn advance_ripple(edit index: Index, edit pages: Pager) {
+  require index.allows(:ripple)
+  claim pages.batch_size() <= old pages.batch_size() + journal.max_step_pages
+    and pages.follows(old pages)
+  claim index.cuts.size == old index.cuts.size
+  claim if succeeds { keeps_table(index, pages, old index, old pages) }
+  claim if succeeds
+      and pages.reads_agree()
+      and is_true_of(old index, row_of(old index, old pages)) {
+    is_progress(:ripple, old index, index)
+  }
+
+  spec before = row_of(index, pages)
+  index.advance_ripple(edit pages)
+  proof if pages.reads_agree() and is_true_of(old index, before) {
+    prove is_true_of(index, row_of(index, pages))
+    prove is_permutation(pages.row(), before.items)
+    part_is_permuted(pages.row(), before.items, 0, index.record_count)
+    unfold is_rearranged(index, row_of(index, pages), old index, before)
+  }
+}
+
+// Fills some of the gap, with new records if any belong there, and otherwise with the piece's own.
+pub fn fill_gap(edit index: Index, edit pages: Pager, room: Size) {
+  require room >= 2
+  claim pages.batch_size() <= old pages.batch_size() + room and pages.follows(old pages)
+  claim index.cuts.size == old index.cuts.size
+  claim if succeeds { keeps_table(index, pages, old index, old pages) }
+  claim if succeeds and is_true_of(old index, row_of(old index, old pages)) {
+    gap.is_nearer(index, old index)
+  }
+
+  spec before = row_of(index, pages)
+  due = count_due(index, edit pages)
+  next = if due > 0 {
+    start = waiting_start(index, pages)
+    gap.place(edit index, start, due)
+  } else {
+    gap.advance(edit index, (room - 1) * pages.per_page)
+  }
+
+  prove if pages.reads_agree() and is_true_of(old index, before) {
+    next.rearranges(index, old index, before)
+  }
+
+  pages.copy_slots(next.from, next.to, room)
+  proof if pages.reads_agree() and is_true_of(old index, before) {
+    unfold is_rearranged(index, next.applied_to(before), old index, before)
+    prove pages.row() == next.applied_to(before).items
+    prove row_of(index, pages) == next.applied_to(before)
+  }
+}
+
+// How many of the waiting records on their last page belong where the gap is.
+fn count_due(index: Index, edit pages: Pager) -> Size {
+  spec row = row_of(index, old pages)
+  claim pages.follows(old pages) and pages.row() == (old pages).row()
+  claim pages.batch_size() == old pages.batch_size()
+  claim if succeeds { result <= pages.per_page }
+  claim if succeeds and pages.reads_agree() and is_true_of(index, row) {
+    if result > 0 { gap.are_due(index, result, row) } else { gap.is_none_due(index, row) }
+  }
+
+  current = index.gap else panic("there's no ripple under way")
+  lowest = current.lowest_price(index.cuts) else return 0
+  end = waiting_start(index, pages) + current.waiting_count()
+  number = (end - 1) / pages.per_page
+  slots = Span { start: number * pages.per_page, end }
+  pages.load(number, 1)
+  prove pages.is_stretch(slots)
+    and slots.start / pages.per_page == number
+    and slots.size() <= pages.per_page
+  (last_page, first) = pages.loaded_stretch(number, slots, proof_only(1))
+  cheaper = last_page.count_cheaper(first, first + slots.size(), lowest)
+  proof if pages.reads_agree() and is_true_of(index, row) {
+    prove row.waiting_start <= slots.start < end by {
+      quotient_bound(end - 1, pages.per_page, index.record_count.ceil_div(pages.per_page))
+      mul_monotonic(index.record_count.ceil_div(pages.per_page), number, pages.per_page)
+    }
+
+    waiting = row.items[slots.start..end]
+    prove item.is_by_price(waiting)
+    item.cheaper_come_first(waiting, lowest)
+    prove every slot in slots.start..end {
+      (row.items[slot].price < lowest) == (slot - slots.start < cheaper)
+    }
+  }
+
+  slots.size() - cheaper
+}
+
+pub proof fn no_change_keeps_table(index: Index, pages: Pager) {
+  claim keeps_table(index, pages, index, pages)
+
+  unfold is_rearranged(index, row_of(index, pages), index, row_of(index, pages))
+}
