@@ -4,15 +4,17 @@ import ./costs { Cost }
 import ./durable { bytes_sent }
 import ./gap
 import ./index { Index, Span, Step }
+import ./item { Item, matches }
 import ./merge
 import ./page
 import ./pager { Access, NotSaved, Pager }
 import ./parser { Parser }
 import ./printer { Printer }
 import ./record { PriceRange, Record, every_price }
+import ./scan { Answer }
 import ./sorting
 import ./steps { keeps_table }
-import ./truth { Row, is_true_of }
+import ./truth { Row, is_true_of, matches_in, records_of }
 
 const no_budget = Int.max_value()
 
@@ -35,6 +37,8 @@ pub fn Table.page_count(self) -> Size { @pager.pages_for(@index.record_count) }
 pub spec fn Table.row(self) -> Row { steps.row_of(@index, @pager) }
 
 pub spec fn Table.is_true(self) -> Bool { is_true_of(@index, @row()) }
+
+pub spec fn Table.records(self) -> [Item] { records_of(@index, @row()) }
 
 // Whether a table that was true still is, and has the same records.
 spec fn Table.keeps(self, before: Table) -> Bool {
@@ -192,30 +196,41 @@ fn Table.crack(edit self, range: PriceRange, budget: Int) {
 fn Table.can_afford_step(self, budget: Int) -> Bool { @pager.written_after_step(@index) <= budget }
 
 fn Table.spans_for(self, range: PriceRange) -> List<Span> {
+  claim every span in result { span.start <= span.end }
+  claim if @is_true() {
+    matches_in(@row(), result, range) == matches(@records(), range)
+  }
+
   gap.spans_for(@index, range, @waiting_start())
 }
 
 // Passes on the lines of the records in the range, many at a time, and returns how many there are.
 fn Table.print<E>(edit self, range: PriceRange, write: fn([u8]) fails E) -> Size {
   var lines = Printer()
-  for span in @spans_for(range) {
-    @pager.scan_range(span, range, (current, start, end) => {
-      lines.add(current, start, end, range)
-      if lines.is_full() { lines.flush(write) }
-    })
-  }
-
+  for span in @spans_for(range) { scan.print(edit @pager, span, range, edit lines, write) }
   lines.flush(write)
   lines.line_count
 }
 
 fn Table.count(edit self, range: PriceRange) -> Size {
+  claim @pager.has_row_of(old @pager)
+  claim if succeeds and @pager.reads_agree() and (old self).is_true() {
+    result == matches((old self).records(), range).size
+  }
+
   var count = 0
-  for span in @spans_for(range) { count += @pager.count(span, range) }
+  spans = @spans_for(range)
+  for done, span in spans {
+    invariant @pager.has_row_of(old @pager)
+    invariant if @pager.reads_agree() {
+      count == matches_in((old self).row(), spans[..done], range).size
+    }
+
+    count += scan.count(edit @pager, span, range)
+  }
+
   count
 }
-
-pub type Answer = records | count
 
 pub data Outcome {
   cost: Cost,

@@ -5,10 +5,10 @@
 //
 // The cuts are true of every slot that's outside the gap, after every move.
 import ./index { Cut, Index, Span }
-import ./item
+import ./item { matches }
 import ./record { PriceRange }
 import ./row as rows { has_copied }
-import ./truth { Row, are_waiting_below, is_rearranged, is_true_of, records_of }
+import ./truth { Row, are_waiting_below, is_rearranged, is_true_of, matches_in, records_of }
 
 pub data Gap {
   cuts_ahead: Size,  // the cuts that it hasn't wholly crossed
@@ -220,15 +220,73 @@ pub fn advance(edit index: Index, max_count: Int) -> Move {
 
 // The slots that a search for this range has to read.
 pub fn spans_for(index: Index, range: PriceRange, waiting_start: Size) -> List<Span> {
+  claim every span in result { span.start <= span.end }
+
+  // They have each of the table's records in the range once, and no other in it.
+  claim every row: Row {
+    if is_true_of(index, row) and waiting_start == row.waiting_start {
+      matches_in(row, result, range) == matches(records_of(index, row), range)
+    }
+  }
+
   span = index.span_for(range)
+  parts = parts_for(index, span, waiting_start)
+  found = parts.filter(part => part.size() > 0)
+  prove every row: Row {
+    if is_true_of(index, row) and waiting_start == row.waiting_start {
+      matches_in(row, found, range) == matches(records_of(index, row), range)
+    }
+  } by {
+    filter_flat_map(
+      parts,
+      part => part.size() > 0,
+      part => matches(row.between(part.start, part.end), range),
+    )
+    if index.gap is some(gap) {
+      edge = truth.edge_of(gap, index.cuts)
+      clipping_keeps_matches(row, 0, edge - gap.vacated, span, range)
+      clipping_keeps_matches(row, edge, gap.open.start, span, range)
+      clipping_keeps_matches(row, gap.open.end, index.record_count, span, range)
+      prove parts == [parts[0]] + [parts[1]] + [parts[2]] + [parts[3]]
+    } else {
+      clipping_keeps_matches(row, 0, index.record_count, span, range)
+    }
+
+    prove matches_in(row, parts, range) == matches(records_of(index, row), range)
+  }
+
+  found
+}
+
+// The parts of the span that are outside any gap, and the slots of the records that wait for it.
+inline fn parts_for(index: Index, span: Span, waiting_start: Size) -> List<Span> {
   gap = index.gap else return [span]
   edge = gap.edge(index.cuts)
-  parts: List<Span> = [
+  [
     Span { start: span.start, end: min(span.end, edge - gap.vacated) },
     Span { start: max(span.start, edge), end: min(span.end, gap.open.start) },
     Span { start: max(span.start, gap.open.end), end: span.end },
     Span { start: waiting_start, end: waiting_start + gap.waiting_count() },
   ]
+}
 
-  parts.filter(part => part.size() > 0)
+proof fn clipping_keeps_matches(row: Row, start: Int, end: Int, span: Span, range: PriceRange) {
+  spec low = max(start, span.start)
+  spec high = min(end, span.end)
+
+  require 0 <= start <= end <= row.items.size
+  require every slot in start..end {
+    if range.low <= row.items[slot].price <= range.high { span.start <= slot < span.end }
+  }
+
+  claim matches(row.between(low, high), range) == matches(row.between(start, end), range)
+
+  if low <= high {
+    prove row.between(start, end)
+      == row.between(start, low) + row.between(low, high) + row.between(high, end)
+    prove matches(row.between(start, low), range).size == 0
+    prove matches(row.between(high, end), range).size == 0
+  } else {
+    prove matches(row.between(start, end), range).size == 0
+  }
 }

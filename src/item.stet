@@ -1,5 +1,6 @@
 // Records as the proofs see them, in any buffer. Nothing here is compiled.
 import ./page { name_offset, price_offset }
+import ./record { PriceRange }
 
 // All the bytes of a slot, and the price that they have.
 pub spec data Item { price: Int, bytes: List<u8> } where price >= 0
@@ -80,4 +81,9 @@ pub proof fn cheaper_come_first(items: [Item], price: Int) {
     cheaper_come_first(items[..items.size - 1], price)
     count_range(items[..items.size - 1], item => item.price < price)
   }
+}
+
+// The records whose price is in the range, in the same order.
+pub spec fn matches(items: [Item], range: PriceRange) -> [Item] {
+  items.filter(item => range.low <= item.price <= range.high)
 }

@@ -4,12 +4,13 @@ import file_changes
 import io
 import settings
 import ./costs
-import ./engine { Answer }
+import ./engine
 import ./journal { BatchPages, Shape }
 import ./page { NameBytes }
 import ./pager
 import ./record { Price, PriceRange }
 import ./report
+import ./scan { Answer }
 
 // More than this from a pipe waits in a file that has no name.
 const max_held_input_bytes = 1 << 20

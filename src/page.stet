@@ -1,7 +1,7 @@
 // A page of the record file: records of one size, and then a checksum. A record is its id (8
 // bytes), its price (8), its name's size (2) and room for the name. Numbers are little-endian.
 import crc
-import ./item { cheaper_count, items_in }
+import ./item { cheaper_count, items_in, matches }
 import ./record { Price, PriceRange, Record }
 
 pub const page_bytes = 4096
@@ -87,8 +87,16 @@ pub fn Page.count_cheaper(self, start: Size, end: Size, price: Int) -> Size {
 }
 
 pub fn Page.count_within(self, start: Size, end: Size, range: PriceRange) -> Size {
+  claim if succeeds and @has_places(start, end) {
+    result == matches(@items(start, end), range).size
+  }
+
   var count = 0
   for place in start..end {
+    invariant if @has_places(start, end) {
+      count == matches(@items(start, end)[..place - start], range).size
+    }
+
     price = @price_at(place)
     count += Int((range.low <= price) & (price <= range.high))
   }

@@ -13,13 +13,13 @@ import ./journal { Entry, Shape, max_step_pages }
 import ./journal_files { Progress, progress_bytes }
 import ./page { DamagedPage, Page, page_bytes, records_per_page, slot_bytes }
 import ./page_writer { PageWriter, bytes_per_page }
-import ./record { Price, PriceRange, Record }
+import ./record { Price, Record }
 import ./row { Layout, has_page, is_reordered_at, picked, place_in, rise_within, row_of, slots_of }
 import ./saved { Saved, covers_page }
 import ./sorting
 
 // Neighboring pages are read this many at a time.
-const pages_per_call = 16
+pub const pages_per_call = 16
 
 type PerPage = Size where it >= 1
 
@@ -636,7 +636,9 @@ fn Pager.put_record(edit self, slot: Size, record: [u8]) {
 
 // A page's extremes, if they're known without reading it.
 pub fn Pager.extremes_of(edit self, edit window: Window, number: Size) -> Extremes? {
-  claim @has_row_of(old self)
+  claim @follows(old self)
+    and @row() == (old self).row()
+    and @buffer == old @buffer
     and @starts_as(old self, @batch.size())
     and @batch.size() == old @batch.size()
   claim if succeeds and @reads_agree() and result is some(prices) {
@@ -646,54 +648,6 @@ pub fn Pager.extremes_of(edit self, edit window: Window, number: Size) -> Extrem
   if @batch.offsets.has(number) { return none }
   proof row.row_is_newest(@batch, @batch.size(), @saved.items, @layout())
   @saved.extremes_of(edit window, number, proof_only(@layout()))
-}
-
-// Passes on the pages that have these slots, each with the places that they start and end at. It
-// leaves out those whose extremes are known, and that `is_needed` then says no to.
-pub fn Pager.scan<E>(
-  edit self,
-  span: Span,
-  is_needed: fn(Size, Extremes) -> Bool,
-  visit: fn(Page, Size, Size) fails E,
-) {
-  if span.size() == 0 { return }
-  end = @pages_for(span.end)
-  var window = Window(), first = span.start / @per_page
-  while first < end {
-    // Gathers the pages up to the next one that's left out.
-    var count = 0, skipped = 0
-    while skipped == 0 and count < pages_per_call and first + count < end {
-      known = @extremes_of(edit window, first + count)
-      if known is some(prices) and not is_needed(first + count, prices) {
-        skipped = 1
-      } else {
-        count += 1
-      }
-    }
-
-    if count > 0 { @load(first, count) }
-    for at in 0..count {
-      bytes = @buffer.chunk(at, page_bytes)
-      page_start = (first + at) * @per_page
-      visit(
-        Page { number: first + at, name_bytes: @shape.name_bytes, bytes },
-        max(span.start - page_start, 0),
-        min(span.end - page_start, @per_page),
-      )
-    }
-
-    first += count + skipped
-  }
-}
-
-// Passes on the pages that may have a price in the range, among these slots.
-pub fn Pager.scan_range<E>(
-  edit self,
-  span: Span,
-  range: PriceRange,
-  visit: fn(Page, Size, Size) fails E,
-) {
-  @scan(span, (_, prices) => prices.meets(range), visit)
 }
 
 // Passes on every page that has these slots, and fails if one has other extremes than it should.
@@ -709,25 +663,6 @@ pub fn Pager.scan_checked<E>(edit self, span: Span, visit: fn(Page, Size, Size) 
       visit(current, start, end)
     })
   }
-}
-
-// Counts the records in these slots whose price is in the range.
-pub fn Pager.count(edit self, span: Span, range: PriceRange) -> Size {
-  per_page = @per_page
-  var unread = 0, found = 0
-  @scan(
-    span,
-    (number, prices) => {
-      if prices.is_within(range) {
-        unread += min(span.end, (number + 1) * per_page) - max(span.start, number * per_page)
-      }
-
-      prices.meets(range) and not prices.is_within(range)
-    },
-    (current, start, end) => { found += current.count_within(start, end, range) },
-  )
-
-  unread + found
 }
 
 // Puts records after the first `record_count`, and returns how many. `next` adds the slots of a few

@@ -2,7 +2,8 @@
 // Nothing here is compiled.
 import ./gap { Gap }
 import ./index { Cut, Index, Ripple, Span, Step }
-import ./item { Item, is_by_price }
+import ./item { Item, matches }
+import ./record { PriceRange }
 
 // The record in each slot, and the slot where any new records wait.
 pub spec data Row { items: List<Item>, waiting_start: Int }
@@ -149,4 +150,9 @@ pub proof fn boundaries_are_true(index: Index, row: Row) {
 pub proof fn no_record_is_uncounted(index: Index, row: Row) {
   require is_true_of(index, row)
   claim records_of(index, row).size == index.record_count
+}
+
+// The records in these slots whose price is in the range.
+pub spec fn matches_in(row: Row, spans: [Span], range: PriceRange) -> [Item] {
+  spans.flat_map(span => matches(row.between(span.start, span.end), range))
 }

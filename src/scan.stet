@@ -1,0 +1,164 @@
+// Reads a search's slots a page at a time, and passes over the pages whose extremes settle them.
+import ./extremes { Window }
+import ./index { Span }
+import ./item { Item, matches }
+import ./pager { Pager, pages_per_call }
+import ./printer { Printer }
+import ./record { PriceRange }
+import ./row
+
+pub type Answer = records | count
+
+type Finding = no_match | all_match | has_to_be_read
+
+spec fn Finding.is_true_of(self, price: Int, range: PriceRange) -> Bool {
+  self is :has_to_be_read or (range.low <= price <= range.high) == (self is :all_match)
+}
+
+type Scan {
+  range: PriceRange,
+  answer: Answer,
+  rest: Span,                                // the slots that are still to come
+  loaded: Span = Span { start: 0, end: 0 },  // the pages that are in the pager's buffer
+  window: Window = Window(),
+}
+
+spec fn Scan.fits(self, pages: Pager) -> Bool {
+  @loaded.start <= @rest.start / pages.per_page
+    and if pages.reads_agree() { pages.has_loaded(@loaded.start, @loaded.size()) }
+}
+
+// What a page's extremes say about its records.
+fn Scan.judge(edit self, edit pages: Pager, number: Size) -> Finding {
+  claim pages.has_row_of(old pages)
+  claim if (old self).fits(old pages) { @fits(pages) }
+  claim if succeeds and result is :all_match { @answer is :count }
+  claim if succeeds and pages.reads_agree() {
+    every slot, item in pages.row() {
+      if slot / pages.per_page == number { result.is_true_of(item.price, @range) }
+    }
+  }
+
+  prices = pages.extremes_of(edit @window, number) else return :has_to_be_read
+  if not prices.meets(@range) { return :no_match }
+  if @answer is :count and prices.is_within(@range) { :all_match } else { :has_to_be_read }
+}
+
+// The slots on the next page. If it has to be read, it's loaded with those after it that do too.
+fn Scan.next(edit self, edit pages: Pager) -> (Span, Finding) {
+  proved require @rest.start < @rest.end and @fits(pages)
+  claim pages.has_row_of(old pages)
+  claim if succeeds {
+    (slots, finding) = result
+    @fits(pages)
+      and pages.is_stretch(slots)
+      and slots.start == old @rest.start
+      and slots.start < slots.end == @rest.start
+      and @rest.start <= @rest.end == old @rest.end
+      and (if finding is :all_match { @answer is :count })
+      and (if finding is :has_to_be_read {
+        @loaded.start <= slots.start / pages.per_page < @loaded.end
+      })
+      and if pages.reads_agree() {
+        every item in pages.row()[slots.start..slots.end] { finding.is_true_of(item.price, @range) }
+      }
+  }
+
+  number = @rest.start / pages.per_page
+  slots = Span { start: @rest.start, end: min(@rest.end, (number + 1) * pages.per_page) }
+  proof row.slots_are_side_by_side(pages.layout(), slots.start, slots.end)
+  finding: Finding = if number < @loaded.end { :has_to_be_read } else { @judge(edit pages, number) }
+  if number >= @loaded.end and finding is :has_to_be_read {
+    limit = min(number + pages_per_call, pages.pages_for(@rest.end))
+    var end = number + 1
+    while end < limit and @judge(edit pages, end) is :has_to_be_read {
+      invariant pages.has_row_of(old pages) and end > number
+
+      end += 1
+    }
+
+    pages.load(number, end - number)
+    @loaded = Span { start: number, end }
+  }
+
+  @rest.start = slots.end
+  prove number <= slots.end / pages.per_page
+  (slots, finding)
+}
+
+proof fn matches_go_on(row: [Item], start: Size, slots: Span, range: PriceRange, finding: Finding) {
+  spec found = matches(row[slots.start..slots.end], range)
+
+  require start <= slots.start <= slots.end <= row.size
+  require every item in row[slots.start..slots.end] { finding.is_true_of(item.price, range) }
+
+  claim matches(row[start..slots.end], range) == matches(row[start..slots.start], range) + found
+  claim if finding is :no_match { found.size == 0 }
+  claim if finding is :all_match { found.size == slots.size() }
+
+  prove row[start..slots.end] == row[start..slots.start] + row[slots.start..slots.end]
+}
+
+// Counts the records in these slots whose price is in the range.
+pub fn count(edit pages: Pager, span: Span, range: PriceRange) -> Size {
+  spec row = (old pages).row()
+  require span.start <= span.end
+  claim pages.has_row_of(old pages)
+  claim if succeeds and pages.reads_agree() {
+    result == matches(row[span.start..span.end], range).size
+  }
+
+  var scan = Scan { range, answer: :count, rest: span }, found = 0
+  while scan.rest.size() > 0 {
+    invariant span.start <= scan.rest.start <= scan.rest.end == span.end
+    invariant pages.has_row_of(old pages) and scan.fits(pages) and scan.range == range
+    invariant if pages.reads_agree() {
+      found == matches(row[span.start..scan.rest.start], range).size
+    }
+
+    (slots, finding) = scan.next(edit pages)
+    proof if pages.reads_agree() { matches_go_on(row, span.start, slots, range, finding) }
+    match finding {
+      :no_match => {}
+      :all_match => found += slots.size()
+      :has_to_be_read => {
+        (current, first) =
+          pages.loaded_stretch(scan.loaded.start, slots, proof_only(scan.loaded.size()))
+        found += current.count_within(first, first + slots.size(), range)
+      }
+    }
+  }
+
+  found
+}
+
+// Prints them, and passes the lines on whenever there are many.
+pub fn print<E>(
+  edit pages: Pager,
+  span: Span,
+  range: PriceRange,
+  edit lines: Printer,
+  write: fn([u8]) fails E,
+) {
+  spec row = (old pages).row()
+  require span.start <= span.end
+  claim pages.has_row_of(old pages)
+
+  var scan = Scan { range, answer: :records, rest: span }
+  while scan.rest.size() > 0 {
+    invariant span.start <= scan.rest.start <= scan.rest.end == span.end
+    invariant pages.has_row_of(old pages)
+      and scan.fits(pages)
+      and scan.range == range
+      and scan.answer is :records
+
+    (slots, finding) = scan.next(edit pages)
+    proof if pages.reads_agree() { matches_go_on(row, span.start, slots, range, finding) }
+    if finding is :has_to_be_read {
+      (current, first) =
+        pages.loaded_stretch(scan.loaded.start, slots, proof_only(scan.loaded.size()))
+      lines.add(current, first, first + slots.size(), range)
+      if lines.is_full() { lines.flush(write) }
+    }
+  }
+}
