@@ -32,24 +32,156 @@ const groups: List<u32> = List.filled_by(10_000, number => {
   )
 })
 
+spec fn four_digits(number: Int) -> [u8] {
+  require 0 <= number < 10_000
+
+  [
+    u8('0' + number / 1000),
+    u8('0' + number / 100 % 10),
+    u8('0' + number / 10 % 10),
+    u8('0' + number % 10),
+  ]
+}
+
+spec fn eight_digits(number: Int) -> [u8] {
+  require 0 <= number < 100_000_000
+
+  four_digits(number / 10_000) + four_digits(number % 10_000)
+}
+
+proof fn four_more_digits(number: Int) {
+  require number >= 10_000
+  claim decimal(number) == decimal(number / 10_000) + four_digits(number % 10_000)
+
+  unfold decimal(number) 4
+  prove number / 10 / 10 == number / 100
+    and number / 100 / 10 == number / 1000
+    and number / 1000 / 10 == number / 10_000
+  prove number % 10_000 / 1000 == number / 1000 % 10
+  prove number % 10_000 / 100 % 10 == number / 100 % 10
+  prove number % 10_000 / 10 % 10 == number / 10 % 10
+  prove number % 10_000 % 10 == number % 10
+}
+
+proof fn eight_more_digits(number: Int) {
+  require number >= 100_000_000
+  claim decimal(number) == decimal(number / 100_000_000) + eight_digits(number % 100_000_000)
+
+  four_more_digits(number)
+  four_more_digits(number / 10_000)
+  prove number / 10_000 / 10_000 == number / 100_000_000
+  prove number % 100_000_000 / 10_000 == number / 10_000 % 10_000
+  prove number % 100_000_000 % 10_000 == number % 10_000
+}
+
+// Whether these digits start with this many zeros, and no more, unless they're all zeros.
+spec fn is_padding(digits: [u8], count: Int) -> Bool {
+  0 <= count < digits.size
+    and (every at in 0..count { digits[at] == '0' })
+    and (count == digits.size - 1 or digits[count] != '0')
+}
+
+proof fn four_are_padded(number: Int, count: Int) {
+  require 0 <= number < 10_000, is_padding(four_digits(number), count)
+  claim decimal(number) == four_digits(number)[count..]
+
+  unfold decimal(number) 4
+  cases count
+}
+
+proof fn eight_are_padded(number: Int, count: Int) {
+  require 0 <= number < 100_000_000, is_padding(eight_digits(number), count)
+  claim decimal(number) == eight_digits(number)[count..]
+
+  digits = eight_digits(number)
+  if count < 4 {
+    prove number >= 10_000
+    four_more_digits(number)
+    four_are_padded(number / 10_000, count)
+  } else {
+    prove digits[0] == '0' and digits[1] == '0' and digits[2] == '0' and digits[3] == '0'
+    prove number < 10_000
+    four_are_padded(number, count - 4)
+  }
+}
+
+spec fn byte_of(word: u64, at: Int) -> Int {
+  require 0 <= at < 8
+
+  (word >> (8 * at)) & 0xff
+}
+
+inline fn group_of(number: u64) -> u64 {
+  require number < 10_000
+  claim result < 1 << 32
+  claim every at in 0..4 { '0' + byte_of(result, at) == four_digits(number)[at] }
+
+  prove groups[Int(number)]
+    == number / 1000
+      + ((number / 100 % 10) << 8)
+      + ((number / 10 % 10) << 16)
+      + ((number % 10) << 24)
+  u64(groups[Int(number)])
+}
+
 inline fn spread(number: u64) -> u64 {
   require number < 100_000_000
+  claim every at in 0..8 {
+    byte_of(result, at) < 10 and '0' + byte_of(result, at) == eight_digits(number)[at]
+  }
 
-  u64(groups[Int(number / 10_000)]) | (u64(groups[Int(number % 10_000)]) << 32)
+  group_of(number / 10_000) | (group_of(number % 10_000) << 32)
+}
+
+inline fn count_leading_zeros(singles: u64) -> Size {
+  claim result < 8 and (result == 7 or byte_of(singles, result) != 0)
+  claim every at in 0..8 { at >= result or byte_of(singles, at) == 0 }
+
+  (singles | (1 << 56)).trailing_zeros() / 8
+}
+
+// Stores eight bytes, which begin with the digits after the first `skipped`.
+inline fn store_digits(edit out: [u8], start: Size, singles: u64, skipped: Size) {
+  require skipped < 8
+  proved require every at in 0..8 { byte_of(singles, at) < 10 }
+  claim start + 8 <= out.size and out[..start] == (old out)[..start]
+  claim every at in 0..8 {
+    at < skipped or out[start + at - skipped] == '0' + byte_of(singles, at)
+  }
+
+  word = (singles | zeros) >> (8 * skipped)
+  prove every at in 0..8 {
+    at < skipped or byte_of(word, at - skipped) == '0' + byte_of(singles, at)
+  }
+
+  out.store_le64(start, word)
+  prove every at in 0..8 { out[start + at] == byte_of(word, at) }
 }
 
 inline fn write_short(edit out: [u8], number: u64) -> Size {
   require number < 100_000_000
+  claim result <= min(8, out.size) and out[..result] == decimal(number)
 
   singles = spread(number)
-  leading_zeros = (singles | (1 << 56)).trailing_zeros() / 8
-  out.store_le64(0, (singles | zeros) >> (8 * leading_zeros))
+  leading_zeros = count_leading_zeros(singles)
+  store_digits(edit out, 0, singles, leading_zeros)
+  proof eight_are_padded(number, leading_zeros)
+  prove every at in leading_zeros..8 { out[at - leading_zeros] == eight_digits(number)[at] }
   8 - leading_zeros
+}
+
+inline fn write_eight(edit out: [u8], start: Size, number: u64) {
+  require number < 100_000_000
+  claim start + 8 <= out.size and out[..start + 8] == (old out)[..start] + eight_digits(number)
+
+  store_digits(edit out, start, spread(number), 0)
+  prove out[start..start + 8] == eight_digits(number)
 }
 
 // Writes a number, and returns its size. It may change up to 24 bytes.
 pub inline fn write(edit out: [u8], number: u64) -> Size {
   require out.size >= 24
+  claim result <= 24 and out[..result] == decimal(number)
 
   if number < 100_000_000 { return write_short(edit out, number) }
   (upper, last_eight) = (number / 100_000_000, number % 100_000_000)
@@ -58,9 +190,11 @@ pub inline fn write(edit out: [u8], number: u64) -> Size {
     size = write_short(edit out, upper)
   } else {
     size = write_short(edit out, upper / 100_000_000) + 8
-    out.store_le64(size - 8, spread(upper % 100_000_000) | zeros)
+    write_eight(edit out, size - 8, upper % 100_000_000)
+    proof eight_more_digits(upper)
   }
 
-  out.store_le64(size, spread(last_eight) | zeros)
+  write_eight(edit out, size, last_eight)
+  proof eight_more_digits(number)
   size + 8
 }

@@ -204,12 +204,28 @@ fn Table.spans_for(self, range: PriceRange) -> List<Span> {
   gap.spans_for(@index, range, @waiting_start())
 }
 
-// Passes on the lines of the records in the range, many at a time, and returns how many there are.
-fn Table.print<E>(edit self, range: PriceRange, write: fn([u8]) fails E) -> Size {
-  var lines = Printer()
-  for span in @spans_for(range) { scan.print(edit @pager, span, range, edit lines, write) }
+// Passes on the lines of the records in the range, many at a time.
+fn Table.print<E>(edit self, range: PriceRange, edit lines: Printer, write: fn([u8]) fails E) {
+  claim @pager.has_row_of(old @pager)
+  claim if succeeds { lines.passed_on == lines.text() }
+  claim if succeeds and @pager.reads_agree() and (old self).is_true() {
+    lines.has_added(old lines, matches((old self).records(), range))
+  }
+
+  spans = @spans_for(range)
+  for done, span in spans {
+    invariant @pager.has_row_of(old @pager)
+    invariant if @pager.reads_agree() {
+      lines.has_added(old lines, matches_in((old self).row(), spans[..done], range))
+    }
+
+    scan.print(edit @pager, span, range, edit lines, write)
+    prove matches_in((old self).row(), spans[..done + 1], range)
+      == matches_in((old self).row(), spans[..done], range)
+        + matches((old @pager).row()[span.start..span.end], range)
+  }
+
   lines.flush(write)
-  lines.line_count
 }
 
 fn Table.count(edit self, range: PriceRange) -> Size {
@@ -232,6 +248,53 @@ fn Table.count(edit self, range: PriceRange) -> Size {
   count
 }
 
+data Found { count: Size, not_saved: NotSaved?, printed: ProofOnly<List<u8>> }
+
+// Does as much of the work of a search as the budget allows, and then all of its answer.
+fn Table.search<E>(
+  edit self,
+  range: PriceRange,
+  budget: Int,
+  answer: Answer,
+  write: fn([u8]) fails E,
+) -> Found {
+  claim bytes_sent() <= @pager.bytes_written - old @pager.bytes_written except [write]
+  claim @pager.bytes_written <= max(budget, old @pager.bytes_written)
+
+  // Whatever it commits has true boundaries, and the same records.
+  claim before Pager.commit(pages, index) {
+    keeps_table(index, pages, old @index, old @pager)
+  } except [write]
+
+  // It finds each record in the range once, and no other, even if its writes fail.
+  claim if succeeds and @pager.reads_agree() and (old self).is_true() {
+    found = matches(@records(), range)
+    is_permutation(found, matches((old self).records(), range))
+      and result.count == found.size
+      and result.printed == if answer is :records { printer.lines_of(found) } else { [] }
+  }
+
+  var not_saved: NotSaved? = none
+  @crack(range, budget) catch NotSaved(e) { not_saved = e }
+  proof if @pager.reads_agree() and (old self).is_true() {
+    unfold truth.is_rearranged(@index, @row(), old @index, (old self).row())
+    permutation_filter(
+      @records(),
+      (old self).records(),
+      item => range.low <= item.price <= range.high,
+    )
+  }
+
+  prove bytes_sent() <= @pager.bytes_written - old @pager.bytes_written
+  if answer is :count {
+    return Found { count: @count(range), not_saved, printed: proof_only([]) }
+  }
+
+  var lines = Printer()
+  @print(range, edit lines, write)
+  Found { count: lines.line_count, not_saved, printed: proof_only(lines.passed_on) }
+}
+
 pub data Outcome {
   cost: Cost,
   not_saved: NotSaved?,  // A disk that can't be written doesn't stop the answer.
@@ -250,6 +313,12 @@ pub fn search<E>(
   claim bytes_sent() <= budget except [print]
   claim if succeeds { bytes_sent() <= result.cost.bytes_written <= budget } except [print]
 
+  claim if succeeds {
+    any Table.search(_, asked, _, wanted, _) returned found {
+      asked == range and wanted == answer and result.cost.found == found.count
+    }
+  }
+
   // It has no way to write but those that `bytes_sent` sees.
   claim never uses files except [
     files.read,
@@ -265,18 +334,10 @@ pub fn search<E>(
   may_write = budget >= costs.entry_bytes
   var opened = open(folder, if may_write { :read_write } else { :read_only })
   prove bytes_sent() == 0
-  var not_saved: NotSaved? = none
-  opened.crack(range, budget - costs.entry_bytes) catch NotSaved(e) { not_saved = e }
-
-  prove bytes_sent() <= opened.pager.bytes_written
-  found = match answer {
-    :records => opened.print(range, print)
-    :count => opened.count(range)
-  }
-
-  prove bytes_sent() <= opened.pager.bytes_written
+  found = opened.search(range, budget - costs.entry_bytes, answer, print)
+  var not_saved = found.not_saved
   var cost = Cost {
-    found,
+    found: found.count,
     pages_read: opened.pager.pages_read,
     bytes_written: opened.pager.bytes_written,
   }

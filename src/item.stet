@@ -23,6 +23,13 @@ pub proof fn price_is_loaded(bytes: [u8], at: Int, width: Int) {
   unfold item_at(bytes, at, width)
 }
 
+pub proof fn bytes_are_kept(bytes: [u8], at: Int, width: Int) {
+  require 0 <= at, name_offset <= width, at + width <= bytes.size
+  claim item_at(bytes, at, width).bytes == bytes[at..at + width]
+
+  unfold item_at(bytes, at, width)
+}
+
 // Equal stretches of bytes have equal records.
 pub proof fn same_items(a: [u8], a_start: Int, b: [u8], b_start: Int, size: Int, width: Int) {
   require 0 <= a_start, 0 <= b_start, 0 <= size, a_start + size <= a.size, b_start + size <= b.size

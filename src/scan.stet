@@ -143,6 +143,9 @@ pub fn print<E>(
   spec row = (old pages).row()
   require span.start <= span.end
   claim pages.has_row_of(old pages)
+  claim if succeeds and pages.reads_agree() {
+    lines.has_added(old lines, matches(row[span.start..span.end], range))
+  }
 
   var scan = Scan { range, answer: :records, rest: span }
   while scan.rest.size() > 0 {
@@ -151,6 +154,9 @@ pub fn print<E>(
       and scan.fits(pages)
       and scan.range == range
       and scan.answer is :records
+    invariant if pages.reads_agree() {
+      lines.has_added(old lines, matches(row[span.start..scan.rest.start], range))
+    }
 
     (slots, finding) = scan.next(edit pages)
     proof if pages.reads_agree() { matches_go_on(row, span.start, slots, range, finding) }
