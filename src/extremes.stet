@@ -27,9 +27,22 @@ fn path_of(folder: Path) -> Path { "{folder}/extremes" }
 // It starts from the page's number, so that an entry in the wrong place counts as missing.
 fn checksum(number: Size, entry: [u8]) -> u32 { crc.crc32c(u32.wrap(number), entry[..checksum_at]) }
 
+pub spec fn Extremes.covers(self, current: Page) -> Bool {
+  every item in current.items(0, page.records_per_page(current.name_bytes)) {
+    @low <= item.price < @above
+  }
+}
+
 pub fn of(current: Page) -> Extremes {
+  spec items = current.items(0, page.records_per_page(current.name_bytes))
+  claim if succeeds { result.covers(current) and 0 <= result.low < result.above }
+
   var low = Int.max_value(), high = 0
   for place in 0..page.records_per_page(current.name_bytes) {
+    invariant 0 <= low and (place == 0 or low <= high)
+    invariant every item in items[..place] { low <= item.price <= high }
+
+    prove (place + 1) * page.slot_bytes(current.name_bytes) <= page.page_bytes
     price = current.price_at(place)
     (low, high) = (min(low, price), max(high, price))
   }
@@ -37,13 +50,30 @@ pub fn of(current: Page) -> Extremes {
   Extremes { low, above: high + 1 }
 }
 
+// Whether this entry reads back as extremes that are true of the page.
+pub spec fn describes(entry: [u8], current: Page) -> Bool {
+  opaque
+
+  entry.size == entry_bytes
+    and decode(current.number, entry) is some(prices)
+    and prices.covers(current)
+}
+
 // Adds the entry for a page.
 pub fn encode(current: Page, edit entries: List<u8>) {
+  claim if succeeds {
+    entries.size == old entries.size + entry_bytes
+      and (old entries).is_prefix_of(entries)
+      and describes(entries[old entries.size..], current)
+  }
+
   prices = of(current)
   start = entries.size
   entries.put_le_i64(prices.low)
   entries.put_le_i64(prices.above)
   entries.put_le32(checksum(current.number, entries[start..]))
+  prove decode(current.number, entries[start..]) == prices
+  proof unfold describes(entries[start..], current)
 }
 
 fn decode(number: Size, entry: [u8]) -> Extremes? {

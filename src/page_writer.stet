@@ -83,6 +83,23 @@ fn PageWriter.end_page(edit self) {
   page.seal(@first_page + at, edit @unwritten.chunk(at, page_bytes))
 }
 
+// Whether these are the entries for the first `count` of the pages that it has yet to write.
+spec fn PageWriter.are_described_by(self, entries: [u8], count: Int) -> Bool {
+  entries.size == count * extremes.entry_bytes
+    and count * page_bytes <= @unwritten.size
+    and every at in 0..count {
+      Size.of(@first_page + at) is some(number)
+        and extremes.describes(
+          entries[at * extremes.entry_bytes..(at + 1) * extremes.entry_bytes],
+          Page {
+            number,
+            name_bytes: @name_bytes,
+            bytes: @unwritten[at * page_bytes..(at + 1) * page_bytes],
+          },
+        )
+    }
+}
+
 fn PageWriter.write(edit self, file: io.File) {
   claim bytes_sent() <= @bytes_written - old @bytes_written
   claim @bytes_written <= (old self).total()
@@ -94,13 +111,23 @@ fn PageWriter.write(edit self, file: io.File) {
       and io.File.write_at(file, old @first_page * page_bytes, old @unwritten) returned _
   }
 
+  // Each page that it writes gets true extremes, in that page's place in their file.
+  claim if succeeds and old @unwritten.size >= page_bytes {
+    any io.File.write_at(to, at, entries) returned _ {
+      @extremes_file is some(other)
+        and to.name == other.name
+        and at == old @first_page * extremes.entry_bytes
+        and (old self).are_described_by(entries, old @unwritten.size / page_bytes)
+    }
+  }
+
   claim if old @unwritten.size < page_bytes { @unwritten == old @unwritten }
 
   count = @unwritten.size / page_bytes
   if count == 0 { return }
   var entries = List<u8>()
   for at in 0..count {
-    invariant entries.size == at * extremes.entry_bytes
+    invariant @are_described_by(entries, at)
 
     bytes = @unwritten.chunk(at, page_bytes)
     extremes.encode(Page { number: @first_page + at, name_bytes: @name_bytes, bytes }, edit entries)
