@@ -105,6 +105,13 @@ Unconfirmed is Shown {
 // they're durable, and searches find them.
 pub fn Table.insert(edit self, next_chunk: fn() -> List<u8>? fails io.Error) -> Size {
   // An entry that may not be durable could still need the pages after the records.
+  claim before Pager.append(pages) { not pages.is_unapplied() }
+
+  // It only succeeds once the entry that counts the records has been saved, all at once.
+  claim if succeeds {
+    last Pager.save_entry(_, saved, in_place) returned _ and saved == @index and not in_place
+  }
+
   if @pager.is_unapplied() or @index.is_rippling() { @settle() }
   @pager.make_room(@index)
 
@@ -126,6 +133,8 @@ pub fn Table.insert(edit self, next_chunk: fn() -> List<u8>? fails io.Error) -> 
 // Writes the new records after the others. If they have cuts to cross, those slots become the gap,
 // and a sorted copy waits after it.
 fn Table.add_records(edit self, next_chunk: fn() -> List<u8>? fails io.Error) {
+  proved require @pager.batch_size() + 2 <= @pager.shape.batch_pages
+
   width = page.slot_bytes(@pager.shape.name_bytes)
   has_cuts = not @index.cuts.is_empty()
   var lines = Parser(@pager.shape.name_bytes), has_ended = false
@@ -157,6 +166,7 @@ fn Table.add_records(edit self, next_chunk: fn() -> List<u8>? fails io.Error) {
 
 // Ripples the inserted records into their pieces. If it's cut short, later runs go on with it.
 pub fn Table.settle(edit self) {
+  claim if succeeds { not @pager.is_unapplied() }
   claim @pager.follows(old @pager) and if succeeds or fails NotSaved { @keeps(old self) }
   claim before Pager.commit(pages, index) { keeps_table(index, pages, old @index, old @pager) }
 

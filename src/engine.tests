@@ -40,13 +40,16 @@ fn bytes_sent_to_disk() -> Int { Disk.write_at.calls.sum(call => call.args.data.
 
 // Reads every slot that's outside the gap, with no help from the cuts.
 fn expect_saved(model: [Record]) {
-  var opened = open("t", :read_only), lines = List<Text>()
-  cuts = copy opened.index.cuts
+  var opened = open("t", :read_only), lines = List<Text>(), waiting_prices = List<Price>()
+  (cuts, waiting_start) = (copy opened.index.cuts, opened.waiting_start())
   opened.each_record((slot, record) => {
     lines.push(record.line())
+    if slot >= waiting_start { waiting_prices.push(record.price) }
     expect cuts.all(cut => slot >= cut.left or record.price < cut.price)
   })
 
+  // The proofs of a ripple start from this.
+  expect waiting_prices.is_sorted()
   expect lines.sorted() == model.map(record => record.line()).sorted()
   opened.check()
 }
@@ -148,6 +151,7 @@ test "an insert of several runs is merged, and searches on a small budget finish
     opened.insert_records(records)
   }
 
+  expect_saved(numbered(List.filled_by(700, at => at * 37 % 100)))
   while is_rippling() { expect search_between(40, 47, 200_000).cost.found == 56 }
 
   expect_saved(numbered(List.filled_by(700, at => at * 37 % 100)))

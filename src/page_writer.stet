@@ -66,9 +66,17 @@ pub fn PageWriter.add_page(edit self, file: io.File, number: Size, bytes: [u8]) 
 
 // Lays slots out in pages, after those that it has had.
 pub fn PageWriter.add_slots(edit self, file: io.File, slots: [u8]) {
+  claim if succeeds { @knows_writes(file) }
+  claim if old @extremes_file is some(was) { @extremes_file is some(now) and now.name == was.name }
+
   room = records_per_page(@name_bytes) * slot_bytes(@name_bytes)
   var at = 0
   while at < slots.size {
+    invariant @knows_writes(file)
+    invariant if old @extremes_file is some(was) {
+      @extremes_file is some(now) and now.name == was.name
+    }
+
     part = slots[at..].first_items(room - @unwritten.size % page_bytes)
     @unwritten.extend(part)
     at += part.size

@@ -674,6 +674,7 @@ pub fn Pager.append<E>(
   next: fn(Pager, edit List<u8>) fails E | io.Error | DamagedPage,
 ) -> Size {
   claim @batch.size() <= old @batch.size() + 1
+  claim if succeeds { durable.are_writes_synced() } except [next]
 
   width = slot_bytes(@shape.name_bytes)
   page_count = @pages_for(record_count)
@@ -683,6 +684,7 @@ pub fn Pager.append<E>(
   @truncate(page_count)           // An insert that was killed may have left pages here.
   loop {
     invariant @batch.size() <= old @batch.size() + Int(first_offset is not none)
+    invariant writer.knows_writes(@saved.file)
 
     slots.clear()
     next(self, edit slots)
@@ -747,7 +749,7 @@ pub fn Pager.commit(edit self, index: Index) {
     Pager.save_entry returned _ and (not progress.is_applied or Pager.write_batch returned _)
   }
 
-  claim if succeeds { Pager.write_batch returned _ }
+  claim if succeeds { Pager.write_batch returned _ and not @is_unapplied() }
 
   @save_entry(index, in_place: @progress.is_applied)
   {
