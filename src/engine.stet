@@ -272,6 +272,7 @@ fn Table.search<E>(
   claim @pager.bytes_written <= max(budget, old @pager.bytes_written)
 
   // Whatever it commits has true boundaries, and the same records.
+  claim never uses Pager.save_entry except [Pager.commit]
   claim before Pager.commit(pages, index) {
     keeps_table(index, pages, old @index, old @pager)
   } except [write]

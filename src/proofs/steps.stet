@@ -1,0 +1,41 @@
+// Why narrowing one cut leaves the others true.
+part of steps
+
+proof fn narrowing_keeps_table(index: Index, row: Row, before: Index, old_row: Row, at: Size) {
+  require is_true_of(before, old_row), before.gap is none, before.ripple is none
+  require at < before.cuts.size, index.cuts.size == before.cuts.size
+  require index == Index { ..before, cuts: before.cuts.with_item_at(at, index.cuts[at]) }
+  require row.waiting_start == old_row.waiting_start
+  require is_narrowing(index.cuts[at], before.cuts[at], row.items, old_row.items)
+  claim is_rearranged(index, row, before, old_row)
+
+  cut = before.cuts[at]
+  part_is_permuted(row.items, old_row.items, cut.left, cut.right)
+  part_is_permuted(row.items, old_row.items, 0, index.record_count)
+  now = row.items[cut.left..cut.right]
+  was = old_row.items[cut.left..cut.right]
+  prove every other in 0..index.cuts.size {
+    every slot in cut.left..cut.right {
+      other == at or (row.items[slot].price < before.cuts[other].price) == (at < other)
+    }
+  } by {
+    price = before.cuts[other].price
+    if other != at {
+      prove every item in was { (item.price < price) == (at < other) }
+      permutation_all(now, was, item => (item.price < price) == (at < other))
+      prove now[slot - cut.left] == row.items[slot]
+    }
+  }
+
+  prove is_true_of(index, row)
+  unfold is_rearranged(index, row, before, old_row)
+}
+
+proof fn part_is_permuted(now: [Item], was: [Item], start: Int, end: Int) {
+  require 0 <= start <= end <= now.size, now.size == was.size, is_permutation(now, was)
+  require every slot in 0..now.size { start <= slot < end or now[slot] == was[slot] }
+  claim is_permutation(now[start..end], was[start..end])
+
+  prove now == was[..start] + now[start..end] + was[end..]
+  prove was == was[..start] + was[start..end] + was[end..]
+}
