@@ -12,7 +12,6 @@ proof fn four_more_digits(number: Int) {
   prove number % 10_000 / 1000 == number / 1000 % 10
   prove number % 10_000 / 100 % 10 == number / 100 % 10
   prove number % 10_000 / 10 % 10 == number / 10 % 10
-  prove number % 10_000 % 10 == number % 10
 }
 
 proof fn eight_more_digits(number: Int) {
@@ -20,10 +19,6 @@ proof fn eight_more_digits(number: Int) {
   claim decimal(number) == decimal(number / 100_000_000) + eight_digits(number % 100_000_000)
 
   four_more_digits(number)
-  four_more_digits(number / 10_000)
-  prove number / 10_000 / 10_000 == number / 100_000_000
-  prove number % 100_000_000 / 10_000 == number / 10_000 % 10_000
-  prove number % 100_000_000 % 10_000 == number % 10_000
 }
 
 // Whether these digits start with this many zeros, and no more, unless they're all zeros.
@@ -36,23 +31,14 @@ spec fn is_padding(digits: [u8], count: Int) -> Bool {
 proof fn four_are_padded(number: Int, count: Int) {
   require 0 <= number < 10_000, is_padding(four_digits(number), count)
   claim decimal(number) == four_digits(number)[count..]
-
-  unfold decimal(number) 4
-  cases count
 }
 
 proof fn eight_are_padded(number: Int, count: Int) {
   require 0 <= number < 100_000_000, is_padding(eight_digits(number), count)
   claim decimal(number) == eight_digits(number)[count..]
 
-  digits = eight_digits(number)
   if count < 4 {
-    prove number >= 10_000
     four_more_digits(number)
     four_are_padded(number / 10_000, count)
-  } else {
-    prove digits[0] == '0' and digits[1] == '0' and digits[2] == '0' and digits[3] == '0'
-    prove number < 10_000
-    four_are_padded(number, count - 4)
   }
 }

@@ -34,7 +34,6 @@ proof fn left_side_grows(lows: [Span], start: Int, slots: Span, row: [Item], pri
   claim slots_of(lows + [slots]) == slots_of(lows) + range_list(slots.start, slots.end)
 
   added = range_list(slots.start, slots.end)
-  prove slots_of(lows + [slots]) == slots_of(lows) + added
   prove picked(row, slots_of(lows) + added)
     == picked(row, slots_of(lows)) + row[slots.start..slots.end]
   prove every slot in slots.start..slots.end {
@@ -56,7 +55,6 @@ proof fn right_side_grows(highs: [Span], slots: Span, end: Int, row: [Item], pri
   claim slots_of([slots] + highs) == range_list(slots.start, slots.end) + slots_of(highs)
 
   added = range_list(slots.start, slots.end)
-  prove slots_of([slots] + highs) == added + slots_of(highs)
   prove picked(row, added + slots_of(highs))
     == row[slots.start..slots.end] + picked(row, slots_of(highs))
   prove every slot in slots.start..slots.end {
@@ -168,8 +166,6 @@ proof fn take_from_left(
 
   claim next.are_true(cut, row)
 
-  unfold sides.are_true(cut, row)
-  unfold next.are_true(cut, row)
   left_side_grows(sides.lows, cut.left, slots, row, cut.price)
 }
 
@@ -193,7 +189,5 @@ proof fn take_from_right(
 
   claim next.are_true(cut, row)
 
-  unfold sides.are_true(cut, row)
-  unfold next.are_true(cut, row)
   right_side_grows(sides.highs, slots, cut.right, row, cut.price)
 }
