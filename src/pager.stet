@@ -532,6 +532,12 @@ pub fn Pager.save_entry(edit self, index: Index, in_place: Bool) {
 
   // The newest entry is only replaced all at once, and the one before it stays until it's applied.
   proved require if in_place { not @is_unapplied() }
+  claim before journal_files.overwrite(_, sequence) {
+    in_place and sequence == (old @progress).next_sequence()
+  }
+
+  claim before journal_files.replace(_, sequence) { sequence == (old @progress).next_sequence() }
+  claim never uses files except [journal_files.overwrite, journal_files.replace]
   claim if succeeds {
     any journal.encode_head(sequence, _, saved, _) returned head {
       saved == index
