@@ -274,3 +274,75 @@ test "a ripple whose last sync failed loses nothing to the next insert and a pow
   Disk.restart(each(0..8))
   expect_saved(numbered(List.filled_by(120, at => at * 37 % 100)))
 }
+
+type Countdown = Int where 0 <= it <= 40
+type Fault = failed_change | failed_syncs | full_disk | power_cut
+
+// What happens between one command and the next.
+type Pause = short | cache_dropped | restart
+
+data Mishap { fault: Fault, countdown: Countdown, pause: Pause, seed: u8 }
+
+// The command has to catch what the disk makes it fail with.
+fn with_mishap(mishap: Mishap, command: fn()) {
+  Disk.garbles_torn_writes = true
+  match mishap.fault {
+    :failed_change => Fs.failing_changes = [mishap.countdown]
+    :failed_syncs => Disk.syncs_before_failure = mishap.countdown / 3
+    :full_disk => Fs.free_bytes = mishap.countdown * 1000
+    :power_cut => Disk.power_loss_after = mishap.countdown
+  }
+
+  command()
+  Fs.failing_changes = []
+  Disk.syncs_before_failure = none
+  Disk.power_loss_after = -1
+  Fs.free_bytes = ample
+  if mishap.fault is :power_cut or mishap.pause is :restart { Disk.restart(mishap.seed) }
+  if mishap.pause is :cache_dropped { Disk.drop_cache() }
+}
+
+type Verdict = added | refused | may_be_in
+
+// Inserts as the command does, and returns what its user would be told.
+fn try_insert(records: [Record]) -> Verdict {
+  var opened = open("t", :read_write) catch _ { return :refused }
+  var chunks = records.map(record => record.line().into_bytes())
+  _ = opened.insert(() => chunks.pop()) catch e {
+    return if e is Unconfirmed(_) { :may_be_in } else { :refused }
+  }
+
+  opened.settle() catch _ {}
+  :added
+}
+
+type FewPrices = List<SmallPrice> where it.size <= 12
+type Command = insert(FewPrices) | search(SmallPrice, Budget)
+type History = List<(Command, Mishap)> where it.size <= 6
+
+test "one mishap after another loses no record, and leaves each boundary true" (history: History) {
+  create_small()
+  var model = numbered(List.filled_by(30, at => at * 37 % 100))
+  expect try_insert(model) == :added
+  for (command, mishap) in history {
+    match command {
+      :insert(prices) => {
+        records = numbered(prices.map(price => Int(price)), model.size)
+        var verdict = Verdict.refused
+        with_mishap(mishap, () => { verdict = try_insert(records) })
+        has_grown = open("t", :read_only).index.record_count > model.size
+        if verdict is :added or (verdict is :may_be_in and has_grown) { model.extend(records) }
+      }
+      :search(low, budget) => with_mishap(mishap, () => {
+        outcome = search_between(low, low + 20, budget.bytes) catch _ {
+          expect mishap.fault is :power_cut
+          return
+        }
+
+        expect outcome.cost.found == model.count(record => low <= record.price <= low + 20)
+      })
+    }
+
+    expect_saved(model)
+  }
+}
