@@ -1,7 +1,7 @@
 // These tests run the real main on a simulated machine.
 import server/scenarios {
-  CommandResult, check_all_or_nothing, check_concurrent, power_loss, read_file_bytes, run_command,
-  write_file,
+  CommandResult, check_all_or_nothing, check_concurrent, power_loss, read_file, read_file_bytes,
+  run_command, write_file,
 }
 
 // A record for each whole price from 0 to 19, out of order.
@@ -74,6 +74,16 @@ test "mistakes are refused, and change nothing" with scenarios {
     expect run_command("insert t", input: "30,1,a\n31,2\n")
       == refusal(1, "line 2: expected ID,PRICE,NAME")
     expect run_command("search t 0 99 --count").stdout == "20\n"
+  })
+}
+
+test "a table isn't made over someone's own files" with scenarios {
+  with_table(() => {
+    write_file("u/progress", "half done")
+    write_file("u/costs", more_lines)
+    for command in ["create u", "insert u u/costs", "search u 1 9"] { _ = run_command(command) }
+    expect read_file("u/costs") == more_lines
+    expect read_file("u/progress") == "half done"
   })
 }
 
