@@ -87,6 +87,22 @@ test "a table isn't made over someone's own files" with scenarios {
   })
 }
 
+fn names_in(folder: Str) -> List<Text> {
+  paths = scenarios.main_host().edit_disk(disk => disk.files.keys())
+  paths.filter_map(path => "{try path.strip_prefix("{folder}/")}")
+}
+
+test "a folder that has any name that a table uses is refused, and left as it was" with scenarios {
+  with_table(() => {
+    expect run_command("search t 6 12").exit_code == 0
+    names = names_in("t")
+    name = names[each(0..names.size)]
+    write_file("u/{name}", "mine")
+    expect run_command("create u") == refusal(1, "\"u/{name}\": it already exists")
+    expect names_in("u") == [name] and read_file("u/{name}") == "mine"
+  })
+}
+
 test "the pieces show the published boundaries, and a cut that's under way" with scenarios {
   with_table(() => {
     expect run_command("search t 0 1.99").exit_code == 0
