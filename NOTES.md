@@ -38,6 +38,8 @@
   until its output has been taken, so a slow reader delays writers.
 - A search that meets a damaged page exits with 1, and what it has printed is incomplete. It doesn't
   meet the pages that it skips, so only `check` is sure to find damage.
+- `create` refuses a folder that already has `journal`, `journal2`, `progress`, `extremes`, `costs`
+  or a `records` that isn't empty, even if they're left from a table. Other files are left alone.
 - A table is its whole folder, so copy all of it. Removing `extremes` or `progress` loses no records,
   but without `progress`, damage to the newest journal entry passes for a write that was cut short.
 - A table from the first version opens as it is. Once it has been written to, the first version

@@ -21,15 +21,7 @@ fn path_of(folder: Path, sequence: Size) -> Path {
 
 pub fn exists(folder: Path) -> Bool { io.exists(path_of(folder, 0)) }
 
-pub fn create(folder: Path, head: [u8]) {
-  if not exists(folder) {
-    // These would belong to a table that has been half removed.
-    io.remove(path_of(folder, 1))
-    io.remove("{folder}/progress")
-  }
-
-  io.save_new(path_of(folder, 0), head)
-}
+pub fn create(folder: Path, head: [u8]) { io.save_new(path_of(folder, 0), head) }
 
 pub fn note(folder: Path, progress: Progress) {
   claim bytes_sent() <= progress_bytes

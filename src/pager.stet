@@ -88,12 +88,19 @@ pub spec fn Pager.starts_as(self, before: Pager, batch_size: Int) -> Bool {
   every size in 0..batch_size + 1 { @row_within(size) == before.row_within(size) }
 }
 
-// The table exists once its journal does.
+const file_names: List<Text> = ["records", "journal", "journal2", "progress", "extremes", "costs"]
+
+// The table exists once its journal does. It takes over no file, except for the empty `records`
+// that a killed run may have left.
 pub fn create(folder: Path, shape: Shape) {
   io.make_folders(folder)
   _lock = io.lock("{folder}/")
-  file = io.open_to_write("{folder}/records")
-  if file.size() > 0 { fail file.error(:exists) }
+  for name in file_names {
+    found = io.stat("{folder}/{name}") else continue
+    if name != "records" or found.size > 0 { fail io.error("{folder}/{name}", :exists) }
+  }
+
+  _ = io.open_to_write("{folder}/records")
   journal_files.create(folder, journal.encode_head(0, shape, Index {}, Batch()))
 }
 

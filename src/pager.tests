@@ -84,7 +84,13 @@ test "a new table takes nothing from one that was half removed" {
   create_ten()
   io.remove("t/journal")
   io.remove("t/records")
-  create("t", Shape { name_bytes: 46, batch_pages: 4 })
+  shape = Shape { name_bytes: 46, batch_pages: 4 }
+  for name in io.list_names("t") {
+    expect create("t", shape) fails io.Error { reason: :exists, .. }
+    io.remove("t/{name}")
+  }
+
+  create("t", shape)
   expect open("t", :read_only).1 == Index {}
 }
 
