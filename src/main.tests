@@ -103,6 +103,16 @@ test "a folder that has any name that a table uses is refused, and left as it wa
   })
 }
 
+test "an insert succeeds once its records are in, even if nobody reads its report" with scenarios {
+  with_table(() => {
+    process = scenarios.start_command("insert t more", has_piped_output: true)
+    process.close_output()
+    exit_code = process.wait_for_exit(1m)
+    expect run_command("check t").stdout == "ok: 23 records\n"
+    expect exit_code == 0 and process.stderr().contains("the records are saved")
+  })
+}
+
 test "the pieces show the published boundaries, and a cut that's under way" with scenarios {
   with_table(() => {
     expect run_command("search t 0 1.99").exit_code == 0

@@ -35,3 +35,9 @@ tee -a inserted < more | "$PROGRAM" insert shop
 expect_search 495 515 16M
 [ "$("$PROGRAM" search shop 495 515 --count)" -eq "$(wc -l < expected)" ]
 "$PROGRAM" check shop
+
+# Output that's lost is a failure like any other, unless the records are already in.
+echo 1,1,last | "$PROGRAM" insert shop > /dev/full
+code=0
+"$PROGRAM" check shop > /dev/full || code=$?
+[ "$code" = 1 ]
