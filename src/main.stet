@@ -75,6 +75,10 @@ fn insert(folder: Path, file: Path?) {
 }
 
 fn insert_chunks(folder: Path, next_chunk: fn() -> List<u8>? fails io.Error) {
+  // Once the records are in, nothing may lead the caller to insert them again.
+  claim if fails { engine.Table.insert never returned _ }
+  claim never uses Console except [io.write_stdout]
+
   var opened = engine.open(folder, :read_write)
   count = opened.insert(next_chunk)
 
@@ -113,6 +117,9 @@ fn check(folder: Path) {
 }
 
 fn run(command: Command) {
+  // If a plain print is lost, there's no failure to catch, and the runtime chooses the exit code.
+  claim never uses Console except [io.with_stdout, io.write_stdout]
+
   match command {
     :create(folder, Create { name_bytes, batch_pages }) =>
       pager.create(folder.path(), Shape { name_bytes, batch_pages })
