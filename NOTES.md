@@ -27,7 +27,7 @@
 - The batch or ripple that a killed run leaves is finished by the next insert, or by searches from
   their budgets. A search that can't afford that batch rearranges nothing, and still answers.
 - A search whose writes fail still answers, warns, and exits with 0. So does an insert whose
-  records are saved but whose ripple fails.
+  records are saved but whose ripple fails, or whose output is lost.
 - An insert that's killed, or that says its records "may be in", has added all of them or none.
   Count them before you retry.
 - Logging a search's cost takes 28 bytes of its budget, and a search with less isn't logged. A power

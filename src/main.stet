@@ -81,13 +81,13 @@ fn insert_chunks(folder: Path, next_chunk: fn() -> List<u8>? fails io.Error) {
 
   var opened = engine.open(folder, :read_write)
   count = opened.insert(next_chunk)
-
-  // The records are in, so a failure here mustn't lead the caller to insert them again.
   opened.settle() catch e {
     Log.line("cracker: the records are saved, but not yet in place: {e}")
   }
 
-  Console.print("inserted {report.counted(count, "record")}")
+  io.write_stdout("inserted {report.counted(count, "record")}\n") catch e {
+    Log.line("cracker: the records are saved, but their count wasn't printed: {e}")
+  }
 }
 
 fn search(folder: Path, range: PriceRange, options: Search) {
@@ -113,7 +113,7 @@ fn show_costs(folder: Path) {
 fn check(folder: Path) {
   var opened = engine.open(folder, :read_only)
   opened.check()
-  Console.print("ok: {report.counted(opened.index.record_count, "record")}")
+  io.with_stdout(add => add("ok: {report.counted(opened.index.record_count, "record")}\n"))
 }
 
 fn run(command: Command) {
