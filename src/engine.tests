@@ -1,4 +1,5 @@
 import crc
+import file_details
 import system { FakeDisk }
 import ./journal { Shape }
 import ./record { Price }
@@ -240,6 +241,13 @@ test "searches on a small budget share the work, and end with the same boundarie
 test "a search on a full or failing disk still answers" {
   create_hundred()
   if each(true, false) { Fs.free_bytes = 0 } else { Disk.syncs_before_failure = each(0..6) }
+  outcome = search_between(40, 47, ample)
+  expect outcome.cost.found == 8 and outcome.not_saved is not none
+}
+
+test "a search answers from records that it may not write" {
+  create_hundred()
+  file_details.chmod("t/records", 0o444)
   outcome = search_between(40, 47, ample)
   expect outcome.cost.found == 8 and outcome.not_saved is not none
 }
