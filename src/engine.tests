@@ -252,6 +252,24 @@ test "a search answers from records that it may not write" {
   expect outcome.cost.found == 8 and outcome.not_saved is not none
 }
 
+test "a search answers and warns, whichever of the table's files it may not write" {
+  create_hundred()
+  _ = search_between(10, 17, ample)
+  var has_read_only_file = false
+  for name in io.list_names("t") {
+    if each(false, true) {
+      file_details.chmod("t/{name}", 0o444)
+      has_read_only_file = true
+    }
+  }
+
+  file_details.chmod("t", each(0o755, 0o555))
+  outcome = search_between(40, 47, ample)
+  expect outcome.cost.found == 8
+  if has_read_only_file { expect outcome.not_saved is not none }
+  expect_saved(numbered(List.filled_by(100, at => at * 37 % 100)))
+}
+
 test "a check finds a record on the wrong side of a boundary" {
   create_hundred()
   _ = search_between(40, 47, ample)
