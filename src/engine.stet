@@ -342,11 +342,18 @@ pub fn search<E>(
     durable.sync,
   ]
 
-  may_write = budget >= costs.entry_bytes
-  var opened = open(folder, if may_write { :read_write } else { :read_only })
+  var may_write = budget >= costs.entry_bytes, not_saved: NotSaved? = none
+  access: Access = if may_write { :read_write } else { :read_only }
+  var opened = open(folder, access) catch io.Error(error) {
+    if not may_write { fail error }
+    (may_write, not_saved) = (false, NotSaved { error })
+    open(folder, :read_only)
+  }
+
   prove bytes_sent() == 0
-  found = opened.search(range, budget - costs.entry_bytes, answer, print)
-  var not_saved = found.not_saved
+  page_budget = if may_write { budget - costs.entry_bytes } else { 0 }
+  found = opened.search(range, page_budget, answer, print)
+  not_saved = not_saved else found.not_saved
   var cost = Cost {
     found: found.count,
     pages_read: opened.pager.pages_read,
