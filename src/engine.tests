@@ -372,3 +372,29 @@ test "one mishap after another loses no record, and leaves each boundary true" (
     expect_saved(model)
   }
 }
+
+fn has_spare_pages() -> Bool {
+  page_count = open("t", :read_only).page_count()
+  Fs.files["t/records"].size > page_count * page.page_bytes
+}
+
+test "an insert that has room for its pages, but not for its entry, gives them back" {
+  create_hundred()
+  Fs.free_bytes = 5 * page.page_bytes + 200
+  expect try_insert(numbered(List.filled(20, 5), 100)) == :refused
+  expect not has_spare_pages()
+}
+
+test "a search that makes a ripple's last commit gives back the pages where its records waited" {
+  create_hundred()
+  _ = search_between(40, 47, ample)
+  {
+    var opened = open("t", :read_write)
+    opened.insert_records(numbered([5], 100))
+    _ = opened.ripple(no_budget)
+    opened.pager.save_entry(opened.index, in_place: false)  // It's killed here.
+  }
+
+  _ = search_between(40, 47, ample)
+  expect not has_spare_pages()
+}
