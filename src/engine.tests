@@ -398,3 +398,17 @@ test "a search that makes a ripple's last commit gives back the pages where its 
   _ = search_between(40, 47, ample)
   expect not has_spare_pages()
 }
+
+test "whatever fails, an insert's spare pages are gone after the next search that rearranges" {
+  create_small()
+  expect try_insert(numbered(List.filled_by(30, at => at * 37 % 100))) == :added
+  _ = search_between(0, 20, ample)
+  mishap = Mishap { fault: each(Fault.all), countdown: each(0..=40), pause: :short, seed: 0 }
+  var verdict = Verdict.refused
+  with_mishap(mishap, () => { verdict = try_insert(numbered([5, 50, 95], 30)) })
+
+  // A full disk can't wait for that search, which needs room itself.
+  if mishap.fault is :full_disk and verdict is :refused { expect not has_spare_pages() }
+  _ = search_between(60, 70, ample)
+  expect not has_spare_pages()
+}
