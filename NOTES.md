@@ -44,5 +44,7 @@
   but without `progress`, damage to the newest journal entry passes for a write that was cut short.
 - A table from the first version opens as it is. Once it has been written to, the first version
   refuses it. Its pages get extremes as they're rewritten.
-- An insert through pieces needs disk space for its records twice, until its ripple ends. Piped input
-  over 1 MiB also waits in an unnamed file in the table's folder. A file is read with the table held.
+- An insert through pieces needs disk space for its records twice, until its ripple ends. If it's
+  killed or the disk fails, the next insert, or search that rearranges, gives that space back.
+- Piped input over 1 MiB waits in an unnamed file in the table's folder. A file is read with the
+  table held.

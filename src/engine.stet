@@ -86,10 +86,10 @@ fn Table.ripple(edit self, budget: Int) -> Bool {
   has_changes
 }
 
-// Commits what's left, and drops the pages where new records waited, if they've all been placed.
-fn Table.finish(edit self, had_gap: Bool) {
+// Commits what's left, and drops any pages after the table's own, unless new records wait there.
+fn Table.finish(edit self) {
   @pager.commit(@index)
-  if had_gap and @index.gap is none { @pager.trim(@index.record_count) }
+  if @index.gap is none { @pager.trim(@index.record_count) }
 }
 
 // The disk failed, perhaps after the journal had been replaced.
@@ -124,6 +124,7 @@ pub fn Table.insert(edit self, next_chunk: fn() -> List<u8>? fails io.Error) -> 
   // The journal alone decides it, so nothing else here can fail once the records are in.
   @pager.save_entry(@index, in_place: false) catch e {
     if e.error.reason is :other { fail Unconfirmed { cause: e } }
+    if e.error.reason is :full { @pager.trim(record_count) }
     fail e
   }
 
@@ -170,9 +171,8 @@ pub fn Table.settle(edit self) {
   claim @pager.follows(old @pager) and if succeeds or fails NotSaved { @keeps(old self) }
   claim before Pager.commit(pages, index) { keeps_table(index, pages, old @index, old @pager) }
 
-  had_gap = @index.gap is not none
   _ = @ripple(no_budget)
-  @finish(had_gap)
+  @finish()
 }
 
 // Works toward a boundary at each end of the range, for as long as the budget allows.
@@ -182,7 +182,6 @@ fn Table.crack(edit self, range: PriceRange, budget: Int) {
   claim @pager.follows(old @pager) and if succeeds or fails NotSaved { @keeps(old self) }
   claim before Pager.commit(pages, index) { keeps_table(index, pages, old @index, old @pager) }
 
-  had_gap = @index.gap is not none
   var has_changes = @ripple(budget) or @pager.is_unapplied()
   for price in [Int(range.low), range.high + 1] {
     invariant bytes_sent() <= @pager.bytes_written - old @pager.bytes_written
@@ -200,7 +199,7 @@ fn Table.crack(edit self, range: PriceRange, budget: Int) {
   }
 
   // Each step left room for this, but a batch that a killed run left behind may be too large.
-  if has_changes and @pager.written_if_committed(@index) <= budget { @finish(had_gap) }
+  if has_changes and @pager.written_if_committed(@index) <= budget { @finish() }
 }
 
 fn Table.can_afford_step(self, budget: Int) -> Bool { @pager.written_after_step(@index) <= budget }

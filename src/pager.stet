@@ -435,9 +435,12 @@ pub fn Pager.append<E>(
   end - record_count
 }
 
-// Gives back the space of any pages after these records. If it fails, the next insert does it.
+// Gives back the space of any pages after these records. If it fails, a later run does it.
 pub fn Pager.trim(self, record_count: Size) {
-  @truncate(@pages_for(record_count)) catch _ {}
+  page_count = @pages_for(record_count)
+  {
+    if @saved.file.size() > page_count * page_bytes { @truncate(page_count) }
+  } catch _ {}
 }
 
 // Space whose sync has failed can't be trusted until it's been cut off, even if it's written again.
