@@ -412,3 +412,16 @@ test "whatever fails, an insert's spare pages are gone after the next search tha
   _ = search_between(60, 70, ample)
   expect not has_spare_pages()
 }
+
+test "an insert whose ripple never began isn't quietly undone by damage to its entry" {
+  create_hundred()
+  before = io.read("t/journal")
+  {
+    var opened = open("t", :read_write)
+    opened.insert_records(numbered([5], 100))
+  }
+
+  newest = if io.read("t/journal") == before { "t/journal2" } else { "t/journal" }
+  Fs.files[newest][30] ^= 1
+  expect open("t", :read_only) fails journal.DamagedJournal {}
+}
