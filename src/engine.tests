@@ -425,3 +425,28 @@ test "an insert whose ripple never began isn't quietly undone by damage to its e
   Fs.files[newest][30] ^= 1
   expect open("t", :read_only) fails journal.DamagedJournal {}
 }
+
+fn is_note_torn() -> Bool {
+  bytes = io.read("t/progress")
+  bytes.le32(8) != crc.crc32c(0, bytes[..8])
+}
+
+// Without the note of progress, damage can't be told from a torn entry (NOTES.md). So this leaves
+// out a power cut, which can take the note back, and a failed write that tears it.
+test "whatever fails in an insert, damage to a journal can't quietly change its verdict" {
+  create_small()
+  model = numbered(List.filled_by(33, at => at * 37 % 100))
+  expect try_insert(model[..30]) == :added
+  _ = search_between(0, 20, ample)
+  fault: Fault = each(:failed_change, :failed_syncs, :full_disk)
+  mishap = Mishap { fault, countdown: each(0..=40), pause: :short, seed: 0 }
+  var verdict = Verdict.refused
+  with_mishap(mishap, () => { verdict = try_insert(model[30..]) })
+  if is_note_torn() { return }
+
+  damaged: Text = each("t/journal", "t/journal2")
+  Fs.files[damaged][30] ^= 1
+  opened = open("t", :read_only) catch journal.DamagedJournal(_) { return }
+  is_added = verdict is :added or (verdict is :may_be_in and opened.index.record_count > 30)
+  expect_saved(if is_added { model[..] } else { model[..30] })
+}
