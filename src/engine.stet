@@ -128,6 +128,7 @@ pub fn Table.insert(edit self, next_chunk: fn() -> List<u8>? fails io.Error) -> 
     fail e
   }
 
+  @pager.note_progress() catch _ {}
   @index.record_count - record_count
 }
 

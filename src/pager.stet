@@ -499,7 +499,8 @@ pub fn Pager.commit(edit self, index: Index) {
   proof row.row_is_newest(@batch, 0, @saved.items, @layout())
 }
 
-fn Pager.note_progress(edit self) {
+// Until a saved entry is noted, damage to it would pass for a write that was cut short.
+pub fn Pager.note_progress(edit self) {
   @bytes_written += progress_bytes
   journal_files.note(@folder, @progress)
 }
