@@ -216,6 +216,16 @@ test "a table answers and cracks without its extremes" {
   expect_saved(numbered(List.filled_by(100, at => at * 37 % 100)))
 }
 
+test "a power cut doesn't bring back extremes that were removed before a search" {
+  create_hundred()
+  _ = search_between(40, 47, ample)
+  io.remove("t/extremes", durable: false)  // as `rm` does
+  _ = search_between(70, 77, ample)
+  Disk.restart(each(0..10))
+  expect search_between(70, 77, 0).cost.found == 8
+  expect_saved(numbered(List.filled_by(100, at => at * 37 % 100)))
+}
+
 test "a check finds extremes that are out of date" {
   create_hundred()
   before = io.read("t/extremes")
