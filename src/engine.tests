@@ -460,3 +460,22 @@ test "whatever fails in an insert, damage to a journal can't quietly change its 
   is_added = verdict is :added or (verdict is :may_be_in and opened.index.record_count > 30)
   expect_saved(if is_added { model[..] } else { model[..30] })
 }
+
+test "a file that a table can do without may be removed, whatever fails afterward" (
+  mishap: Mishap,
+  starts_with_insert: Bool,
+) {
+  create_small()
+  model = numbered(List.filled_by(30, at => at * 37 % 100))
+  expect try_insert(model) == :added
+  _ = search_between(0, 20, ample)
+  io.remove("t/{each("extremes", "progress", "costs")}", durable: false)
+
+  with_mishap(mishap, () => {
+    if starts_with_insert { _ = try_insert([]) }
+    _ = search_between(50, 70, ample) catch _ { expect mishap.fault is :power_cut }
+  })
+
+  Disk.restart(mishap.seed)
+  expect_saved(model)
+}
