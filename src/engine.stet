@@ -88,6 +88,13 @@ fn Table.ripple(edit self, budget: Int) -> Bool {
 
 // Commits what's left, and drops any pages after the table's own, unless new records wait there.
 fn Table.finish(edit self) {
+  // It cuts off no record of the index that it has just made durable.
+  claim before Pager.trim(_, kept) {
+    last Pager.commit(_, saved) returned _ and saved.gap is none and kept >= saved.record_count
+  }
+
+  claim never uses files except [Pager.commit, Pager.trim]
+
   @pager.commit(@index)
   if @index.gap is none { @pager.trim(@index.record_count) }
 }
@@ -169,6 +176,7 @@ fn Table.add_records(edit self, next_chunk: fn() -> List<u8>? fails io.Error) {
 // Ripples the inserted records into their pieces. If it's cut short, later runs go on with it.
 pub fn Table.settle(edit self) {
   claim if succeeds { not @pager.is_unapplied() }
+  claim never uses files except [files.read, Pager.commit, Table.finish]
   claim @pager.follows(old @pager) and if succeeds or fails NotSaved { @keeps(old self) }
   claim before Pager.commit(pages, index) { keeps_table(index, pages, old @index, old @pager) }
 
@@ -273,6 +281,7 @@ fn Table.search<E>(
 
   // Whatever it commits has true boundaries, and the same records.
   claim never uses Pager.save_entry except [Pager.commit]
+  claim never uses files except [files.read, Pager.commit, Table.finish]
   claim before Pager.commit(pages, index) {
     keeps_table(index, pages, old @index, old @pager)
   } except [write]
@@ -324,6 +333,7 @@ pub fn search<E>(
   claim bytes_sent() <= budget except [print]
   claim if succeeds { bytes_sent() <= result.cost.bytes_written <= budget } except [print]
 
+  claim Table.search.calls.size <= 1 except [print]
   claim if succeeds {
     any Table.search(_, asked, _, wanted, _) returned found {
       asked == range and wanted == answer and result.cost.found == found.count

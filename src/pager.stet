@@ -437,6 +437,9 @@ pub fn Pager.append<E>(
 
 // Gives back the space of any pages after these records. If it fails, a later run does it.
 pub fn Pager.trim(self, record_count: Size) {
+  claim before Pager.truncate(_, kept) { kept * @per_page >= record_count }
+  claim never uses files except [files.read, Pager.truncate]
+
   page_count = @pages_for(record_count)
   {
     if @saved.file.size() > page_count * page_bytes { @truncate(page_count) }
@@ -445,6 +448,11 @@ pub fn Pager.trim(self, record_count: Size) {
 
 // Space whose sync has failed can't be trusted until it's been cut off, even if it's written again.
 fn Pager.truncate(self, page_count: Size) {
+  claim before io.File.resize(resized, new_size) {
+    new_size == page_count * page_bytes
+      or any extremes.open_to_write returned other { other.name == resized.name }
+  }
+
   @saved.file.resize(page_count * page_bytes)
   file = extremes.open_to_write(@folder)
   size = page_count * extremes.entry_bytes
