@@ -43,6 +43,11 @@ pub data Index {
 
 // Whether the index could be true of some records: its prices rise, and its slots are in order.
 pub fn Index.is_well_formed(self) -> Bool {
+  // Refusing a true index would lock a sound table's owner out.
+  claim every row: Row {
+    if is_true_of(self, row) { result }
+  }
+
   var slot = 0
   for at, cut in @cuts {
     if at > 0 and @cuts[at - 1].price >= cut.price { return false }
