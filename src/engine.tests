@@ -423,16 +423,21 @@ test "whatever fails, an insert's spare pages are gone after the next search tha
   expect not has_spare_pages()
 }
 
+fn sequence_in(path: Str) -> u64 { Fs.files[path].load_le64(journal.start_bytes - 8) }
+
+fn damage_newest_entry() {
+  is_first = sequence_in("t/journal") > sequence_in("t/journal2")
+  Fs.files[if is_first { "t/journal" } else { "t/journal2" }][30] ^= 1
+}
+
 test "an insert whose ripple never began isn't quietly undone by damage to its entry" {
   create_hundred()
-  before = io.read("t/journal")
   {
     var opened = open("t", :read_write)
     opened.insert_records(numbered([5], 100))
   }
 
-  newest = if io.read("t/journal") == before { "t/journal2" } else { "t/journal" }
-  Fs.files[newest][30] ^= 1
+  damage_newest_entry()
   expect open("t", :read_only) fails journal.DamagedJournal {}
 }
 
@@ -478,4 +483,13 @@ test "a file that a table can do without may be removed, whatever fails afterwar
 
   Disk.restart(mishap.seed)
   expect_saved(model)
+}
+
+test "a damaged entry is reported after a power cut, too" {
+  create_hundred()
+  io.sync("t/progress")
+  _ = search_between(40, 47, ample)
+  Disk.restart(0)
+  damage_newest_entry()
+  expect open("t", :read_only) fails journal.DamagedJournal {}
 }
