@@ -443,7 +443,7 @@ test "an insert whose ripple never began isn't quietly undone by damage to its e
 
 fn is_note_torn() -> Bool {
   bytes = io.read("t/progress")
-  bytes.le32(8) != crc.crc32c(0, bytes[..8])
+  bytes.le32(8) is some(checksum) and checksum != crc.crc32c(0, bytes[..8])
 }
 
 // Without the note of progress, damage can't be told from a torn entry (NOTES.md). So this leaves
@@ -492,4 +492,21 @@ test "a damaged entry is reported after a power cut, too" {
   Disk.restart(0)
   damage_newest_entry()
   expect open("t", :read_only) fails journal.DamagedJournal {}
+}
+
+test "wherever a search loses power, damage to a journal is reported or does no harm" {
+  create_small()
+  model = numbered(List.filled_by(30, at => at * 37 % 100))
+  expect try_insert(model) == :added
+  _ = search_between(0, 20, ample)
+  mishap = Mishap { fault: :power_cut, countdown: each(0..=40), pause: :short, seed: each(0, 1, 2) }
+  with_mishap(mishap, () => {
+    _ = search_between(50, 70, ample) catch _ {}
+  })
+
+  if is_note_torn() { return }
+
+  Fs.files[each("t/journal", "t/journal2")][30] ^= 1
+  _ = open("t", :read_only) catch journal.DamagedJournal(_) { return }
+  expect_saved(model)
 }

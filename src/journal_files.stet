@@ -25,6 +25,7 @@ pub fn create(folder: Path, head: [u8]) { io.save_new(path_of(folder, 0), head) 
 
 pub fn note(folder: Path, progress: Progress) {
   claim bytes_sent() <= progress_bytes
+  claim if succeeds and not progress.is_applied { durable.are_writes_synced() }
 
   var bytes = [u8(0); progress_bytes]
   bytes.store_le64(0, u64(2 * progress.sequence + Int(progress.is_applied)))

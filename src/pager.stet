@@ -490,6 +490,9 @@ pub fn Pager.commit(edit self, index: Index) {
     Pager.save_entry returned _ and (not progress.is_applied or Pager.write_batch returned _)
   }
 
+  // Nor is one overwritten while the entry before could still stand in for a damaged one.
+  claim before Pager.write_batch(pages) { journal_files.note(_, pages.progress) returned _ }
+
   claim if succeeds { Pager.write_batch returned _ and not @is_unapplied() }
 
   @save_entry(index, in_place: @progress.is_applied)
