@@ -17,3 +17,10 @@ pub fn sync(file: io.File) {
 
   if Disk.sync(file.handle, whole: false) is :failed(reason) { fail file.error(reason) }
 }
+
+// Makes a new file's name durable before it has any bytes, and spares later runs that sync. Without
+// it, a power cut could bring back a file that was removed, and is out of date by then.
+pub fn open_or_create(path: Path) -> io.File {
+  file = io.open_to_write(path, durable: false)
+  if file.size() > 0 { file } else { io.open_to_write(path, durable: true) }
+}

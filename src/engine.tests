@@ -250,7 +250,7 @@ test "searches on a small budget share the work, and end with the same boundarie
 
 test "a search on a full or failing disk still answers" {
   create_hundred()
-  if each(true, false) { Fs.free_bytes = 0 } else { Disk.syncs_before_failure = each(0..6) }
+  if each(true, false) { Fs.free_bytes = 0 } else { Disk.syncs_before_failure = each(0..8) }
   outcome = search_between(40, 47, ample)
   expect outcome.cost.found == 8 and outcome.not_saved is not none
 }
@@ -296,7 +296,7 @@ test "a ripple whose last sync failed loses nothing to the next insert and a pow
   {
     var opened = open("t", :read_write)
     opened.insert_records(numbered(List.filled_by(20, at => at * 37 % 100), 100))
-    Disk.syncs_before_failure = each(0..30)
+    Disk.syncs_before_failure = each(0..40)
     opened.settle() catch _ {}
     Disk.syncs_before_failure = none
   }
@@ -447,7 +447,7 @@ fn is_note_torn() -> Bool {
 }
 
 // Without the note of progress, damage can't be told from a torn entry (NOTES.md). So this leaves
-// out a power cut, which can take the note back, and a failed write that tears it.
+// out a failed write that tears the note.
 test "whatever fails in an insert, damage to a journal can't quietly change its verdict" {
   create_small()
   model = numbered(List.filled_by(33, at => at * 37 % 100))

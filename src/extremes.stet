@@ -6,6 +6,7 @@
 // read.
 import crc
 import io
+import ./durable
 import ./page { Page }
 import ./record { PriceRange }
 
@@ -86,12 +87,7 @@ pub fn open_to_read(folder: Path) -> io.File? {
   io.open(path_of(folder)) catch io.Error { reason: :missing, .. } { none }
 }
 
-// A new file's name is made durable before it has any entries. Otherwise a power cut could bring
-// back one that was removed, and is out of date by then.
-pub fn open_to_write(folder: Path) -> io.File {
-  file = io.open_to_write(path_of(folder), durable: false)
-  if file.size() > 0 { file } else { io.open_to_write(path_of(folder), durable: true) }
-}
+pub fn open_to_write(folder: Path) -> io.File { durable.open_or_create(path_of(folder)) }
 
 // The entries around the last one that was asked for. It mustn't be kept across a commit.
 pub type Window { first: Size? = none, entries: List<u8> = [] }

@@ -3,8 +3,9 @@
 // They alternate between two files, so that one can be written in place, which takes one sync,
 // while the other still has the entry before it. The newest whole entry is the table's state.
 //
-// The file `progress` says how far the newest has got. It's written after the fact and never
-// synced, so it may be behind, which only means that some pages are written in place again.
+// The file `progress` says how far the newest has got. The note that it's saved is synced, which is
+// how its damage is told from a tear. The note that it's applied isn't, as losing that one only
+// means that some pages are written in place again.
 import crc
 import io
 import ./durable { bytes_sent }
@@ -30,7 +31,9 @@ pub fn note(folder: Path, progress: Progress) {
   var bytes = [u8(0); progress_bytes]
   bytes.store_le64(0, u64(2 * progress.sequence + Int(progress.is_applied)))
   bytes.store_le32(8, crc.crc32c(0, bytes[..8]))
-  io.open_to_write("{folder}/progress", durable: false).write_at(0, bytes)
+  file = durable.open_or_create("{folder}/progress")
+  file.write_at(0, bytes)
+  if not progress.is_applied { durable.sync(file) }
 }
 
 fn read_progress(folder: Path) -> Progress? {
