@@ -6,6 +6,16 @@
   records.
 - The spec gives the write budget no unit. Here it's bytes, and covers all that a search writes.
 - The spec has no deletes or price changes, so there are none.
+- Should commands be served in turn? Read-only ones that keep overlapping hold off an insert or a
+  writing search for as long as they last. A queue would take a second lock.
+- Should a search let go of the table before its output is read? A script that runs `cracker` on the
+  same table for each line of a long answer waits forever. Holding the answer would take memory, or
+  disk outside the budget.
+- Should a small budget be able to finish a killed run's large batch, a part at a time? Searches
+  with 1M rearrange nothing after a default batch is left, until an insert or a larger search comes.
+- Should a table without a readable `progress` be refused if a journal entry isn't whole? It's
+  opened, as a power cut can leave it so. But if the entry was damaged and not torn, records may be
+  lost or doubled, and `check` can't tell. Telling would take a checksum of all records in the index.
 
 ## Rules that must always hold
 1. Every published boundary has only cheaper records before it, even after a kill.
@@ -17,21 +27,24 @@
 
 ## Other rules that a user would notice
 - A price has at most two decimal places, and is from 0 to 9999999999999999.99. An id fits in 64
-  unsigned bits.
+  unsigned bits. A price may also be written as `+5`, `.5`, `1.500` or `1e2`, but is never rounded.
 - A name is all that follows the second comma, with no quoting. It's UTF-8, has no control
-  characters, and may be empty. Blank lines are skipped, and there's no header line.
+  characters, line separators or marks of text direction, and may be empty. Blank lines are skipped,
+  and there's no header line.
 - A piece with no more than a page of records isn't split, and no boundary is made at 0.
 - A piece has one split under way at a time. A search finishes that before it starts its own.
 - A changed page costs a budget twice, once in the journal and once in place. A search only takes a
   step that it could pay for at its worst, so under about 25K plus the index it rearranges nothing.
 - The batch or ripple that a killed run leaves is finished by the next insert, or by searches from
   their budgets. A search that can't afford that batch rearranges nothing, and still answers.
-- A search whose writes fail still answers, warns, and exits with 0. So does an insert whose
-  records are saved but whose ripple fails, or whose output is lost.
+- A search whose writes fail or aren't allowed still answers, warns, and exits with 0. So does an
+  insert whose records are saved but whose ripple fails, or whose output is lost. Any other command
+  exits with 141 if its reader closes the pipe.
 - An insert that's killed, or that says its records "may be in", has added all of them or none.
   Count them before you retry.
-- Logging a search's cost takes 28 bytes of its budget, and a search with less isn't logged. A power
-  cut may lose the latest entries. Removing the file `costs` starts the history again.
+- Logging a search's cost takes 28 bytes of its budget, and a search with less isn't logged. Nor is
+  one that ends early, as with `| head`. A power cut may lose the latest entries. Removing the file
+  `costs` starts the history again.
 - "Pages read" counts reads of `records`, and not of the index or the extremes. A page that a
   search reads twice counts twice.
 - Commands wait for each other, except that read-only ones share the table. A search holds the table
@@ -40,8 +53,9 @@
   meet the pages that it skips, so only `check` is sure to find damage.
 - `create` refuses a folder that already has `journal`, `journal2`, `progress`, `extremes`, `costs`
   or a `records` that isn't empty, even if they're left from a table. Other files are left alone.
-- A table is its whole folder, so copy all of it. Removing `extremes` or `progress` loses no records,
-  but without `progress`, damage to the newest journal entry passes for a write that was cut short.
+- A table is its whole folder, so copy all of it. Removing `extremes` or `progress` loses no records.
+  But if `progress` is missing or torn, or couldn't be written, damage to the newest journal entry
+  passes for a write that was cut short.
 - A table from the first version opens as it is. Once it has been written to, the first version
   refuses it. Its pages get extremes as they're rewritten.
 - An insert through pieces needs disk space for its records twice, until its ripple ends. If it's

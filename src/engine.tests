@@ -447,7 +447,7 @@ fn is_note_torn() -> Bool {
 }
 
 // Without the note of progress, damage can't be told from a torn entry (NOTES.md). So this leaves
-// out a failed write that tears the note.
+// out a failed write that tears the note. A run that loses power gives no verdict.
 test "whatever fails in an insert, damage to a journal can't quietly change its verdict" {
   create_small()
   model = numbered(List.filled_by(33, at => at * 37 % 100))
