@@ -1,21 +1,7 @@
 # Notes
 
 ## Open questions
-- The spec doesn't say what a record holds. Here it's an id, a price and a name. Should ids be
-  unique? They aren't checked, as that would take a second index, so a line inserted twice is two
-  records.
-- The spec gives the write budget no unit. Here it's bytes, and covers all that a search writes.
-- The spec has no deletes or price changes, so there are none.
-- Should commands be served in turn? Read-only ones that keep overlapping hold off an insert or a
-  writing search for as long as they last. A queue would take a second lock.
-- Should a search let go of the table before its output is read? A script that runs `cracker` on the
-  same table for each line of a long answer waits forever. Holding the answer would take memory, or
-  disk outside the budget.
-- Should a small budget be able to finish a killed run's large batch, a part at a time? Searches
-  with 1M rearrange nothing after a default batch is left, until an insert or a larger search comes.
-- Should a table without a readable `progress` be refused if a journal entry isn't whole? It's
-  opened, as a power cut can leave it so. But if the entry was damaged and not torn, records may be
-  lost or doubled, and `check` can't tell. Telling would take a checksum of all records in the index.
+None.
 
 ## Rules that must always hold
 1. Every published boundary has only cheaper records before it, even after a kill.
@@ -24,8 +10,14 @@
 4. A search returns every record in its range, once, and no other, whatever its budget.
 5. An insert adds all of its records or none, and once it's reported it survives a power cut.
 6. No journaled batch has more pages than the table's limit.
+7. A search's answer is exactly the records in its range at one moment during its run, however slowly
+   it's read and whatever runs beside it.
+8. A command that says the table is busy has added no record, so it's safe to run again.
+9. No command waits for others for longer than it was told to.
 
 ## Other rules that a user would notice
+- Ids may repeat, so a line that's inserted twice is two records. There are no deletes or price
+  changes.
 - A price has at most two decimal places, and is from 0 to 9999999999999999.99. An id fits in 64
   unsigned bits. A price may also be written as `+5`, `.5`, `1.500` or `1e2`, but is never rounded.
 - A name is all that follows the second comma, with no quoting. It's UTF-8, has no control
@@ -54,8 +46,6 @@
 - `create` refuses a folder that already has `journal`, `journal2`, `progress`, `extremes`, `costs`
   or a `records` that isn't empty, even if they're left from a table. Other files are left alone.
 - A table is its whole folder, so copy all of it. Removing `extremes` or `progress` loses no records.
-  But if `progress` is missing or torn, or couldn't be written, damage to the newest journal entry
-  passes for a write that was cut short.
 - A table from the first version opens as it is. Once it has been written to, the first version
   refuses it. Its pages get extremes as they're rewritten.
 - An insert through pieces needs disk space for its records twice, until its ripple ends. If it's
