@@ -24,11 +24,11 @@ const run_bytes = 256 << 10
 pub type Table { pager: Pager, pub readonly index: Index }
   claim @pager.is_batch_in_limit()
 
-pub fn open(folder: Path, access: Access) -> Table {
+pub fn open(folder: Path, access: Access, wait: Duration = 0s) -> Table {
   claim if succeeds { result.pager.bytes_written == 0 }
   claim bytes_sent() == 0
 
-  (pages, index) = pager.open(folder, access)
+  (pages, index) = pager.open(folder, access, wait)
   Table { pager: pages, index }
 }
 
@@ -327,6 +327,7 @@ pub fn search<E>(
   range: PriceRange,
   budget: Size,
   answer: Answer,
+  wait: Duration = 0s,
   print: fn([u8]) fails E,
 ) -> Outcome {
   // Whether or not it succeeds, it gives the disk no more than its budget, or than it reports.
@@ -345,7 +346,8 @@ pub fn search<E>(
     files.read,
     io.File.write_at,
     io.save,
-    io.lock,
+    io.Folder.open_to_edit,
+    io.File.lock,
     io.open_to_write,
     io.File.resize,
     io.sync_all,
@@ -354,10 +356,11 @@ pub fn search<E>(
 
   var may_write = budget >= costs.entry_bytes, not_saved: NotSaved? = none
   access: Access = if may_write { :read_write } else { :read_only }
-  var opened = open(folder, access) catch io.Error(error) {
+  deadline = Clock.monotonic() + wait
+  var opened = open(folder, access, wait) catch io.Error(error) {
     if not may_write { fail error }
     (may_write, not_saved) = (false, NotSaved { error })
-    open(folder, :read_only)
+    open(folder, :read_only, deadline - Clock.monotonic())
   }
 
   prove bytes_sent() == 0

@@ -16,6 +16,13 @@ import ./scan { Answer }
 const max_held_input_bytes = 1 << 20
 
 // A table of priced records that sorts itself where it's searched.
+data Arguments {
+  wait: WaitSeconds = 60,  // the longest that it may wait for other commands
+  command: Command,
+}
+
+type WaitSeconds = Int where 0 <= it <= 86_400
+
 type Command =
   | create(folder: cli.File, Create)  // make an empty table
   | insert(folder: cli.File, file: cli.File?)  // add ID,PRICE,NAME lines, from a file or piped in
@@ -34,7 +41,7 @@ data Search {
   count: Bool,                                  // print only the number of records
 }
 
-Command is cli.Cli
+Arguments is cli.Cli { wait as "--wait SECONDS", command as "COMMAND" }
 Create is cli.Cli
 Search is cli.Cli { budget as "--budget SIZE" }
 
@@ -56,9 +63,9 @@ Budget is Shown, FromText {
   }
 }
 
-fn insert(folder: Path, file: Path?) {
+fn insert(folder: Path, file: Path?, wait: Duration) {
   var input = io.reader_or_stdin(file)
-  if input.size() is not none { return insert_chunks(folder, () => input.next()) }
+  if input.size() is not none { return insert_chunks(folder, wait, () => input.next()) }
 
   // A pipe is read to its end first, so that a slow one doesn't keep the table locked.
   file_changes.spool_with(folder, max_held_input_bytes, (edit spool) => {
@@ -70,16 +77,16 @@ fn insert(folder: Path, file: Path?) {
     }
 
     var at: Size = 0
-    insert_chunks(folder, () => spool.next(edit at))
+    insert_chunks(folder, wait, () => spool.next(edit at))
   })
 }
 
-fn insert_chunks(folder: Path, next_chunk: fn() -> List<u8>? fails io.Error) {
+fn insert_chunks(folder: Path, wait: Duration, next_chunk: fn() -> List<u8>? fails io.Error) {
   // Once the records are in, nothing may lead the caller to insert them again.
   claim if fails { engine.Table.insert never returned _ }
   claim never uses Console except [io.write_stdout]
 
-  var opened = engine.open(folder, :read_write)
+  var opened = engine.open(folder, :read_write, wait)
   count = opened.insert(next_chunk)
   opened.settle() catch e {
     Log.line("cracker: the records are saved, but not yet in place: {e}")
@@ -90,52 +97,53 @@ fn insert_chunks(folder: Path, next_chunk: fn() -> List<u8>? fails io.Error) {
   }
 }
 
-fn search(folder: Path, range: PriceRange, options: Search) {
+fn search(folder: Path, range: PriceRange, options: Search, wait: Duration) {
   io.with_stdout(add => {
     answer = if options.count { Answer.count } else { Answer.records }
-    outcome = engine.search(folder, range, options.budget.bytes, answer, add)
+    outcome = engine.search(folder, range, options.budget.bytes, answer, wait, add)
     if options.count { add("{outcome.cost.found}\n") }
     if outcome.not_saved is some(e) { Log.line("cracker: this search's work wasn't saved: {e}") }
     io.print_error(report.search_summary(outcome.cost))
   })
 }
 
-fn show_pieces(folder: Path) {
-  opened = engine.open(folder, :read_only)
+fn show_pieces(folder: Path, wait: Duration) {
+  opened = engine.open(folder, :read_only, wait)
   io.with_stdout(add => add(report.pieces(opened.index, opened.page_count())))
 }
 
-fn show_costs(folder: Path) {
-  _opened = engine.open(folder, :read_only)
+fn show_costs(folder: Path, wait: Duration) {
+  _opened = engine.open(folder, :read_only, wait)
   io.with_stdout(add => add(report.history(costs.read_all(folder))))
 }
 
-fn check(folder: Path) {
-  var opened = engine.open(folder, :read_only)
+fn check(folder: Path, wait: Duration) {
+  var opened = engine.open(folder, :read_only, wait)
   opened.check()
   io.with_stdout(add => add("ok: {report.counted(opened.index.record_count, "record")}\n"))
 }
 
-fn run(command: Command) {
+fn run(command: Command, wait: Duration) {
   // If a plain print is lost, there's no failure to catch, and the runtime chooses the exit code.
   claim never uses Console except [io.with_stdout, io.write_stdout]
 
   match command {
     :create(folder, Create { name_bytes, batch_pages }) =>
-      pager.create(folder.path(), Shape { name_bytes, batch_pages })
-    :insert(folder, file) => insert(folder.path(), file?.path())
+      pager.create(folder.path(), Shape { name_bytes, batch_pages }, wait)
+    :insert(folder, file) => insert(folder.path(), file?.path(), wait)
     :search(folder, low, high, options) => {
       if low.price > high.price { fail cli.invalid("cracker", "LOW is above HIGH") }
-      search(folder.path(), PriceRange { low: low.price, high: high.price }, options)
+      search(folder.path(), PriceRange { low: low.price, high: high.price }, options, wait)
     }
-    :pieces(folder) => show_pieces(folder.path())
-    :costs(folder) => show_costs(folder.path())
-    :check(folder) => check(folder.path())
+    :pieces(folder) => show_pieces(folder.path(), wait)
+    :costs(folder) => show_costs(folder.path(), wait)
+    :check(folder) => check(folder.path(), wait)
   }
 }
 
 fn main() -> u8 {
-  run(cli.read<Command>("cracker")) catch failure {
+  arguments = cli.read<Arguments>("cracker") catch e { return cli.report(e) }
+  run(arguments.command, Duration.from_seconds(arguments.wait)) catch failure {
     return match failure {
       cli.Error(e) => cli.report(e)
       else => io.report(1, "cracker: {failure}")

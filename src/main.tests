@@ -243,3 +243,47 @@ test "two commands at once act as if one ran after the other" (
     check_concurrent(first.arguments, second.arguments, reads: counts)
   })
 }
+
+test "each command takes --wait" with scenarios {
+  scenarios.run(main, autostart: false, () => {
+    expect run_command("create shop --wait 5") == CommandResult {}
+    expect run_command("insert shop --wait 0", input: "1,19.99,kettle\n2,5,mug\n3,42.50,toaster\n")
+      == CommandResult { stdout: "inserted 3 records\n" }
+    expect run_command("search shop 5 19.98 --wait 0")
+      is CommandResult { exit_code: 0, stdout: "2,5.00,mug\n", .. }
+    expect run_command("search shop 5 42.50 --count --budget 0 --wait 86400")
+      is CommandResult { exit_code: 0, stdout: "3\n", .. }
+    for wrong in ["soon", "86401", "-1", "1.5", "1s", "1e1", "0x1", ""] {
+      refused = run_command("insert shop --wait {wrong}", input: "4,1,spoon\n")
+      expect refused.exit_code == 2 and refused.stdout == "" and refused.stderr.contains("wait")
+    }
+
+    expect run_command("check shop --wait 1") == CommandResult { stdout: "ok: 3 records\n" }
+    for name in ["pieces", "costs"] { expect run_command("{name} shop --wait 0").exit_code == 0 }
+  })
+}
+
+test "a command that's kept out for all of its time says so, and changes nothing" with scenarios {
+  with_table(() => {
+    command = each("create t", "insert t more", "search t 6 12", "pieces t", "costs t", "check t")
+    seconds = each(0, 2)
+    before = saved_files()
+    _lock = scenarios.main_host().run_function(() => io.lock("t/") catch _ { panic("it's free") })
+    start = Clock.monotonic()
+    expect run_command("{command} --wait {seconds}")
+      == refusal(1, "the table is busy: try again, or with a longer --wait")
+
+    // A simulated process takes a few milliseconds to start and end.
+    expect 0s <= Clock.monotonic() - start - Duration.from_seconds(seconds) < 20ms
+    expect saved_files() == before and read_file_bytes("t/costs") is none
+  })
+}
+
+test "a command waits for a minute by default" with scenarios {
+  with_table(() => {
+    _lock = scenarios.main_host().run_function(() => io.lock("t/") catch _ { panic("it's free") })
+    process = scenarios.start_command("check t")
+    expect process.wait_for_exit(59.9s) is none
+    expect process.wait_for_exit(200ms) == 1
+  })
+}

@@ -17,6 +17,7 @@ import ./record { Price, Record }
 import ./row { Layout, has_page, is_reordered_at, picked, place_in, rise_within, row_of, slots_of }
 import ./saved { Saved, covers_page }
 import ./sorting
+import ./turns { Turn }
 
 part pager_moves
 
@@ -48,7 +49,7 @@ NotSaved is Shown {
 
 pub type Pager {
   folder: Path,
-  lock: io.Lock,
+  turn: Turn,
   saved: Saved,
   pub readonly shape: Shape,
   pub readonly per_page: PerPage,
@@ -92,9 +93,9 @@ const file_names: List<Text> = ["records", "journal", "journal2", "progress", "e
 
 // The table exists once its journal does. It takes over no file, except for the empty `records`
 // that a killed run may have left.
-pub fn create(folder: Path, shape: Shape) {
+pub fn create(folder: Path, shape: Shape, wait: Duration = 0s) {
   io.make_folders(folder)
-  _lock = io.lock("{folder}/")
+  _turn = turns.to_write(folder, wait)
   for name in file_names {
     found = io.stat("{folder}/{name}") else continue
     if name != "records" or found.size > 0 { fail io.error("{folder}/{name}", :exists) }
@@ -108,13 +109,17 @@ pub fn expect_table(folder: Path) {
   if not journal_files.exists(folder) { fail NoTable { folder: folder.display() } }
 }
 
-// Waits for other runs. Readers share the table, and a writer has it alone.
-pub fn open(folder: Path, access: Access) -> (Pager, Index) {
+// Fails with `Busy` if other runs keep it out for all of `wait`.
+pub fn open(folder: Path, access: Access, wait: Duration = 0s) -> (Pager, Index) {
   claim if succeeds { result.0.bytes_written == 0 and result.0.is_batch_in_limit() }
   claim bytes_sent() == 0
 
   expect_table(folder)
-  lock = io.lock("{folder}/", shared: access is :read_only)
+  turn = match access {
+    :read_only => turns.to_read(folder, wait)
+    :read_write => turns.to_write(folder, wait)
+  }
+
   (entry, is_applied) = journal_files.read_newest(folder)
   Entry { sequence, shape, index, pages } = take entry
   file = match access {
@@ -130,7 +135,7 @@ pub fn open(folder: Path, access: Access) -> (Pager, Index) {
 
   progress = Progress { sequence, is_applied }
   saved = Saved(file, extremes.open_to_read(folder))
-  (Pager { folder, lock, saved, shape, per_page, progress, batch: pages }, index)
+  (Pager { folder, turn, saved, shape, per_page, progress, batch: pages }, index)
 }
 
 pub fn Pager.pages_for(self, record_count: Size) -> Size { record_count.ceil_div(@per_page) }
