@@ -1,0 +1,67 @@
+#!/usr/bin/env python3
+"""Runs real commands side by side, on the million records of README.md."""
+import os
+import shutil
+import subprocess
+from contextlib import contextmanager
+from subprocess import DEVNULL, PIPE
+
+PROGRAM = os.environ["PROGRAM"]
+RECORDS = [(number, number * 7919 % 100_000) for number in range(1, 1_000_001)]
+
+
+def lines_between(low, high):
+    return [
+        f"{number},{cents // 100}.{cents % 100:02},item {number}\n"
+        for number, cents in RECORDS
+        if low * 100 <= cents <= high * 100
+    ]
+
+
+def run(command, input="", code=0):
+    done = subprocess.run(
+        [PROGRAM, *command.split()], input=input, capture_output=True, text=True, timeout=30
+    )
+    assert done.returncode == code, (command, done.returncode, done.stderr)
+    return done
+
+
+@contextmanager
+def started(command, stdout=PIPE, stderr=DEVNULL):
+    """Kills the command at the end of the block, if it's still running."""
+    arguments = [PROGRAM, *command.split()]
+    with subprocess.Popen(arguments, stdout=stdout, stderr=stderr, text=True) as process:
+        try:
+            yield process
+        finally:
+            process.kill()
+
+
+@contextmanager
+def unread_answer():
+    """Leaves all but a line of a long answer unread until the end of the block."""
+    with started("search shop 0 10") as search:
+        first = search.stdout.readline()
+        yield
+        assert sorted([first, *search.stdout]) == sorted(lines_between(0, 10))
+        assert search.wait() == 0
+
+
+def test_a_search_goes_ahead_of_an_unread_answer():
+    with unread_answer():
+        assert run("search shop 5 5 --count --wait 5").stdout == "10\n"
+        assert run("search shop 5 5 --count --budget 0 --wait 5").stdout == "10\n"
+
+
+def main():
+    run("create fresh")
+    run("insert fresh", input="".join(lines_between(0, 1000)))
+    for name, test in globals().items():
+        if name.startswith("test_"):
+            shutil.copytree("fresh", "shop")
+            test()
+            run("check shop --wait 0")
+            shutil.rmtree("shop")
+
+
+main()
