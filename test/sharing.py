@@ -1,13 +1,22 @@
 #!/usr/bin/env python3
 """Runs real commands side by side, on the million records of README.md."""
+import fcntl
 import os
 import shutil
 import subprocess
+import time
 from contextlib import contextmanager
 from subprocess import DEVNULL, PIPE
 
 PROGRAM = os.environ["PROGRAM"]
 RECORDS = [(number, number * 7919 % 100_000) for number in range(1, 1_000_001)]
+READERS = [
+    "search shop 5 5 --count",
+    "search shop 5 5 --budget 0",
+    "pieces shop",
+    "costs shop",
+    "check shop",
+]
 
 
 def lines_between(low, high):
@@ -47,6 +56,37 @@ def unread_answer():
         assert search.wait() == 0
 
 
+@contextmanager
+def stuck_printing(command):
+    """Runs a command whose output and errors go to a pipe that's already full."""
+    reader, writer = os.pipe()
+    os.write(writer, bytes(fcntl.fcntl(writer, fcntl.F_GETPIPE_SZ)))
+    with started(command, stdout=writer, stderr=writer) as process:
+        time.sleep(0.3)
+        yield
+        assert process.poll() is None, command
+    os.close(reader)
+    os.close(writer)
+
+
+def test_no_command_keeps_a_reader_out_while_it_prints():
+    for command in ["insert shop one", "search shop 0 10", "search shop 0 10 --budget 0", *READERS]:
+        with stuck_printing(command):
+            for reader in READERS:
+                run(f"{reader} --wait 10")
+
+
+def test_only_a_long_answer_keeps_an_insert_out_while_it_prints():
+    # This makes the list of pieces too long for any buffer.
+    for step in range(1, 1000):
+        run(f"search shop {step * 379 % 1000} {step * 379 % 1000}.49 --count")
+    assert len(run("pieces shop").stdout) > 1 << 16
+
+    for command in ["insert shop one", *READERS]:
+        with stuck_printing(command):
+            run("insert shop one --wait 10")
+
+
 def test_a_search_goes_ahead_of_an_unread_answer():
     with unread_answer():
         assert run("search shop 5 5 --count --wait 5").stdout == "10\n"
@@ -54,6 +94,8 @@ def test_a_search_goes_ahead_of_an_unread_answer():
 
 
 def main():
+    with open("one", "w") as file:
+        file.write("0,2000.00,new\n")
     run("create fresh")
     run("insert fresh", input="".join(lines_between(0, 1000)))
     for name, test in globals().items():
