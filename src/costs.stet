@@ -9,7 +9,8 @@ pub data Cost { found: Size, pages_read: Size, bytes_written: Size }
 const checksum_at = 3 * 8
 pub const entry_bytes = checksum_at + 4
 
-// The caller has to hold the table's lock.
+// The caller has to hold a turn that began alone. It may be shared by now, but there's only one
+// such.
 pub fn add(folder: Path, cost: Cost) {
   claim bytes_sent() <= entry_bytes
   claim io.File.write_at.calls.size <= 1

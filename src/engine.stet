@@ -15,6 +15,7 @@ import ./scan { Answer }
 import ./sorting
 import ./steps { keeps_table }
 import ./truth { Row, is_true_of, matches_in, records_of }
+import ./turns { Turn }
 
 const no_budget = Int.max_value()
 
@@ -268,7 +269,8 @@ fn Table.count(edit self, range: PriceRange) -> Size {
 
 data Found { count: Size, not_saved: NotSaved?, printed: ProofOnly<List<u8>> }
 
-// Does as much of the work of a search as the budget allows, and then all of its answer.
+// Does as much of the work of a search as the budget allows, and then all of its answer. Other
+// readers are let in for the answer.
 fn Table.search<E>(
   edit self,
   range: PriceRange,
@@ -281,7 +283,7 @@ fn Table.search<E>(
 
   // Whatever it commits has true boundaries, and the same records.
   claim never uses Pager.save_entry except [Pager.commit]
-  claim never uses files except [files.read, Pager.commit, Table.finish]
+  claim never uses files except [files.read, Pager.commit, Table.finish, Turn.share]
   claim before Pager.commit(pages, index) {
     keeps_table(index, pages, old @index, old @pager)
   } except [write]
@@ -296,6 +298,7 @@ fn Table.search<E>(
 
   var not_saved: NotSaved? = none
   @crack(range, budget) catch NotSaved(e) { not_saved = e }
+  @pager.turn.share()
   proof if @pager.reads_agree() and (old self).is_true() {
     unfold truth.is_rearranged(@index, @row(), old @index, (old self).row())
     permutation_filter(
@@ -355,7 +358,7 @@ pub fn search<E>(
   ]
 
   var may_write = budget >= costs.entry_bytes, not_saved: NotSaved? = none
-  access: Access = if may_write { :read_write } else { :read_only }
+  access: Access = if may_write { :write_if_free } else { :read_only }
   deadline = Clock.monotonic() + wait
   var opened = open(folder, access, wait) catch io.Error(error) {
     if not may_write { fail error }
@@ -364,6 +367,7 @@ pub fn search<E>(
   }
 
   prove bytes_sent() == 0
+  may_write = may_write and opened.pager.turn.began_alone
   page_budget = if may_write { budget - costs.entry_bytes } else { 0 }
   found = opened.search(range, page_budget, answer, print)
   not_saved = not_saved else found.not_saved

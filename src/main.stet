@@ -1,4 +1,7 @@
 // The command, which drives the engine.
+//
+// Output may never be read, so a command closes the table before it prints. The exception is a
+// search's answer, which can be too long to hold.
 import cli
 import file_changes
 import io
@@ -88,7 +91,7 @@ fn insert_chunks(folder: Path, wait: Duration, next_chunk: fn() -> List<u8>? fai
 
   var opened = engine.open(folder, :read_write, wait)
   count = opened.insert(next_chunk)
-  opened.settle() catch e {
+  settle_and_close(opened) catch e {
     Log.line("cracker: the records are saved, but not yet in place: {e}")
   }
 
@@ -96,6 +99,8 @@ fn insert_chunks(folder: Path, wait: Duration, next_chunk: fn() -> List<u8>? fai
     Log.line("cracker: the records are saved, but their count wasn't printed: {e}")
   }
 }
+
+fn settle_and_close(take opened: engine.Table) { opened.settle() }
 
 fn search(folder: Path, range: PriceRange, options: Search, wait: Duration) {
   io.with_stdout(add => {
@@ -107,20 +112,26 @@ fn search(folder: Path, range: PriceRange, options: Search, wait: Duration) {
   })
 }
 
+fn show<E>(folder: Path, wait: Duration, describe: fn(edit engine.Table) -> Text fails E) {
+  var opened = engine.open(folder, :read_only, wait)
+  text = describe(edit opened)
+  _ = take opened
+  io.with_stdout(add => add(text))
+}
+
 fn show_pieces(folder: Path, wait: Duration) {
-  opened = engine.open(folder, :read_only, wait)
-  io.with_stdout(add => add(report.pieces(opened.index, opened.page_count())))
+  show(folder, wait, (edit opened) => report.pieces(opened.index, opened.page_count()))
 }
 
 fn show_costs(folder: Path, wait: Duration) {
-  _opened = engine.open(folder, :read_only, wait)
-  io.with_stdout(add => add(report.history(costs.read_all(folder))))
+  show(folder, wait, (edit _opened) => report.history(costs.read_all(folder)))
 }
 
 fn check(folder: Path, wait: Duration) {
-  var opened = engine.open(folder, :read_only, wait)
-  opened.check()
-  io.with_stdout(add => add("ok: {report.counted(opened.index.record_count, "record")}\n"))
+  show(folder, wait, (edit opened) => {
+    opened.check()
+    "ok: {report.counted(opened.index.record_count, "record")}\n"
+  })
 }
 
 fn run(command: Command, wait: Duration) {

@@ -26,7 +26,10 @@ pub const pages_per_call = 16
 
 type PerPage = Size where it >= 1
 
-pub type Access = read_only | read_write
+pub type Access =
+  | read_only
+  | read_write
+  | write_if_free  // If readers stay too long, it joins them, and then mustn't write.
 
 pub data NoTable { folder: Text }
 
@@ -49,7 +52,7 @@ NotSaved is Shown {
 
 pub type Pager {
   folder: Path,
-  turn: Turn,
+  pub readonly turn: Turn,
   saved: Saved,
   pub readonly shape: Shape,
   pub readonly per_page: PerPage,
@@ -118,13 +121,14 @@ pub fn open(folder: Path, access: Access, wait: Duration = 0s) -> (Pager, Index)
   turn = match access {
     :read_only => turns.to_read(folder, wait)
     :read_write => turns.to_write(folder, wait)
+    :write_if_free => turns.to_rearrange(folder, wait)
   }
 
   (entry, is_applied) = journal_files.read_newest(folder)
   Entry { sequence, shape, index, pages } = take entry
   file = match access {
     :read_only => io.open("{folder}/records")
-    :read_write => io.open_to_write("{folder}/records", create: false)
+    :read_write | :write_if_free => io.open_to_write("{folder}/records", create: false)
   }
 
   per_page = records_per_page(shape.name_bytes)

@@ -2,6 +2,8 @@
 // alone. The system drops a killed command's locks, so there's nothing to clean up after one.
 import io
 
+const max_rearranging_wait = 900ms
+
 pub data Busy {}
 
 Busy is Shown {
@@ -9,15 +11,21 @@ Busy is Shown {
 }
 
 // It lasts until it's dropped.
-pub type Turn { folder: io.File }
+pub type Turn { folder: io.File, pub readonly began_alone: Bool = false }
 
 fn Turn.new(folder: Path) -> Turn {
   Turn { folder: io.File.of(io.Folder.open_to_edit(folder).into_handle(), folder.display()) }
 }
 
-fn Turn.try_lock(self, shared: Bool) -> Bool {
+fn Turn.try_lock(edit self, shared: Bool) -> Bool {
   @folder.lock(0s, shared) catch io.Error { reason: :busy, .. } { return false }
+  @began_alone = not shared
   true
+}
+
+// Lets readers in. The system changes the lock in one step, so no writer can come between.
+pub fn Turn.share(self) {
+  if @began_alone { @folder.lock(0s, shared: true) }
 }
 
 // The time that a command has for all of its waiting.
@@ -27,23 +35,37 @@ fn Wait.new(limit: Duration) -> Wait { Wait { start: Clock.monotonic(), limit } 
 
 fn Wait.elapsed(self) -> Duration { Clock.monotonic() - @start }
 
-// After a second it tries less often, so that a crowd that's stuck leaves the processors free.
-fn Wait.until(self, is_over: fn() -> Bool fails io.Error) {
-  while not is_over() {
+// Tries until the time is up, and once more then. After a second it tries less often, so that a
+// crowd that's stuck leaves the processors free.
+fn Wait.until(self, is_over: fn(Duration) -> Bool fails io.Error) {
+  loop {
     elapsed = @elapsed()
+    if is_over(elapsed) { return }
     if elapsed >= @limit { fail Busy {} }
     _ = Timer.sleep(min(@limit - elapsed, if elapsed < 1s { 1ms } else { 20ms }))
   }
 }
 
 pub fn to_read(folder: Path, limit: Duration) -> Turn {
-  turn = Turn(folder)
-  Wait(limit).until(() => turn.try_lock(shared: true))
+  var turn = Turn(folder)
+  Wait(limit).until(_ => turn.try_lock(shared: true))
   turn
 }
 
 pub fn to_write(folder: Path, limit: Duration) -> Turn {
-  turn = Turn(folder)
-  Wait(limit).until(() => turn.try_lock(shared: false))
+  var turn = Turn(folder)
+  Wait(limit).until(_ => turn.try_lock(shared: false))
+  turn
+}
+
+// Waits a short time to have the table alone, and after that will share it.
+pub fn to_rearrange(folder: Path, limit: Duration) -> Turn {
+  var turn = Turn(folder)
+  wait = Wait(limit)
+  patience = min(limit, max_rearranging_wait)
+  wait.until(elapsed => {
+    turn.try_lock(shared: false) or (elapsed >= patience and turn.try_lock(shared: true))
+  })
+
   turn
 }

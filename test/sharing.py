@@ -93,6 +93,30 @@ def test_a_search_goes_ahead_of_an_unread_answer():
         assert run("search shop 5 5 --count --budget 0 --wait 5").stdout == "10\n"
 
 
+def test_a_search_that_gets_no_turn_answers_and_writes_nothing():
+    with unread_answer():
+        before = run("pieces shop --wait 0").stdout
+        for wait in [0, 1, 86400]:
+            done = run(f"search shop 500 510 --wait {wait}")
+            assert sorted(done.stdout.splitlines(True)) == sorted(lines_between(500, 510))
+            assert done.stderr.endswith("wrote 0 B\n")
+        assert run("pieces shop --wait 0").stdout == before
+
+
+def test_an_insert_is_busy_while_an_answer_stays_unread():
+    with unread_answer():
+        for wait in [0, 1]:
+            done = run(f"insert shop one --wait {wait}", code=1)
+            assert done.stdout == "" and "busy" in done.stderr
+    assert run("check shop").stdout == "ok: 1,000,000 records\n"
+
+
+def test_a_search_can_be_piped_into_an_insert():
+    with started("search shop 0 100") as search:
+        subprocess.run([PROGRAM, "insert", "shop", "--wait", "0"], stdin=search.stdout, check=True)
+    assert run("check shop").stdout == "ok: 1,100,010 records\n"
+
+
 def main():
     with open("one", "w") as file:
         file.write("0,2000.00,new\n")
