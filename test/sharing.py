@@ -4,7 +4,9 @@ import fcntl
 import os
 import shutil
 import subprocess
+import threading
 import time
+from concurrent.futures import ThreadPoolExecutor
 from contextlib import contextmanager
 from subprocess import DEVNULL, PIPE
 
@@ -69,6 +71,25 @@ def stuck_printing(command):
     os.close(writer)
 
 
+@contextmanager
+def repeating(commands):
+    """Repeats each command in a loop of its own, until the end of the block."""
+    is_over = threading.Event()
+
+    def repeat(command):
+        while not is_over.is_set():
+            run(command)
+
+    with ThreadPoolExecutor(len(commands)) as pool:
+        loops = pool.map(repeat, commands)
+        try:
+            time.sleep(0.3)
+            yield
+        finally:
+            is_over.set()
+        list(loops)
+
+
 def test_no_command_keeps_a_reader_out_while_it_prints():
     for command in ["insert shop one", "search shop 0 10", "search shop 0 10 --budget 0", *READERS]:
         with stuck_printing(command):
@@ -115,6 +136,12 @@ def test_a_search_can_be_piped_into_an_insert():
     with started("search shop 0 100") as search:
         subprocess.run([PROGRAM, "insert", "shop", "--wait", "0"], stdin=search.stdout, check=True)
     assert run("check shop").stdout == "ok: 1,100,010 records\n"
+
+
+def test_overlapping_searches_let_an_insert_in():
+    with repeating(["search shop 0 500 --budget 0"] * 4):
+        for _ in range(5):
+            run("insert shop one --wait 5")
 
 
 def main():
