@@ -1,0 +1,106 @@
+// These tests run many commands at once, in simulated time, where only waiting takes any.
+import sim
+import system { FakeDisk }
+import tasks
+import ./engine
+import ./journal { Shape }
+import ./pager
+import ./record { PriceRange, Record }
+
+with Fs, Disk, FileInfo, FileControl = FakeDisk.new()
+
+const first_count = 100
+
+fn price_of(id: Size) -> Size { id * 37 % 100 }
+
+// The names are long, so that an answer is handed over in parts, with pages read between them.
+fn line_of(id: Size) -> Text {
+  Record { id: u64(id), price: price_of(id), name: "n".repeat(1000) }.line()
+}
+
+fn insert(edit opened: engine.Table, ids: [Size]) {
+  var chunks = ids.map(id => line_of(id).into_bytes())
+  _ = opened.insert(() => chunks.pop())
+  opened.settle()
+}
+
+fn first_ids() -> List<Size> { List.filled_by(first_count, id => id) }
+
+type Low = Int where 0 <= it <= 39
+type Command = insert | check | search(Low, may_write: Bool)
+
+data Plan {
+  command: Command,
+  start: Duration,
+  stay: Duration,  // how long it keeps the table, as a search does whose answer is read slowly
+  wait: Duration = 60s,
+}
+
+data Visit {
+  plan: Plan,
+  id: Size,            // of the record that it inserts
+  wait_end: Duration,  // when it got in, or gave up
+  is_busy: Bool,
+  answer: Text,
+}
+
+fn range_from(low: Low) -> PriceRange { PriceRange { low, high: low + 60 } }
+
+fn visit(plan: Plan, id: Size, origin: MonotonicTime) -> Visit {
+  _ = Timer.sleep(plan.start)
+  var entry: MonotonicTime? = none, answer = "", is_busy = false
+  {
+    if plan.command is :search(low, may_write) {
+      budget = if may_write { 1 << 30 } else { 0 }
+      _ = engine.search("t", range_from(low), budget, :records, plan.wait, lines => {
+        if entry is none {
+          entry = Clock.monotonic()
+          _ = Timer.sleep(plan.stay)
+        }
+
+        answer += lines.utf8_lossy()
+      })
+    } else {
+      access: pager.Access = if plan.command is :insert { :read_write } else { :read_only }
+      var opened = engine.open("t", access, plan.wait)
+      entry = Clock.monotonic()
+      _ = Timer.sleep(plan.stay)
+      if plan.command is :insert { insert(edit opened, [id]) } else { opened.check() }
+    }
+  } catch Busy(_) {
+    is_busy = true
+  }
+
+  Visit { plan, id, wait_end: (entry else Clock.monotonic()) - origin, is_busy, answer }
+}
+
+fn run_all(plans: [Plan]) -> List<Visit> {
+  pager.create("t", Shape { name_bytes: 1000, batch_pages: 32 })
+  {
+    var opened = engine.open("t", :read_write)
+    insert(edit opened, first_ids())
+  }
+
+  sim.set_max_delay(0s)  // A late timer would pass for a long wait.
+  origin = Clock.monotonic()
+  tasks.map_index(plans.size, at => visit(plans[at], first_count + at, origin))
+}
+
+type Tenths = Int where 0 <= it <= 20
+type Seconds = Int where 0 <= it <= 4
+type Crowd = List<(Command, Tenths, Tenths, Seconds)> where it.size <= 7
+
+fn run_crowd(crowd: Crowd) -> List<Visit> {
+  run_all(crowd.map(((command, start, stay, wait)) => {
+    Plan { command, start: start * 100ms, stay: stay * 100ms, wait: wait * 1s }
+  }))
+}
+
+test "no reader gets in ahead of an insert that was waiting before it started" (crowd: Crowd) {
+  visits = run_crowd(crowd)
+  for writer in visits.filter(it => it.plan.command is :insert) {
+    for reader in visits.filter(it => it.plan.command is not :insert and not it.is_busy) {
+      if reader.plan.start > writer.plan.start { expect reader.wait_end >= writer.wait_end }
+    }
+  }
+}
