@@ -5,9 +5,10 @@ import ./durable { bytes_sent }
 import ./gap
 import ./index { Index, Span, Step }
 import ./item { Item, matches }
+import ./line { Access }
 import ./merge
 import ./page
-import ./pager { Access, NotSaved, Pager }
+import ./pager { NotSaved, Pager }
 import ./parser { Parser }
 import ./printer { Printer }
 import ./record { PriceRange, Record, every_price }
@@ -351,6 +352,7 @@ pub fn search<E>(
     io.save,
     io.Folder.open_to_edit,
     io.File.lock,
+    Disk.lock,
     io.open_to_write,
     io.File.resize,
     io.sync_all,

@@ -11,6 +11,7 @@ import ./index { Index, Slots, Span }
 import ./item { Item, cheaper_count, is_by_price, item_at }
 import ./journal { Entry, Shape, max_step_pages }
 import ./journal_files { Progress, progress_bytes }
+import ./line { Access }
 import ./page { DamagedPage, Page, page_bytes, records_per_page, slot_bytes }
 import ./page_writer { PageWriter, bytes_per_page }
 import ./record { Price, Record }
@@ -25,11 +26,6 @@ part pager_moves
 pub const pages_per_call = 16
 
 type PerPage = Size where it >= 1
-
-pub type Access =
-  | read_only
-  | read_write
-  | write_if_free  // If readers stay too long, it joins them, and then mustn't write.
 
 pub data NoTable { folder: Text }
 
@@ -98,7 +94,7 @@ const file_names: List<Text> = ["records", "journal", "journal2", "progress", "e
 // that a killed run may have left.
 pub fn create(folder: Path, shape: Shape, wait: Duration = 0s) {
   io.make_folders(folder)
-  _turn = turns.to_write(folder, wait)
+  _turn = turns.wait_to_create(folder, wait)
   for name in file_names {
     found = io.stat("{folder}/{name}") else continue
     if name != "records" or found.size > 0 { fail io.error("{folder}/{name}", :exists) }
@@ -118,19 +114,14 @@ pub fn open(folder: Path, access: Access, wait: Duration = 0s) -> (Pager, Index)
   claim bytes_sent() == 0
 
   expect_table(folder)
-  turn = match access {
-    :read_only => turns.to_read(folder, wait)
-    :read_write => turns.to_write(folder, wait)
-    :write_if_free => turns.to_rearrange(folder, wait)
-  }
-
-  (entry, is_applied) = journal_files.read_newest(folder)
-  Entry { sequence, shape, index, pages } = take entry
   file = match access {
     :read_only => io.open("{folder}/records")
     :read_write | :write_if_free => io.open_to_write("{folder}/records", create: false)
   }
 
+  turn = turns.wait_for(folder, access, wait)
+  (entry, is_applied) = journal_files.read_newest(folder)
+  Entry { sequence, shape, index, pages } = take entry
   per_page = records_per_page(shape.name_bytes)
   pages_in_file = file.size() / page_bytes
   if pages_in_file < index.record_count.ceil_div(per_page) {

@@ -1,6 +1,7 @@
 // How commands take turns at a table. Readers share a lock on its folder, and a writer has it
 // alone. The system drops a killed command's locks, so there's nothing to clean up after one.
 import io
+import ./line { Access }
 
 const max_rearranging_wait = 900ms
 
@@ -46,25 +47,32 @@ fn Wait.until(self, is_over: fn(Duration) -> Bool fails io.Error) {
   }
 }
 
-pub fn to_read(folder: Path, limit: Duration) -> Turn {
-  var turn = Turn(folder)
-  Wait(limit).until(_ => turn.try_lock(shared: true))
-  turn
-}
-
-pub fn to_write(folder: Path, limit: Duration) -> Turn {
+// There's no line until there's a table.
+pub fn wait_to_create(folder: Path, limit: Duration) -> Turn {
   var turn = Turn(folder)
   Wait(limit).until(_ => turn.try_lock(shared: false))
   turn
 }
 
-// Waits a short time to have the table alone, and after that will share it.
-pub fn to_rearrange(folder: Path, limit: Duration) -> Turn {
+// A command gives way to those of other kinds that came before it, so no kind can keep another out.
+// Those of one kind go in any order, which leaves the table idle for less time between them.
+pub fn wait_for(folder: Path, access: Access, limit: Duration) -> Turn {
   var turn = Turn(folder)
+  place = line.join(folder, access)
   wait = Wait(limit)
-  patience = min(limit, max_rearranging_wait)
-  wait.until(elapsed => {
-    turn.try_lock(shared: false) or (elapsed >= patience and turn.try_lock(shared: true))
+  if access is :read_write {
+    wait.until(_ => not place.is_behind_another_kind() and turn.try_lock(shared: false))
+    return turn
+  }
+
+  wait.until(_ => not place.is_behind(:read_write))
+
+  // Rearranging, whether its own or another's, is only worth a short wait.
+  patience = min(limit, wait.elapsed() + max_rearranging_wait)
+  wait.until(elapsed => if elapsed < patience {
+    not place.is_behind_another_kind() and turn.try_lock(shared: access is :read_only)
+  } else {
+    (access is :write_if_free and turn.try_lock(shared: false)) or turn.try_lock(shared: true)
   })
 
   turn

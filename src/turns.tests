@@ -61,7 +61,7 @@ fn visit(plan: Plan, id: Size, origin: MonotonicTime) -> Visit {
         answer += lines.utf8_lossy()
       })
     } else {
-      access: pager.Access = if plan.command is :insert { :read_write } else { :read_only }
+      access: Access = if plan.command is :insert { :read_write } else { :read_only }
       var opened = engine.open("t", access, plan.wait)
       entry = Clock.monotonic()
       _ = Timer.sleep(plan.stay)
@@ -90,9 +90,10 @@ type Tenths = Int where 0 <= it <= 20
 type Seconds = Int where 0 <= it <= 4
 type Crowd = List<(Command, Tenths, Tenths, Seconds)> where it.size <= 7
 
+// Each stays for a moment at least, so that their times tell which got in first.
 fn run_crowd(crowd: Crowd) -> List<Visit> {
   run_all(crowd.map(((command, start, stay, wait)) => {
-    Plan { command, start: start * 100ms, stay: stay * 100ms, wait: wait * 1s }
+    Plan { command, start: start * 100ms, stay: stay * 100ms + 1ms, wait: wait * 1s }
   }))
 }
 
@@ -103,4 +104,41 @@ test "no reader gets in ahead of an insert that was waiting before it started" (
       if reader.plan.start > writer.plan.start { expect reader.wait_end >= writer.wait_end }
     }
   }
+}
+
+test "no command waits longer than it was told to, or gives up sooner" (crowd: Crowd) {
+  for it in run_crowd(crowd) {
+    waited = it.wait_end - it.plan.start
+    if it.is_busy { expect waited == it.plan.wait } else { expect waited <= it.plan.wait }
+  }
+}
+
+// The lines that a search should give at this time.
+fn lines_at(time: Duration, visits: [Visit], range: PriceRange) -> List<Text> {
+  added = visits.filter(it => it.plan.command is :insert and not it.is_busy and it.wait_end <= time)
+  ids = first_ids() + added.map(it => it.id)
+  ids.filter(id => range.has(price_of(id))).map(id => line_of(id)).sorted()
+}
+
+fn sorted_lines(answer: Str) -> List<Text> { answer.lines().map(line => "{line}\n").sorted() }
+
+test "an answer is the table at one moment, and a busy insert adds nothing" (crowd: Crowd) {
+  visits = run_crowd(crowd)
+  for it in visits {
+    if it.is_busy { expect it.answer == "" }
+    if not it.is_busy and it.plan.command is :search(low, _) {
+      expect sorted_lines(it.answer) == lines_at(it.wait_end, visits, range_from(low))
+    }
+  }
+
+  var all = ""
+  _ = engine.search("t", record.every_price, 0, :records, lines => { all += lines.utf8_lossy() })
+  expect sorted_lines(all) == lines_at(1h, visits, record.every_price)
+}
+
+test "a reader doesn't wait for the end of a steady load" {
+  inserts = List.filled_by(20, at => Plan { command: :insert, start: at * 80ms, stay: 100ms })
+  command: Command = each(:check, :search(5, true), :search(5, false))
+  visits = run_all([Plan { command, start: 250ms, stay: 0s, wait: 1s }] + inserts)
+  expect visits.all(it => not it.is_busy)
 }

@@ -144,6 +144,21 @@ def test_overlapping_searches_let_an_insert_in():
             run("insert shop one --wait 5")
 
 
+def is_busy(command):
+    return subprocess.run([PROGRAM, *command.split()], capture_output=True).returncode == 1
+
+
+def test_a_killed_command_holds_nobody_up():
+    with started("search shop 0 10") as search:
+        search.stdout.readline()
+        with started("search shop 20 30"), started("insert shop one") as insert:
+            while not is_busy("pieces shop --wait 0"):
+                assert insert.poll() is None
+        run("pieces shop --wait 0")
+    run("insert shop one --wait 0")
+    assert run("check shop --wait 0").stdout == "ok: 1,000,001 records\n"
+
+
 def main():
     with open("one", "w") as file:
         file.write("0,2000.00,new\n")
