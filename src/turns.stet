@@ -3,8 +3,6 @@
 import io
 import ./line { Access }
 
-const max_rearranging_wait = 900ms
-
 pub data Busy {}
 
 Busy is Shown {
@@ -47,6 +45,16 @@ fn Wait.until(self, is_over: fn(Duration) -> Bool fails io.Error) {
   }
 }
 
+// How long a search waits for its turn to rearrange. One that gives up becomes a reader, so if each
+// had its own time, they could spoil each other's turns all day. Instead all of them give up at the
+// same ticks of the clock, and between two ticks the table can empty.
+fn rearranging_wait(now: Moment) -> Duration {
+  claim 100ms < result <= 900ms
+
+  tick = 800ms
+  100ms + tick - now.micros().floor_mod(tick.micros()) * 1us
+}
+
 // There's no line until there's a table.
 pub fn wait_to_create(folder: Path, limit: Duration) -> Turn {
   var turn = Turn(folder)
@@ -68,7 +76,7 @@ pub fn wait_for(folder: Path, access: Access, limit: Duration) -> Turn {
   wait.until(_ => not place.is_behind(:read_write))
 
   // Rearranging, whether its own or another's, is only worth a short wait.
-  patience = min(limit, wait.elapsed() + max_rearranging_wait)
+  patience = min(limit, wait.elapsed() + rearranging_wait(Clock.now()))
   wait.until(elapsed => if elapsed < patience {
     not place.is_behind_another_kind() and turn.try_lock(shared: access is :read_only)
   } else {

@@ -142,3 +142,33 @@ test "a reader doesn't wait for the end of a steady load" {
   visits = run_all([Plan { command, start: 250ms, stay: 0s, wait: 1s }] + inserts)
   expect visits.all(it => not it.is_busy)
 }
+
+test "where nobody inserts, every command gets in within a second" (crowd: Crowd) {
+  for it in run_crowd(crowd.filter(((command, _, _, _)) => command is not :insert)) {
+    expect not it.is_busy and it.wait_end - it.plan.start < 1s
+  }
+}
+
+fn has_boundary() -> Bool {
+  engine.open("t", :read_only).index.cuts.any(cut => cut.is_boundary())
+}
+
+test "readers that keep overlapping let a search rearrange" {
+  readers = List.filled_by(40, at => Plan { command: :check, start: at * 100ms, stay: 250ms })
+  searches = [1s, 1.4s].map(start => Plan { command: :search(5, true), start, stay: 0s })
+  _ = run_all(readers + searches)
+  expect has_boundary()
+}
+
+// A search that gives up its turn becomes a reader, and so is in the way of the next.
+test "searches that keep overlapping sort the table, even after an answer has held them all up" {
+  stay = each(30ms, 250ms, 700ms)
+  unread = Plan { command: :search(5, false), start: 0s, stay: 1.5s }
+  searches =
+    List.filled_by(50, at => Plan { command: :search(5, true), start: (at + 1) * 100ms, stay })
+
+  // This one keeps the last of them from doing it, once the others are over.
+  last = Plan { command: :check, start: 4.5s, stay: 5s, wait: 0s }
+  _ = run_all([unread, last] + searches)
+  expect has_boundary()
+}

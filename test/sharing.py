@@ -144,6 +144,15 @@ def test_overlapping_searches_let_an_insert_in():
             run("insert shop one --wait 5")
 
 
+def test_overlapping_searches_sort_the_table():
+    lows = [100, 200, 300, 400]
+    searches = [f"search shop {low} {low + 550}" for low in lows]
+    with repeating(["search shop 0 500 --budget 0"] * 2), repeating(searches):
+        deadline = time.monotonic() + 30
+        while "in 9 pieces" not in run("pieces shop").stdout:
+            assert time.monotonic() < deadline
+
+
 def is_busy(command):
     return subprocess.run([PROGRAM, *command.split()], capture_output=True).returncode == 1
 
