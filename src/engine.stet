@@ -1,5 +1,6 @@
 // Searches and inserts, which drive the index's steps over the pages.
 import io
+import unix
 import ./costs { Cost }
 import ./durable { bytes_sent }
 import ./gap
@@ -16,7 +17,7 @@ import ./scan { Answer }
 import ./sorting
 import ./steps { keeps_table }
 import ./truth { Row, is_true_of, matches_in, records_of }
-import ./turns { Turn }
+import ./turns { Busy, Turn }
 
 const no_budget = Int.max_value()
 
@@ -289,6 +290,10 @@ fn Table.search<E>(
     keeps_table(index, pages, old @index, old @pager)
   } except [write]
 
+  // It has let readers in before it hands over a line, and commits nothing after that.
+  claim before printer.pass_on { Turn.share returned _ } except [write]
+  claim before Pager.commit { Turn.share never called } except [write]
+
   // It finds each record in the range once, and no other, even if its writes fail.
   claim if succeeds and @pager.reads_agree() and (old self).is_true() {
     found = matches(@records(), range)
@@ -338,6 +343,12 @@ pub fn search<E>(
   claim bytes_sent() <= budget except [print]
   claim if succeeds { bytes_sent() <= result.cost.bytes_written <= budget } except [print]
 
+  // It writes nothing unless it has had the table alone, and prints nothing either if it's busy.
+  claim bytes_sent() == 0 or any open returned opened { opened.pager.turn.began_alone } except [
+    print,
+  ]
+  claim if fails Busy(_) { bytes_sent() == 0 and Table.search never called } except [print]
+
   claim Table.search.calls.size <= 1 except [print]
   claim if succeeds {
     any Table.search(_, asked, _, wanted, _) returned found {
@@ -351,7 +362,7 @@ pub fn search<E>(
     io.File.write_at,
     io.save,
     io.Folder.open_to_edit,
-    io.File.lock,
+    unix.FileControl.flock,
     Disk.lock,
     io.open_to_write,
     io.File.resize,

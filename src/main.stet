@@ -7,6 +7,7 @@ import file_changes
 import io
 import settings
 import ./costs
+import ./durable
 import ./engine
 import ./journal { BatchPages, Shape }
 import ./page { NameBytes }
@@ -14,6 +15,7 @@ import ./pager
 import ./record { Price, PriceRange }
 import ./report
 import ./scan { Answer }
+import ./turns { Busy }
 
 // More than this from a pipe waits in a file that has no name.
 const max_held_input_bytes = 1 << 20
@@ -87,6 +89,10 @@ fn insert(folder: Path, file: Path?, wait: Duration) {
 fn insert_chunks(folder: Path, wait: Duration, next_chunk: fn() -> List<u8>? fails io.Error) {
   // Once the records are in, nothing may lead the caller to insert them again.
   claim if fails { engine.Table.insert never returned _ }
+  claim if fails Busy(_) {
+    engine.Table.insert never called and durable.bytes_sent() == 0
+  } except [next_chunk]
+
   claim never uses Console except [io.write_stdout]
 
   var opened = engine.open(folder, :read_write, wait)
@@ -137,6 +143,9 @@ fn check(folder: Path, wait: Duration) {
 fn run(command: Command, wait: Duration) {
   // If a plain print is lost, there's no failure to catch, and the runtime chooses the exit code.
   claim never uses Console except [io.with_stdout, io.write_stdout]
+
+  // It has no way to wait for others that --wait doesn't limit.
+  claim never uses Timer except [turns.Wait.until, io.save_new]
 
   match command {
     :create(folder, Create { name_bytes, batch_pages }) =>

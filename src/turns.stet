@@ -1,6 +1,8 @@
 // How commands take turns at a table. Readers share a lock on its folder, and a writer has it
 // alone. The system drops a killed command's locks, so there's nothing to clean up after one.
 import io
+import system
+import unix { FileControl }
 import ./line { Access }
 
 pub data Busy {}
@@ -10,21 +12,27 @@ Busy is Shown {
 }
 
 // It lasts until it's dropped.
-pub type Turn { folder: io.File, pub readonly began_alone: Bool = false }
+pub type Turn { folder: io.Folder, pub readonly began_alone: Bool = false }
 
-fn Turn.new(folder: Path) -> Turn {
-  Turn { folder: io.File.of(io.Folder.open_to_edit(folder).into_handle(), folder.display()) }
-}
+fn Turn.new(folder: Path) -> Turn { Turn { folder: io.Folder.open_to_edit(folder) } }
 
-fn Turn.try_lock(edit self, shared: Bool) -> Bool {
-  @folder.lock(0s, shared) catch io.Error { reason: :busy, .. } { return false }
-  @began_alone = not shared
+fn Turn.try_lock(edit self, mode: system.Lock) -> Bool {
+  match FileControl.flock(@folder.handle, mode) {
+    :done => @began_alone = mode is :exclusive
+    :failed(:busy) => return false
+    :failed(reason) => fail @folder.error("", reason)
+  }
+
   true
 }
 
 // Lets readers in. The system changes the lock in one step, so no writer can come between.
 pub fn Turn.share(self) {
-  if @began_alone { @folder.lock(0s, shared: true) }
+  claim if succeeds and @began_alone { FileControl.flock(@folder.handle, :shared) returned :done }
+
+  if @began_alone and FileControl.flock(@folder.handle, :shared) is :failed(reason) {
+    fail @folder.error("", reason)
+  }
 }
 
 // The time that a command has for all of its waiting.
@@ -37,6 +45,12 @@ fn Wait.elapsed(self) -> Duration { Clock.monotonic() - @start }
 // Tries until the time is up, and once more then. After a second it tries less often, so that a
 // crowd that's stuck leaves the processors free.
 fn Wait.until(self, is_over: fn(Duration) -> Bool fails io.Error) {
+  claim before Timer.sleep(pause) {
+    last Clock.monotonic returned now and now - @start + pause <= @limit
+  }
+
+  claim if fails Busy(_) { last Clock.monotonic returned now and now - @start >= @limit }
+
   loop {
     elapsed = @elapsed()
     if is_over(elapsed) { return }
@@ -58,18 +72,24 @@ fn rearranging_wait(now: Moment) -> Duration {
 // There's no line until there's a table.
 pub fn wait_to_create(folder: Path, limit: Duration) -> Turn {
   var turn = Turn(folder)
-  Wait(limit).until(_ => turn.try_lock(shared: false))
+  Wait(limit).until(_ => turn.try_lock(:exclusive))
   turn
 }
 
 // A command gives way to those of other kinds that came before it, so no kind can keep another out.
 // Those of one kind go in any order, which leaves the table idle for less time between them.
 pub fn wait_for(folder: Path, access: Access, limit: Duration) -> Turn {
+  // All of its waiting comes out of one allowance.
+  claim Wait.new.calls.size <= 1
+  claim before Wait.until(shared_wait) { Wait.new(limit) returned shared_wait }
+
+  claim if succeeds and access is :read_write { result.began_alone }
+
   var turn = Turn(folder)
   place = line.join(folder, access)
   wait = Wait(limit)
   if access is :read_write {
-    wait.until(_ => not place.is_behind_another_kind() and turn.try_lock(shared: false))
+    wait.until(_ => not place.is_behind_another_kind() and turn.try_lock(:exclusive))
     return turn
   }
 
@@ -77,10 +97,11 @@ pub fn wait_for(folder: Path, access: Access, limit: Duration) -> Turn {
 
   // Rearranging, whether its own or another's, is only worth a short wait.
   patience = min(limit, wait.elapsed() + rearranging_wait(Clock.now()))
+  wanted: system.Lock = if access is :read_only { :shared } else { :exclusive }
   wait.until(elapsed => if elapsed < patience {
-    not place.is_behind_another_kind() and turn.try_lock(shared: access is :read_only)
+    not place.is_behind_another_kind() and turn.try_lock(wanted)
   } else {
-    (access is :write_if_free and turn.try_lock(shared: false)) or turn.try_lock(shared: true)
+    turn.try_lock(wanted) or turn.try_lock(:shared)
   })
 
   turn
