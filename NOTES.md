@@ -1,7 +1,10 @@
 # Notes
 
 ## Open questions
-None.
+- Which should give way when overlapping searches each take over 0.8 s: the second that a search may
+  wait for its turn, or the sorting? Here the wait keeps its limit, so none may get a turn until the
+  load eases. On four cores and 5 million records, 64 loops that each printed much of the table
+  stopped it from being sorted. 16 such loops didn't, and nor did 64 narrow ones.
 
 ## Rules that must always hold
 1. Every published boundary has only cheaper records before it, even after a kill.
@@ -35,12 +38,15 @@ None.
 - An insert that's killed, or that says its records "may be in", has added all of them or none.
   Count them before you retry.
 - Logging a search's cost takes 28 bytes of its budget, and a search with less isn't logged. Nor is
-  one that ends early, as with `| head`. A power cut may lose the latest entries. Removing the file
-  `costs` starts the history again.
+  one that gets no turn to rearrange, or ends early, as with `| head`. A power cut may lose the latest
+  entries. Removing the file `costs` starts the history again.
 - "Pages read" counts reads of `records`, and not of the index or the extremes. A page that a
   search reads twice counts twice.
-- Commands wait for each other, except that read-only ones share the table. A search holds the table
-  until its output has been taken, so a slow reader delays writers.
+- A search that may write waits for its turn even if it then finds nothing to rearrange. If another
+  search gets the turn, and is still rearranging when the first one's `--wait` ends, the first is busy.
+- A command that's suspended, as by Ctrl-Z, keeps its turn or its place in line.
+- `create` on a table that's in use waits for it, and so may say that it's busy and not that it exists.
+- Commands from before `--wait` can safely run beside these, but don't wait in line.
 - A search that meets a damaged page exits with 1, and what it has printed is incomplete. It doesn't
   meet the pages that it skips, so only `check` is sure to find damage.
 - `create` refuses a folder that already has `journal`, `journal2`, `progress`, `extremes`, `costs`
