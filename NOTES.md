@@ -1,10 +1,7 @@
 # Notes
 
 ## Open questions
-- Which should give way when overlapping searches each take over 0.8 s: the second that a search may
-  wait for its turn, or the sorting? Here the wait keeps its limit, so none may get a turn until the
-  load eases. On four cores and 5 million records, 64 loops that each printed much of the table
-  stopped it from being sorted. 16 such loops didn't, and nor did 64 narrow ones.
+None.
 
 ## Rules that must always hold
 1. Every published boundary has only cheaper records before it, even after a kill.
@@ -15,12 +12,20 @@
 6. No journaled batch has more pages than the table's limit.
 7. A search's answer is exactly the records in its range at one moment during its run, however slowly
    it's read and whatever runs beside it.
-8. A command that says the table is busy has added no record, so it's safe to run again.
+8. A command that says the table is busy has changed no record, so it's safe to run again.
 9. No command waits for others for longer than it was told to.
+10. A feed takes effect whole or not at all, and once it's reported it survives a power cut. Running
+    it twice in a row leaves the same records as once.
+11. An update never loses, doubles or alters a record whose id isn't in its feed.
+12. No later search shows or counts a record that was deleted, or finds one at a price that it no
+    longer has, whatever is rearranged or killed afterward.
+13. An update keeps every published boundary, at its price, even if its piece is left empty.
+14. An older version may refuse an updated table, but never misreads it.
 
 ## Other rules that a user would notice
-- Ids may repeat, so a line that's inserted twice is two records. There are no deletes or price
-  changes.
+- Ids may repeat, so a line that's inserted twice is two records. A line of a feed applies to all the
+  records with its id, and counts once.
+- A feed's words are in lower case, with no spaces around them. Its line numbers count blank lines.
 - A price has at most two decimal places, and is from 0 to 9999999999999999.99. An id fits in 64
   unsigned bits. A price may also be written as `+5`, `.5`, `1.500` or `1e2`, but is never rounded.
 - A name is all that follows the second comma, with no quoting. It's UTF-8, has no control
@@ -30,18 +35,21 @@
 - A piece has one split under way at a time. A search finishes that before it starts its own.
 - A changed page costs a budget twice, once in the journal and once in place. A search only takes a
   step that it could pay for at its worst, so under about 25K plus the index it rearranges nothing.
-- The batch or ripple that a killed run leaves is finished by the next insert, or by searches from
-  their budgets. A search that can't afford that batch rearranges nothing, and still answers.
+- The work that a killed run leaves is finished by the next insert or update, or by searches from
+  their budgets. A search that can't afford its batch rearranges nothing, and still answers.
 - A search whose writes fail or aren't allowed still answers, warns, and exits with 0. So does an
-  insert whose records are saved but whose ripple fails, or whose output is lost. Any other command
+  insert or an update that's saved but whose ripple fails, or whose output is lost. Any other command
   exits with 141 if its reader closes the pipe.
 - An insert that's killed, or that says its records "may be in", has added all of them or none.
-  Count them before you retry.
+  Count them before you retry. An update in that state can just be run again, though its report may
+  then differ.
 - Logging a search's cost takes 28 bytes of its budget, and a search with less isn't logged. Nor is
   one that gets no turn to rearrange, or ends early, as with `| head`. A power cut may lose the latest
   entries. Removing the file `costs` starts the history again.
 - "Pages read" counts reads of `records`, and not of the index or the extremes. A page that a
   search reads twice counts twice.
+- A search's short wait for its turn keeps its limit, and the sorting gives way. So overlapping
+  searches that each take over 0.8 s may sort nothing until the load eases.
 - A search that may write waits for its turn even if it then finds nothing to rearrange. If another
   search gets the turn, and is still rearranging when the first one's `--wait` ends, the first is busy.
 - A command that's suspended, as by Ctrl-Z, keeps its turn or its place in line.
