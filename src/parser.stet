@@ -45,16 +45,21 @@ pub fn Parser.feed(edit self, chunk: [u8], edit slots: List<u8>) {
 // The input's last line needs this too, as it may have no line ending.
 pub fn Parser.end_line(edit self, edit slots: List<u8>) {
   line = @unfinished_line.take()
-  @add_line(
-    if @line_count == 0 { line.strip_prefix("\u{feff}") else line } else { line },
-    edit slots,
-  )
+  @add_line(if @line_count == 0 { without_mark(line) } else { line }, edit slots)
+}
+
+// An input may start with a byte-order mark.
+pub fn without_mark(input: [u8]) -> [u8] { input.strip_prefix("\u{feff}") else input }
+
+// What a line has before its ending, unless it's blank.
+pub fn content_of(line: [u8]) -> [u8]? {
+  if line.trim().is_empty() { none } else { line.strip_suffix("\r") else line }
 }
 
 fn Parser.add_line(edit self, line: [u8], edit slots: List<u8>) {
   @line_count += 1
-  if line.trim().is_empty() { return }
-  parsed = record.parse_record(line.strip_suffix("\r") else line, @name_bytes) catch problem {
+  content = content_of(line) else return
+  parsed = record.parse_record(content, @name_bytes) catch problem {
     fail BadLine { number: @line_count, problem }
   }
 

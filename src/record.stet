@@ -26,6 +26,7 @@ pub fn Record.line(self) -> Text { "{@id},{price_text(@price)},{@name}\n" }
 pub type Problem =
   | not_utf8
   | missing_field
+  | not_a_change
   | bad_id
   | bad_price
   | control_character
@@ -38,6 +39,7 @@ BadLine is Shown {
     reason: LogLine = match @problem {
       :not_utf8 => "it isn't UTF-8"
       :missing_field => "expected ID,PRICE,NAME"
+      :not_a_change => "expected set,ID,PRICE,NAME or price,ID,PRICE or delete,ID"
       :bad_id => "the id isn't a whole number that fits in 64 bits"
       :bad_price => "the price isn't an amount such as 19.99"
       :control_character => "the name has a control character"
