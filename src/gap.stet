@@ -69,7 +69,7 @@ pub fn Gap.fits(self, cuts: [Cut], record_count: Size) -> Bool {
 
 // Lengthens the row by a gap for this many records.
 pub fn begin(edit index: Index, count: Size) {
-  require count > 0, index.ripple is none, index.gap is none
+  require count > 0, not index.is_rippling()
   claim every row: Row {
     arrivals = row.between(row.waiting_start, row.waiting_start + count)
     if is_true_of(old index, row)
@@ -260,6 +260,7 @@ pub fn spans_for(index: Index, range: PriceRange, waiting_start: Size) -> List<S
 
 // The parts of the span that are outside any gap, and the slots of the records that wait for it.
 inline fn parts_for(index: Index, span: Span, waiting_start: Size) -> List<Span> {
+  if index.sweep is some(sweep) { return sweep.parts_for(index.cuts, span, waiting_start) }
   gap = index.gap else return [span]
   edge = gap.edge(index.cuts)
   [

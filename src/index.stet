@@ -4,6 +4,7 @@
 // and leaves the index true, so a batch can end after any of them. steps.stet proves that.
 import ./gap { Gap }
 import ./record { Price, PriceRange }
+import ./sweep { Sweep }
 import ./truth { Row, is_in_gap, is_true_of, records_of }
 
 // The row of records. A step can only swap them, so it has no way to lose or copy one.
@@ -39,6 +40,17 @@ pub data Index {
   cuts: List<Cut> = [],  // in order of price
   ripple: Ripple? = none,
   gap: Gap? = none,
+  sweep: Sweep? = none,
+  removed_ids: Set<u64> = Set(),  // of the records that the sweep takes out
+  waiting_page: Size? = none,     // where an update's records wait, as that's past the old row too
+}
+
+// The row keeps its length until a sweep is over.
+pub fn Index.row_end(self) -> Size { @sweep?.end else @record_count }
+
+// Whether these slots, which are on one side of any sweep, may have records that were removed.
+pub fn Index.is_unswept(self, span: Span) -> Bool {
+  @sweep is some(sweep) and sweep.open.end <= span.start < sweep.end
 }
 
 // Whether the index could be true of some records: its prices rise, and its slots are in order.
@@ -61,12 +73,15 @@ pub fn Index.is_well_formed(self) -> Bool {
     }
   }
 
-  slot <= @record_count
+  slot <= @row_end()
     and not (@ripple is some(ripple) and ripple.cut_at >= @cuts.size)
     and not (@gap is some(gap) and not gap.fits(@cuts, @record_count))
+    and not (@sweep is some(sweep) and not sweep.fits(@cuts, @record_count))
 }
 
-pub fn Index.is_rippling(self) -> Bool { @ripple is not none or @gap is not none }
+pub fn Index.is_rippling(self) -> Bool {
+  @ripple is not none or @gap is not none or @sweep is not none
+}
 
 // The stretch between two published boundaries, whose prices are from `low` to just under `above`.
 pub data Piece { low: Int, above: Int?, slots: Span, cut_under_way: Cut? }
@@ -96,7 +111,7 @@ fn Index.cuts_up_to(self, price: Int) -> Size { @cuts.partition_point(cut => cut
 fn Index.span_between(self, below: Size, above: Size) -> Span {
   Span {
     start: if below == 0 { 0 } else { @cuts[below - 1].left },
-    end: if above == @cuts.size { @record_count } else { @cuts[above].right },
+    end: if above == @cuts.size { @row_end() } else { @cuts[above].right },
   }
 }
 
@@ -105,7 +120,7 @@ pub fn Index.span_for(self, range: PriceRange) -> Span {
   // Each record in the range is among them, however far the cuts have got.
   claim every row: Row {
     if is_true_of(self, row) {
-      result.start <= result.end <= @record_count and every slot in 0..@record_count {
+      result.start <= result.end <= @row_end() and every slot in 0..@row_end() {
         if range.low <= row.items[slot].price <= range.high and not is_in_gap(self, slot) {
           result.start <= slot < result.end
         }
@@ -124,7 +139,7 @@ pub fn Index.span_for(self, range: PriceRange) -> Span {
 
 // Takes note of records that have been put at the end of the row.
 pub fn Index.admit(edit self, count: Size) {
-  require @ripple is none
+  require @ripple is none and @sweep is none
   claim every row: Row {
     if is_true_of(old self, row)
         and @gap is none
@@ -153,7 +168,7 @@ pub type Step = begin_cut(at: Size, price: Int) | narrow_cut(at: Size) | ripple
 // it has no more than `small_piece` records. A piece has one cut under way at a time, so a cut that
 // an earlier search left there is finished first, and so is a ripple.
 pub fn Index.step_toward(self, price: Int, small_piece: Size) -> Step? {
-  require @gap is none
+  require @gap is none and @sweep is none
   claim if result is some(step) { @allows(step) }
 
   if @ripple is not none { return :ripple }
@@ -165,7 +180,7 @@ pub fn Index.step_toward(self, price: Int, small_piece: Size) -> Step? {
 }
 
 pub fn Index.allows(self, step: Step) -> Bool {
-  if @gap is not none { return false }
+  if @gap is not none or @sweep is not none { return false }
   if @ripple is not none { return step is :ripple }
   match step {
     :ripple => false
