@@ -45,6 +45,9 @@ pub data Index {
   waiting_page: Size? = none,     // where an update's records wait, as that's past the old row too
 }
 
+// Whether an update has begun since the last insert. It may be over by now.
+pub fn Index.has_update(self) -> Bool { @waiting_page is not none }
+
 // The row keeps its length until a sweep is over.
 pub fn Index.row_end(self) -> Size { @sweep?.end else @record_count }
 

@@ -10,6 +10,7 @@ import ./batch { Batch }
 import ./gap { Gap }
 import ./index { Cut, Index, Ripple, Span }
 import ./page { NameBytes, page_bytes }
+import ./sweep { Sweep }
 
 // A batch needs room for one step, which changes up to three pages.
 pub const max_step_pages = 3
@@ -18,7 +19,8 @@ pub type BatchPages = Int where it >= max_step_pages
 // What's chosen when a table is created.
 pub data Shape { name_bytes: NameBytes, batch_pages: BatchPages }
 
-pub data Entry { sequence: Size, shape: Shape, index: Index, pages: Batch }
+// A sweep's ids would make every entry as large as the feed, so an entry only has their number.
+pub data Entry { sequence: Size, shape: Shape, index: Index, pages: Batch, id_count: Size = 0 }
 
 pub data DamagedJournal {}
 
@@ -31,31 +33,37 @@ const magic = "cracker2"
 // The first version had no sequence, and put each page after its number, under one checksum.
 const first_magic = "cracker1"
 
+// While an update is unfinished, the head has four more numbers, and older versions refuse it.
+const update_magic = "cracker3"
+const update_bytes = 4 * 8
+
 // The part of a head whose size is fixed. It ends with the counts and the sequence.
 pub const start_bytes = magic.size + 11 * 8
 
 // A head is padded to a multiple of this, so that one more cut seldom makes its file grow.
 pub const head_step = 512
 
-pub fn unpadded_size(cut_count: Size, page_count: Size) -> Int {
-  start_bytes + cut_count * 3 * 8 + page_count * 2 * 8 + 4
+pub fn unpadded_size(cut_count: Size, page_count: Size, has_update: Bool) -> Int {
+  start_bytes + Int(has_update) * update_bytes + cut_count * 3 * 8 + page_count * 2 * 8 + 4
 }
 
-fn head_size(cut_count: Size, page_count: Size) -> Int {
-  unpadded_size(cut_count, page_count).round_up(head_step)
+fn head_size(cut_count: Size, page_count: Size, has_update: Bool) -> Int {
+  unpadded_size(cut_count, page_count, has_update).round_up(head_step)
 }
 
 // The pages have to be sealed.
 pub fn encode_head(sequence: Size, shape: Shape, index: Index, pages: Batch) -> List<u8> {
-  claim result.size < unpadded_size(index.cuts.size, pages.size()) + head_step
+  claim result.size < unpadded_size(index.cuts.size, pages.size(), index.has_update()) + head_step
 
-  size = head_size(index.cuts.size, pages.size())
+  is_unfinished = index.has_update() and index.is_rippling()
+  size = head_size(index.cuts.size, pages.size(), is_unfinished)
   var out = List<u8>()
   out.reserve_exact(size)
-  out.extend(magic)
+  out.extend(if is_unfinished { update_magic } else { magic })
   put_numbers(edit out, [shape.name_bytes, shape.batch_pages, index.record_count])
   put_numbers(edit out, ripple_numbers(index))
   put_numbers(edit out, [index.cuts.size, pages.size(), sequence])
+  if is_unfinished { put_numbers(edit out, update_numbers(index)) }
   for cut in index.cuts { put_numbers(edit out, [cut.price, cut.left, cut.right]) }
   for number, offset in pages.offsets {
     put_numbers(edit out, [number, Int(page.seal_of(pages.bytes[offset..]))])
@@ -71,8 +79,18 @@ fn ripple_numbers(index: Index) -> [Int; 5] {
     return [2, gap.cuts_ahead, gap.vacated, gap.open.start, gap.open.end]
   }
 
+  if index.sweep is some(sweep) {
+    return [3, sweep.cuts_behind, sweep.vacated, sweep.open.start, sweep.open.end]
+  }
+
   ripple = index.ripple else return [0; 5]
   [1, ripple.cut_at, ripple.crossed_start, ripple.waiting.start, ripple.waiting.end]
+}
+
+fn update_numbers(index: Index) -> [Int; 4] {
+  waiting_page = index.waiting_page else panic("an update has a page where its records wait")
+  sweep = index.sweep else return [waiting_page, 0, 0, 0]
+  [waiting_page, sweep.end, sweep.waiting_count, index.removed_ids.size]
 }
 
 fn put_numbers(edit out: List<u8>, numbers: [Int]) {
@@ -93,7 +111,7 @@ pub fn outline(start: [u8], file_size: Size) -> Outline? {
   page_count = try Size.of(try start.le64(start_bytes - 16))
   sequence = try Size.of(try start.le64(start_bytes - 8))
   if page_count > file_size / page_bytes { return none }
-  head_bytes = head_size(cut_count, page_count)
+  head_bytes = head_size(cut_count, page_count, start.starts_with(update_magic))
   if head_bytes > file_size - page_count * page_bytes { return none }
   Outline { sequence, head_bytes, all_bytes: head_bytes + page_count * page_bytes }
 }
@@ -112,18 +130,22 @@ pub fn decode(head: [u8], pages: [u8]?) -> Entry {
 fn read_entry(body: [u8], pages_after: [u8]?) -> Entry {
   claim if succeeds { result.pages.size() <= result.shape.batch_pages }
 
-  is_first_version = body.starts_with(first_magic)
-  if not is_first_version and not body.starts_with(magic) { fail DamagedJournal {} }
+  (is_first_version, has_update) = (body.starts_with(first_magic), body.starts_with(update_magic))
+  if not is_first_version and not has_update and not body.starts_with(magic) {
+    fail DamagedJournal {}
+  }
+
   var input = cursor.new(body[magic.size..])
   name_bytes = NameBytes.of(input.le64()) else fail DamagedJournal {}
   batch_pages = BatchPages.of(input.le64()) else fail DamagedJournal {}
-  record_count = read_size(edit input)
-  (ripple, gap) = read_ripple(edit input)
+  var index = Index { record_count: read_size(edit input) }
+  read_ripple(edit input, edit index, has_update)
   cut_count = read_size(edit input)
   page_count = read_size(edit input)
   if page_count > batch_pages { fail DamagedJournal {} }
   sequence = if is_first_version { 0 } else { read_size(edit input) }
-  cuts = read_cuts(input.bytes(cut_count * 3 * 8))
+  id_count = if has_update { read_update(edit input, edit index) } else { 0 }
+  index.cuts = read_cuts(input.bytes(cut_count * 3 * 8))
 
   var pages = Batch()
   if is_first_version {
@@ -143,12 +165,7 @@ fn read_entry(body: [u8], pages_after: [u8]?) -> Entry {
     }
   }
 
-  Entry {
-    sequence,
-    shape: Shape { name_bytes, batch_pages },
-    index: Index { record_count, cuts, ripple, gap },
-    pages,
-  }
+  Entry { sequence, shape: Shape { name_bytes, batch_pages }, index, pages, id_count }
 }
 
 fn read_cuts(bytes: [u8]) -> List<Cut> {
@@ -171,16 +188,31 @@ fn add_page(edit pages: Batch, number: Size, bytes: [u8]) {
   _ = pages.add(number, (edit room) => room.copy_from(bytes))
 }
 
-fn read_ripple(edit input: Cursor) -> (Ripple?, Gap?) {
+fn read_ripple(edit input: Cursor, edit index: Index, has_update: Bool) {
   kind = input.le64()
   (first, second) = (read_size(edit input), read_size(edit input))
   span = Span { start: read_size(edit input), end: read_size(edit input) }
   match kind {
-    0 => (none, none)
-    1 => (Ripple { cut_at: first, crossed_start: second, waiting: span }, none)
-    2 => (none, Gap { cuts_ahead: first, vacated: second, open: span })
+    0 => {}
+    1 => index.ripple = Ripple { cut_at: first, crossed_start: second, waiting: span }
+    2 => index.gap = Gap { cuts_ahead: first, vacated: second, open: span }
+    3 if has_update => index.sweep = Sweep {
+      cuts_behind: first,
+      vacated: second,
+      open: span,
+      end: 0,
+      waiting_count: 0,
+    }
     else => fail DamagedJournal {}
   }
+}
+
+// Fills in the rest of any sweep, and returns the number of its ids.
+fn read_update(edit input: Cursor, edit index: Index) -> Size {
+  index.waiting_page = read_size(edit input)
+  (end, waiting_count) = (read_size(edit input), read_size(edit input))
+  if edit index.sweep is some(sweep) { (sweep.end, sweep.waiting_count) = (end, waiting_count) }
+  read_size(edit input)
 }
 
 fn read_size(edit input: Cursor) -> Size { Size.of(input.le64()) else fail DamagedJournal {} }

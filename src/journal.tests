@@ -16,6 +16,12 @@ fn with_gap(cuts_ahead: Size, vacated: Size, start: Size, end: Size) -> Index {
   }
 }
 
+fn with_sweep(cuts_behind: Size, vacated: Size, start: Size, end: Size) -> Index {
+  open = Span { start, end }
+  sweep = Sweep { cuts_behind, open, vacated, end: 120, waiting_count: 7 }
+  Index { ..sample_index(), ripple: none, sweep, waiting_page: 3 }
+}
+
 fn sample_pages() -> Batch {
   var pages = Batch()
   _ = pages.add(1, (edit bytes) => bytes.fill(7))
@@ -46,13 +52,27 @@ test "a journal reads back" {
   expect read(encode(index, pages)) == Entry { sequence: 5, shape, index, pages }
 }
 
+test "an unfinished update reads back, but for its ids, and older versions don't know its entry" {
+  index = each(with_sweep(1, 5, 20, 30), Index { ..with_gap(1, 5, 20, 30), waiting_page: 3 })
+  removed_ids = Set.of(if index.sweep is none { [] } else { [u64(8), 9].list() })
+  bytes = encode(Index { ..index, removed_ids }, sample_pages())
+  expect read(bytes)
+    == Entry { sequence: 5, shape, index, pages: sample_pages(), id_count: removed_ids.size }
+  expect bytes.starts_with("cracker3")
+}
+
+test "an update that's over leaves nothing in the entry" {
+  expect encode(Index { waiting_page: 3 }, Batch()) == encode(Index {}, Batch())
+}
+
 test "the first version's journal is still read" {
   expect read(first_version())
     == Entry { sequence: 0, shape, index: sample_index(), pages: sample_pages() }
 }
 
 test "a journal that's changed or cut short is refused" (position: u16, is_cut_short: Bool) {
-  var bytes = each(encode(sample_index(), sample_pages()), first_version())
+  var bytes =
+    each(encode(each(sample_index(), with_sweep(1, 5, 20, 30)), sample_pages()), first_version())
   at = Int(position) % bytes.size
   if is_cut_short { bytes.truncate(at) } else { bytes[at] ^= 1 }
   expect read(bytes) fails DamagedJournal {}
@@ -68,7 +88,7 @@ test "an older version of a page doesn't pass for the entry's own" {
 
 test "an impossible index is refused, even with the right checksum" {
   var index = sample_index()
-  match each(0..8) {
+  match each(0..12) {
     0 => index.cuts[0].price = 900
     1 => index.cuts[0].right = 41
     2 => index.record_count = 97
@@ -76,6 +96,10 @@ test "an impossible index is refused, even with the right checksum" {
     4 => index = with_gap(1, 11, 20, 30)
     5 => index = with_gap(1, 0, 20, 41)
     6 => index = with_gap(2, 0, 50, 61)
+    7 => index = with_sweep(3, 0, 70, 80)
+    8 => index = with_sweep(1, 11, 20, 30)
+    9 => index = with_sweep(2, 0, 59, 70)
+    10 => index = with_sweep(2, 0, 70, 121)
     else => index.cuts.truncate(1)
   }
 

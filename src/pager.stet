@@ -121,7 +121,7 @@ pub fn open(folder: Path, access: Access, wait: Duration = 0s) -> (Pager, Index)
 
   turn = turns.wait_for(folder, access, wait)
   (entry, is_applied) = journal_files.read_newest(folder)
-  Entry { sequence, shape, index, pages } = take entry
+  Entry { sequence, shape, index, pages, .. } = take entry
   per_page = records_per_page(shape.name_bytes)
   pages_in_file = file.size() / page_bytes
   if pages_in_file < index.record_count.ceil_div(per_page) {
@@ -517,8 +517,8 @@ pub fn Pager.note_progress(edit self) {
 }
 
 // The most that a commit writes.
-fn commit_bytes(cut_count: Size, page_count: Size) -> Int {
-  journal.unpadded_size(cut_count, page_count)
+fn commit_bytes(cut_count: Size, page_count: Size, has_update: Bool) -> Int {
+  journal.unpadded_size(cut_count, page_count, has_update)
     + journal.head_step
     + page_count * (page_bytes + bytes_per_page)
     + 2 * progress_bytes
@@ -526,24 +526,26 @@ fn commit_bytes(cut_count: Size, page_count: Size) -> Int {
 
 // The most that `bytes_written` can be after `commit`.
 pub fn Pager.written_if_committed(self, index: Index) -> i128 {
-  @bytes_written + commit_bytes(index.cuts.size, @batch.size())
+  @bytes_written + commit_bytes(index.cuts.size, @batch.size(), index.has_update())
 }
 
 // The most that it can be after `make_room`, a step, which may add a cut, and `commit`.
 pub fn Pager.written_after_step(self, index: Index) -> i128 {
-  cut_count = index.cuts.size
+  (cut_count, has_update) = (index.cuts.size, index.has_update())
   @bytes_written
     + if @is_batch_full() {
-      commit_bytes(cut_count, @batch.size()) + commit_bytes(cut_count + 1, max_step_pages)
+      commit_bytes(cut_count, @batch.size(), has_update)
+        + commit_bytes(cut_count + 1, max_step_pages, has_update)
     } else {
-      commit_bytes(cut_count + 1, @batch.size() + max_step_pages)
+      commit_bytes(cut_count + 1, @batch.size() + max_step_pages, has_update)
     }
 }
 
 // How many pages may join the batch, with enough of the budget left to commit it.
 pub fn Pager.room_within(self, budget: Int, index: Index) -> Int {
   spare = budget - @written_if_committed(index)
-  Int(min(@shape.batch_pages - @batch.size(), spare / (commit_bytes(0, 1) - commit_bytes(0, 0))))
+  page_cost = commit_bytes(0, 1, false) - commit_bytes(0, 0, false)
+  Int(min(@shape.batch_pages - @batch.size(), spare / page_cost))
 }
 
 // Makes the batch and the index durable, together. An entry that's written `in_place` is quicker,
