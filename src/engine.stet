@@ -1,27 +1,30 @@
-// Searches and inserts, which drive the index's steps over the pages.
+// Searches, inserts and updates, which drive the index's steps over the pages.
 import io
 import unix
 import ./costs { Cost }
 import ./durable { bytes_sent }
+import ./feed { Feed, Tally }
 import ./gap
 import ./index { Index, Span, Step }
 import ./item { Item, matches }
 import ./line { Access }
 import ./merge
-import ./page
+import ./page { DamagedPage }
 import ./pager { NotSaved, Pager }
 import ./parser { Parser }
 import ./printer { Printer }
 import ./record { PriceRange, Record, every_price }
+import ./replacements { Replacements }
 import ./scan { Answer }
 import ./sorting
 import ./steps { keeps_table }
+import ./sweep { Exchange }
 import ./truth { Row, is_true_of, matches_in, records_of }
 import ./turns { Busy, Turn }
 
 const no_budget = Int.max_value()
 
-// An insert takes its records about this much at a time.
+// An insert or an update takes its records about this much at a time.
 const run_bytes = 256 << 10
 
 pub type Table { pager: Pager, pub readonly index: Index }
@@ -63,6 +66,7 @@ fn Table.take_step(edit self, step: Step, budget: Int) {
   match step {
     :begin_cut(at, price) => @index.begin_cut(at, price)
     :narrow_cut(at) => steps.narrow_cut(edit @index, at, edit @pager, room)
+    :ripple if @index.sweep is not none => steps.advance_sweep(edit @index, edit @pager)
     :ripple if @index.gap is none => steps.advance_ripple(edit @index, edit @pager)
     :ripple => steps.fill_gap(edit @index, edit @pager, room)
   }
@@ -93,20 +97,27 @@ fn Table.ripple(edit self, budget: Int) -> Bool {
 fn Table.finish(edit self) {
   // It cuts off no record of the index that it has just made durable.
   claim before Pager.trim(_, kept) {
-    last Pager.commit(_, saved) returned _ and saved.gap is none and kept >= saved.record_count
+    last Pager.commit(_, saved) returned _
+      and saved.gap is none
+      and saved.sweep is none
+      and kept >= saved.record_count
   }
 
   claim never uses files except [Pager.commit, Pager.trim]
 
   @pager.commit(@index)
-  if @index.gap is none { @pager.trim(@index.record_count) }
+  if @index.gap is none and @index.sweep is none { @pager.trim(@index.record_count) }
 }
 
 // The disk failed, perhaps after the journal had been replaced.
-pub data Unconfirmed { cause: NotSaved }
+pub data Unconfirmed { cause: NotSaved, is_update: Bool }
 
 Unconfirmed is Shown {
   fn text(self) -> LogLine {
+    if @is_update {
+      return "the changes may be in, so run the feed again: {@cause}"
+    }
+
     "the records may be in, so count them before you retry: {@cause}"
   }
 }
@@ -131,15 +142,23 @@ pub fn Table.insert(edit self, next_chunk: fn() -> List<u8>? fails io.Error) -> 
     fail e
   }
 
-  // The journal alone decides it, so nothing else here can fail once the records are in.
+  @save_change(record_count)
+  @index.record_count - record_count
+}
+
+// The journal alone decides whether an insert or an update has happened, so nothing else here can
+// fail once it has.
+fn Table.save_change(edit self, earlier_count: Size) {
   @pager.save_entry(@index, in_place: false) catch e {
-    if e.error.reason is :other { fail Unconfirmed { cause: e } }
-    if e.error.reason is :full { @pager.trim(record_count) }
+    if e.error.reason is :other {
+      fail Unconfirmed { cause: e, is_update: @index.has_update() }
+    }
+
+    if e.error.reason is :full { @pager.trim(earlier_count) }
     fail e
   }
 
   @pager.note_progress() catch _ {}
-  @index.record_count - record_count
 }
 
 // Writes the new records after the others. If they have cuts to cross, those slots become the gap,
@@ -147,11 +166,8 @@ pub fn Table.insert(edit self, next_chunk: fn() -> List<u8>? fails io.Error) -> 
 fn Table.add_records(edit self, next_chunk: fn() -> List<u8>? fails io.Error) {
   proved require @pager.batch_size() + 2 <= @pager.shape.batch_pages
 
-  width = page.slot_bytes(@pager.shape.name_bytes)
-  has_cuts = not @index.cuts.is_empty()
   var lines = Parser(@pager.shape.name_bytes), has_ended = false
-  var runs = List<Span>(), end = @index.record_count
-  count = @pager.append(@index.record_count, (_, edit slots) => {
+  (count, runs) = @append_runs(not @index.cuts.is_empty(), (_, edit slots) => {
     while slots.size < run_bytes and not has_ended {
       if next_chunk() is some(chunk) {
         lines.feed(chunk, edit slots)
@@ -160,14 +176,9 @@ fn Table.add_records(edit self, next_chunk: fn() -> List<u8>? fails io.Error) {
         has_ended = true
       }
     }
-
-    if has_cuts and slots.size > 0 {
-      sorting.sort_slots(edit slots, width)
-      runs.push(Span { start: end, end: end + slots.size / width })
-      end += slots.size / width
-    }
   })
 
+  @index.waiting_page = none
   if runs.is_empty() { return @index.admit(count) }
   gap.begin(edit @index, count)
   var merged = merge.start(runs, @pager)
@@ -176,7 +187,78 @@ fn Table.add_records(edit self, next_chunk: fn() -> List<u8>? fails io.Error) {
   })
 }
 
-// Ripples the inserted records into their pieces. If it's cut short, later runs go on with it.
+// Writes records after the others, as `Pager.append` does, and returns how many. If they need
+// sorting, it sorts each run that `next` gives, and returns their slots too.
+fn Table.append_runs<E>(
+  edit self,
+  needs_sorting: Bool,
+  next: fn(Pager, edit List<u8>) fails E | io.Error | DamagedPage,
+) -> (Size, List<Span>) {
+  width = page.slot_bytes(@pager.shape.name_bytes)
+  var runs = List<Span>(), end = @index.record_count
+  count = @pager.append(@index.record_count, (pages, edit slots) => {
+    next(pages, edit slots)
+    if needs_sorting and slots.size > 0 {
+      sorting.sort_slots(edit slots, width)
+      runs.push(Span { start: end, end: end + slots.size / width })
+      end += slots.size / width
+    }
+  })
+
+  (count, runs)
+}
+
+// Makes all of the feed's changes, or none at all. When it returns they're durable, and searches
+// see them.
+pub fn Table.update(edit self, changes: Feed) -> Tally {
+  if @pager.is_unapplied() or @index.is_rippling() { @settle() }
+  @pager.make_room(@index)
+
+  record_count = @index.record_count
+  exchange = {
+    written = @write_exchange(changes)
+
+    // An older version that can't read the newest entry may take the one before it, so that has to
+    // be one that it refuses too.
+    @pager.commit(sweep.idle(@index, @page_count()))
+    written
+  } catch e {
+    @pager.trim(record_count)
+    fail e
+  }
+
+  tally = changes.tally(copy exchange.ids)
+  sweep.begin(edit @index, exchange)
+  @save_change(record_count)
+  tally
+}
+
+// Writes the records that a feed makes as an insert does its own, and then the ids of those that it
+// takes out. The table is still as it was.
+fn Table.write_exchange(edit self, changes: Feed) -> Exchange {
+  proved require @pager.batch_size() + 2 <= @pager.shape.batch_pages
+
+  var found = Replacements(@index.record_count)
+  (waiting_count, runs) =
+    @append_runs(true, (pages, edit slots) => { found.fill(changes, pages, edit slots, run_bytes) })
+
+  waiting_page = @pager.pages_for(@index.record_count + waiting_count)
+  ids = found.removed_ids
+  var merged = merge.start(runs, @pager), written_ids = 0
+  _ = @pager.append(waiting_page * @pager.per_page, (pages, edit slots) => {
+    merged.fill(pages, edit slots, run_bytes)
+    while slots.size < run_bytes and written_ids < ids.size {
+      blank = Record { id: ids.key_at(written_ids), price: 0, name: "" }
+      page.push_record(edit slots, pages.shape.name_bytes, blank)
+      written_ids += 1
+    }
+  })
+
+  Exchange { ids, removed_count: found.removed_count, waiting_page, waiting_count }
+}
+
+// Takes removed records out of the row, and ripples new ones into their pieces. If it's cut short,
+// later runs go on with it.
 pub fn Table.settle(edit self) {
   claim if succeeds { not @pager.is_unapplied() }
   claim never uses files except [files.read, Pager.commit, Table.finish]
@@ -410,9 +492,11 @@ Misplaced is Shown {
 fn Table.each_record<E>(edit self, visit: fn(Size, Record) fails E) {
   per_page = @pager.per_page
   for span in @spans_for(every_price) {
+    removed_ids = @index.removed_among(span)
     @pager.scan_checked(
       span,
       (current, start, end) => for place in start..end {
+        if removed_ids.has(current.id_at(place)) { continue }
         visit(current.number * per_page + place, current.record_at(place))
       },
     )

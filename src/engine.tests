@@ -4,6 +4,7 @@ import system { FakeDisk }
 import ./journal { Shape }
 import ./record { Price }
 import ./plain { PlainItem, PlainRow }
+import ./plain_feed { PlainLine, apply_feed, feed_text }
 
 with Fs, Disk, FileInfo, FileControl = FakeDisk.new()
 
@@ -509,4 +510,107 @@ test "wherever a search loses power, damage to a journal is reported or does no 
   Fs.files[each("t/journal", "t/journal2")][30] ^= 1
   _ = open("t", :read_only) catch journal.DamagedJournal(_) { return }
   expect_saved(model)
+}
+
+fn Table.update_with(edit self, text: Str) -> Tally { @update(feed.parse(text, 1000)) }
+
+fn update_and_settle(text: Str) {
+  var opened = open("t", :read_write)
+  _ = opened.update_with(text)
+  opened.settle()
+}
+
+// Sixty records, in which the first twenty ids come twice. One cut is left under way.
+fn create_repeating() -> List<Record> {
+  create_small()
+  model = numbered(List.filled_by(40, at => at * 37 % 100))
+    + numbered(List.filled_by(20, at => at * 11 % 100))
+  expect try_insert(model) == :added
+  _ = search_between(20, 30, ample)
+  _ = search_between(70, 99, Budget.one_step.bytes)
+  expect saved_cuts().map(cut => cut.is_boundary()) == [true, true, false]
+  model
+}
+
+fn saved_cuts() -> List<index.Cut> { open("t", :read_only).index.cuts }
+
+fn expect_cuts_kept(before: [index.Cut]) {
+  now = saved_cuts()
+  expect before.all(cut => now.any(it => {
+    it.price == cut.price and (it.is_boundary() or not cut.is_boundary())
+  }))
+}
+
+type Lines = List<PlainLine> where it.size <= 24
+type Feeds = List<(Lines, Bool)> where it.size <= 4
+
+test "updates agree with a plain list, and a second run changes nothing more" (feeds: Feeds) {
+  var model = create_repeating()
+  cuts = saved_cuts()
+  for (lines, is_settled) in feeds {
+    for run in 0..2 {
+      {
+        var opened = open("t", :read_write), second = copy model
+        expected = if run == 0 {
+          apply_feed(lines, edit model)
+        } else {
+          apply_feed(lines, edit second)
+        }
+
+        expect opened.update_with(feed_text(lines)) == expected
+        if is_settled { opened.settle() }
+      }
+
+      expect_saved(model)
+      expect open("t", :read_only).index.record_count == model.size
+      expect_cuts_kept(cuts)
+      if is_settled { expect not has_spare_pages() and not is_rippling() }
+    }
+  }
+}
+
+test "a table that's emptied keeps its boundaries, gives its room back and can be filled again" {
+  model = create_repeating()
+  cuts = saved_cuts()
+  update_and_settle(List.filled_by(40, id => "delete,{id}\n").join(""))
+  expect_saved([])
+  expect saved_cuts() == cuts.map(cut => index.Cut { ..cut, left: 0, right: 0 })
+  expect Fs.files["t/records"].is_empty() and Fs.files["t/extremes"].is_empty()
+
+  expect try_insert(model) == :added
+  expect_saved(model)
+  expect_cuts_kept(cuts)
+}
+
+test "a split that an update finds under way can still be finished" {
+  var model = create_repeating()
+  lines: List<PlainLine> = [:delete(1), :price(2, 5), :price(3, 99), :set(35, 69)]
+  update_and_settle(feed_text(lines))
+  _ = apply_feed(lines, edit model)
+  expect not saved_cuts()[2].is_boundary()
+
+  _ = search_between(70, 99, ample)
+  count = model.count(record => record.price < 70)
+  expect saved_cuts()[2] == index.Cut { price: 70, left: count, right: count }
+  expect_saved(model)
+}
+
+test "an insert after an update in the same run has its records wait in the usual place" {
+  model = create_repeating().filter(record => record.id > 9) + numbered([5], 100)
+  {
+    var opened = open("t", :read_write)
+    _ = opened.update_with(List.filled_by(10, id => "delete,{id}\n").join(""))
+    opened.insert_records(numbered([5], 100))
+  }
+
+  expect Fs.files["t/records"].size == 12 * page.page_bytes
+  expect_saved(model)
+}
+
+test "an update that meets a damaged page changes nothing" {
+  _ = create_repeating()
+  Fs.files["t/records"][30_000] ^= 1
+  before = copy open("t", :read_only).index
+  expect update_and_settle("delete,1") fails page.DamagedPage { number: 7 }
+  expect open("t", :read_only).index == before
 }

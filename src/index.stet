@@ -51,9 +51,12 @@ pub fn Index.has_update(self) -> Bool { @waiting_page is not none }
 // The row keeps its length until a sweep is over.
 pub fn Index.row_end(self) -> Size { @sweep?.end else @record_count }
 
-// Whether these slots, which are on one side of any sweep, may have records that were removed.
-pub fn Index.is_unswept(self, span: Span) -> Bool {
-  @sweep is some(sweep) and sweep.open.end <= span.start < sweep.end
+const no_ids = Set<u64>()
+
+// The ids to pass over in these slots, which are all on one side of any sweep.
+pub fn Index.removed_among(self, span: Span) -> read Set<u64> {
+  is_unswept = @sweep is some(sweep) and sweep.open.end <= span.start < sweep.end
+  if is_unswept { @removed_ids } else { no_ids }
 }
 
 // Whether the index could be true of some records: its prices rise, and its slots are in order.

@@ -69,6 +69,27 @@ pub inline fn Page.price_at(self, place: Size) -> Price {
   Price.of(cents) else fail DamagedPage { number: @number }
 }
 
+pub fn Page.id_at(self, place: Size) -> u64 { @bytes.load_le64(place * slot_bytes(@name_bytes)) }
+
+// Neighboring records that have all been removed, or that all stay.
+pub data Run { count: Size, is_removed: Bool }
+
+// The longest run that these places begin with.
+pub fn Page.first_run(self, start: Size, end: Size, removed_ids: Set<u64>) -> Run {
+  is_removed = removed_ids.has(@id_at(start))
+  var place = start + 1
+  while place < end and removed_ids.has(@id_at(place)) == is_removed { place += 1 }
+  Run { count: place - start, is_removed }
+}
+
+// The longest that they end with.
+pub fn Page.last_run(self, start: Size, end: Size, removed_ids: Set<u64>) -> Run {
+  is_removed = removed_ids.has(@id_at(end - 1))
+  var place = end - 1
+  while place > start and removed_ids.has(@id_at(place - 1)) == is_removed { place -= 1 }
+  Run { count: end - place, is_removed }
+}
+
 pub fn Page.count_cheaper(self, start: Size, end: Size, price: Int) -> Size {
   claim if succeeds and @has_places(start, end) {
     result == cheaper_count(@items(start, end), price)

@@ -121,7 +121,7 @@ pub fn open(folder: Path, access: Access, wait: Duration = 0s) -> (Pager, Index)
 
   turn = turns.wait_for(folder, access, wait)
   (entry, is_applied) = journal_files.read_newest(folder)
-  Entry { sequence, shape, index, pages, .. } = take entry
+  Entry { sequence, shape, index, pages, id_count } = take entry
   per_page = records_per_page(shape.name_bytes)
   pages_in_file = file.size() / page_bytes
   if pages_in_file < index.record_count.ceil_div(per_page) {
@@ -130,7 +130,22 @@ pub fn open(folder: Path, access: Access, wait: Duration = 0s) -> (Pager, Index)
 
   progress = Progress { sequence, is_applied }
   saved = Saved(file, extremes.open_to_read(folder))
-  (Pager { folder, turn, saved, shape, per_page, progress, batch: pages }, index)
+  var pager = Pager { folder, turn, saved, shape, per_page, progress, batch: pages }
+  removed_ids = pager.read_removed_ids(index, id_count)
+  (pager, Index { ..index, removed_ids })
+}
+
+// A sweep's ids are saved as records with no price or name, after those that wait for it.
+fn Pager.read_removed_ids(edit self, index: Index, count: Size) -> Set<u64> {
+  var ids = Set<u64>()
+  (some(sweep), some(waiting_page)) = (index.sweep, index.waiting_page) else return ids
+  first = waiting_page * @per_page + sweep.waiting_count
+  @scan_checked(
+    Span { start: first, end: first + count },
+    (current, start, end) => for place in start..end { ids.add(current.id_at(place)) },
+  )
+
+  ids
 }
 
 pub fn Pager.pages_for(self, record_count: Size) -> Size { record_count.ceil_div(@per_page) }

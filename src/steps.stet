@@ -3,8 +3,10 @@
 import ./gap { Gap, Move }
 import ./index { Cut, Index, Span, Step }
 import ./item { Item }
+import ./page { Run }
 import ./pager { Pager }
 import ./partition { is_narrowing }
+import ./sweep
 import ./truth { Row, is_rearranged, is_true_of, records_of }
 import ./journal
 
@@ -14,14 +16,16 @@ part proofs/steps
 pub fn waiting_start(index: Index, pages: Pager) -> Size {
   claim result == row_of(index, pages).waiting_start
 
-  pages.pages_for(index.record_count) * pages.per_page
+  (index.waiting_page else pages.pages_for(index.record_count)) * pages.per_page
+}
+
+spec fn waiting_page_of(index: Index, pages: Pager) -> Int {
+  if index.waiting_page is some(number) { return number }
+  index.record_count.ceil_div(pages.per_page)
 }
 
 pub spec fn row_of(index: Index, pages: Pager) -> Row {
-  Row {
-    items: pages.row(),
-    waiting_start: index.record_count.ceil_div(pages.per_page) * pages.per_page,
-  }
+  Row { items: pages.row(), waiting_start: waiting_page_of(index, pages) * pages.per_page }
 }
 
 // Whether an index that was true still is, with no record lost or duplicated, unless a read has
@@ -136,8 +140,8 @@ fn count_due(index: Index, edit pages: Pager) -> Size {
   cheaper = last_page.count_cheaper(first, first + slots.size(), lowest)
   proof if pages.reads_agree() and is_true_of(index, row) {
     prove row.waiting_start <= slots.start < end by {
-      quotient_bound(end - 1, pages.per_page, index.record_count.ceil_div(pages.per_page))
-      mul_monotonic(index.record_count.ceil_div(pages.per_page), number, pages.per_page)
+      quotient_bound(end - 1, pages.per_page, waiting_page_of(index, pages))
+      mul_monotonic(waiting_page_of(index, pages), number, pages.per_page)
     }
 
     waiting = row.items[slots.start..end]
@@ -149,6 +153,38 @@ fn count_due(index: Index, edit pages: Pager) -> Size {
   }
 
   slots.size() - cheaper
+}
+
+// Takes a sweep over a run of records on one page, or across a cut.
+pub fn advance_sweep(edit index: Index, edit pages: Pager) {
+  current = index.sweep else panic("there's no sweep under way")
+  rest = current.rest(index.cuts)
+  if rest.size() == 0 { return sweep.cross(edit index) }
+  if current.open.size() == 0 {
+    run = read_first_run(edit pages, rest, index.removed_ids)
+    return sweep.pass(edit index, run)
+  }
+
+  var run = read_last_run(edit pages, rest, index.removed_ids)
+  if not run.is_removed { run.count = min(run.count, current.open.size()) }
+  next = sweep.fill(edit index, run)
+  pages.copy_slots(next.from, next.to, 2)
+}
+
+fn read_first_run(edit pages: Pager, span: Span, removed_ids: Set<u64>) -> Run {
+  number = span.start / pages.per_page
+  slots = Span { start: span.start, end: min(span.end, (number + 1) * pages.per_page) }
+  pages.load(number, 1)
+  (current, first) = pages.loaded_stretch(number, slots, proof_only(1))
+  current.first_run(first, first + slots.size(), removed_ids)
+}
+
+fn read_last_run(edit pages: Pager, span: Span, removed_ids: Set<u64>) -> Run {
+  number = (span.end - 1) / pages.per_page
+  slots = Span { start: max(span.start, number * pages.per_page), end: span.end }
+  pages.load(number, 1)
+  (current, first) = pages.loaded_stretch(number, slots, proof_only(1))
+  current.last_run(first, first + slots.size(), removed_ids)
 }
 
 pub proof fn no_change_keeps_table(index: Index, pages: Pager) {

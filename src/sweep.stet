@@ -7,6 +7,7 @@
 // Until the sweep has passed a record, a search has to look at its id.
 import ./gap { Gap, Move }
 import ./index { Cut, Index, Span }
+import ./page { Run }
 
 pub data Sweep {
   cuts_behind: Size,  // the cuts that it has wholly crossed
@@ -41,15 +42,22 @@ pub fn begin(edit index: Index, take exchange: Exchange) {
   require not index.is_rippling()
 
   Exchange { ids, removed_count, waiting_page, waiting_count } = take exchange
-  open = Span { start: 0, end: 0 }
-  index.sweep = Sweep { cuts_behind: 0, open, vacated: 0, end: index.record_count, waiting_count }
+  end = index.record_count
+
+  // With nothing to take out, it starts at the end.
+  (cuts_behind, start) = if ids.is_empty() { (index.cuts.size, end) } else { (0, 0) }
+  open = Span { start, end: start }
+  index.sweep = Sweep { cuts_behind, open, vacated: 0, end, waiting_count }
   index.record_count += waiting_count - removed_count
   index.removed_ids = ids
   index.waiting_page = waiting_page
 }
 
-// Neighboring records that have all been removed, or that all stay.
-pub data Run { count: Size, is_removed: Bool }
+// The same table, with an update under way that changes nothing.
+pub fn idle(take index: Index, waiting_page: Size) -> Index {
+  begin(edit index, Exchange { ids: Set(), removed_count: 0, waiting_page, waiting_count: 0 })
+  index
+}
 
 // With no slot to fill, it goes on over the first records of the rest.
 pub fn pass(edit index: Index, run: Run) {

@@ -64,7 +64,7 @@ test "a sweep answers every search as it goes, keeps each cut, and leaves a gap"
 
     for range in [every_price, PriceRange { low: 0, high: 3 }, PriceRange { low: 4, high: 6 }] {
       found = gap.spans_for(index, range, waiting_start).flat_map(span => {
-        items[span.start..span.end].filter(it => not (index.is_unswept(span) and index.removes(it)))
+        items[span.start..span.end].filter(it => not index.removed_among(span).has(u64(it.id)))
       })
 
       expect within(found, range) == within(kept + arrivals, range)
