@@ -322,7 +322,7 @@ fn Table.print<E>(edit self, range: PriceRange, edit lines: Printer, write: fn([
       lines.has_added(old lines, matches_in((old self).row(), spans[..done], range))
     }
 
-    scan.print(edit @pager, span, range, edit lines, write)
+    scan.print(edit @pager, span, range, @index.removed_among(span), edit lines, write)
     prove matches_in((old self).row(), spans[..done + 1], range)
       == matches_in((old self).row(), spans[..done], range)
         + matches((old @pager).row()[span.start..span.end], range)
@@ -345,7 +345,7 @@ fn Table.count(edit self, range: PriceRange) -> Size {
       count == matches_in((old self).row(), spans[..done], range).size
     }
 
-    count += scan.count(edit @pager, span, range)
+    count += scan.count(edit @pager, span, range, @index.removed_among(span))
   }
 
   count

@@ -77,9 +77,12 @@ table Budget  | bytes: Size {
   plenty      | ample
 }
 
+type Lines = List<PlainLine> where it.size <= 24
+
 type Action =
   | insert(prices: List<SmallPrice>, is_settled: Bool)
   | first_version_insert(prices: List<SmallPrice>)
+  | update(Lines, is_settled: Bool)
   | search(SmallPrice, SmallPrice, Budget, Answer)
 
 type Actions = List<Action> where it.size <= 10
@@ -101,6 +104,11 @@ test "the table agrees with a plain list, and searches keep to their budgets" (a
         var opened = open("t", :read_write)
         opened.insert_as_first_version(records)
         model.extend(records)
+      }
+      :update(lines, is_settled) => {
+        var opened = open("t", :read_write)
+        expect opened.update_with(feed_text(lines)) == apply_feed(lines, edit model)
+        if is_settled { opened.settle() }
       }
       :search(a, b, budget, answer) => {
         (low, high) = (min(a, b), max(a, b))
@@ -321,13 +329,14 @@ type Pause = short | cache_dropped | restart
 data Mishap { fault: Fault, countdown: Countdown, pause: Pause, seed: u8 }
 
 // The command has to catch what the disk makes it fail with.
-fn with_mishap(mishap: Mishap, command: fn()) {
+fn with_mishap(mishap: Mishap, command: fn(), head_start: Int = 0) {
   Disk.garbles_torn_writes = true
+  countdown = head_start + mishap.countdown
   match mishap.fault {
-    :failed_change => Fs.failing_changes = [mishap.countdown]
-    :failed_syncs => Disk.syncs_before_failure = mishap.countdown / 3
-    :full_disk => Fs.free_bytes = mishap.countdown * 1000
-    :power_cut => Disk.power_loss_after = mishap.countdown
+    :failed_change => Fs.failing_changes = [countdown]
+    :failed_syncs => Disk.syncs_before_failure = countdown / 3
+    :full_disk => Fs.free_bytes = countdown * 1000
+    :power_cut => Disk.power_loss_after = countdown
   }
 
   command()
@@ -353,8 +362,38 @@ fn try_insert(records: [Record]) -> Verdict {
   :added
 }
 
+fn try_update(lines: [PlainLine]) -> Verdict {
+  var opened = open("t", :read_write) catch _ { return :refused }
+  _ = opened.update_with(feed_text(lines)) catch e {
+    return if e is Unconfirmed(_) { :may_be_in } else { :refused }
+  }
+
+  opened.settle() catch _ {}
+  :added
+}
+
+fn sorted_lines(records: [Record]) -> List<Text> { records.map(record => record.line()).sorted() }
+
+fn lines_found(range: PriceRange, budget: Size) -> List<Text> {
+  var text = List<u8>()
+  _ = search("t", range, budget, :records, lines => text.extend(lines))
+  text.utf8_lossy().lines().map(line => "{line}\n").sorted()
+}
+
+// An update outlasts a countdown, so that may start later.
+type Lap = Int where 0 <= it <= 3
+
+// The model follows the verdict, or the table if that's in doubt.
+fn update_with_mishap(lines: [PlainLine], mishap: Mishap, lap: Lap, edit model: List<Record>) {
+  var verdict = Verdict.refused, updated = copy model
+  with_mishap(mishap, () => { verdict = try_update(lines) }, head_start: lap * 41)
+  _ = apply_feed(lines, edit updated)
+  is_in = lines_found(every_price, 0) == sorted_lines(updated)
+  if verdict is :added or (verdict is :may_be_in and is_in) { model = updated }
+}
+
 type FewPrices = List<SmallPrice> where it.size <= 12
-type Command = insert(FewPrices) | search(SmallPrice, Budget)
+type Command = insert(FewPrices) | update(Lines, Lap) | search(SmallPrice, Budget)
 type History = List<(Command, Mishap)> where it.size <= 6
 
 test "one mishap after another loses no record, and leaves each boundary true" (history: History) {
@@ -370,6 +409,7 @@ test "one mishap after another loses no record, and leaves each boundary true" (
         has_grown = open("t", :read_only).index.record_count > model.size
         if verdict is :added or (verdict is :may_be_in and has_grown) { model.extend(records) }
       }
+      :update(lines, lap) => update_with_mishap(lines, mishap, lap, edit model)
       :search(low, budget) => with_mishap(mishap, () => {
         outcome = search_between(low, low + 20, budget.bytes) catch _ {
           expect mishap.fault is :power_cut
@@ -541,7 +581,6 @@ fn expect_cuts_kept(before: [index.Cut]) {
   }))
 }
 
-type Lines = List<PlainLine> where it.size <= 24
 type Feeds = List<(Lines, Bool)> where it.size <= 4
 
 test "updates agree with a plain list, and a second run changes nothing more" (feeds: Feeds) {
@@ -613,4 +652,72 @@ test "an update that meets a damaged page changes nothing" {
   before = copy open("t", :read_only).index
   expect update_and_settle("delete,1") fails page.DamagedPage { number: 7 }
   expect open("t", :read_only).index == before
+}
+
+const mixed_lines: List<PlainLine> = [
+  :delete(0),
+  :delete(3),
+  :price(1, 105),
+  :price(8, 0),
+  :price(27, 25),
+  :set(2, 71),
+  :delete(30),
+  :set(30, 22),
+]
+
+test "searches on a small budget finish an update, and each sees all of it" {
+  var model = create_repeating()
+  {
+    var opened = open("t", :read_write)
+    expect opened.update_with(feed_text(mixed_lines)) == apply_feed(mixed_lines, edit model)
+  }
+
+  (cuts, range) = (saved_cuts(), PriceRange { low: 20, high: 74 })
+  expected = sorted_lines(model.filter(record => range.has(record.price)))
+  for _ in 0..30 {
+    expect lines_found(range, 0) == expected
+    expect search("t", every_price, 0, :count, _ => {}).cost.found == model.size
+    sent_before = bytes_sent_to_disk()
+    expect lines_found(range, Budget.one_step.bytes) == expected
+    expect bytes_sent_to_disk() - sent_before <= Budget.one_step.bytes
+    expect_cuts_kept(cuts)
+  }
+
+  expect not is_rippling() and not has_spare_pages()
+  expect_saved(model)
+}
+
+test "the last lap's countdown reaches past the end of an update" {
+  var model = create_repeating()
+  mishap = Mishap { fault: each(Fault.all), countdown: 40, pause: :short, seed: 0 }
+  update_with_mishap(mixed_lines, mishap, 3, edit model)
+  expect not is_rippling() and model.size == 55
+}
+
+test "whatever fails in an update, it's whole or absent, and its room comes back" {
+  var model = create_repeating()
+  cuts = saved_cuts()
+  mishap = Mishap { fault: each(Fault.all), countdown: each(0..=40), pause: :restart, seed: 1 }
+  update_with_mishap(mixed_lines, mishap, each(0..=3), edit model)
+  expect_saved(model)
+
+  _ = search_between(50, 60, ample)
+  expect not is_rippling() and not has_spare_pages()
+  expect_saved(model)
+  expect_cuts_kept(cuts)
+}
+
+// It takes the newest entry that it can read, unless `progress` is there to say otherwise.
+test "wherever an update stops, the last version refuses the table or reads it as this one does" {
+  var model = create_repeating()
+  mishap = Mishap { fault: :power_cut, countdown: each(0..=40), pause: :short, seed: each(0, 1) }
+  update_with_mishap(mixed_lines, mishap, each(0..=3), edit model)
+
+  io.remove("t/progress")
+  for path in ["t/journal", "t/journal2"] {
+    if Fs.files[path].starts_with("cracker3") { Fs.files[path][0] = 0 }
+  }
+
+  _ = open("t", :read_only) catch journal.DamagedJournal(_) { return }
+  expect_saved(model)
 }

@@ -86,6 +86,17 @@ fn Scan.next(edit self, edit pages: Pager) -> (Span, Finding) {
   (slots, finding)
 }
 
+// The same, but if the page has to be read it stops where removed records start or end.
+fn Scan.next_run(edit self, edit pages: Pager, removed_ids: Set<u64>) -> (Span, Finding) {
+  (slots, finding) = @next(edit pages)
+  if removed_ids.is_empty() or finding is :no_match { return (slots, finding) }
+
+  (current, first) = pages.loaded_stretch(@loaded.start, slots, proof_only(@loaded.size()))
+  run = current.first_run(first, first + slots.size(), removed_ids)
+  @rest.start = slots.start + run.count
+  (Span { start: slots.start, end: @rest.start }, if run.is_removed { :no_match } else { finding })
+}
+
 proof fn matches_go_on(row: [Item], start: Size, slots: Span, range: PriceRange, finding: Finding) {
   spec found = matches(row[slots.start..slots.end], range)
 
@@ -99,8 +110,8 @@ proof fn matches_go_on(row: [Item], start: Size, slots: Span, range: PriceRange,
   prove row[start..slots.end] == row[start..slots.start] + row[slots.start..slots.end]
 }
 
-// Counts the records in these slots whose price is in the range.
-pub fn count(edit pages: Pager, span: Span, range: PriceRange) -> Size {
+// Counts the records in these slots whose price is in the range, but for those that were removed.
+pub fn count(edit pages: Pager, span: Span, range: PriceRange, removed_ids: Set<u64>) -> Size {
   spec row = (old pages).row()
   require span.start <= span.end
   claim pages.has_row_of(old pages)
@@ -108,7 +119,9 @@ pub fn count(edit pages: Pager, span: Span, range: PriceRange) -> Size {
     result == matches(row[span.start..span.end], range).size
   }
 
-  var scan = Scan { range, answer: :count, rest: span }, found = 0
+  // Extremes can't count a page that may have removed records.
+  answer: Answer = if removed_ids.is_empty() { :count } else { :records }
+  var scan = Scan { range, answer, rest: span }, found = 0
   while scan.rest.size() > 0 {
     invariant span.start <= scan.rest.start <= scan.rest.end == span.end
     invariant pages.has_row_of(old pages) and scan.fits(pages) and scan.range == range
@@ -116,7 +129,7 @@ pub fn count(edit pages: Pager, span: Span, range: PriceRange) -> Size {
       found == matches(row[span.start..scan.rest.start], range).size
     }
 
-    (slots, finding) = scan.next(edit pages)
+    (slots, finding) = scan.next_run(edit pages, removed_ids)
     proof if pages.reads_agree() { matches_go_on(row, span.start, slots, range, finding) }
     match finding {
       :no_match => {}
@@ -137,6 +150,7 @@ pub fn print<E>(
   edit pages: Pager,
   span: Span,
   range: PriceRange,
+  removed_ids: Set<u64>,
   edit lines: Printer,
   write: fn([u8]) fails E,
 ) {
@@ -158,7 +172,7 @@ pub fn print<E>(
       lines.has_added(old lines, matches(row[span.start..scan.rest.start], range))
     }
 
-    (slots, finding) = scan.next(edit pages)
+    (slots, finding) = scan.next_run(edit pages, removed_ids)
     proof if pages.reads_agree() { matches_go_on(row, span.start, slots, range, finding) }
     if finding is :has_to_be_read {
       (current, first) =
