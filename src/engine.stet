@@ -9,7 +9,7 @@ import ./index { Index, Span, Step }
 import ./item { Item, matches }
 import ./line { Access }
 import ./merge
-import ./page { DamagedPage }
+import ./page { DamagedPage, NameBytes }
 import ./pager { NotSaved, Pager }
 import ./parser { Parser }
 import ./printer { Printer }
@@ -39,6 +39,8 @@ pub fn open(folder: Path, access: Access, wait: Duration = 0s) -> Table {
 }
 
 pub fn Table.page_count(self) -> Size { @pager.pages_for(@index.record_count) }
+
+pub fn Table.name_bytes(self) -> NameBytes { @pager.shape.name_bytes }
 
 pub spec fn Table.row(self) -> Row { steps.row_of(@index, @pager) }
 

@@ -9,6 +9,7 @@ import settings
 import ./costs
 import ./durable
 import ./engine
+import ./feed
 import ./journal { BatchPages, Shape }
 import ./page { NameBytes }
 import ./pager
@@ -31,6 +32,7 @@ type WaitSeconds = Int where 0 <= it <= 86_400
 type Command =
   | create(folder: cli.File, Create)  // make an empty table
   | insert(folder: cli.File, file: cli.File?)  // add ID,PRICE,NAME lines, from a file or piped in
+  | update(folder: cli.File, file: cli.File?)  // apply set, price and delete lines, likewise
   | search(folder: cli.File, low: Bound, high: Bound, Search)  // print the records in a price range
   | pieces(folder: cli.File)  // show the pieces that searches have made
   | costs(folder: cli.File)  // show the average cost of searches, from the first to the latest
@@ -106,6 +108,24 @@ fn insert_chunks(folder: Path, wait: Duration, next_chunk: fn() -> List<u8>? fai
   }
 }
 
+// The feed is read to its end first, as it may come from a search that has the table.
+fn update(folder: Path, file: Path?, wait: Duration) {
+  input = io.reader_or_stdin(file).read_all()
+  var opened = engine.open(folder, :read_write, wait)
+  tally = opened.update(feed.parse(input, opened.name_bytes()))
+  settle_and_close(opened) catch e {
+    Log.line("cracker: the changes are saved, but not yet in place: {e}")
+  }
+
+  for line in tally.first_not_found {
+    Log.line("cracker: line {line.number}: id {line.id} wasn't found")
+  }
+
+  io.write_stdout(report.tally(tally)) catch e {
+    Log.line("cracker: the changes are saved, but their count wasn't printed: {e}")
+  }
+}
+
 fn settle_and_close(take opened: engine.Table) { opened.settle() }
 
 fn search(folder: Path, range: PriceRange, options: Search, wait: Duration) {
@@ -151,6 +171,7 @@ fn run(command: Command, wait: Duration) {
     :create(folder, Create { name_bytes, batch_pages }) =>
       pager.create(folder.path(), Shape { name_bytes, batch_pages }, wait)
     :insert(folder, file) => insert(folder.path(), file?.path(), wait)
+    :update(folder, file) => update(folder.path(), file?.path(), wait)
     :search(folder, low, high, options) => {
       if low.price > high.price { fail cli.invalid("cracker", "LOW is above HIGH") }
       search(folder.path(), PriceRange { low: low.price, high: high.price }, options, wait)

@@ -11,9 +11,12 @@ fn twenty_lines() -> Text {
 
 const more_lines = "20,1.50,a\n21,9.50,b\n22,30.00,c\n"
 
+// It takes records out of each piece, and leaves the table with fewer.
+const changes = "delete,0\nprice,1,8.50\nset,2,15,a\ndelete,4\ndelete,6\nset,20,1.50,b\ndelete,21\n"
+
 // Runs a scene with the twenty in table t, at four records to a page and four pages to a batch.
 fn with_table(scene: fn()) {
-  scenarios.run(main, autostart: false, files: [("more", more_lines)], () => {
+  scenarios.run(main, autostart: false, files: [("more", more_lines), ("changes", changes)], () => {
     expect run_command("create t --name-bytes 1000 --batch-pages 4") == CommandResult {}
     expect run_command("insert t", input: twenty_lines())
       == CommandResult { stdout: "inserted 20 records\n" }
@@ -230,6 +233,7 @@ test "whatever fails, a table is created whole or not at all" with scenarios {
 
 table Concurrent | arguments: Str {
   insert         | "insert t more"
+  update         | "update t changes"
   search         | "search t 3 15 --count"
   read           | "search t 1 10 --count --budget 0"
 }
@@ -265,7 +269,15 @@ test "each command takes --wait" with scenarios {
 
 test "a command that's kept out for all of its time says so, and changes nothing" with scenarios {
   with_table(() => {
-    command = each("create t", "insert t more", "search t 6 12", "pieces t", "costs t", "check t")
+    command = each(
+      "create t",
+      "insert t more",
+      "update t changes",
+      "search t 6 12",
+      "pieces t",
+      "costs t",
+      "check t",
+    )
     seconds = each(0, 2)
     before = saved_files()
     _lock = scenarios.main_host().run_function(() => io.lock("t/") catch _ { panic("it's free") })
@@ -285,5 +297,87 @@ test "a command waits for a minute by default" with scenarios {
     process = scenarios.start_command("check t")
     expect process.wait_for_exit(59.9s) is none
     expect process.wait_for_exit(200ms) == 1
+  })
+}
+
+test "a feed reprices and deletes, and may be run again" with scenarios {
+  lines = "price,1,17.99\ndelete,2\nprice,2,4\n\nset,5,3,spoon, steel\nprice,5,2.50\n"
+    + "set,3,40,toaster XL\ndelete,9\n"
+  scenarios.run(main, autostart: false, files: [("feed.csv", lines)], () => {
+    expect run_command("create shop") == CommandResult {}
+    records = "1,19.99,kettle\n2,5,mug\n3,42.50,toaster\n2,6,big mug\n4,8,jug\n"
+    expect run_command("insert shop", input: records).stdout == "inserted 5 records\n"
+    expect run_command("update shop feed.csv") == CommandResult {
+      stdout: "1 added, 3 changed, 1 deleted, 2 not found\n",
+      stderr: "cracker: line 3: id 2 wasn't found\ncracker: line 8: id 9 wasn't found\n",
+    }
+
+    expect run_command("search shop 0 7.99").stdout == "5,2.50,spoon, steel\n"
+    expect run_command("update shop", input: "delete,1\nprice,4,1.234\n")
+      == refusal(1, "line 2: the price isn't an amount such as 19.99")
+    expect run_command("search shop 8.01 39.99 --budget 0").stdout == "1,17.99,kettle\n"
+    expect run_command("update shop --wait 0", input: lines)
+      is CommandResult { exit_code: 0, stdout: "0 added, 4 changed, 0 deleted, 3 not found\n", .. }
+    expect run_command("check shop") == CommandResult { stdout: "ok: 4 records\n" }
+  })
+}
+
+test "an update's report has one form, and a refused feed writes nothing" with scenarios {
+  with_table(() => {
+    before = saved_files()
+    expect run_command("update t", input: "delete,1\n\ndelete,7,mug")
+      == refusal(1, "line 3: expected set,ID,PRICE,NAME or price,ID,PRICE or delete,ID")
+    expect run_command("update u changes") == refusal(1, `"u" isn't a table: it has no journal`)
+    expect saved_files() == before
+
+    expect run_command("update t")
+      == CommandResult { stdout: "0 added, 0 changed, 0 deleted, 0 not found\n" }
+    many = run_command("update t", input: "price,1,2\nprice,1000,2\n".repeat(1000))
+    expect many.stdout == "0 added, 1,000 changed, 0 deleted, 1,000 not found\n"
+    expect many.stderr.lines().size == 10
+  })
+}
+
+test "an update succeeds once it's saved, even if nobody reads its report" with scenarios {
+  with_table(() => {
+    process = scenarios.start_command("update t changes", has_piped_output: true)
+    process.close_output()
+    exit_code = process.wait_for_exit(1m)
+    expect run_command("check t").stdout == "ok: 18 records\n"
+    expect exit_code == 0 and process.stderr().contains("the changes are saved")
+  })
+}
+
+test "whatever fails, an update makes all of its changes or none" with scenarios {
+  with_table(() => {
+    expect run_command("search t 6 12").exit_code == 0
+    reads = counts + ["search t 8.50 8.50 --budget 0", "search t 13 13 --budget 0"]
+
+    // A second run takes records out and puts them back, so their order on the pages may differ.
+    ignored_files: List<Text> = ["t/journal", "t/journal2", "t/progress", "t/records", "t/extremes"]
+    check_all_or_nothing("update t changes", reads: reads, ignored_files: ignored_files)
+  })
+}
+
+fn changed_lines() -> Text {
+  others =
+    twenty_lines().lines().filter(line => line.cut(',').0 is not ("0" | "1" | "2" | "4" | "6"))
+  others.join("\n") + "\n1,8.50,item\n2,15.00,a\n20,1.50,b\n"
+}
+
+test "an update that's cut short is finished by the next search, insert or update" with scenarios {
+  with_table(() => {
+    expect run_command("search t 6 12").exit_code == 0
+    updated = simulate(() => run_command("update t changes"))
+    is_made = run_command("check t").stdout == "ok: 18 records\n"
+    expect is_made or updated.exit_code != 0
+    if is_made and updated.exit_code == 1 { expect updated.stderr.contains("may be in") }
+    lines = if is_made { changed_lines() } else { twenty_lines() }
+    expect_records(lines)
+
+    expect run_command(each("search t 6 12", "insert t", "update t")).exit_code == 0
+    power_loss()
+    expect not run_command("pieces t").stdout.contains("on their way")
+    expect_records(lines)
   })
 }

@@ -2,6 +2,7 @@
 import printf
 import unicode
 import ./costs { Cost }
+import ./feed { Tally }
 import ./index { Index, Piece }
 import ./record { price_text }
 
@@ -19,6 +20,11 @@ fn bar(value: Int, largest: Int) -> Text {
 pub fn search_summary(cost: Cost) -> Text {
   found = counted(cost.found, "record")
   "found {found}, read {counted(cost.pages_read, "page")}, wrote {size_text(cost.bytes_written)}"
+}
+
+pub fn tally(lines: Tally) -> Text {
+  "{lines.added.with_commas()} added, {lines.changed.with_commas()} changed, "
+    + "{lines.deleted.with_commas()} deleted, {lines.not_found.with_commas()} not found\n"
 }
 
 // Each row averages as many searches as all those before it, so a long history fits on a screen.
