@@ -515,3 +515,33 @@ pub fn Table.check(edit self) {
     }
   })
 }
+
+// The index with its cuts where an unfinished update will leave them, so that no piece counts a
+// record that was removed. That takes a reading of the whole table.
+pub fn Table.index_to_show(edit self) -> Index {
+  var shown = copy @index
+  if not shown.has_update() or not shown.is_rippling() { return shown }
+
+  // Each cut has two edges, and these are the records that come just before each.
+  edges = shown.cuts.flat_map(cut => [cut.left, cut.right].list())
+  var counts = List.filled(edges.size + 1, 0)
+  waiting_start = @waiting_start()
+  @each_record((slot, record) => {
+    next_edge = if slot < waiting_start {
+      edges.partition_point(edge => edge <= slot)
+    } else {
+      2 * shown.cuts.partition_point(cut => cut.price <= record.price)
+    }
+
+    counts[next_edge] += 1
+  })
+
+  var slot = 0
+  for at, edit cut in shown.cuts {
+    cut.left = slot + counts[2 * at]
+    cut.right = cut.left + counts[2 * at + 1]
+    slot = cut.right
+  }
+
+  shown
+}

@@ -721,3 +721,15 @@ test "wherever an update stops, the last version refuses the table or reads it a
   _ = open("t", :read_only) catch journal.DamagedJournal(_) { return }
   expect_saved(model)
 }
+
+test "at every step of an update, the pieces are shown as it will leave them" (lines: Lines) {
+  _ = create_repeating()
+  var opened = open("t", :read_write), shown = List<List<index.Piece>>()
+  _ = opened.update_with(feed_text(lines))
+  while opened.index.is_rippling() {
+    shown.push(opened.index_to_show().pieces())
+    opened.take_step(:ripple, no_budget)
+  }
+
+  expect shown.all(pieces => pieces == opened.index.pieces())
+}

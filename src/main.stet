@@ -146,7 +146,7 @@ fn show<E>(folder: Path, wait: Duration, describe: fn(edit engine.Table) -> Text
 }
 
 fn show_pieces(folder: Path, wait: Duration) {
-  show(folder, wait, (edit opened) => report.pieces(opened.index, opened.page_count()))
+  show(folder, wait, (edit opened) => report.pieces(opened.index_to_show(), opened.page_count()))
 }
 
 fn show_costs(folder: Path, wait: Duration) {

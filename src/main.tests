@@ -374,6 +374,9 @@ test "an update that's cut short is finished by the next search, insert or updat
     if is_made and updated.exit_code == 1 { expect updated.stderr.contains("may be in") }
     lines = if is_made { changed_lines() } else { twenty_lines() }
     expect_records(lines)
+    rows =
+      run_command("pieces t").stdout.lines()[2..5].filter_map(row => row.words().get(3)?.to_int())
+    expect rows == if is_made { [5, 7, 6] } else { [6, 7, 7] }
 
     expect run_command(each("search t 6 12", "insert t", "update t")).exit_code == 0
     power_loss()
