@@ -27,6 +27,10 @@ const no_budget = Int.max_value()
 // An insert or an update takes its records about this much at a time.
 const run_bytes = 256 << 10
 
+// A merge has a page of each of its runs in memory, and one line may reprice the whole table.
+type MergeWidth = Int where it >= 2
+const merge_width = 256
+
 pub type Table { pager: Pager, pub readonly index: Index }
   claim @pager.is_batch_in_limit()
 
@@ -212,13 +216,13 @@ fn Table.append_runs<E>(
 
 // Makes all of the feed's changes, or none at all. When it returns they're durable, and searches
 // see them.
-pub fn Table.update(edit self, changes: Feed) -> Tally {
+pub fn Table.update(edit self, changes: Feed, max_runs: MergeWidth = merge_width) -> Tally {
   if @pager.is_unapplied() or @index.is_rippling() { @settle() }
   @pager.make_room(@index)
 
   record_count = @index.record_count
   exchange = {
-    written = @write_exchange(changes)
+    written = @write_exchange(changes, max_runs)
 
     // An older version that can't read the newest entry may take the one before it, so that has to
     // be one that it refuses too.
@@ -237,14 +241,24 @@ pub fn Table.update(edit self, changes: Feed) -> Tally {
 
 // Writes the records that a feed makes as an insert does its own, and then the ids of those that it
 // takes out. The table is still as it was.
-fn Table.write_exchange(edit self, changes: Feed) -> Exchange {
+fn Table.write_exchange(edit self, changes: Feed, max_runs: MergeWidth) -> Exchange {
   proved require @pager.batch_size() + 2 <= @pager.shape.batch_pages
 
   var found = Replacements(@index.record_count)
-  (waiting_count, runs) =
+  var (waiting_count, runs) =
     @append_runs(true, (pages, edit slots) => { found.fill(changes, pages, edit slots, run_bytes) })
 
-  waiting_page = @pager.pages_for(@index.record_count + waiting_count)
+  // If there are too many runs, the first are merged into a longer one, after the others.
+  var waiting_page = @pager.pages_for(@index.record_count + waiting_count)
+  while runs.size > max_runs {
+    later = runs.split_off(max_runs)
+    var first = merge.start(runs, @pager)
+    start = waiting_page * @pager.per_page
+    count = @pager.append(start, (pages, edit slots) => first.fill(pages, edit slots, run_bytes))
+    runs = later + [Span { start, end: start + count }]
+    waiting_page = @pager.pages_for(start + count)
+  }
+
   ids = found.removed_ids
   var merged = merge.start(runs, @pager), written_ids = 0
   _ = @pager.append(waiting_page * @pager.per_page, (pages, edit slots) => {

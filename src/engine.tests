@@ -733,3 +733,18 @@ test "at every step of an update, the pieces are shown as it will leave them" (l
 
   expect shown.all(pieces => pieces == opened.index.pieces())
 }
+
+test "a few lines that reprice more runs than are merged at once lose no record" {
+  create_small()
+  var model = List.filled_by(1201, at => Record { id: u64(at % 7), price: at % 100, name: "a" })
+  expect try_insert(model) == :added
+  _ = search_between(40, 47, ample)
+
+  lines: List<PlainLine> = List.filled_by(6, id => :price(id, 100 - id * 19))
+  var opened = open("t", :read_write)
+  tally = opened.update(feed.parse(feed_text(lines), 1000), max_runs: each(2, 3, 4))
+  expect tally == apply_feed(lines, edit model)
+  if each(false, true) { opened.settle() }
+  _ = take opened
+  expect_saved(model)
+}
