@@ -12,6 +12,7 @@ from subprocess import DEVNULL, PIPE
 
 PROGRAM = os.environ["PROGRAM"]
 RECORDS = [(number, number * 7919 % 100_000) for number in range(1, 1_000_001)]
+WRITERS = ["insert shop one", "update shop missing"]
 READERS = [
     "search shop 5 5 --count",
     "search shop 5 5 --budget 0",
@@ -91,7 +92,7 @@ def repeating(commands):
 
 
 def test_no_command_keeps_a_reader_out_while_it_prints():
-    for command in ["insert shop one", "search shop 0 10", "search shop 0 10 --budget 0", *READERS]:
+    for command in [*WRITERS, "search shop 0 10", "search shop 0 10 --budget 0", *READERS]:
         with stuck_printing(command):
             for reader in READERS:
                 run(f"{reader} --wait 10")
@@ -103,7 +104,7 @@ def test_only_a_long_answer_keeps_an_insert_out_while_it_prints():
         run(f"search shop {step * 379 % 1000} {step * 379 % 1000}.49 --count")
     assert len(run("pieces shop").stdout) > 1 << 16
 
-    for command in ["insert shop one", *READERS]:
+    for command in [*WRITERS, *READERS]:
         with stuck_printing(command):
             run("insert shop one --wait 10")
 
@@ -124,11 +125,12 @@ def test_a_search_that_gets_no_turn_answers_and_writes_nothing():
         assert run("pieces shop --wait 0").stdout == before
 
 
-def test_an_insert_is_busy_while_an_answer_stays_unread():
+def test_an_insert_or_an_update_is_busy_while_an_answer_stays_unread():
     with unread_answer():
         for wait in [0, 1]:
-            done = run(f"insert shop one --wait {wait}", code=1)
-            assert done.stdout == "" and "busy" in done.stderr
+            for command in ["insert shop one", "update shop"]:
+                done = run(f"{command} --wait {wait}", input="delete,1\n", code=1)
+                assert done.stdout == "" and "busy" in done.stderr
     assert run("check shop").stdout == "ok: 1,000,000 records\n"
 
 
@@ -171,6 +173,8 @@ def test_a_killed_command_holds_nobody_up():
 def main():
     with open("one", "w") as file:
         file.write("0,2000.00,new\n")
+    with open("missing", "w") as file:
+        file.write("delete,2000000\n")
     run("create fresh")
     run("insert fresh", input="".join(lines_between(0, 1000)))
     for name, test in globals().items():
