@@ -92,6 +92,7 @@ fn Table.ripple(edit self, budget: Int) -> Bool {
     invariant bytes_sent() <= @pager.bytes_written - old @pager.bytes_written
     invariant @pager.follows(old @pager) and @keeps(old self)
 
+    proof steps.keeping_goes_on(@index, @pager, old @index, old @pager)
     @take_step(:ripple, budget)
     has_changes = true
   }
@@ -200,6 +201,9 @@ fn Table.append_runs<E>(
   needs_sorting: Bool,
   next: fn(Pager, edit List<u8>) fails E | io.Error | DamagedPage,
 ) -> (Size, List<Span>) {
+  proved require @pager.batch_size() < @pager.shape.batch_pages
+  claim @pager.batch_size() <= old @pager.batch_size() + 1
+
   width = page.slot_bytes(@pager.shape.name_bytes)
   var runs = List<Span>(), end = @index.record_count
   count = @pager.append(@index.record_count, (pages, edit slots) => {
@@ -217,6 +221,23 @@ fn Table.append_runs<E>(
 // Makes all of the feed's changes, or none at all. When it returns they're durable, and searches
 // see them.
 pub fn Table.update(edit self, changes: Feed, max_runs: MergeWidth = merge_width) -> Tally {
+  claim before Pager.append(pages) { not pages.is_unapplied() }
+
+  // It only succeeds once the entry that has the whole feed has been saved, all at once.
+  claim if succeeds {
+    last Pager.save_entry(_, saved, in_place) returned _ and saved == @index and not in_place
+  }
+
+  // That entry follows a finished commit of one that older versions refuse.
+  claim before Table.save_change {
+    last Pager.commit(_, saved) returned _ and saved.has_update() and saved.is_rippling()
+  }
+
+  // It takes out no record whose id isn't in the feed.
+  claim if succeeds {
+    every id in @index.removed_ids { changes.changes.has(id) }
+  }
+
   if @pager.is_unapplied() or @index.is_rippling() { @settle() }
   @pager.make_room(@index)
 
@@ -243,14 +264,22 @@ pub fn Table.update(edit self, changes: Feed, max_runs: MergeWidth = merge_width
 // takes out. The table is still as it was.
 fn Table.write_exchange(edit self, changes: Feed, max_runs: MergeWidth) -> Exchange {
   proved require @pager.batch_size() + 2 <= @pager.shape.batch_pages
+  claim if succeeds {
+    every id in result.ids { changes.changes.has(id) }
+  }
 
   var found = Replacements(@index.record_count)
-  var (waiting_count, runs) =
-    @append_runs(true, (pages, edit slots) => { found.fill(changes, pages, edit slots, run_bytes) })
+  var (waiting_count, runs) = @append_runs(true, (pages, edit slots) => {
+    invariant every id in found.removed_ids { changes.changes.has(id) }
+
+    found.fill(changes, pages, edit slots, run_bytes)
+  })
 
   // If there are too many runs, the first are merged into a longer one, after the others.
   var waiting_page = @pager.pages_for(@index.record_count + waiting_count)
   while runs.size > max_runs {
+    invariant @pager.batch_size() <= old @pager.batch_size() + 1
+
     later = runs.split_off(max_runs)
     var first = merge.start(runs, @pager)
     start = waiting_page * @pager.per_page
@@ -303,6 +332,7 @@ fn Table.crack(edit self, range: PriceRange, budget: Int) {
       invariant bytes_sent() <= @pager.bytes_written - old @pager.bytes_written
       invariant @pager.follows(old @pager) and @keeps(old self)
 
+      proof steps.keeping_goes_on(@index, @pager, old @index, old @pager)
       @take_step(step, budget)
       has_changes = true
     }
@@ -317,7 +347,7 @@ fn Table.can_afford_step(self, budget: Int) -> Bool { @pager.written_after_step(
 fn Table.spans_for(self, range: PriceRange) -> List<Span> {
   claim every span in result { span.start <= span.end }
   claim if @is_true() {
-    matches_in(@row(), result, range) == matches(@records(), range)
+    matches_in(@index, @row(), result, range) == matches(@records(), range)
   }
 
   gap.spans_for(@index, range, @waiting_start())
@@ -335,13 +365,13 @@ fn Table.print<E>(edit self, range: PriceRange, edit lines: Printer, write: fn([
   for done, span in spans {
     invariant @pager.has_row_of(old @pager)
     invariant if @pager.reads_agree() {
-      lines.has_added(old lines, matches_in((old self).row(), spans[..done], range))
+      lines.has_added(old lines, matches_in(@index, (old self).row(), spans[..done], range))
     }
 
     scan.print(edit @pager, span, range, @index.removed_among(span), edit lines, write)
-    prove matches_in((old self).row(), spans[..done + 1], range)
-      == matches_in((old self).row(), spans[..done], range)
-        + matches((old @pager).row()[span.start..span.end], range)
+    prove matches_in(@index, (old self).row(), spans[..done + 1], range)
+      == matches_in(@index, (old self).row(), spans[..done], range)
+        + matches(truth.records_in(@index, (old self).row(), span), range)
   }
 
   lines.flush(write)
@@ -358,7 +388,7 @@ fn Table.count(edit self, range: PriceRange) -> Size {
   for done, span in spans {
     invariant @pager.has_row_of(old @pager)
     invariant if @pager.reads_agree() {
-      count == matches_in((old self).row(), spans[..done], range).size
+      count == matches_in(@index, (old self).row(), spans[..done], range).size
     }
 
     count += scan.count(edit @pager, span, range, @index.removed_among(span))

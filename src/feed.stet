@@ -9,8 +9,32 @@ const max_named = 10
 
 pub type Change = set(Price, name: Text) | price(Price) | delete
 
+// A record, but for its id.
+pub spec data Listing { price: Int, name: Text }
+
+// What a line does to the records that have its id.
+pub spec fn applied(change: Change?, listings: [Listing]) -> [Listing] {
+  match change {
+    none => listings
+    some(:set(price, name)) => [Listing { price, name }]
+    some(:price(price)) => listings.map(listing => Listing { price, name: listing.name })
+    some(:delete) => []
+  }
+}
+
+// So a feed that's run twice in a row leaves the same records as once.
+pub proof fn twice_is_once(feed: Feed, id: u64, listings: [Listing]) {
+  spec once = applied(feed.changes.get(id), listings)
+
+  claim applied(feed.changes.get(id), once) == once
+}
+
 // The change that does what this one and then the next would.
 fn Change.then(take self, take next: Change) -> Change {
+  claim every listings: List<Listing> {
+    applied(result, listings) == applied(old next, applied(old self, listings))
+  }
+
   :price(price) = next else return next
   match take self {
     :set(_, name) => :set(price, name)
@@ -37,6 +61,16 @@ pub type Feed {
 }
 
 fn Feed.add(edit self, line: Line, take change: Change) {
+  // The line sees what earlier ones did, and does nothing to the records of other ids.
+  claim every listings: List<Listing> {
+    applied(@changes.get(line.id), listings)
+      == applied(old change, applied((old @changes).get(line.id), listings))
+  }
+
+  claim every other: u64 {
+    other == line.id or @changes.get(other) == (old @changes).get(other)
+  }
+
   @lines.push((line, change.verb()))
   @changes[line.id] = if @changes.get(line.id) is some(earlier) {
     earlier.then(change)
@@ -90,8 +124,15 @@ pub data Tally {
 
 // What the lines do, in order, to a table that has records with these of their ids.
 pub fn Feed.tally(self, take present: Set<u64>) -> Tally {
+  // Each line counts once.
+  claim result.added + result.changed + result.deleted + result.not_found == @lines.size
+  claim result.first_not_found.size == min(result.not_found, 10)
+
   var tally = Tally {}
-  for (line, verb) in @lines {
+  for done, (line, verb) in @lines {
+    invariant tally.added + tally.changed + tally.deleted + tally.not_found == done
+    invariant tally.first_not_found.size == min(tally.not_found, max_named)
+
     match (verb, present.has(line.id)) {
       (:set, false) => {
         tally.added += 1

@@ -5,10 +5,13 @@
 //
 // The cuts are true of every slot that's outside the gap, after every move.
 import ./index { Cut, Index, Span }
-import ./item { matches }
+import ./item { Item, matches, without }
 import ./record { PriceRange }
 import ./row as rows { has_copied }
+import ./sweep { Sweep }
 import ./truth { Row, are_waiting_below, is_rearranged, is_true_of, matches_in, records_of }
+
+part proofs/gap
 
 pub data Gap {
   cuts_ahead: Size,  // the cuts that it hasn't wholly crossed
@@ -162,7 +165,9 @@ pub spec fn is_nearer(index: Index, before: Index) -> Bool {
 pub fn advance(edit index: Index, max_count: Int) -> Move {
   claim result.from.size() <= max_count and index.cuts.size == old index.cuts.size
   claim every row: Row {
-    if is_true_of(old index, row) and max_count > 0 { is_nearer(index, old index) }
+    if is_true_of(old index, row) and max_count > 0 {
+      is_nearer(index, old index) and truth.keeps_cuts(index.cuts, old index.cuts)
+    }
   }
 
   claim every row: Row {
@@ -225,7 +230,7 @@ pub fn spans_for(index: Index, range: PriceRange, waiting_start: Size) -> List<S
   // They have each of the table's records in the range once, and no other in it.
   claim every row: Row {
     if is_true_of(index, row) and waiting_start == row.waiting_start {
-      matches_in(row, result, range) == matches(records_of(index, row), range)
+      matches_in(index, row, result, range) == matches(records_of(index, row), range)
     }
   }
 
@@ -234,25 +239,23 @@ pub fn spans_for(index: Index, range: PriceRange, waiting_start: Size) -> List<S
   found = parts.filter(part => part.size() > 0)
   prove every row: Row {
     if is_true_of(index, row) and waiting_start == row.waiting_start {
-      matches_in(row, found, range) == matches(records_of(index, row), range)
+      matches_in(index, row, found, range) == matches(records_of(index, row), range)
     }
   } by {
     filter_flat_map(
       parts,
       part => part.size() > 0,
-      part => matches(row.between(part.start, part.end), range),
+      part => matches(truth.records_in(index, row, part), range),
     )
-    if index.gap is some(gap) {
-      edge = truth.edge_of(gap, index.cuts)
-      clipping_keeps_matches(row, 0, edge - gap.vacated, span, range)
-      clipping_keeps_matches(row, edge, gap.open.start, span, range)
-      clipping_keeps_matches(row, gap.open.end, index.record_count, span, range)
-      prove parts == [parts[0]] + [parts[1]] + [parts[2]] + [parts[3]]
+    if index.sweep is some(sweep) {
+      sweep_parts_keep_matches(index, sweep, row, span, parts, range)
+    } else if index.gap is some(gap) {
+      gap_parts_keep_matches(index, gap, row, span, parts, range)
     } else {
       clipping_keeps_matches(row, 0, index.record_count, span, range)
     }
 
-    prove matches_in(row, parts, range) == matches(records_of(index, row), range)
+    prove matches_in(index, row, parts, range) == matches(records_of(index, row), range)
   }
 
   found
@@ -269,25 +272,4 @@ inline fn parts_for(index: Index, span: Span, waiting_start: Size) -> List<Span>
     Span { start: max(span.start, gap.open.end), end: span.end },
     Span { start: waiting_start, end: waiting_start + gap.waiting_count() },
   ]
-}
-
-proof fn clipping_keeps_matches(row: Row, start: Int, end: Int, span: Span, range: PriceRange) {
-  spec low = max(start, span.start)
-  spec high = min(end, span.end)
-
-  require 0 <= start <= end <= row.items.size
-  require every slot in start..end {
-    if range.low <= row.items[slot].price <= range.high { span.start <= slot < span.end }
-  }
-
-  claim matches(row.between(low, high), range) == matches(row.between(start, end), range)
-
-  if low <= high {
-    prove row.between(start, end)
-      == row.between(start, low) + row.between(low, high) + row.between(high, end)
-    prove matches(row.between(start, low), range).size == 0
-    prove matches(row.between(high, end), range).size == 0
-  } else {
-    prove matches(row.between(start, end), range).size == 0
-  }
 }

@@ -3,6 +3,7 @@
 // The records stand in a row of numbered slots. Each step reads a few prices, swaps a few records
 // and leaves the index true, so a batch can end after any of them. steps.stet proves that.
 import ./gap { Gap }
+import ./item
 import ./record { Price, PriceRange }
 import ./sweep { Sweep }
 import ./truth { Row, is_in_gap, is_true_of, records_of }
@@ -55,6 +56,10 @@ const no_ids = Set<u64>()
 
 // The ids to pass over in these slots, which are all on one side of any sweep.
 pub fn Index.removed_among(self, span: Span) -> read Set<u64> {
+  claim every row: Row {
+    item.without(row.between(span.start, span.end), result) == truth.records_in(self, row, span)
+  }
+
   is_unswept = @sweep is some(sweep) and sweep.open.end <= span.start < sweep.end
   if is_unswept { @removed_ids } else { no_ids }
 }

@@ -94,3 +94,10 @@ pub proof fn cheaper_come_first(items: [Item], price: Int) {
 pub spec fn matches(items: [Item], range: PriceRange) -> [Item] {
   items.filter(item => range.low <= item.price <= range.high)
 }
+
+pub spec fn id_of(item: Item) -> u64 { item.bytes.le64(0) else 0 }
+
+// The records that have none of these ids, in the same order.
+pub spec fn without(items: [Item], ids: Set<u64>) -> [Item] {
+  items.filter(item => not ids.has(id_of(item)))
+}

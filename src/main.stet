@@ -32,7 +32,7 @@ type WaitSeconds = Int where 0 <= it <= 86_400
 type Command =
   | create(folder: cli.File, Create)  // make an empty table
   | insert(folder: cli.File, file: cli.File?)  // add ID,PRICE,NAME lines, from a file or piped in
-  | update(folder: cli.File, file: cli.File?)  // apply set, price and delete lines, likewise
+  | update(folder: cli.File, file: cli.File?)  // apply a feed of set, price and delete lines
   | search(folder: cli.File, low: Bound, high: Bound, Search)  // print the records in a price range
   | pieces(folder: cli.File)  // show the pieces that searches have made
   | costs(folder: cli.File)  // show the average cost of searches, from the first to the latest
@@ -110,6 +110,13 @@ fn insert_chunks(folder: Path, wait: Duration, next_chunk: fn() -> List<u8>? fai
 
 // The feed is read to its end first, as it may come from a search that has the table.
 fn update(folder: Path, file: Path?, wait: Duration) {
+  claim if fails { engine.Table.update never returned _ }
+  claim if fails Busy(_) or fails record.BadLine(_) {
+    engine.Table.update never called and durable.bytes_sent() == 0
+  }
+
+  claim never uses Console except [io.write_stdout]
+
   input = io.reader_or_stdin(file).read_all()
   var opened = engine.open(folder, :read_write, wait)
   tally = opened.update(feed.parse(input, opened.name_bytes()))

@@ -1,7 +1,7 @@
 // A page of the record file: records of one size, and then a checksum. A record is its id (8
 // bytes), its price (8), its name's size (2) and room for the name. Numbers are little-endian.
 import crc
-import ./item { cheaper_count, items_in, matches }
+import ./item { Item, cheaper_count, id_of, items_in, matches }
 import ./record { Price, PriceRange, Record }
 
 pub const page_bytes = 4096
@@ -69,24 +69,60 @@ pub inline fn Page.price_at(self, place: Size) -> Price {
   Price.of(cents) else fail DamagedPage { number: @number }
 }
 
-pub fn Page.id_at(self, place: Size) -> u64 { @bytes.load_le64(place * slot_bytes(@name_bytes)) }
+pub inline fn Page.id_at(self, place: Size) -> u64 {
+  spec width = slot_bytes(@name_bytes)
+  claim if (place + 1) * width <= page_bytes {
+    result == id_of(item.item_at(@bytes, place * width, width))
+  }
+
+  proof if (place + 1) * width <= page_bytes { item.bytes_are_kept(@bytes, place * width, width) }
+  @bytes.load_le64(place * slot_bytes(@name_bytes))
+}
 
 // Neighboring records that have all been removed, or that all stay.
 pub data Run { count: Size, is_removed: Bool }
 
+// Whether these records, from the one at `first` on, begin with such a run.
+pub spec fn Run.is_at(self, items: [Item], first: Int, removed_ids: Set<u64>) -> Bool {
+  0 <= first < first + @count <= items.size
+    and every at in first..first + @count { removed_ids.has(id_of(items[at])) == @is_removed }
+}
+
 // The longest run that these places begin with.
 pub fn Page.first_run(self, start: Size, end: Size, removed_ids: Set<u64>) -> Run {
+  proved require start < end and @has_places(start, end)
+  claim result.is_at(@items(start, end), 0, removed_ids)
+
   is_removed = removed_ids.has(@id_at(start))
   var place = start + 1
-  while place < end and removed_ids.has(@id_at(place)) == is_removed { place += 1 }
+  while place < end and removed_ids.has(@id_at(place)) == is_removed {
+    invariant start < place <= end
+    invariant every at in 0..place - start {
+      removed_ids.has(id_of(@items(start, end)[at])) == is_removed
+    }
+
+    place += 1
+  }
+
   Run { count: place - start, is_removed }
 }
 
 // The longest that they end with.
 pub fn Page.last_run(self, start: Size, end: Size, removed_ids: Set<u64>) -> Run {
+  proved require start < end and @has_places(start, end)
+  claim result.is_at(@items(start, end), end - start - result.count, removed_ids)
+
   is_removed = removed_ids.has(@id_at(end - 1))
   var place = end - 1
-  while place > start and removed_ids.has(@id_at(place - 1)) == is_removed { place -= 1 }
+  while place > start and removed_ids.has(@id_at(place - 1)) == is_removed {
+    invariant start <= place < end
+    invariant every at in place - start..end - start {
+      removed_ids.has(id_of(@items(start, end)[at])) == is_removed
+    }
+
+    place -= 1
+  }
+
   Run { count: end - place, is_removed }
 }
 

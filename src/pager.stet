@@ -418,7 +418,7 @@ pub fn Pager.append<E>(
   record_count: Size,
   next: fn(Pager, edit List<u8>) fails E | io.Error | DamagedPage,
 ) -> Size {
-  claim @batch.size() <= old @batch.size() + 1
+  claim @batch.size() <= old @batch.size() + Int(record_count % @per_page > 0)
   claim if succeeds { durable.are_writes_synced() } except [next]
 
   width = slot_bytes(@shape.name_bytes)
@@ -429,6 +429,7 @@ pub fn Pager.append<E>(
   @truncate(page_count)           // An insert that was killed may have left pages here.
   loop {
     invariant @batch.size() <= old @batch.size() + Int(first_offset is not none)
+    invariant end >= record_count and (first_offset is none or record_count % @per_page > 0)
     invariant writer.knows_writes(@saved.file)
 
     slots.clear()

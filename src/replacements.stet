@@ -19,6 +19,8 @@ pub fn Replacements.new(record_count: Size) -> Replacements { Replacements { rec
 
 // Adds more of the new records, until `slots` has at least this size or there are none left.
 pub fn Replacements.fill(edit self, feed: Feed, pages: Pager, edit slots: List<u8>, size: Size) {
+  claim every id in @removed_ids { (old @removed_ids).has(id) or feed.changes.has(id) }
+
   while slots.size < size and @next_page < pages.pages_for(@record_count) {
     @read_next_page(feed, pages, edit slots)
   }
@@ -34,6 +36,8 @@ pub fn Replacements.fill(edit self, feed: Feed, pages: Pager, edit slots: List<u
 }
 
 fn Replacements.read_next_page(edit self, feed: Feed, pages: Pager, edit slots: List<u8>) {
+  claim every id in @removed_ids { (old @removed_ids).has(id) or feed.changes.has(id) }
+
   pages.read_page(@next_page, edit @buffer)
   current = Page { number: @next_page, name_bytes: pages.shape.name_bytes, bytes: @buffer }
   for place in 0..min(pages.per_page, @record_count - @next_page * pages.per_page) {

@@ -1,7 +1,7 @@
 // Reads a search's slots a page at a time, and passes over the pages whose extremes settle them.
 import ./extremes { Window }
 import ./index { Span }
-import ./item { Item, matches }
+import ./item { Item, id_of, matches, without }
 import ./pager { Pager, pages_per_call }
 import ./printer { Printer }
 import ./record { PriceRange }
@@ -13,6 +13,11 @@ type Finding = no_match | all_match | has_to_be_read
 
 spec fn Finding.is_true_of(self, price: Int, range: PriceRange) -> Bool {
   self is :has_to_be_read or (range.low <= price <= range.high) == (self is :all_match)
+}
+
+// A removed record is no match, whatever its price.
+spec fn Finding.holds_for(self, item: Item, range: PriceRange, removed_ids: Set<u64>) -> Bool {
+  if removed_ids.has(id_of(item)) { self is :no_match } else { @is_true_of(item.price, range) }
 }
 
 type Scan {
@@ -88,26 +93,58 @@ fn Scan.next(edit self, edit pages: Pager) -> (Span, Finding) {
 
 // The same, but if the page has to be read it stops where removed records start or end.
 fn Scan.next_run(edit self, edit pages: Pager, removed_ids: Set<u64>) -> (Span, Finding) {
+  proved require @rest.start < @rest.end and @fits(pages)
+  proved require removed_ids.is_empty() or @answer is :records
+  claim pages.has_row_of(old pages)
+  claim if succeeds {
+    (slots, finding) = result
+    @fits(pages)
+      and pages.is_stretch(slots)
+      and slots.start == old @rest.start
+      and slots.start < slots.end == @rest.start
+      and @rest.start <= @rest.end == old @rest.end
+      and (if finding is :all_match { @answer is :count })
+      and (if finding is :has_to_be_read {
+        @loaded.start <= slots.start / pages.per_page < @loaded.end
+      })
+      and if pages.reads_agree() {
+        every item in pages.row()[slots.start..slots.end] {
+          finding.holds_for(item, @range, removed_ids)
+        }
+      }
+  }
+
   (slots, finding) = @next(edit pages)
   if removed_ids.is_empty() or finding is :no_match { return (slots, finding) }
 
   (current, first) = pages.loaded_stretch(@loaded.start, slots, proof_only(@loaded.size()))
   run = current.first_run(first, first + slots.size(), removed_ids)
   @rest.start = slots.start + run.count
+  prove slots.start / pages.per_page <= @rest.start / pages.per_page
   (Span { start: slots.start, end: @rest.start }, if run.is_removed { :no_match } else { finding })
 }
 
-proof fn matches_go_on(row: [Item], start: Size, slots: Span, range: PriceRange, finding: Finding) {
-  spec found = matches(row[slots.start..slots.end], range)
+proof fn matches_go_on(
+  row: [Item],
+  start: Size,
+  slots: Span,
+  range: PriceRange,
+  ids: Set<u64>,
+  finding: Finding,
+) {
+  spec items = row[slots.start..slots.end]
+  spec found = matches(without(items, ids), range)
 
   require start <= slots.start <= slots.end <= row.size
-  require every item in row[slots.start..slots.end] { finding.is_true_of(item.price, range) }
+  require every item in items { finding.holds_for(item, range, ids) }
 
-  claim matches(row[start..slots.end], range) == matches(row[start..slots.start], range) + found
-  claim if finding is :no_match { found.size == 0 }
+  claim matches(without(row[start..slots.end], ids), range)
+    == matches(without(row[start..slots.start], ids), range) + found
+  claim if finding is :no_match { found.size == 0 } else { found == matches(items, range) }
   claim if finding is :all_match { found.size == slots.size() }
 
-  prove row[start..slots.end] == row[start..slots.start] + row[slots.start..slots.end]
+  prove row[start..slots.end] == row[start..slots.start] + items
+  prove if finding is not :no_match { without(items, ids) == items }
 }
 
 // Counts the records in these slots whose price is in the range, but for those that were removed.
@@ -116,7 +153,7 @@ pub fn count(edit pages: Pager, span: Span, range: PriceRange, removed_ids: Set<
   require span.start <= span.end
   claim pages.has_row_of(old pages)
   claim if succeeds and pages.reads_agree() {
-    result == matches(row[span.start..span.end], range).size
+    result == matches(without(row[span.start..span.end], removed_ids), range).size
   }
 
   // Extremes can't count a page that may have removed records.
@@ -124,13 +161,19 @@ pub fn count(edit pages: Pager, span: Span, range: PriceRange, removed_ids: Set<
   var scan = Scan { range, answer, rest: span }, found = 0
   while scan.rest.size() > 0 {
     invariant span.start <= scan.rest.start <= scan.rest.end == span.end
-    invariant pages.has_row_of(old pages) and scan.fits(pages) and scan.range == range
+    invariant pages.has_row_of(old pages)
+      and scan.fits(pages)
+      and scan.range == range
+      and scan.answer == answer
     invariant if pages.reads_agree() {
-      found == matches(row[span.start..scan.rest.start], range).size
+      found == matches(without(row[span.start..scan.rest.start], removed_ids), range).size
     }
 
     (slots, finding) = scan.next_run(edit pages, removed_ids)
-    proof if pages.reads_agree() { matches_go_on(row, span.start, slots, range, finding) }
+    proof if pages.reads_agree() {
+      matches_go_on(row, span.start, slots, range, removed_ids, finding)
+    }
+
     match finding {
       :no_match => {}
       :all_match => found += slots.size()
@@ -158,7 +201,7 @@ pub fn print<E>(
   require span.start <= span.end
   claim pages.has_row_of(old pages)
   claim if succeeds and pages.reads_agree() {
-    lines.has_added(old lines, matches(row[span.start..span.end], range))
+    lines.has_added(old lines, matches(without(row[span.start..span.end], removed_ids), range))
   }
 
   var scan = Scan { range, answer: :records, rest: span }
@@ -169,11 +212,17 @@ pub fn print<E>(
       and scan.range == range
       and scan.answer is :records
     invariant if pages.reads_agree() {
-      lines.has_added(old lines, matches(row[span.start..scan.rest.start], range))
+      lines.has_added(
+        old lines,
+        matches(without(row[span.start..scan.rest.start], removed_ids), range),
+      )
     }
 
     (slots, finding) = scan.next_run(edit pages, removed_ids)
-    proof if pages.reads_agree() { matches_go_on(row, span.start, slots, range, finding) }
+    proof if pages.reads_agree() {
+      matches_go_on(row, span.start, slots, range, removed_ids, finding)
+    }
+
     if finding is :has_to_be_read {
       (current, first) =
         pages.loaded_stretch(scan.loaded.start, slots, proof_only(scan.loaded.size()))

@@ -93,7 +93,7 @@ pub fn fill_gap(edit index: Index, edit pages: Pager, room: Size) {
   claim index.cuts.size == old index.cuts.size
   claim if succeeds { keeps_table(index, pages, old index, old pages) }
   claim if succeeds and is_true_of(old index, row_of(old index, old pages)) {
-    gap.is_nearer(index, old index)
+    gap.is_nearer(index, old index) and truth.keeps_cuts(index.cuts, old index.cuts)
   }
 
   spec before = row_of(index, pages)
@@ -157,6 +157,16 @@ fn count_due(index: Index, edit pages: Pager) -> Size {
 
 // Takes a sweep over a run of records on one page, or across a cut.
 pub fn advance_sweep(edit index: Index, edit pages: Pager) {
+  claim pages.batch_size() <= old pages.batch_size() + 2 and pages.follows(old pages)
+  claim index.cuts.size == old index.cuts.size and index.waiting_page == old index.waiting_page
+  claim if succeeds { keeps_table(index, pages, old index, old pages) }
+  claim if succeeds
+      and pages.reads_agree()
+      and is_true_of(old index, row_of(old index, old pages)) {
+    sweep.is_nearer(index, old index) and truth.keeps_cuts(index.cuts, old index.cuts)
+  }
+
+  spec before = row_of(index, pages)
   current = index.sweep else panic("there's no sweep under way")
   rest = current.rest(index.cuts)
   if rest.size() == 0 { return sweep.cross(edit index) }
@@ -168,21 +178,50 @@ pub fn advance_sweep(edit index: Index, edit pages: Pager) {
   var run = read_last_run(edit pages, rest, index.removed_ids)
   if not run.is_removed { run.count = min(run.count, current.open.size()) }
   next = sweep.fill(edit index, run)
+  prove if pages.reads_agree() and is_true_of(old index, before) {
+    next.rearranges(index, old index, before)
+  }
+
   pages.copy_slots(next.from, next.to, 2)
+  proof if pages.reads_agree() and is_true_of(old index, before) {
+    unfold is_rearranged(index, next.applied_to(before), old index, before)
+    prove pages.row() == next.applied_to(before).items
+    prove row_of(index, pages) == next.applied_to(before)
+  }
 }
 
 fn read_first_run(edit pages: Pager, span: Span, removed_ids: Set<u64>) -> Run {
+  require span.start < span.end
+  claim pages.follows(old pages) and pages.row() == (old pages).row()
+  claim pages.batch_size() == old pages.batch_size()
+  claim if succeeds { result.count <= min(span.size(), pages.per_page) }
+  claim if succeeds and pages.reads_agree() { result.is_at(pages.row(), span.start, removed_ids) }
+
   number = span.start / pages.per_page
   slots = Span { start: span.start, end: min(span.end, (number + 1) * pages.per_page) }
   pages.load(number, 1)
+  prove pages.is_stretch(slots)
+    and slots.start / pages.per_page == number
+    and 0 < slots.size() <= pages.per_page
   (current, first) = pages.loaded_stretch(number, slots, proof_only(1))
   current.first_run(first, first + slots.size(), removed_ids)
 }
 
 fn read_last_run(edit pages: Pager, span: Span, removed_ids: Set<u64>) -> Run {
+  require span.start < span.end
+  claim pages.follows(old pages) and pages.row() == (old pages).row()
+  claim pages.batch_size() == old pages.batch_size()
+  claim if succeeds { result.count <= min(span.size(), pages.per_page) }
+  claim if succeeds and pages.reads_agree() {
+    result.is_at(pages.row(), span.end - result.count, removed_ids)
+  }
+
   number = (span.end - 1) / pages.per_page
   slots = Span { start: max(span.start, number * pages.per_page), end: span.end }
   pages.load(number, 1)
+  prove pages.is_stretch(slots)
+    and slots.start / pages.per_page == number
+    and 0 < slots.size() <= pages.per_page
   (current, first) = pages.loaded_stretch(number, slots, proof_only(1))
   current.last_run(first, first + slots.size(), removed_ids)
 }
@@ -191,4 +230,22 @@ pub proof fn no_change_keeps_table(index: Index, pages: Pager) {
   claim keeps_table(index, pages, index, pages)
 
   unfold is_rearranged(index, row_of(index, pages), index, row_of(index, pages))
+}
+
+// Whatever keeps a table that has been kept so far keeps the first one too.
+pub proof fn keeping_goes_on(index: Index, pages: Pager, old_index: Index, old_pages: Pager) {
+  spec row = row_of(index, pages)
+  spec old_row = row_of(old_index, old_pages)
+
+  require keeps_table(index, pages, old_index, old_pages)
+
+  claim if pages.reads_agree() and is_true_of(old_index, old_row) {
+    is_true_of(index, row) and every later: Index {
+      every later_row: Row {
+        if is_rearranged(later, later_row, index, row) {
+          is_rearranged(later, later_row, old_index, old_row)
+        }
+      }
+    }
+  }
 }

@@ -7,7 +7,10 @@
 // Until the sweep has passed a record, a search has to look at its id.
 import ./gap { Gap, Move }
 import ./index { Cut, Index, Span }
+import ./item { without }
 import ./page { Run }
+import ./row as rows { has_copied }
+import ./truth { Row, edge_ahead, is_rearranged, is_true_of, keeps_cuts, records_of, unswept }
 
 pub data Sweep {
   cuts_behind: Size,  // the cuts that it has wholly crossed
@@ -40,6 +43,20 @@ pub data Exchange { ids: Set<u64>, removed_count: Size, waiting_page: Size, wait
 
 pub fn begin(edit index: Index, take exchange: Exchange) {
   require not index.is_rippling()
+  claim index.cuts == old index.cuts
+
+  // The table keeps every record whose id isn't given, and gains the waiting ones and no other.
+  claim every row: Row {
+    kept = without(records_of(old index, row), old exchange.ids)
+    arrivals = row.between(row.waiting_start, row.waiting_start + old exchange.waiting_count)
+    if is_true_of(old index, row)
+        and kept.size == old index.record_count - old exchange.removed_count
+        and old index.record_count + old exchange.waiting_count <= row.waiting_start
+        and row.waiting_start + old exchange.waiting_count <= row.items.size
+        and item.is_by_price(arrivals) {
+      is_true_of(index, row) and records_of(index, row) == kept + arrivals
+    }
+  }
 
   Exchange { ids, removed_count, waiting_page, waiting_count } = take exchange
   end = index.record_count
@@ -59,8 +76,50 @@ pub fn idle(take index: Index, waiting_page: Size) -> Index {
   index
 }
 
+// Whether the sweep has crossed a cut, or one side of it, or has fewer records left to look at.
+pub spec fn is_nearer(index: Index, before: Index) -> Bool {
+  was = before.sweep else return false
+  now = index.sweep else return true
+  if now.cuts_behind != was.cuts_behind { return now.cuts_behind > was.cuts_behind }
+  (edge, old_edge) = (edge_ahead(now, index.cuts), edge_ahead(was, before.cuts))
+  edge > old_edge or (edge == old_edge and now.open.end + now.vacated > was.open.end + was.vacated)
+}
+
+// Whether the rest begins with this run.
+pub spec fn is_first(run: Run, index: Index, row: Row) -> Bool {
+  index.sweep is some(sweep)
+    and sweep.open.end + run.count <= edge_ahead(sweep, index.cuts) - sweep.vacated
+    and run.is_at(row.items, sweep.open.end, index.removed_ids)
+}
+
+// Whether it ends with it.
+pub spec fn is_last(run: Run, index: Index, row: Row) -> Bool {
+  sweep = index.sweep else return false
+  first = edge_ahead(sweep, index.cuts) - sweep.vacated - run.count
+  sweep.open.end <= first and run.is_at(row.items, first, index.removed_ids)
+}
+
 // With no slot to fill, it goes on over the first records of the rest.
 pub fn pass(edit index: Index, run: Run) {
+  require index.sweep is some(current) and current.open.size() == 0
+  claim every row: Row {
+    if is_true_of(old index, row) and is_first(run, old index, row) {
+      is_rearranged(index, row, old index, row) and is_nearer(index, old index)
+    }
+  } by {
+    if is_true_of(old index, row)
+        and is_first(run, old index, row)
+        and (old index).sweep is some(was)
+        and index.sweep is some(now) {
+      passed = row.between(was.open.end, now.open.end)
+      prove unswept(was, index.cuts, row) == passed + unswept(now, index.cuts, row)
+      prove without(passed, index.removed_ids) == if run.is_removed { [] } else { passed }
+      prove records_of(index, row) == records_of(old index, row)
+      prove is_true_of(index, row)
+      unfold is_rearranged(index, row, old index, row)
+    }
+  }
+
   var sweep = index.sweep else panic("there's no sweep under way")
   sweep.open.end += run.count
   if not run.is_removed { sweep.open.start = sweep.open.end }
@@ -69,6 +128,43 @@ pub fn pass(edit index: Index, run: Run) {
 
 // Takes the last records of the rest. Any that stay go in the open slots, which have to have room.
 pub fn fill(edit index: Index, run: Run) -> Move {
+  require index.sweep is some(current) and (run.is_removed or run.count <= current.open.size())
+  claim result.from.size() <= run.count
+  claim every row: Row {
+    if is_true_of(old index, row) and is_last(run, old index, row) {
+      result.rearranges(index, old index, row) and is_nearer(index, old index)
+    }
+  } by {
+    after = result.applied_to(row)
+    if is_true_of(old index, row)
+        and is_last(run, old index, row)
+        and (old index).sweep is some(was)
+        and index.sweep is some(now) {
+      edge = edge_ahead(was, index.cuts)
+      prove edge_ahead(now, index.cuts) == edge
+      prove has_copied(after.items, row.items, result.from.start, result.to, result.from.size())
+      ids = index.removed_ids
+      moved = row.between(result.from.start, result.from.end)
+      taken = row.between(edge - now.vacated, edge - was.vacated)
+      lower = row.between(0, was.open.start)
+      near = row.between(was.open.end, edge - now.vacated)
+      far = row.between(edge, was.end)
+      waiting = row.between(row.waiting_start, row.waiting_start + was.waiting_count)
+      prove without(taken, ids) == moved
+      prove unswept(was, index.cuts, row) == near + taken + far
+      prove unswept(now, index.cuts, after) == near + far
+      prove after.between(0, now.open.start) == lower + moved
+      prove after.between(row.waiting_start, row.waiting_start + was.waiting_count) == waiting
+      prove records_of(old index, row)
+        == lower + without(near, ids) + moved + without(far, ids) + waiting
+      prove records_of(index, after)
+        == lower + moved + without(near, ids) + without(far, ids) + waiting
+      prove is_permutation(records_of(index, after), records_of(old index, row))
+      prove is_true_of(index, after)
+      unfold is_rearranged(index, after, old index, row)
+    }
+  }
+
   var sweep = index.sweep else panic("there's no sweep under way")
   (end, to) = (sweep.rest(index.cuts).end, sweep.open.start)
   moved_count = if run.is_removed { 0 } else { run.count }
@@ -80,6 +176,28 @@ pub fn fill(edit index: Index, run: Run) -> Move {
 
 // Once there's no rest, the edge comes down to the last record, and the empty slots are beyond it.
 pub fn cross(edit index: Index) {
+  require index.sweep is some(current) and current.rest(index.cuts).size() == 0
+  claim index.cuts.size == old index.cuts.size
+  claim every row: Row {
+    if is_true_of(old index, row) {
+      is_rearranged(index, row, old index, row)
+        and keeps_cuts(index.cuts, old index.cuts)
+        and is_nearer(index, old index)
+    }
+  } by {
+    if is_true_of(old index, row) and (old index).sweep is some(was) {
+      if index.sweep is some(now) {
+        prove unswept(now, index.cuts, row) == unswept(was, old index.cuts, row)
+      } else {
+        prove unswept(was, old index.cuts, row).size == 0
+      }
+
+      prove records_of(index, row) == records_of(old index, row)
+      prove is_true_of(index, row)
+      unfold is_rearranged(index, row, old index, row)
+    }
+  }
+
   var sweep = index.sweep else panic("there's no sweep under way")
   if sweep.cuts_behind == index.cuts.size { return finish(edit index, sweep) }
 

@@ -2,8 +2,9 @@
 // Nothing here is compiled.
 import ./gap { Gap }
 import ./index { Cut, Index, Ripple, Span, Step }
-import ./item { Item, matches }
+import ./item { Item, matches, without }
 import ./record { PriceRange }
+import ./sweep { Sweep }
 
 // The record in each slot, and the slot where any new records wait.
 pub spec data Row { items: List<Item>, waiting_start: Int }
@@ -85,15 +86,57 @@ spec fn are_waiting_in_order(gap: Gap, cuts: [Cut], row: Row) -> Bool {
     and if is_crossing { are_waiting_below(gap, cuts, gap.cuts_ahead - 1, row) }
 }
 
+// Where the stretch that has the sweep's open slots ends. Its vacated ones end there too.
+pub spec fn edge_ahead(sweep: Sweep, cuts: [Cut]) -> Int {
+  cut = cuts.get(sweep.cuts_behind) else return sweep.end
+  if sweep.open.start < cut.left { cut.left } else { cut.right }
+}
+
+// The sweep's empty slots are all in one stretch, and the records that wait for it are sorted.
+spec fn is_sweep_in_place(sweep: Sweep, cuts: [Cut], row: Row) -> Bool {
+  end = row.waiting_start + sweep.waiting_count
+  sweep.cuts_behind <= cuts.size
+    and sweep.open.start <= sweep.open.end <= edge_ahead(sweep, cuts) - sweep.vacated
+    and sweep.end <= row.waiting_start <= end <= row.items.size
+    and (every at, cut in cuts {
+      if at < sweep.cuts_behind { cut.right <= sweep.open.start }
+    })
+    and every j in row.waiting_start..end {
+      every i in row.waiting_start..j { row.items[i].price <= row.items[j].price }
+    }
+}
+
+// What's in the slots that the sweep has yet to look at, whether or not it has been removed.
+pub spec fn unswept(sweep: Sweep, cuts: [Cut], row: Row) -> [Item] {
+  edge = edge_ahead(sweep, cuts)
+  row.between(sweep.open.end, edge - sweep.vacated) + row.between(edge, sweep.end)
+}
+
+// Whether this is one of the empty slots of a gap or a sweep.
 pub spec fn is_in_gap(index: Index, slot: Int) -> Bool {
+  if index.sweep is some(sweep) {
+    edge = edge_ahead(sweep, index.cuts)
+    return sweep.open.start <= slot < sweep.open.end or edge - sweep.vacated <= slot < edge
+  }
+
   index.gap is some(gap)
     and (gap.open.start <= slot < gap.open.end
       or edge_of(gap, index.cuts) - gap.vacated <= slot < edge_of(gap, index.cuts))
 }
 
+spec fn slot_count(index: Index) -> Int {
+  if index.sweep is some(sweep) { sweep.end } else { index.record_count }
+}
+
 pub spec fn is_true_of(index: Index, row: Row) -> Bool {
   index.record_count <= min(row.waiting_start, row.items.size)
-    and is_in_order(index.cuts, index.record_count)
+    and is_in_order(index.cuts, slot_count(index))
+    and (if index.sweep is some(sweep) {
+      index.gap is none
+        and index.ripple is none
+        and is_sweep_in_place(sweep, index.cuts, row)
+        and records_of(index, row).size == index.record_count
+    })
     and (if index.ripple is some(ripple) {
       index.gap is none and is_in_place(ripple, index.cuts, index.record_count)
     })
@@ -102,7 +145,7 @@ pub spec fn is_true_of(index: Index, row: Row) -> Bool {
         and are_waiting_in_order(gap, index.cuts, row)
     })
     and every at, cut in index.cuts {
-      every slot in 0..index.record_count {
+      every slot in 0..slot_count(index) {
         price = row.items[slot].price
         is_in_gap(index, slot)
           or ((if slot < cut.left { price < cut.price })
@@ -111,8 +154,15 @@ pub spec fn is_true_of(index: Index, row: Row) -> Bool {
     }
 }
 
-// The table's records: those in the slots outside any gap, and those that are waiting for it.
+// The table's records: those in the slots outside any gap, and those that are waiting for it. One
+// that an update has removed isn't among them, even before its sweep has come.
 pub spec fn records_of(index: Index, row: Row) -> [Item] {
+  if index.sweep is some(sweep) {
+    return row.between(0, sweep.open.start)
+      + without(unswept(sweep, index.cuts, row), index.removed_ids)
+      + row.between(row.waiting_start, row.waiting_start + sweep.waiting_count)
+  }
+
   gap = index.gap else return row.between(0, index.record_count)
   edge = edge_of(gap, index.cuts)
   row.between(0, edge - gap.vacated)
@@ -128,6 +178,13 @@ pub spec fn is_rearranged(index: Index, row: Row, old_index: Index, old_row: Row
   is_true_of(index, row)
     and index.record_count == old_index.record_count
     and is_permutation(records_of(index, row), records_of(old_index, old_row))
+}
+
+// Whether each cut is still there at its price, and each published boundary is still one.
+pub spec fn keeps_cuts(now: [Cut], was: [Cut]) -> Bool {
+  now.size == was.size and every at, cut in was {
+    now[at].price == cut.price and if cut.left == cut.right { now[at].left == now[at].right }
+  }
 }
 
 pub proof fn a_new_index_is_true(row: Row) {
@@ -152,7 +209,14 @@ pub proof fn no_record_is_uncounted(index: Index, row: Row) {
   claim records_of(index, row).size == index.record_count
 }
 
+// The records in these slots, which are all on one side of any sweep.
+pub spec fn records_in(index: Index, row: Row, span: Span) -> [Item] {
+  items = row.between(span.start, span.end)
+  is_unswept = index.sweep is some(sweep) and sweep.open.end <= span.start < sweep.end
+  if is_unswept { without(items, index.removed_ids) } else { items }
+}
+
 // The records in these slots whose price is in the range.
-pub spec fn matches_in(row: Row, spans: [Span], range: PriceRange) -> [Item] {
-  spans.flat_map(span => matches(row.between(span.start, span.end), range))
+pub spec fn matches_in(index: Index, row: Row, spans: [Span], range: PriceRange) -> [Item] {
+  spans.flat_map(span => matches(records_in(index, row, span), range))
 }
