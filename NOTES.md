@@ -1,7 +1,10 @@
 # Notes
 
 ## Open questions
-None.
+- Does "ten lines write less than a fifth of the table" have to hold for any table? Here an update
+  writes each page that has one of its records, and up to two more for each piece, all of them twice.
+  That's 8% with `create`'s defaults. It can pass a fifth with `--name-bytes` under about 8, with
+  `--batch-pages` under about 6, or if the ten ids have over about 100 records between them.
 
 ## Rules that must always hold
 1. Every published boundary has only cheaper records before it, even after a kill.
@@ -64,5 +67,11 @@ None.
   refuses it. Its pages get extremes as they're rewritten.
 - An insert through pieces needs disk space for its records twice, until its ripple ends. If it's
   killed or the disk fails, the next insert, or search that rearranges, gives that space back.
-- Piped input over 1 MiB waits in an unnamed file in the table's folder. A file is read with the
-  table held.
+- An update needs the same space for the records that it sets or reprices, or three times theirs
+  beyond 64 MiB, and a record's for each id that it finds. So even a delete needs some free space.
+- While an update is unfinished, a search holds its ids in memory and may read more pages, and `pieces`
+  reads the whole table, to show the pieces as they will be. The version before `update` refuses the
+  table as damaged until then, and may after an update that failed. The next insert, update or search
+  that rearranges ends that.
+- An insert's piped input over 1 MiB waits in an unnamed file in the table's folder, and its file is
+  read with the table held. A feed is read into memory before the update waits for its turn.
