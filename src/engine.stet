@@ -185,7 +185,6 @@ fn Table.add_records(edit self, next_chunk: fn() -> List<u8>? fails io.Error) {
     }
   })
 
-  @index.waiting_page = none
   if runs.is_empty() { return @index.admit(count) }
   gap.begin(edit @index, count)
   var merged = merge.start(runs, @pager)

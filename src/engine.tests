@@ -646,6 +646,18 @@ test "an insert after an update in the same run has its records wait in the usua
   expect_saved(model)
 }
 
+test "records that are admitted after an update in the same run aren't taken for its own" {
+  create_hundred()
+  _ = search_between(40, 47, ample)
+  {
+    var opened = open("t", :read_write)
+    _ = opened.update_with("")
+    opened.insert_as_first_version(numbered([1, 0], 100))
+  }
+
+  expect_saved(numbered(List.filled_by(100, at => at * 37 % 100)) + numbered([1, 0], 100))
+}
+
 test "an update that meets a damaged page changes nothing" {
   _ = create_repeating()
   Fs.files["t/records"][30_000] ^= 1

@@ -85,6 +85,7 @@ pub fn begin(edit index: Index, count: Size) {
 
   open = Span { start: index.record_count, end: index.record_count + count }
   index.record_count = open.end
+  index.waiting_page = none
   index.gap = Gap { cuts_ahead: index.cuts.size, open, vacated: 0 }
 }
 

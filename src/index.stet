@@ -163,6 +163,7 @@ pub fn Index.admit(edit self, count: Size) {
 
   arrivals = Span { start: @record_count, end: @record_count + count }
   @record_count = arrivals.end
+  @waiting_page = none
   @ripple = @ripple_below(@cuts.size, arrivals)
 }
 
