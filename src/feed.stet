@@ -67,6 +67,7 @@ fn Feed.add(edit self, line: Line, take change: Change) {
       == applied(old change, applied((old @changes).get(line.id), listings))
   }
 
+  claim @lines.size == old @lines.size + 1
   claim every other: u64 {
     other == line.id or @changes.get(other) == (old @changes).get(other)
   }
