@@ -25,6 +25,11 @@ def amount(cents):
     return f"{cents // 100}.{cents % 100:02}"
 
 
+def insert_numbered(first, last):
+    line = r'{ printf "%d,%.2f,item\n", $1, $1 * 7919 % 100000 / 100 }'
+    shell(f"""seq {first} {last} | awk '{line}' | "$PROGRAM" insert shop""")
+
+
 def boundaries():
     return re.findall(r"^ *(\d+\.\d\d) ", run("pieces shop"), re.MULTILINE)
 
@@ -43,14 +48,13 @@ def update_counting_writes(feed):
 
 
 def test_feeds_are_cheap_on_five_million_records_in_1500_pieces():
-    # Each price has 50 records. They're inserted last, as there's less to split before that.
+    # Each price has 50 records. Most come after the searches, which then have less to split.
     run("create shop")
-    for first, last in [(0, 99_999), (100_000, 4_999_999)]:
-        shell(f"""seq {first} {last} | awk '{{ printf "%d,%.2f,item\\n", $1, $1 * 7919 % 100000 / 100 }}' |
-            "$PROGRAM" insert shop""")
-        for step in range(750 if first == 0 else 0):
-            low = step * 379 % 750 * 132 + 66
-            run(f"search shop {amount(low)} {amount(low + 65)} --count")
+    insert_numbered(0, 99_999)
+    for step in range(750):
+        low = step * 379 % 750 * 132 + 66
+        run(f"search shop {amount(low)} {amount(low + 65)} --count")
+    insert_numbered(100_000, 4_999_999)
     before, size = boundaries(), os.path.getsize("shop/records")
     assert len(before) == 1501
 
@@ -108,7 +112,8 @@ def test_a_killed_update_is_whole_or_absent():
                     after[number] = rng.randrange(100_000)
                     feed.write(f"set,{number},{amount(after[number])},a\n")
 
-        with subprocess.Popen([PROGRAM, "update", "shop", "feed"], stdout=DEVNULL, stderr=DEVNULL) as update:
+        arguments = [PROGRAM, "update", "shop", "feed"]
+        with subprocess.Popen(arguments, stdout=DEVNULL, stderr=DEVNULL) as update:
             time.sleep(turn * turn / 2000)
             update.kill()
         assert update.returncode in [0, -9]
