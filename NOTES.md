@@ -1,20 +1,18 @@
 # Notes
 
 ## Open questions
-- Does "ten lines write less than a fifth of the table" have to hold for any table? Here an update
-  writes each page that has one of its records, and up to two more for each piece, all of them twice.
-  That's 8% with `create`'s defaults. It can pass a fifth with `--name-bytes` under about 8, with
-  `--batch-pages` under about 6, or if the ten ids have over about 100 records between them.
+None.
 
 ## Rules that must always hold
 1. Every published boundary has only cheaper records before it, even after a kill.
 2. Rearranging never loses or duplicates a record.
 3. A search never writes more than its budget.
-4. A search returns every record in its range, once, and no other, whatever its budget.
+4. A search returns every record in its range, once, and no other, whatever its budget. With
+   `--cheapest N`, its lines are exactly the first N of that answer, by price, id and name.
 5. An insert adds all of its records or none, and once it's reported it survives a power cut.
 6. No journaled batch has more pages than the table's limit.
-7. A search's answer is exactly the records in its range at one moment during its run, however slowly
-   it's read and whatever runs beside it.
+7. A search's answer comes from exactly the records in its range at one moment during its run, however
+   slowly it's read and whatever runs beside it.
 8. A command that says the table is busy has changed no record, so it's safe to run again.
 9. No command waits for others for longer than it was told to.
 10. A feed takes effect whole or not at all, and once it's reported it survives a power cut. Running
@@ -24,6 +22,8 @@
     longer has, whatever is rearranged or killed afterward.
 13. An update keeps every published boundary, at its price, even if its piece is left empty.
 14. An older version may refuse an updated table, but never misreads it.
+15. The same records always give `--cheapest` the same lines, however the table is arranged.
+16. Whatever N is, `--cheapest` adds at most 64 MB to a search's memory.
 
 ## Other rules that a user would notice
 - Ids may repeat, so a line that's inserted twice is two records. A line of a feed applies to all the
@@ -51,6 +51,8 @@
   entries. Removing the file `costs` starts the history again.
 - "Pages read" counts reads of `records`, and not of the index or the extremes. A page that a
   search reads twice counts twice.
+- `--cheapest` keeps to the search's budget, so it never sorts in a temporary file. It reads a piece
+  again for each part of the answer that fills its memory.
 - A search's short wait for its turn keeps its limit, and the sorting gives way. So overlapping
   searches that each take over 0.8 s may sort nothing until the load eases.
 - A search that may write waits for its turn even if it then finds nothing to rearrange. If another
