@@ -86,6 +86,21 @@ pub fn Printer.add(edit self, current: Page, start: Size, end: Size, range: Pric
   @line_count += count
 }
 
+// Adds the line of a record that's no longer on its page.
+pub fn Printer.add_line(edit self, id: u64, price: Price, name: [u8]) {
+  @buffer.grow_to(@size + line_room + name.size, 0)
+  edit line = @buffer[@size..]
+  var price_text = [u8(0); price_room]
+  price_size = write_price(edit price_text, price)
+  id_size = digits.write(edit line, id)
+  line[id_size..][..price_room].copy_from(price_text)
+  name_at = id_size + price_size
+  line[name_at..][..name.size].copy_from(name)
+  line[name_at + name.size] = '\n'
+  @size += name_at + name.size + 1
+  @line_count += 1
+}
+
 // Returns the size of the lines, and their number.
 simd fn write_lines(
   edit out: [u8],

@@ -40,6 +40,15 @@ test "a page of the longest lines fits" {
     == longest.line().repeat(records.size)
 }
 
+test "a record that's off its page is printed as its own line" (fields: List<(u64, Price, Text)>) {
+  var printer = Printer(), out = List<u8>()
+  for (id, price, name) in fields { printer.add_line(id, price, name) }
+  printer.flush(lines => out.extend(lines))
+  expect printer.line_count == fields.size
+  expect out.utf8_lossy()
+    == fields.map(((id, price, name)) => Record { id, price, name }.line()).join("")
+}
+
 test "a name that's too long or isn't UTF-8 is damage" {
   var bytes = page_of([Record { id: 1, price: 2, name: "tea" }], 46)
   bytes[each(name_size_offset, name_offset)] = 0xff
