@@ -16,6 +16,7 @@ import ./printer { Printer }
 import ./record { PriceRange, Record, every_price }
 import ./replacements { Replacements }
 import ./scan { Answer }
+import ./shortlist { Mark, Room, Shortlist, full_room }
 import ./sorting
 import ./steps { keeps_table }
 import ./sweep { Exchange }
@@ -376,6 +377,36 @@ fn Table.print<E>(edit self, range: PriceRange, edit lines: Printer, write: fn([
   lines.flush(write)
 }
 
+// Passes on the lines of the range's first `count` records, in order. A search can't spend its
+// budget on sorting in a file, so each round prints as many as it has room for, from the cheapest
+// pieces left.
+fn Table.print_cheapest<E>(
+  edit self,
+  range: PriceRange,
+  count: Size,
+  room: Room,
+  edit lines: Printer,
+  write: fn([u8]) fails E,
+) {
+  var low: Int = range.low, floor: Mark? = none, reach = count
+  while low <= range.high and lines.line_count < count {
+    reach = min(reach, room.records / 2)
+    prices = @index.start_of(PriceRange { low, high: range.high }, reach)
+    var list = Shortlist(count - lines.line_count, prices, floor, room)
+    for span in @spans_for(prices) {
+      scan.offer(edit @pager, span, @index.removed_among(span), edit list)
+    }
+
+    floor = list.print(edit lines, write)
+    low = floor?.price else (prices.high + 1)
+
+    // Slots may be empty, or have removed records, and every round looks at any that are waiting.
+    reach *= 2
+  }
+
+  lines.flush(write)
+}
+
 fn Table.count(edit self, range: PriceRange) -> Size {
   claim @pager.has_row_of(old @pager)
   claim if succeeds and @pager.reads_agree() and (old self).is_true() {
@@ -447,7 +478,12 @@ fn Table.search<E>(
   }
 
   var lines = Printer()
-  @print(range, edit lines, write)
+  if answer is :cheapest(count) {
+    @print_cheapest(range, count, full_room, edit lines, write)
+  } else {
+    @print(range, edit lines, write)
+  }
+
   Found { count: lines.line_count, not_saved, printed: proof_only(lines.passed_on) }
 }
 
@@ -457,7 +493,7 @@ pub data Outcome {
 }
 
 // Finds the records in the range, and writes at most `budget` bytes. If they're the answer, it
-// passes their lines to `print`, in no particular order.
+// passes their lines to `print`, in no particular order unless it's the cheapest that are wanted.
 pub fn search<E>(
   folder: Path,
   range: PriceRange,

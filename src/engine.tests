@@ -67,6 +67,12 @@ fn Table.insert_as_first_version(edit self, records: [Record]) {
   @pager.commit(@index)
 }
 
+// What `--cheapest` prints, in the ticket's words.
+fn first_lines(records: [Record], count: Size) -> Text {
+  in_order = records.sorted_by(record => (record.price, record.id, record.name))
+  in_order.first_items(count).map(record => record.line()).join("")
+}
+
 type SmallPrice = Int where 0 <= it <= 110
 
 table Budget  | bytes: Size {
@@ -117,9 +123,15 @@ test "the table agrees with a plain list, and searches keep to their budgets" (a
         outcome =
           search("t", PriceRange { low, high }, budget.bytes, answer, lines => text.extend(lines))
         expected = model.filter(record => low <= record.price <= high)
-        expect outcome.cost.found == expected.size
-        expect text.utf8_lossy().lines().map(line => "{line}\n").sorted()
-          == if answer is :count { [] } else { expected.map(record => record.line()).sorted() }
+        if answer is :cheapest(count) {
+          expect outcome.cost.found == min(count, expected.size)
+          expect text.utf8_lossy() == first_lines(expected, count)
+        } else {
+          expect outcome.cost.found == expected.size
+          expect text.utf8_lossy().lines().map(line => "{line}\n").sorted()
+            == if answer is :count { [] } else { expected.map(record => record.line()).sorted() }
+        }
+
         expect bytes_sent_to_disk() - sent_before == outcome.cost.bytes_written
         expect outcome.cost.bytes_written <= budget.bytes
       }
@@ -759,4 +771,67 @@ test "a few lines that reprice more runs than are merged at once lose no record"
   if each(false, true) { opened.settle() }
   _ = take opened
   expect_saved(model)
+}
+
+fn Table.cheapest_lines(edit self, range: PriceRange, count: Size, room: Room) -> Text {
+  var lines = Printer(), text = List<u8>()
+  @print_cheapest(range, count, room, edit lines, some_lines => text.extend(some_lines))
+  text.utf8_lossy()
+}
+
+const tight_room = Room { records: 6, name_bytes: 4 }
+
+test "at every step of an update, the cheapest records are the same, in any room" (
+  lines: Lines,
+  a: SmallPrice,
+  b: SmallPrice,
+  count: SmallPrice,
+) {
+  var model = create_repeating()
+  if each(false, true) { io.remove("t/extremes") }
+  var opened = open("t", :read_write)
+  expect opened.update_with(feed_text(lines)) == apply_feed(lines, edit model)
+  range = PriceRange { low: min(a, b), high: max(a, b) }
+  expected = first_lines(model.filter(record => range.has(record.price)), count)
+  loop {
+    for room in [tight_room, full_room] {
+      expect opened.cheapest_lines(range, count, room) == expected
+    }
+
+    if not opened.index.is_rippling() { break }
+    opened.take_step(:ripple, no_budget)
+  }
+}
+
+test "more identical records than there's room for are each printed, and each counts" {
+  create_small()
+  model = List.filled_by(90, at => Record { id: u64(9 + at % 2), price: 7 - at % 3, name: "a" })
+  expect try_insert(model) == :added
+  if each(false, true) { _ = search_between(6, 6, ample) }
+  var opened = open("t", :read_only)
+  for count in 1..=91 {
+    expect opened.cheapest_lines(every_price, count, tight_room) == first_lines(model, count)
+  }
+}
+
+test "a search for the cheapest sorts the table as any does, and then reads only its first piece" {
+  create_hundred()
+  range = PriceRange { low: 20, high: 91 }
+  expect search("t", range, ample, :cheapest(3), _ => {}).cost.found == 3
+  expect saved_cuts().map(cut => (cut.price, cut.left, cut.right)) == [(20, 20, 20), (92, 92, 92)]
+
+  _ = search_between(28, 59, ample)
+  io.remove("t/extremes")
+  expect search("t", range, ample, :cheapest(3), _ => {}).cost.pages_read == 2
+}
+
+test "a search for the cheapest passes over the pages whose extremes are too dear" {
+  create_small()
+  {
+    var opened = open("t", :read_write)
+    opened.insert_records(numbered(List.filled_by(400, at => at)))
+    opened.settle()
+  }
+
+  expect search("t", every_price, 0, :cheapest(3), _ => {}).cost.pages_read == pager.pages_per_call
 }

@@ -148,6 +148,15 @@ pub fn Index.span_for(self, range: PriceRange) -> Span {
   span
 }
 
+// The cheap end of a range, up to the first cut that has this many of the range's slots before it.
+pub fn Index.start_of(self, range: PriceRange, slot_count: Size) -> PriceRange {
+  claim result.low == range.low and result.high <= range.high
+
+  end = @span_for(range).start + slot_count
+  next = @cuts.first_where(cut => range.low < cut.price <= range.high and cut.left >= end)
+  if next is some(cut) { PriceRange { low: range.low, high: cut.price - 1 } } else { range }
+}
+
 // Takes note of records that have been put at the end of the row.
 pub fn Index.admit(edit self, count: Size) {
   require @ripple is none and @sweep is none

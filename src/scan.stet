@@ -6,8 +6,10 @@ import ./pager { Pager, pages_per_call }
 import ./printer { Printer }
 import ./record { PriceRange }
 import ./row
+import ./shortlist { Shortlist }
 
-pub type Answer = records | count
+// All of the records in a range, their number, or the first few of them in order.
+pub type Answer = records | count | cheapest(Size)
 
 type Finding = no_match | all_match | has_to_be_read
 
@@ -228,6 +230,22 @@ pub fn print<E>(
         pages.loaded_stretch(scan.loaded.start, slots, proof_only(scan.loaded.size()))
       lines.add(current, first, first + slots.size(), range)
       if lines.is_full() { lines.flush(write) }
+    }
+  }
+}
+
+// Offers them to a shortlist. As that fills up, it passes over the pages that are now too dear.
+pub fn offer(edit pages: Pager, span: Span, removed_ids: Set<u64>, edit list: Shortlist) {
+  require span.start <= span.end
+
+  var scan = Scan { range: list.prices, answer: :records, rest: span }
+  while scan.rest.size() > 0 {
+    (slots, finding) = scan.next_run(edit pages, removed_ids)
+    if finding is :has_to_be_read {
+      (current, first) =
+        pages.loaded_stretch(scan.loaded.start, slots, proof_only(scan.loaded.size()))
+      list.add(current, first, first + slots.size())
+      scan.range = list.prices
     }
   }
 }
