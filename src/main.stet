@@ -46,11 +46,14 @@ data Create {
 data Search {
   budget: Budget = Budget { bytes: 16 << 20 },  // the most that it may write, such as 0 or 512K
   count: Bool,                                  // print only the number of records
-}
+  cheapest: Cheapest?,                          // print only the N cheapest records, in order
+} where not (count and cheapest is not none), "--cheapest can't be used with --count"
+
+type Cheapest = Int where 1 <= it <= 1_000_000_000
 
 Arguments is cli.Cli { wait as "--wait SECONDS", command as "COMMAND" }
 Create is cli.Cli
-Search is cli.Cli { budget as "--budget SIZE" }
+Search is cli.Cli { budget as "--budget SIZE", cheapest as "--cheapest N" }
 
 data Bound { price: Price }
 
@@ -135,10 +138,14 @@ fn update(folder: Path, file: Path?, wait: Duration) {
 
 fn settle_and_close(take opened: engine.Table) { opened.settle() }
 
+fn Search.answer(self) -> Answer {
+  if @cheapest is some(count) { return :cheapest(count) }
+  if @count { :count } else { :records }
+}
+
 fn search(folder: Path, range: PriceRange, options: Search, wait: Duration) {
   io.with_stdout(add => {
-    answer = if options.count { Answer.count } else { Answer.records }
-    outcome = engine.search(folder, range, options.budget.bytes, answer, wait, add)
+    outcome = engine.search(folder, range, options.budget.bytes, options.answer(), wait, add)
     if options.count { add("{outcome.cost.found}\n") }
     if outcome.not_saved is some(e) { Log.line("cracker: this search's work wasn't saved: {e}") }
     io.print_error(report.search_summary(outcome.cost))

@@ -236,6 +236,7 @@ table Concurrent | arguments: Str {
   update         | "update t changes"
   search         | "search t 3 15 --count"
   read           | "search t 1 10 --count --budget 0"
+  cheapest       | "search t 1 15 --cheapest 9"
 }
 
 test "two commands at once act as if one ran after the other" (
@@ -382,5 +383,50 @@ test "an update that's cut short is finished by the next search, insert or updat
     power_loss()
     expect not run_command("pieces t").stdout.contains("on their way")
     expect_records(lines)
+  })
+}
+
+test "--cheapest prints the first records by price, id and name" with scenarios {
+  scenarios.run(main, autostart: false, () => {
+    expect run_command("create shop") == CommandResult {}
+    records = "10,5,mug\n3,42.50,toaster\n9,5,jug\n1,19.99,kettle\n9,5,Jug\n7,100,oven\n9,5,jug\n"
+      + "4,4.99,spoon\n"
+    expect run_command("insert shop", input: records).stdout == "inserted 8 records\n"
+    first = run_command("search shop 5 100 --cheapest 4")
+    expect first.stdout == "9,5.00,Jug\n9,5.00,jug\n9,5.00,jug\n10,5.00,mug\n"
+    expect first.exit_code == 0 and first.stderr.starts_with("found 4 records")
+    all = run_command("search shop 5.01 100 --cheapest 1000000000")
+    expect all.stdout == "1,19.99,kettle\n3,42.50,toaster\n7,100.00,oven\n"
+    expect all.exit_code == 0 and all.stderr.starts_with("found 3 records")
+    expect run_command("costs shop").stdout.lines()[1..].filter_map(row => row.words().get(1))
+      == ["4", "3"]
+
+    expect run_command("update shop", input: "price,7,0.50\ndelete,4\n").stdout
+      == "0 added, 1 changed, 1 deleted, 0 not found\n"
+    expect run_command("search shop 0 100 --cheapest 3")
+      is CommandResult { exit_code: 0, stdout: "7,0.50,oven\n9,5.00,Jug\n9,5.00,jug\n", .. }
+    expect run_command("search shop 43 9999999999999999.99 --cheapest 1 --budget 0")
+      == CommandResult { stderr: "found 0 records, read 0 pages, wrote 0 B\n" }
+  })
+}
+
+test "--cheapest takes a whole number up to a billion, and no --count" with scenarios {
+  with_table(() => {
+    before = saved_files()
+    for wrong in ["0", "1000000001", "-1", "1.5", "1e1", "0x1", "1K", "few", "", "2 --count"] {
+      refused = run_command("search t 0 100 --cheapest {wrong}")
+      expect refused.exit_code == 2 and refused.stdout == "" and refused.stderr.contains("cheapest")
+    }
+
+    expect saved_files() == before
+  })
+}
+
+test "whatever fails, a search for the cheapest that succeeds has the same lines" with scenarios {
+  with_table(() => {
+    answer = simulate(() => run_command("search t 6 12 --cheapest 3"))
+    lines = "19,6.00,item\n2,7.00,item\n5,8.00,item\n"
+    if answer.exit_code == 0 { expect answer.stdout == lines }
+    expect run_command("search t 6 12 --cheapest 3 --budget 0").stdout == lines
   })
 }
