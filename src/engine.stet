@@ -9,6 +9,7 @@ import ./index { Index, Span, Step }
 import ./item { Item, matches }
 import ./line { Access }
 import ./merge
+import ./order { Key, in_order, keys_of }
 import ./page { DamagedPage, NameBytes }
 import ./pager { NotSaved, Pager }
 import ./parser { Parser }
@@ -377,6 +378,31 @@ fn Table.print<E>(edit self, range: PriceRange, edit lines: Printer, write: fn([
   lines.flush(write)
 }
 
+// Offers a shortlist every record that it may want.
+fn Table.offer(edit self, edit list: Shortlist) {
+  claim @pager.has_row_of(old @pager)
+  claim if succeeds and @pager.reads_agree() and (old self).is_true() {
+    list.has_seen(old list, keys_of((old self).records()))
+  }
+
+  prices = list.prices
+  spans = @spans_for(prices)
+  for done, span in spans {
+    invariant @pager.has_row_of(old @pager)
+    invariant if @pager.reads_agree() {
+      list.has_seen(old list, keys_of(matches_in(@index, (old self).row(), spans[..done], prices)))
+    }
+
+    scan.offer(edit @pager, span, @index.removed_among(span), edit list)
+    proof order.matches_have_keys(truth.records_in(@index, (old self).row(), span), prices)
+    prove matches_in(@index, (old self).row(), spans[..done + 1], prices)
+      == matches_in(@index, (old self).row(), spans[..done], prices)
+        + matches(truth.records_in(@index, (old self).row(), span), prices)
+  }
+
+  proof order.matches_have_keys((old self).records(), prices)
+}
+
 // Passes on the lines of the range's first `count` records, in order. A search can't spend its
 // budget on sorting in a file, so each round prints as many as it has room for, from the cheapest
 // pieces left.
@@ -388,20 +414,46 @@ fn Table.print_cheapest<E>(
   edit lines: Printer,
   write: fn([u8]) fails E,
 ) {
+  spec keys = keys_of(matches((old self).records(), range))
+  proved require lines.line_count == 0
+  claim @pager.has_row_of(old @pager)
+  claim if succeeds { lines.passed_on == lines.text() }
+  claim if succeeds and @pager.reads_agree() and (old self).is_true() {
+    lines.has_listed(old lines, in_order(keys).first_items(count))
+  }
+
   var low: Int = range.low, floor: Mark? = none, reach = count
+  spec var listed: [Key] = []
+  proof order.matches_have_keys((old self).records(), range)
   while low <= range.high and lines.line_count < count {
+    invariant @pager.has_row_of(old @pager)
+    invariant if @pager.reads_agree() and (old self).is_true() {
+      range.low <= low
+        and lines.has_listed(old lines, listed.first_items(count))
+        and shortlist.is_listed(listed, keys, low, floor)
+    }
+
     reach = min(reach, room.records / 2)
     prices = @index.start_of(PriceRange { low, high: range.high }, reach)
     var list = Shortlist(count - lines.line_count, prices, floor, room)
-    for span in @spans_for(prices) {
-      scan.offer(edit @pager, span, @index.removed_among(span), edit list)
+    spec empty = list
+    @offer(edit list)
+    proof if @pager.reads_agree() and (old self).is_true() {
+      shortlist.listing_goes_on(listed, keys, empty, list, keys_of((old self).records()))
+      prove (listed + list.listing()).first_items(count)
+        == listed + list.listing().first_items(list.wanted)
     }
 
+    spec listed = listed + list.listing()
     floor = list.print(edit lines, write)
     low = floor?.price else (prices.high + 1)
 
     // Slots may be empty, or have removed records, and every round looks at any that are waiting.
     reach *= 2
+  }
+
+  proof if @pager.reads_agree() and (old self).is_true() {
+    shortlist.listing_is_how_they_begin(listed, keys, low, floor)
   }
 
   lines.flush(write)
@@ -453,11 +505,23 @@ fn Table.search<E>(
   claim before Pager.commit { Turn.share never called } except [write]
 
   // It finds each record in the range once, and no other, even if its writes fail.
-  claim if succeeds and @pager.reads_agree() and (old self).is_true() {
+  claim if succeeds
+      and @pager.reads_agree()
+      and (old self).is_true()
+      and answer is not :cheapest(_) {
     found = matches(@records(), range)
     is_permutation(found, matches((old self).records(), range))
       and result.count == found.size
       and result.printed == if answer is :records { printer.lines_of(found) } else { [] }
+  }
+
+  // Or it prints just the first of them, in an order that doesn't depend on where they were.
+  claim if succeeds
+      and @pager.reads_agree()
+      and (old self).is_true()
+      and answer is :cheapest(count) {
+    first = in_order(keys_of(matches((old self).records(), range))).first_items(count)
+    result.count == first.size and result.printed == printer.lines_for(first)
   }
 
   var not_saved: NotSaved? = none
@@ -470,6 +534,7 @@ fn Table.search<E>(
       (old self).records(),
       item => range.low <= item.price <= range.high,
     )
+    order.arrangement_is_ignored(matches(@records(), range), matches((old self).records(), range))
   }
 
   prove bytes_sent() <= @pager.bytes_written - old @pager.bytes_written

@@ -2,6 +2,7 @@
 // bytes), its price (8), its name's size (2) and room for the name. Numbers are little-endian.
 import crc
 import ./item { Item, cheaper_count, id_of, items_in, matches }
+import ./order { Key, key_of }
 import ./record { Price, PriceRange, Record }
 
 pub const page_bytes = 4096
@@ -162,6 +163,15 @@ pub fn Page.count_within(self, start: Size, end: Size, range: PriceRange) -> Siz
 }
 
 pub fn Page.record_at(self, place: Size) -> Record {
+  spec width = slot_bytes(@name_bytes)
+  spec record = item.item_at(@bytes, place * width, width)
+  claim if succeeds and (place + 1) * width <= page_bytes {
+    key_of(record) == Key { price: result.price, id: result.id, name: result.name.bytes }
+  } by {
+    item.bytes_are_kept(@bytes, place * width, width)
+    unfold key_of(record)
+  }
+
   bytes = @bytes_at(place)
   name_end = name_offset + Int(bytes.load_le16(name_size_offset))
   name = bytes.slice(name_offset, name_end)?.utf8() else fail DamagedPage { number: @number }

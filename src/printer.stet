@@ -1,6 +1,7 @@
 // Prints records straight from their pages, as `Record.line` would.
 import ./digits
 import ./item { Item, item_at, matches }
+import ./order { Key, key_of }
 import ./page { DamagedPage, Page, name_offset, name_size_offset, page_bytes, slot_bytes }
 import ./record { Price, PriceRange }
 
@@ -25,14 +26,15 @@ spec fn price_field(price: Int) -> [u8] {
 }
 
 // ID,PRICE,NAME
-spec fn line_of(item: Item) -> [u8] {
+spec fn line_for(key: Key) -> [u8] {
   opaque
 
-  if item.bytes.size < name_offset { return [] }
-  name_end = name_offset + little_endian(item.bytes[name_size_offset..name_offset])
-  name = item.bytes[name_offset..min(name_end, item.bytes.size)]
-  decimal(little_endian(item.bytes[..8])) + price_field(item.price) + name + ['\n']
+  decimal(key.id) + price_field(key.price) + key.name + ['\n']
 }
+
+pub spec fn lines_for(keys: [Key]) -> [u8] { keys.flat_map(key => line_for(key)) }
+
+spec fn line_of(item: Item) -> [u8] { line_for(key_of(item)) }
 
 pub spec fn lines_of(items: [Item]) -> [u8] { items.flat_map(item => line_of(item)) }
 
@@ -49,6 +51,10 @@ pub fn Printer.new() -> Printer { Printer {} }
 // Whether it has gained the line of each of these records, and nothing else.
 pub spec fn Printer.has_added(self, before: Printer, items: [Item]) -> Bool {
   @line_count == before.line_count + items.size and @text() == before.text() + lines_of(items)
+}
+
+pub spec fn Printer.has_listed(self, before: Printer, keys: [Key]) -> Bool {
+  @line_count == before.line_count + keys.size and @text() == before.text() + lines_for(keys)
 }
 
 pub spec fn Printer.text(self) -> [u8] { @passed_on + @buffer[..@size] }
@@ -88,6 +94,9 @@ pub fn Printer.add(edit self, current: Page, start: Size, end: Size, range: Pric
 
 // Adds the line of a record that's no longer on its page.
 pub fn Printer.add_line(edit self, id: u64, price: Price, name: [u8]) {
+  spec key = Key { price, id, name }
+  claim @has_listed(old self, [key])
+
   @buffer.grow_to(@size + line_room + name.size, 0)
   edit line = @buffer[@size..]
   var price_text = [u8(0); price_room]
@@ -97,6 +106,8 @@ pub fn Printer.add_line(edit self, id: u64, price: Price, name: [u8]) {
   name_at = id_size + price_size
   line[name_at..][..name.size].copy_from(name)
   line[name_at + name.size] = '\n'
+  proof unfold line_for(key)
+  prove line[..name_at + name.size + 1] == line_for(key)
   @size += name_at + name.size + 1
   @line_count += 1
 }
@@ -196,7 +207,8 @@ inline fn write_line(
     prove record.bytes == slot[..width]
     prove little_endian(record.bytes[..8]) == slot.load_le64(0)
     prove little_endian(record.bytes[name_size_offset..name_offset]) == name_size
-    unfold line_of(record)
+    unfold key_of(record)
+    unfold line_for(key_of(record))
   }
 
   name_at + name_size + 1

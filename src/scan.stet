@@ -2,6 +2,7 @@
 import ./extremes { Window }
 import ./index { Span }
 import ./item { Item, id_of, matches, without }
+import ./order { keys_of }
 import ./pager { Pager, pages_per_call }
 import ./printer { Printer }
 import ./record { PriceRange }
@@ -236,11 +237,32 @@ pub fn print<E>(
 
 // Offers them to a shortlist. As that fills up, it passes over the pages that are now too dear.
 pub fn offer(edit pages: Pager, span: Span, removed_ids: Set<u64>, edit list: Shortlist) {
+  spec row = (old pages).row()
   require span.start <= span.end
+  claim pages.has_row_of(old pages)
+  claim if succeeds and pages.reads_agree() {
+    list.has_seen(old list, keys_of(without(row[span.start..span.end], removed_ids)))
+  }
 
   var scan = Scan { range: list.prices, answer: :records, rest: span }
   while scan.rest.size() > 0 {
+    invariant span.start <= scan.rest.start <= scan.rest.end == span.end
+    invariant pages.has_row_of(old pages)
+      and scan.fits(pages)
+      and scan.range == list.prices
+      and scan.answer is :records
+    invariant if pages.reads_agree() {
+      list.has_seen(old list, keys_of(without(row[span.start..scan.rest.start], removed_ids)))
+    }
+
     (slots, finding) = scan.next_run(edit pages, removed_ids)
+    proof if pages.reads_agree() {
+      matches_go_on(row, span.start, slots, scan.range, removed_ids, finding)
+      order.matches_have_keys(without(row[span.start..slots.end], removed_ids), scan.range)
+      order.matches_have_keys(without(row[span.start..slots.start], removed_ids), scan.range)
+      order.matches_have_keys(row[slots.start..slots.end], scan.range)
+    }
+
     if finding is :has_to_be_read {
       (current, first) =
         pages.loaded_stretch(scan.loaded.start, slots, proof_only(scan.loaded.size()))
