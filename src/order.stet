@@ -51,10 +51,6 @@ pub proof fn sorting_is_right(sorted: [Key], keys: [Key]) {
   require is_in_order(sorted), is_permutation(sorted, keys)
   claim sorted == in_order(keys)
 
-  prove every key: Key { sorted.count_of(key) == keys.count_of(key) } by {
-    permutation_count_of(sorted, keys, key)
-  }
-
   there_is_one_order(sorted, in_order(keys))
 }
 
@@ -62,11 +58,6 @@ pub proof fn sorting_is_right(sorted: [Key], keys: [Key]) {
 pub proof fn arrangement_is_ignored(a: [Item], b: [Item]) {
   require is_permutation(a, b)
   claim in_order(keys_of(a)) == in_order(keys_of(b))
-
-  permutation_map(a, b, item => key_of(item))
-  prove every key: Key { keys_of(a).count_of(key) == keys_of(b).count_of(key) } by {
-    permutation_count_of(keys_of(a), keys_of(b), key)
-  }
 
   there_is_one_order(in_order(keys_of(a)), in_order(keys_of(b)))
 }

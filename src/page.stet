@@ -167,9 +167,6 @@ pub fn Page.record_at(self, place: Size) -> Record {
   spec record = item.item_at(@bytes, place * width, width)
   claim if succeeds and (place + 1) * width <= page_bytes {
     key_of(record) == Key { price: result.price, id: result.id, name: result.name.bytes }
-  } by {
-    item.bytes_are_kept(@bytes, place * width, width)
-    unfold key_of(record)
   }
 
   bytes = @bytes_at(place)

@@ -107,7 +107,6 @@ pub fn Printer.add_line(edit self, id: u64, price: Price, name: [u8]) {
   line[name_at..][..name.size].copy_from(name)
   line[name_at + name.size] = '\n'
   proof unfold line_for(key)
-  prove line[..name_at + name.size + 1] == line_for(key)
   @size += name_at + name.size + 1
   @line_count += 1
 }

@@ -183,7 +183,6 @@ fn Shortlist.next_ceiling(self) -> Mark {
   })
 
   rank = @entries[positions[last]].rank(@names)
-  prove @keys()[positions[last]] == rank.key()
   Mark { price: rank.price, id: rank.id, name: copy rank.name }
 }
 

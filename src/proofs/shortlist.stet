@@ -32,13 +32,8 @@ pub proof fn listing_goes_on(
 
   claim is_listed(listed + list.listing(), keys, low, list.ceiling) and low >= empty.prices.low
 
-  prove every key in listed { is_passed(key, empty.prices.low, empty.floor) } by {
-    count_of_positive(listed, key)
-  }
-
-  prove every key in list.listing() { list.wants(key) } by {
-    count_of_positive(list.listing(), key)
-  }
+  prove every key in listed { is_passed(key, empty.prices.low, empty.floor) }
+  prove every key in list.listing() { list.wants(key) }
 }
 
 pub proof fn listing_is_how_they_begin(listed: [Key], keys: [Key], low: Int, floor: Mark?) {
