@@ -88,3 +88,73 @@ with the square of a piece's size, so the owner may prefer to limit the promise 
 - `--cheapest` on five million records, with ties and awkward orders (45 MB at most), and beside
   updates. Feeds that delete or reprice half of five million records, or delete them all.
 - Not tried: real power cuts, and older versions of the program.
+
+## 2027-01-08, a second review, of bb8b94c
+
+One more bug, and it's a narrow one. The code hasn't changed since the review above, so its three are
+still open. The inputs use this:
+
+    rows() { seq $1 $2 | awk '{ print $1 "," $1 * 7919 % 100000 / 100 ",item" }'; }
+
+### 4. Undoing an upgrade from a backup gives wrong answers, and later loses inserted records
+
+`first` is the first version, built from 01fdcdd. Nothing runs at the same time as anything else.
+
+    first create shop; rows 1 100000 | first insert shop
+    cp -r shop backup
+    cracker search shop 200 300 --count        # try the new version
+    cp backup/* shop                           # go back to the old one
+    rows 100001 150000 | first insert shop
+    first check shop                           # ok: 150,000 records
+    cracker search shop 200 300 | wc -l        # upgrade again
+    echo 0,5,mug | cracker insert shop
+
+**Right:** the search finds about 15,000 records and the table ends with 150,001, or else the program
+refuses the folder and changes nothing. The backup had the whole folder, as NOTES.md asks. The first
+version finds the restored table sound, and "a table from the first version opens as it is" (also
+rules 1, 4 and 5).
+
+**Seen:** 1000, with exit 0 and no warning. The insert reports success and leaves 100,001 records, and
+the 50,000 are gone for good. `check` does complain, but only of the extremes. Searching straight after
+the restore, the count was wrong with exit 0 for 5 ranges of 6, and for the other the table was
+refused as "the journal is damaged".
+
+It needs no old version if a backup leaves out `extremes`, whose removal NOTES.md says loses no records:
+
+    cracker create shop; rows 1 100000 | cracker insert shop
+    cp -r shop backup; rm backup/extremes
+    cracker search shop 200 300 --count; cp backup/* shop
+    cracker search shop 200 300 | wc -l
+
+That gives 1010 for 10001, with exit 0. It also publishes a false boundary, so removing `extremes`
+afterward doesn't help. Restoring into an empty folder works, and so does copying back all six files.
+The owner may prefer just to require that, but nothing says so today.
+
+### For the owner to decide
+
+- **One damaged page and one insert stop searches of every range.** Insert `rows 1 100000`, search
+  200 to 300 and 900 to 950, and change a byte of page 1428 of `records`, where 900 begins. Searching
+  200 to 300 still works. Then `echo 0,5,mug | cracker insert shop` warns and exits with 0. From there
+  on that search exits with 1, as do inserts and updates. With `--budget 0` it still answers rightly,
+  but the error doesn't say so. Should a search answer and warn, as it does when its writes fail?
+- **A price with a comma is taken as a lower price.** `1,1,299.00,TV` is inserted at 1.00, with the
+  name `299.00,TV`, and `2,19,99,kettle` at 19.00. A feed's `set` does the same. That follows NOTES.md's
+  rule for names, but a shop would sell the TV for 1.00. Should such a line be refused, or get a warning?
+
+### What else was tried, and held
+
+- Power cuts, replayed from the built program's system calls by dropping or tearing what wasn't synced:
+  16,661 of them in 1,598 histories against a model, with kills and failing writes. Half of the
+  histories mixed in five older versions, which read the table rightly or refused it. The one failure
+  came from the fault that c94a05b shows, in a version from before its fix.
+- 2,114 runs in which an insert, an update or a search met an error at each of its file calls in turn,
+  reads and locks included. Also `ulimit -f` and `ulimit -n`.
+- 8,532 cases of a kill, and then damage to one file. None gave a quiet wrong answer, though damage
+  can undo a whole insert or update that was killed just after it was saved, and so never reported.
+- Crowds of up to 66 real processes, where no command took over 2.2 s. Beside updates that were killed
+  at random, each of 4,402 answers was the table at one moment.
+- `pieces` during 1,390 unfinished updates, and the bytes that searches really write on small budgets.
+- On five million records, ten-line feeds whose ids have up to ten records each (19.8% of the table at
+  most), and `--cheapest` over pieces of awkward sizes (58 MB at most). Ids chosen to collide in a hash.
+- Odd folder names, and input from sockets, terminals, named pipes and pipes that don't block.
+- Not tried: a real power cut, several users sharing a table, and a network file system.
