@@ -430,3 +430,43 @@ test "whatever fails, a search for the cheapest that succeeds has the same lines
     expect run_command("search t 6 12 --cheapest 3 --budget 0").stdout == lines
   })
 }
+
+// Twenty other records, which are dearest where those of table t are cheapest.
+fn rebuilt_lines() -> Text {
+  List.filled_by(20, id => "{100 + id},{19 - (id * 7 + 13) % 20}.00,new\n").join("")
+}
+
+fn create_rebuilt() {
+  expect run_command("create new --name-bytes 1000 --batch-pages 4") == CommandResult {}
+  expect run_command("insert new", input: rebuilt_lines()).exit_code == 0
+}
+
+// Does what someone would at the machine's shell.
+fn by_hand(action: fn() fails io.Error) {
+  scenarios.main_host().run_function(() => action() catch e { panic("{e}") })
+}
+
+fn records_in(folder: Str) -> List<Text> {
+  expect run_command("check {folder}").exit_code == 0
+  sorted_lines(run_command("search {folder} 0 99 --budget 0").stdout)
+}
+
+fn sorted_lines(text: Str) -> List<Text> { text.lines().map(line => "{line}").sorted() }
+
+test "a search that's waiting when the tables are switched harms neither" with scenarios {
+  with_table(() => {
+    create_rebuilt()
+    lock = scenarios.main_host().run_function(() => io.lock("t/") catch _ { panic("it's free") })
+    process = scenarios.start_command("search t 6 12")
+    expect process.wait_for_exit(50ms) is none
+    by_hand(() => {
+      io.rename("t", "old")
+      io.rename("new", "t")
+    })
+
+    _ = take lock
+    expect process.wait_for_exit(1m) == 0
+    expect records_in("old") == sorted_lines(twenty_lines())
+    expect records_in("t") == sorted_lines(rebuilt_lines())
+  })
+}
