@@ -6,6 +6,7 @@ import cli
 import file_changes
 import io
 import settings
+import unix
 import ./costs
 import ./durable
 import ./engine
@@ -180,6 +181,38 @@ fn run(command: Command, wait: Duration) {
 
   // It has no way to wait for others that --wait doesn't limit.
   claim never uses Timer except [turns.Wait.until, io.save_new]
+
+  // The folder's name may come to mean another table, so no file of a table is found by a path.
+  claim never uses files except [
+    io.Folder.open_to_edit,
+    io.Folder.open_or_create,
+    io.Folder.open,
+    io.Folder.open_to_write,
+    io.Folder.read,
+    io.Folder.stat,
+    io.Folder.exists,
+    io.Folder.save,
+    io.Folder.save_new,
+    io.Folder.sync_all,
+    io.File.size,
+    io.File.stat,
+    io.File.read_at,
+    io.File.read_exact,
+    io.File.write_at,
+    io.File.resize,
+    Disk.sync,
+    Disk.lock,
+    Disk.is_locked,
+    unix.FileControl.flock,
+
+    // These are for its input.
+    io.reader_or_stdin,
+    io.Reader.next,
+    io.Reader.read_all,
+    file_changes.spool_with,
+    file_changes.Spool.add,
+    file_changes.Spool.next,
+  ]
 
   match command {
     :create(folder, Create { name_bytes, batch_pages }) =>

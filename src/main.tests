@@ -1,4 +1,6 @@
 // These tests run the real main on a simulated machine.
+import file_details
+import sim
 import server/scenarios {
   CommandResult, check_all_or_nothing, check_concurrent, power_loss, read_file, read_file_bytes,
   run_command, write_file,
@@ -468,5 +470,81 @@ test "a search that's waiting when the tables are switched harms neither" with s
     expect process.wait_for_exit(1m) == 0
     expect records_in("old") == sorted_lines(twenty_lines())
     expect records_in("t") == sorted_lines(rebuilt_lines())
+  })
+}
+
+type Switch = rename | relink | remove
+
+// Gives the name `shop` to the table in `new`. The old one is then in `t`, unless it's removed.
+fn Switch.make(self) {
+  by_hand(() => {
+    if self is :rename { io.rename("shop", "t") } else { io.remove_tree("shop") }
+    if self is :relink { file_details.make_symlink("new", "shop") } else { io.rename("new", "shop") }
+  })
+}
+
+// Runs a command, with something else done just before one of its file operations.
+fn run_interrupted(arguments: Str, operation: Int, interruption: fn()) -> CommandResult? {
+  (outcome, interrupted) =
+    sim.pause_at_file_operation(operation, 1m, () => run_command(arguments), _ => interruption())
+  if interrupted is none { none } else { outcome }
+}
+
+table Use | arguments: Str                | max_operations: Int {
+  insert  | "insert shop more"            | 200
+  update  | "update shop feed"            | 200
+  search  | "search shop 3 15"            | 200
+  read    | "search shop 3 15 --budget 0" | 200
+  check   | "check shop"                  | 200
+}
+
+// What it prints for a table that has these lines, and the lines that it leaves there.
+fn Use.on(self, lines: Str) -> (List<Text>, List<Text>) {
+  before = sorted_lines(lines)
+  match self {
+    :insert => (["inserted 3 records"], sorted_lines(lines + more_lines))
+    :update => (
+      ["1 added, 0 changed, 1 deleted, 1 not found"],
+      sorted_lines(lines + "50,1.00,a\n").filter(line => line.cut(',').0 is not ("0" | "100")),
+    )
+    :search | :read => (before.filter(line => 300 <= price_in(line) <= 1500), before)
+    :check => (["ok: 20 records"], before)
+  }
+}
+
+fn price_in(line: Str) -> Int {
+  (record.parse_record(line, 1000) catch _ { panic("it's a record") }).price
+}
+
+test "whenever the tables are switched, a command uses just one or changes nothing" with scenarios {
+  with_table(() => {
+    (use, switch) = (each(Use.all), each(Switch.all))
+    write_file("feed", "delete,0\ndelete,100\nset,50,1,a\n")
+    expect run_command("search t 6 12").exit_code == 0
+    create_rebuilt()
+    by_hand(() => if switch is :relink {
+      file_details.make_symlink("t", "shop")
+    } else {
+      io.rename("t", "shop")
+    })
+
+    operation = each(1..=use.max_operations)
+    outcome = run_interrupted(use.arguments, operation, () => switch.make()) else return
+    expect operation < use.max_operations  // So none was left out.
+
+    in_old = if switch is :remove { none } else { records_in("t") }
+    in_new = records_in("shop")
+    is_old_kept = in_old is none or in_old == sorted_lines(twenty_lines())
+    is_new_kept = in_new == sorted_lines(rebuilt_lines())
+    if outcome.exit_code == 1 {
+      expect outcome.stdout == "" and is_old_kept and is_new_kept
+      return
+    }
+
+    printed = sorted_lines(outcome.stdout)
+    (old_printed, old_left) = use.on(twenty_lines())
+    has_used_old = printed == old_printed and (in_old is none or in_old == old_left) and is_new_kept
+    has_used_new = (printed, in_new) == use.on(rebuilt_lines()) and is_old_kept
+    expect outcome.exit_code == 0 and (has_used_old or has_used_new)
   })
 }
