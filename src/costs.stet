@@ -11,7 +11,7 @@ pub const entry_bytes = checksum_at + 4
 
 // The caller has to hold a turn that began alone. It may be shared by now, but there's only one
 // such.
-pub fn add(folder: Path, cost: Cost) {
+pub fn add(folder: io.Folder, cost: Cost) {
   claim bytes_sent() <= entry_bytes
   claim io.File.write_at.calls.size <= 1
   claim before io.File.write_at(_, _, bytes) { bytes.size == entry_bytes }
@@ -22,13 +22,13 @@ pub fn add(folder: Path, cost: Cost) {
   entry.put_le_i64(cost.bytes_written)
   entry.put_le32(crc.crc32c(0, entry))
 
-  file = io.open_to_write("{folder}/costs", durable: false)
+  file = folder.open_to_write("costs", durable: false)
   size = file.size()
   file.write_at(size - size % entry_bytes, entry)
 }
 
-pub fn read_all(folder: Path) -> List<Cost> {
-  bytes = io.read("{folder}/costs") catch io.Error { reason: :missing, .. } { return [] }
+pub fn read_all(folder: io.Folder) -> List<Cost> {
+  bytes = folder.read("costs") catch io.Error { reason: :missing, .. } { return [] }
   bytes.chunks(entry_bytes).filter_map(entry => decode(entry))
 }
 

@@ -20,7 +20,7 @@ pub fn sync(file: io.File) {
 
 // Makes a new file's name durable before it has any bytes, and spares later runs that sync. Without
 // it, a power cut could bring back a file that was removed, and is out of date by then.
-pub fn open_or_create(path: Path) -> io.File {
-  file = io.open_to_write(path, durable: false)
-  if file.size() > 0 { file } else { io.open_to_write(path, durable: true) }
+pub fn open_or_create(folder: io.Folder, name: Str) -> io.File {
+  file = folder.open_to_write(name, durable: false)
+  if file.size() > 0 { file } else { folder.open_to_write(name, durable: true) }
 }

@@ -48,6 +48,8 @@ pub fn Table.page_count(self) -> Size { @pager.pages_for(@index.record_count) }
 
 pub fn Table.name_bytes(self) -> NameBytes { @pager.shape.name_bytes }
 
+pub fn Table.costs(self) -> List<Cost> { costs.read_all(@pager.turn.folder) }
+
 pub spec fn Table.row(self) -> Row { steps.row_of(@index, @pager) }
 
 pub spec fn Table.is_true(self) -> Bool { is_true_of(@index, @row()) }
@@ -588,13 +590,13 @@ pub fn search<E>(
   claim never uses files except [
     files.read,
     io.File.write_at,
-    io.save,
+    io.Folder.save,
     io.Folder.open_to_edit,
     unix.FileControl.flock,
     Disk.lock,
-    io.open_to_write,
+    io.Folder.open_to_write,
     io.File.resize,
-    io.sync_all,
+    io.Folder.sync_all,
     durable.sync,
   ]
 
@@ -620,7 +622,9 @@ pub fn search<E>(
 
   if may_write {
     cost.bytes_written += costs.entry_bytes
-    costs.add(folder, cost) catch error { not_saved = not_saved else NotSaved { error } }
+    costs.add(opened.pager.turn.folder, cost) catch error {
+      not_saved = not_saved else NotSaved { error }
+    }
   }
 
   Outcome { cost, not_saved }

@@ -22,8 +22,7 @@ pub fn Extremes.is_within(self, range: PriceRange) -> Bool {
 const checksum_at = 2 * 8
 pub const entry_bytes = checksum_at + 4
 const entries_per_read = 400
-
-fn path_of(folder: Path) -> Path { "{folder}/extremes" }
+const file_name = "extremes"
 
 // It starts from the page's number, so that an entry in the wrong place counts as missing.
 fn checksum(number: Size, entry: [u8]) -> u32 { crc.crc32c(u32.wrap(number), entry[..checksum_at]) }
@@ -83,11 +82,11 @@ fn decode(number: Size, entry: [u8]) -> Extremes? {
   if found.low < found.above { found } else { none }
 }
 
-pub fn open_to_read(folder: Path) -> io.File? {
-  io.open(path_of(folder)) catch io.Error { reason: :missing, .. } { none }
+pub fn open_to_read(folder: io.Folder) -> io.File? {
+  folder.open(file_name) catch io.Error { reason: :missing, .. } { none }
 }
 
-pub fn open_to_write(folder: Path) -> io.File { durable.open_or_create(path_of(folder)) }
+pub fn open_to_write(folder: io.Folder) -> io.File { durable.open_or_create(folder, file_name) }
 
 // The entries around the last one that was asked for. It mustn't be kept across a commit.
 pub type Window { first: Size? = none, entries: List<u8> = [] }

@@ -16,28 +16,28 @@ pub data Progress { sequence: Size, is_applied: Bool }
 
 pub const progress_bytes = 12
 
-fn path_of(folder: Path, sequence: Size) -> Path {
-  if sequence % 2 == 0 { "{folder}/journal" } else { "{folder}/journal2" }
+fn name_of(sequence: Size) -> Str {
+  if sequence % 2 == 0 { "journal" } else { "journal2" }
 }
 
-pub fn exists(folder: Path) -> Bool { io.exists(path_of(folder, 0)) }
+pub fn exists(folder: io.Folder) -> Bool { folder.exists(name_of(0)) }
 
-pub fn create(folder: Path, head: [u8]) { io.save_new(path_of(folder, 0), head) }
+pub fn create(folder: io.Folder, head: [u8]) { folder.save_new(name_of(0), head) }
 
-pub fn note(folder: Path, progress: Progress) {
+pub fn note(folder: io.Folder, progress: Progress) {
   claim bytes_sent() <= progress_bytes
   claim if succeeds and not progress.is_applied { durable.are_writes_synced() }
 
   var bytes = [u8(0); progress_bytes]
   bytes.store_le64(0, u64(2 * progress.sequence + Int(progress.is_applied)))
   bytes.store_le32(8, crc.crc32c(0, bytes[..8]))
-  file = durable.open_or_create("{folder}/progress")
+  file = durable.open_or_create(folder, "progress")
   file.write_at(0, bytes)
   if not progress.is_applied { durable.sync(file) }
 }
 
-fn read_progress(folder: Path) -> Progress? {
-  file = io.open("{folder}/progress") catch io.Error { reason: :missing, .. } { return none }
+fn read_progress(folder: io.Folder) -> Progress? {
+  file = folder.open("progress") catch io.Error { reason: :missing, .. } { return none }
   bytes = try file.read_exact(0, progress_bytes)
   if bytes.le32(8) != crc.crc32c(0, bytes[..8]) { return none }
   number = try Size.of(bytes.load_le64(0))
@@ -46,8 +46,8 @@ fn read_progress(folder: Path) -> Progress? {
 
 type Candidate { file: io.File, outline: Outline }
 
-fn candidate(folder: Path, parity: Size) -> Candidate? {
-  file = io.open(path_of(folder, parity)) catch io.Error { reason: :missing, .. } { return none }
+fn candidate(folder: io.Folder, parity: Size) -> Candidate? {
+  file = folder.open(name_of(parity)) catch io.Error { reason: :missing, .. } { return none }
   var start = [u8(0); start_bytes]
   size = file.read_at(0, edit start)
   outline = try journal.outline(start[..size], file.size())
@@ -64,7 +64,7 @@ fn Candidate.read(self, is_applied: Bool) -> Entry {
 }
 
 // The newest whole entry, and whether it's known to be applied.
-pub fn read_newest(folder: Path) -> (Entry, Bool) {
+pub fn read_newest(folder: io.Folder) -> (Entry, Bool) {
   claim if succeeds { result.0.pages.size() <= result.0.shape.batch_pages }
 
   noted = read_progress(folder) else Progress { sequence: 0, is_applied: false }
@@ -84,7 +84,7 @@ pub fn read_newest(folder: Path) -> (Entry, Bool) {
     // A killed run may not have synced it, and a power cut would then take back what this run
     // shows. No commit relies on this, so a failing disk can still be read.
     if not is_applied {
-      io.sync_all([path_of(folder, sequence), folder]) catch _ {}
+      folder.sync_all([name_of(sequence), ""]) catch _ {}
     }
 
     return (entry, is_applied)
@@ -102,21 +102,27 @@ pub fn Progress.next_sequence(self) -> Size {
 }
 
 // Makes an entry durable, and leaves the file as it was if that's cut short.
-pub fn replace(folder: Path, sequence: Size, head: [u8], pages: [u8]) {
+pub fn replace(folder: io.Folder, sequence: Size, head: [u8], pages: [u8]) {
   claim bytes_sent() <= head.size + pages.size
   claim if succeeds {
-    any io.save(path, bytes, is_durable) returned _ {
-      path == path_of(folder, sequence) and bytes == head + pages and is_durable
+    any io.Folder.save(within, name, bytes, _, is_durable) returned _ {
+      within.name == folder.name
+        and name == name_of(sequence)
+        and bytes == head + pages
+        and is_durable
     }
   }
 
-  io.save(path_of(folder, sequence), concat([head, pages]))
+  folder.save(name_of(sequence), concat([head, pages]))
 }
 
 // Makes an entry durable, in place of one that's no longer needed.
-pub fn overwrite(folder: Path, sequence: Size, head: [u8], pages: [u8]) {
+pub fn overwrite(folder: io.Folder, sequence: Size, head: [u8], pages: [u8]) {
   claim bytes_sent() <= head.size + pages.size
-  claim before io.open_to_write(path) { path == path_of(folder, sequence) }
+  claim before io.Folder.open_to_write(within, name) {
+    within.name == folder.name and name == name_of(sequence)
+  }
+
   claim if succeeds {
     replace(folder, sequence, head, pages) returned _
       or (io.File.write_at(_, 0, head) returned _
@@ -124,8 +130,8 @@ pub fn overwrite(folder: Path, sequence: Size, head: [u8], pages: [u8]) {
         and durable.are_writes_synced())
   }
 
-  file = io.open_to_write(
-    path_of(folder, sequence),
+  file = folder.open_to_write(
+    name_of(sequence),
     create: false,
   ) catch io.Error { reason: :missing, .. } {
     return replace(folder, sequence, head, pages)

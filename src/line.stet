@@ -41,8 +41,8 @@ fn end_of_line(file: io.File) -> Int {
 }
 
 // Two that join at the same moment may get one number, and then neither is behind the other.
-pub fn join(folder: Path, access: Access) -> Place {
-  file = io.open("{folder}/records")
+pub fn join(folder: io.Folder, access: Access) -> Place {
+  file = folder.open("records")
   number = end_of_line(file)
   if Disk.lock(file.handle, offset_of(access, number), 1, :shared) is :failed(reason) {
     fail file.error(reason)

@@ -7,7 +7,6 @@ import file_changes
 import io
 import settings
 import unix
-import ./costs
 import ./durable
 import ./engine
 import ./feed
@@ -82,7 +81,7 @@ fn insert(folder: Path, file: Path?, wait: Duration) {
   file_changes.spool_with(folder, max_held_input_bytes, (edit spool) => {
     while input.next() is some(chunk) {
       spool.add(chunk) catch e {
-        pager.expect_table(folder)
+        _ = pager.open_folder(folder)
         fail e
       }
     }
@@ -165,7 +164,7 @@ fn show_pieces(folder: Path, wait: Duration) {
 }
 
 fn show_costs(folder: Path, wait: Duration) {
-  show(folder, wait, (edit _opened) => report.history(costs.read_all(folder)))
+  show(folder, wait, (edit opened) => report.history(opened.costs()))
 }
 
 fn check(folder: Path, wait: Duration) {
@@ -180,7 +179,7 @@ fn run(command: Command, wait: Duration) {
   claim never uses Console except [io.with_stdout, io.write_stdout]
 
   // It has no way to wait for others that --wait doesn't limit.
-  claim never uses Timer except [turns.Wait.until, io.save_new]
+  claim never uses Timer except [turns.Wait.until]
 
   // The folder's name may come to mean another table, so no file of a table is found by a path.
   claim never uses files except [

@@ -473,29 +473,49 @@ test "a search that's waiting when the tables are switched harms neither" with s
   })
 }
 
+test "a command that's waiting when its table's files are replaced changes nothing" with scenarios {
+  with_table(() => {
+    create_rebuilt()
+    lock = scenarios.main_host().run_function(() => io.lock("t/") catch _ { panic("it's free") })
+    process = scenarios.start_command(each("insert t more", "search t 6 12", "check t"))
+    expect process.wait_for_exit(50ms) is none
+    by_hand(() => for name in io.list_names("new") { io.rename("new/{name}", "t/{name}") })
+    _ = take lock
+    expect process.wait_for_exit(1m) == 1 and process.stderr().contains("removed or replaced")
+    expect records_in("t") == sorted_lines(rebuilt_lines())
+  })
+}
+
 type Switch = rename | relink | remove
 
 // Gives the name `shop` to the table in `new`. The old one is then in `t`, unless it's removed.
 fn Switch.make(self) {
   by_hand(() => {
     if self is :rename { io.rename("shop", "t") } else { io.remove_tree("shop") }
-    if self is :relink { file_details.make_symlink("new", "shop") } else { io.rename("new", "shop") }
+    if self is :relink {
+      file_details.make_symlink("new", "shop")
+    } else {
+      io.rename("new", "shop")
+    }
   })
 }
 
-// Runs a command, with something else done just before one of its file operations.
-fn run_interrupted(arguments: Str, operation: Int, interruption: fn()) -> CommandResult? {
+// Runs a command, with something else done just before each of its file operations in turn.
+fn run_interrupted(arguments: Str, interruption: fn()) -> CommandResult? {
+  operation = each(1..=200)
   (outcome, interrupted) =
     sim.pause_at_file_operation(operation, 1m, () => run_command(arguments), _ => interruption())
-  if interrupted is none { none } else { outcome }
+  if interrupted is none { return none }
+  expect operation < 200  // So none was left out.
+  outcome
 }
 
-table Use | arguments: Str                | max_operations: Int {
-  insert  | "insert shop more"            | 200
-  update  | "update shop feed"            | 200
-  search  | "search shop 3 15"            | 200
-  read    | "search shop 3 15 --budget 0" | 200
-  check   | "check shop"                  | 200
+table Use | arguments: Str {
+  insert  | "insert shop more"
+  update  | "update shop feed"
+  search  | "search shop 3 15"
+  read    | "search shop 3 15 --budget 0"
+  check   | "check shop"
 }
 
 // What it prints for a table that has these lines, and the lines that it leaves there.
@@ -528,10 +548,7 @@ test "whenever the tables are switched, a command uses just one or changes nothi
       io.rename("t", "shop")
     })
 
-    operation = each(1..=use.max_operations)
-    outcome = run_interrupted(use.arguments, operation, () => switch.make()) else return
-    expect operation < use.max_operations  // So none was left out.
-
+    outcome = run_interrupted(use.arguments, () => switch.make()) else return
     in_old = if switch is :remove { none } else { records_in("t") }
     in_new = records_in("shop")
     is_old_kept = in_old is none or in_old == sorted_lines(twenty_lines())

@@ -10,7 +10,6 @@ const pages_per_write = 16
 pub const bytes_per_page = page_bytes + extremes.entry_bytes
 
 pub type PageWriter {
-  folder: Path,
   name_bytes: NameBytes,
   first_page: Size = 0,      // the number of the first page that hasn't been written
   unwritten: List<u8> = [],  // sealed pages, and then perhaps some slots of the next
@@ -18,8 +17,8 @@ pub type PageWriter {
   pub readonly bytes_written: Int = 0,  // including those of a write that failed
 }
 
-pub fn PageWriter.new(folder: Path, name_bytes: NameBytes, first_page: Size = 0) -> PageWriter {
-  PageWriter { folder, name_bytes, first_page }
+pub fn PageWriter.new(name_bytes: NameBytes, first_page: Size = 0) -> PageWriter {
+  PageWriter { name_bytes, first_page }
 }
 
 // What `bytes_written` will be once the pages that it has been given are written.
@@ -49,7 +48,7 @@ pub spec fn PageWriter.knows_writes(self, file: io.File) -> Bool {
 }
 
 // Adds a sealed page.
-pub fn PageWriter.add_page(edit self, file: io.File, number: Size, bytes: [u8]) {
+pub fn PageWriter.add_page(edit self, folder: io.Folder, file: io.File, number: Size, bytes: [u8]) {
   require bytes.size == page_bytes
   claim bytes_sent() <= @bytes_written - old @bytes_written
   claim @bytes_written <= (old self).total()
@@ -57,7 +56,7 @@ pub fn PageWriter.add_page(edit self, file: io.File, number: Size, bytes: [u8]) 
 
   count = @unwritten.size / page_bytes
   if number != @first_page + count or count == pages_per_write {
-    @write(file)
+    @write(folder, file)
     @first_page = number
   }
 
@@ -65,7 +64,7 @@ pub fn PageWriter.add_page(edit self, file: io.File, number: Size, bytes: [u8]) 
 }
 
 // Lays slots out in pages, after those that it has had.
-pub fn PageWriter.add_slots(edit self, file: io.File, slots: [u8]) {
+pub fn PageWriter.add_slots(edit self, folder: io.Folder, file: io.File, slots: [u8]) {
   claim if succeeds { @knows_writes(file) }
   claim if old @extremes_file is some(was) { @extremes_file is some(now) and now.name == was.name }
 
@@ -81,7 +80,7 @@ pub fn PageWriter.add_slots(edit self, file: io.File, slots: [u8]) {
     @unwritten.extend(part)
     at += part.size
     if @unwritten.size % page_bytes == room { @end_page() }
-    if @unwritten.size == pages_per_write * page_bytes { @write(file) }
+    if @unwritten.size == pages_per_write * page_bytes { @write(folder, file) }
   }
 }
 
@@ -108,7 +107,7 @@ spec fn PageWriter.are_described_by(self, entries: [u8], count: Int) -> Bool {
     }
 }
 
-fn PageWriter.write(edit self, file: io.File) {
+fn PageWriter.write(edit self, folder: io.Folder, file: io.File) {
   claim bytes_sent() <= @bytes_written - old @bytes_written
   claim @bytes_written <= (old self).total()
   claim if succeeds { @total() <= (old self).total() }
@@ -141,7 +140,7 @@ fn PageWriter.write(edit self, file: io.File) {
     extremes.encode(Page { number: @first_page + at, name_bytes: @name_bytes, bytes }, edit entries)
   }
 
-  if @extremes_file is none { @extremes_file = extremes.open_to_write(@folder) }
+  if @extremes_file is none { @extremes_file = extremes.open_to_write(folder) }
   @bytes_written += @unwritten.size
   file.write_at(@first_page * page_bytes, @unwritten)
   @bytes_written += entries.size
@@ -154,12 +153,12 @@ fn PageWriter.write(edit self, file: io.File) {
 }
 
 // Makes the pages durable.
-pub fn PageWriter.finish(edit self, file: io.File) {
+pub fn PageWriter.finish(edit self, folder: io.Folder, file: io.File) {
   claim bytes_sent() <= @bytes_written - old @bytes_written
   claim @bytes_written <= (old self).total()
 
   if @unwritten.size % page_bytes > 0 { @end_page() }
-  @write(file)
+  @write(folder, file)
   if @extremes_file is some(written) {
     durable.sync(file)
     durable.sync(written)

@@ -33,6 +33,14 @@ NoTable is Shown {
   fn text(self) -> LogLine { "{@folder} isn't a table: it has no journal" }
 }
 
+pub data Removed {}
+
+Removed is Shown {
+  fn text(self) -> LogLine {
+    "the table was removed or replaced while this command waited for it"
+  }
+}
+
 pub data WrongExtremes { number: Size }
 
 WrongExtremes is Shown {
@@ -47,7 +55,6 @@ NotSaved is Shown {
 }
 
 pub type Pager {
-  folder: Path,
   pub readonly turn: Turn,
   saved: Saved,
   pub readonly shape: Shape,
@@ -92,35 +99,45 @@ const file_names: List<Text> = ["records", "journal", "journal2", "progress", "e
 
 // The table exists once its journal does. It takes over no file, except for the empty `records`
 // that a killed run may have left.
-pub fn create(folder: Path, shape: Shape, wait: Duration = 0s) {
-  io.make_folders(folder)
-  _turn = turns.wait_to_create(folder, wait)
+pub fn create(path: Path, shape: Shape, wait: Duration = 0s) {
+  turn = turns.wait_to_create(io.Folder.open_or_create(path), wait)
   for name in file_names {
-    found = io.stat("{folder}/{name}") else continue
-    if name != "records" or found.size > 0 { fail io.error("{folder}/{name}", :exists) }
+    found = turn.folder.stat(name) else continue
+    if name != "records" or found.size > 0 { fail turn.folder.error(name, :exists) }
   }
 
-  _ = io.open_to_write("{folder}/records")
-  journal_files.create(folder, journal.encode_head(0, shape, Index {}, Batch()))
+  _ = turn.folder.open_to_write("records")
+  journal_files.create(turn.folder, journal.encode_head(0, shape, Index {}, Batch()))
 }
 
-pub fn expect_table(folder: Path) {
-  if not journal_files.exists(folder) { fail NoTable { folder: folder.display() } }
+// Fails unless there's a table in it.
+pub fn open_folder(path: Path) -> io.Folder {
+  no_table = NoTable { folder: path.display() }
+  folder = io.Folder.open_to_edit(path) catch io.Error { reason: :missing | :not_folder, .. } {
+    fail no_table
+  }
+
+  if not journal_files.exists(folder) { fail no_table }
+  folder
 }
 
 // Fails with `Busy` if other runs keep it out for all of `wait`.
-pub fn open(folder: Path, access: Access, wait: Duration = 0s) -> (Pager, Index) {
+pub fn open(path: Path, access: Access, wait: Duration = 0s) -> (Pager, Index) {
   claim if succeeds { result.0.bytes_written == 0 and result.0.is_batch_in_limit() }
   claim bytes_sent() == 0
 
-  expect_table(folder)
+  // The path is only followed once.
+  claim io.Folder.open_to_edit.calls.size <= 1
+
+  folder = open_folder(path)
   file = match access {
-    :read_only => io.open("{folder}/records")
-    :read_write | :write_if_free => io.open_to_write("{folder}/records", create: false)
+    :read_only => folder.open("records")
+    :read_write | :write_if_free => folder.open_to_write("records", create: false)
   }
 
   turn = turns.wait_for(folder, access, wait)
-  (entry, is_applied) = journal_files.read_newest(folder)
+  if turn.folder.stat("records")?.is_same_file(file.stat()) != true { fail Removed {} }
+  (entry, is_applied) = journal_files.read_newest(turn.folder)
   Entry { sequence, shape, index, pages, id_count } = take entry
   per_page = records_per_page(shape.name_bytes)
   pages_in_file = file.size() / page_bytes
@@ -129,8 +146,8 @@ pub fn open(folder: Path, access: Access, wait: Duration = 0s) -> (Pager, Index)
   }
 
   progress = Progress { sequence, is_applied }
-  saved = Saved(file, extremes.open_to_read(folder))
-  var pager = Pager { folder, turn, saved, shape, per_page, progress, batch: pages }
+  saved = Saved(file, extremes.open_to_read(turn.folder))
+  var pager = Pager { turn, saved, shape, per_page, progress, batch: pages }
   removed_ids = pager.read_removed_ids(index, id_count)
   (pager, Index { ..index, removed_ids })
 }
@@ -423,7 +440,7 @@ pub fn Pager.append<E>(
 
   width = slot_bytes(@shape.name_bytes)
   page_count = @pages_for(record_count)
-  var writer = PageWriter(@folder, @shape.name_bytes, page_count)
+  var writer = PageWriter(@shape.name_bytes, page_count)
   var slots = List<u8>(), end = record_count
   var first_offset: Size? = none  // where the first new record is in the batch, if it is
   @truncate(page_count)           // An insert that was killed may have left pages here.
@@ -443,11 +460,11 @@ pub fn Pager.append<E>(
         .copy_from(on_last_page)
     }
 
-    writer.add_slots(@saved.file, slots[on_last_page.size..])
+    writer.add_slots(@turn.folder, @saved.file, slots[on_last_page.size..])
     end += slots.size / width
   }
 
-  writer.finish(@saved.file)
+  writer.finish(@turn.folder, @saved.file)
   end - record_count
 }
 
@@ -470,7 +487,7 @@ fn Pager.truncate(self, page_count: Size) {
   }
 
   @saved.file.resize(page_count * page_bytes)
-  file = extremes.open_to_write(@folder)
+  file = extremes.open_to_write(@turn.folder)
   size = page_count * extremes.entry_bytes
   if file.size() > size { file.resize(size) }
 }
@@ -529,7 +546,7 @@ pub fn Pager.commit(edit self, index: Index) {
 // Until a saved entry is noted, damage to it would pass for a write that was cut short.
 pub fn Pager.note_progress(edit self) {
   @bytes_written += progress_bytes
-  journal_files.note(@folder, @progress)
+  journal_files.note(@turn.folder, @progress)
 }
 
 // The most that a commit writes.
@@ -582,8 +599,8 @@ pub fn Pager.save_entry(edit self, index: Index, in_place: Bool) {
     any journal.encode_head(sequence, _, saved, _) returned head {
       saved == index
         and sequence == (old @progress).next_sequence()
-        and (journal_files.overwrite(@folder, sequence, head, @batch.all_pages()) returned _
-          or journal_files.replace(@folder, sequence, head, @batch.all_pages()) returned _)
+        and (journal_files.overwrite(@turn.folder, sequence, head, @batch.all_pages()) returned _
+          or journal_files.replace(@turn.folder, sequence, head, @batch.all_pages()) returned _)
     }
   }
 
@@ -598,9 +615,9 @@ pub fn Pager.save_entry(edit self, index: Index, in_place: Bool) {
   @bytes_written += head.size + @batch.size() * page_bytes
   {
     if in_place {
-      journal_files.overwrite(@folder, sequence, head, @batch.all_pages())
+      journal_files.overwrite(@turn.folder, sequence, head, @batch.all_pages())
     } else {
-      journal_files.replace(@folder, sequence, head, @batch.all_pages())
+      journal_files.replace(@turn.folder, sequence, head, @batch.all_pages())
     }
   } catch error {
     fail NotSaved { error }
@@ -619,7 +636,7 @@ fn Pager.write_batch(edit self) {
     }
   }
 
-  var writer = PageWriter(@folder, @shape.name_bytes)
+  var writer = PageWriter(@shape.name_bytes)
   {
     numbers = @batch.offsets.keys().sorted()
     for at, number in numbers {
@@ -632,13 +649,14 @@ fn Pager.write_batch(edit self) {
       }
 
       writer.add_page(
+        @turn.folder,
         @saved.file,
         number,
         @batch.get(number) else panic("these are the batch's pages"),
       )
     }
 
-    writer.finish(@saved.file)
+    writer.finish(@turn.folder, @saved.file)
   } catch e {
     @bytes_written += writer.bytes_written
     fail e

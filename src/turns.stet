@@ -11,10 +11,9 @@ Busy is Shown {
   fn text(self) -> LogLine { "the table is busy: try again, or with a longer --wait" }
 }
 
-// It lasts until it's dropped.
-pub type Turn { folder: io.Folder, pub readonly began_alone: Bool = false }
-
-fn Turn.new(folder: Path) -> Turn { Turn { folder: io.Folder.open_to_edit(folder) } }
+// It lasts until it's dropped. A table's files are only found through its turn's open folder, which
+// stays the same one whatever happens to its name.
+pub type Turn { pub readonly folder: io.Folder, pub readonly began_alone: Bool = false }
 
 fn Turn.try_lock(edit self, mode: system.Lock) -> Bool {
   match FileControl.flock(@folder.handle, mode) {
@@ -70,23 +69,23 @@ fn rearranging_wait(now: Moment) -> Duration {
 }
 
 // There's no line until there's a table.
-pub fn wait_to_create(folder: Path, limit: Duration) -> Turn {
-  var turn = Turn(folder)
+pub fn wait_to_create(take folder: io.Folder, limit: Duration) -> Turn {
+  var turn = Turn { folder }
   Wait(limit).until(_ => turn.try_lock(:exclusive))
   turn
 }
 
 // A command gives way to those of other kinds that came before it, so no kind can keep another out.
 // Those of one kind go in any order, which leaves the table idle for less time between them.
-pub fn wait_for(folder: Path, access: Access, limit: Duration) -> Turn {
+pub fn wait_for(take folder: io.Folder, access: Access, limit: Duration) -> Turn {
   // All of its waiting comes out of one allowance.
   claim Wait.new.calls.size <= 1
   claim before Wait.until(shared_wait) { Wait.new(limit) returned shared_wait }
 
   claim if succeeds and access is :read_write { result.began_alone }
 
-  var turn = Turn(folder)
-  place = line.join(folder, access)
+  var turn = Turn { folder }
+  place = line.join(turn.folder, access)
   wait = Wait(limit)
   if access is :read_write {
     wait.until(_ => not place.is_behind_another_kind() and turn.try_lock(:exclusive))

@@ -7,7 +7,7 @@ import subprocess
 import threading
 import time
 from concurrent.futures import ThreadPoolExecutor
-from contextlib import contextmanager
+from contextlib import contextmanager, suppress
 from subprocess import DEVNULL, PIPE
 
 PROGRAM = os.environ["PROGRAM"]
@@ -168,6 +168,37 @@ def test_a_killed_command_holds_nobody_up():
         run("pieces shop --wait 0")
     run("insert shop one --wait 0")
     assert run("check shop --wait 0").stdout == "ok: 1,000,001 records\n"
+
+
+def wait_until_open(process, path):
+    """Waits for a command to join the line, for which it opens the file a second time."""
+    files, wanted = f"/proc/{process.pid}/fd", os.path.realpath(path)
+    while process.poll() is None:
+        with suppress(FileNotFoundError):
+            if [os.readlink(f"{files}/{n}") for n in os.listdir(files)].count(wanted) == 2:
+                return
+
+
+def test_commands_that_wait_through_a_switch_keep_to_the_old_table():
+    for switch in ["ln -sfn new live", "mv shop old; mv new shop", "rm -r shop; mv new shop"]:
+        run("create new")
+        run("insert new", input="".join(lines_between(0, 400)))
+        os.symlink("shop", "live")
+        with unread_answer():
+            with started("search live 200 300 --count") as search:
+                wait_until_open(search, "shop/records")
+                insert = subprocess.Popen([PROGRAM, "insert", "live", "one"], stdout=DEVNULL)
+                wait_until_open(insert, "shop/records")
+                subprocess.run(switch, shell=True, check=True)
+                answer = (search.stdout.read(), search.wait())
+        assert run("check live").stdout == "ok: 400,010 records\n"
+        if switch.startswith("rm"):
+            assert answer in [("", 1), ("100010\n", 0)] and insert.wait() == 1
+        else:
+            assert answer == ("100010\n", 0) and insert.wait() == 0
+            old = "old" if switch.startswith("mv") else "shop"
+            assert run(f"check {old}").stdout == "ok: 1,000,001 records\n"
+        subprocess.run("rm -rf live old new shop; cp -r fresh shop", shell=True, check=True)
 
 
 def main():
