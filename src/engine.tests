@@ -247,6 +247,18 @@ test "a power cut doesn't bring back extremes that were removed before a search"
   expect_saved(numbered(List.filled_by(100, at => at * 37 % 100)))
 }
 
+test "a search whose extremes are removed after it has begun still finds every record" {
+  create_hundred()
+  _ = search_between(0, 89, ample)
+  {
+    var opened = open("t", :write_if_free)
+    io.remove("t/extremes")
+    expect opened.search(PriceRange { low: 20, high: 29 }, ample, :count, _ => {}).count == 10
+  }
+
+  expect_saved(numbered(List.filled_by(100, at => at * 37 % 100)))
+}
+
 test "a check finds extremes that are out of date" {
   create_hundred()
   before = io.read("t/extremes")
