@@ -16,14 +16,22 @@ const more_lines = "20,1.50,a\n21,9.50,b\n22,30.00,c\n"
 // It takes records out of each piece, and leaves the table with fewer.
 const changes = "delete,0\nprice,1,8.50\nset,2,15,a\ndelete,4\ndelete,6\nset,20,1.50,b\ndelete,21\n"
 
+// It deletes a record of the twenty, or of those that a rebuilt table has.
+const feed_for_either = "delete,0\ndelete,100\nset,50,1,a\n"
+
 // Runs a scene with the twenty in table t, at four records to a page and four pages to a batch.
 fn with_table(scene: fn()) {
-  scenarios.run(main, autostart: false, files: [("more", more_lines), ("changes", changes)], () => {
-    expect run_command("create t --name-bytes 1000 --batch-pages 4") == CommandResult {}
-    expect run_command("insert t", input: twenty_lines())
-      == CommandResult { stdout: "inserted 20 records\n" }
-    scene()
-  })
+  scenarios.run(
+    main,
+    autostart: false,
+    files: [("more", more_lines), ("changes", changes), ("feed", feed_for_either)],
+    () => {
+      expect run_command("create t --name-bytes 1000 --batch-pages 4") == CommandResult {}
+      expect run_command("insert t", input: twenty_lines())
+        == CommandResult { stdout: "inserted 20 records\n" }
+      scene()
+    },
+  )
 }
 
 fn refusal(exit_code: Int, message: Str) -> CommandResult {
@@ -513,8 +521,8 @@ fn run_interrupted(arguments: Str, interruption: fn()) -> CommandResult? {
 table Use | arguments: Str {
   insert  | "insert shop more"
   update  | "update shop feed"
-  search  | "search shop 3 15"
-  read    | "search shop 3 15 --budget 0"
+  search  | "search shop 8 11"
+  read    | "search shop 8 11 --budget 0"
   check   | "check shop"
 }
 
@@ -527,7 +535,7 @@ fn Use.on(self, lines: Str) -> (List<Text>, List<Text>) {
       ["1 added, 0 changed, 1 deleted, 1 not found"],
       sorted_lines(lines + "50,1.00,a\n").filter(line => line.cut(',').0 is not ("0" | "100")),
     )
-    :search | :read => (before.filter(line => 300 <= price_in(line) <= 1500), before)
+    :search | :read => (before.filter(line => 800 <= price_in(line) <= 1100), before)
     :check => (["ok: 20 records"], before)
   }
 }
@@ -539,7 +547,6 @@ fn price_in(line: Str) -> Int {
 test "whenever the tables are switched, a command uses just one or changes nothing" with scenarios {
   with_table(() => {
     (use, switch) = (each(Use.all), each(Switch.all))
-    write_file("feed", "delete,0\ndelete,100\nset,50,1,a\n")
     expect run_command("search t 6 12").exit_code == 0
     create_rebuilt()
     by_hand(() => if switch is :relink {
@@ -563,5 +570,24 @@ test "whenever the tables are switched, a command uses just one or changes nothi
     has_used_old = printed == old_printed and (in_old is none or in_old == old_left) and is_new_kept
     has_used_new = (printed, in_new) == use.on(rebuilt_lines()) and is_old_kept
     expect outcome.exit_code == 0 and (has_used_old or has_used_new)
+  })
+}
+
+test "whenever a file that a table can do without is removed, no harm is done" with scenarios {
+  with_table(() => {
+    (use, name) = (each(Use.all), each("extremes", "progress", "costs"))
+    expect run_command("search t 0 17").exit_code == 0
+    by_hand(() => io.rename("t", "shop"))
+    outcome = run_interrupted(use.arguments, () => {
+      by_hand(() => io.remove("shop/{name}", durable: false))
+    }) else return
+
+    if each(false, true) { power_loss() }
+    seen = (sorted_lines(outcome.stdout), records_in("shop"))
+    if outcome.exit_code == 1 and use is :insert | :update {
+      expect seen == ([], sorted_lines(twenty_lines()))
+    } else {
+      expect outcome.exit_code == 0 and seen == use.on(twenty_lines())
+    }
   })
 }
