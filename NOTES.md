@@ -25,6 +25,7 @@ None.
 15. The same records always give `--cheapest` the same lines, however the table is arranged.
 16. Whatever N is, `--cheapest` adds at most 64 MB to a search's memory.
 17. A command never mixes two tables, whatever happens to the folder's name meanwhile.
+18. Removing `extremes`, at any moment, never causes a wrong answer or a false boundary.
 
 ## Other rules that a user would notice
 - Ids may repeat, so a line that's inserted twice is two records. A line of a feed applies to all the
@@ -66,6 +67,7 @@ None.
 - `create` refuses a folder that already has `journal`, `journal2`, `progress`, `extremes`, `costs`
   or a `records` that isn't empty, even if they're left from a table. Other files are left alone.
 - A table is its whole folder, so copy all of it. Removing `extremes` or `progress` loses no records.
+- A command that's writing when `extremes` or `progress` is removed may take that for a failing disk.
 - A table's files can't be symbolic links, though its folder can.
 - A table from the first version opens as it is. Once it has been written to, the first version
   refuses it. Its pages get extremes as they're rewritten.

@@ -82,18 +82,34 @@ fn decode(number: Size, entry: [u8]) -> Extremes? {
   if found.low < found.above { found } else { none }
 }
 
-pub fn open_to_read(folder: io.Folder) -> io.File? {
-  folder.open(file_name) catch io.Error { reason: :missing, .. } { none }
+// A run reads and writes one open file. So if that's removed meanwhile, the run never reads an
+// entry that it has replaced elsewhere.
+pub type ExtremesFile { file: io.File?, is_writable: Bool = false }
+
+pub fn open(folder: io.Folder) -> ExtremesFile {
+  ExtremesFile { file: folder.open(file_name) catch io.Error { reason: :missing, .. } { none } }
 }
 
-pub fn open_to_write(folder: io.Folder) -> io.File { durable.open_or_create(folder, file_name) }
+// Makes a new file if there's none.
+pub fn ExtremesFile.open_to_write(edit self, folder: io.Folder) {
+  if @is_writable { return }
+  @file = durable.open_or_create(folder, file_name)
+  @is_writable = true
+}
+
+pub fn ExtremesFile.writable(self) -> read io.File {
+  require @is_writable
+
+  @file else panic("it has been opened")
+}
 
 // The entries around the last one that was asked for. It mustn't be kept across a commit.
 pub type Window { first: Size? = none, entries: List<u8> = [] }
 
 pub fn Window.new() -> Window { Window {} }
 
-pub fn Window.get(edit self, file: io.File, number: Size) -> Extremes? {
+pub fn Window.get(edit self, extremes_file: ExtremesFile, number: Size) -> Extremes? {
+  file = try extremes_file.file
   first = number - number % entries_per_read
   if @first != first {
     @first = none

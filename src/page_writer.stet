@@ -11,9 +11,8 @@ pub const bytes_per_page = page_bytes + extremes.entry_bytes
 
 pub type PageWriter {
   name_bytes: NameBytes,
-  first_page: Size = 0,      // the number of the first page that hasn't been written
-  unwritten: List<u8> = [],  // sealed pages, and then perhaps some slots of the next
-  extremes_file: io.File? = none,
+  first_page: Size = 0,                 // the number of the first page that hasn't been written
+  unwritten: List<u8> = [],             // sealed pages, and then perhaps some slots of the next
   pub readonly bytes_written: Int = 0,  // including those of a write that failed
 }
 
@@ -41,14 +40,20 @@ pub spec fn PageWriter.is_waiting(self, number: Int, bytes: [u8]) -> Bool {
 pub spec fn PageWriter.has_whole_pages(self) -> Bool { @unwritten.size % page_bytes == 0 }
 
 // Whether `finish` would sync every file that has been written to.
-pub spec fn PageWriter.knows_writes(self, file: io.File) -> Bool {
+pub spec fn has_only_written(file: io.File, extremes_file: io.File) -> Bool {
   every io.File.write_at(to, _, _) returned _ {
-    @extremes_file is some(other) and (to.name == file.name or to.name == other.name)
+    to.name == file.name or to.name == extremes_file.name
   }
 }
 
 // Adds a sealed page.
-pub fn PageWriter.add_page(edit self, folder: io.Folder, file: io.File, number: Size, bytes: [u8]) {
+pub fn PageWriter.add_page(
+  edit self,
+  file: io.File,
+  extremes_file: io.File,
+  number: Size,
+  bytes: [u8],
+) {
   require bytes.size == page_bytes
   claim bytes_sent() <= @bytes_written - old @bytes_written
   claim @bytes_written <= (old self).total()
@@ -56,7 +61,7 @@ pub fn PageWriter.add_page(edit self, folder: io.Folder, file: io.File, number: 
 
   count = @unwritten.size / page_bytes
   if number != @first_page + count or count == pages_per_write {
-    @write(folder, file)
+    @write(file, extremes_file)
     @first_page = number
   }
 
@@ -64,23 +69,19 @@ pub fn PageWriter.add_page(edit self, folder: io.Folder, file: io.File, number: 
 }
 
 // Lays slots out in pages, after those that it has had.
-pub fn PageWriter.add_slots(edit self, folder: io.Folder, file: io.File, slots: [u8]) {
-  claim if succeeds { @knows_writes(file) }
-  claim if old @extremes_file is some(was) { @extremes_file is some(now) and now.name == was.name }
+pub fn PageWriter.add_slots(edit self, file: io.File, extremes_file: io.File, slots: [u8]) {
+  claim if succeeds { has_only_written(file, extremes_file) }
 
   room = records_per_page(@name_bytes) * slot_bytes(@name_bytes)
   var at = 0
   while at < slots.size {
-    invariant @knows_writes(file)
-    invariant if old @extremes_file is some(was) {
-      @extremes_file is some(now) and now.name == was.name
-    }
+    invariant has_only_written(file, extremes_file)
 
     part = slots[at..].first_items(room - @unwritten.size % page_bytes)
     @unwritten.extend(part)
     at += part.size
     if @unwritten.size % page_bytes == room { @end_page() }
-    if @unwritten.size == pages_per_write * page_bytes { @write(folder, file) }
+    if @unwritten.size == pages_per_write * page_bytes { @write(file, extremes_file) }
   }
 }
 
@@ -107,12 +108,11 @@ spec fn PageWriter.are_described_by(self, entries: [u8], count: Int) -> Bool {
     }
 }
 
-fn PageWriter.write(edit self, folder: io.Folder, file: io.File) {
+fn PageWriter.write(edit self, file: io.File, extremes_file: io.File) {
   claim bytes_sent() <= @bytes_written - old @bytes_written
   claim @bytes_written <= (old self).total()
   claim if succeeds { @total() <= (old self).total() }
-  claim if succeeds { @knows_writes(file) }
-  claim if old @extremes_file is some(was) { @extremes_file is some(now) and now.name == was.name }
+  claim if succeeds { has_only_written(file, extremes_file) }
   claim if succeeds and old @unwritten.size >= page_bytes {
     @unwritten.is_empty()
       and io.File.write_at(file, old @first_page * page_bytes, old @unwritten) returned _
@@ -121,8 +121,7 @@ fn PageWriter.write(edit self, folder: io.Folder, file: io.File) {
   // Each page that it writes gets true extremes, in that page's place in their file.
   claim if succeeds and old @unwritten.size >= page_bytes {
     any io.File.write_at(to, at, entries) returned _ {
-      @extremes_file is some(other)
-        and to.name == other.name
+      to.name == extremes_file.name
         and at == old @first_page * extremes.entry_bytes
         and (old self).are_described_by(entries, old @unwritten.size / page_bytes)
     }
@@ -140,27 +139,23 @@ fn PageWriter.write(edit self, folder: io.Folder, file: io.File) {
     extremes.encode(Page { number: @first_page + at, name_bytes: @name_bytes, bytes }, edit entries)
   }
 
-  if @extremes_file is none { @extremes_file = extremes.open_to_write(folder) }
   @bytes_written += @unwritten.size
   file.write_at(@first_page * page_bytes, @unwritten)
   @bytes_written += entries.size
-  (@extremes_file else panic("it has just been opened")).write_at(
-    @first_page * extremes.entry_bytes,
-    entries,
-  )
+  extremes_file.write_at(@first_page * extremes.entry_bytes, entries)
   @first_page += count
   @unwritten.clear()
 }
 
 // Makes the pages durable.
-pub fn PageWriter.finish(edit self, folder: io.Folder, file: io.File) {
+pub fn PageWriter.finish(edit self, file: io.File, extremes_file: io.File) {
   claim bytes_sent() <= @bytes_written - old @bytes_written
   claim @bytes_written <= (old self).total()
 
   if @unwritten.size % page_bytes > 0 { @end_page() }
-  @write(folder, file)
-  if @extremes_file is some(written) {
+  @write(file, extremes_file)
+  if @bytes_written > 0 {
     durable.sync(file)
-    durable.sync(written)
+    durable.sync(extremes_file)
   }
 }

@@ -6,7 +6,7 @@
 import io
 import ./batch { Batch }
 import ./durable { bytes_sent }
-import ./extremes { Extremes, Window }
+import ./extremes { Extremes, ExtremesFile, Window }
 import ./index { Index, Slots, Span }
 import ./item { Item, cheaper_count, is_by_price, item_at }
 import ./journal { Entry, Shape, max_step_pages }
@@ -57,6 +57,7 @@ NotSaved is Shown {
 pub type Pager {
   pub readonly turn: Turn,
   saved: Saved,
+  extremes_file: ExtremesFile,
   pub readonly shape: Shape,
   pub readonly per_page: PerPage,
   progress: Progress,     // of the journal's newest entry
@@ -146,8 +147,8 @@ pub fn open(path: Path, access: Access, wait: Duration = 0s) -> (Pager, Index) {
   }
 
   progress = Progress { sequence, is_applied }
-  saved = Saved(file, extremes.open_to_read(turn.folder))
-  var pager = Pager { turn, saved, shape, per_page, progress, batch: pages }
+  (saved, extremes_file) = (Saved(file), extremes.open(turn.folder))
+  var pager = Pager { turn, saved, extremes_file, shape, per_page, progress, batch: pages }
   removed_ids = pager.read_removed_ids(index, id_count)
   (pager, Index { ..index, removed_ids })
 }
@@ -409,7 +410,7 @@ pub fn Pager.extremes_of(edit self, edit window: Window, number: Size) -> Extrem
 
   if @batch.offsets.has(number) { return none }
   proof row.row_is_newest(@batch, @batch.size(), @saved.items, @layout())
-  @saved.extremes_of(edit window, number, proof_only(@layout()))
+  @saved.extremes_of(@extremes_file, edit window, number, proof_only(@layout()))
 }
 
 // Passes on every page that has these slots, and fails if one has other extremes than it should.
@@ -447,7 +448,7 @@ pub fn Pager.append<E>(
   loop {
     invariant @batch.size() <= old @batch.size() + Int(first_offset is not none)
     invariant end >= record_count and (first_offset is none or record_count % @per_page > 0)
-    invariant writer.knows_writes(@saved.file)
+    invariant page_writer.has_only_written(@saved.file, @extremes_file.writable())
 
     slots.clear()
     next(self, edit slots)
@@ -460,17 +461,17 @@ pub fn Pager.append<E>(
         .copy_from(on_last_page)
     }
 
-    writer.add_slots(@turn.folder, @saved.file, slots[on_last_page.size..])
+    writer.add_slots(@saved.file, @extremes_file.writable(), slots[on_last_page.size..])
     end += slots.size / width
   }
 
-  writer.finish(@turn.folder, @saved.file)
+  writer.finish(@saved.file, @extremes_file.writable())
   end - record_count
 }
 
 // Gives back the space of any pages after these records. If it fails, a later run does it.
-pub fn Pager.trim(self, record_count: Size) {
-  claim before Pager.truncate(_, kept) { kept * @per_page >= record_count }
+pub fn Pager.trim(edit self, record_count: Size) {
+  claim before Pager.truncate(_, kept) { kept * (old @per_page) >= record_count }
   claim never uses files except [files.read, Pager.truncate]
 
   page_count = @pages_for(record_count)
@@ -480,14 +481,15 @@ pub fn Pager.trim(self, record_count: Size) {
 }
 
 // Space whose sync has failed can't be trusted until it's been cut off, even if it's written again.
-fn Pager.truncate(self, page_count: Size) {
+fn Pager.truncate(edit self, page_count: Size) {
   claim before io.File.resize(resized, new_size) {
     new_size == page_count * page_bytes
-      or any extremes.open_to_write returned other { other.name == resized.name }
+      or any ExtremesFile.writable returned other { other.name == resized.name }
   }
 
   @saved.file.resize(page_count * page_bytes)
-  file = extremes.open_to_write(@turn.folder)
+  @extremes_file.open_to_write(@turn.folder)
+  file = @extremes_file.writable()
   size = page_count * extremes.entry_bytes
   if file.size() > size { file.resize(size) }
 }
@@ -518,7 +520,13 @@ pub fn Pager.commit(edit self, index: Index) {
 
   // No page is overwritten until the journal is saved, and it's only applied once they're synced.
   claim before Pager.write_batch(_) { Pager.save_entry(_, index) returned _ }
-  claim never uses files except [Pager.save_entry, Pager.write_batch, journal_files.note]
+  claim never uses files except [
+    ExtremesFile.open_to_write,
+    Pager.save_entry,
+    Pager.write_batch,
+    journal_files.note,
+  ]
+
   claim before journal_files.note(_, progress) {
     Pager.save_entry returned _ and (not progress.is_applied or Pager.write_batch returned _)
   }
@@ -528,6 +536,7 @@ pub fn Pager.commit(edit self, index: Index) {
 
   claim if succeeds { Pager.write_batch returned _ and not @is_unapplied() }
 
+  @extremes_file.open_to_write(@turn.folder) catch error { fail NotSaved { error } }
   @save_entry(index, in_place: @progress.is_applied)
   {
     @note_progress()
@@ -642,21 +651,22 @@ fn Pager.write_batch(edit self) {
     for at, number in numbers {
       invariant bytes_sent() <= writer.bytes_written
       invariant writer.total() <= at * bytes_per_page
-      invariant writer.knows_writes(@saved.file) and writer.has_whole_pages()
+      invariant page_writer.has_only_written(@saved.file, @extremes_file.writable())
+        and writer.has_whole_pages()
       invariant every done in numbers[..at] {
         @batch.get(done) is some(bytes)
           and (writer.is_waiting(done, bytes) or page_writer.is_written(@saved.file, done, bytes))
       }
 
       writer.add_page(
-        @turn.folder,
         @saved.file,
+        @extremes_file.writable(),
         number,
         @batch.get(number) else panic("these are the batch's pages"),
       )
     }
 
-    writer.finish(@turn.folder, @saved.file)
+    writer.finish(@saved.file, @extremes_file.writable())
   } catch e {
     @bytes_written += writer.bytes_written
     fail e

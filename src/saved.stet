@@ -4,14 +4,13 @@
 // they are, and each read notes whether it agreed with them. The claims about records hold for as
 // long as every read has. That the files do give back what was committed is only tested.
 import io
-import ./extremes { Extremes, Window }
+import ./extremes { Extremes, ExtremesFile, Window }
 import ./item { Item }
 import ./page { page_bytes }
 import ./row { Layout, has_page }
 
 pub type Saved {
   pub readonly file: io.File,
-  extremes_file: io.File?,
   pub readonly items: ProofOnly<List<Item>> = proof_only(blank_row()),
   pub readonly reads_agree: ProofOnly<Bool> = proof_only(true),
 }
@@ -28,9 +27,7 @@ spec fn blank_row() -> [Item] {
   range_list(0, slot_limit).map(_ => Item { price: 0, bytes: [] })
 }
 
-pub fn Saved.new(take file: io.File, take extremes_file: io.File?) -> Saved {
-  Saved { file, extremes_file }
-}
+pub fn Saved.new(take file: io.File) -> Saved { Saved { file } }
 
 // Reads pages, and returns the number of bytes that the file had for them. Nothing is supposed of
 // those that are `held`, as a commit that failed may have left them half written.
@@ -76,6 +73,7 @@ pub spec fn covers_page(prices: Extremes, number: Int, row: [Item], layout: Layo
 
 pub fn Saved.extremes_of(
   edit self,
+  extremes_file: ExtremesFile,
   edit window: Window,
   number: Size,
   layout: ProofOnly<Layout>,
@@ -85,7 +83,7 @@ pub fn Saved.extremes_of(
     covers_page(prices, number, @items, layout)
   }
 
-  prices = try window.get(try @extremes_file, number)
+  prices = try window.get(extremes_file, number)
   @reads_agree = proof_only(@reads_agree and covers_page(prices, number, @items, layout))
   prices
 }
