@@ -847,3 +847,33 @@ test "a search for the cheapest passes over the pages whose extremes are too dea
 
   expect search("t", every_price, 0, :cheapest(3), _ => {}).cost.pages_read == pager.pages_per_call
 }
+
+type Backup = List<(Text, List<u8>)>
+
+fn files_but(left_out: [Text]) -> Backup {
+  io.list_names("t").filter(name => not left_out.has(name)).map(name => (name, io.read("t/{name}")))
+}
+
+// As `cp backup/* t` does.
+fn copy_back(backup: Backup) {
+  for (name, bytes) in backup { io.save("t/{name}", bytes) }
+}
+
+test "a backup that lacks the extremes is read rightly when it's copied over the table" {
+  create_hundred()
+  backup = files_but(["extremes"])
+  _ = search_between(20, 29, ample)
+  copy_back(backup)
+  expect search_between(20, 29, each(0, ample)).cost.found == 10
+  expect_saved(numbered(List.filled_by(100, at => at * 37 % 100)))
+}
+
+test "a first-version backup that's copied over the table is refused, and nothing changes" {
+  create_as_first_version()
+  backup = files_but([])
+  for low in [20, 60] { _ = search_between(low, low + 9, ample) }
+  copy_back(backup)
+  before = files_but([])
+  expect try_insert(numbered([5], 100)) == :refused
+  expect files_but([]) == before
+}
