@@ -877,3 +877,84 @@ test "a first-version backup that's copied over the table is refused, and nothin
   expect try_insert(numbered([5], 100)) == :refused
   expect files_but([]) == before
 }
+
+type Event =
+  | insert(FewPrices, is_settled: Bool)
+  | failed_insert(is_killed: Bool)
+  | update(Lines, is_settled: Bool)
+  | search(SmallPrice, Budget)
+  | back_up(has_extremes: Bool)
+  | restore
+
+type Events = List<Event> where it.size <= 10
+
+// It writes pages, and is then refused, or ends before it can clear them away.
+fn fail_to_insert(is_killed: Bool) {
+  var opened = open("t", :read_write)
+  var chunks = [concat(["bad\n"]), concat(["1,1,a\n".repeat(300)])].list()
+  if is_killed {
+    opened.settle()
+    expect opened.add_records(() => chunks.pop()) fails record.BadLine { .. }
+  } else {
+    expect opened.insert(() => chunks.pop()) fails record.BadLine { .. }
+  }
+}
+
+test "a backup that's copied over the table has its own records, whatever came between" (
+  events: Events,
+) {
+  create_hundred()
+  _ = search_between(40, 47, ample)
+  var model = numbered(List.filled_by(100, at => at * 37 % 100))
+  var backup = files_but(["extremes"]), backed_up = copy model
+  for event in events + [Event.restore] {
+    match event {
+      :insert(prices, is_settled) => {
+        records = numbered(prices.map(price => Int(price)), model.size)
+        var opened = open("t", :read_write)
+        opened.insert_records(records)
+        if is_settled { opened.settle() }
+        model.extend(records)
+      }
+      :failed_insert(is_killed) => fail_to_insert(is_killed)
+      :update(lines, is_settled) => {
+        var opened = open("t", :read_write)
+        expect opened.update_with(feed_text(lines)) == apply_feed(lines, edit model)
+        if is_settled { opened.settle() }
+      }
+      :search(low, budget) => {
+        expected = model.count(record => low <= record.price <= low + 9)
+        expect search_between(low, low + 9, budget.bytes).cost.found == expected
+      }
+      :back_up(has_extremes) => {
+        backup = files_but(if has_extremes { [] } else { ["extremes"] })
+        backed_up = model
+      }
+      :restore => {
+        copy_back(backup)
+        model = backed_up
+      }
+    }
+
+    expect_saved(model)
+  }
+}
+
+test "a first-version backup is read rightly or refused, whichever newer files are left beside it" {
+  create_as_first_version()
+  backup = files_but([])
+  _ = search_between(20, 29, each(Budget.one_step.bytes, ample))
+  for name in ["journal2", "progress", "extremes"] {
+    if each(false, true) { io.remove("t/{name}") }
+  }
+
+  copy_back(backup)
+  before = files_but([])
+  outcome = search_between(20, 29, ample) catch e {
+    expect "{e}".contains("restore into an empty folder") and files_but([]) == before
+    return
+  }
+
+  expect outcome.cost.found == 10
+  expect_saved(numbered(List.filled_by(100, at => at * 37 % 100)))
+}
