@@ -25,7 +25,9 @@ pub data Entry { sequence: Size, shape: Shape, index: Index, pages: Batch, id_co
 pub data DamagedJournal {}
 
 DamagedJournal is Shown {
-  fn text(self) -> LogLine { "the journal is damaged" }
+  fn text(self) -> LogLine {
+    "the journal is damaged (if a backup was copied over the table, restore into an empty folder)"
+  }
 }
 
 const magic = "cracker2"

@@ -63,6 +63,19 @@ fn Candidate.read(self, is_applied: Bool) -> Entry {
   journal.decode(bytes[..head_bytes], if is_applied { none } else { bytes[head_bytes..] })
 }
 
+pub data MixedFiles {}
+
+MixedFiles is Shown {
+  fn text(self) -> LogLine {
+    "a backup was copied over newer files: restore into an empty folder"
+  }
+}
+
+fn Candidate.is_whole(self) -> Bool {
+  _ = @read(is_applied: false) catch DamagedJournal(_) { return false }
+  true
+}
+
 // The newest whole entry, and whether it's known to be applied.
 pub fn read_newest(folder: io.Folder) -> (Entry, Bool) {
   claim if succeeds { result.0.pages.size() <= result.0.shape.batch_pages }
@@ -74,6 +87,13 @@ pub fn read_newest(folder: io.Folder) -> (Entry, Bool) {
   }
 
   candidates.sort_by(found => found.outline.sequence)
+
+  // A table's first entry, which is the only one that the first version has, is replaced before
+  // there's another or a note. So it can only be beside them if it has come back from a backup.
+  if candidates.first() is some(oldest) and oldest.outline.sequence == 0 {
+    if (candidates.size > 1 or noted.sequence > 0) and oldest.is_whole() { fail MixedFiles {} }
+  }
+
   for found in reverse candidates {
     // An entry that was once saved can't have been torn, so the one before it mustn't stand in.
     sequence = found.outline.sequence

@@ -573,6 +573,19 @@ test "whenever the tables are switched, a command uses just one or changes nothi
   })
 }
 
+test "every command refuses an empty table's backup that's copied over newer files" with scenarios {
+  with_table(() => {
+    expect run_command("create backup --name-bytes 1000 --batch-pages 4") == CommandResult {}
+    by_hand(() => for name in io.list_names("backup") { io.copy_file("backup/{name}", "t/{name}") })
+    before = saved_files()
+    command =
+      each("insert t more", "update t changes", "search t 6 12", "pieces t", "costs t", "check t")
+    expect run_command(command)
+      == refusal(1, "a backup was copied over newer files: restore into an empty folder")
+    expect saved_files() == before and read_file_bytes("t/costs") is none
+  })
+}
+
 test "whenever a file that a table can do without is removed, no harm is done" with scenarios {
   with_table(() => {
     (use, name) = (each(Use.all), each("extremes", "progress", "costs"))
