@@ -67,6 +67,8 @@ None.
 - `create` refuses a folder that already has `journal`, `journal2`, `progress`, `extremes`, `costs`
   or a `records` that isn't empty, even if they're left from a table. Other files are left alone.
 - A table is its whole folder, so copy all of it. Removing `extremes` or `progress` loses no records.
+- An `extremes` from another state of the table counts as removed, even for `check`, and the next write
+  replaces it. So may one that an older version has searched since this one last wrote.
 - A command that's writing when `extremes` or `progress` is removed may take that for a failing disk.
 - A table's files can't be symbolic links, though its folder can.
 - A table from the first version opens as it is. Once it has been written to, the first version

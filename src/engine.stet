@@ -596,6 +596,7 @@ pub fn search<E>(
     Disk.lock,
     io.Folder.open_to_write,
     io.File.resize,
+    io.Folder.remove,
     io.Folder.sync_all,
     durable.sync,
   ]

@@ -1,6 +1,7 @@
 import crc
 import file_details
 import system { FakeDisk }
+import ./extremes
 import ./journal { Shape }
 import ./record { Price }
 import ./plain { PlainItem, PlainRow }
@@ -259,11 +260,11 @@ test "a search whose extremes are removed after it has begun still finds every r
   expect_saved(numbered(List.filled_by(100, at => at * 37 % 100)))
 }
 
-test "a check finds extremes that are out of date" {
+test "a check finds extremes that are out of date, under a stamp that isn't" {
   create_hundred()
   before = io.read("t/extremes")
   _ = search_between(40, 47, ample)
-  io.save("t/extremes", before)
+  Fs.files["t/extremes"][..25 * extremes.entry_bytes].copy_from(before[..25 * extremes.entry_bytes])
   var opened = open("t", :read_only)
   expect opened.check() fails pager.WrongExtremes { .. }
 }
@@ -405,7 +406,7 @@ fn lines_found(range: PriceRange, budget: Size) -> List<Text> {
 }
 
 // An update outlasts a countdown, so that may start later.
-type Lap = Int where 0 <= it <= 3
+type Lap = Int where 0 <= it <= 4
 
 // The model follows the verdict, or the table if that's in doubt.
 fn update_with_mishap(lines: [PlainLine], mishap: Mishap, lap: Lap, edit model: List<Record>) {
@@ -638,7 +639,7 @@ test "a table that's emptied keeps its boundaries, gives its room back and can b
   update_and_settle(List.filled_by(40, id => "delete,{id}\n").join(""))
   expect_saved([])
   expect saved_cuts() == cuts.map(cut => index.Cut { ..cut, left: 0, right: 0 })
-  expect Fs.files["t/records"].is_empty() and Fs.files["t/extremes"].is_empty()
+  expect Fs.files["t/records"].is_empty() and Fs.files["t/extremes"].size == extremes.entry_bytes
 
   expect try_insert(model) == :added
   expect_saved(model)
@@ -726,7 +727,7 @@ test "searches on a small budget finish an update, and each sees all of it" {
 test "the last lap's countdown reaches past the end of an update" {
   var model = create_repeating()
   mishap = Mishap { fault: each(Fault.all), countdown: 40, pause: :short, seed: 0 }
-  update_with_mishap(mixed_lines, mishap, 3, edit model)
+  update_with_mishap(mixed_lines, mishap, 4, edit model)
   expect not is_rippling() and model.size == 55
 }
 
@@ -734,7 +735,7 @@ test "whatever fails in an update, it's whole or absent, and its room comes back
   var model = create_repeating()
   cuts = saved_cuts()
   mishap = Mishap { fault: each(Fault.all), countdown: each(0..=40), pause: :restart, seed: 1 }
-  update_with_mishap(mixed_lines, mishap, each(0..=3), edit model)
+  update_with_mishap(mixed_lines, mishap, each(0..=4), edit model)
   expect_saved(model)
 
   _ = search_between(50, 60, ample)
@@ -747,7 +748,7 @@ test "whatever fails in an update, it's whole or absent, and its room comes back
 test "wherever an update stops, the last version refuses the table or reads it as this one does" {
   var model = create_repeating()
   mishap = Mishap { fault: :power_cut, countdown: each(0..=40), pause: :short, seed: each(0, 1) }
-  update_with_mishap(mixed_lines, mishap, each(0..=3), edit model)
+  update_with_mishap(mixed_lines, mishap, each(0..=4), edit model)
 
   io.remove("t/progress")
   for path in ["t/journal", "t/journal2"] {
@@ -957,4 +958,33 @@ test "a first-version backup is read rightly or refused, whichever newer files a
 
   expect outcome.cost.found == 10
   expect_saved(numbered(List.filled_by(100, at => at * 37 % 100)))
+}
+
+test "a later backup that's copied over an earlier one is read rightly" {
+  create_hundred()
+  _ = search_between(40, 47, ample)
+  earlier = files_but([])
+  _ = search_between(20, 29, ample)
+  later = files_but(["extremes"])
+  copy_back(earlier)
+  if each(false, true) { _ = search_between(70, 79, ample) }
+  copy_back(later)
+  if each(false, true) { io.remove("t/progress") }
+  expect_saved(numbered(List.filled_by(100, at => at * 37 % 100)))
+}
+
+test "wherever a search or an insert loses power, the extremes are still of use" {
+  create_hundred()
+  _ = search_between(8, 47, ample)
+  mishap = Mishap { fault: :power_cut, countdown: each(0..=40), pause: :short, seed: each(0, 1) }
+  is_search = each(false, true)
+  with_mishap(mishap, () => if is_search {
+    _ = search_between(70, 79, ample) catch _ {}
+  } else {
+    _ = try_insert(numbered([50, 60, 70, 80, 90], 100))
+  })
+
+  // Three pages allow for the records that an insert leaves waiting.
+  cost = search("t", PriceRange { low: 8, high: 47 }, 0, :count, _ => {}).cost
+  expect cost.found == 40 and cost.pages_read <= 3
 }

@@ -4,9 +4,13 @@
 // An entry is made durable along with its page, and so is never out of date once a commit is over.
 // One that's torn or missing, as in a table from the first version, only means that the page is
 // read.
+//
+// The file ends with the stamp of a journal entry, in the room of one more page's entry. That tells
+// it from a file that was left in the folder when a backup was copied over the others.
 import crc
 import io
-import ./durable
+import ./durable { bytes_sent }
+import ./journal { Stamp }
 import ./page { Page }
 import ./record { PriceRange }
 
@@ -90,17 +94,54 @@ pub fn open(folder: io.Folder) -> ExtremesFile {
   ExtremesFile { file: folder.open(file_name) catch io.Error { reason: :missing, .. } { none } }
 }
 
-// Makes a new file if there's none.
+// No page's extremes are known from then on, and the first write starts a new file.
+pub fn ExtremesFile.disregard(edit self) { @file = none }
+
+// Keeps the file that has been read, if it's still there, and otherwise makes a new one.
 pub fn ExtremesFile.open_to_write(edit self, folder: io.Folder) {
   if @is_writable { return }
-  @file = durable.open_or_create(folder, file_name)
-  @is_writable = true
+  var file = durable.open_or_create(folder, file_name)
+  is_known = @file is some(known) and known.stat().is_same_file(file.stat())
+  if not is_known and file.size() > 0 {
+    folder.remove(file_name, durable: false)
+    file = durable.open_or_create(folder, file_name)
+  }
+
+  (@file, @is_writable) = (file, true)
 }
 
 pub fn ExtremesFile.writable(self) -> read io.File {
   require @is_writable
 
   @file else panic("it has been opened")
+}
+
+// It stands where an entry's highest price has its top bytes, so no version takes a stamp for one.
+const stamp_mark = u32.max_value()
+
+// An older version leaves none, unless it has written over a file that had one.
+pub fn ExtremesFile.stamp(self) -> Stamp? {
+  file = try @file
+  last = try Size.of(file.size() / entry_bytes - 1)
+  bytes = try file.read_exact(last * entry_bytes, entry_bytes)
+  if bytes.load_le32(12) != stamp_mark or bytes.load_le32(checksum_at) != checksum(0, bytes) {
+    return none
+  }
+
+  Stamp { sequence: try Size.of(bytes.load_le64(0)), checksum: bytes.load_le32(8) }
+}
+
+// Writes a stamp in the place of this page's entry.
+pub fn write_stamp(file: io.File, number: Size, stamp: Stamp) {
+  claim bytes_sent() <= entry_bytes
+  claim before io.File.write_at(to, _, _) { to.name == file.name }
+
+  var bytes = [u8(0); entry_bytes]
+  bytes.store_le64(0, u64(stamp.sequence))
+  bytes.store_le32(8, stamp.checksum)
+  bytes.store_le32(12, stamp_mark)
+  bytes.store_le32(checksum_at, checksum(0, bytes))
+  file.write_at(number * entry_bytes, bytes)
 }
 
 // The entries around the last one that was asked for. It mustn't be kept across a commit.

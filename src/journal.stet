@@ -22,6 +22,13 @@ pub data Shape { name_bytes: NameBytes, batch_pages: BatchPages }
 // A sweep's ids would make every entry as large as the feed, so an entry only has their number.
 pub data Entry { sequence: Size, shape: Shape, index: Index, pages: Batch, id_count: Size = 0 }
 
+// What tells an entry from those of the table's other states: its number and its head's checksum.
+pub data Stamp { sequence: Size, checksum: u32 }
+
+pub fn stamp_of(sequence: Size, head: [u8]) -> Stamp {
+  Stamp { sequence, checksum: head.load_le32(head.size - 4) }
+}
+
 pub data DamagedJournal {}
 
 DamagedJournal is Shown {

@@ -9,7 +9,7 @@
 import crc
 import io
 import ./durable { bytes_sent }
-import ./journal { DamagedJournal, Entry, Outline, start_bytes }
+import ./journal { DamagedJournal, Entry, Outline, Stamp, start_bytes }
 
 // An entry is saved, and then applied: its pages are durable in the record file.
 pub data Progress { sequence: Size, is_applied: Bool }
@@ -54,13 +54,14 @@ fn candidate(folder: io.Folder, parity: Size) -> Candidate? {
   if outline.sequence % 2 == parity { Candidate { file, outline } } else { none }
 }
 
-fn Candidate.read(self, is_applied: Bool) -> Entry {
-  claim if succeeds { result.pages.size() <= result.shape.batch_pages }
+fn Candidate.read(self, is_applied: Bool) -> (Entry, Stamp) {
+  claim if succeeds { result.0.pages.size() <= result.0.shape.batch_pages }
 
   head_bytes = @outline.head_bytes
   size = if is_applied { head_bytes } else { @outline.all_bytes }
   bytes = @file.read_exact(0, size) else fail DamagedJournal {}
-  journal.decode(bytes[..head_bytes], if is_applied { none } else { bytes[head_bytes..] })
+  entry = journal.decode(bytes[..head_bytes], if is_applied { none } else { bytes[head_bytes..] })
+  (entry, journal.stamp_of(@outline.sequence, bytes[..head_bytes]))
 }
 
 pub data MixedFiles {}
@@ -76,9 +77,21 @@ fn Candidate.is_whole(self) -> Bool {
   true
 }
 
-// The newest whole entry, and whether it's known to be applied.
-pub fn read_newest(folder: io.Folder) -> (Entry, Bool) {
-  claim if succeeds { result.0.pages.size() <= result.0.shape.batch_pages }
+pub data Newest {
+  entry: Entry,
+  stamp: Stamp,
+  is_applied: Bool,        // as far as is known
+  earlier_sequence: Size,  // of the entry before it, if the other file still has that
+}
+
+// Whether a file that each commit stamps, just before it writes its pages, is up to date.
+pub fn Newest.accepts(self, found: Stamp) -> Bool {
+  found == @stamp or (not @is_applied and @earlier_sequence <= found.sequence < @stamp.sequence)
+}
+
+// The newest whole entry.
+pub fn read_newest(folder: io.Folder) -> Newest {
+  claim if succeeds { result.entry.pages.size() <= result.entry.shape.batch_pages }
 
   noted = read_progress(folder) else Progress { sequence: 0, is_applied: false }
   var candidates = List<Candidate>()
@@ -99,7 +112,7 @@ pub fn read_newest(folder: io.Folder) -> (Entry, Bool) {
     sequence = found.outline.sequence
     if sequence < noted.sequence { break }
     is_applied = noted == Progress { sequence, is_applied: true }
-    entry = found.read(is_applied) catch DamagedJournal(_) { continue }
+    (entry, stamp) = found.read(is_applied) catch DamagedJournal(_) { continue }
 
     // A killed run may not have synced it, and a power cut would then take back what this run
     // shows. No commit relies on this, so a failing disk can still be read.
@@ -107,7 +120,8 @@ pub fn read_newest(folder: io.Folder) -> (Entry, Bool) {
       folder.sync_all([name_of(sequence), ""]) catch _ {}
     }
 
-    return (entry, is_applied)
+    earlier_sequence = if candidates.size > 1 { candidates[0].outline.sequence } else { 0 }
+    return Newest { entry, stamp, is_applied, earlier_sequence }
   }
 
   fail DamagedJournal {}

@@ -192,6 +192,7 @@ fn run(command: Command, wait: Duration) {
     io.Folder.exists,
     io.Folder.save,
     io.Folder.save_new,
+    io.Folder.remove,
     io.Folder.sync_all,
     io.File.size,
     io.File.stat,

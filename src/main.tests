@@ -179,8 +179,9 @@ test "whatever fails, an insert adds all of its records or none" with scenarios 
   with_table(() => {
     expect run_command("search t 6 12").exit_code == 0
 
-    // How many commits it took shows in the journal's older entry, and in the note of progress.
-    ignored_files: List<Text> = ["t/journal", "t/journal2", "t/progress"]
+    // How many commits it took shows in the journal's older entry, in the note of progress and in
+    // the stamp on the extremes, whose entries `check` reads.
+    ignored_files: List<Text> = ["t/journal", "t/journal2", "t/progress", "t/extremes"]
     check_all_or_nothing("insert t more", reads: counts, ignored_files: ignored_files)
   })
 }

@@ -147,15 +147,13 @@ fn PageWriter.write(edit self, file: io.File, extremes_file: io.File) {
   @unwritten.clear()
 }
 
-// Makes the pages durable.
+// Makes the pages durable, and any stamp that the file of extremes has been given.
 pub fn PageWriter.finish(edit self, file: io.File, extremes_file: io.File) {
   claim bytes_sent() <= @bytes_written - old @bytes_written
   claim @bytes_written <= (old self).total()
 
   if @unwritten.size % page_bytes > 0 { @end_page() }
   @write(file, extremes_file)
-  if @bytes_written > 0 {
-    durable.sync(file)
-    durable.sync(extremes_file)
-  }
+  if @bytes_written > 0 { durable.sync(file) }
+  durable.sync(extremes_file)
 }

@@ -9,8 +9,8 @@ import ./durable { bytes_sent }
 import ./extremes { Extremes, ExtremesFile, Window }
 import ./index { Index, Slots, Span }
 import ./item { Item, cheaper_count, is_by_price, item_at }
-import ./journal { Entry, Shape, max_step_pages }
-import ./journal_files { Progress, progress_bytes }
+import ./journal { Entry, Shape, Stamp, max_step_pages }
+import ./journal_files { Newest, Progress, progress_bytes }
 import ./line { Access }
 import ./page { DamagedPage, Page, page_bytes, records_per_page, slot_bytes }
 import ./page_writer { PageWriter, bytes_per_page }
@@ -61,6 +61,7 @@ pub type Pager {
   pub readonly shape: Shape,
   pub readonly per_page: PerPage,
   progress: Progress,     // of the journal's newest entry
+  stamp: Stamp,           // of the same entry
   batch: Batch,           // pages that may be newer than the file's
   buffer: List<u8> = [],  // pages on their way from the file
   pub readonly pages_read: Int = 0,
@@ -138,7 +139,13 @@ pub fn open(path: Path, access: Access, wait: Duration = 0s) -> (Pager, Index) {
 
   turn = turns.wait_for(folder, access, wait)
   if turn.folder.stat("records")?.is_same_file(file.stat()) != true { fail Removed {} }
-  (entry, is_applied) = journal_files.read_newest(turn.folder)
+  newest = journal_files.read_newest(turn.folder)
+  var extremes_file = extremes.open(turn.folder)
+  if extremes_file.stamp() is some(found) and not newest.accepts(found) {
+    extremes_file.disregard()
+  }
+
+  Newest { entry, stamp, is_applied, .. } = take newest
   Entry { sequence, shape, index, pages, id_count } = take entry
   per_page = records_per_page(shape.name_bytes)
   pages_in_file = file.size() / page_bytes
@@ -147,8 +154,8 @@ pub fn open(path: Path, access: Access, wait: Duration = 0s) -> (Pager, Index) {
   }
 
   progress = Progress { sequence, is_applied }
-  (saved, extremes_file) = (Saved(file), extremes.open(turn.folder))
-  var pager = Pager { turn, saved, extremes_file, shape, per_page, progress, batch: pages }
+  saved = Saved(file)
+  var pager = Pager { turn, saved, extremes_file, shape, per_page, progress, stamp, batch: pages }
   removed_ids = pager.read_removed_ids(index, id_count)
   (pager, Index { ..index, removed_ids })
 }
@@ -461,8 +468,9 @@ pub fn Pager.append<E>(
         .copy_from(on_last_page)
     }
 
-    writer.add_slots(@saved.file, @extremes_file.writable(), slots[on_last_page.size..])
     end += slots.size / width
+    @stamp_extremes(@pages_for(end))
+    writer.add_slots(@saved.file, @extremes_file.writable(), slots[on_last_page.size..])
   }
 
   writer.finish(@saved.file, @extremes_file.writable())
@@ -473,6 +481,7 @@ pub fn Pager.append<E>(
 pub fn Pager.trim(edit self, record_count: Size) {
   claim before Pager.truncate(_, kept) { kept * (old @per_page) >= record_count }
   claim never uses files except [files.read, Pager.truncate]
+  claim bytes_sent() <= @bytes_written - old @bytes_written <= trim_bytes
 
   page_count = @pages_for(record_count)
   {
@@ -490,8 +499,24 @@ fn Pager.truncate(edit self, page_count: Size) {
   @saved.file.resize(page_count * page_bytes)
   @extremes_file.open_to_write(@turn.folder)
   file = @extremes_file.writable()
-  size = page_count * extremes.entry_bytes
-  if file.size() > size { file.resize(size) }
+  size = (page_count + 1) * extremes.entry_bytes
+  if file.size() > size {
+    @bytes_written += extremes.entry_bytes
+    extremes.write_stamp(file, page_count, @stamp)
+    file.resize(size)
+    durable.sync(file)
+  }
+}
+
+// Ends the file of extremes with the newest entry's stamp, and leaves room before it for this many
+// pages. It has to come before their extremes, so that a run that's killed leaves the file stamped.
+fn Pager.stamp_extremes(edit self, page_count: Size) {
+  claim bytes_sent() <= extremes.entry_bytes
+  claim @bytes_written == old @bytes_written + extremes.entry_bytes
+
+  @bytes_written += extremes.entry_bytes
+  file = @extremes_file.writable()
+  extremes.write_stamp(file, max(page_count, file.size() / extremes.entry_bytes - 1), @stamp)
 }
 
 // Whether an earlier run left a commit unfinished, or this one has saved an insert.
@@ -512,7 +537,7 @@ pub fn Pager.make_room(edit self, index: Index) {
 pub fn Pager.commit(edit self, index: Index) {
   proved require @is_batch_in_limit()
   claim bytes_sent() <= @bytes_written - old @bytes_written
-  claim @bytes_written <= (old self).written_if_committed(index)
+  claim @bytes_written + trim_bytes <= (old self).written_if_committed(index)
 
   // It changes no record, and if it fails the batch is as it was, but for its checksums.
   claim @row() == (old self).row() and @reads_agree() == (old self).reads_agree()
@@ -536,6 +561,7 @@ pub fn Pager.commit(edit self, index: Index) {
 
   claim if succeeds { Pager.write_batch returned _ and not @is_unapplied() }
 
+  // A file that's disregarded has to go first, or a later entry might accept its stamp.
   @extremes_file.open_to_write(@turn.folder) catch error { fail NotSaved { error } }
   @save_entry(index, in_place: @progress.is_applied)
   {
@@ -558,12 +584,17 @@ pub fn Pager.note_progress(edit self) {
   journal_files.note(@turn.folder, @progress)
 }
 
-// The most that a commit writes.
+// A trim moves the stamp on the extremes.
+const trim_bytes = extremes.entry_bytes
+
+// The most that a commit writes, along with a trim that may follow it.
 fn commit_bytes(cut_count: Size, page_count: Size, has_update: Bool) -> Int {
   journal.unpadded_size(cut_count, page_count, has_update)
     + journal.head_step
     + page_count * (page_bytes + bytes_per_page)
     + 2 * progress_bytes
+    + extremes.entry_bytes
+    + trim_bytes
 }
 
 // The most that `bytes_written` can be after `commit`.
@@ -633,11 +664,12 @@ pub fn Pager.save_entry(edit self, index: Index, in_place: Bool) {
   }
 
   @progress = Progress { sequence, is_applied: false }
+  @stamp = journal.stamp_of(sequence, head)
 }
 
 fn Pager.write_batch(edit self) {
   claim bytes_sent() <= @bytes_written - old @bytes_written
-  claim @bytes_written <= old @bytes_written + @batch.size() * bytes_per_page
+  claim @bytes_written <= old @bytes_written + extremes.entry_bytes + @batch.size() * bytes_per_page
   claim if succeeds { durable.are_writes_synced() }
   claim if succeeds {
     every number, offset in @batch.offsets {
@@ -645,11 +677,12 @@ fn Pager.write_batch(edit self) {
     }
   }
 
+  @stamp_extremes(@saved.file.size() / page_bytes)
   var writer = PageWriter(@shape.name_bytes)
   {
     numbers = @batch.offsets.keys().sorted()
     for at, number in numbers {
-      invariant bytes_sent() <= writer.bytes_written
+      invariant bytes_sent() <= extremes.entry_bytes + writer.bytes_written
       invariant writer.total() <= at * bytes_per_page
       invariant page_writer.has_only_written(@saved.file, @extremes_file.writable())
         and writer.has_whole_pages()
