@@ -51,8 +51,8 @@ None.
 - Logging a search's cost takes 28 bytes of its budget, and a search with less isn't logged. Nor is
   one that gets no turn to rearrange, or ends early, as with `| head`. A power cut may lose the latest
   entries. Removing the file `costs` starts the history again.
-- "Pages read" counts reads of `records`, and not of the index or the extremes. A page that a
-  search reads twice counts twice.
+- "Pages read" counts reads of `records`, and not of the index or the extremes, or the 16 pages at
+  most that try out extremes which are in doubt. A page that a search reads twice counts twice.
 - `--cheapest` keeps to the search's budget, so it never sorts in a temporary file. It reads a piece
   again for each part of the answer that fills its memory.
 - A search's short wait for its turn keeps its limit, and the sorting gives way. So overlapping

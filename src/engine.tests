@@ -988,3 +988,48 @@ test "wherever a search or an insert loses power, the extremes are still of use"
   cost = search("t", PriceRange { low: 8, high: 47 }, 0, :count, _ => {}).cost
   expect cost.found == 40 and cost.pages_read <= 3
 }
+
+// Leaves the file as an older version would have.
+fn remove_stamp() {
+  edit bytes = Fs.files["t/extremes"]
+  bytes.truncate(bytes.size - extremes.entry_bytes)
+}
+
+test "an older version's extremes are used, and are kept when they get a stamp" {
+  create_hundred()
+  _ = search_between(8, 47, ample)
+  remove_stamp()
+  if each(false, true) { _ = search_between(70, 79, ample) }
+  cost = search("t", PriceRange { low: 8, high: 47 }, 0, :count, _ => {}).cost
+  expect cost.found == 40 and cost.pages_read == 0
+}
+
+test "an older version's extremes aren't used if a backup has come back under them" {
+  create_hundred()
+  if each(false, true) { _ = search_between(90, 99, ample) }
+  backup = files_but(["extremes"])
+  _ = search_between(20, 29, ample)
+  remove_stamp()
+  copy_back(backup)
+  expect search_between(20, 29, each(0, ample)).cost.found == 10
+  expect_saved(numbered(List.filled_by(100, at => at * 37 % 100)))
+}
+
+test "a backup of another table that was filled in the same way isn't given this one's extremes" {
+  create_small()
+  model = numbered(List.filled_by(100, at => at))
+  expect try_insert(model) == :added
+  backup = files_but(["extremes"])
+  io.remove_tree("t")
+  create_hundred()
+  copy_back(backup)
+  expect_saved(model)
+}
+
+test "a damaged page doesn't stop a search that skips it, with or without a stamp" {
+  create_hundred()
+  _ = search_between(8, 47, ample)
+  if each(false, true) { remove_stamp() }
+  Fs.files["t/records"][0] ^= 1
+  expect search_between(8, 47, ample).cost.found == 40
+}

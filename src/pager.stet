@@ -25,6 +25,8 @@ part pager_moves
 // Neighboring pages are read this many at a time.
 pub const pages_per_call = 16
 
+const sample_pages = 16
+
 type PerPage = Size where it >= 1
 
 pub data NoTable { folder: Text }
@@ -141,9 +143,8 @@ pub fn open(path: Path, access: Access, wait: Duration = 0s) -> (Pager, Index) {
   if turn.folder.stat("records")?.is_same_file(file.stat()) != true { fail Removed {} }
   newest = journal_files.read_newest(turn.folder)
   var extremes_file = extremes.open(turn.folder)
-  if extremes_file.stamp() is some(found) and not newest.accepts(found) {
-    extremes_file.disregard()
-  }
+  found_stamp = extremes_file.stamp()
+  if found_stamp is some(found) and not newest.accepts(found) { extremes_file.disregard() }
 
   Newest { entry, stamp, is_applied, .. } = take newest
   Entry { sequence, shape, index, pages, id_count } = take entry
@@ -156,8 +157,35 @@ pub fn open(path: Path, access: Access, wait: Duration = 0s) -> (Pager, Index) {
   progress = Progress { sequence, is_applied }
   saved = Saved(file)
   var pager = Pager { turn, saved, extremes_file, shape, per_page, progress, stamp, batch: pages }
+
+  // Older versions leave no stamp, and two tables of one size that have no cuts may share theirs.
+  is_in_doubt = found_stamp is none or index.cuts.is_empty()
+  if is_in_doubt and not pager.does_sample_agree(index) { pager.extremes_file.disregard() }
   removed_ids = pager.read_removed_ids(index, id_count)
   (pager, Index { ..index, removed_ids })
+}
+
+// Whether the extremes are right about a few pages from all over the table. One that can't be read
+// is left for the commands that need it.
+fn Pager.does_sample_agree(self, index: Index) -> Bool {
+  page_count = @pages_for(index.record_count)
+  var window = Window(), bytes = [u8(0); page_bytes]
+  count = min(sample_pages, page_count)
+  for at in 0..count {
+    number = at * page_count / count
+    if @batch.offsets.has(number) { continue }
+    known = window.get(@extremes_file, number) else continue
+    prices = {
+      @read_page(number, edit bytes)
+      extremes.of(Page { number, name_bytes: @shape.name_bytes, bytes })
+    } catch _ {
+      continue
+    }
+
+    if prices != known { return false }
+  }
+
+  true
 }
 
 // A sweep's ids are saved as records with no price or name, after those that wait for it.
@@ -397,7 +425,7 @@ pub fn Pager.with_page<T: Plain, E>(edit self, slot: Size, use: fn(Page) -> T fa
   use(Page { number, name_bytes: @shape.name_bytes, bytes: @buffer[..page_bytes] })
 }
 
-// Reads the newest version of a page for an insert, which doesn't count its reads.
+// Reads the newest version of a page, and doesn't count it.
 pub fn Pager.read_page(self, number: Size, edit room: [u8]) {
   if @batch.get(number) is some(changed) { return room.copy_from(changed) }
   size = @saved.file.read_at(number * page_bytes, edit room)
