@@ -605,3 +605,30 @@ test "whenever a file that a table can do without is removed, no harm is done" w
     }
   })
 }
+
+test "a feed whose last line has no ending is refused, though an insert's isn't" with scenarios {
+  scenarios.run(
+    main,
+    autostart: false,
+    files: [("feed.csv", "set,8,1,jug\n\nprice,1234,19")],
+    () => {
+      expect run_command("create shop") == CommandResult {}
+      expect run_command("insert shop", input: "12,5,mug\n1234,199.99,TV\n7,3,spoon")
+        == CommandResult { stdout: "inserted 3 records\n" }
+      reason = "it has no ending (a newline), so the feed may have been cut short"
+      expect run_command("update shop", input: "price,7,4\ndelete,12")
+        == refusal(1, "line 2: {reason}")
+      expect run_command("update shop feed.csv") == refusal(1, "line 3: {reason}")
+      expect run_command("search shop 0 1000 --cheapest 10").stdout
+        == "7,3.00,spoon\n12,5.00,mug\n1234,199.99,TV\n"
+
+      expect run_command("update shop", input: "")
+        == CommandResult { stdout: "0 added, 0 changed, 0 deleted, 0 not found\n" }
+      expect run_command("update shop", input: "price,7,4\r\ndelete,1234\r\n")
+        == CommandResult { stdout: "0 added, 1 changed, 1 deleted, 0 not found\n" }
+      write_file("shop/extremes", "")
+      expect run_command("search shop 0 1000 --cheapest 10")
+        is CommandResult { exit_code: 0, stdout: "7,4.00,spoon\n12,5.00,mug\n", .. }
+    },
+  )
+}
