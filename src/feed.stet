@@ -81,6 +81,9 @@ fn Feed.add(edit self, line: Line, take change: Change) {
 }
 
 pub fn parse(input: [u8], name_bytes: NameBytes) -> Feed {
+  // No part of a line passes for a whole one.
+  claim if succeeds { input.is_empty() or input[input.size - 1] == '\n' }
+
   var feed = Feed {}, number = 0
   for line in parser.without_mark(input).split('\n') {
     number += 1

@@ -75,3 +75,23 @@ test "only the first ten that weren't found are named" {
   expect tally.deleted == 1 and tally.not_found == 12
   expect tally.first_not_found == List.filled_by(10, at => Line { number: at + 2, id: 7 })
 }
+
+type FewLines = List<PlainLine> where it.size <= 4
+
+test "wherever a feed is cut, it's refused at that line or has just whole lines" (lines: FewLines) {
+  text = each("", "\u{feff}") + feed_text(lines).replace("\n", each("\n", "\r\n"))
+  for size in 0..=text.size {
+    kept = text.bytes[..size]
+    whole_lines = kept.count(byte => byte == '\n')
+    if size == 0 or kept.ends_with("\n") {
+      expect parse(kept, 10) == parse(feed_text(lines[..whole_lines]), 10)
+    } else {
+      _ = parse(kept, 10) catch bad {
+        expect "{bad}".starts_with("line {whole_lines + 1}: it has no ending")
+        continue
+      }
+
+      panic("a feed of {size} bytes was taken as whole")
+    }
+  }
+}
