@@ -31,6 +31,7 @@ None.
 - Ids may repeat, so a line that's inserted twice is two records. A line of a feed applies to all the
   records with its id, and counts once.
 - A feed's words are in lower case, with no spaces around them. Its line numbers count blank lines.
+  Only a feed of no bytes is empty, so even a blank last line or a lone byte-order mark needs a newline.
 - A price has at most two decimal places, and is from 0 to 9999999999999999.99. An id fits in 64
   unsigned bits. A price may also be written as `+5`, `.5`, `1.500` or `1e2`, but is never rounded.
 - A name is all that follows the second comma, with no quoting. It's UTF-8, has no control

@@ -687,7 +687,7 @@ test "an update that meets a damaged page changes nothing" {
   _ = create_repeating()
   Fs.files["t/records"][30_000] ^= 1
   before = copy open("t", :read_only).index
-  expect update_and_settle("delete,1") fails page.DamagedPage { number: 7 }
+  expect update_and_settle("delete,1\n") fails page.DamagedPage { number: 7 }
   expect open("t", :read_only).index == before
 }
 

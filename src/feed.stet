@@ -84,8 +84,9 @@ pub fn parse(input: [u8], name_bytes: NameBytes) -> Feed {
   // No part of a line passes for a whole one.
   claim if succeeds { input.is_empty() or input[input.size - 1] == '\n' }
 
+  whole_size = if input.find_last('\n') is some(at) { at + 1 } else { 0 }
   var feed = Feed {}, number = 0
-  for line in parser.without_mark(input).split('\n') {
+  for line in parser.without_mark(input[..whole_size]).split('\n') {
     number += 1
     content = parser.content_of(line) else continue
     (id, change) = parse_change(content, name_bytes) catch problem {
@@ -95,6 +96,8 @@ pub fn parse(input: [u8], name_bytes: NameBytes) -> Feed {
     feed.add(Line { number, id }, change)
   }
 
+  // The split's last part is empty, and was counted in this line's place.
+  if whole_size < input.size { fail BadLine { number, problem: :no_ending } }
   feed
 }
 

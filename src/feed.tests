@@ -2,7 +2,7 @@ import ./plain_feed { PlainLine, SmallId, apply_feed, feed_text }
 import ./record { Record }
 
 test "a spreadsheet's export is read, with its mark, its line endings and its blank lines" {
-  feed = parse("\u{feff}set,1,2.5,tea, green\r\n \r\nprice,02,1e1\r\nset,3,0,\ndelete,4", 10)
+  feed = parse("\u{feff}set,1,2.5,tea, green\r\n \r\nprice,02,1e1\r\nset,3,0,\ndelete,4\n", 10)
   expect feed.changes == Map.of_pairs([
     (u64(1), Change.set(250, "tea, green")),
     (2, :price(1000)),
@@ -95,3 +95,6 @@ test "wherever a feed is cut, it's refused at that line or has just whole lines"
     }
   }
 }
+
+expect parse("delete,1\n ", 10) fails BadLine { number: 2, problem: :no_ending }
+expect parse("delete,x\ndelete,1", 10) fails BadLine { number: 1, problem: :bad_id }

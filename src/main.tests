@@ -337,7 +337,7 @@ test "a feed reprices and deletes, and may be run again" with scenarios {
 test "an update's report has one form, and a refused feed writes nothing" with scenarios {
   with_table(() => {
     before = saved_files()
-    expect run_command("update t", input: "delete,1\n\ndelete,7,mug")
+    expect run_command("update t", input: "delete,1\n\ndelete,7,mug\n")
       == refusal(1, "line 3: expected set,ID,PRICE,NAME or price,ID,PRICE or delete,ID")
     expect run_command("update u changes") == refusal(1, `"u" isn't a table: it has no journal`)
     expect saved_files() == before

@@ -27,6 +27,7 @@ pub type Problem =
   | not_utf8
   | missing_field
   | not_a_change
+  | no_ending
   | bad_id
   | bad_price
   | control_character
@@ -40,6 +41,7 @@ BadLine is Shown {
       :not_utf8 => "it isn't UTF-8"
       :missing_field => "expected ID,PRICE,NAME"
       :not_a_change => "expected set,ID,PRICE,NAME or price,ID,PRICE or delete,ID"
+      :no_ending => "it has no ending (a newline), so the feed may have been cut short"
       :bad_id => "the id isn't a whole number that fits in 64 bits"
       :bad_price => "the price isn't an amount such as 19.99"
       :control_character => "the name has a control character"
