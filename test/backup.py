@@ -2,6 +2,7 @@
 """Backs up a table that's in use, and restores it."""
 import itertools
 import os
+import queue
 import random
 import shutil
 import subprocess
@@ -60,6 +61,41 @@ def test_a_backup_beside_searches_has_every_record():
             os.rename("backup", f"backup{turn}")
     for turn in range(3):
         expect_lines(f"backup{turn}", LINES)
+
+
+def change(turn):
+    """Adds a hundred records, and then reprices a hundred from all over the table."""
+    run("insert shop", [f"{10**6 + turn},{at * 9}.00,new" for at in range(100)])
+    run("update shop", [f"price,{at * 9973},{1000 + turn}" for at in range(100)])
+
+
+def lines_after(insert_count, update_count):
+    lines = list(LINES)
+    for at in range(100 if update_count else 0):
+        lines[at * 9973] = f"{at * 9973},{1000 + update_count}.00,item"
+    turns = range(1, insert_count + 1)
+    return lines + [f"{10**6 + turn},{at * 9}.00,new" for turn in turns for at in range(100)]
+
+
+def test_a_backup_beside_inserts_and_updates_is_the_table_at_one_moment():
+    finished, backups = queue.Queue(), []
+
+    def write(turn):
+        change(turn)
+        finished.put(turn)
+
+    with repeating([search, search, write]):
+        for at in range(4):
+            backups.append((f"backup{at}", finished.get(timeout=60)))
+            assert shell(BACK_UP) == 0
+            os.rename("backup", f"backup{at}")
+
+    for folder, earliest in backups:
+        inserts = (int(run(f"search {folder} 0 9999 --count --budget 0")) - len(LINES)) // 100
+        repriced = run(f"search {folder} 1000 9999 --cheapest 1 --budget 0").split(",")[1]
+        updates = round(float(repriced)) - 1000
+        assert earliest <= updates <= inserts <= updates + 1
+        expect_lines(folder, lines_after(inserts, updates))
 
 
 def main():
