@@ -26,6 +26,8 @@ None.
 16. Whatever N is, `--cheapest` adds at most 64 MB to a search's memory.
 17. A command never mixes two tables, whatever happens to the folder's name meanwhile.
 18. Removing `extremes`, at any moment, never causes a wrong answer or a false boundary.
+19. A backup that's made and restored as README.md says has exactly the table's records at one moment.
+    So a reader's turn stays a shared `flock` on the folder, under which only `costs` may change.
 
 ## Other rules that a user would notice
 - Ids may repeat, so a line that's inserted twice is two records. A line of a feed applies to all the
@@ -67,7 +69,7 @@ None.
   meet the pages that it skips, so only `check` is sure to find damage.
 - `create` refuses a folder that already has `journal`, `journal2`, `progress`, `extremes`, `costs`
   or a `records` that isn't empty, even if they're left from a table. Other files are left alone.
-- A table is its whole folder, so copy all of it. Removing `extremes` or `progress` loses no records.
+- Removing `extremes` or `progress` loses no records.
 - An `extremes` from another state of the table counts as removed, even for `check`, and the next write
   replaces it. So may one that an older version has searched since this one last wrote.
 - A command that's writing when `extremes` or `progress` is removed may take that for a failing disk.

@@ -1,9 +1,11 @@
 #!/usr/bin/env python3
-"""Backs up a table that's in use, and restores it."""
+"""Backs up a table that's in use, and restores it, by the commands that README.md shows."""
 import itertools
 import os
+import pathlib
 import queue
 import random
+import re
 import shutil
 import subprocess
 import threading
@@ -11,7 +13,8 @@ from concurrent.futures import ThreadPoolExecutor
 from contextlib import contextmanager
 
 PROGRAM = os.environ["PROGRAM"]
-BACK_UP = "cp -r shop backup"
+README = pathlib.Path(__file__).resolve().parent.parent / "README.md"
+BACK_UP, RESTORE = re.findall(r"\n\n(    mkdir .*?)\n\n", README.read_text(), re.DOTALL)
 LINES = [f"{number},{number * 7919 % 100_000 / 100:.2f},item" for number in range(1_000_000)]
 
 
@@ -98,11 +101,23 @@ def test_a_backup_beside_inserts_and_updates_is_the_table_at_one_moment():
         expect_lines(folder, lines_after(inserts, updates))
 
 
+def test_a_restored_table_has_the_backups_records():
+    os.rename("shop", "linked")
+    os.symlink("linked", "shop")
+    assert shell(BACK_UP) == 0
+    change(1)
+    assert shell(BACK_UP) != 0  # It doesn't go over the first.
+    assert shell(RESTORE) == 0
+    expect_lines("shop", LINES)
+    assert run("check old") == "ok: 1,000,100 records\n"
+
+
 def main():
     for name, test in globals().items():
         if name.startswith("test_"):
             os.mkdir(name)
             os.chdir(name)
+            os.symlink(PROGRAM, "cracker")
             run("create shop")
             run("insert shop", LINES)
             test()
