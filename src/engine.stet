@@ -1,4 +1,5 @@
 // Searches, inserts and updates, which drive the index's steps over the pages.
+import file_changes
 import io
 import unix
 import ./costs { Cost }
@@ -590,7 +591,9 @@ pub fn search<E>(
   claim never uses files except [
     files.read,
     io.File.write_at,
-    io.Folder.save,
+    file_changes.with_uncommitted_file_in,
+    file_changes.PendingFile.commit,
+    Disk.write_at,
     io.Folder.open_to_edit,
     unix.FileControl.flock,
     Disk.lock,

@@ -7,6 +7,7 @@
 // how its damage is told from a tear. The note that it's applied isn't, as losing that one only
 // means that some pages are written in place again.
 import crc
+import file_changes { PendingFile, SaveOptions }
 import io
 import ./durable { bytes_sent }
 import ./journal { DamagedJournal, Entry, Outline, Stamp, start_bytes }
@@ -138,16 +139,25 @@ pub fn Progress.next_sequence(self) -> Size {
 // Makes an entry durable, and leaves the file as it was if that's cut short.
 pub fn replace(folder: io.Folder, sequence: Size, head: [u8], pages: [u8]) {
   claim bytes_sent() <= head.size + pages.size
-  claim if succeeds {
-    any io.Folder.save(within, name, bytes, _, is_durable) returned _ {
-      within.name == folder.name
-        and name == name_of(sequence)
-        and bytes == head + pages
-        and is_durable
-    }
+  claim before file_changes.with_uncommitted_file_in(within, path, _, _) {
+    within.name == folder.name and path == name_of(sequence)
   }
 
-  folder.save(name_of(sequence), concat([head, pages]))
+  claim before PendingFile.commit(draft) {
+    Disk.write_at(draft.file, 0, head + pages) returned :done
+  }
+
+  claim if succeeds { PendingFile.commit returned _ }
+
+  // This is what `Folder.save` does, but a proof can't count the bytes that that writes.
+  name = name_of(sequence)
+  file_changes.with_uncommitted_file_in(folder, name, SaveOptions { mode: 0o666 }, draft => {
+    if Disk.write_at(draft.file, 0, concat([head, pages])) is :failed(reason) {
+      fail folder.error(name, reason)
+    }
+
+    draft.commit()
+  })
 }
 
 // Makes an entry durable, in place of one that's no longer needed.

@@ -190,7 +190,6 @@ fn run(command: Command, wait: Duration) {
     io.Folder.read,
     io.Folder.stat,
     io.Folder.exists,
-    io.Folder.save,
     io.Folder.save_new,
     io.Folder.remove,
     io.Folder.sync_all,
@@ -200,6 +199,9 @@ fn run(command: Command, wait: Duration) {
     io.File.read_exact,
     io.File.write_at,
     io.File.resize,
+    file_changes.with_uncommitted_file_in,
+    file_changes.PendingFile.commit,
+    Disk.write_at,
     Disk.sync,
     Disk.lock,
     Disk.is_locked,

@@ -154,6 +154,6 @@ pub fn PageWriter.finish(edit self, file: io.File, extremes_file: io.File) {
 
   if @unwritten.size % page_bytes > 0 { @end_page() }
   @write(file, extremes_file)
-  if @bytes_written > 0 { durable.sync(file) }
+  durable.sync(file)
   durable.sync(extremes_file)
 }
