@@ -1033,3 +1033,18 @@ test "a damaged page doesn't stop a search that skips it, with or without a stam
   Fs.files["t/records"][0] ^= 1
   expect search_between(8, 47, ample).cost.found == 40
 }
+
+test "a backup from before there was a second journal isn't read by a later one" {
+  create_as_first_version()
+  _ = search_between(60, 69, Budget.one_step.bytes)
+  backup = files_but(["extremes"])
+  expect not backup.any(((name, _)) => name == "journal2")
+  for _ in 0..each(1..6) { _ = search_between(60, 69, Budget.one_step.bytes) }
+  copy_back(backup)
+  _ = open("t", :read_only) catch e {
+    expect "{e}".contains("restore into an empty folder")
+    return
+  }
+
+  expect_saved(numbered(List.filled_by(100, at => at * 37 % 100)))
+}
