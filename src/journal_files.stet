@@ -83,6 +83,13 @@ pub data Newest {
   stamp: Stamp,
   is_applied: Bool,        // as far as is known
   earlier_sequence: Size,  // of the entry before it, if the other file still has that
+  noted_sequence: Size?,
+}
+
+// No commit stamps a file until its entry is noted, and a run only gets one entry ahead of the
+// note. So with a stamp that's further ahead, the note is a backup's, and an entry after it isn't.
+pub fn Newest.is_left_over(self, found: Stamp) -> Bool {
+  @noted_sequence is some(noted) and noted < @stamp.sequence and noted + 1 < found.sequence
 }
 
 // Whether a file that each commit stamps, just before it writes its pages, is up to date.
@@ -94,7 +101,8 @@ pub fn Newest.accepts(self, found: Stamp) -> Bool {
 pub fn read_newest(folder: io.Folder) -> Newest {
   claim if succeeds { result.entry.pages.size() <= result.entry.shape.batch_pages }
 
-  noted = read_progress(folder) else Progress { sequence: 0, is_applied: false }
+  progress = read_progress(folder)
+  noted = progress else Progress { sequence: 0, is_applied: false }
   var candidates = List<Candidate>()
   for parity in 0..2 {
     if candidate(folder, parity) is some(found) { candidates.push(found) }
@@ -122,7 +130,7 @@ pub fn read_newest(folder: io.Folder) -> Newest {
     }
 
     earlier_sequence = if candidates.size > 1 { candidates[0].outline.sequence } else { 0 }
-    return Newest { entry, stamp, is_applied, earlier_sequence }
+    return Newest { entry, stamp, is_applied, earlier_sequence, noted_sequence: progress?.sequence }
   }
 
   fail DamagedJournal {}

@@ -10,7 +10,7 @@ import ./extremes { Extremes, ExtremesFile, Window }
 import ./index { Index, Slots, Span }
 import ./item { Item, cheaper_count, is_by_price, item_at }
 import ./journal { Entry, Shape, Stamp, max_step_pages }
-import ./journal_files { Newest, Progress, progress_bytes }
+import ./journal_files { MixedFiles, Newest, Progress, progress_bytes }
 import ./line { Access }
 import ./page { DamagedPage, Page, page_bytes, records_per_page, slot_bytes }
 import ./page_writer { PageWriter, bytes_per_page }
@@ -144,7 +144,10 @@ pub fn open(path: Path, access: Access, wait: Duration = 0s) -> (Pager, Index) {
   newest = journal_files.read_newest(turn.folder)
   var extremes_file = extremes.open(turn.folder)
   found_stamp = extremes_file.stamp()
-  if found_stamp is some(found) and not newest.accepts(found) { extremes_file.disregard() }
+  if found_stamp is some(found) {
+    if newest.is_left_over(found) { fail MixedFiles {} }
+    if not newest.accepts(found) { extremes_file.disregard() }
+  }
 
   Newest { entry, stamp, is_applied, .. } = take newest
   Entry { sequence, shape, index, pages, id_count } = take entry
