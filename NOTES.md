@@ -70,8 +70,8 @@ None.
 - `create` refuses a folder that already has `journal`, `journal2`, `progress`, `extremes`, `costs`
   or a `records` that isn't empty, even if they're left from a table. Other files are left alone.
 - Removing `extremes` or `progress` loses no records.
-- An `extremes` from another state of the table counts as removed, even for `check`, and the next write
-  replaces it. So may one that an older version has searched since this one last wrote.
+- An `extremes` from another state of the table counts as removed, even for `check`, and the next
+  write replaces it. So does this version's, once an older version's search has rearranged the table.
 - A command that's writing when `extremes` or `progress` is removed may take that for a failing disk.
 - A table's files can't be symbolic links, though its folder can.
 - A table from the first version opens as it is. Once it has been written to, the first version

@@ -1,5 +1,7 @@
 # Reviews
 
+All that's below has been mended or settled. README.md and NOTES.md say what holds now.
+
 ## 2027-01-08, of 0075e17
 
 Three bugs. The inputs use this, which makes a table:

@@ -87,7 +87,7 @@ pub data Newest {
 }
 
 // No commit stamps a file until its entry is noted, and a run only gets one entry ahead of the
-// note. So with a stamp that's further ahead, the note is a backup's, and an entry after it isn't.
+// note. So with a stamp that's further ahead, the note is a backup's, and a later entry may not be.
 pub fn Newest.is_left_over(self, found: Stamp) -> Bool {
   @noted_sequence is some(noted) and noted < @stamp.sequence and noted + 1 < found.sequence
 }
