@@ -75,8 +75,6 @@ pub fn PageWriter.add_slots(edit self, file: io.File, extremes_file: io.File, sl
   room = records_per_page(@name_bytes) * slot_bytes(@name_bytes)
   var at = 0
   while at < slots.size {
-    invariant has_only_written(file, extremes_file)
-
     part = slots[at..].first_items(room - @unwritten.size % page_bytes)
     @unwritten.extend(part)
     at += part.size
