@@ -4,30 +4,26 @@
 None.
 
 ## Rules that must always hold
-1. Every published boundary has only cheaper records before it, even after a kill.
-2. Rearranging never loses or duplicates a record.
-3. A search never writes more than its budget.
-4. A search returns every record in its range, once, and no other, whatever its budget. With
-   `--cheapest N`, its lines are exactly the first N of that answer, by price, id and name.
-5. An insert adds all of its records or none, and once it's reported it survives a power cut.
+1. Every published boundary has only cheaper records before it, even after a kill or the removal of
+   `extremes`. An update keeps each boundary at its price, even if its piece is left empty.
+2. Rearranging never loses or duplicates a record, and an update never loses, doubles or alters one
+   whose id isn't in its feed.
+3. A search's answer is exactly the records in its range at one moment during its run, each once. So
+   it never has one that was deleted, or one at a price that it no longer has. That holds whatever its
+   budget, however slowly it's read and whatever runs beside it, even if `extremes` is removed. With
+   `--cheapest N`, it's the first N of those by price, id and name, however the table is arranged.
+4. An insert or a feed takes effect whole or not at all, and once it's reported it survives a power
+   cut. Running a feed twice in a row leaves the same records as once.
+5. A search never writes more than its budget.
 6. No journaled batch has more pages than the table's limit.
-7. A search's answer comes from exactly the records in its range at one moment during its run, however
-   slowly it's read and whatever runs beside it.
-8. A command that says the table is busy has changed no record, so it's safe to run again.
-9. No command waits for others for longer than it was told to.
-10. A feed takes effect whole or not at all, and once it's reported it survives a power cut. Running
-    it twice in a row leaves the same records as once.
-11. An update never loses, doubles or alters a record whose id isn't in its feed.
-12. No later search shows or counts a record that was deleted, or finds one at a price that it no
-    longer has, whatever is rearranged or killed afterward.
-13. An update keeps every published boundary, at its price, even if its piece is left empty.
-14. An older version may refuse an updated table, but never misreads it.
-15. The same records always give `--cheapest` the same lines, however the table is arranged.
-16. Whatever N is, `--cheapest` adds at most 64 MB to a search's memory.
-17. A command never mixes two tables, whatever happens to the folder's name meanwhile.
-18. Removing `extremes`, at any moment, never causes a wrong answer or a false boundary.
-19. A backup that's made and restored as README.md says has exactly the table's records at one moment.
+7. Whatever N is, `--cheapest` adds at most 64 MB to a search's memory.
+8. No command waits for others for longer than it was told to. One that says the table is busy has
+   changed no record, so it's safe to run again.
+9. A command never mixes two tables, whatever happens to the folder's name meanwhile.
+10. A backup that's made and restored as README.md says has exactly the table's records at one moment.
     So a reader's turn stays a shared `flock` on the folder, under which only `costs` may change.
+11. An older version's table opens as it is. An older version may refuse a table that this one has
+    changed, but never misreads it.
 
 ## Other rules that a user would notice
 - Ids may repeat, so a line that's inserted twice is two records. A line of a feed applies to all the
@@ -56,10 +52,6 @@ None.
   entries. Removing the file `costs` starts the history again.
 - "Pages read" counts reads of `records`, and not of the index or the extremes, or the 16 pages at
   most that try out extremes which are in doubt. A page that a search reads twice counts twice.
-- `--cheapest` keeps to the search's budget, so it never sorts in a temporary file. It reads a piece
-  again for each part of the answer that fills its memory.
-- A search's short wait for its turn keeps its limit, and the sorting gives way. So overlapping
-  searches that each take over 0.8 s may sort nothing until the load eases.
 - A search that may write waits for its turn even if it then finds nothing to rearrange. If another
   search gets the turn, and is still rearranging when the first one's `--wait` ends, the first is busy.
 - A command that's suspended, as by Ctrl-Z, keeps its turn or its place in line.
@@ -74,8 +66,8 @@ None.
   write replaces it. So does this version's, once an older version's search has rearranged the table.
 - A command that's writing when `extremes` or `progress` is removed may take that for a failing disk.
 - A table's files can't be symbolic links, though its folder can.
-- A table from the first version opens as it is. Once it has been written to, the first version
-  refuses it. Its pages get extremes as they're rewritten.
+- The first version refuses its own table once this one has written to it. Such a table's pages get
+  extremes as they're rewritten.
 - An insert through pieces needs disk space for its records twice, until its ripple ends. If it's
   killed or the disk fails, the next insert, or search that rearranges, gives that space back.
 - An update needs the same space for the records that it sets or reprices, or three times theirs
