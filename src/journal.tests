@@ -61,6 +61,37 @@ test "an unfinished update reads back, but for its ids, and older versions don't
   expect bytes.starts_with("cracker3")
 }
 
+// A head that has these numbers and then the sample's cuts and page, laid out by hand.
+fn head_with(start: Str, numbers: [Int]) -> List<u8> {
+  var bytes = copy start.bytes
+  for number in numbers { bytes.put_le_i64(number) }
+  for number in [500, 10, 10, 900, 40, 60, 1] { bytes.put_le_i64(number) }
+  bytes.put_le64(page.seal_of(sample_pages().all_pages()))
+  bytes.grow_to(508, 0)
+  bytes.put_le32(crc.crc32c(0, bytes))
+  bytes
+}
+
+test "each kind of entry has the bytes that older versions gave it" {
+  (index, head) = each(
+    (
+      Index { ..sample_index(), ripple: none },
+      head_with("cracker2", [46, 8, 100, 0, 0, 0, 0, 0, 2, 1, 5]),
+    ),
+    (sample_index(), head_with("cracker2", [46, 8, 100, 1, 1, 38, 95, 98, 2, 1, 5])),
+    (with_gap(1, 5, 20, 30), head_with("cracker2", [46, 8, 100, 2, 1, 5, 20, 30, 2, 1, 5])),
+    (
+      Index { ..with_gap(1, 5, 20, 30), waiting_page: 3 },
+      head_with("cracker3", [46, 8, 100, 2, 1, 5, 20, 30, 2, 1, 5, 3, 0, 0, 0]),
+    ),
+    (
+      Index { ..with_sweep(1, 5, 20, 30), removed_ids: Set.of([u64(8), 9]) },
+      head_with("cracker3", [46, 8, 100, 3, 1, 5, 20, 30, 2, 1, 5, 3, 120, 7, 2]),
+    ),
+  )
+  expect encode_head(5, shape, index, sample_pages()) == head
+}
+
 test "an update that's over leaves nothing in the entry" {
   expect encode(Index { waiting_page: 3 }, Batch()) == encode(Index {}, Batch())
 }

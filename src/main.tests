@@ -632,3 +632,35 @@ test "a feed whose last line has no ending is refused, though an insert's isn't"
     },
   )
 }
+
+test "prices and names are read in each of their forms, and shown in one" with scenarios {
+  scenarios.run(main, autostart: false, () => {
+    expect run_command("create shop --name-bytes 1000 --batch-pages 3") == CommandResult {}
+    records = "\u{feff}1,+5,mug\r\n2,.5,spoon\n\n3,1.500,cup\n4,1e2,oven\n5,1,299.00,TV\n"
+      + "18446744073709551615,9999999999999999.99,\n8,20,jug\n7,20,thé\n"
+    expect run_command("insert shop", input: records)
+      == CommandResult { stdout: "inserted 8 records\n" }
+    expect run_command("create shop") == refusal(1, `"shop/records": it already exists`)
+    expect run_command("search shop 20 5") == refusal(2, "LOW is above HIGH (see --help)")
+
+    // The budget is a byte short of what it takes to log a cost.
+    all = run_command("search shop 0 9999999999999999.99 --cheapest 8 --budget 27")
+    expect all.exit_code == 0 and all.stderr.contains("wrote 0 B")
+    expect all.stdout
+      == "2,0.50,spoon\n5,1.00,299.00,TV\n3,1.50,cup\n1,5.00,mug\n7,20.00,thé\n"
+        + "8,20.00,jug\n4,100.00,oven\n18446744073709551615,9999999999999999.99,\n"
+    expect run_command("costs shop") == CommandResult { stdout: "no searches yet\n" }
+
+    expect run_command("search shop 5 20 --count")
+      is CommandResult { exit_code: 0, stdout: "3\n", .. }
+    pieces = """
+      8 records on 2 pages, in 3 pieces
+       from     to  first slot  records
+       0.00   4.99           0        3  ##############################
+       5.00  20.00           3        3  ##############################
+      20.01     up           6        2  ####################
+
+      """
+    expect run_command("pieces shop") == CommandResult { stdout: pieces }
+  })
+}
