@@ -61,10 +61,11 @@ fn expect_saved(model: [Record]) {
 fn Table.insert_as_first_version(edit self, records: [Record]) {
   @settle()
   var rest = records.reversed()
-  @index.admit(@pager.append(@index.record_count, (_, edit slots) => {
+  count = @pager.append(@index.record_count, (_, edit slots) => {
     if rest.pop() is some(record) { page.push_record(edit slots, 1000, record) }
-  }))
+  })
 
+  plain.begin_ripple(edit @index, count)
   @pager.commit(@index)
 }
 
@@ -149,16 +150,14 @@ test "cuts of whole batches end where cuts of single records do" (prices: Prices
   var opened = open("t", :read_write)
   opened.insert_records(numbered(prices.map(price => Int(price))))
   var row = PlainRow { items: prices.map(price => PlainItem { id: 0, price }) }
-  var plain = copy opened.index
+  var modeled = copy opened.index
   for bound in bounds.first_items(4) {
     opened.crack(PriceRange { low: bound, high: bound }, ample)
     for price in [Int(bound), bound + 1] {
-      while price > 0 and plain.step_toward(price, 4) is some(step) {
-        plain.take_step(step, edit row)
-      }
+      if price > 0 { plain.crack(edit modeled, price, edit row, small_piece: 4) }
     }
 
-    expect opened.index == plain
+    expect opened.index == modeled
     opened.check()
   }
 }

@@ -1,7 +1,6 @@
 import ./record { every_price }
-import ./plain { PlainItem, PlainRow }
+import ./plain { Digit, PlainItem, PlainRow }
 
-type Digit = Int where 0 <= it <= 9
 type Stride = Int where 1 <= it <= 4
 
 fn items_of(prices: [Digit], first_id: Int) -> List<PlainItem> {
@@ -15,28 +14,21 @@ fn found(index: Index, items: [PlainItem], range: PriceRange) -> List<Int> {
     .sorted()
 }
 
-// Each bound gets only so many steps, so some cuts are left under way.
 test "a gap answers every search as it goes, and ends as the plain ripple does" (
   prices: List<Digit>,
   bounds: List<(Digit, u8)>,
   new_prices: List<Digit>,
   stride: Stride,
 ) {
-  var row = PlainRow { items: items_of(prices, 0) }, index = Index { record_count: prices.size }
-  for (bound, step_count) in bounds {
-    for _ in 0..step_count % 16 {
-      if index.step_toward(bound, 0) is some(step) { index.take_step(step, edit row) }
-    }
-  }
-
+  var row = PlainRow { items: items_of(prices, 0) }
+  var index = plain.crack_partly(bounds, edit row)
   arrivals = items_of(new_prices.sorted(), prices.size)
   all = row.items + arrivals
-  var plain = copy index, plain_row = PlainRow { items: all }
-  plain.admit(arrivals.size)
-  while plain.allows(:ripple) { plain.take_step(:ripple, edit plain_row) }
+  var rippled = copy index
+  plain.insert(edit rippled, arrivals, edit row)
 
   // The gap begins with records that mustn't be found.
-  var items = row.items + arrivals.map(item => PlainItem { ..item, id: -1 }) + arrivals
+  var items = all[..prices.size] + arrivals.map(item => PlainItem { ..item, id: -1 }) + arrivals
   if arrivals.size > 0 { begin(edit index, arrivals.size) }
   while index.gap is some(gap) {
     expect index.is_well_formed()
@@ -50,7 +42,7 @@ test "a gap answers every search as it goes, and ends as the plain ripple does" 
     }
   }
 
-  expect index == plain
+  expect index == rippled
   for cut in index.cuts {
     expect items[..cut.left].all(item => item.price < cut.price)
     expect items[cut.right..all.size].all(item => item.price >= cut.price)

@@ -1,19 +1,13 @@
-// What's known about the order of the records, and the small steps that add to it.
+// What's known about the order of the records, and which step adds to it next.
 //
-// The records stand in a row of numbered slots. Each step reads a few prices, swaps a few records
-// and leaves the index true, so a batch can end after any of them. steps.stet proves that.
+// The records stand in a row of numbered slots. A step moves some of them and leaves the index
+// true, so a batch can end after any step. steps.stet takes the steps, and proves that.
 import ./gap { Gap }
 import ./item
-import ./record { Price, PriceRange }
+import ./record { PriceRange }
+import ./ripple { Ripple }
 import ./sweep { Sweep }
 import ./truth { Row, is_in_gap, is_true_of, records_of }
-
-// The row of records. A step can only swap them, so it has no way to lose or copy one.
-pub trait Slots {
-  type Failure
-  price_at(edit self, slot: Size) -> Price fails Self.Failure
-  swap(edit self, first: Size, second: Size) fails Self.Failure
-}
 
 // The slots from `start` up to, but not including, `end`.
 pub data Span { start: Size, end: Size }
@@ -26,15 +20,6 @@ pub data Cut { price: Int, left: Size, right: Size }
 
 // A cut is published as a boundary once its two sides meet.
 pub fn Cut.is_boundary(self) -> Bool { @left == @right }
-
-// New records on their way from the end of the row to their pieces. They travel together, and
-// cross one cut at a time, starting with the highest. Inserts now use a gap (gap.stet), but the
-// first version may have left one of these to finish.
-pub data Ripple {
-  cut_at: Size,         // the position of the cut that they're crossing
-  crossed_start: Size,  // those that have crossed it are from here to its `left`
-  waiting: Span,        // those that may still have to
-}
 
 pub data Index {
   record_count: Size = 0,
@@ -157,29 +142,19 @@ pub fn Index.start_of(self, range: PriceRange, slot_count: Size) -> PriceRange {
   if next is some(cut) { PriceRange { low: range.low, high: cut.price - 1 } } else { range }
 }
 
-// Takes note of records that have been put at the end of the row.
+// Takes note of records that have been put at the end of the row, and have no cut to cross.
 pub fn Index.admit(edit self, count: Size) {
-  require @ripple is none and @sweep is none
+  require not @is_rippling(), count == 0 or @cuts.is_empty()
   claim every row: Row {
-    if is_true_of(old self, row)
-        and @gap is none
-        and @record_count <= min(row.waiting_start, row.items.size) {
+    if is_true_of(old self, row) and @record_count <= min(row.waiting_start, row.items.size) {
       is_true_of(self, row)
         and records_of(self, row)
           == records_of(old self, row) + row.between(old @record_count, old @record_count + count)
     }
   }
 
-  arrivals = Span { start: @record_count, end: @record_count + count }
-  @record_count = arrivals.end
+  @record_count += count
   @waiting_page = none
-  @ripple = @ripple_below(@cuts.size, arrivals)
-}
-
-// The ripple that takes these records across the cuts before position `at`, if they need one.
-fn Index.ripple_below(self, at: Size, waiting: Span) -> Ripple? {
-  if at == 0 or waiting.size() == 0 { return none }
-  Ripple { cut_at: at - 1, crossed_start: @cuts[at - 1].left, waiting }
 }
 
 // `at` is a position in the list of cuts.
@@ -212,16 +187,6 @@ pub fn Index.allows(self, step: Step) -> Bool {
   }
 }
 
-pub fn Index.take_step<S: Slots>(edit self, step: Step, edit slots: S) {
-  require @allows(step)
-
-  match step {
-    :begin_cut(at, price) => @begin_cut(at, price)
-    :narrow_cut(at) => @cuts[at].narrow(edit slots)
-    :ripple => @advance_ripple(edit slots)
-  }
-}
-
 pub fn Index.begin_cut(edit self, at: Size, price: Int) {
   require @allows(:begin_cut(at, price))
   claim @cuts.size == old @cuts.size + 1
@@ -236,49 +201,4 @@ pub fn Index.begin_cut(edit self, at: Size, price: Int) {
 
   piece = @span_between(at, at)
   @cuts.insert(at, Cut { price, left: piece.start, right: piece.end })
-}
-
-// One step of Hoare's partition, which only moves records that are on the wrong side.
-fn Cut.narrow<S: Slots>(edit self, edit slots: S) {
-  if slots.price_at(@left) < @price {
-    @left += 1
-  } else if slots.price_at(@right - 1) >= @price {
-    @right -= 1
-  } else {
-    slots.swap(@left, @right - 1)
-    @left += 1
-    @right -= 1
-  }
-}
-
-pub inline fn Index.advance_ripple<S: Slots>(edit self, edit slots: S) {
-  var ripple = @ripple else panic("this step is only allowed during a ripple")
-  if ripple.waiting.size() > 0 {
-    @cuts[ripple.cut_at].let_through(edit ripple.waiting, edit slots)
-    @ripple = ripple
-  } else {
-    crossed = Span { start: ripple.crossed_start, end: @cuts[ripple.cut_at].left }
-    @ripple = @ripple_below(ripple.cut_at, crossed)
-  }
-}
-
-// Settles one waiting record. It stays behind, or trades places with the first record after the
-// cut, which then moves up by a slot. A piece has no order, so the rest of it needn't move.
-inline fn Cut.let_through<S: Slots>(edit self, edit waiting: Span, edit slots: S) {
-  last = waiting.end - 1
-  if slots.price_at(last) >= @price {
-    waiting.end = last
-    return
-  }
-
-  // If more records cross than the piece had, the first after the cut may be waiting too.
-  if slots.price_at(@right) >= @price {
-    slots.swap(@right, last)
-    waiting.end = last
-  }
-
-  if not @is_boundary() { slots.swap(@left, @right) }
-  @left += 1
-  @right += 1
-  waiting.start = max(waiting.start, @right)
 }

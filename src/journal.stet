@@ -8,8 +8,9 @@ import crc
 import cursor { Cursor }
 import ./batch { Batch }
 import ./gap { Gap }
-import ./index { Cut, Index, Ripple, Span }
+import ./index { Cut, Index, Span }
 import ./page { NameBytes, page_bytes }
+import ./ripple { Ripple }
 import ./sweep { Sweep }
 
 // A batch needs room for one step, which changes up to three pages.

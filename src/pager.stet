@@ -7,7 +7,7 @@ import io
 import ./batch { Batch }
 import ./durable { bytes_sent }
 import ./extremes { Extremes, ExtremesFile, Window }
-import ./index { Index, Slots, Span }
+import ./index { Index, Span }
 import ./item { Item, cheaper_count, is_by_price, item_at }
 import ./journal { Entry, Shape, Stamp, max_step_pages }
 import ./journal_files { MixedFiles, Newest, Progress, progress_bytes }
@@ -15,6 +15,7 @@ import ./line { Access }
 import ./page { DamagedPage, Page, page_bytes, records_per_page, slot_bytes }
 import ./page_writer { PageWriter, bytes_per_page }
 import ./record { Price, Record }
+import ./ripple { Slots }
 import ./row { Layout, has_page, is_reordered_at, picked, place_in, rise_within, row_of, slots_of }
 import ./saved { Saved, covers_page }
 import ./sorting

@@ -1,4 +1,4 @@
-// Hoare's partition, a batch of pages at a time. `Cut.narrow` is the same a record at a time.
+// Hoare's partition, a batch of pages at a time. plain.tests has the same a record at a time.
 //
 // The pages that have to be written anyway are sorted, and not just partitioned. Each then holds a
 // narrow band of prices, so a later cut finds most pages wholly on one side, and leaves them be.

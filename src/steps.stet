@@ -6,6 +6,7 @@ import ./item { Item }
 import ./page { Run }
 import ./pager { Pager }
 import ./partition { is_narrowing }
+import ./ripple
 import ./sweep
 import ./truth { Row, is_rearranged, is_true_of, records_of }
 import ./journal
@@ -77,7 +78,7 @@ pub fn advance_ripple(edit index: Index, edit pages: Pager) {
   }
 
   spec before = row_of(index, pages)
-  index.advance_ripple(edit pages)
+  ripple.advance(edit index, edit pages)
   proof if pages.reads_agree() and is_true_of(old index, before) {
     prove is_true_of(index, row_of(index, pages))
     prove is_permutation(pages.row(), before.items)

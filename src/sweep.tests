@@ -1,7 +1,6 @@
-import ./plain { PlainItem, PlainRow }
+import ./plain { Digit, PlainItem, PlainRow }
 import ./record { PriceRange, every_price }
 
-type Digit = Int where 0 <= it <= 9
 type Stride = Int where 1 <= it <= 4
 
 fn items_of(pairs: [(Digit, Digit)]) -> List<PlainItem> {
@@ -28,7 +27,6 @@ fn Index.take_plain_step(edit self, edit items: List<PlainItem>, stride: Stride)
   items.copy_items(moved.from.start, moved.to, moved.from.size())
 }
 
-// Each bound gets only so many steps, so some cuts are left under way.
 test "a sweep answers every search as it goes, keeps each cut, and leaves a gap" (
   pairs: List<(Digit, Digit)>,
   bounds: List<(Digit, u8)>,
@@ -36,13 +34,8 @@ test "a sweep answers every search as it goes, keeps each cut, and leaves a gap"
   new_pairs: List<(Digit, Digit)>,
   stride: Stride,
 ) {
-  var row = PlainRow { items: items_of(pairs) }, index = Index { record_count: pairs.size }
-  for (bound, step_count) in bounds {
-    for _ in 0..step_count % 16 {
-      if index.step_toward(bound, 0) is some(step) { index.take_step(step, edit row) }
-    }
-  }
-
+  var row = PlainRow { items: items_of(pairs) }
+  var index = plain.crack_partly(bounds, edit row)
   arrivals = items_of(new_pairs).sorted_by(item => item.price)
   kept = row.items.filter(item => not removed.has(Digit(item.id)))
   (cuts_before, waiting_start) = (copy index.cuts, pairs.size + arrivals.size)

@@ -1,9 +1,10 @@
 // What it means for an index to be true of a row of records, and which records the table then has.
 // Nothing here is compiled.
 import ./gap { Gap }
-import ./index { Cut, Index, Ripple, Span, Step }
+import ./index { Cut, Index, Span }
 import ./item { Item, matches, without }
 import ./record { PriceRange }
+import ./ripple { Ripple }
 import ./sweep { Sweep }
 
 // The record in each slot, and the slot where any new records wait.
