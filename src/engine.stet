@@ -77,28 +77,31 @@ fn Table.take_step(edit self, step: Step, budget: Int) {
   match step {
     :begin_cut(at, price) => @index.begin_cut(at, price)
     :narrow_cut(at) => steps.narrow_cut(edit @index, at, edit @pager, room)
-    :ripple if @index.sweep is not none => steps.advance_sweep(edit @index, edit @pager)
-    :ripple if @index.gap is none => steps.advance_ripple(edit @index, edit @pager)
-    :ripple => steps.fill_gap(edit @index, edit @pager, room)
+    :advance_job => match @index.job {
+      :no_job => panic("there's no job under way")
+      :ripple(_) => steps.advance_ripple(edit @index, edit @pager)
+      :gap(_) => steps.fill_gap(edit @index, edit @pager, room)
+      :sweep(_) => steps.advance_sweep(edit @index, edit @pager)
+    }
   }
 }
 
 fn Table.waiting_start(self) -> Size { steps.waiting_start(@index, @pager) }
 
-// Goes on with any ripple for as long as the budget allows, and says whether it did anything.
-fn Table.ripple(edit self, budget: Int) -> Bool {
+// Goes on with any job for as long as the budget allows, and says whether it did anything.
+fn Table.work_on_job(edit self, budget: Int) -> Bool {
   claim bytes_sent() <= @pager.bytes_written - old @pager.bytes_written
   claim @pager.bytes_written <= max(budget, old @pager.bytes_written)
   claim @pager.follows(old @pager) and if succeeds or fails NotSaved { @keeps(old self) }
   claim before Pager.commit(pages, index) { keeps_table(index, pages, old @index, old @pager) }
 
   var has_changes = false
-  while @index.is_rippling() and @can_afford_step(budget) {
+  while @index.has_job() and @can_afford_step(budget) {
     invariant bytes_sent() <= @pager.bytes_written - old @pager.bytes_written
     invariant @pager.follows(old @pager) and @keeps(old self)
 
     proof steps.keeping_goes_on(@index, @pager, old @index, old @pager)
-    @take_step(:ripple, budget)
+    @take_step(:advance_job, budget)
     has_changes = true
   }
 
@@ -110,15 +113,14 @@ fn Table.finish(edit self) {
   // It cuts off no record of the index that it has just made durable.
   claim before Pager.trim(_, kept) {
     last Pager.commit(_, saved) returned _
-      and saved.gap is none
-      and saved.sweep is none
+      and saved.job is :no_job | :ripple(_)
       and kept >= saved.record_count
   }
 
   claim never uses files except [Pager.commit, Pager.trim]
 
   @pager.commit(@index)
-  if @index.gap is none and @index.sweep is none { @pager.trim(@index.record_count) }
+  if not @index.has_waiting_pages() { @pager.trim(@index.record_count) }
 }
 
 // The disk failed, perhaps after the journal had been replaced.
@@ -145,7 +147,7 @@ pub fn Table.insert(edit self, next_chunk: fn() -> List<u8>? fails io.Error) -> 
     last Pager.save_entry(_, saved, in_place) returned _ and saved == @index and not in_place
   }
 
-  if @pager.is_unapplied() or @index.is_rippling() { @settle() }
+  if @pager.is_unapplied() or @index.has_job() { @settle() }
   @pager.make_room(@index)
 
   record_count = @index.record_count
@@ -163,7 +165,7 @@ pub fn Table.insert(edit self, next_chunk: fn() -> List<u8>? fails io.Error) -> 
 fn Table.save_change(edit self, earlier_count: Size) {
   @pager.save_entry(@index, in_place: false) catch e {
     if e.error.reason is :other {
-      fail Unconfirmed { cause: e, is_update: @index.has_update() }
+      fail Unconfirmed { cause: e, is_update: @index.is_updating() }
     }
 
     if e.error.reason is :full { @pager.trim(earlier_count) }
@@ -234,15 +236,15 @@ pub fn Table.update(edit self, changes: Feed, max_runs: MergeWidth = merge_width
 
   // That entry follows a finished commit of one that older versions refuse.
   claim before Table.save_change {
-    last Pager.commit(_, saved) returned _ and saved.has_update() and saved.is_rippling()
+    last Pager.commit(_, saved) returned _ and saved.is_updating()
   }
 
   // It takes out no record whose id isn't in the feed.
   claim if succeeds {
-    every id in @index.removed_ids { changes.changes.has(id) }
+    @index.job is :sweep(begun) and every id in begun.removed_ids { changes.changes.has(id) }
   }
 
-  if @pager.is_unapplied() or @index.is_rippling() { @settle() }
+  if @pager.is_unapplied() or @index.has_job() { @settle() }
   @pager.make_room(@index)
 
   record_count = @index.record_count
@@ -280,21 +282,21 @@ fn Table.write_exchange(edit self, changes: Feed, max_runs: MergeWidth) -> Excha
   })
 
   // If there are too many runs, the first are merged into a longer one, after the others.
-  var waiting_page = @pager.pages_for(@index.record_count + waiting_count)
+  var update_page = @pager.pages_for(@index.record_count + waiting_count)
   while runs.size > max_runs {
     invariant @pager.batch_size() <= old @pager.batch_size() + 1
 
     later = runs.split_off(max_runs)
     var first = merge.start(runs, @pager)
-    start = waiting_page * @pager.per_page
+    start = update_page * @pager.per_page
     count = @pager.append(start, (pages, edit slots) => first.fill(pages, edit slots, run_bytes))
     runs = later + [Span { start, end: start + count }]
-    waiting_page = @pager.pages_for(start + count)
+    update_page = @pager.pages_for(start + count)
   }
 
   ids = found.removed_ids
   var merged = merge.start(runs, @pager), written_ids = 0
-  _ = @pager.append(waiting_page * @pager.per_page, (pages, edit slots) => {
+  _ = @pager.append(update_page * @pager.per_page, (pages, edit slots) => {
     merged.fill(pages, edit slots, run_bytes)
     while slots.size < run_bytes and written_ids < ids.size {
       blank = Record { id: ids.key_at(written_ids), price: 0, name: "" }
@@ -303,10 +305,10 @@ fn Table.write_exchange(edit self, changes: Feed, max_runs: MergeWidth) -> Excha
     }
   })
 
-  Exchange { ids, removed_count: found.removed_count, waiting_page, waiting_count }
+  Exchange { ids, removed_count: found.removed_count, update_page, waiting_count }
 }
 
-// Takes removed records out of the row, and ripples new ones into their pieces. If it's cut short,
+// Takes removed records out of the row, and puts new ones in their pieces. If it's cut short,
 // later runs go on with it.
 pub fn Table.settle(edit self) {
   claim if succeeds { not @pager.is_unapplied() }
@@ -314,7 +316,7 @@ pub fn Table.settle(edit self) {
   claim @pager.follows(old @pager) and if succeeds or fails NotSaved { @keeps(old self) }
   claim before Pager.commit(pages, index) { keeps_table(index, pages, old @index, old @pager) }
 
-  _ = @ripple(no_budget)
+  _ = @work_on_job(no_budget)
   @finish()
 }
 
@@ -325,13 +327,13 @@ fn Table.crack(edit self, range: PriceRange, budget: Int) {
   claim @pager.follows(old @pager) and if succeeds or fails NotSaved { @keeps(old self) }
   claim before Pager.commit(pages, index) { keeps_table(index, pages, old @index, old @pager) }
 
-  var has_changes = @ripple(budget) or @pager.is_unapplied()
+  var has_changes = @work_on_job(budget) or @pager.is_unapplied()
   for price in [Int(range.low), range.high + 1] {
     invariant bytes_sent() <= @pager.bytes_written - old @pager.bytes_written
     invariant @pager.follows(old @pager) and @keeps(old self)
 
     if price == 0 { continue }  // Nothing is cheaper.
-    if @index.is_rippling() { break }
+    if @index.has_job() { break }
     while @index.step_toward(price, @pager.per_page) is some(step) and @can_afford_step(budget) {
       invariant bytes_sent() <= @pager.bytes_written - old @pager.bytes_written
       invariant @pager.follows(old @pager) and @keeps(old self)
@@ -672,7 +674,7 @@ pub fn Table.check(edit self) {
 // record that was removed. That takes a reading of the whole table.
 pub fn Table.index_to_show(edit self) -> Index {
   var shown = copy @index
-  if not shown.has_update() or not shown.is_rippling() { return shown }
+  if not shown.is_updating() { return shown }
 
   // Each cut has two edges, and these are the records that come just before each.
   edges = shown.cuts.flat_map(cut => [cut.left, cut.right].list())

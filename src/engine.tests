@@ -51,7 +51,7 @@ fn expect_saved(model: [Record]) {
     expect cuts.all(cut => slot >= cut.left or record.price < cut.price)
   })
 
-  // The proofs of a ripple start from this.
+  // The proofs of a gap start from this.
   expect waiting_prices.is_sorted()
   expect lines.sorted() == model.map(record => record.line()).sorted()
   opened.check()
@@ -162,9 +162,9 @@ test "cuts of whole batches end where cuts of single records do" (prices: Prices
   }
 }
 
-fn is_rippling() -> Bool { open("t", :read_only).index.is_rippling() }
+fn has_job() -> Bool { open("t", :read_only).index.has_job() }
 
-test "an insert of several runs is merged, and searches on a small budget finish its ripple" {
+test "an insert of several runs is merged, and searches on a small budget finish its job" {
   create_hundred()
   for low in [10, 40, 70] { _ = search_between(low, low + 7, ample) }
   records = numbered(List.filled_by(600, at => at * 37 % 100), 100)
@@ -174,7 +174,7 @@ test "an insert of several runs is merged, and searches on a small budget finish
   }
 
   expect_saved(numbered(List.filled_by(700, at => at * 37 % 100)))
-  while is_rippling() { expect search_between(40, 47, 200_000).cost.found == 56 }
+  while has_job() { expect search_between(40, 47, 200_000).cost.found == 56 }
 
   expect_saved(numbered(List.filled_by(700, at => at * 37 % 100)))
   expect Fs.files["t/records"].size == 175 * page.page_bytes
@@ -323,7 +323,7 @@ test "a check finds a record on the wrong side of a boundary" {
 
 // A sync that fails leaves its entry readable, although a power cut will take it back. The entry
 // before it still has records waiting on the pages that an insert would reuse.
-test "a ripple whose last sync failed loses nothing to the next insert and a power cut" {
+test "a job whose last sync failed loses nothing to the next insert and a power cut" {
   create_hundred()
   _ = search_between(40, 47, ample)
   {
@@ -460,13 +460,13 @@ test "an insert that has room for its pages, but not for its entry, gives them b
   expect not has_spare_pages()
 }
 
-test "a search that makes a ripple's last commit gives back the pages where its records waited" {
+test "a search that makes a job's last commit gives back the pages where its records waited" {
   create_hundred()
   _ = search_between(40, 47, ample)
   {
     var opened = open("t", :read_write)
     opened.insert_records(numbered([5], 100))
-    _ = opened.ripple(no_budget)
+    _ = opened.work_on_job(no_budget)
     opened.pager.save_entry(opened.index, in_place: false)  // It's killed here.
   }
 
@@ -495,7 +495,7 @@ fn damage_newest_entry() {
   Fs.files[if is_first { "t/journal" } else { "t/journal2" }][30] ^= 1
 }
 
-test "an insert whose ripple never began isn't quietly undone by damage to its entry" {
+test "an insert whose job never began isn't quietly undone by damage to its entry" {
   create_hundred()
   {
     var opened = open("t", :read_write)
@@ -627,7 +627,7 @@ test "updates agree with a plain list, and a second run changes nothing more" (f
       expect_saved(model)
       expect open("t", :read_only).index.record_count == model.size
       expect_cuts_kept(cuts)
-      if is_settled { expect not has_spare_pages() and not is_rippling() }
+      if is_settled { expect not has_spare_pages() and not has_job() }
     }
   }
 }
@@ -719,7 +719,7 @@ test "searches on a small budget finish an update, and each sees all of it" {
     expect_cuts_kept(cuts)
   }
 
-  expect not is_rippling() and not has_spare_pages()
+  expect not has_job() and not has_spare_pages()
   expect_saved(model)
 }
 
@@ -727,7 +727,7 @@ test "the last lap's countdown reaches past the end of an update" {
   var model = create_repeating()
   mishap = Mishap { fault: each(Fault.all), countdown: 40, pause: :short, seed: 0 }
   update_with_mishap(mixed_lines, mishap, 4, edit model)
-  expect not is_rippling() and model.size == 55
+  expect not has_job() and model.size == 55
 }
 
 test "whatever fails in an update, it's whole or absent, and its room comes back" {
@@ -738,7 +738,7 @@ test "whatever fails in an update, it's whole or absent, and its room comes back
   expect_saved(model)
 
   _ = search_between(50, 60, ample)
-  expect not is_rippling() and not has_spare_pages()
+  expect not has_job() and not has_spare_pages()
   expect_saved(model)
   expect_cuts_kept(cuts)
 }
@@ -762,9 +762,9 @@ test "at every step of an update, the pieces are shown as it will leave them" (l
   _ = create_repeating()
   var opened = open("t", :read_write), shown = List<List<index.Piece>>()
   _ = opened.update_with(feed_text(lines))
-  while opened.index.is_rippling() {
+  while opened.index.has_job() {
     shown.push(opened.index_to_show().pieces())
-    opened.take_step(:ripple, no_budget)
+    opened.take_step(:advance_job, no_budget)
   }
 
   expect shown.all(pieces => pieces == opened.index.pieces())
@@ -810,8 +810,8 @@ test "at every step of an update, the cheapest records are the same, in any room
       expect opened.cheapest_lines(range, count, room) == expected
     }
 
-    if not opened.index.is_rippling() { break }
-    opened.take_step(:ripple, no_budget)
+    if not opened.index.has_job() { break }
+    opened.take_step(:advance_job, no_budget)
   }
 }
 

@@ -1,7 +1,7 @@
-// The ripple of an insert. The new records wait past the end of the row, sorted by price, and a gap
-// with a slot for each travels down it. Each piece takes its own new records into the gap's end,
-// and then moves its first records there too, which leaves the rest of the gap in the piece below.
-// So no record moves twice, however many pieces there are.
+// How new records get to their pieces. They wait past the end of the row, sorted by price, and a
+// gap with a slot for each travels down it. Each piece takes its own new records into the gap's
+// end, and then moves its first records there too, which leaves the rest of the gap in the piece
+// below. So no record moves twice, however many pieces there are.
 //
 // The cuts are true of every slot that's outside the gap, after every move.
 import ./index { Cut, Index, Span }
@@ -17,10 +17,19 @@ pub data Gap {
   cuts_ahead: Size,  // the cuts that it hasn't wholly crossed
   open: Span,        // the slots that are still to be filled on this side of the next cut
   vacated: Size,     // the number that are already on the other side, just before the cut
+
+  // Where an update's records wait, which is past the old row too. An insert's are on the first
+  // page after the row.
+  update_page: Size? = none,
 }
 
 // The new records that haven't been placed, which are the cheapest.
 pub fn Gap.waiting_count(self) -> Size { @open.size() + @vacated }
+
+pub fn under_way(index: Index) -> Gap {
+  :gap(gap) = index.job else panic("there's no gap under way")
+  gap
+}
 
 // Records to copy into the gap.
 pub data Move { from: Span, to: Size }
@@ -72,7 +81,7 @@ pub fn Gap.fits(self, cuts: [Cut], record_count: Size) -> Bool {
 
 // Lengthens the row by a gap for this many records.
 pub fn begin(edit index: Index, count: Size) {
-  require count > 0, not index.is_rippling()
+  require count > 0, not index.has_job()
   claim every row: Row {
     arrivals = row.between(row.waiting_start, row.waiting_start + count)
     if is_true_of(old index, row)
@@ -85,8 +94,7 @@ pub fn begin(edit index: Index, count: Size) {
 
   open = Span { start: index.record_count, end: index.record_count + count }
   index.record_count = open.end
-  index.waiting_page = none
-  index.gap = Gap { cuts_ahead: index.cuts.size, open, vacated: 0 }
+  index.job = :gap(Gap { cuts_ahead: index.cuts.size, open, vacated: 0 })
 }
 
 // The lowest price of the new records that belong where the gap is, unless it has begun to leave.
@@ -98,7 +106,7 @@ pub fn Gap.lowest_price(self, cuts: [Cut]) -> Int? {
 
 // Whether the dearest `count` of the waiting records belong where the gap is.
 pub spec fn are_due(index: Index, count: Int, row: Row) -> Bool {
-  gap = index.gap else return false
+  :gap(gap) = index.job else return false
   end = row.waiting_start + truth.waiting_count(gap)
   gap.vacated == 0
     and count <= truth.waiting_count(gap)
@@ -110,7 +118,7 @@ pub spec fn are_due(index: Index, count: Int, row: Row) -> Bool {
 }
 
 pub spec fn is_none_due(index: Index, row: Row) -> Bool {
-  index.gap is some(gap) and are_waiting_below(gap, index.cuts, gap.cuts_ahead - 1, row)
+  index.job is :gap(gap) and are_waiting_below(gap, index.cuts, gap.cuts_ahead - 1, row)
 }
 
 // Places the dearest of the waiting records, which begin at the slot `waiting_start`.
@@ -130,7 +138,7 @@ pub fn place(edit index: Index, waiting_start: Size, count: Size) -> Move {
         and are_due(old index, count, row) {
       prove has_copied(after.items, row.items, result.from.start, result.to, result.from.size())
       prove is_true_of(index, after)
-      if (old index).gap is some(was) {
+      if (old index).job is :gap(was) {
         moved = row.between(result.from.start, result.from.end)
         lower = row.between(0, was.open.start)
         upper = row.between(was.open.end, index.record_count)
@@ -144,17 +152,17 @@ pub fn place(edit index: Index, waiting_start: Size, count: Size) -> Move {
     }
   }
 
-  var gap = index.gap else panic("there's no ripple under way")
+  var gap = under_way(index)
   from_end = waiting_start + gap.waiting_count()
   gap.open.end -= count
-  index.gap = if gap.open.size() == 0 { none } else { gap }
+  index.job = if gap.open.size() == 0 { :no_job } else { :gap(gap) }
   Move { from: Span { start: from_end - count, end: from_end }, to: gap.open.end }
 }
 
 // Whether the gap has crossed a cut, or one side of it, or has fewer slots to fill before it does.
 pub spec fn is_nearer(index: Index, before: Index) -> Bool {
-  was = before.gap else return false
-  now = index.gap else return true
+  :gap(was) = before.job else return false
+  :gap(now) = index.job else return true
   if now.cuts_ahead != was.cuts_ahead { return now.cuts_ahead < was.cuts_ahead }
   is_inside = index.cuts.get(now.cuts_ahead - 1) is some(cut) and now.open.start < cut.right
   was_inside = before.cuts.get(was.cuts_ahead - 1) is some(cut) and was.open.start < cut.right
@@ -180,7 +188,7 @@ pub fn advance(edit index: Index, max_count: Int) -> Move {
     if is_true_of(old index, row) and is_none_due(old index, row) and max_count > 0 {
       prove has_copied(after.items, row.items, result.from.start, result.to, result.from.size())
       prove is_true_of(index, after)
-      if (old index).gap is some(was) {
+      if (old index).job is :gap(was) {
         moved = row.between(result.from.start, result.from.end)
         lower = row.between(0, result.from.start - was.vacated)
         unmoved = row.between(result.from.end, was.open.start)
@@ -195,7 +203,7 @@ pub fn advance(edit index: Index, max_count: Int) -> Move {
     }
   }
 
-  var gap = index.gap else panic("there's no ripple under way")
+  var gap = under_way(index)
   start = gap.edge(index.cuts)
   edit cut = index.cuts[gap.cuts_ahead - 1]
   (moves_left, moves_right) = (gap.is_inside(cut) or cut.is_boundary(), not gap.is_inside(cut))
@@ -211,16 +219,12 @@ pub fn advance(edit index: Index, max_count: Int) -> Move {
   if moves_right { cut.right = edge }
 
   has_crossed = gap.open.size() == 0 or edge == gap.open.end
-  index.gap = if has_crossed {
-    Gap {
-      cuts_ahead: gap.cuts_ahead - Int(moves_left),
-      open: Span { start: edge - gap.waiting_count(), end: edge },
-      vacated: 0,
-    }
-  } else {
-    gap
+  if has_crossed {
+    gap.cuts_ahead -= Int(moves_left)
+    (gap.open, gap.vacated) = (Span { start: edge - gap.waiting_count(), end: edge }, 0)
   }
 
+  index.job = :gap(gap)
   moved
 }
 
@@ -248,9 +252,9 @@ pub fn spans_for(index: Index, range: PriceRange, waiting_start: Size) -> List<S
       part => part.size() > 0,
       part => matches(truth.records_in(index, row, part), range),
     )
-    if index.sweep is some(sweep) {
+    if index.job is :sweep(sweep) {
       sweep_parts_keep_matches(index, sweep, row, span, parts, range)
-    } else if index.gap is some(gap) {
+    } else if index.job is :gap(gap) {
       gap_parts_keep_matches(index, gap, row, span, parts, range)
     } else {
       clipping_keeps_matches(row, 0, index.record_count, span, range)
@@ -264,13 +268,19 @@ pub fn spans_for(index: Index, range: PriceRange, waiting_start: Size) -> List<S
 
 // The parts of the span that are outside any gap, and the slots of the records that wait for it.
 inline fn parts_for(index: Index, span: Span, waiting_start: Size) -> List<Span> {
-  if index.sweep is some(sweep) { return sweep.parts_for(index.cuts, span, waiting_start) }
-  gap = index.gap else return [span]
-  edge = gap.edge(index.cuts)
+  match index.job {
+    :no_job | :ripple(_) => [span]
+    :gap(gap) => gap.parts_for(index.cuts, span, waiting_start)
+    :sweep(sweep) => sweep.parts_for(index.cuts, span, waiting_start)
+  }
+}
+
+inline fn Gap.parts_for(self, cuts: [Cut], span: Span, waiting_start: Size) -> List<Span> {
+  edge = @edge(cuts)
   [
-    Span { start: span.start, end: min(span.end, edge - gap.vacated) },
-    Span { start: max(span.start, edge), end: min(span.end, gap.open.start) },
-    Span { start: max(span.start, gap.open.end), end: span.end },
-    Span { start: waiting_start, end: waiting_start + gap.waiting_count() },
+    Span { start: span.start, end: min(span.end, edge - @vacated) },
+    Span { start: max(span.start, edge), end: min(span.end, @open.start) },
+    Span { start: max(span.start, @open.end), end: span.end },
+    Span { start: waiting_start, end: waiting_start + @waiting_count() },
   ]
 }

@@ -30,7 +30,7 @@ test "a gap answers every search as it goes, and ends as the plain ripple does" 
   // The gap begins with records that mustn't be found.
   var items = all[..prices.size] + arrivals.map(item => PlainItem { ..item, id: -1 }) + arrivals
   if arrivals.size > 0 { begin(edit index, arrivals.size) }
-  while index.gap is some(gap) {
+  while index.job is :gap(gap) {
     expect index.is_well_formed()
     lowest = gap.lowest_price(index.cuts) else 10
     count = arrivals[..gap.waiting_count()].last_items(stride).count(item => item.price >= lowest)

@@ -21,21 +21,36 @@ pub data Cut { price: Int, left: Size, right: Size }
 // A cut is published as a boundary once its two sides meet.
 pub fn Cut.is_boundary(self) -> Bool { @left == @right }
 
+// What an insert or an update that has been saved still has to do, to put its records in place. An
+// insert makes a gap, or a ripple in the first version. An update makes a sweep, and then a gap.
+pub type Job = no_job | ripple(Ripple) | gap(Gap) | sweep(Sweep)
+
 pub data Index {
   record_count: Size = 0,
   cuts: List<Cut> = [],  // in order of price
-  ripple: Ripple? = none,
-  gap: Gap? = none,
-  sweep: Sweep? = none,
-  removed_ids: Set<u64> = Set(),  // of the records that the sweep takes out
-  waiting_page: Size? = none,     // where an update's records wait, as that's past the old row too
+  job: Job = :no_job,
 }
 
-// Whether an update has begun since the last insert. It may be over by now.
-pub fn Index.has_update(self) -> Bool { @waiting_page is not none }
+pub fn Index.has_job(self) -> Bool { @job is not :no_job }
+
+// The page where the new records of an unfinished update wait.
+pub fn Index.update_page(self) -> Size? {
+  match @job {
+    :no_job | :ripple(_) => none
+    :gap(gap) => gap.update_page
+    :sweep(sweep) => sweep.update_page
+  }
+}
+
+pub fn Index.is_updating(self) -> Bool { @update_page() is not none }
+
+// Whether new records wait on pages after the table's own.
+pub fn Index.has_waiting_pages(self) -> Bool { @job is :gap(_) | :sweep(_) }
 
 // The row keeps its length until a sweep is over.
-pub fn Index.row_end(self) -> Size { @sweep?.end else @record_count }
+pub fn Index.row_end(self) -> Size {
+  if @job is :sweep(sweep) { sweep.end } else { @record_count }
+}
 
 const no_ids = Set<u64>()
 
@@ -45,8 +60,8 @@ pub fn Index.removed_among(self, span: Span) -> read Set<u64> {
     item.without(row.between(span.start, span.end), result) == truth.records_in(self, row, span)
   }
 
-  is_unswept = @sweep is some(sweep) and sweep.open.end <= span.start < sweep.end
-  if is_unswept { @removed_ids } else { no_ids }
+  if @job is :sweep(sweep) and sweep.open.end <= span.start < sweep.end { return sweep.removed_ids }
+  no_ids
 }
 
 // Whether the index could be true of some records: its prices rise, and its slots are in order.
@@ -60,7 +75,7 @@ pub fn Index.is_well_formed(self) -> Bool {
   for at, cut in @cuts {
     if at > 0 and @cuts[at - 1].price >= cut.price { return false }
     if not (slot <= cut.left <= cut.right) { return false }
-    if @ripple is some(ripple) and ripple.cut_at == at {
+    if @job is :ripple(ripple) and ripple.cut_at == at {
       if not (slot <= ripple.crossed_start <= cut.left) { return false }
       if not (cut.right <= ripple.waiting.start <= ripple.waiting.end) { return false }
       slot = ripple.waiting.end
@@ -69,14 +84,12 @@ pub fn Index.is_well_formed(self) -> Bool {
     }
   }
 
-  slot <= @row_end()
-    and not (@ripple is some(ripple) and ripple.cut_at >= @cuts.size)
-    and not (@gap is some(gap) and not gap.fits(@cuts, @record_count))
-    and not (@sweep is some(sweep) and not sweep.fits(@cuts, @record_count))
-}
-
-pub fn Index.is_rippling(self) -> Bool {
-  @ripple is not none or @gap is not none or @sweep is not none
+  slot <= @row_end() and match @job {
+    :no_job => true
+    :ripple(ripple) => ripple.cut_at < @cuts.size
+    :gap(gap) => gap.fits(@cuts, @record_count)
+    :sweep(sweep) => sweep.fits(@cuts, @record_count)
+  }
 }
 
 // The stretch between two published boundaries, whose prices are from `low` to just under `above`.
@@ -126,7 +139,7 @@ pub fn Index.span_for(self, range: PriceRange) -> Span {
 
   above = @cuts_up_to(range.high)
   span = @span_between(@cuts_up_to(range.low), above)
-  if @ripple is some(ripple) and above <= ripple.cut_at {
+  if @job is :ripple(ripple) and above <= ripple.cut_at {
     return Span { start: span.start, end: ripple.waiting.end }
   }
 
@@ -144,7 +157,7 @@ pub fn Index.start_of(self, range: PriceRange, slot_count: Size) -> PriceRange {
 
 // Takes note of records that have been put at the end of the row, and have no cut to cross.
 pub fn Index.admit(edit self, count: Size) {
-  require not @is_rippling(), count == 0 or @cuts.is_empty()
+  require not @has_job(), count == 0 or @cuts.is_empty()
   claim every row: Row {
     if is_true_of(old self, row) and @record_count <= min(row.waiting_start, row.items.size) {
       is_true_of(self, row)
@@ -154,20 +167,18 @@ pub fn Index.admit(edit self, count: Size) {
   }
 
   @record_count += count
-  @waiting_page = none
 }
 
 // `at` is a position in the list of cuts.
-pub type Step = begin_cut(at: Size, price: Int) | narrow_cut(at: Size) | ripple
+pub type Step = begin_cut(at: Size, price: Int) | narrow_cut(at: Size) | advance_job
 
 // The next step toward a boundary at this price. It's none if there is one, or if the piece around
 // it has no more than `small_piece` records. A piece has one cut under way at a time, so a cut that
-// an earlier search left there is finished first, and so is a ripple.
+// an earlier search left there is finished first.
 pub fn Index.step_toward(self, price: Int, small_piece: Size) -> Step? {
-  require @gap is none and @sweep is none
+  require not @has_job()
   claim if result is some(step) { @allows(step) }
 
-  if @ripple is not none { return :ripple }
   at = @cuts_up_to(price)
   if at > 0 and not @cuts[at - 1].is_boundary() { return :narrow_cut(at - 1) }
   if at > 0 and @cuts[at - 1].price == price { return none }
@@ -176,10 +187,9 @@ pub fn Index.step_toward(self, price: Int, small_piece: Size) -> Step? {
 }
 
 pub fn Index.allows(self, step: Step) -> Bool {
-  if @gap is not none or @sweep is not none { return false }
-  if @ripple is not none { return step is :ripple }
+  if @has_job() { return step is :advance_job }
   match step {
-    :ripple => false
+    :advance_job => false
     :begin_cut(at, price) => at <= @cuts.size
       and (at == 0 or (@cuts[at - 1].is_boundary() and @cuts[at - 1].price < price))
       and (at == @cuts.size or (@cuts[at].is_boundary() and price < @cuts[at].price))

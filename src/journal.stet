@@ -8,7 +8,7 @@ import crc
 import cursor { Cursor }
 import ./batch { Batch }
 import ./gap { Gap }
-import ./index { Cut, Index, Span }
+import ./index { Cut, Index, Job, Span }
 import ./page { NameBytes, page_bytes }
 import ./ripple { Ripple }
 import ./sweep { Sweep }
@@ -53,27 +53,27 @@ pub const start_bytes = magic.size + 11 * 8
 // A head is padded to a multiple of this, so that one more cut seldom makes its file grow.
 pub const head_step = 512
 
-pub fn unpadded_size(cut_count: Size, page_count: Size, has_update: Bool) -> Int {
-  start_bytes + Int(has_update) * update_bytes + cut_count * 3 * 8 + page_count * 2 * 8 + 4
+pub fn unpadded_size(cut_count: Size, page_count: Size, is_updating: Bool) -> Int {
+  start_bytes + Int(is_updating) * update_bytes + cut_count * 3 * 8 + page_count * 2 * 8 + 4
 }
 
-fn head_size(cut_count: Size, page_count: Size, has_update: Bool) -> Int {
-  unpadded_size(cut_count, page_count, has_update).round_up(head_step)
+fn head_size(cut_count: Size, page_count: Size, is_updating: Bool) -> Int {
+  unpadded_size(cut_count, page_count, is_updating).round_up(head_step)
 }
 
 // The pages have to be sealed.
 pub fn encode_head(sequence: Size, shape: Shape, index: Index, pages: Batch) -> List<u8> {
-  claim result.size < unpadded_size(index.cuts.size, pages.size(), index.has_update()) + head_step
+  claim result.size < unpadded_size(index.cuts.size, pages.size(), index.is_updating()) + head_step
 
-  is_unfinished = index.has_update() and index.is_rippling()
-  size = head_size(index.cuts.size, pages.size(), is_unfinished)
+  is_updating = index.is_updating()
+  size = head_size(index.cuts.size, pages.size(), is_updating)
   var out = List<u8>()
   out.reserve_exact(size)
-  out.extend(if is_unfinished { update_magic } else { magic })
+  out.extend(if is_updating { update_magic } else { magic })
   put_numbers(edit out, [shape.name_bytes, shape.batch_pages, index.record_count])
-  put_numbers(edit out, ripple_numbers(index))
+  put_numbers(edit out, job_numbers(index.job))
   put_numbers(edit out, [index.cuts.size, pages.size(), sequence])
-  if is_unfinished { put_numbers(edit out, update_numbers(index)) }
+  if is_updating { put_numbers(edit out, update_numbers(index)) }
   for cut in index.cuts { put_numbers(edit out, [cut.price, cut.left, cut.right]) }
   for number, offset in pages.offsets {
     put_numbers(edit out, [number, Int(page.seal_of(pages.bytes[offset..]))])
@@ -84,23 +84,19 @@ pub fn encode_head(sequence: Size, shape: Shape, index: Index, pages: Batch) -> 
   out
 }
 
-fn ripple_numbers(index: Index) -> [Int; 5] {
-  if index.gap is some(gap) {
-    return [2, gap.cuts_ahead, gap.vacated, gap.open.start, gap.open.end]
+fn job_numbers(job: Job) -> [Int; 5] {
+  match job {
+    :no_job => [0; 5]
+    :ripple(it) => [1, it.cut_at, it.crossed_start, it.waiting.start, it.waiting.end]
+    :gap(it) => [2, it.cuts_ahead, it.vacated, it.open.start, it.open.end]
+    :sweep(it) => [3, it.cuts_behind, it.vacated, it.open.start, it.open.end]
   }
-
-  if index.sweep is some(sweep) {
-    return [3, sweep.cuts_behind, sweep.vacated, sweep.open.start, sweep.open.end]
-  }
-
-  ripple = index.ripple else return [0; 5]
-  [1, ripple.cut_at, ripple.crossed_start, ripple.waiting.start, ripple.waiting.end]
 }
 
 fn update_numbers(index: Index) -> [Int; 4] {
-  waiting_page = index.waiting_page else panic("an update has a page where its records wait")
-  sweep = index.sweep else return [waiting_page, 0, 0, 0]
-  [waiting_page, sweep.end, sweep.waiting_count, index.removed_ids.size]
+  update_page = index.update_page() else panic("an update has a page where its records wait")
+  :sweep(sweep) = index.job else return [update_page, 0, 0, 0]
+  [update_page, sweep.end, sweep.waiting_count, sweep.removed_ids.size]
 }
 
 fn put_numbers(edit out: List<u8>, numbers: [Int]) {
@@ -140,8 +136,8 @@ pub fn decode(head: [u8], pages: [u8]?) -> Entry {
 fn read_entry(body: [u8], pages_after: [u8]?) -> Entry {
   claim if succeeds { result.pages.size() <= result.shape.batch_pages }
 
-  (is_first_version, has_update) = (body.starts_with(first_magic), body.starts_with(update_magic))
-  if not is_first_version and not has_update and not body.starts_with(magic) {
+  (is_first_version, is_updating) = (body.starts_with(first_magic), body.starts_with(update_magic))
+  if not is_first_version and not is_updating and not body.starts_with(magic) {
     fail DamagedJournal {}
   }
 
@@ -149,12 +145,13 @@ fn read_entry(body: [u8], pages_after: [u8]?) -> Entry {
   name_bytes = NameBytes.of(input.le64()) else fail DamagedJournal {}
   batch_pages = BatchPages.of(input.le64()) else fail DamagedJournal {}
   var index = Index { record_count: read_size(edit input) }
-  read_ripple(edit input, edit index, has_update)
+  job = read_job_numbers(edit input)
   cut_count = read_size(edit input)
   page_count = read_size(edit input)
   if page_count > batch_pages { fail DamagedJournal {} }
   sequence = if is_first_version { 0 } else { read_size(edit input) }
-  id_count = if has_update { read_update(edit input, edit index) } else { 0 }
+  update = if is_updating { read_update_numbers(edit input) } else { none }
+  index.job = job_from(job, update)
   index.cuts = read_cuts(input.bytes(cut_count * 3 * 8))
 
   var pages = Batch()
@@ -175,7 +172,13 @@ fn read_entry(body: [u8], pages_after: [u8]?) -> Entry {
     }
   }
 
-  Entry { sequence, shape: Shape { name_bytes, batch_pages }, index, pages, id_count }
+  Entry {
+    sequence,
+    shape: Shape { name_bytes, batch_pages },
+    index,
+    pages,
+    id_count: update?.id_count else 0,
+  }
 }
 
 fn read_cuts(bytes: [u8]) -> List<Cut> {
@@ -198,31 +201,49 @@ fn add_page(edit pages: Batch, number: Size, bytes: [u8]) {
   _ = pages.add(number, (edit room) => room.copy_from(bytes))
 }
 
-fn read_ripple(edit input: Cursor, edit index: Index, has_update: Bool) {
-  kind = input.le64()
-  (first, second) = (read_size(edit input), read_size(edit input))
-  span = Span { start: read_size(edit input), end: read_size(edit input) }
-  match kind {
-    0 => {}
-    1 => index.ripple = Ripple { cut_at: first, crossed_start: second, waiting: span }
-    2 => index.gap = Gap { cuts_ahead: first, vacated: second, open: span }
-    3 if has_update => index.sweep = Sweep {
-      cuts_behind: first,
-      vacated: second,
-      open: span,
-      end: 0,
-      waiting_count: 0,
-    }
-    else => fail DamagedJournal {}
+data JobNumbers { kind: u64, first: Size, second: Size, span: Span }
+
+fn read_job_numbers(edit input: Cursor) -> JobNumbers {
+  JobNumbers {
+    kind: input.le64(),
+    first: read_size(edit input),
+    second: read_size(edit input),
+    span: Span { start: read_size(edit input), end: read_size(edit input) },
   }
 }
 
-// Fills in the rest of any sweep, and returns the number of its ids.
-fn read_update(edit input: Cursor, edit index: Index) -> Size {
-  index.waiting_page = read_size(edit input)
-  (end, waiting_count) = (read_size(edit input), read_size(edit input))
-  if edit index.sweep is some(sweep) { (sweep.end, sweep.waiting_count) = (end, waiting_count) }
-  read_size(edit input)
+data UpdateNumbers { page: Size, row_end: Size, waiting_count: Size, id_count: Size }
+
+fn read_update_numbers(edit input: Cursor) -> UpdateNumbers {
+  UpdateNumbers {
+    page: read_size(edit input),
+    row_end: read_size(edit input),
+    waiting_count: read_size(edit input),
+    id_count: read_size(edit input),
+  }
+}
+
+fn job_from(numbers: JobNumbers, update: UpdateNumbers?) -> Job {
+  JobNumbers { kind, first, second, span } = numbers
+  match kind {
+    0 => :no_job
+    1 => :ripple(Ripple { cut_at: first, crossed_start: second, waiting: span })
+    2 => :gap(Gap { cuts_ahead: first, vacated: second, open: span, update_page: update?.page })
+    3 => {
+      UpdateNumbers { page: update_page, row_end, waiting_count, .. } = update
+        else fail DamagedJournal {}
+      :sweep(Sweep {
+        cuts_behind: first,
+        vacated: second,
+        open: span,
+        end: row_end,
+        removed_ids: Set(),
+        update_page,
+        waiting_count,
+      })
+    }
+    else => fail DamagedJournal {}
+  }
 }
 
 fn read_size(edit input: Cursor) -> Size { Size.of(input.le64()) else fail DamagedJournal {} }

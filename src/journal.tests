@@ -1,25 +1,37 @@
 const shape = Shape { name_bytes: 46, batch_pages: 8 }
 
-fn sample_index() -> Index {
+fn with_job(take job: Job) -> Index {
   Index {
     record_count: 100,
     cuts: [Cut { price: 500, left: 10, right: 10 }, Cut { price: 900, left: 40, right: 60 }],
-    ripple: Ripple { cut_at: 1, crossed_start: 38, waiting: Span { start: 95, end: 98 } },
+    job,
   }
 }
 
-fn with_gap(cuts_ahead: Size, vacated: Size, start: Size, end: Size) -> Index {
-  Index {
-    ..sample_index(),
-    ripple: none,
-    gap: Gap { cuts_ahead, vacated, open: Span { start, end } },
-  }
+fn sample_index() -> Index {
+  with_job(:ripple(Ripple { cut_at: 1, crossed_start: 38, waiting: Span { start: 95, end: 98 } }))
 }
 
-fn with_sweep(cuts_behind: Size, vacated: Size, start: Size, end: Size) -> Index {
-  open = Span { start, end }
-  sweep = Sweep { cuts_behind, open, vacated, end: 120, waiting_count: 7 }
-  Index { ..sample_index(), ripple: none, sweep, waiting_page: 3 }
+fn with_gap(
+  cuts_ahead: Size,
+  vacated: Size,
+  start: Size,
+  end: Size,
+  update_page: Size? = none,
+) -> Index {
+  with_job(:gap(Gap { cuts_ahead, vacated, open: Span { start, end }, update_page }))
+}
+
+fn with_sweep(cuts_behind: Size, vacated: Size, start: Size, end: Size, ids: [u64] = []) -> Index {
+  with_job(:sweep(Sweep {
+    cuts_behind,
+    open: Span { start, end },
+    vacated,
+    end: 120,
+    removed_ids: Set.of(ids),
+    update_page: 3,
+    waiting_count: 7,
+  }))
 }
 
 fn sample_pages() -> Batch {
@@ -53,11 +65,13 @@ test "a journal reads back" {
 }
 
 test "an unfinished update reads back, but for its ids, and older versions don't know its entry" {
-  index = each(with_sweep(1, 5, 20, 30), Index { ..with_gap(1, 5, 20, 30), waiting_page: 3 })
-  removed_ids = Set.of(if index.sweep is none { [] } else { [u64(8), 9].list() })
-  bytes = encode(Index { ..index, removed_ids }, sample_pages())
-  expect read(bytes)
-    == Entry { sequence: 5, shape, index, pages: sample_pages(), id_count: removed_ids.size }
+  update_gap = with_gap(1, 5, 20, 30, update_page: 3)
+  (saved, index, id_count) = each(
+    (with_sweep(1, 5, 20, 30, [8, 9]), with_sweep(1, 5, 20, 30), 2),
+    (update_gap, update_gap, 0),
+  )
+  bytes = encode(saved, sample_pages())
+  expect read(bytes) == Entry { sequence: 5, shape, index, pages: sample_pages(), id_count }
   expect bytes.starts_with("cracker3")
 }
 
@@ -74,18 +88,15 @@ fn head_with(start: Str, numbers: [Int]) -> List<u8> {
 
 test "each kind of entry has the bytes that older versions gave it" {
   (index, head) = each(
-    (
-      Index { ..sample_index(), ripple: none },
-      head_with("cracker2", [46, 8, 100, 0, 0, 0, 0, 0, 2, 1, 5]),
-    ),
+    (with_job(:no_job), head_with("cracker2", [46, 8, 100, 0, 0, 0, 0, 0, 2, 1, 5])),
     (sample_index(), head_with("cracker2", [46, 8, 100, 1, 1, 38, 95, 98, 2, 1, 5])),
     (with_gap(1, 5, 20, 30), head_with("cracker2", [46, 8, 100, 2, 1, 5, 20, 30, 2, 1, 5])),
     (
-      Index { ..with_gap(1, 5, 20, 30), waiting_page: 3 },
+      with_gap(1, 5, 20, 30, update_page: 3),
       head_with("cracker3", [46, 8, 100, 2, 1, 5, 20, 30, 2, 1, 5, 3, 0, 0, 0]),
     ),
     (
-      Index { ..with_sweep(1, 5, 20, 30), removed_ids: Set.of([u64(8), 9]) },
+      with_sweep(1, 5, 20, 30, [8, 9]),
       head_with("cracker3", [46, 8, 100, 3, 1, 5, 20, 30, 2, 1, 5, 3, 120, 7, 2]),
     ),
   )
@@ -93,7 +104,9 @@ test "each kind of entry has the bytes that older versions gave it" {
 }
 
 test "an update that's over leaves nothing in the entry" {
-  expect encode(Index { waiting_page: 3 }, Batch()) == encode(Index {}, Batch())
+  var index = sweep.idle(Index {}, 3)
+  sweep.cross(edit index)
+  expect encode(index, Batch()) == encode(Index {}, Batch())
 }
 
 test "the first version's journal is still read" {

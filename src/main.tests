@@ -223,7 +223,7 @@ test "a search keeps to its budget when it finds a killed run's batch" with scen
   })
 }
 
-test "a ripple that's cut short is finished by the next search or insert" with scenarios {
+test "an insert that's cut short is finished by the next search or insert" with scenarios {
   with_table(() => {
     expect run_command("search t 6 12").exit_code == 0
     inserted = simulate(() => run_command("insert t more"))

@@ -19,6 +19,7 @@ import ./ripple { Slots }
 import ./row { Layout, has_page, is_reordered_at, picked, place_in, rise_within, row_of, slots_of }
 import ./saved { Saved, covers_page }
 import ./sorting
+import ./sweep { Sweep }
 import ./turns { Turn }
 
 part pager_moves
@@ -151,7 +152,7 @@ pub fn open(path: Path, access: Access, wait: Duration = 0s) -> (Pager, Index) {
   }
 
   Newest { entry, stamp, is_applied, .. } = take newest
-  Entry { sequence, shape, index, pages, id_count } = take entry
+  var Entry { sequence, shape, index, pages, id_count } = take entry
   per_page = records_per_page(shape.name_bytes)
   pages_in_file = file.size() / page_bytes
   if pages_in_file < index.record_count.ceil_div(per_page) {
@@ -165,8 +166,8 @@ pub fn open(path: Path, access: Access, wait: Duration = 0s) -> (Pager, Index) {
   // Older versions leave no stamp, and two tables of one size that have no cuts may share theirs.
   is_in_doubt = found_stamp is none or index.cuts.is_empty()
   if is_in_doubt and not pager.does_sample_agree(index) { pager.extremes_file.disregard() }
-  removed_ids = pager.read_removed_ids(index, id_count)
-  (pager, Index { ..index, removed_ids })
+  if edit index.job is :sweep(sweep) { sweep.removed_ids = pager.read_removed_ids(sweep, id_count) }
+  (pager, index)
 }
 
 // Whether the extremes are right about a few pages from all over the table. One that can't be read
@@ -193,10 +194,9 @@ fn Pager.does_sample_agree(self, index: Index) -> Bool {
 }
 
 // A sweep's ids are saved as records with no price or name, after those that wait for it.
-fn Pager.read_removed_ids(edit self, index: Index, count: Size) -> Set<u64> {
+fn Pager.read_removed_ids(edit self, sweep: Sweep, count: Size) -> Set<u64> {
   var ids = Set<u64>()
-  (some(sweep), some(waiting_page)) = (index.sweep, index.waiting_page) else return ids
-  first = waiting_page * @per_page + sweep.waiting_count
+  first = sweep.update_page * @per_page + sweep.waiting_count
   @scan_checked(
     Span { start: first, end: first + count },
     (current, start, end) => for place in start..end { ids.add(current.id_at(place)) },
@@ -620,8 +620,8 @@ pub fn Pager.note_progress(edit self) {
 const trim_bytes = extremes.entry_bytes
 
 // The most that a commit writes, along with a trim that may follow it.
-fn commit_bytes(cut_count: Size, page_count: Size, has_update: Bool) -> Int {
-  journal.unpadded_size(cut_count, page_count, has_update)
+fn commit_bytes(cut_count: Size, page_count: Size, is_updating: Bool) -> Int {
+  journal.unpadded_size(cut_count, page_count, is_updating)
     + journal.head_step
     + page_count * (page_bytes + bytes_per_page)
     + 2 * progress_bytes
@@ -631,18 +631,18 @@ fn commit_bytes(cut_count: Size, page_count: Size, has_update: Bool) -> Int {
 
 // The most that `bytes_written` can be after `commit`.
 pub fn Pager.written_if_committed(self, index: Index) -> i128 {
-  @bytes_written + commit_bytes(index.cuts.size, @batch.size(), index.has_update())
+  @bytes_written + commit_bytes(index.cuts.size, @batch.size(), index.is_updating())
 }
 
 // The most that it can be after `make_room`, a step, which may add a cut, and `commit`.
 pub fn Pager.written_after_step(self, index: Index) -> i128 {
-  (cut_count, has_update) = (index.cuts.size, index.has_update())
+  (cut_count, is_updating) = (index.cuts.size, index.is_updating())
   @bytes_written
     + if @is_batch_full() {
-      commit_bytes(cut_count, @batch.size(), has_update)
-        + commit_bytes(cut_count + 1, max_step_pages, has_update)
+      commit_bytes(cut_count, @batch.size(), is_updating)
+        + commit_bytes(cut_count + 1, max_step_pages, is_updating)
     } else {
-      commit_bytes(cut_count + 1, @batch.size() + max_step_pages, has_update)
+      commit_bytes(cut_count + 1, @batch.size() + max_step_pages, is_updating)
     }
 }
 

@@ -35,7 +35,7 @@ pub fn take_step(edit index: Index, step: Step, edit row: PlainRow) {
   match step {
     :begin_cut(at, price) => index.begin_cut(at, price)
     :narrow_cut(at) => narrow(edit index.cuts[at], edit row)
-    :ripple => ripple.advance(edit index, edit row)
+    :advance_job => ripple.advance(edit index, edit row)
   }
 }
 
@@ -62,12 +62,11 @@ pub fn crack_partly(bounds: [(Digit, u8)], edit row: PlainRow) -> Index {
 pub fn begin_ripple(edit index: Index, count: Size) {
   arrivals = Span { start: index.record_count, end: index.record_count + count }
   index.record_count = arrivals.end
-  index.waiting_page = none
-  index.ripple = ripple.across(index.cuts, arrivals)
+  index.job = ripple.across(index.cuts, arrivals)
 }
 
 pub fn insert(edit index: Index, items: [PlainItem], edit row: PlainRow) {
   row.items.extend(items)
   begin_ripple(edit index, items.size)
-  while index.allows(:ripple) { take_step(edit index, :ripple, edit row) }
+  while index.has_job() { take_step(edit index, :advance_job, edit row) }
 }

@@ -77,7 +77,7 @@ pub fn pieces(index: Index, page_count: Size) -> Text {
   records = counted(index.record_count, "record")
   var text = "{records} on {counted(page_count, "page")}, in {counted(all_pieces.size, "piece")}\n"
   text += unicode.format_table(rows, [:right, :right, :right, :right])
-  if index.is_rippling() {
+  if index.has_job() {
     text += "New records are still on their way to their pieces.\n"
   }
 

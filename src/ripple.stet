@@ -3,7 +3,7 @@
 //
 // The new records start at the end of the row. They travel together, by swaps, and cross one cut at
 // a time, starting with the highest.
-import ./index { Cut, Index, Span }
+import ./index { Cut, Index, Job, Span }
 import ./record { Price }
 import ./truth { Row, is_true_of, records_of }
 
@@ -21,16 +21,16 @@ pub data Ripple {
 }
 
 // The ripple that takes these records across all of these cuts, if they need one.
-pub fn across(cuts: [Cut], waiting: Span) -> Ripple? {
-  if cuts.is_empty() or waiting.size() == 0 { return none }
-  Ripple { cut_at: cuts.size - 1, crossed_start: cuts[cuts.size - 1].left, waiting }
+pub fn across(cuts: [Cut], waiting: Span) -> Job {
+  if cuts.is_empty() or waiting.size() == 0 { return :no_job }
+  :ripple(Ripple { cut_at: cuts.size - 1, crossed_start: cuts[cuts.size - 1].left, waiting })
 }
 
 // The index that the first version saved for an insert was true, and had the new records.
 pub proof fn a_new_ripple_is_true(before: Index, arrivals: Span, row: Row) {
-  spec index = Index { ..before, record_count: arrivals.end, ripple: across(before.cuts, arrivals) }
+  spec index = Index { ..before, record_count: arrivals.end, job: across(before.cuts, arrivals) }
 
-  require is_true_of(before, row), not before.is_rippling()
+  require is_true_of(before, row), not before.has_job()
   require before.record_count == arrivals.start <= arrivals.end
   require arrivals.end <= min(row.waiting_start, row.items.size)
 
@@ -39,15 +39,21 @@ pub proof fn a_new_ripple_is_true(before: Index, arrivals: Span, row: Row) {
       == records_of(before, row) + row.between(arrivals.start, arrivals.end)
 }
 
+// Whether the ripple has crossed a cut, or has fewer records that may still have to.
+pub spec fn is_nearer(index: Index, before: Index) -> Bool {
+  :ripple(was) = before.job else return false
+  :ripple(now) = index.job else return true
+  now.cut_at < was.cut_at or (now.cut_at == was.cut_at and now.waiting.size() < was.waiting.size())
+}
+
 // Settles one record, or goes on to the next cut.
 pub inline fn advance<S: Slots>(edit index: Index, edit slots: S) {
-  var ripple = index.ripple else panic("there's no ripple under way")
+  :ripple(ripple) = edit index.job else panic("there's no ripple under way")
   if ripple.waiting.size() > 0 {
     let_through(edit index.cuts[ripple.cut_at], edit ripple.waiting, edit slots)
-    index.ripple = ripple
   } else {
     crossed = Span { start: ripple.crossed_start, end: index.cuts[ripple.cut_at].left }
-    index.ripple = across(index.cuts[..ripple.cut_at], crossed)
+    index.job = across(index.cuts[..ripple.cut_at], crossed)
   }
 }
 

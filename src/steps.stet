@@ -13,15 +13,16 @@ import ./journal
 
 part proofs/steps
 
-// The new records of a ripple wait on pages of their own, after the others.
+// The new records of a gap or a sweep wait on pages of their own, after the others.
 pub fn waiting_start(index: Index, pages: Pager) -> Size {
   claim result == row_of(index, pages).waiting_start
 
-  (index.waiting_page else pages.pages_for(index.record_count)) * pages.per_page
+  (index.update_page() else pages.pages_for(index.record_count)) * pages.per_page
 }
 
 spec fn waiting_page_of(index: Index, pages: Pager) -> Int {
-  if index.waiting_page is some(number) { return number }
+  if index.job is :sweep(sweep) { return sweep.update_page }
+  if index.job is :gap(gap) and gap.update_page is some(number) { return number }
   index.record_count.ceil_div(pages.per_page)
 }
 
@@ -43,9 +44,11 @@ pub spec fn is_progress(step: Step, before: Index, after: Index) -> Bool {
     :narrow_cut(at) => before.cuts.get(at) is some(was)
       and after.cuts.get(at) is some(now)
       and now.right - now.left < was.right - was.left
-    :ripple => if before.ripple is some(was) and after.ripple is some(now) {
-      now.cut_at < was.cut_at
-        or (now.cut_at == was.cut_at and now.waiting.size() < was.waiting.size())
+    :advance_job => match before.job {
+      :no_job => false
+      :ripple(_) => ripple.is_nearer(after, before)
+      :gap(_) => gap.is_nearer(after, before)
+      :sweep(_) => sweep.is_nearer(after, before)
     }
   }
 }
@@ -66,7 +69,7 @@ pub fn narrow_cut(edit index: Index, at: Size, edit pages: Pager, room: Size) {
 
 // Moves a ripple that the first version left on by a record.
 pub fn advance_ripple(edit index: Index, edit pages: Pager) {
-  require index.allows(:ripple)
+  require index.job is :ripple(_)
   claim pages.batch_size() <= old pages.batch_size() + journal.max_step_pages
     and pages.follows(old pages)
   claim index.cuts.size == old index.cuts.size
@@ -74,7 +77,7 @@ pub fn advance_ripple(edit index: Index, edit pages: Pager) {
   claim if succeeds
       and pages.reads_agree()
       and is_true_of(old index, row_of(old index, old pages)) {
-    is_progress(:ripple, old index, index)
+    is_progress(:advance_job, old index, index)
   }
 
   spec before = row_of(index, pages)
@@ -94,7 +97,7 @@ pub fn fill_gap(edit index: Index, edit pages: Pager, room: Size) {
   claim index.cuts.size == old index.cuts.size
   claim if succeeds { keeps_table(index, pages, old index, old pages) }
   claim if succeeds and is_true_of(old index, row_of(old index, old pages)) {
-    gap.is_nearer(index, old index) and truth.keeps_cuts(index.cuts, old index.cuts)
+    is_progress(:advance_job, old index, index) and truth.keeps_cuts(index.cuts, old index.cuts)
   }
 
   spec before = row_of(index, pages)
@@ -128,7 +131,7 @@ fn count_due(index: Index, edit pages: Pager) -> Size {
     if result > 0 { gap.are_due(index, result, row) } else { gap.is_none_due(index, row) }
   }
 
-  current = index.gap else panic("there's no ripple under way")
+  current = gap.under_way(index)
   lowest = current.lowest_price(index.cuts) else return 0
   end = waiting_start(index, pages) + current.waiting_count()
   number = (end - 1) / pages.per_page
@@ -159,24 +162,25 @@ fn count_due(index: Index, edit pages: Pager) -> Size {
 // Takes a sweep over a run of records on one page, or across a cut.
 pub fn advance_sweep(edit index: Index, edit pages: Pager) {
   claim pages.batch_size() <= old pages.batch_size() + 2 and pages.follows(old pages)
-  claim index.cuts.size == old index.cuts.size and index.waiting_page == old index.waiting_page
+  claim index.cuts.size == old index.cuts.size
+  claim if index.is_updating() { index.update_page() == (old index).update_page() }
   claim if succeeds { keeps_table(index, pages, old index, old pages) }
   claim if succeeds
       and pages.reads_agree()
       and is_true_of(old index, row_of(old index, old pages)) {
-    sweep.is_nearer(index, old index) and truth.keeps_cuts(index.cuts, old index.cuts)
+    is_progress(:advance_job, old index, index) and truth.keeps_cuts(index.cuts, old index.cuts)
   }
 
   spec before = row_of(index, pages)
-  current = index.sweep else panic("there's no sweep under way")
+  :sweep(current) = index.job else panic("there's no sweep under way")
   rest = current.rest(index.cuts)
   if rest.size() == 0 { return sweep.cross(edit index) }
   if current.open.size() == 0 {
-    run = read_first_run(edit pages, rest, index.removed_ids)
+    run = read_first_run(edit pages, rest, current.removed_ids)
     return sweep.pass(edit index, run)
   }
 
-  var run = read_last_run(edit pages, rest, index.removed_ids)
+  var run = read_last_run(edit pages, rest, current.removed_ids)
   if not run.is_removed { run.count = min(run.count, current.open.size()) }
   next = sweep.fill(edit index, run)
   prove if pages.reads_agree() and is_true_of(old index, before) {

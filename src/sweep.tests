@@ -7,18 +7,18 @@ fn items_of(pairs: [(Digit, Digit)]) -> List<PlainItem> {
   pairs.map(((id, price)) => PlainItem { id, price })
 }
 
-fn Index.removes(self, item: PlainItem) -> Bool { @removed_ids.has(u64(item.id)) }
+fn Sweep.removes(self, item: PlainItem) -> Bool { @removed_ids.has(u64(item.id)) }
 
 fn within(items: [PlainItem], range: PriceRange) -> List<(Int, Int)> {
   items.filter(item => range.has(item.price)).map(item => (item.id, Int(item.price))).sorted()
 }
 
 fn Index.take_plain_step(edit self, edit items: List<PlainItem>, stride: Stride) {
-  sweep = @sweep else panic("it's under way")
+  :sweep(sweep) = @job else panic("it's under way")
   rest = sweep.rest(@cuts)
   if rest.size() == 0 { return cross(edit self) }
 
-  marks = items[rest.start..rest.end].map(item => @removes(item))
+  marks = items[rest.start..rest.end].map(item => sweep.removes(item))
   is_filling = sweep.open.size() > 0
   next = if is_filling { marks.reversed() } else { marks }
   run = Run { count: min(stride, next.find(not next[0]) else next.size), is_removed: next[0] }
@@ -43,11 +43,11 @@ test "a sweep answers every search as it goes, keeps each cut, and leaves a gap"
   begin(edit index, Exchange {
     ids: Set.of(removed.map(id => u64(id))),
     removed_count: pairs.size - kept.size,
-    waiting_page: waiting_start,
+    update_page: waiting_start,
     waiting_count: arrivals.size,
   })
 
-  while index.sweep is not none {
+  while index.job is :sweep(_) {
     index.take_plain_step(edit items, stride)
     expect index.is_well_formed() and index.record_count == kept.size + arrivals.size
     for at, cut in cuts_before {
@@ -65,7 +65,7 @@ test "a sweep answers every search as it goes, keeps each cut, and leaves a gap"
   }
 
   expect within(items[..kept.size], every_price) == within(kept, every_price)
-  expect (index.gap?.waiting_count() else 0) == arrivals.size
+  expect (if index.job is :gap(left) { left.waiting_count() } else { 0 }) == arrivals.size
   for cut in index.cuts {
     expect items[..cut.left].all(item => item.price < cut.price)
     expect items[cut.right..kept.size].all(item => item.price >= cut.price)

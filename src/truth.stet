@@ -35,7 +35,7 @@ spec fn is_in_place(ripple: Ripple, cuts: [Cut], record_count: Int) -> Bool {
 
 // Whether this slot has a new record that may still have to cross the cut at `at`.
 spec fn is_traveling(index: Index, at: Int, slot: Int) -> Bool {
-  index.ripple is some(ripple)
+  index.job is :ripple(ripple)
     and at <= ripple.cut_at < index.cuts.size
     and (ripple.waiting.start <= slot < ripple.waiting.end
       or ripple.crossed_start <= slot < index.cuts[ripple.cut_at].left)
@@ -115,33 +115,29 @@ pub spec fn unswept(sweep: Sweep, cuts: [Cut], row: Row) -> [Item] {
 
 // Whether this is one of the empty slots of a gap or a sweep.
 pub spec fn is_in_gap(index: Index, slot: Int) -> Bool {
-  if index.sweep is some(sweep) {
+  if index.job is :sweep(sweep) {
     edge = edge_ahead(sweep, index.cuts)
     return sweep.open.start <= slot < sweep.open.end or edge - sweep.vacated <= slot < edge
   }
 
-  index.gap is some(gap)
+  index.job is :gap(gap)
     and (gap.open.start <= slot < gap.open.end
       or edge_of(gap, index.cuts) - gap.vacated <= slot < edge_of(gap, index.cuts))
 }
 
 spec fn slot_count(index: Index) -> Int {
-  if index.sweep is some(sweep) { sweep.end } else { index.record_count }
+  if index.job is :sweep(sweep) { sweep.end } else { index.record_count }
 }
 
 pub spec fn is_true_of(index: Index, row: Row) -> Bool {
   index.record_count <= min(row.waiting_start, row.items.size)
     and is_in_order(index.cuts, slot_count(index))
-    and (if index.sweep is some(sweep) {
-      index.gap is none
-        and index.ripple is none
-        and is_sweep_in_place(sweep, index.cuts, row)
+    and (if index.job is :sweep(sweep) {
+      is_sweep_in_place(sweep, index.cuts, row)
         and records_of(index, row).size == index.record_count
     })
-    and (if index.ripple is some(ripple) {
-      index.gap is none and is_in_place(ripple, index.cuts, index.record_count)
-    })
-    and (if index.gap is some(gap) {
+    and (if index.job is :ripple(ripple) { is_in_place(ripple, index.cuts, index.record_count) })
+    and (if index.job is :gap(gap) {
       is_gap_in_place(gap, index.cuts, index.record_count)
         and are_waiting_in_order(gap, index.cuts, row)
     })
@@ -158,13 +154,13 @@ pub spec fn is_true_of(index: Index, row: Row) -> Bool {
 // The table's records: those in the slots outside any gap, and those that are waiting for it. One
 // that an update has removed isn't among them, even before its sweep has come.
 pub spec fn records_of(index: Index, row: Row) -> [Item] {
-  if index.sweep is some(sweep) {
+  if index.job is :sweep(sweep) {
     return row.between(0, sweep.open.start)
-      + without(unswept(sweep, index.cuts, row), index.removed_ids)
+      + without(unswept(sweep, index.cuts, row), sweep.removed_ids)
       + row.between(row.waiting_start, row.waiting_start + sweep.waiting_count)
   }
 
-  gap = index.gap else return row.between(0, index.record_count)
+  :gap(gap) = index.job else return row.between(0, index.record_count)
   edge = edge_of(gap, index.cuts)
   row.between(0, edge - gap.vacated)
     + row.between(edge, gap.open.start)
@@ -213,8 +209,8 @@ pub proof fn no_record_is_uncounted(index: Index, row: Row) {
 // The records in these slots, which are all on one side of any sweep.
 pub spec fn records_in(index: Index, row: Row, span: Span) -> [Item] {
   items = row.between(span.start, span.end)
-  is_unswept = index.sweep is some(sweep) and sweep.open.end <= span.start < sweep.end
-  if is_unswept { without(items, index.removed_ids) } else { items }
+  :sweep(sweep) = index.job else return items
+  if sweep.open.end <= span.start < sweep.end { without(items, sweep.removed_ids) } else { items }
 }
 
 // The records in these slots whose price is in the range.

@@ -32,7 +32,10 @@ proof fn gap_parts_keep_matches(
 ) {
   spec edge = truth.edge_of(gap, index.cuts)
 
-  require index.gap == gap, is_true_of(index, row), span.end <= index.record_count, parts.size == 4
+  require index.job == :gap(gap),
+    is_true_of(index, row),
+    span.end <= index.record_count,
+    parts.size == 4
   require parts[0].start == span.start and parts[0].end == min(span.end, edge - gap.vacated)
   require parts[1].start == max(span.start, edge) and parts[1].end == min(span.end, gap.open.start)
   require parts[2].start == max(span.start, gap.open.end) and parts[2].end == span.end
@@ -65,7 +68,10 @@ proof fn sweep_parts_keep_matches(
 ) {
   spec edge = truth.edge_ahead(sweep, index.cuts)
 
-  require index.sweep == sweep, is_true_of(index, row), span.end <= sweep.end, parts.size == 4
+  require identical(index.job, :sweep(sweep)),
+    is_true_of(index, row),
+    span.end <= sweep.end,
+    parts.size == 4
   require parts[0].start == span.start and parts[0].end == min(span.end, sweep.open.start)
   require parts[1].start == max(span.start, sweep.open.end)
     and parts[1].end == min(span.end, edge - sweep.vacated)
@@ -79,7 +85,7 @@ proof fn sweep_parts_keep_matches(
 
   claim matches_in(index, row, parts, range) == matches(records_of(index, row), range)
 
-  ids = index.removed_ids
+  ids = sweep.removed_ids
   clipping_keeps_matches(row, 0, sweep.open.start, span, range)
   clipping_keeps_matches(row, sweep.open.end, edge - sweep.vacated, span, range)
   clipping_keeps_matches(row, edge, sweep.end, span, range)

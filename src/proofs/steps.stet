@@ -2,7 +2,7 @@
 part of steps
 
 proof fn narrowing_keeps_table(index: Index, row: Row, before: Index, old_row: Row, at: Size) {
-  require is_true_of(before, old_row), not before.is_rippling()
+  require is_true_of(before, old_row), not before.has_job()
   require at < before.cuts.size, index.cuts.size == before.cuts.size
   require index == Index { ..before, cuts: before.cuts.with_item_at(at, index.cuts[at]) }
   require row.waiting_start == old_row.waiting_start
