@@ -488,7 +488,9 @@ test "whatever fails, an insert's spare pages are gone after the next search tha
   expect not has_spare_pages()
 }
 
-fn sequence_in(path: Str) -> u64 { Fs.files[path].load_le64(journal.start_bytes - 8) }
+fn sequence_in(path: Str) -> Size {
+  (journal.outline(Fs.files[path], Fs.files[path].size) else panic("it has an entry")).sequence
+}
 
 fn damage_newest_entry() {
   is_first = sequence_in("t/journal") > sequence_in("t/journal2")
