@@ -3,6 +3,7 @@
 import crc
 import io
 import ./durable { bytes_sent }
+import ./table_file { TableFile }
 
 pub data Cost { found: Size, pages_read: Size, bytes_written: Size }
 
@@ -22,13 +23,13 @@ pub fn add(folder: io.Folder, cost: Cost) {
   entry.put_le_i64(cost.bytes_written)
   entry.put_le32(crc.crc32c(0, entry))
 
-  file = folder.open_to_write("costs", durable: false)
+  file = folder.open_to_write(TableFile.costs.name, durable: false)
   size = file.size()
   file.write_at(size - size % entry_bytes, entry)
 }
 
 pub fn read_all(folder: io.Folder) -> List<Cost> {
-  bytes = folder.read("costs") catch io.Error { reason: :missing, .. } { return [] }
+  bytes = folder.read(TableFile.costs.name) catch io.Error { reason: :missing, .. } { return [] }
   bytes.chunks(entry_bytes).filter_map(entry => decode(entry))
 }
 

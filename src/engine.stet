@@ -22,6 +22,7 @@ import ./shortlist { Mark, Room, Shortlist, full_room }
 import ./sorting
 import ./steps { keeps_table }
 import ./sweep { Exchange }
+import ./table_folder
 import ./truth { Row, is_true_of, matches_in, records_of }
 import ./turns { Busy, Turn }
 
@@ -41,7 +42,7 @@ pub fn open(folder: Path, access: Access, wait: Duration = 0s) -> Table {
   claim if succeeds { result.pager.bytes_written == 0 }
   claim bytes_sent() == 0
 
-  (pages, index) = pager.open(folder, access, wait)
+  (pages, index) = table_folder.open(folder, access, wait)
   Table { pager: pages, index }
 }
 

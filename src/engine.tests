@@ -13,7 +13,7 @@ const ample = 1 << 30
 
 // Four records to a page, and four pages to a batch.
 fn create_small() {
-  pager.create("t", Shape { name_bytes: 1000, batch_pages: 4 })
+  table_folder.create("t", Shape { name_bytes: 1000, batch_pages: 4 })
 }
 
 fn numbered(prices: [Int], first_id: Int = 0) -> List<Record> {
@@ -146,7 +146,7 @@ test "the table agrees with a plain list, and searches keep to their budgets" (a
 type Prices = List<SmallPrice> where it.size <= 80
 
 test "cuts of whole batches end where cuts of single records do" (prices: Prices, bounds: Prices) {
-  pager.create("t", Shape { name_bytes: 1000, batch_pages: each(3, 8) })
+  table_folder.create("t", Shape { name_bytes: 1000, batch_pages: each(3, 8) })
   var opened = open("t", :read_write)
   opened.insert_records(numbered(prices.map(price => Int(price))))
   var row = PlainRow { items: prices.map(price => PlainItem { id: 0, price }) }

@@ -6,13 +6,15 @@
 // read.
 //
 // The file ends with the stamp of a journal entry, in the room of one more page's entry. That tells
-// it from a file that was left in the folder when a backup was copied over the others.
+// it from a file that was left in the folder when a backup was copied over the others
+// (leftovers.stet).
 import crc
 import io
 import ./durable { bytes_sent }
 import ./journal { Stamp }
 import ./page { Page }
 import ./record { PriceRange }
+import ./table_file { TableFile }
 
 // A page's prices are from `low` to just under `above`. Its unused slots count too.
 pub data Extremes { low: Int, above: Int }
@@ -26,7 +28,7 @@ pub fn Extremes.is_within(self, range: PriceRange) -> Bool {
 const checksum_at = 2 * 8
 pub const entry_bytes = checksum_at + 4
 const entries_per_read = 400
-const file_name = "extremes"
+const file_name = TableFile.extremes.name
 
 // It starts from the page's number, so that an entry in the wrong place counts as missing.
 fn checksum(number: Size, entry: [u8]) -> u32 { crc.crc32c(u32.wrap(number), entry[..checksum_at]) }

@@ -11,6 +11,7 @@ import file_changes { PendingFile, SaveOptions }
 import io
 import ./durable { bytes_sent }
 import ./journal { DamagedJournal, Entry, Outline, Stamp, start_bytes }
+import ./table_file { TableFile }
 
 // An entry is saved, and then applied: its pages are durable in the record file.
 pub data Progress { sequence: Size, is_applied: Bool }
@@ -18,7 +19,7 @@ pub data Progress { sequence: Size, is_applied: Bool }
 pub const progress_bytes = 12
 
 fn name_of(sequence: Size) -> Str {
-  if sequence % 2 == 0 { "journal" } else { "journal2" }
+  if sequence % 2 == 0 { TableFile.journal.name } else { TableFile.journal2.name }
 }
 
 pub fn exists(folder: io.Folder) -> Bool { folder.exists(name_of(0)) }
@@ -32,13 +33,16 @@ pub fn note(folder: io.Folder, progress: Progress) {
   var bytes = [u8(0); progress_bytes]
   bytes.store_le64(0, u64(2 * progress.sequence + Int(progress.is_applied)))
   bytes.store_le32(8, crc.crc32c(0, bytes[..8]))
-  file = durable.open_or_create(folder, "progress")
+  file = durable.open_or_create(folder, TableFile.progress.name)
   file.write_at(0, bytes)
   if not progress.is_applied { durable.sync(file) }
 }
 
 fn read_progress(folder: io.Folder) -> Progress? {
-  file = folder.open("progress") catch io.Error { reason: :missing, .. } { return none }
+  file = folder.open(TableFile.progress.name) catch io.Error { reason: :missing, .. } {
+    return none
+  }
+
   bytes = try file.read_exact(0, progress_bytes)
   if bytes.le32(8) != crc.crc32c(0, bytes[..8]) { return none }
   number = try Size.of(bytes.load_le64(0))
@@ -65,58 +69,42 @@ fn Candidate.read(self, is_applied: Bool) -> (Entry, Stamp) {
   (entry, journal.stamp_of(@outline.sequence, bytes[..head_bytes]))
 }
 
-pub data MixedFiles {}
+// The note and the entries that a folder has, from the oldest. No entry has been checked yet.
+pub type JournalFiles { pub readonly progress: Progress?, candidates: List<Candidate> }
 
-MixedFiles is Shown {
-  fn text(self) -> LogLine {
-    "a backup was copied over newer files: restore into an empty folder"
-  }
-}
-
-fn Candidate.is_whole(self) -> Bool {
-  _ = @read(is_applied: false) catch DamagedJournal(_) { return false }
-  true
-}
-
-pub data Newest {
-  entry: Entry,
-  stamp: Stamp,
-  is_applied: Bool,        // as far as is known
-  earlier_sequence: Size,  // of the entry before it, if the other file still has that
-  noted_sequence: Size?,
-}
-
-// No commit stamps a file until its entry is noted, and a run only gets one entry ahead of the
-// note. So with a stamp that's further ahead, the note is a backup's, and a later entry may not be.
-pub fn Newest.is_left_over(self, found: Stamp) -> Bool {
-  @noted_sequence is some(noted) and noted < @stamp.sequence and noted + 1 < found.sequence
-}
-
-// Whether a file that each commit stamps, just before it writes its pages, is up to date.
-pub fn Newest.accepts(self, found: Stamp) -> Bool {
-  found == @stamp or (not @is_applied and @earlier_sequence <= found.sequence < @stamp.sequence)
-}
-
-// The newest whole entry.
-pub fn read_newest(folder: io.Folder) -> Newest {
-  claim if succeeds { result.entry.pages.size() <= result.entry.shape.batch_pages }
-
+pub fn find(folder: io.Folder) -> JournalFiles {
   progress = read_progress(folder)
-  noted = progress else Progress { sequence: 0, is_applied: false }
   var candidates = List<Candidate>()
   for parity in 0..2 {
     if candidate(folder, parity) is some(found) { candidates.push(found) }
   }
 
   candidates.sort_by(found => found.outline.sequence)
+  JournalFiles { progress, candidates }
+}
 
-  // A table's first entry, which is the only one that the first version has, is replaced before
-  // there's another or a note. So it can only be beside them if it has come back from a backup.
-  if candidates.first() is some(oldest) and oldest.outline.sequence == 0 {
-    if (candidates.size > 1 or noted.sequence > 0) and oldest.is_whole() { fail MixedFiles {} }
-  }
+pub fn JournalFiles.sequences(self) -> List<Size> {
+  @candidates.map(found => found.outline.sequence)
+}
 
-  for found in reverse candidates {
+pub fn JournalFiles.has_whole_entry(self, sequence: Size) -> Bool {
+  found = @candidates.first_where(it => it.outline.sequence == sequence) else return false
+  _ = found.read(is_applied: false) catch DamagedJournal(_) { return false }
+  true
+}
+
+pub data Newest {
+  entry: Entry,
+  stamp: Stamp,
+  is_applied: Bool,  // as far as is known
+}
+
+// The newest whole entry.
+pub fn JournalFiles.read_newest(self, folder: io.Folder) -> Newest {
+  claim if succeeds { result.entry.pages.size() <= result.entry.shape.batch_pages }
+
+  noted = @progress else Progress { sequence: 0, is_applied: false }
+  for found in reverse @candidates {
     // An entry that was once saved can't have been torn, so the one before it mustn't stand in.
     sequence = found.outline.sequence
     if sequence < noted.sequence { break }
@@ -129,8 +117,7 @@ pub fn read_newest(folder: io.Folder) -> Newest {
       folder.sync_all([name_of(sequence), ""]) catch _ {}
     }
 
-    earlier_sequence = if candidates.size > 1 { candidates[0].outline.sequence } else { 0 }
-    return Newest { entry, stamp, is_applied, earlier_sequence, noted_sequence: progress?.sequence }
+    return Newest { entry, stamp, is_applied }
   }
 
   fail DamagedJournal {}

@@ -4,6 +4,7 @@
 // holds. So joining never waits or writes, and a command that's killed leaves the line. Each kind
 // of access has its own range of bytes, but their places are numbered together.
 import io
+import ./table_file { TableFile }
 
 pub type Access =
   | read_only
@@ -42,7 +43,7 @@ fn end_of_line(file: io.File) -> Int {
 
 // Two that join at the same moment may get one number, and then neither is behind the other.
 pub fn join(folder: io.Folder, access: Access) -> Place {
-  file = folder.open("records")
+  file = folder.open(TableFile.records.name)
   number = end_of_line(file)
   if Disk.lock(file.handle, offset_of(access, number), 1, :shared) is :failed(reason) {
     fail file.error(reason)

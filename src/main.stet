@@ -12,10 +12,10 @@ import ./engine
 import ./feed
 import ./journal { BatchPages, Shape }
 import ./page { NameBytes }
-import ./pager
 import ./record { Price, PriceRange }
 import ./report
 import ./scan { Answer }
+import ./table_folder
 import ./turns { Busy }
 
 // More than this from a pipe waits in a file that has no name.
@@ -81,7 +81,7 @@ fn insert(folder: Path, file: Path?, wait: Duration) {
   file_changes.spool_with(folder, max_held_input_bytes, (edit spool) => {
     while input.next() is some(chunk) {
       spool.add(chunk) catch e {
-        _ = pager.open_folder(folder)
+        _ = table_folder.open_folder(folder)
         fail e
       }
     }
@@ -218,7 +218,7 @@ fn run(command: Command, wait: Duration) {
 
   match command {
     :create(folder, Create { name_bytes, batch_pages }) =>
-      pager.create(folder.path(), Shape { name_bytes, batch_pages }, wait)
+      table_folder.create(folder.path(), Shape { name_bytes, batch_pages }, wait)
     :insert(folder, file) => insert(folder.path(), file?.path(), wait)
     :update(folder, file) => update(folder.path(), file?.path(), wait)
     :search(folder, low, high, options) => {

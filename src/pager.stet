@@ -10,8 +10,7 @@ import ./extremes { Extremes, ExtremesFile, Window }
 import ./index { Index, Span }
 import ./item { Item, cheaper_count, is_by_price, item_at }
 import ./journal { Entry, Shape, Stamp, max_step_pages }
-import ./journal_files { MixedFiles, Newest, Progress, progress_bytes }
-import ./line { Access }
+import ./journal_files { Newest, Progress, progress_bytes }
 import ./page { DamagedPage, Page, page_bytes, records_per_page, slot_bytes }
 import ./page_writer { PageWriter, bytes_per_page }
 import ./record { Price, Record }
@@ -27,23 +26,7 @@ part pager_moves
 // Neighboring pages are read this many at a time.
 pub const pages_per_call = 16
 
-const sample_pages = 16
-
 type PerPage = Size where it >= 1
-
-pub data NoTable { folder: Text }
-
-NoTable is Shown {
-  fn text(self) -> LogLine { "{@folder} isn't a table: it has no journal" }
-}
-
-pub data Removed {}
-
-Removed is Shown {
-  fn text(self) -> LogLine {
-    "the table was removed or replaced while this command waited for it"
-  }
-}
 
 pub data WrongExtremes { number: Size }
 
@@ -101,96 +84,31 @@ pub spec fn Pager.starts_as(self, before: Pager, batch_size: Int) -> Bool {
   every size in 0..batch_size + 1 { @row_within(size) == before.row_within(size) }
 }
 
-const file_names: List<Text> = ["records", "journal", "journal2", "progress", "extremes", "costs"]
-
-// The table exists once its journal does. It takes over no file, except for the empty `records`
-// that a killed run may have left.
-pub fn create(path: Path, shape: Shape, wait: Duration = 0s) {
-  turn = turns.wait_to_create(io.Folder.open_or_create(path), wait)
-  for name in file_names {
-    found = turn.folder.stat(name) else continue
-    if name != "records" or found.size > 0 { fail turn.folder.error(name, :exists) }
+// Any pages of the newest entry that may not be in place start its batch.
+pub fn Pager.new(
+  take turn: Turn,
+  take records: io.File,
+  take extremes_file: ExtremesFile,
+  take newest: Newest,
+) -> (Pager, Index) {
+  claim if succeeds { result.0.bytes_written == 0 }
+  claim if succeeds and old newest.entry.pages.size() <= old newest.entry.shape.batch_pages {
+    result.0.is_batch_in_limit()
   }
 
-  _ = turn.folder.open_to_write("records")
-  journal_files.create(turn.folder, journal.encode_head(0, shape, Index {}, Batch()))
-}
-
-// Fails unless there's a table in it.
-pub fn open_folder(path: Path) -> io.Folder {
-  no_table = NoTable { folder: path.display() }
-  folder = io.Folder.open_to_edit(path) catch io.Error { reason: :missing | :not_folder, .. } {
-    fail no_table
-  }
-
-  if not journal_files.exists(folder) { fail no_table }
-  folder
-}
-
-// Fails with `Busy` if other runs keep it out for all of `wait`.
-pub fn open(path: Path, access: Access, wait: Duration = 0s) -> (Pager, Index) {
-  claim if succeeds { result.0.bytes_written == 0 and result.0.is_batch_in_limit() }
-  claim bytes_sent() == 0
-
-  // The path is only followed once.
-  claim io.Folder.open_to_edit.calls.size <= 1
-
-  folder = open_folder(path)
-  file = match access {
-    :read_only => folder.open("records")
-    :read_write | :write_if_free => folder.open_to_write("records", create: false)
-  }
-
-  turn = turns.wait_for(folder, access, wait)
-  if turn.folder.stat("records")?.is_same_file(file.stat()) != true { fail Removed {} }
-  newest = journal_files.read_newest(turn.folder)
-  var extremes_file = extremes.open(turn.folder)
-  found_stamp = extremes_file.stamp()
-  if found_stamp is some(found) {
-    if newest.is_left_over(found) { fail MixedFiles {} }
-    if not newest.accepts(found) { extremes_file.disregard() }
-  }
-
-  Newest { entry, stamp, is_applied, .. } = take newest
+  Newest { entry, stamp, is_applied } = take newest
   var Entry { sequence, shape, index, pages, id_count } = take entry
   per_page = records_per_page(shape.name_bytes)
-  pages_in_file = file.size() / page_bytes
+  pages_in_file = records.size() / page_bytes
   if pages_in_file < index.record_count.ceil_div(per_page) {
     fail DamagedPage { number: pages_in_file }
   }
 
   progress = Progress { sequence, is_applied }
-  saved = Saved(file)
+  saved = Saved(records)
   var pager = Pager { turn, saved, extremes_file, shape, per_page, progress, stamp, batch: pages }
-
-  // Older versions leave no stamp, and two tables of one size that have no cuts may share theirs.
-  is_in_doubt = found_stamp is none or index.cuts.is_empty()
-  if is_in_doubt and not pager.does_sample_agree(index) { pager.extremes_file.disregard() }
   if edit index.job is :sweep(sweep) { sweep.removed_ids = pager.read_removed_ids(sweep, id_count) }
   (pager, index)
-}
-
-// Whether the extremes are right about a few pages from all over the table. One that can't be read
-// is left for the commands that need it.
-fn Pager.does_sample_agree(self, index: Index) -> Bool {
-  page_count = @pages_for(index.record_count)
-  var window = Window(), bytes = [u8(0); page_bytes]
-  count = min(sample_pages, page_count)
-  for at in 0..count {
-    number = at * page_count / count
-    if @batch.offsets.has(number) { continue }
-    known = window.get(@extremes_file, number) else continue
-    prices = {
-      @read_page(number, edit bytes)
-      extremes.of(Page { number, name_bytes: @shape.name_bytes, bytes })
-    } catch _ {
-      continue
-    }
-
-    if prices != known { return false }
-  }
-
-  true
 }
 
 // A sweep's ids are saved as records with no price or name, after those that wait for it.

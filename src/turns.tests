@@ -4,8 +4,8 @@ import system { FakeDisk }
 import tasks
 import ./engine
 import ./journal { Shape }
-import ./pager
 import ./record { PriceRange, Record }
+import ./table_folder
 
 with Fs, Disk, FileInfo, FileControl = FakeDisk.new()
 
@@ -75,7 +75,7 @@ fn visit(plan: Plan, id: Size, origin: MonotonicTime) -> Visit {
 }
 
 fn run_all(plans: [Plan]) -> List<Visit> {
-  pager.create("t", Shape { name_bytes: 1000, batch_pages: 32 })
+  table_folder.create("t", Shape { name_bytes: 1000, batch_pages: 32 })
   {
     var opened = engine.open("t", :read_write)
     insert(edit opened, first_ids())
