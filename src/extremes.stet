@@ -112,6 +112,7 @@ pub fn ExtremesFile.open_to_write(edit self, folder: io.Folder) {
   (@file, @is_writable) = (file, true)
 }
 
+// `open_to_write` has to come first.
 pub fn ExtremesFile.writable(self) -> read io.File {
   require @is_writable
 
@@ -134,7 +135,7 @@ pub fn ExtremesFile.stamp(self) -> Stamp? {
 }
 
 // Writes a stamp in the place of this page's entry.
-pub fn write_stamp(file: io.File, number: Size, stamp: Stamp) {
+fn write_stamp(file: io.File, number: Size, stamp: Stamp) {
   claim bytes_sent() <= entry_bytes
   claim before io.File.write_at(to, _, _) { to.name == file.name }
 
@@ -144,6 +145,32 @@ pub fn write_stamp(file: io.File, number: Size, stamp: Stamp) {
   bytes.store_le32(12, stamp_mark)
   bytes.store_le32(checksum_at, checksum(0, bytes))
   file.write_at(number * entry_bytes, bytes)
+}
+
+// Ends the file with a stamp, and leaves room before it for this many pages. It has to come before
+// their extremes, so that a run that's killed leaves the file stamped.
+pub fn ExtremesFile.restamp(self, page_count: Size, stamp: Stamp) {
+  claim bytes_sent() <= entry_bytes
+
+  file = @writable()
+  write_stamp(file, max(page_count, file.size() / entry_bytes - 1), stamp)
+}
+
+// The size of a file that has these pages' entries and a stamp.
+fn size_for(page_count: Size) -> Int { (page_count + 1) * entry_bytes }
+
+pub fn ExtremesFile.has_more_than(self, page_count: Size) -> Bool {
+  @writable().size() > size_for(page_count)
+}
+
+// Durably drops the entries after these pages', and moves the stamp down.
+pub fn ExtremesFile.truncate(self, page_count: Size, stamp: Stamp) {
+  claim bytes_sent() <= entry_bytes
+
+  file = @writable()
+  write_stamp(file, page_count, stamp)
+  file.resize(size_for(page_count))
+  durable.sync(file)
 }
 
 // The entries around the last one that was asked for. It mustn't be kept across a commit.

@@ -1,8 +1,5 @@
-// A table's files. `records` has the pages, which change in place, a batch at a time.
-//
-// A batch is committed by saving it in the journal, and only then written in place. Any pages that
-// a run finds there, and that may not be in place, become the start of its own batch. So there's no
-// separate recovery, a reader needn't write, and a search pays for them like any other pages.
+// The pages of an open table, and the batch of those that have changed. This file reads pages and
+// holds them in the batch, and each part below has another of the pager's jobs.
 import io
 import ./batch { Batch }
 import ./durable { bytes_sent }
@@ -21,7 +18,7 @@ import ./sorting
 import ./sweep { Sweep }
 import ./turns { Turn }
 
-part pager_moves
+part pager_moves, pager_commits, pager_appends, pager_budget
 
 // Neighboring pages are read this many at a time.
 pub const pages_per_call = 16
@@ -383,277 +380,4 @@ pub fn Pager.scan_checked<E>(edit self, span: Span, visit: fn(Page, Size, Size) 
       visit(current, start, end)
     })
   }
-}
-
-// Puts records after the first `record_count`, and returns how many. `next` adds the slots of a few
-// more to an empty list, or none at the end. They aren't part of the table until a commit counts
-// them, so new pages needn't go through the journal.
-pub fn Pager.append<E>(
-  edit self,
-  record_count: Size,
-  next: fn(Pager, edit List<u8>) fails E | io.Error | DamagedPage,
-) -> Size {
-  claim @batch.size() <= old @batch.size() + Int(record_count % @per_page > 0)
-  claim if succeeds { durable.are_writes_synced() } except [next]
-
-  width = slot_bytes(@shape.name_bytes)
-  page_count = @pages_for(record_count)
-  var writer = PageWriter(@shape.name_bytes, page_count)
-  var slots = List<u8>(), end = record_count
-  var first_offset: Size? = none  // where the first new record is in the batch, if it is
-  @truncate(page_count)           // An insert that was killed may have left pages here.
-  loop {
-    invariant @batch.size() <= old @batch.size() + Int(first_offset is not none)
-    invariant end >= record_count and (first_offset is none or record_count % @per_page > 0)
-    invariant page_writer.has_only_written(@saved.file, @extremes_file.writable())
-
-    slots.clear()
-    next(self, edit slots)
-    if slots.is_empty() { break }
-    on_last_page = slots.first_items(max(page_count * @per_page - end, 0) * width)
-    if on_last_page.size > 0 {
-      offset = first_offset else @hold(record_count)
-      first_offset = offset
-      @batch.buffer()[offset + (end - record_count) * width..][..on_last_page.size]
-        .copy_from(on_last_page)
-    }
-
-    end += slots.size / width
-    @stamp_extremes(@pages_for(end))
-    writer.add_slots(@saved.file, @extremes_file.writable(), slots[on_last_page.size..])
-  }
-
-  writer.finish(@saved.file, @extremes_file.writable())
-  end - record_count
-}
-
-// Gives back the space of any pages after these records. If it fails, a later run does it.
-pub fn Pager.trim(edit self, record_count: Size) {
-  claim before Pager.truncate(_, kept) { kept * (old @per_page) >= record_count }
-  claim never uses files except [files.read, Pager.truncate]
-  claim bytes_sent() <= @bytes_written - old @bytes_written <= trim_bytes
-
-  page_count = @pages_for(record_count)
-  {
-    if @saved.file.size() > page_count * page_bytes { @truncate(page_count) }
-  } catch _ {}
-}
-
-// Space whose sync has failed can't be trusted until it's been cut off, even if it's written again.
-fn Pager.truncate(edit self, page_count: Size) {
-  claim before io.File.resize(resized, new_size) {
-    new_size == page_count * page_bytes
-      or any ExtremesFile.writable returned other { other.name == resized.name }
-  }
-
-  @saved.file.resize(page_count * page_bytes)
-  @extremes_file.open_to_write(@turn.folder)
-  file = @extremes_file.writable()
-  size = (page_count + 1) * extremes.entry_bytes
-  if file.size() > size {
-    @bytes_written += extremes.entry_bytes
-    extremes.write_stamp(file, page_count, @stamp)
-    file.resize(size)
-    durable.sync(file)
-  }
-}
-
-// Ends the file of extremes with the newest entry's stamp, and leaves room before it for this many
-// pages. It has to come before their extremes, so that a run that's killed leaves the file stamped.
-fn Pager.stamp_extremes(edit self, page_count: Size) {
-  claim bytes_sent() <= extremes.entry_bytes
-  claim @bytes_written == old @bytes_written + extremes.entry_bytes
-
-  @bytes_written += extremes.entry_bytes
-  file = @extremes_file.writable()
-  extremes.write_stamp(file, max(page_count, file.size() / extremes.entry_bytes - 1), @stamp)
-}
-
-// Whether an earlier run left a commit unfinished, or this one has saved an insert.
-pub fn Pager.is_unapplied(self) -> Bool { not @progress.is_applied }
-
-pub spec fn Pager.is_batch_in_limit(self) -> Bool { @batch.size() <= @shape.batch_pages }
-
-fn Pager.is_batch_full(self) -> Bool { @batch.size() + max_step_pages > @shape.batch_pages }
-
-// Commits the batch if another step might not fit in it.
-pub fn Pager.make_room(edit self, index: Index) {
-  proved require @is_batch_in_limit()
-
-  if @is_batch_full() { @commit(index) }
-}
-
-// Journals the batch with the index, writes it in place, and starts an empty one.
-pub fn Pager.commit(edit self, index: Index) {
-  proved require @is_batch_in_limit()
-  claim bytes_sent() <= @bytes_written - old @bytes_written
-  claim @bytes_written + trim_bytes <= (old self).written_if_committed(index)
-
-  // It changes no record, and if it fails the batch is as it was, but for its checksums.
-  claim @row() == (old self).row() and @reads_agree() == (old self).reads_agree()
-  claim if succeeds { @batch.size() == 0 } else { @batch.is_sealing_of(old @batch) }
-
-  // No page is overwritten until the journal is saved, and it's only applied once they're synced.
-  claim before Pager.write_batch(_) { Pager.save_entry(_, index) returned _ }
-  claim never uses files except [
-    ExtremesFile.open_to_write,
-    Pager.save_entry,
-    Pager.write_batch,
-    journal_files.note,
-  ]
-
-  claim before journal_files.note(_, progress) {
-    Pager.save_entry returned _ and (not progress.is_applied or Pager.write_batch returned _)
-  }
-
-  // Nor is one overwritten while the entry before could still stand in for a damaged one.
-  claim before Pager.write_batch(pages) { journal_files.note(_, pages.progress) returned _ }
-
-  claim if succeeds { Pager.write_batch returned _ and not @is_unapplied() }
-
-  // A file that's disregarded has to go first, or a later entry might accept its stamp.
-  @extremes_file.open_to_write(@turn.folder) catch error { fail NotSaved { error } }
-  @save_entry(index, in_place: @progress.is_applied)
-  {
-    @note_progress()
-    @write_batch()
-    @progress.is_applied = true
-    @note_progress()
-  } catch io.Error(error) {
-    fail NotSaved { error }
-  }
-
-  @saved.note_commit(proof_only(@row()))
-  @batch.clear()
-  proof row.row_is_newest(@batch, 0, @saved.items, @layout())
-}
-
-// Until a saved entry is noted, damage to it would pass for a write that was cut short.
-pub fn Pager.note_progress(edit self) {
-  @bytes_written += progress_bytes
-  journal_files.note(@turn.folder, @progress)
-}
-
-// A trim moves the stamp on the extremes.
-const trim_bytes = extremes.entry_bytes
-
-// The most that a commit writes, along with a trim that may follow it.
-fn commit_bytes(cut_count: Size, page_count: Size, is_updating: Bool) -> Int {
-  journal.unpadded_size(cut_count, page_count, is_updating)
-    + journal.head_step
-    + page_count * (page_bytes + bytes_per_page)
-    + 2 * progress_bytes
-    + extremes.entry_bytes
-    + trim_bytes
-}
-
-// The most that `bytes_written` can be after `commit`.
-pub fn Pager.written_if_committed(self, index: Index) -> i128 {
-  @bytes_written + commit_bytes(index.cuts.size, @batch.size(), index.is_updating())
-}
-
-// The most that it can be after `make_room`, a step, which may add a cut, and `commit`.
-pub fn Pager.written_after_step(self, index: Index) -> i128 {
-  (cut_count, is_updating) = (index.cuts.size, index.is_updating())
-  @bytes_written
-    + if @is_batch_full() {
-      commit_bytes(cut_count, @batch.size(), is_updating)
-        + commit_bytes(cut_count + 1, max_step_pages, is_updating)
-    } else {
-      commit_bytes(cut_count + 1, @batch.size() + max_step_pages, is_updating)
-    }
-}
-
-// How many pages may join the batch, with enough of the budget left to commit it.
-pub fn Pager.room_within(self, budget: Int, index: Index) -> Int {
-  spare = budget - @written_if_committed(index)
-  page_cost = commit_bytes(0, 1, false) - commit_bytes(0, 0, false)
-  Int(min(@shape.batch_pages - @batch.size(), spare / page_cost))
-}
-
-// Makes the batch and the index durable, together. An entry that's written `in_place` is quicker,
-// but if its sync fails, later runs may see it although it will never be durable.
-pub fn Pager.save_entry(edit self, index: Index, in_place: Bool) {
-  // No journal has more pages than the table's limit.
-  proved require @is_batch_in_limit()
-
-  // The newest entry is only replaced all at once, and the one before it stays until it's applied.
-  proved require if in_place { not @is_unapplied() }
-  claim before journal_files.overwrite(_, sequence) {
-    in_place and sequence == (old @progress).next_sequence()
-  }
-
-  claim before journal_files.replace(_, sequence) { sequence == (old @progress).next_sequence() }
-  claim never uses files except [journal_files.overwrite, journal_files.replace]
-  claim if succeeds {
-    any journal.encode_head(sequence, _, saved, _) returned head {
-      saved == index
-        and sequence == (old @progress).next_sequence()
-        and (journal_files.overwrite(@turn.folder, sequence, head, @batch.all_pages()) returned _
-          or journal_files.replace(@turn.folder, sequence, head, @batch.all_pages()) returned _)
-    }
-  }
-
-  claim if succeeds { @is_unapplied() }
-  claim @batch.is_sealing_of(old @batch) and @row() == (old self).row()
-  claim bytes_sent() <= @bytes_written - old @bytes_written
-
-  @batch.seal()
-  proof row.seals_are_ignored(@batch, old @batch, @saved.items, @layout())
-  sequence = @progress.next_sequence()
-  head = journal.encode_head(sequence, @shape, index, @batch)
-  @bytes_written += head.size + @batch.size() * page_bytes
-  {
-    if in_place {
-      journal_files.overwrite(@turn.folder, sequence, head, @batch.all_pages())
-    } else {
-      journal_files.replace(@turn.folder, sequence, head, @batch.all_pages())
-    }
-  } catch error {
-    fail NotSaved { error }
-  }
-
-  @progress = Progress { sequence, is_applied: false }
-  @stamp = journal.stamp_of(sequence, head)
-}
-
-fn Pager.write_batch(edit self) {
-  claim bytes_sent() <= @bytes_written - old @bytes_written
-  claim @bytes_written <= old @bytes_written + extremes.entry_bytes + @batch.size() * bytes_per_page
-  claim if succeeds { durable.are_writes_synced() }
-  claim if succeeds {
-    every number, offset in @batch.offsets {
-      page_writer.is_written(@saved.file, number, @batch.bytes[offset..offset + page_bytes])
-    }
-  }
-
-  @stamp_extremes(@saved.file.size() / page_bytes)
-  var writer = PageWriter(@shape.name_bytes)
-  {
-    numbers = @batch.offsets.keys().sorted()
-    for at, number in numbers {
-      invariant bytes_sent() <= extremes.entry_bytes + writer.bytes_written
-      invariant writer.total() <= at * bytes_per_page
-      invariant page_writer.has_only_written(@saved.file, @extremes_file.writable())
-        and writer.has_whole_pages()
-      invariant every done in numbers[..at] {
-        @batch.get(done) is some(bytes)
-          and (writer.is_waiting(done, bytes) or page_writer.is_written(@saved.file, done, bytes))
-      }
-
-      writer.add_page(
-        @saved.file,
-        @extremes_file.writable(),
-        number,
-        @batch.get(number) else panic("these are the batch's pages"),
-      )
-    }
-
-    writer.finish(@saved.file, @extremes_file.writable())
-  } catch e {
-    @bytes_written += writer.bytes_written
-    fail e
-  }
-
-  @bytes_written += writer.bytes_written
 }
