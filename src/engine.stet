@@ -17,7 +17,7 @@ import ./parser { Parser }
 import ./printer { Printer }
 import ./record { PriceRange, Record, every_price }
 import ./replacements { Replacements }
-import ./scan { Answer }
+import ./scan
 import ./shortlist { Mark, Room, Shortlist, full_room }
 import ./sorting
 import ./steps { keeps_table }
@@ -148,17 +148,23 @@ pub fn Table.insert(edit self, next_chunk: fn() -> List<u8>? fails io.Error) -> 
     last Pager.save_entry(_, saved, in_place) returned _ and saved == @index and not in_place
   }
 
+  @make_change((edit opened) => opened.add_records(next_chunk))
+}
+
+// What an insert and an update share. `write` puts its pages after the table's own, and changes the
+// index to count them. None of that is part of the table until the index is saved.
+inline fn Table.make_change<T, E>(edit self, write: fn(edit Table) -> T fails E) -> T {
   if @pager.is_unapplied() or @index.has_job() { @settle() }
   @pager.make_room(@index)
 
   record_count = @index.record_count
-  @add_records(next_chunk) catch e {
+  outcome = write(edit self) catch e {
     @pager.trim(record_count)  // This gives a full disk its space back.
     fail e
   }
 
   @save_change(record_count)
-  @index.record_count - record_count
+  outcome
 }
 
 // The journal alone decides whether an insert or an update has happened, so nothing else here can
@@ -176,9 +182,9 @@ fn Table.save_change(edit self, earlier_count: Size) {
   @pager.note_progress() catch _ {}
 }
 
-// Writes the new records after the others. If they have cuts to cross, those slots become the gap,
-// and a sorted copy waits after it.
-fn Table.add_records(edit self, next_chunk: fn() -> List<u8>? fails io.Error) {
+// Writes the new records after the others, and returns how many. If they have cuts to cross, those
+// slots become the gap, and a sorted copy waits after it.
+fn Table.add_records(edit self, next_chunk: fn() -> List<u8>? fails io.Error) -> Size {
   proved require @pager.batch_size() + 2 <= @pager.shape.batch_pages
 
   var lines = Parser(@pager.shape.name_bytes), has_ended = false
@@ -193,12 +199,18 @@ fn Table.add_records(edit self, next_chunk: fn() -> List<u8>? fails io.Error) {
     }
   })
 
-  if runs.is_empty() { return @index.admit(count) }
+  if runs.is_empty() {
+    @index.admit(count)
+    return count
+  }
+
   gap.begin(edit @index, count)
   var merged = merge.start(runs, @pager)
   _ = @pager.append(@waiting_start(), (pages, edit slots) => {
     merged.fill(pages, edit slots, run_bytes)
   })
+
+  count
 }
 
 // Writes records after the others, as `Pager.append` does, and returns how many. If they need
@@ -245,26 +257,17 @@ pub fn Table.update(edit self, changes: Feed, max_runs: MergeWidth = merge_width
     @index.job is :sweep(begun) and every id in begun.removed_ids { changes.changes.has(id) }
   }
 
-  if @pager.is_unapplied() or @index.has_job() { @settle() }
-  @pager.make_room(@index)
-
-  record_count = @index.record_count
-  exchange = {
-    written = @write_exchange(changes, max_runs)
+  @make_change((edit opened) => {
+    exchange = opened.write_exchange(changes, max_runs)
 
     // An older version that can't read the newest entry may take the one before it, so that has to
     // be one that it refuses too.
-    @pager.commit(sweep.idle(@index, @page_count()))
-    written
-  } catch e {
-    @pager.trim(record_count)
-    fail e
-  }
+    opened.pager.commit(sweep.idle(opened.index, opened.page_count()))
 
-  tally = changes.tally(copy exchange.ids)
-  sweep.begin(edit @index, exchange)
-  @save_change(record_count)
-  tally
+    tally = changes.tally(copy exchange.ids)
+    sweep.begin(edit opened.index, exchange)
+    tally
+  })
 }
 
 // Writes the records that a feed makes as an insert does its own, and then the ids of those that it
@@ -484,6 +487,9 @@ fn Table.count(edit self, range: PriceRange) -> Size {
 
   count
 }
+
+// All of the records in a range, their number, or the first few of them in order.
+pub type Answer = records | count | cheapest(Size)
 
 data Found { count: Size, not_saved: NotSaved?, printed: ProofOnly<List<u8>> }
 

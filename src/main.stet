@@ -8,13 +8,12 @@ import io
 import settings
 import unix
 import ./durable
-import ./engine
+import ./engine { Answer }
 import ./feed
 import ./journal { BatchPages, Shape }
 import ./page { NameBytes }
 import ./record { Price, PriceRange }
 import ./report
-import ./scan { Answer }
 import ./table_folder
 import ./turns { Busy }
 
@@ -102,13 +101,8 @@ fn insert_chunks(folder: Path, wait: Duration, next_chunk: fn() -> List<u8>? fai
 
   var opened = engine.open(folder, :read_write, wait)
   count = opened.insert(next_chunk)
-  settle_and_close(opened) catch e {
-    Log.line("cracker: the records are saved, but not yet in place: {e}")
-  }
-
-  io.write_stdout("inserted {report.counted(count, "record")}\n") catch e {
-    Log.line("cracker: the records are saved, but their count wasn't printed: {e}")
-  }
+  settle_and_close(opened, :records)
+  print_report("inserted {report.counted(count, "record")}\n", :records)
 }
 
 // The feed is read to its end first, as it may come from a search that has the table.
@@ -123,20 +117,29 @@ fn update(folder: Path, file: Path?, wait: Duration) {
   input = io.reader_or_stdin(file).read_all()
   var opened = engine.open(folder, :read_write, wait)
   tally = opened.update(feed.parse(input, opened.name_bytes()))
-  settle_and_close(opened) catch e {
-    Log.line("cracker: the changes are saved, but not yet in place: {e}")
-  }
-
+  settle_and_close(opened, :changes)
   for line in tally.first_not_found {
     Log.line("cracker: line {line.number}: id {line.id} wasn't found")
   }
 
-  io.write_stdout(report.tally(tally)) catch e {
-    Log.line("cracker: the changes are saved, but their count wasn't printed: {e}")
+  print_report(report.tally(tally), :changes)
+}
+
+// What an insert or an update has saved. From then on, whatever goes wrong is only a warning.
+type Saved = records | changes
+
+fn settle_and_close(take opened: engine.Table, saved: Saved) {
+  opened.settle() catch e {
+    _ = take opened  // The warning may never be read.
+    Log.line("cracker: the {saved} are saved, but not yet in place: {e}")
   }
 }
 
-fn settle_and_close(take opened: engine.Table) { opened.settle() }
+fn print_report(text: Str, saved: Saved) {
+  io.write_stdout(text) catch e {
+    Log.line("cracker: the {saved} are saved, but their count wasn't printed: {e}")
+  }
+}
 
 fn Search.answer(self) -> Answer {
   if @cheapest is some(count) { return :cheapest(count) }

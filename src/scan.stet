@@ -9,9 +9,6 @@ import ./record { PriceRange }
 import ./row
 import ./shortlist { Shortlist }
 
-// All of the records in a range, their number, or the first few of them in order.
-pub type Answer = records | count | cheapest(Size)
-
 type Finding = no_match | all_match | has_to_be_read
 
 spec fn Finding.is_true_of(self, price: Int, range: PriceRange) -> Bool {
@@ -25,8 +22,8 @@ spec fn Finding.holds_for(self, item: Item, range: PriceRange, removed_ids: Set<
 
 type Scan {
   range: PriceRange,
-  answer: Answer,
-  rest: Span,                                // the slots that are still to come
+  may_count_unread: Bool,  // whether a page that's wholly in the range needn't be read
+  rest: Span,  // the slots that are still to come
   loaded: Span = Span { start: 0, end: 0 },  // the pages that are in the pager's buffer
   window: Window = Window(),
 }
@@ -40,7 +37,7 @@ spec fn Scan.fits(self, pages: Pager) -> Bool {
 fn Scan.judge(edit self, edit pages: Pager, number: Size) -> Finding {
   claim pages.has_row_of(old pages)
   claim if (old self).fits(old pages) { @fits(pages) }
-  claim if succeeds and result is :all_match { @answer is :count }
+  claim if succeeds and result is :all_match { @may_count_unread }
   claim if succeeds and pages.reads_agree() {
     every slot, item in pages.row() {
       if slot / pages.per_page == number { result.is_true_of(item.price, @range) }
@@ -49,7 +46,7 @@ fn Scan.judge(edit self, edit pages: Pager, number: Size) -> Finding {
 
   prices = pages.extremes_of(edit @window, number) else return :has_to_be_read
   if not prices.meets(@range) { return :no_match }
-  if @answer is :count and prices.is_within(@range) { :all_match } else { :has_to_be_read }
+  if @may_count_unread and prices.is_within(@range) { :all_match } else { :has_to_be_read }
 }
 
 // The slots on the next page. If it has to be read, it's loaded with those after it that do too.
@@ -63,7 +60,7 @@ fn Scan.next(edit self, edit pages: Pager) -> (Span, Finding) {
       and slots.start == old @rest.start
       and slots.start < slots.end == @rest.start
       and @rest.start <= @rest.end == old @rest.end
-      and (if finding is :all_match { @answer is :count })
+      and (if finding is :all_match { @may_count_unread })
       and (if finding is :has_to_be_read {
         @loaded.start <= slots.start / pages.per_page < @loaded.end
       })
@@ -97,7 +94,7 @@ fn Scan.next(edit self, edit pages: Pager) -> (Span, Finding) {
 // The same, but if the page has to be read it stops where removed records start or end.
 fn Scan.next_run(edit self, edit pages: Pager, removed_ids: Set<u64>) -> (Span, Finding) {
   proved require @rest.start < @rest.end and @fits(pages)
-  proved require removed_ids.is_empty() or @answer is :records
+  proved require removed_ids.is_empty() or not @may_count_unread
   claim pages.has_row_of(old pages)
   claim if succeeds {
     (slots, finding) = result
@@ -106,7 +103,7 @@ fn Scan.next_run(edit self, edit pages: Pager, removed_ids: Set<u64>) -> (Span, 
       and slots.start == old @rest.start
       and slots.start < slots.end == @rest.start
       and @rest.start <= @rest.end == old @rest.end
-      and (if finding is :all_match { @answer is :count })
+      and (if finding is :all_match { @may_count_unread })
       and (if finding is :has_to_be_read {
         @loaded.start <= slots.start / pages.per_page < @loaded.end
       })
@@ -160,14 +157,13 @@ pub fn count(edit pages: Pager, span: Span, range: PriceRange, removed_ids: Set<
   }
 
   // Extremes can't count a page that may have removed records.
-  answer: Answer = if removed_ids.is_empty() { :count } else { :records }
-  var scan = Scan { range, answer, rest: span }, found = 0
+  var scan = Scan { range, may_count_unread: removed_ids.is_empty(), rest: span }, found = 0
   while scan.rest.size() > 0 {
     invariant span.start <= scan.rest.start <= scan.rest.end == span.end
     invariant pages.has_row_of(old pages)
       and scan.fits(pages)
       and scan.range == range
-      and scan.answer == answer
+      and scan.may_count_unread == removed_ids.is_empty()
     invariant if pages.reads_agree() {
       found == matches(without(row[span.start..scan.rest.start], removed_ids), range).size
     }
@@ -207,13 +203,13 @@ pub fn print<E>(
     lines.has_added(old lines, matches(without(row[span.start..span.end], removed_ids), range))
   }
 
-  var scan = Scan { range, answer: :records, rest: span }
+  var scan = Scan { range, may_count_unread: false, rest: span }
   while scan.rest.size() > 0 {
     invariant span.start <= scan.rest.start <= scan.rest.end == span.end
     invariant pages.has_row_of(old pages)
       and scan.fits(pages)
       and scan.range == range
-      and scan.answer is :records
+      and not scan.may_count_unread
     invariant if pages.reads_agree() {
       lines.has_added(
         old lines,
@@ -244,13 +240,13 @@ pub fn offer(edit pages: Pager, span: Span, removed_ids: Set<u64>, edit list: Sh
     list.has_seen(old list, keys_of(without(row[span.start..span.end], removed_ids)))
   }
 
-  var scan = Scan { range: list.prices, answer: :records, rest: span }
+  var scan = Scan { range: list.prices, may_count_unread: false, rest: span }
   while scan.rest.size() > 0 {
     invariant span.start <= scan.rest.start <= scan.rest.end == span.end
     invariant pages.has_row_of(old pages)
       and scan.fits(pages)
       and scan.range == list.prices
-      and scan.answer is :records
+      and not scan.may_count_unread
     invariant if pages.reads_agree() {
       list.has_seen(old list, keys_of(without(row[span.start..scan.rest.start], removed_ids)))
     }

@@ -3,7 +3,7 @@
 import ./gap { Gap, Move }
 import ./index { Cut, Index, Span, Step }
 import ./item { Item }
-import ./page { Run }
+import ./page { Page, Run }
 import ./pager { Pager }
 import ./partition { is_narrowing }
 import ./ripple
@@ -121,6 +121,18 @@ pub fn fill_gap(edit index: Index, edit pages: Pager, room: Size) {
   }
 }
 
+// Reads the page that has all of these slots, and lends it with their places there.
+inline fn with_stretch<T: Plain, E>(
+  edit pages: Pager,
+  slots: Span,
+  use: fn(Page, Size, Size) -> T fails E,
+) -> T {
+  number = slots.start / pages.per_page
+  pages.load(number, 1)
+  (current, first) = pages.loaded_stretch(number, slots, proof_only(1))
+  use(current, first, first + slots.size())
+}
+
 // How many of the waiting records on their last page belong where the gap is.
 fn count_due(index: Index, edit pages: Pager) -> Size {
   spec row = row_of(index, old pages)
@@ -136,12 +148,11 @@ fn count_due(index: Index, edit pages: Pager) -> Size {
   end = waiting_start(index, pages) + current.waiting_count()
   number = (end - 1) / pages.per_page
   slots = Span { start: number * pages.per_page, end }
-  pages.load(number, 1)
   prove pages.is_stretch(slots)
     and slots.start / pages.per_page == number
-    and slots.size() <= pages.per_page
-  (last_page, first) = pages.loaded_stretch(number, slots, proof_only(1))
-  cheaper = last_page.count_cheaper(first, first + slots.size(), lowest)
+    and 0 < slots.size() <= pages.per_page
+  cheaper =
+    with_stretch(edit pages, slots, (last, from, to) => last.count_cheaper(from, to, lowest))
   proof if pages.reads_agree() and is_true_of(index, row) {
     prove row.waiting_start <= slots.start < end by {
       quotient_bound(end - 1, pages.per_page, waiting_page_of(index, pages))
@@ -204,12 +215,10 @@ fn read_first_run(edit pages: Pager, span: Span, removed_ids: Set<u64>) -> Run {
 
   number = span.start / pages.per_page
   slots = Span { start: span.start, end: min(span.end, (number + 1) * pages.per_page) }
-  pages.load(number, 1)
   prove pages.is_stretch(slots)
     and slots.start / pages.per_page == number
     and 0 < slots.size() <= pages.per_page
-  (current, first) = pages.loaded_stretch(number, slots, proof_only(1))
-  current.first_run(first, first + slots.size(), removed_ids)
+  with_stretch(edit pages, slots, (current, from, to) => current.first_run(from, to, removed_ids))
 }
 
 fn read_last_run(edit pages: Pager, span: Span, removed_ids: Set<u64>) -> Run {
@@ -223,12 +232,10 @@ fn read_last_run(edit pages: Pager, span: Span, removed_ids: Set<u64>) -> Run {
 
   number = (span.end - 1) / pages.per_page
   slots = Span { start: max(span.start, number * pages.per_page), end: span.end }
-  pages.load(number, 1)
   prove pages.is_stretch(slots)
     and slots.start / pages.per_page == number
     and 0 < slots.size() <= pages.per_page
-  (current, first) = pages.loaded_stretch(number, slots, proof_only(1))
-  current.last_run(first, first + slots.size(), removed_ids)
+  with_stretch(edit pages, slots, (current, from, to) => current.last_run(from, to, removed_ids))
 }
 
 pub proof fn no_change_keeps_table(index: Index, pages: Pager) {
