@@ -5,7 +5,7 @@ import ./extremes
 import ./journal { Shape }
 import ./record { Price }
 import ./plain { PlainItem, PlainRow }
-import ./plain_feed { PlainLine, apply_feed, feed_text }
+import ./plain_feed { PlainLine, SmallPrice, apply_feed, feed_text }
 
 with Fs, Disk, FileInfo, FileControl = FakeDisk.new()
 
@@ -20,19 +20,38 @@ fn numbered(prices: [Int], first_id: Int = 0) -> List<Record> {
   List.filled_by(prices.size, at => Record { id: u64(first_id + at), price: prices[at], name: "a" })
 }
 
+// Each hundred of these has the prices from 0 to 99, out of order.
+fn scattered(count: Size, first_id: Int = 0) -> List<Record> {
+  numbered(List.filled_by(count, at => at * 37 % 100), first_id)
+}
+
 // Each record comes in a chunk of its own.
 fn Table.insert_records(edit self, records: [Record]) {
   var chunks = records.map(record => record.line().into_bytes()).reversed()
-  expect @insert(() => chunks.pop()) == records.size
+  count = @insert(() => chunks.pop())
+  expect count == records.size
 }
 
-// The prices from 0 to 99, out of order.
-fn create_hundred() {
-  create_small()
-  var opened = open("t", :read_write)
-  opened.insert_records(numbered(List.filled_by(100, at => at * 37 % 100)))
-  opened.settle()
+fn Table.update_with(edit self, text: Str) -> Tally { @update(feed.parse(text, 1000)) }
+
+// The feed has to be reported as the model would report it.
+fn Table.update_lines(edit self, lines: [PlainLine], expected: Tally) {
+  tally = @update_with(feed_text(lines))
+  expect tally == expected
 }
+
+fn insert_records(records: [Record], is_settled: Bool = true) {
+  var opened = open("t", :read_write)
+  opened.insert_records(records)
+  if is_settled { opened.settle() }
+}
+
+fn create_with(records: [Record]) {
+  create_small()
+  insert_records(records)
+}
+
+fn create_hundred() { create_with(scattered(100)) }
 
 fn search_between(low: Price, high: Price, budget: Size) -> Outcome {
   search("t", PriceRange { low, high }, budget, :records, _ => {})
@@ -69,13 +88,11 @@ fn Table.insert_as_first_version(edit self, records: [Record]) {
   @pager.commit(@index)
 }
 
-// What `--cheapest` prints, in the ticket's words.
+// What `--cheapest` should print, by a plain sort.
 fn first_lines(records: [Record], count: Size) -> Text {
   in_order = records.sorted_by(record => (record.price, record.id, record.name))
   in_order.first_items(count).map(record => record.line()).join("")
 }
-
-type SmallPrice = Int where 0 <= it <= 110
 
 table Budget  | bytes: Size {
   nothing     | 0
@@ -97,7 +114,7 @@ type Actions = List<Action> where it.size <= 10
 
 test "the table agrees with a plain list, and searches keep to their budgets" (actions: Actions) {
   create_hundred()
-  var model = numbered(List.filled_by(100, at => at * 37 % 100))
+  var model = scattered(100)
   for action in actions {
     match action {
       :insert(prices, is_settled) => {
@@ -167,16 +184,12 @@ fn has_job() -> Bool { open("t", :read_only).index.has_job() }
 test "an insert of several runs is merged, and searches on a small budget finish its job" {
   create_hundred()
   for low in [10, 40, 70] { _ = search_between(low, low + 7, ample) }
-  records = numbered(List.filled_by(600, at => at * 37 % 100), 100)
-  {
-    var opened = open("t", :read_write)
-    opened.insert_records(records)
-  }
-
-  expect_saved(numbered(List.filled_by(700, at => at * 37 % 100)))
+  records = scattered(600, first_id: 100)
+  insert_records(records, is_settled: false)
+  expect_saved(scattered(700))
   while has_job() { expect search_between(40, 47, 200_000).cost.found == 56 }
 
-  expect_saved(numbered(List.filled_by(700, at => at * 37 % 100)))
+  expect_saved(scattered(700))
   expect Fs.files["t/records"].size == 175 * page.page_bytes
 }
 
@@ -208,13 +221,8 @@ test "the first version's entry is gone after the first commit" {
 test "a table from the first version is searched and added to" {
   create_as_first_version()
   expect search_between(30, 44, each(0, ample)).cost.found == 15
-  {
-    var opened = open("t", :read_write)
-    opened.insert_records(numbered([0, 37], 100))
-    opened.settle()
-  }
-
-  expect_saved(numbered(List.filled_by(102, at => at * 37 % 100)))
+  insert_records(numbered([0, 37], 100))
+  expect_saved(scattered(102))
 }
 
 test "a repeated search reads only the pages of its answer" {
@@ -234,7 +242,7 @@ test "a table answers and cracks without its extremes" {
   create_hundred()
   if each(true, false) { io.remove("t/extremes") } else { Fs.files["t/extremes"].fill(1) }
   for _ in 0..2 { expect search_between(40, 47, ample).cost.found == 8 }
-  expect_saved(numbered(List.filled_by(100, at => at * 37 % 100)))
+  expect_saved(scattered(100))
 }
 
 test "a power cut doesn't bring back extremes that were removed before a search" {
@@ -244,7 +252,7 @@ test "a power cut doesn't bring back extremes that were removed before a search"
   _ = search_between(70, 77, ample)
   Disk.restart(each(0..10))
   expect search_between(70, 77, 0).cost.found == 8
-  expect_saved(numbered(List.filled_by(100, at => at * 37 % 100)))
+  expect_saved(scattered(100))
 }
 
 test "a search whose extremes are removed after it has begun still finds every record" {
@@ -256,7 +264,7 @@ test "a search whose extremes are removed after it has begun still finds every r
     expect opened.search(PriceRange { low: 20, high: 29 }, ample, :count, _ => {}).count == 10
   }
 
-  expect_saved(numbered(List.filled_by(100, at => at * 37 % 100)))
+  expect_saved(scattered(100))
 }
 
 test "a check finds extremes that are out of date, under a stamp that isn't" {
@@ -310,7 +318,7 @@ test "a search answers and warns, whichever of the table's files it may not writ
   outcome = search_between(40, 47, ample)
   expect outcome.cost.found == 8
   if has_read_only_file { expect outcome.not_saved is not none }
-  expect_saved(numbered(List.filled_by(100, at => at * 37 % 100)))
+  expect_saved(scattered(100))
 }
 
 test "a check finds a record on the wrong side of a boundary" {
@@ -328,7 +336,7 @@ test "a job whose last sync failed loses nothing to the next insert and a power 
   _ = search_between(40, 47, ample)
   {
     var opened = open("t", :read_write)
-    opened.insert_records(numbered(List.filled_by(20, at => at * 37 % 100), 100))
+    opened.insert_records(scattered(20, first_id: 100))
     Disk.syncs_before_failure = each(0..40)
     opened.settle() catch _ {}
     Disk.syncs_before_failure = none
@@ -341,7 +349,7 @@ test "a job whose last sync failed loses nothing to the next insert and a power 
   }
 
   Disk.restart(each(0..8))
-  expect_saved(numbered(List.filled_by(120, at => at * 37 % 100)))
+  expect_saved(scattered(120))
 }
 
 type Countdown = Int where 0 <= it <= 40
@@ -372,28 +380,34 @@ fn with_mishap(mishap: Mishap, command: fn(), head_start: Int = 0) {
   if mishap.pause is :cache_dropped { Disk.drop_cache() }
 }
 
-type Verdict = added | refused | may_be_in
+// What the user of an insert or an update would be told.
+type Verdict = done | saved_with_warning | may_be_in | refused
 
-// Inserts as the command does, and returns what its user would be told.
-fn try_insert(records: [Record]) -> Verdict {
+// Makes a change as its command does.
+fn try_change<E>(is_settled: Bool, change: fn(edit Table) fails E | Unconfirmed) -> Verdict {
   var opened = open("t", :read_write) catch _ { return :refused }
-  var chunks = records.map(record => record.line().into_bytes())
-  _ = opened.insert(() => chunks.pop()) catch e {
+  change(edit opened) catch e {
     return if e is Unconfirmed(_) { :may_be_in } else { :refused }
   }
 
-  opened.settle() catch _ {}
-  :added
+  if is_settled {
+    opened.settle() catch _ { return :saved_with_warning }
+  }
+
+  :done
 }
 
-fn try_update(lines: [PlainLine]) -> Verdict {
-  var opened = open("t", :read_write) catch _ { return :refused }
-  _ = opened.update_with(feed_text(lines)) catch e {
-    return if e is Unconfirmed(_) { :may_be_in } else { :refused }
-  }
+fn try_insert(records: [Record], is_settled: Bool = true) -> Verdict {
+  try_change(is_settled, (edit opened) => opened.insert_records(records))
+}
 
-  opened.settle() catch _ {}
-  :added
+// Whether the change took effect. If that's in doubt, it's whichever the table shows.
+fn has_taken_effect(verdict: Verdict, changed: [Record]) -> Bool {
+  match verdict {
+    :done | :saved_with_warning => true
+    :may_be_in => lines_found(every_price, 0) == sorted_lines(changed)
+    :refused => false
+  }
 }
 
 fn sorted_lines(records: [Record]) -> List<Text> { records.map(record => record.line()).sorted() }
@@ -410,10 +424,12 @@ type Lap = Int where 0 <= it <= 4
 // The model follows the verdict, or the table if that's in doubt.
 fn update_with_mishap(lines: [PlainLine], mishap: Mishap, lap: Lap, edit model: List<Record>) {
   var verdict = Verdict.refused, updated = copy model
-  with_mishap(mishap, () => { verdict = try_update(lines) }, head_start: lap * 41)
-  _ = apply_feed(lines, edit updated)
-  is_in = lines_found(every_price, 0) == sorted_lines(updated)
-  if verdict is :added or (verdict is :may_be_in and is_in) { model = updated }
+  tally = apply_feed(lines, edit updated)
+  with_mishap(mishap, () => {
+    verdict = try_change(true, (edit opened) => opened.update_lines(lines, tally))
+  }, head_start: lap * 41)
+
+  if has_taken_effect(verdict, updated) { model = updated }
 }
 
 type FewPrices = List<SmallPrice> where it.size <= 12
@@ -421,17 +437,15 @@ type Command = insert(FewPrices) | update(Lines, Lap) | search(SmallPrice, Budge
 type History = List<(Command, Mishap)> where it.size <= 6
 
 test "one mishap after another loses no record, and leaves each boundary true" (history: History) {
-  create_small()
-  var model = numbered(List.filled_by(30, at => at * 37 % 100))
-  expect try_insert(model) == :added
+  var model = scattered(30)
+  create_with(model)
   for (command, mishap) in history {
     match command {
       :insert(prices) => {
         records = numbered(prices.map(price => Int(price)), model.size)
         var verdict = Verdict.refused
         with_mishap(mishap, () => { verdict = try_insert(records) })
-        has_grown = open("t", :read_only).index.record_count > model.size
-        if verdict is :added or (verdict is :may_be_in and has_grown) { model.extend(records) }
+        if has_taken_effect(verdict, model + records) { model.extend(records) }
       }
       :update(lines, lap) => update_with_mishap(lines, mishap, lap, edit model)
       :search(low, budget) => with_mishap(mishap, () => {
@@ -475,8 +489,7 @@ test "a search that makes a job's last commit gives back the pages where its rec
 }
 
 test "whatever fails, an insert's spare pages are gone after the next search that rearranges" {
-  create_small()
-  expect try_insert(numbered(List.filled_by(30, at => at * 37 % 100))) == :added
+  create_with(scattered(30))
   _ = search_between(0, 20, ample)
   mishap = Mishap { fault: each(Fault.all), countdown: each(0..=40), pause: :short, seed: 0 }
   var verdict = Verdict.refused
@@ -499,11 +512,7 @@ fn damage_newest_entry() {
 
 test "an insert whose job never began isn't quietly undone by damage to its entry" {
   create_hundred()
-  {
-    var opened = open("t", :read_write)
-    opened.insert_records(numbered([5], 100))
-  }
-
+  insert_records(numbered([5], 100), is_settled: false)
   damage_newest_entry()
   expect open("t", :read_only) fails journal.DamagedJournal {}
 }
@@ -513,12 +522,11 @@ fn is_note_torn() -> Bool {
   bytes.le32(8) is some(checksum) and checksum != crc.crc32c(0, bytes[..8])
 }
 
-// Without the note of progress, damage can't be told from a torn entry (NOTES.md). So this leaves
+// Without the note of progress, damage can't be told from a torn entry (README.md). So this leaves
 // out a failed write that tears the note. A run that loses power gives no verdict.
 test "whatever fails in an insert, damage to a journal can't quietly change its verdict" {
-  create_small()
-  model = numbered(List.filled_by(33, at => at * 37 % 100))
-  expect try_insert(model[..30]) == :added
+  model = scattered(33)
+  create_with(model[..30])
   _ = search_between(0, 20, ample)
   fault: Fault = each(:failed_change, :failed_syncs, :full_disk)
   mishap = Mishap { fault, countdown: each(0..=40), pause: :short, seed: 0 }
@@ -528,18 +536,16 @@ test "whatever fails in an insert, damage to a journal can't quietly change its 
 
   damaged: Text = each("t/journal", "t/journal2")
   Fs.files[damaged][30] ^= 1
-  opened = open("t", :read_only) catch journal.DamagedJournal(_) { return }
-  is_added = verdict is :added or (verdict is :may_be_in and opened.index.record_count > 30)
-  expect_saved(if is_added { model[..] } else { model[..30] })
+  _ = open("t", :read_only) catch journal.DamagedJournal(_) { return }
+  expect_saved(if has_taken_effect(verdict, model) { model[..] } else { model[..30] })
 }
 
 test "a file that a table can do without may be removed, whatever fails afterward" (
   mishap: Mishap,
   starts_with_insert: Bool,
 ) {
-  create_small()
-  model = numbered(List.filled_by(30, at => at * 37 % 100))
-  expect try_insert(model) == :added
+  model = scattered(30)
+  create_with(model)
   _ = search_between(0, 20, ample)
   io.remove("t/{each("extremes", "progress", "costs")}", durable: false)
 
@@ -562,9 +568,8 @@ test "a damaged entry is reported after a power cut, too" {
 }
 
 test "wherever a search loses power, damage to a journal is reported or does no harm" {
-  create_small()
-  model = numbered(List.filled_by(30, at => at * 37 % 100))
-  expect try_insert(model) == :added
+  model = scattered(30)
+  create_with(model)
   _ = search_between(0, 20, ample)
   mishap = Mishap { fault: :power_cut, countdown: each(0..=40), pause: :short, seed: each(0, 1, 2) }
   with_mishap(mishap, () => {
@@ -578,8 +583,6 @@ test "wherever a search loses power, damage to a journal is reported or does no 
   expect_saved(model)
 }
 
-fn Table.update_with(edit self, text: Str) -> Tally { @update(feed.parse(text, 1000)) }
-
 fn update_and_settle(text: Str) {
   var opened = open("t", :read_write)
   _ = opened.update_with(text)
@@ -588,10 +591,8 @@ fn update_and_settle(text: Str) {
 
 // Sixty records, in which the first twenty ids come twice. One cut is left under way.
 fn create_repeating() -> List<Record> {
-  create_small()
-  model = numbered(List.filled_by(40, at => at * 37 % 100))
-    + numbered(List.filled_by(20, at => at * 11 % 100))
-  expect try_insert(model) == :added
+  model = scattered(40) + numbered(List.filled_by(20, at => at * 11 % 100))
+  create_with(model)
   _ = search_between(20, 30, ample)
   _ = search_between(70, 99, Budget.one_step.bytes)
   expect saved_cuts().map(cut => cut.is_boundary()) == [true, true, false]
@@ -642,7 +643,7 @@ test "a table that's emptied keeps its boundaries, gives its room back and can b
   expect saved_cuts() == cuts.map(cut => index.Cut { ..cut, left: 0, right: 0 })
   expect Fs.files["t/records"].is_empty() and Fs.files["t/extremes"].size == extremes.entry_bytes
 
-  expect try_insert(model) == :added
+  insert_records(model)
   expect_saved(model)
   expect_cuts_kept(cuts)
 }
@@ -681,7 +682,7 @@ test "records that are admitted after an update in the same run aren't taken for
     opened.insert_as_first_version(numbered([1, 0], 100))
   }
 
-  expect_saved(numbered(List.filled_by(100, at => at * 37 % 100)) + numbered([1, 0], 100))
+  expect_saved(scattered(100) + numbered([1, 0], 100))
 }
 
 test "an update that meets a damaged page changes nothing" {
@@ -745,8 +746,9 @@ test "whatever fails in an update, it's whole or absent, and its room comes back
   expect_cuts_kept(cuts)
 }
 
-// It takes the newest entry that it can read, unless `progress` is there to say otherwise.
-test "wherever an update stops, the last version refuses the table or reads it as this one does" {
+// A version from before `update` doesn't know the format cracker3. It takes the newest entry that
+// it can read, unless `progress` is there to say otherwise.
+test "wherever an update stops, a version without updates refuses the table or reads it rightly" {
   var model = create_repeating()
   mishap = Mishap { fault: :power_cut, countdown: each(0..=40), pause: :short, seed: each(0, 1) }
   update_with_mishap(mixed_lines, mishap, each(0..=4), edit model)
@@ -773,9 +775,8 @@ test "at every step of an update, the pieces are shown as it will leave them" (l
 }
 
 test "a few lines that reprice more runs than are merged at once lose no record" {
-  create_small()
   var model = List.filled_by(1201, at => Record { id: u64(at % 7), price: at % 100, name: "a" })
-  expect try_insert(model) == :added
+  create_with(model)
   _ = search_between(40, 47, ample)
 
   lines: List<PlainLine> = List.filled_by(6, id => :price(id, 100 - id * 19))
@@ -818,9 +819,8 @@ test "at every step of an update, the cheapest records are the same, in any room
 }
 
 test "more identical records than there's room for are each printed, and each counts" {
-  create_small()
   model = List.filled_by(90, at => Record { id: u64(9 + at % 2), price: 7 - at % 3, name: "a" })
-  expect try_insert(model) == :added
+  create_with(model)
   if each(false, true) { _ = search_between(6, 6, ample) }
   var opened = open("t", :read_only)
   for count in 1..=91 {
@@ -840,13 +840,7 @@ test "a search for the cheapest sorts the table as any does, and then reads only
 }
 
 test "a search for the cheapest passes over the pages whose extremes are too dear" {
-  create_small()
-  {
-    var opened = open("t", :read_write)
-    opened.insert_records(numbered(List.filled_by(400, at => at)))
-    opened.settle()
-  }
-
+  create_with(numbered(List.filled_by(400, at => at)))
   expect search("t", every_price, 0, :cheapest(3), _ => {}).cost.pages_read == pager.pages_per_call
 }
 
@@ -867,7 +861,7 @@ test "a backup that lacks the extremes is read rightly when it's copied over the
   _ = search_between(20, 29, ample)
   copy_back(backup)
   expect search_between(20, 29, each(0, ample)).cost.found == 10
-  expect_saved(numbered(List.filled_by(100, at => at * 37 % 100)))
+  expect_saved(scattered(100))
 }
 
 test "a first-version backup that's copied over the table is refused, and nothing changes" {
@@ -907,7 +901,7 @@ test "a backup that's copied over the table has its own records, whatever came b
 ) {
   create_hundred()
   _ = search_between(40, 47, ample)
-  var model = numbered(List.filled_by(100, at => at * 37 % 100))
+  var model = scattered(100)
   var backup = files_but(["extremes"]), backed_up = copy model
   for event in events + [Event.restore] {
     match event {
@@ -958,7 +952,7 @@ test "a first-version backup is read rightly or refused, whichever newer files a
   }
 
   expect outcome.cost.found == 10
-  expect_saved(numbered(List.filled_by(100, at => at * 37 % 100)))
+  expect_saved(scattered(100))
 }
 
 test "a later backup that's copied over an earlier one is read rightly" {
@@ -971,7 +965,7 @@ test "a later backup that's copied over an earlier one is read rightly" {
   if each(false, true) { _ = search_between(70, 79, ample) }
   copy_back(later)
   if each(false, true) { io.remove("t/progress") }
-  expect_saved(numbered(List.filled_by(100, at => at * 37 % 100)))
+  expect_saved(scattered(100))
 }
 
 test "wherever a search or an insert loses power, the extremes are still of use" {
@@ -1013,13 +1007,12 @@ test "an older version's extremes aren't used if a backup has come back under th
   remove_stamp()
   copy_back(backup)
   expect search_between(20, 29, each(0, ample)).cost.found == 10
-  expect_saved(numbered(List.filled_by(100, at => at * 37 % 100)))
+  expect_saved(scattered(100))
 }
 
 test "a backup of another table that was filled in the same way isn't given this one's extremes" {
-  create_small()
   model = numbered(List.filled_by(100, at => at))
-  expect try_insert(model) == :added
+  create_with(model)
   backup = files_but(["extremes"])
   io.remove_tree("t")
   create_hundred()
@@ -1047,5 +1040,5 @@ test "a backup from before there was a second journal isn't read by a later one"
     return
   }
 
-  expect_saved(numbered(List.filled_by(100, at => at * 37 % 100)))
+  expect_saved(scattered(100))
 }

@@ -1,4 +1,4 @@
-// A feed on a plain list, a line at a time and in the ticket's words, for tests to compare with.
+// A feed on a plain list, a line at a time as README.md describes it, for tests to compare with.
 import ./feed { Line, Tally }
 import ./record { Record }
 
