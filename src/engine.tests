@@ -88,6 +88,11 @@ fn Table.insert_as_first_version(edit self, records: [Record]) {
   @pager.commit(@index)
 }
 
+fn insert_as_first_version(records: [Record]) {
+  var opened = open("t", :read_write)
+  opened.insert_as_first_version(records)
+}
+
 // What `--cheapest` should print, by a plain sort.
 fn first_lines(records: [Record], count: Size) -> Text {
   in_order = records.sorted_by(record => (record.price, record.id, record.name))
@@ -104,60 +109,109 @@ table Budget  | bytes: Size {
 
 type Lines = List<PlainLine> where it.size <= 24
 
+// The top of a search's range may be past every price.
+type Bound = Int where 0 <= it <= 130
+
 type Action =
   | insert(prices: List<SmallPrice>, is_settled: Bool)
   | first_version_insert(prices: List<SmallPrice>)
   | update(Lines, is_settled: Bool)
-  | search(SmallPrice, SmallPrice, Budget, Answer)
+  | search(Bound, Bound, Budget, Answer)
+
+// Takes an action on the table and on the model, which is a plain list of its records, and compares
+// them. Any mishap strikes while this version's command runs.
+fn act(action: Action, edit model: List<Record>, mishap: Mishap? = none, lap: Lap = 0) {
+  from action
+
+  match action {
+    :insert(prices, is_settled) => {
+      // A countdown only reaches the end of a small insert.
+      records = new_records(if mishap is none { prices } else { prices.first_items(12) }, model)
+      changed = model + records
+      follow(edit model, changed, mishap, 0, () => try_insert(records, is_settled))
+    }
+    :first_version_insert(prices) => {
+      records = new_records(prices, model)
+      insert_as_first_version(records)
+      model.extend(records)
+    }
+    :update(lines, is_settled) => {
+      var changed = copy model
+      tally = apply_feed(lines, edit changed)
+      follow(edit model, changed, mishap, lap, () => {
+        try_change(is_settled, (edit opened) => opened.update_lines(lines, tally))
+      })
+    }
+    :search(a, b, budget, answer) => expect_search(
+      PriceRange { low: min(a, b), high: max(a, b) },
+      budget.bytes,
+      answer,
+      model,
+      mishap,
+    )
+  }
+
+  expect_saved(model)
+}
+
+fn new_records(prices: [SmallPrice], model: [Record]) -> List<Record> {
+  numbered(prices.map(price => Int(price)), model.size)
+}
+
+// The model is changed if the table is, which has to be so unless there's a mishap.
+fn follow(
+  edit model: List<Record>,
+  changed: [Record],
+  mishap: Mishap?,
+  lap: Lap,
+  command: fn() -> Verdict,
+) {
+  from changed
+
+  var verdict = Verdict.refused
+  with_mishap(mishap, () => { verdict = command() }, lap)
+  expect verdict is :done or mishap is not none
+  if has_taken_effect(verdict, changed) { model = copy changed }
+}
+
+fn expect_search(
+  range: PriceRange,
+  budget: Size,
+  answer: Answer,
+  model: [Record],
+  mishap: Mishap?,
+) {
+  sent_before = bytes_sent_to_disk()
+  var text = List<u8>(), outcome: Outcome? = none
+  with_mishap(mishap, () => {
+    outcome = search("t", range, budget, answer, lines => text.extend(lines)) catch _ { none }
+  })
+
+  cost = outcome?.cost else {
+    expect mishap?.fault == :power_cut
+    return
+  }
+
+  expected = model.filter(record => range.has(record.price))
+  if answer is :cheapest(count) {
+    expect cost.found == min(count, expected.size)
+    expect text.utf8_lossy() == first_lines(expected, count)
+  } else {
+    expect cost.found == expected.size
+    expect sorted_text(text) == if answer is :count { [] } else { sorted_lines(expected) }
+  }
+
+  sent = bytes_sent_to_disk() - sent_before
+  expect sent <= cost.bytes_written <= budget
+  expect sent == cost.bytes_written or mishap is not none
+}
 
 type Actions = List<Action> where it.size <= 10
 
 test "the table agrees with a plain list, and searches keep to their budgets" (actions: Actions) {
   create_hundred()
   var model = scattered(100)
-  for action in actions {
-    match action {
-      :insert(prices, is_settled) => {
-        records = numbered(prices.map(price => Int(price)), model.size)
-        var opened = open("t", :read_write)
-        opened.insert_records(records)
-        if is_settled { opened.settle() }
-        model.extend(records)
-      }
-      :first_version_insert(prices) => {
-        records = numbered(prices.map(price => Int(price)), model.size)
-        var opened = open("t", :read_write)
-        opened.insert_as_first_version(records)
-        model.extend(records)
-      }
-      :update(lines, is_settled) => {
-        var opened = open("t", :read_write)
-        expect opened.update_with(feed_text(lines)) == apply_feed(lines, edit model)
-        if is_settled { opened.settle() }
-      }
-      :search(a, b, budget, answer) => {
-        (low, high) = (min(a, b), max(a, b))
-        sent_before = bytes_sent_to_disk()
-        var text = List<u8>()
-        outcome =
-          search("t", PriceRange { low, high }, budget.bytes, answer, lines => text.extend(lines))
-        expected = model.filter(record => low <= record.price <= high)
-        if answer is :cheapest(count) {
-          expect outcome.cost.found == min(count, expected.size)
-          expect text.utf8_lossy() == first_lines(expected, count)
-        } else {
-          expect outcome.cost.found == expected.size
-          expect text.utf8_lossy().lines().map(line => "{line}\n").sorted()
-            == if answer is :count { [] } else { expected.map(record => record.line()).sorted() }
-        }
-
-        expect bytes_sent_to_disk() - sent_before == outcome.cost.bytes_written
-        expect outcome.cost.bytes_written <= budget.bytes
-      }
-    }
-
-    expect_saved(model)
-  }
+  for action in actions { act(action, edit model) }
 }
 
 type Prices = List<SmallPrice> where it.size <= 80
@@ -353,6 +407,10 @@ test "a job whose last sync failed loses nothing to the next insert and a power 
 }
 
 type Countdown = Int where 0 <= it <= 40
+
+// An update outlasts a countdown, so that may start later.
+type Lap = Int where 0 <= it <= 4
+
 type Fault = failed_change | failed_syncs | full_disk | power_cut
 
 // What happens between one command and the next.
@@ -361,9 +419,10 @@ type Pause = short | cache_dropped | restart
 data Mishap { fault: Fault, countdown: Countdown, pause: Pause, seed: u8 }
 
 // The command has to catch what the disk makes it fail with.
-fn with_mishap(mishap: Mishap, command: fn(), head_start: Int = 0) {
+fn with_mishap(planned: Mishap?, command: fn(), lap: Lap = 0) {
+  mishap = planned else return command()
   Disk.garbles_torn_writes = true
-  countdown = head_start + mishap.countdown
+  countdown = lap * 41 + mishap.countdown
   match mishap.fault {
     :failed_change => Fs.failing_changes = [countdown]
     :failed_syncs => Disk.syncs_before_failure = countdown / 3
@@ -412,54 +471,22 @@ fn has_taken_effect(verdict: Verdict, changed: [Record]) -> Bool {
 
 fn sorted_lines(records: [Record]) -> List<Text> { records.map(record => record.line()).sorted() }
 
-fn lines_found(range: PriceRange, budget: Size) -> List<Text> {
-  var text = List<u8>()
-  _ = search("t", range, budget, :records, lines => text.extend(lines))
+fn sorted_text(text: [u8]) -> List<Text> {
   text.utf8_lossy().lines().map(line => "{line}\n").sorted()
 }
 
-// An update outlasts a countdown, so that may start later.
-type Lap = Int where 0 <= it <= 4
-
-// The model follows the verdict, or the table if that's in doubt.
-fn update_with_mishap(lines: [PlainLine], mishap: Mishap, lap: Lap, edit model: List<Record>) {
-  var verdict = Verdict.refused, updated = copy model
-  tally = apply_feed(lines, edit updated)
-  with_mishap(mishap, () => {
-    verdict = try_change(true, (edit opened) => opened.update_lines(lines, tally))
-  }, head_start: lap * 41)
-
-  if has_taken_effect(verdict, updated) { model = updated }
+fn lines_found(range: PriceRange, budget: Size) -> List<Text> {
+  var text = List<u8>()
+  _ = search("t", range, budget, :records, lines => text.extend(lines))
+  sorted_text(text)
 }
 
-type FewPrices = List<SmallPrice> where it.size <= 12
-type Command = insert(FewPrices) | update(Lines, Lap) | search(SmallPrice, Budget)
-type History = List<(Command, Mishap)> where it.size <= 6
+type History = List<(Action, Mishap, Lap)> where it.size <= 8
 
 test "one mishap after another loses no record, and leaves each boundary true" (history: History) {
   var model = scattered(30)
   create_with(model)
-  for (command, mishap) in history {
-    match command {
-      :insert(prices) => {
-        records = numbered(prices.map(price => Int(price)), model.size)
-        var verdict = Verdict.refused
-        with_mishap(mishap, () => { verdict = try_insert(records) })
-        if has_taken_effect(verdict, model + records) { model.extend(records) }
-      }
-      :update(lines, lap) => update_with_mishap(lines, mishap, lap, edit model)
-      :search(low, budget) => with_mishap(mishap, () => {
-        outcome = search_between(low, low + 20, budget.bytes) catch _ {
-          expect mishap.fault is :power_cut
-          return
-        }
-
-        expect outcome.cost.found == model.count(record => low <= record.price <= low + 20)
-      })
-    }
-
-    expect_saved(model)
-  }
+  for (action, mishap, lap) in history { act(action, edit model, mishap, lap) }
 }
 
 fn has_spare_pages() -> Bool {
@@ -693,7 +720,7 @@ test "an update that meets a damaged page changes nothing" {
   expect open("t", :read_only).index == before
 }
 
-const mixed_lines: List<PlainLine> = [
+const mixed_lines: Lines = [
   :delete(0),
   :delete(3),
   :price(1, 105),
@@ -729,7 +756,7 @@ test "searches on a small budget finish an update, and each sees all of it" {
 test "the last lap's countdown reaches past the end of an update" {
   var model = create_repeating()
   mishap = Mishap { fault: each(Fault.all), countdown: 40, pause: :short, seed: 0 }
-  update_with_mishap(mixed_lines, mishap, 4, edit model)
+  act(:update(mixed_lines, true), edit model, mishap, 4)
   expect not has_job() and model.size == 55
 }
 
@@ -737,8 +764,7 @@ test "whatever fails in an update, it's whole or absent, and its room comes back
   var model = create_repeating()
   cuts = saved_cuts()
   mishap = Mishap { fault: each(Fault.all), countdown: each(0..=40), pause: :restart, seed: 1 }
-  update_with_mishap(mixed_lines, mishap, each(0..=4), edit model)
-  expect_saved(model)
+  act(:update(mixed_lines, true), edit model, mishap, each(0..=4))
 
   _ = search_between(50, 60, ample)
   expect not has_job() and not has_spare_pages()
@@ -751,7 +777,7 @@ test "whatever fails in an update, it's whole or absent, and its room comes back
 test "wherever an update stops, a version without updates refuses the table or reads it rightly" {
   var model = create_repeating()
   mishap = Mishap { fault: :power_cut, countdown: each(0..=40), pause: :short, seed: each(0, 1) }
-  update_with_mishap(mixed_lines, mishap, each(0..=4), edit model)
+  act(:update(mixed_lines, true), edit model, mishap, each(0..=4))
 
   io.remove("t/progress")
   for path in ["t/journal", "t/journal2"] {
@@ -874,15 +900,10 @@ test "a first-version backup that's copied over the table is refused, and nothin
   expect files_but([]) == before
 }
 
-type Event =
-  | insert(FewPrices, is_settled: Bool)
-  | failed_insert(is_killed: Bool)
-  | update(Lines, is_settled: Bool)
-  | search(SmallPrice, Budget)
-  | back_up(has_extremes: Bool)
-  | restore
+// What may come between one action and the next.
+type Interlude = failed_insert(is_killed: Bool) | back_up(has_extremes: Bool) | restore
 
-type Events = List<Event> where it.size <= 10
+type Rounds = List<(Action?, Interlude?)> where it.size <= 10
 
 // It writes pages, and is then refused, or ends before it can clear them away.
 fn fail_to_insert(is_killed: Bool) {
@@ -897,31 +918,17 @@ fn fail_to_insert(is_killed: Bool) {
 }
 
 test "a backup that's copied over the table has its own records, whatever came between" (
-  events: Events,
+  rounds: Rounds,
 ) {
   create_hundred()
   _ = search_between(40, 47, ample)
   var model = scattered(100)
   var backup = files_but(["extremes"]), backed_up = copy model
-  for event in events + [Event.restore] {
+  for (action, interlude) in rounds + [(none, Interlude.restore)] {
+    if action is some(next) { act(next, edit model) }
+    event = interlude else continue
     match event {
-      :insert(prices, is_settled) => {
-        records = numbered(prices.map(price => Int(price)), model.size)
-        var opened = open("t", :read_write)
-        opened.insert_records(records)
-        if is_settled { opened.settle() }
-        model.extend(records)
-      }
       :failed_insert(is_killed) => fail_to_insert(is_killed)
-      :update(lines, is_settled) => {
-        var opened = open("t", :read_write)
-        expect opened.update_with(feed_text(lines)) == apply_feed(lines, edit model)
-        if is_settled { opened.settle() }
-      }
-      :search(low, budget) => {
-        expected = model.count(record => low <= record.price <= low + 9)
-        expect search_between(low, low + 9, budget.bytes).cost.found == expected
-      }
       :back_up(has_extremes) => {
         backup = files_but(if has_extremes { [] } else { ["extremes"] })
         backed_up = model
