@@ -1,55 +1,26 @@
 #!/usr/bin/env python3
 """Backs up a table that's in use, and restores it, by the commands that README.md shows."""
-import itertools
 import os
 import pathlib
 import queue
 import random
 import re
 import shutil
-import subprocess
-import threading
-from concurrent.futures import ThreadPoolExecutor
-from contextlib import contextmanager
 
-PROGRAM = os.environ["PROGRAM"]
+from helpers import PROGRAM, repeating, run, shell
+
 README = pathlib.Path(__file__).resolve().parent.parent / "README.md"
 BACK_UP, RESTORE = re.findall(r"\n\n(    mkdir .*?)\n\n", README.read_text(), re.DOTALL)
 LINES = [f"{number},{number * 7919 % 100_000 / 100:.2f},item" for number in range(1_000_000)]
 
 
-def run(command, lines=()):
-    text = "".join(f"{line}\n" for line in lines)
-    done = subprocess.run([PROGRAM, *command.split()], input=text, capture_output=True, text=True)
-    assert done.returncode == 0, (command, done.returncode, done.stderr)
-    return done.stdout
-
-
-def shell(script):
-    return subprocess.run(script, shell=True, capture_output=True).returncode
+def text_of(lines):
+    return "".join(f"{line}\n" for line in lines)
 
 
 def expect_lines(folder, lines):
-    assert run(f"check {folder}") == f"ok: {len(lines):,} records\n"
-    assert sorted(run(f"search {folder} 0 9999 --budget 0").splitlines()) == sorted(lines)
-
-
-@contextmanager
-def repeating(actions):
-    """Gives each action 1, 2, 3 and so on, in a loop of its own, until the end of the block."""
-    is_over = threading.Event()
-
-    def repeat(action):
-        for turn in itertools.takewhile(lambda _: not is_over.is_set(), itertools.count(1)):
-            action(turn)
-
-    with ThreadPoolExecutor(len(actions)) as pool:
-        loops = pool.map(repeat, actions)
-        try:
-            yield
-        finally:
-            is_over.set()
-        list(loops)
+    assert run(f"check {folder}").stdout == f"ok: {len(lines):,} records\n"
+    assert sorted(run(f"search {folder} 0 9999 --budget 0").stdout.splitlines()) == sorted(lines)
 
 
 def search(_):
@@ -60,7 +31,7 @@ def search(_):
 def test_a_backup_beside_searches_has_every_record():
     with repeating([search] * 3):
         for turn in range(3):
-            assert shell(BACK_UP) == 0
+            shell(BACK_UP)
             os.rename("backup", f"backup{turn}")
     for turn in range(3):
         expect_lines(f"backup{turn}", LINES)
@@ -68,8 +39,8 @@ def test_a_backup_beside_searches_has_every_record():
 
 def change(turn):
     """Adds a hundred records, and then reprices a hundred from all over the table."""
-    run("insert shop", [f"{10**6 + turn},{at * 9}.00,new" for at in range(100)])
-    run("update shop", [f"price,{at * 9973},{1000 + turn}" for at in range(100)])
+    run("insert shop", text_of(f"{10**6 + turn},{at * 9}.00,new" for at in range(100)))
+    run("update shop", text_of(f"price,{at * 9973},{1000 + turn}" for at in range(100)))
 
 
 def lines_after(insert_count, update_count):
@@ -90,12 +61,13 @@ def test_a_backup_beside_inserts_and_updates_is_the_table_at_one_moment():
     with repeating([search, search, write]):
         for at in range(4):
             backups.append((f"backup{at}", finished.get(timeout=60)))
-            assert shell(BACK_UP) == 0
+            shell(BACK_UP)
             os.rename("backup", f"backup{at}")
 
     for folder, earliest in backups:
-        inserts = (int(run(f"search {folder} 0 9999 --count --budget 0")) - len(LINES)) // 100
-        repriced = run(f"search {folder} 1000 9999 --cheapest 1 --budget 0").split(",")[1]
+        count = int(run(f"search {folder} 0 9999 --count --budget 0").stdout)
+        inserts = (count - len(LINES)) // 100
+        repriced = run(f"search {folder} 1000 9999 --cheapest 1 --budget 0").stdout.split(",")[1]
         updates = round(float(repriced)) - 1000
         assert earliest <= updates <= inserts <= updates + 1
         expect_lines(folder, lines_after(inserts, updates))
@@ -104,12 +76,12 @@ def test_a_backup_beside_inserts_and_updates_is_the_table_at_one_moment():
 def test_a_restored_table_has_the_backups_records():
     os.rename("shop", "linked")
     os.symlink("linked", "shop")
-    assert shell(BACK_UP) == 0
+    shell(BACK_UP)
     change(1)
-    assert shell(BACK_UP) != 0  # It doesn't go over the first.
-    assert shell(RESTORE) == 0
+    shell(BACK_UP, succeeds=False)  # It doesn't go over the first.
+    shell(RESTORE)
     expect_lines("shop", LINES)
-    assert run("check old") == "ok: 1,000,100 records\n"
+    assert run("check old").stdout == "ok: 1,000,100 records\n"
 
 
 def main():
@@ -119,7 +91,7 @@ def main():
             os.chdir(name)
             os.symlink(PROGRAM, "cracker")
             run("create shop")
-            run("insert shop", LINES)
+            run("insert shop", text_of(LINES))
             test()
             os.chdir("..")
             shutil.rmtree(name)

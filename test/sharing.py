@@ -4,13 +4,16 @@ import fcntl
 import os
 import shutil
 import subprocess
-import threading
 import time
-from concurrent.futures import ThreadPoolExecutor
 from contextlib import contextmanager, suppress
+from functools import partial
 from subprocess import DEVNULL, PIPE
 
-PROGRAM = os.environ["PROGRAM"]
+import helpers
+from helpers import PROGRAM, amount, repeating, shell
+
+run = partial(helpers.run, timeout=30)  # A command that hangs is the fault that's looked for here.
+
 RECORDS = [(number, number * 7919 % 100_000) for number in range(1, 1_000_001)]
 WRITERS = ["insert shop one", "update shop missing"]
 READERS = [
@@ -24,18 +27,10 @@ READERS = [
 
 def lines_between(low, high):
     return [
-        f"{number},{cents // 100}.{cents % 100:02},item {number}\n"
+        f"{number},{amount(cents)},item {number}\n"
         for number, cents in RECORDS
         if low * 100 <= cents <= high * 100
     ]
-
-
-def run(command, input="", code=0):
-    done = subprocess.run(
-        [PROGRAM, *command.split()], input=input, capture_output=True, text=True, timeout=30
-    )
-    assert done.returncode == code, (command, done.returncode, done.stderr)
-    return done
 
 
 @contextmanager
@@ -73,22 +68,11 @@ def stuck_printing(command):
 
 
 @contextmanager
-def repeating(commands):
-    """Repeats each command in a loop of its own, until the end of the block."""
-    is_over = threading.Event()
-
-    def repeat(command):
-        while not is_over.is_set():
-            run(command)
-
-    with ThreadPoolExecutor(len(commands)) as pool:
-        loops = pool.map(repeat, commands)
-        try:
-            time.sleep(0.3)
-            yield
-        finally:
-            is_over.set()
-        list(loops)
+def under_load(commands):
+    """Has each command running over and over, from a while before the block until its end."""
+    with repeating([lambda _, command=command: run(command) for command in commands]):
+        time.sleep(0.3)
+        yield
 
 
 def test_no_command_keeps_a_reader_out_while_it_prints():
@@ -141,7 +125,7 @@ def test_a_search_can_be_piped_into_an_insert():
 
 
 def test_overlapping_searches_let_an_insert_in():
-    with repeating(["search shop 0 500 --budget 0"] * 4):
+    with under_load(["search shop 0 500 --budget 0"] * 4):
         for _ in range(5):
             run("insert shop one --wait 5")
 
@@ -149,7 +133,7 @@ def test_overlapping_searches_let_an_insert_in():
 def test_overlapping_searches_sort_the_table():
     lows = [100, 200, 300, 400]
     searches = [f"search shop {low} {low + 550}" for low in lows]
-    with repeating(["search shop 0 500 --budget 0"] * 2), repeating(searches):
+    with under_load(["search shop 0 500 --budget 0"] * 2), under_load(searches):
         deadline = time.monotonic() + 30
         while "in 9 pieces" not in run("pieces shop").stdout:
             assert time.monotonic() < deadline
@@ -189,7 +173,7 @@ def test_commands_that_wait_through_a_switch_keep_to_the_old_table():
                 wait_until_open(search, "shop/records")
                 insert = subprocess.Popen([PROGRAM, "insert", "live", "one"], stdout=DEVNULL)
                 wait_until_open(insert, "shop/records")
-                subprocess.run(switch, shell=True, check=True)
+                shell(switch)
                 answer = (search.stdout.read(), search.wait())
         assert run("check live").stdout == "ok: 400,010 records\n"
         if switch.startswith("rm"):
@@ -198,7 +182,7 @@ def test_commands_that_wait_through_a_switch_keep_to_the_old_table():
             assert answer == ("100010\n", 0) and insert.wait() == 0
             old = "old" if switch.startswith("mv") else "shop"
             assert run(f"check {old}").stdout == "ok: 1,000,001 records\n"
-        subprocess.run("rm -rf live old new shop; cp -r fresh shop", shell=True, check=True)
+        shell("rm -rf live old new shop; cp -r fresh shop")
 
 
 def main():

@@ -1,5 +1,5 @@
 #!/usr/bin/env python3
-"""Runs real updates: at the ticket's size, piped from a search, and killed part of the way."""
+"""Runs real updates: on five million records, piped from a search, and killed part of the way."""
 import os
 import random
 import re
@@ -8,30 +8,11 @@ import subprocess
 import time
 from subprocess import DEVNULL, PIPE
 
-PROGRAM = os.environ["PROGRAM"]
-
-
-def run(command, input=""):
-    done = subprocess.run([PROGRAM, *command.split()], input=input, capture_output=True, text=True)
-    assert done.returncode == 0, (command, done.returncode, done.stderr)
-    return done.stdout
-
-
-def shell(script):
-    return subprocess.run(script, shell=True, check=True, stdout=PIPE, text=True).stdout
-
-
-def amount(cents):
-    return f"{cents // 100}.{cents % 100:02}"
-
-
-def insert_numbered(first, last):
-    line = r'{ printf "%d,%.2f,item\n", $1, $1 * 7919 % 100000 / 100 }'
-    shell(f"""seq {first} {last} | awk '{line}' | "$PROGRAM" insert shop""")
+from helpers import PROGRAM, amount, create_in_1501_pieces, run, shell
 
 
 def boundaries():
-    return re.findall(r"^ *(\d+\.\d\d) ", run("pieces shop"), re.MULTILINE)
+    return re.findall(r"^ *(\d+\.\d\d) ", run("pieces shop").stdout, re.MULTILINE)
 
 
 def update_counting_writes(feed):
@@ -48,13 +29,7 @@ def update_counting_writes(feed):
 
 
 def test_feeds_are_cheap_on_five_million_records_in_1500_pieces():
-    # Each price has 50 records. Most come after the searches, which then have less to split.
-    run("create shop")
-    insert_numbered(0, 99_999)
-    for step in range(750):
-        low = step * 379 % 750 * 132 + 66
-        run(f"search shop {amount(low)} {amount(low + 65)} --count")
-    insert_numbered(100_000, 4_999_999)
+    create_in_1501_pieces(id="$1", name='"item"')
     before, size = boundaries(), os.path.getsize("shop/records")
     assert len(before) == 1501
 
@@ -62,15 +37,15 @@ def test_feeds_are_cheap_on_five_million_records_in_1500_pieces():
     report, written = update_counting_writes("".join(f"price,{n}00000,0.01\n" for n in range(10)))
     assert report == "0 added, 10 changed, 0 deleted, 0 not found\n"
     assert written < size / 5, written
-    assert run("search shop 0 0 --count --budget 0") == "40\n"
+    assert run("search shop 0 0 --count --budget 0").stdout == "40\n"
 
     start = time.monotonic()
     feed = "".join(f"price,{n},{amount(100_000 + n % 977)}\n" for n in range(1, 5_000_000, 10))
-    assert run("update shop", feed) == "0 added, 500,000 changed, 0 deleted, 0 not found\n"
+    assert run("update shop", feed).stdout == "0 added, 500,000 changed, 0 deleted, 0 not found\n"
     assert time.monotonic() - start < 60
-    assert run("search shop 1000 2000 --count --budget 0") == "500000\n"
-    assert run("search shop 0 999.99 --count --budget 0") == "4500000\n"
-    assert run("check shop") == "ok: 5,000,000 records\n"
+    assert run("search shop 1000 2000 --count --budget 0").stdout == "500000\n"
+    assert run("search shop 0 999.99 --count --budget 0").stdout == "4500000\n"
+    assert run("check shop").stdout == "ok: 5,000,000 records\n"
     assert boundaries() == before and os.path.getsize("shop/records") == size
 
 
@@ -85,7 +60,7 @@ def fill_shop(options=""):
 
 
 def saved_lines(budget="0"):
-    return sorted(run(f"search shop 0 9999 --budget {budget}").splitlines())
+    return sorted(run(f"search shop 0 9999 --budget {budget}").stdout.splitlines())
 
 
 def lines_of(prices):
@@ -121,7 +96,7 @@ def test_a_killed_update_is_whole_or_absent():
         if update.returncode == 0 or found != lines_of(prices):
             prices = after
         assert found == lines_of(prices) == saved_lines(rng.choice(["100K", "1M", "1G"]))
-        assert run("check shop") == f"ok: {len(prices):,} records\n"
+        assert run("check shop").stdout == f"ok: {len(prices):,} records\n"
 
 
 def main():
