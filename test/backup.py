@@ -1,16 +1,14 @@
 #!/usr/bin/env python3
 """Backs up a table that's in use, and restores it, by the commands that README.md shows."""
 import os
-import pathlib
 import queue
 import random
 import re
 import shutil
 
-from helpers import PROGRAM, repeating, run, shell
+from helpers import PROGRAM, README, repeating, run, shell
 
-README = pathlib.Path(__file__).resolve().parent.parent / "README.md"
-BACK_UP, RESTORE = re.findall(r"\n\n(    mkdir .*?)\n\n", README.read_text(), re.DOTALL)
+BACK_UP, RESTORE = re.findall(r"\n\n(    mkdir .*?)\n\n", README, re.DOTALL)
 LINES = [f"{number},{number * 7919 % 100_000 / 100:.2f},item" for number in range(1_000_000)]
 
 

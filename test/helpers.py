@@ -1,12 +1,14 @@
 """What the Python scripts here share. Each of them runs the built program in an empty folder."""
 import itertools
 import os
+import pathlib
 import subprocess
 import threading
 from concurrent.futures import ThreadPoolExecutor
 from contextlib import contextmanager
 
 PROGRAM = os.environ["PROGRAM"]
+README = (pathlib.Path(__file__).resolve().parent.parent / "README.md").read_text()
 
 
 def run(command, input="", code=0, timeout=None):
