@@ -56,6 +56,7 @@ fn Table.append_runs<E>(
   next: fn(Pager, edit List<u8>) fails E | io.Error | DamagedPage,
 ) -> (Size, List<Span>) {
   proved require @pager.batch_size() < @pager.shape.batch_pages
+  proved require not @pager.is_unapplied()
   claim @pager.batch_size() <= old @pager.batch_size() + 1
 
   width = page.slot_bytes(@pager.shape.name_bytes)

@@ -4,9 +4,6 @@ part of engine
 // Adds a record for each line of the input, or none at all, and returns how many. When it returns
 // they're durable, and searches find them.
 pub fn Table.insert(edit self, next_chunk: fn() -> List<u8>? fails io.Error) -> Size {
-  // An entry that may not be durable could still need the pages after the records.
-  claim before Pager.append(pages) { not pages.is_unapplied() }
-
   // It only succeeds once the entry that counts the records has been saved, all at once.
   claim if succeeds {
     last Pager.save_entry(_, saved, in_place) returned _ and saved == @index and not in_place
@@ -19,6 +16,7 @@ pub fn Table.insert(edit self, next_chunk: fn() -> List<u8>? fails io.Error) -> 
 // slots become the gap, and a sorted copy waits after it.
 fn Table.add_records(edit self, next_chunk: fn() -> List<u8>? fails io.Error) -> Size {
   proved require @pager.batch_size() + 2 <= @pager.shape.batch_pages
+  proved require not @pager.is_unapplied()
 
   var lines = Parser(@pager.shape.name_bytes), has_ended = false
   (count, runs) = @append_runs(not @index.cuts.is_empty(), (_, edit slots) => {

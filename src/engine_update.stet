@@ -9,8 +9,6 @@ const merge_width = 256
 // Makes all of the feed's changes, or none at all. When it returns they're durable, and searches
 // see them.
 pub fn Table.update(edit self, changes: Feed, max_runs: MergeWidth = merge_width) -> Tally {
-  claim before Pager.append(pages) { not pages.is_unapplied() }
-
   // It only succeeds once the entry that has the whole feed has been saved, all at once.
   claim if succeeds {
     last Pager.save_entry(_, saved, in_place) returned _ and saved == @index and not in_place
@@ -26,23 +24,30 @@ pub fn Table.update(edit self, changes: Feed, max_runs: MergeWidth = merge_width
     @index.job is :sweep(begun) and every id in begun.removed_ids { changes.changes.has(id) }
   }
 
-  @make_change((edit opened) => {
-    exchange = opened.write_exchange(changes, max_runs)
+  @make_change((edit opened) => opened.begin_sweep(changes, max_runs))
+}
 
-    // An older version that can't read the newest entry may take the one before it, so that has to
-    // be one that it refuses too.
-    opened.pager.commit(sweep.idle(opened.index, opened.page_count()))
+// Writes what the feed makes, and gives the index the sweep that takes out what it replaces.
+fn Table.begin_sweep(edit self, changes: Feed, max_runs: MergeWidth) -> Tally {
+  proved require @pager.batch_size() + 2 <= @pager.shape.batch_pages
+  proved require not @pager.is_unapplied()
 
-    tally = changes.tally(copy exchange.ids)
-    sweep.begin(edit opened.index, exchange)
-    tally
-  })
+  exchange = @write_exchange(changes, max_runs)
+
+  // An older version that can't read the newest entry may take the one before it, so that has to be
+  // one that it refuses too.
+  @pager.commit(sweep.idle(@index, @page_count()))
+
+  tally = changes.tally(copy exchange.ids)
+  sweep.begin(edit @index, exchange)
+  tally
 }
 
 // Writes the records that a feed makes as an insert does its own, and then the ids of those that it
 // takes out. The table is still as it was.
 fn Table.write_exchange(edit self, changes: Feed, max_runs: MergeWidth) -> Exchange {
   proved require @pager.batch_size() + 2 <= @pager.shape.batch_pages
+  proved require not @pager.is_unapplied()
   claim if succeeds {
     every id in result.ids { changes.changes.has(id) }
   }

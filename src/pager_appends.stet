@@ -9,6 +9,8 @@ pub fn Pager.append<E>(
   record_count: Size,
   next: fn(Pager, edit List<u8>) fails E | io.Error | DamagedPage,
 ) -> Size {
+  // An entry that may not be durable could still need the pages after the records.
+  proved require not @is_unapplied()
   claim @batch.size() <= old @batch.size() + Int(record_count % @per_page > 0)
   claim if succeeds { durable.are_writes_synced() } except [next]
 

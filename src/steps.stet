@@ -117,7 +117,13 @@ pub fn fill_gap(edit index: Index, edit pages: Pager, room: Size) {
   proof if pages.reads_agree() and is_true_of(old index, before) {
     unfold is_rearranged(index, next.applied_to(before), old index, before)
     prove pages.row() == next.applied_to(before).items
-    prove row_of(index, pages) == next.applied_to(before)
+    waiting_ends_with_the_job(
+      index,
+      row_of(index, pages),
+      next.applied_to(before),
+      old index,
+      before,
+    )
   }
 }
 
@@ -150,7 +156,7 @@ fn count_due(index: Index, edit pages: Pager) -> Size {
   slots = Span { start: number * pages.per_page, end }
   prove pages.is_stretch(slots)
     and slots.start / pages.per_page == number
-    and 0 < slots.size() <= pages.per_page
+    and slots.size() <= pages.per_page
   cheaper =
     with_stretch(edit pages, slots, (last, from, to) => last.count_cheaper(from, to, lowest))
   proof if pages.reads_agree() and is_true_of(index, row) {

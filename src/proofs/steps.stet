@@ -1,4 +1,4 @@
-// Why narrowing one cut leaves the others true.
+// Why narrowing one cut leaves the others true, and why a job may forget its page when it ends.
 part of steps
 
 proof fn narrowing_keeps_table(index: Index, row: Row, before: Index, old_row: Row, at: Size) {
@@ -38,4 +38,23 @@ proof fn part_is_permuted(now: [Item], was: [Item], start: Int, end: Int) {
 
   prove now == was[..start] + now[start..end] + was[end..]
   prove was == was[..start] + was[start..end] + was[end..]
+}
+
+// Once no record waits, it doesn't matter where after the row they would.
+proof fn waiting_ends_with_the_job(
+  index: Index,
+  row: Row,
+  moved: Row,
+  before: Index,
+  old_row: Row,
+) {
+  require is_rearranged(index, moved, before, old_row), row.items == moved.items
+  require row.waiting_start == moved.waiting_start
+    or (not index.has_job() and index.record_count <= row.waiting_start)
+  claim is_rearranged(index, row, before, old_row)
+
+  unfold is_rearranged(index, moved, before, old_row)
+  prove is_true_of(index, row)
+  prove records_of(index, row) == records_of(index, moved)
+  unfold is_rearranged(index, row, before, old_row)
 }
