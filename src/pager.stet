@@ -10,7 +10,7 @@ import ./journal { Entry, Shape, Stamp, max_step_pages }
 import ./journal_files { Newest, Progress, progress_bytes }
 import ./page { DamagedPage, Page, page_bytes, records_per_page, slot_bytes }
 import ./page_writer { PageWriter, bytes_per_page }
-import ./record { Price, Record }
+import ./record { Price }
 import ./ripple { Slots }
 import ./row { Layout, has_page, is_reordered_at, picked, place_in, rise_within, row_of, slots_of }
 import ./saved { Saved, covers_page }

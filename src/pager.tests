@@ -1,4 +1,5 @@
 import system { FakeDisk }
+import ./record { Record }
 import ./table_folder { create, open }
 
 with Fs, Disk, FileInfo, FileControl = FakeDisk.new()

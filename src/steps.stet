@@ -1,7 +1,7 @@
 // Each step that moves records, with the claim that it leaves the index true and the table with
 // the records that it had.
-import ./gap { Gap, Move }
-import ./index { Cut, Index, Span, Step }
+import ./gap
+import ./index { Index, Span, Step }
 import ./item { Item }
 import ./page { Page, Run }
 import ./pager { Pager }
