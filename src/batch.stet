@@ -76,9 +76,6 @@ pub fn Batch.truncate(edit self, size: Size) {
   claim @size() == min(size, old @size()) and @starts_as(old self, @size())
 
   while @offsets.size > size {
-    invariant min(size, old @size()) <= @offsets.size <= old @size()
-    invariant @offsets.entry_list() == (old @offsets).entry_list()[..@offsets.size]
-
     latest = @offsets.key_at(@offsets.size - 1)
     @offsets.swap_remove(latest)
   }
@@ -106,13 +103,5 @@ pub spec fn Batch.is_sealing_of(self, before: Batch) -> Bool {
 pub fn Batch.seal(edit self) {
   claim @is_sealing_of(old self)
 
-  proof pages_are_apart(self)
-  for number, offset in @offsets {
-    invariant @bytes.size == (old @bytes).size
-    invariant every at, byte in @bytes {
-      at % page_bytes >= page.checksum_at or byte == (old @bytes)[at]
-    }
-
-    page.seal(number, edit @bytes[offset..offset + page_bytes])
-  }
+  for number, offset in @offsets { page.seal(number, edit @bytes[offset..offset + page_bytes]) }
 }

@@ -100,7 +100,6 @@ inline fn store_digits(edit out: [u8], start: Size, singles: u64, skipped: Size)
   }
 
   out.store_le64(start, word)
-  prove every at in 0..8 { out[start + at] == byte_of(word, at) }
 }
 
 inline fn write_short(edit out: [u8], number: u64) -> Size {
@@ -111,7 +110,6 @@ inline fn write_short(edit out: [u8], number: u64) -> Size {
   leading_zeros = count_leading_zeros(singles)
   store_digits(edit out, 0, singles, leading_zeros)
   proof eight_are_padded(number, leading_zeros)
-  prove every at in leading_zeros..8 { out[at - leading_zeros] == eight_digits(number)[at] }
   8 - leading_zeros
 }
 
@@ -120,7 +118,6 @@ inline fn write_eight(edit out: [u8], start: Size, number: u64) {
   claim start + 8 <= out.size and out[..start + 8] == (old out)[..start] + eight_digits(number)
 
   store_digits(edit out, start, spread(number), 0)
-  prove out[start..start + 8] == eight_digits(number)
 }
 
 // Writes a number, and returns its size. It may change up to 24 bytes.
@@ -140,6 +137,6 @@ pub inline fn write(edit out: [u8], number: u64) -> Size {
   }
 
   write_eight(edit out, size, last_eight)
-  proof eight_more_digits(number)
+  proof eight_more_digits(number)  // The two parts make up the whole number.
   size + 8
 }

@@ -146,7 +146,6 @@ fn Table.count(edit self, range: PriceRange) -> Size {
   var count = 0
   spans = @spans_for(range)
   for done, span in spans {
-    invariant @pager.has_row_of(old @pager)
     invariant if @pager.reads_agree() {
       count == matches_in(@index, (old self).row(), spans[..done], range).size
     }
@@ -207,15 +206,9 @@ fn Table.search<E>(
   @pager.turn.share()
   proof if @pager.reads_agree() and (old self).is_true() {
     unfold truth.is_rearranged(@index, @row(), old @index, (old self).row())
-    permutation_filter(
-      @records(),
-      (old self).records(),
-      item => range.low <= item.price <= range.high,
-    )
     order.arrangement_is_ignored(matches(@records(), range), matches((old self).records(), range))
   }
 
-  prove bytes_sent() <= @pager.bytes_written - old @pager.bytes_written
   if answer is :count {
     return Found { count: @count(range), not_saved, printed: proof_only([]) }
   }

@@ -45,10 +45,8 @@ pub fn of(current: Page) -> Extremes {
 
   var low = Int.max_value(), high = 0
   for place in 0..page.records_per_page(current.name_bytes) {
-    invariant 0 <= low and (place == 0 or low <= high)
     invariant every item in items[..place] { low <= item.price <= high }
 
-    prove (place + 1) * page.slot_bytes(current.name_bytes) <= page.page_bytes
     price = current.price_at(place)
     (low, high) = (min(low, price), max(high, price))
   }
@@ -79,7 +77,6 @@ pub fn encode(current: Page, edit entries: List<u8>) {
   entries.put_le_i64(prices.above)
   entries.put_le32(checksum(current.number, entries[start..]))
   prove decode(current.number, entries[start..]) == prices
-  proof unfold describes(entries[start..], current)
 }
 
 fn decode(number: Size, entry: [u8]) -> Extremes? {

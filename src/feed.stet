@@ -136,10 +136,7 @@ pub fn Feed.tally(self, take present: Set<u64>) -> Tally {
   claim result.first_not_found.size == min(result.not_found, 10)
 
   var tally = Tally {}
-  for done, (line, verb) in @lines {
-    invariant tally.added + tally.changed + tally.deleted + tally.not_found == done
-    invariant tally.first_not_found.size == min(tally.not_found, max_named)
-
+  for (line, verb) in @lines {
     match (verb, present.has(line.id)) {
       (:set, false) => {
         tally.added += 1

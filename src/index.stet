@@ -204,9 +204,6 @@ pub fn Index.begin_cut(edit self, at: Size, price: Int) {
     and @record_count == old @record_count
   claim every row: Row {
     if is_true_of(old self, row) { truth.is_rearranged(self, row, old self, row) }
-  } by {
-    if is_true_of(old self, row) { prove is_true_of(self, row) }
-    unfold truth.is_rearranged(self, row, old self, row)
   }
 
   piece = @span_between(at, at)

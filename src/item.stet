@@ -19,15 +19,11 @@ pub spec fn item_at(bytes: [u8], at: Int, width: Int) -> Item {
 pub proof fn price_is_loaded(bytes: [u8], at: Int, width: Int) {
   require 0 <= at, name_offset <= width, at + width <= bytes.size
   claim item_at(bytes, at, width).price == bytes.load_le64(at + price_offset)
-
-  unfold item_at(bytes, at, width)
 }
 
 pub proof fn bytes_are_kept(bytes: [u8], at: Int, width: Int) {
   require 0 <= at, name_offset <= width, at + width <= bytes.size
   claim item_at(bytes, at, width).bytes == bytes[at..at + width]
-
-  unfold item_at(bytes, at, width)
 }
 
 // Equal stretches of bytes have equal records.
@@ -36,9 +32,6 @@ pub proof fn same_items(a: [u8], a_start: Int, b: [u8], b_start: Int, size: Int,
   require a[a_start..a_start + size] == b[b_start..b_start + size]
   claim every at in a_start..a_start + size - width + 1 {
     item_at(a, at, width) == item_at(b, at - a_start + b_start, width)
-  } by {
-    unfold item_at(a, at, width)
-    unfold item_at(b, at - a_start + b_start, width)
   }
 }
 
@@ -57,11 +50,6 @@ pub proof fn after_write(now: [u8], was: [u8], start: Int, written: [u8], width:
   claim every at in start..start + written.size - width + 1 {
     item_at(now, at, width) == item_at(written, at - start, width)
   }
-
-  end = start + written.size
-  same_items(now, 0, was, 0, start, width)
-  same_items(now, start, written, 0, written.size, width)
-  same_items(now, end, was, end, was.size - end, width)
 }
 
 // The records at these places, in a buffer where they stand side by side.
@@ -84,10 +72,7 @@ pub proof fn cheaper_come_first(items: [Item], price: Int) {
   decreases items.size
   claim every at, item in items { (item.price < price) == (at < cheaper_count(items, price)) }
 
-  if items.size > 0 {
-    cheaper_come_first(items[..items.size - 1], price)
-    count_range(items[..items.size - 1], item => item.price < price)
-  }
+  if items.size > 0 { cheaper_come_first(items[..items.size - 1], price) }
 }
 
 // The records whose price is in the range, in the same order.

@@ -66,6 +66,8 @@ pub inline fn Page.price_at(self, place: Size) -> Price {
   }
 
   cents = @bytes.load_le64(place * slot_bytes(@name_bytes) + price_offset)
+
+  // Those are the bytes that the proofs mean by a record's price.
   proof if (place + 1) * width <= page_bytes { item.price_is_loaded(@bytes, place * width, width) }
   Price.of(cents) else fail DamagedPage { number: @number }
 }
@@ -76,7 +78,6 @@ pub inline fn Page.id_at(self, place: Size) -> u64 {
     result == id_of(item.item_at(@bytes, place * width, width))
   }
 
-  proof if (place + 1) * width <= page_bytes { item.bytes_are_kept(@bytes, place * width, width) }
   @bytes.load_le64(place * slot_bytes(@name_bytes))
 }
 
@@ -96,14 +97,7 @@ pub fn Page.first_run(self, start: Size, end: Size, removed_ids: Set<u64>) -> Ru
 
   is_removed = removed_ids.has(@id_at(start))
   var place = start + 1
-  while place < end and removed_ids.has(@id_at(place)) == is_removed {
-    invariant start < place <= end
-    invariant every at in 0..place - start {
-      removed_ids.has(id_of(@items(start, end)[at])) == is_removed
-    }
-
-    place += 1
-  }
+  while place < end and removed_ids.has(@id_at(place)) == is_removed { place += 1 }
 
   Run { count: place - start, is_removed }
 }
@@ -115,14 +109,7 @@ pub fn Page.last_run(self, start: Size, end: Size, removed_ids: Set<u64>) -> Run
 
   is_removed = removed_ids.has(@id_at(end - 1))
   var place = end - 1
-  while place > start and removed_ids.has(@id_at(place - 1)) == is_removed {
-    invariant start <= place < end
-    invariant every at in place - start..end - start {
-      removed_ids.has(id_of(@items(start, end)[at])) == is_removed
-    }
-
-    place -= 1
-  }
+  while place > start and removed_ids.has(@id_at(place - 1)) == is_removed { place -= 1 }
 
   Run { count: end - place, is_removed }
 }
@@ -133,13 +120,7 @@ pub fn Page.count_cheaper(self, start: Size, end: Size, price: Int) -> Size {
   }
 
   var count = 0
-  for place in start..end {
-    invariant if @has_places(start, end) {
-      count == cheaper_count(@items(start, end)[..place - start], price)
-    }
-
-    count += Int(@price_at(place) < price)
-  }
+  for place in start..end { count += Int(@price_at(place) < price) }
 
   count
 }

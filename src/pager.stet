@@ -136,7 +136,6 @@ pub fn Pager.load(edit self, first: Size, count: Size) {
   )
   spec from_file = @buffer[..count * page_bytes]
   for at in 0..count {
-    invariant @buffer.size >= count * page_bytes
     invariant @buffer[at * page_bytes..count * page_bytes] == from_file[at * page_bytes..]
     invariant if @reads_agree() { @has_loaded(first, at) }
 
@@ -152,7 +151,6 @@ pub fn Pager.load(edit self, first: Size, count: Size) {
       page.verify(number, @buffer.chunk(at, page_bytes))
       proof if @reads_agree() {
         row.row_is_newest(@batch, @batch.size(), @saved.items, @layout())
-        prove has_page(from_file, at * page_bytes, number, @saved.items, @layout())
         prove has_page(from_file, at * page_bytes, number, @row(), @layout())
         row.page_is_copied(
           from_file,
@@ -214,7 +212,6 @@ fn Pager.hold(edit self, slot: Size) -> Size {
 
   number = slot / @per_page
   offset = @batch.offsets.get(number) else @fetch(number)
-  proof batch.pages_are_apart(@batch)
   proof unfold @layout().offset_of(slot)
   offset + slot % @per_page * slot_bytes(@shape.name_bytes)
 }
@@ -244,7 +241,6 @@ fn Pager.fetch(edit self, number: Size) -> Size {
 
   proof row.later_pages_are_ignored(@batch, old @batch, old @batch.size(), @saved.items, layout)
   proof if @saved.reads_agree {
-    prove has_page(@batch.bytes[offset..offset + page_bytes], 0, number, @saved.items, layout)
     row.page_is_copied(
       @batch.bytes[offset..offset + page_bytes],
       0,
@@ -255,7 +251,6 @@ fn Pager.fetch(edit self, number: Size) -> Size {
       layout,
     )
     row.page_joins(@batch, old @batch, number, @saved.items, layout)
-    prove @row() == (old self).row()
   }
 
   offset
@@ -265,7 +260,6 @@ fn Pager.held_offset(self, slot: Size) -> Size {
   claim place_in(@batch, @layout(), slot) == result
 
   offset = @batch.offsets.get(slot / @per_page) else panic("the page has to be held first")
-  proof batch.pages_are_apart(@batch)
   proof unfold @layout().offset_of(slot)
   offset + slot % @per_page * slot_bytes(@shape.name_bytes)
 }
@@ -329,9 +323,7 @@ pub inline fn Pager.loaded_stretch(
   bytes = @buffer.chunk(number - first, page_bytes)
   proof row.slots_are_side_by_side(@layout(), slots.start, slots.end)
   proof if @has_loaded(first, count) {
-    prove has_page(@buffer, (number - first) * page_bytes, number, @row(), @layout())
     row.page_is_copied(@buffer, (number - first) * page_bytes, bytes, 0, number, @row(), @layout())
-    row.page_has_slots(bytes, slots, @row(), @layout())
   }
 
   (Page { number, name_bytes: @shape.name_bytes, bytes }, slots.start % @per_page)

@@ -80,9 +80,7 @@ pub fn Pager.copy_slots(edit self, from: Span, to: Size, max_pages: Size) {
   spec before = @row()
   (first_target, to_end) = (to / @per_page, to + from.size())
   end_target = @pages_for(to_end)
-  prove end_target <= first_target + max_pages by {
-    prove to_end <= (first_target + max_pages) * @per_page
-  }
+  prove end_target <= first_target + max_pages
 
   var loaded = Span { start: 0, end: 0 }  // the pages that are in the buffer
   spec var when_loaded = before
@@ -115,8 +113,6 @@ pub fn Pager.copy_slots(edit self, from: Span, to: Size, max_pages: Size) {
       spec when_loaded = @row()
     }
 
-    prove @pages_for(source + targets.size()) <= source_page + 2
-    prove loaded.start <= source_page and (source + targets.size() - 1) / @per_page < loaded.end
     @copy_to_page(source, targets, loaded, proof_only(when_loaded))
   }
 }
@@ -175,9 +171,6 @@ inline fn Pager.copy_to_page(
     used = @per_page * slot_bytes(@shape.name_bytes)
     _ = @batch.add(number, (edit room) => room[used..].fill(0))
     proof row.page_joins(@batch, old @batch, number, @saved.items, @layout())
-    prove every slot in 0..saved.slot_limit {
-      if slot / @per_page == number { targets.start <= slot < targets.end }
-    }
   } else {
     _ = @hold(targets.start)
   }
@@ -187,8 +180,6 @@ inline fn Pager.copy_to_page(
   middle = targets.start + first_count
   @copy_run(source, Span { start: targets.start, end: middle }, loaded, sources)
   if middle < targets.end {
-    prove source + first_count == (source / @per_page + 1) * @per_page
-    prove (source + first_count) / @per_page == source / @per_page + 1
     prove middle / @per_page == number
     @copy_run(source + first_count, Span { start: middle, end: targets.end }, loaded, sources)
   }
@@ -225,7 +216,6 @@ inline fn Pager.copy_run(
     @buffer[from..from + size],
   )
   proof if saved.has_pages(@buffer, loaded.start, loaded.size(), sources, @layout()) {
-    prove has_page(@buffer, page_at, source / @per_page, sources, @layout())
     row.slots_are_read(@buffer, page_at, sources, @layout(), source, targets.size())
   }
 }
@@ -238,7 +228,6 @@ pub Pager is Slots {
     }
 
     _ = @hold(slot)
-    proof row.slots_are_side_by_side(@layout(), slot, slot + 1)
     @held_page(slot).price_at(slot % @per_page)
   }
 
@@ -264,10 +253,7 @@ fn Pager.held_record(self, slot: Size) -> List<u8> {
   claim result.size == @layout().width and item_at(result, 0, result.size) == @row()[slot]
 
   (at, width) = (@held_offset(slot), slot_bytes(@shape.name_bytes))
-  proof row.row_is_newest(@batch, @batch.size(), @saved.items, @layout())
-  record = copy @batch.bytes[at..at + width]
-  proof item.same_items(record, 0, @batch.bytes, at, width, width)
-  record
+  copy @batch.bytes[at..at + width]
 }
 
 fn Pager.put_record(edit self, slot: Size, record: [u8]) {

@@ -82,7 +82,6 @@ pub fn narrowed(cut: Cut, edit pages: Pager, room: Size) -> Cut {
   // The dear records in `lows`, less the cheap ones in `highs`. The next page comes from the side
   // that evens them out, so those left over are all from one page.
   var surplus = 0, left_window = Window(), right_window = Window()
-  proof unfold Sides { left, right, lows, highs: highs.reversed(), surplus }.are_true(cut, before)
   while left < right and pages.batch_size() < first_size + room {
     spec sides = Sides { left, right, lows, highs: highs.reversed(), surplus }
 

@@ -203,7 +203,6 @@ inline fn write_line(
     == numbers + slot[name_offset..name_offset + name_size] + ['\n']
   proof {
     item.bytes_are_kept(current.bytes, place * width, width)
-    prove record.bytes == slot[..width]
     prove little_endian(record.bytes[..8]) == slot.load_le64(0)
     prove little_endian(record.bytes[name_size_offset..name_offset]) == name_size
     unfold key_of(record)
@@ -220,6 +219,5 @@ inline fn write_price(edit out: [u8; price_room], price: Price) -> Size {
   out[0] = ','
   point = 1 + digits.write(edit out[1..], u64(price / 100))
   out[point..point + 4].copy_from(['.', '0' + u8(price / 10 % 10), '0' + u8(price % 10), ','])
-  proof unfold price_field(price)
   point + 4
 }

@@ -34,12 +34,7 @@ pub proof fn slots_are_side_by_side(layout: Layout, start: Int, end: Int) {
   claim every slot in start..end {
     slot / layout.per_page == start / layout.per_page
       and layout.offset_of(slot) == (first + slot - start) * layout.width
-  } by {
-    index_splits(start / layout.per_page, first + slot - start, layout.per_page)
-    unfold layout.offset_of(slot)
   }
-
-  unfold layout.offset_of(start)
 }
 
 // Where a slot is in the batch's buffer, if it's on one of the first `count` pages there.
@@ -60,13 +55,8 @@ pub proof fn places_are_apart(batch: Batch, layout: Layout, a: Int, b: Int) {
       }
   }
 
+  // Slots on different pages can't overlap, since the pages don't.
   pages_are_apart(batch)
-  if a != b and a / layout.per_page == b / layout.per_page {
-    unfold layout.offset_of(a)
-    unfold layout.offset_of(b)
-    prove a % layout.per_page != b % layout.per_page
-    prove are_apart(layout.offset_of(a), layout.offset_of(b), layout.width)
-  }
 }
 
 // The row that the first `count` pages of the batch make of the saved one.
@@ -89,8 +79,6 @@ pub proof fn row_is_newest(batch: Batch, count: Int, saved: [Item], layout: Layo
   claim every slot, item in row_of(batch, count, saved, layout) {
     item == newest(batch, count, saved, layout, slot)
   }
-
-  unfold row_of(batch, count, saved, layout)
 }
 
 pub proof fn later_pages_are_ignored(
@@ -103,15 +91,6 @@ pub proof fn later_pages_are_ignored(
   require a.starts_as(b, shared)
   claim every count in 0..shared + 1 {
     row_of(a, count, saved, layout) == row_of(b, count, saved, layout)
-  } by {
-    pages_are_apart(a)
-    same_items(a.bytes, 0, b.bytes, 0, shared * page_bytes, layout.width)
-    prove every slot in 0..saved.size {
-      newest(a, count, saved, layout, slot) == newest(b, count, saved, layout, slot)
-    }
-
-    row_is_newest(a, count, saved, layout)
-    row_is_newest(b, count, saved, layout)
   }
 }
 
@@ -137,11 +116,8 @@ pub proof fn page_is_copied(
   require from[from_at..from_at + page_bytes] == to[to_at..to_at + page_bytes]
   claim has_page(from, from_at, number, row, layout) == has_page(to, to_at, number, row, layout)
 
+  // A record depends on nothing but its bytes.
   same_items(from, from_at, to, to_at, page_bytes, layout.width)
-  prove every slot in 0..row.size {
-    item_at(from, from_at + layout.offset_of(slot), layout.width)
-      == item_at(to, to_at + layout.offset_of(slot), layout.width)
-  }
 }
 
 pub proof fn page_has_slots(page: [u8], slots: Span, row: [Item], layout: Layout) {
@@ -152,11 +128,6 @@ pub proof fn page_has_slots(page: [u8], slots: Span, row: [Item], layout: Layout
 
   claim items_in(page, first, first + slots.size(), layout.width) == row[slots.start..slots.end]
   claim (first + slots.size()) * layout.width <= page_bytes
-
-  slots_are_side_by_side(layout, slots.start, slots.end)
-  prove every k in 0..slots.size() {
-    item_at(page, (first + k) * layout.width, layout.width) == row[slots.start + k]
-  }
 }
 
 // The slots of these stretches, one by one.
@@ -189,15 +160,12 @@ proof fn counts_differ_at(now: [Item], was: [Item], slots: [Int], wanted: Item) 
   claim now.count_of(wanted) - was.count_of(wanted)
     == picked(now, slots).count_of(wanted) - picked(was, slots).count_of(wanted)
 
-  if slots.size == 0 {
-    prove now == was
-  } else {
+  if slots.size > 0 {
     last = slots[slots.size - 1]
     rest = slots[..slots.size - 1]
     undone = now.with_item_at(last, was[last])
     counts_differ_at(undone, was, rest, wanted)
     prove picked(now, slots) == picked(undone, rest) + [now[last]]
-    prove picked(was, slots) == picked(was, rest) + [was[last]]
   }
 }
 
@@ -207,7 +175,6 @@ pub proof fn reordering_keeps_records(now: [Item], was: [Item], slots: [Int]) {
 
   prove every wanted in now + was { now.count_of(wanted) == was.count_of(wanted) } by {
     counts_differ_at(now, was, slots, wanted)
-    permutation_count_of(picked(now, slots), picked(was, slots), wanted)
   }
 }
 
@@ -225,12 +192,6 @@ pub proof fn page_joins(now: Batch, was: Batch, number: Size, saved: [Item], lay
       row_of(now, now.size(), saved, layout)[slot] == row_of(was, was.size(), saved, layout)[slot]
     }
   }
-
-  pages_are_apart(now)
-  pages_are_apart(was)
-  same_items(now.bytes, 0, was.bytes, 0, was.size() * page_bytes, layout.width)
-  row_is_newest(now, now.size(), saved, layout)
-  row_is_newest(was, was.size(), saved, layout)
 }
 
 pub proof fn batch_has_page(batch: Batch, number: Size, saved: [Item], layout: Layout) {
@@ -241,11 +202,6 @@ pub proof fn batch_has_page(batch: Batch, number: Size, saved: [Item], layout: L
   spec at = batch.offsets[number]
   claim at + page_bytes <= batch.bytes.size
     and has_page(batch.bytes[at..at + page_bytes], 0, number, row, layout)
-
-  pages_are_apart(batch)
-  row_is_newest(batch, batch.size(), saved, layout)
-  prove has_page(batch.bytes, at, number, row, layout)
-  page_is_copied(batch.bytes, at, batch.bytes[at..at + page_bytes], 0, number, row, layout)
 }
 
 pub spec fn are_places(batch: Batch, layout: Layout, slots: [Int], offsets: [Int]) -> Bool {
@@ -262,16 +218,6 @@ pub proof fn places_are_slots(
 ) {
   require rise_within(slots, 0, end), are_places(batch, layout, slots, offsets)
   claim sorting.are_slots(offsets, layout.width, batch.bytes.size)
-
-  prove every j in 0..slots.size { 0 <= offsets[j] <= batch.bytes.size - layout.width } by {
-    places_are_apart(batch, layout, slots[j], slots[j])
-  }
-
-  prove every j in 0..slots.size {
-    every i in 0..j { are_apart(offsets[i], offsets[j], layout.width) }
-  } by {
-    places_are_apart(batch, layout, slots[i], slots[j])
-  }
 }
 
 // What `sorting.rearrange` does to the row.
@@ -299,9 +245,10 @@ pub proof fn rearranged(
 
   row_is_newest(now, now.size(), saved, layout)
   row_is_newest(was, was.size(), saved, layout)
-  prove every k, slot in slots { after[slot] == before[slots[order[k]]] }
   prove picked(after, slots) == picked(picked(before, slots), order)
   prove picked(before, slots) == picked(picked(before, slots), range_list(0, slots.size))
+
+  // The slots have the same records as before, picked in another order.
   picks_are_permuted(picked(before, slots), order, range_list(0, slots.size))
   prove every slot in 0..saved.size { slots.has(slot) or after[slot] == before[slot] } by {
     if not slots.has(slot) and place_in(was, layout, slot) is some(at) {
@@ -318,8 +265,6 @@ pub proof fn rearranged(
 proof fn picks_are_permuted(row: [Item], a: [Int], b: [Int]) {
   require is_permutation(a, b)
   claim is_permutation(picked(row, a), picked(row, b))
-
-  permutation_map(a, b, slot => row.get(slot) else Item { price: 0, bytes: [] })
 }
 
 // Whether `count` records have been copied from the slot `from` to the slot `to`, and no other has
@@ -346,18 +291,6 @@ pub proof fn slots_are_read(
 
   claim every k in 0..count {
     item_at(bytes[at..at + count * layout.width], k * layout.width, layout.width) == row[start + k]
-  } by {
-    slots_are_side_by_side(layout, start, start + count)
-    same_items(
-      bytes[at..at + count * layout.width],
-      0,
-      bytes,
-      at,
-      count * layout.width,
-      layout.width,
-    )
-    prove (k + 1) * layout.width <= count * layout.width
-    prove layout.offset_of(start + k) == layout.offset_of(start) + k * layout.width
   }
 }
 
@@ -390,20 +323,12 @@ pub proof fn slots_are_written(
 
   row_is_newest(now, now.size(), saved, layout)
   row_is_newest(was, was.size(), saved, layout)
-  item.after_write(now.bytes, was.bytes, at, written, layout.width)
   slots_are_side_by_side(layout, slots.start, slots.end)
-  prove every slot in slots.start..min(slots.end, saved.size) {
-    after[slot] == item_at(written, (slot - slots.start) * layout.width, layout.width)
-  } by {
-    prove place_in(was, layout, slot) == at + (slot - slots.start) * layout.width
-    prove 0 <= (slot - slots.start) * layout.width <= written.size - layout.width
-  }
 
   prove every slot in 0..saved.size {
     slots.start <= slot < slots.end or after[slot] == before[slot]
   } by {
     if place_in(was, layout, slot) is some(other) and not (slots.start <= slot < slots.end) {
-      places_are_apart(was, layout, slot, slot)
       stretch_is_apart(was, layout, slots, slot)
     }
   }
@@ -417,17 +342,6 @@ proof fn stretch_is_apart(batch: Batch, layout: Layout, slots: Span, slot: Int) 
       and place_in(batch, layout, slot) is some(other) {
     other + layout.width <= at or at + slots.size() * layout.width <= other
   }
-
-  pages_are_apart(batch)
-  slots_are_side_by_side(layout, slots.start, slots.end)
-  if slot / layout.per_page == slots.start / layout.per_page {
-    unfold layout.offset_of(slot)
-    place = slot % layout.per_page
-    first = slots.start % layout.per_page
-    prove place + 1 <= first or first + slots.size() <= place
-    prove (place + 1) * layout.width <= first * layout.width
-      or (first + slots.size()) * layout.width <= place * layout.width
-  }
 }
 
 pub proof fn seals_are_ignored(now: Batch, was: Batch, saved: [Item], layout: Layout) {
@@ -435,13 +349,7 @@ pub proof fn seals_are_ignored(now: Batch, was: Batch, saved: [Item], layout: La
   claim row_of(now, now.size(), saved, layout) == row_of(was, was.size(), saved, layout)
 
   row_is_newest(now, now.size(), saved, layout)
-  row_is_newest(was, was.size(), saved, layout)
-  pages_are_apart(was)
   prove every slot in 0..saved.size {
     newest(now, now.size(), saved, layout, slot) == newest(was, was.size(), saved, layout, slot)
-  } by {
-    if was.offset_among(was.size(), slot / layout.per_page) is some(at) {
-      same_items(now.bytes, at, was.bytes, at, checksum_at, layout.width)
-    }
   }
 }

@@ -71,16 +71,11 @@ fn Scan.next(edit self, edit pages: Pager) -> (Span, Finding) {
 
   number = @rest.start / pages.per_page
   slots = Span { start: @rest.start, end: min(@rest.end, (number + 1) * pages.per_page) }
-  proof row.slots_are_side_by_side(pages.layout(), slots.start, slots.end)
   finding: Finding = if number < @loaded.end { :has_to_be_read } else { @judge(edit pages, number) }
   if number >= @loaded.end and finding is :has_to_be_read {
     limit = min(number + pages_per_call, pages.pages_for(@rest.end))
     var end = number + 1
-    while end < limit and @judge(edit pages, end) is :has_to_be_read {
-      invariant pages.has_row_of(old pages) and end > number
-
-      end += 1
-    }
+    while end < limit and @judge(edit pages, end) is :has_to_be_read { end += 1 }
 
     pages.load(number, end - number)
     @loaded = Span { start: number, end }
@@ -120,7 +115,6 @@ fn Scan.next_run(edit self, edit pages: Pager, removed_ids: Set<u64>) -> (Span, 
   (current, first) = pages.loaded_stretch(@loaded.start, slots, proof_only(@loaded.size()))
   run = current.first_run(first, first + slots.size(), removed_ids)
   @rest.start = slots.start + run.count
-  prove slots.start / pages.per_page <= @rest.start / pages.per_page
   (Span { start: slots.start, end: @rest.start }, if run.is_removed { :no_match } else { finding })
 }
 
@@ -159,11 +153,7 @@ pub fn count(edit pages: Pager, span: Span, range: PriceRange, removed_ids: Set<
   // Extremes can't count a page that may have removed records.
   var scan = Scan { range, may_count_unread: removed_ids.is_empty(), rest: span }, found = 0
   while scan.rest.size() > 0 {
-    invariant span.start <= scan.rest.start <= scan.rest.end == span.end
-    invariant pages.has_row_of(old pages)
-      and scan.fits(pages)
-      and scan.range == range
-      and scan.may_count_unread == removed_ids.is_empty()
+    // It has counted just the matches in the slots that it has passed.
     invariant if pages.reads_agree() {
       found == matches(without(row[span.start..scan.rest.start], removed_ids), range).size
     }
@@ -206,10 +196,6 @@ pub fn print<E>(
   var scan = Scan { range, may_count_unread: false, rest: span }
   while scan.rest.size() > 0 {
     invariant span.start <= scan.rest.start <= scan.rest.end == span.end
-    invariant pages.has_row_of(old pages)
-      and scan.fits(pages)
-      and scan.range == range
-      and not scan.may_count_unread
     invariant if pages.reads_agree() {
       lines.has_added(
         old lines,

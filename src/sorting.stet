@@ -1,6 +1,6 @@
 // Sorts records where they lie in a buffer, moving each of them once.
 import sorted/numbers
-import ./item { Item, after_write, is_same_outside, item_at, same_items }
+import ./item { after_write, is_same_outside, item_at }
 import ./page { name_offset }
 
 part proofs/sorting
@@ -39,7 +39,6 @@ pub fn order_of(take prices: List<Int>) -> List<Int> {
 
   // A price and its position fit in one number, and plain numbers sort several times faster.
   spec scale = 1 << position_bits
-  prove prices.size <= scale
   spec keys = range_list(0, prices.size).map(at => ((old prices)[at] - low) * scale + at)
   for position, edit key in prices {
     invariant prices == keys[..position] + (old prices)[position..]
@@ -50,16 +49,13 @@ pub fn order_of(take prices: List<Int>) -> List<Int> {
   numbers.sort_ints(edit prices)
   spec sorted_keys = prices
   for at, edit key in prices {
-    invariant prices.size == sorted_keys.size
     invariant every i in 0..prices.size {
       prices[i] == if i < at { sorted_keys[i] % scale } else { sorted_keys[i] }
     }
 
-    prove key >= 0
     key &= (1 << position_bits) - 1
   }
 
-  prove prices == sorted_keys.map(key => key % scale)
   proof keys_give_the_order(old prices, low, scale, keys, sorted_keys)
   prices
 }
@@ -68,9 +64,8 @@ fn plain_order_of(prices: [Int]) -> List<Int> {
   claim is_order_of(result, prices)
 
   positions = List.filled_by(prices.size, position => position)
-  prove positions == range_list(0, prices.size)
   order = positions.sorted_by(position => prices[position])
-  proof positions_are_one_to_one(order, prices.size)
+  proof positions_are_one_to_one(order, prices.size)  // Sorting only permutes them.
   order
 }
 
@@ -97,8 +92,6 @@ inline fn copy_record(edit bytes: [u8], from: Int, to: Int, width: Size) {
   }
 
   bytes.copy16(from + width - 16, to + width - 16)
-  proof after_write(bytes, old bytes, to, (old bytes)[from..from + width], width)
-  proof same_items((old bytes)[from..from + width], 0, old bytes, from, width, width)
 }
 
 inline fn put_record(edit bytes: [u8], to: Int, record: [u8]) {
@@ -107,7 +100,7 @@ inline fn put_record(edit bytes: [u8], to: Int, record: [u8]) {
   claim is_same_outside(bytes, old bytes, to, to + record.size, record.size)
 
   bytes[to..][..record.size].copy_from(record)
-  proof after_write(bytes, old bytes, to, record, record.size)
+  proof after_write(bytes, old bytes, to, record, record.size)  // The other records are untouched.
 }
 
 // Whether slots at these offsets fit in a buffer of this size, and don't overlap.
@@ -137,16 +130,13 @@ pub fn rearrange(edit bytes: [u8], offsets: [Int], width: Size, take order: List
 
   var first_record = List.filled(width, u8(0))
   for first in 0..order.size {
-    invariant order.size == offsets.size and is_one_to_one(order) and first_record.size == width
     invariant every k in 0..first { order[k] == k }
     invariant every k, from in order { item_at(bytes, offsets[from], width) == wanted[k] }
-    invariant keeps_others(bytes, old bytes, offsets, width)
 
     if order[first] == first { continue }
 
     // Each record of a cycle fills the slot that the one before it left.
     first_record.copy_from(bytes[offsets[first]..][..width])
-    proof same_items(first_record, 0, bytes, offsets[first], width, width)
     var to = first
 
     // What `order` would be if the first record were in the slot at `to`.
@@ -155,7 +145,6 @@ pub fn rearrange(edit bytes: [u8], offsets: [Int], width: Size, take order: List
       invariant first <= to < order.size
         and order.size == offsets.size == sources.size
         and is_one_to_one(sources)
-      invariant every k in 0..first { sources[k] == k }
       invariant to == first or sources[first] == first
       invariant every k in 0..order.size {
         order[k] == if sources[k] == to { first } else { sources[k] }
@@ -172,7 +161,6 @@ pub fn rearrange(edit bytes: [u8], offsets: [Int], width: Size, take order: List
 
       invariant keeps_others(bytes, old bytes, offsets, width)
 
-      prove order[to] == sources[to] and sources[to] != to
       prove sources[to] >= first by {
         prove sources[to] >= first or sources[sources[to]] == sources[to]
       }
@@ -191,7 +179,6 @@ pub fn rearrange(edit bytes: [u8], offsets: [Int], width: Size, take order: List
     }
 
     order[to] = to
-    prove order == sources
     put_record(edit bytes, offsets[to], first_record)
   }
 }

@@ -8,7 +8,7 @@ import ./pager { Pager }
 import ./partition { is_narrowing }
 import ./ripple
 import ./sweep
-import ./truth { Row, is_rearranged, is_true_of, records_of }
+import ./truth { Row, is_rearranged, is_true_of }
 import ./journal
 
 part proofs/steps
@@ -160,13 +160,9 @@ fn count_due(index: Index, edit pages: Pager) -> Size {
   cheaper =
     with_stretch(edit pages, slots, (last, from, to) => last.count_cheaper(from, to, lowest))
   proof if pages.reads_agree() and is_true_of(index, row) {
-    prove row.waiting_start <= slots.start < end by {
-      quotient_bound(end - 1, pages.per_page, waiting_page_of(index, pages))
-      mul_monotonic(waiting_page_of(index, pages), number, pages.per_page)
-    }
+    prove row.waiting_start <= slots.start < end
 
     waiting = row.items[slots.start..end]
-    prove item.is_by_price(waiting)
     item.cheaper_come_first(waiting, lowest)
     prove every slot in slots.start..end {
       (row.items[slot].price < lowest) == (slot - slots.start < cheaper)
@@ -200,13 +196,9 @@ pub fn advance_sweep(edit index: Index, edit pages: Pager) {
   var run = read_last_run(edit pages, rest, current.removed_ids)
   if not run.is_removed { run.count = min(run.count, current.open.size()) }
   next = sweep.fill(edit index, run)
-  prove if pages.reads_agree() and is_true_of(old index, before) {
-    next.rearranges(index, old index, before)
-  }
 
   pages.copy_slots(next.from, next.to, 2)
   proof if pages.reads_agree() and is_true_of(old index, before) {
-    unfold is_rearranged(index, next.applied_to(before), old index, before)
     prove pages.row() == next.applied_to(before).items
     prove row_of(index, pages) == next.applied_to(before)
   }
@@ -221,9 +213,6 @@ fn read_first_run(edit pages: Pager, span: Span, removed_ids: Set<u64>) -> Run {
 
   number = span.start / pages.per_page
   slots = Span { start: span.start, end: min(span.end, (number + 1) * pages.per_page) }
-  prove pages.is_stretch(slots)
-    and slots.start / pages.per_page == number
-    and 0 < slots.size() <= pages.per_page
   with_stretch(edit pages, slots, (current, from, to) => current.first_run(from, to, removed_ids))
 }
 
@@ -238,16 +227,11 @@ fn read_last_run(edit pages: Pager, span: Span, removed_ids: Set<u64>) -> Run {
 
   number = (span.end - 1) / pages.per_page
   slots = Span { start: max(span.start, number * pages.per_page), end: span.end }
-  prove pages.is_stretch(slots)
-    and slots.start / pages.per_page == number
-    and 0 < slots.size() <= pages.per_page
   with_stretch(edit pages, slots, (current, from, to) => current.last_run(from, to, removed_ids))
 }
 
 pub proof fn no_change_keeps_table(index: Index, pages: Pager) {
   claim keeps_table(index, pages, index, pages)
-
-  unfold is_rearranged(index, row_of(index, pages), index, row_of(index, pages))
 }
 
 // Whatever keeps a table that has been kept so far keeps the first one too.

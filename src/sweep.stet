@@ -124,8 +124,6 @@ pub fn pass(edit index: Index, run: Run) {
       prove unswept(was, index.cuts, row) == passed + unswept(now, index.cuts, row)
       prove without(passed, was.removed_ids) == if run.is_removed { [] } else { passed }
       prove records_of(index, row) == records_of(old index, row)
-      prove is_true_of(index, row)
-      unfold is_rearranged(index, row, old index, row)
     }
   }
 

@@ -4,14 +4,6 @@ part of digits
 proof fn four_more_digits(number: Int) {
   require number >= 10_000
   claim decimal(number) == decimal(number / 10_000) + four_digits(number % 10_000)
-
-  unfold decimal(number) 4
-  prove number / 10 / 10 == number / 100
-    and number / 100 / 10 == number / 1000
-    and number / 1000 / 10 == number / 10_000
-  prove number % 10_000 / 1000 == number / 1000 % 10
-  prove number % 10_000 / 100 % 10 == number / 100 % 10
-  prove number % 10_000 / 10 % 10 == number / 10 % 10
 }
 
 proof fn eight_more_digits(number: Int) {

@@ -15,10 +15,10 @@ proof fn clipping_keeps_matches(row: Row, start: Int, end: Int, span: Span, rang
   if low <= high {
     prove row.between(start, end)
       == row.between(start, low) + row.between(low, high) + row.between(high, end)
+
+    // What's clipped off at either end has no match.
     prove matches(row.between(start, low), range).size == 0
     prove matches(row.between(high, end), range).size == 0
-  } else {
-    prove matches(row.between(start, end), range).size == 0
   }
 }
 

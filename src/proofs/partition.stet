@@ -36,11 +36,6 @@ proof fn left_side_grows(lows: [Span], start: Int, slots: Span, row: [Item], pri
   added = range_list(slots.start, slots.end)
   prove picked(row, slots_of(lows) + added)
     == picked(row, slots_of(lows)) + row[slots.start..slots.end]
-  prove every slot in slots.start..slots.end {
-    added[slot - slots.start] == slot and added.has(slot)
-  }
-
-  count_range(row[slots.start..slots.end], item => item.price < price)
 }
 
 proof fn right_side_grows(highs: [Span], slots: Span, end: Int, row: [Item], price: Int) {
@@ -57,11 +52,6 @@ proof fn right_side_grows(highs: [Span], slots: Span, end: Int, row: [Item], pri
   added = range_list(slots.start, slots.end)
   prove picked(row, added + slots_of(highs))
     == row[slots.start..slots.end] + picked(row, slots_of(highs))
-  prove every slot in slots.start..slots.end {
-    added[slot - slots.start] == slot and added.has(slot)
-  }
-
-  count_range(row[slots.start..slots.end], item => item.price < price)
 }
 
 // The two sides, as far as they've been looked at.

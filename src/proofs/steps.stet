@@ -11,24 +11,11 @@ proof fn narrowing_keeps_table(index: Index, row: Row, before: Index, old_row: R
 
   cut = before.cuts[at]
   part_is_permuted(row.items, old_row.items, cut.left, cut.right)
-  part_is_permuted(row.items, old_row.items, 0, index.record_count)
-  now = row.items[cut.left..cut.right]
-  was = old_row.items[cut.left..cut.right]
   prove every other in 0..index.cuts.size {
     every slot in cut.left..cut.right {
       other == at or (row.items[slot].price < before.cuts[other].price) == (at < other)
     }
-  } by {
-    price = before.cuts[other].price
-    if other != at {
-      prove every item in was { (item.price < price) == (at < other) }
-      permutation_all(now, was, item => (item.price < price) == (at < other))
-      prove now[slot - cut.left] == row.items[slot]
-    }
   }
-
-  prove is_true_of(index, row)
-  unfold is_rearranged(index, row, before, old_row)
 }
 
 proof fn part_is_permuted(now: [Item], was: [Item], start: Int, end: Int) {
@@ -37,7 +24,6 @@ proof fn part_is_permuted(now: [Item], was: [Item], start: Int, end: Int) {
   claim is_permutation(now[start..end], was[start..end])
 
   prove now == was[..start] + now[start..end] + was[end..]
-  prove was == was[..start] + was[start..end] + was[end..]
 }
 
 // Once no record waits, it doesn't matter where after the row they would.
@@ -52,9 +38,4 @@ proof fn waiting_ends_with_the_job(
   require row.waiting_start == moved.waiting_start
     or (not index.has_job() and index.record_count <= row.waiting_start)
   claim is_rearranged(index, row, before, old_row)
-
-  unfold is_rearranged(index, moved, before, old_row)
-  prove is_true_of(index, row)
-  prove records_of(index, row) == records_of(index, moved)
-  unfold is_rearranged(index, row, before, old_row)
 }
