@@ -77,7 +77,7 @@ pub fn advance_ripple(edit index: Index, edit pages: Pager) {
   claim if succeeds
       and pages.reads_agree()
       and is_true_of(old index, row_of(old index, old pages)) {
-    is_progress(:advance_job, old index, index)
+    is_progress(:advance_job, old index, index) and truth.keeps_cuts(index.cuts, old index.cuts)
   }
 
   spec before = row_of(index, pages)
