@@ -9,6 +9,7 @@ fn create_ten() {
   create("t", Shape { name_bytes: 1000, batch_pages: 4 })
   for prices in [[0, 1, 2].list(), [3, 4, 5, 6, 7, 8, 9].list()] {
     var (pager, index) = open("t", :read_write)
+    if pager.is_unapplied() { pager.commit(index) }  // A new table's first entry isn't applied.
     var rest = prices.reversed()
     index.admit(pager.append(index.record_count, (_, edit slots) => {
       if rest.pop() is some(price) {
